@@ -1,0 +1,44 @@
+# Notes
+
+## Open questions
+The brief is silent on each of these. This is what the app does until the owner says otherwise.
+
+- **What passes a vote?** More residents are for it than against, and at least half of the house has voted. Without the second half, a steward could propose a rule, vote and close it alone.
+- **Is a late or early vote a renewal?** Yes. A vote that brings back a lapsed rule, or one whose supporters have left, doubles its term like any other renewal.
+- **Does a supporter who moves back in "still live here"?** Yes. That also lets a steward undo a mistaken move, and it can put a rule back in force for the rest of its term.
+- **Does losing a renewal end a rule at once?** No, it runs out the term that it has. There is no vote to repeal.
+- **Are ballots secret?** No. The house sees who voted which way, since a rule stands or falls with its supporters.
+
+## Rules that must always hold
+### Who may see and do what
+| Who | May |
+|-|-|
+| A visitor | Create an account, sign in and reset their password |
+| Someone who hasn't been moved in, or has moved out | Change their own name and password. They see nothing of the house |
+| A resident | Read everything about the house but email addresses, propose a rule, withdraw their own proposal, call a vote on a rule that is due, vote and comment |
+| A steward | Read everything, move people in and out, close votes, name the house and set its time zone, and invite or disable members. They propose, vote and comment only if they are a resident too |
+| An admin | Do what a steward does, and give roles |
+
+### The rule book
+1. A rule is in force only while its term is running and more than half of those who voted for it still live here. Exactly half is not enough.
+2. A new rule lasts one month, and each renewal doubles its term, up to a year: 1, 2, 4, 8, 12, 12 months.
+3. Only current residents vote. Each has one ballot in a vote, and nobody else can cast or change it.
+4. Closing the same renewal twice never extends a term twice. A term changes only when an open vote is closed and has passed.
+5. Only a steward closes a vote or changes who lives here.
+6. A rule's supporters are the residents who voted for it in the last vote that it passed.
+7. Nobody can change a rule's words once it is proposed, or the record of a vote once it is closed.
+8. Nobody can hurry a rule up to a year: a vote on it can be called only in the last 14 days of its term, or once it is out of force.
+9. Winning a renewal never brings a rule's end closer.
+
+## Other rules that a user would notice
+- Days are counted in the house's time zone, which is UTC until a steward sets it. A month that starts on March 1 runs through March 31. One that starts on January 31 lapses on the last day of February.
+- A renewal that passes in a term's last 14 days starts when that term ends. Any other starts on the day it is closed, or with the term that it replaces if that has yet to start. Its supporters take over at once.
+- A rule whose term is over is shown as lapsed, even if its supporters have left too. An open vote doesn't keep it in force.
+- A resident can change their ballot until the vote is closed. Abstaining counts towards half of the house having voted, but not as support. A tie fails.
+- The ballot of someone who has moved out by the time a vote is closed isn't counted.
+- Proposing a rule or calling a vote doesn't cast a ballot.
+- If the count changes while a steward is deciding, the vote stays open and they are shown the new count.
+- A renewal can't be withdrawn, so nobody can wipe out a vote that they are losing. One that fails can be called again.
+- A proposal that fails or is withdrawn stays in the minutes, and can be copied into a new one.
+- A move takes effect when the steward records it. Disabling an account doesn't move its owner out.
+- Only its author can delete a comment.
