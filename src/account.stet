@@ -1,7 +1,8 @@
 // Joining, signing in, and a user's own account.
-import calls
+import calls { Edit }
 import server/backend { Password, Session, User }
 import ../share/joining { anyone_may_join }
+import ./access
 import ./account_mail
 import ./roles { Role }
 import ./state { database, State }
@@ -10,9 +11,28 @@ pub type UserName = state.UserName
 
 pub fn name_of(db: State, user_id: Str) -> Text { db.names.get(user_id) else "" }
 
-export query my_name(user: User, db: State) -> Text { name_of(db, user.id) }
+export query my_name(user: User, db: State) -> UserName {
+  db.names.get(user.id) else panic("every account is given a name")
+}
 
-export query is_steward(user: User) -> Bool { user.role >= Role.steward.rank() }
+// What the page needs in order to offer someone just what they may do.
+pub data Me { name: Text, is_resident: Bool, is_steward: Bool, may_read: Bool }
+
+export query me(user: User, db: State) -> Me {
+  Me {
+    name: name_of(db, user.id),
+    is_resident: access.is_resident(db, user),
+    is_steward: access.is_steward(user),
+    may_read: access.may_read(db, user),
+  }
+}
+
+export mutation rename(user: User, edit db: State, change: Edit<UserName>) -> UserName {
+  name = change.over(my_name(user, db))
+  db.names.put(user.id, name)
+  name
+}
+
 export query is_admin(user: User) -> Bool { user.role >= Role.admin.rank() }
 
 // The page calls this twice: the first call mails a code, and the second brings it. Without that, a

@@ -29,3 +29,8 @@ test "only a steward changes who lives here" {
   expect not is_allowed(each("ann", "cy"), db => db.residents.put("cy", march_1))
   expect not is_allowed("ann", db => db.residents.remove("bo"))
 }
+
+test "only a steward changes the house's settings" {
+  expect is_allowed("sam", db => { db.house.time_zone = "Asia/Tokyo" })
+  expect not is_allowed("ann", db => { db.house.time_zone = "Asia/Tokyo" })
+}

@@ -1,17 +1,35 @@
 // A user's own account.
+import editing { Draft }
+import widgets/toasts
 import ../../src/account
-import ./layout { Field, FormLayout }
+import ./layout { Field, Shell }
 
-view AccountScreen() at "/account" in FormLayout {
-  live is_steward = await Server.account.is_steward()
-  var is_changed = false
+view AccountScreen() at "/account" in Shell {
+  live name = await Server.account.my_name()
+  var draft = Draft.of(@name)
 
   <title>"Your account"</title>
-  <nav class="row">
-    <a href="/">"Back"</a>
-    if @is_steward { <a href="/people">"People"</a> }
-  </nav>
-  <h1>"Your account"</h1>
+  <main class="flow narrow">
+    <h1>"Your account"</h1>
+    <form
+      class="card"
+      edits={edit @draft}
+      key={1}
+      on.submit={
+        await Server.account.rename(form)
+        toasts.show("Your name has been saved.", kind: :success)
+      }
+    >
+      <Field label="Your name" value={edit @draft} required autocomplete="name"/>
+      <button>"Save name"</button>
+    </form>
+    <PasswordForm/>
+  </main>
+}
+
+view PasswordForm() {
+  var is_changed = false
+
   <form
     class="card"
     on.submit={
@@ -35,7 +53,7 @@ view AccountScreen() at "/account" in FormLayout {
       required
       autocomplete="new-password"
     />
-    <button class="primary">"Change password"</button>
+    <button>"Change password"</button>
     <p role="status">
       if @is_changed { "Your password has been changed." }
     </p>

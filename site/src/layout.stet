@@ -1,6 +1,7 @@
 // What the screens share.
 import avatar { Avatar }
 import icons { Icon }
+import router
 import widgets/dialog
 import widgets/toasts
 import ../../src/account
@@ -20,17 +21,27 @@ pub view Layout(children: view()) {
 
 // Goes around the screens of someone who is signed in.
 pub view Shell(children: view()) in Layout {
-  live name = await Server.account.my_name()
+  live me = await Server.account.me()
 
   task live { await Server.follow_changes() }
 
   <div class="shell">
     <header>
       <a class="brand" href="/"><Icon name={icons.hourglass}/>"House Rules"</a>
+      if @me.may_read {
+        <nav aria-label="Main">
+          <a href="/" aria-current={current_if("")}><Icon name={icons.users}/>"Housemates"</a>
+          if @me.is_steward {
+            <a href="/settings" aria-current={current_if("settings")}>
+              <Icon name={icons.settings}/>"Settings"
+            </a>
+          }
+        </nav>
+      }
       <div class="row end">
         <a class="account-link" href="/account" aria-label="Your account">
-          <Avatar name={@name}/>
-          <span class="wide-only">{@name}</span>
+          <Avatar name={@me.name}/>
+          <span class="wide-only">{@me.name}</span>
         </a>
         <button class="ghost small" on.click={Server.sign_out("/")}>"Sign out"</button>
       </div>
@@ -39,6 +50,10 @@ pub view Shell(children: view()) in Layout {
   </div>
   <dialog.ConfirmDialog/>
   <toasts.ToastList/>
+}
+
+fn current_if(section: Str) -> Literal? {
+  if (router.segments().first() else "") == section { "page" } else { none }
 }
 
 // Goes around the screens that are just one form.

@@ -1,0 +1,28 @@
+// The house's name and time zone.
+import calls { Edit }
+import tzdata
+import server/backend { Staff, User }
+import ./access
+import ./state { House, HouseName, State }
+
+// The time zone is none while the form's picker is blank.
+pub data Settings { name: HouseName, time_zone: Text? }
+
+fn Settings.new(house: House) -> Settings {
+  Settings { name: house.name, time_zone: house.time_zone }
+}
+
+export query settings(user: User, db: State) -> Settings {
+  _ = access.viewer(db, user)
+  Settings(db.house)
+}
+
+export query time_zones(_: Staff) -> List<Text> { tzdata.names() }
+
+export mutation change(_: Staff, edit db: State, typed: Edit<Settings>) -> Settings {
+  chosen = typed.over(Settings(db.house))
+  time_zone = chosen.time_zone else ""
+  if tzdata.load(time_zone) is none { fail calls.invalid("Choose a time zone from the list.") }
+  db.house = House { name: chosen.name, time_zone }
+  Settings(db.house)
+}
