@@ -12,6 +12,13 @@
 .account-link { display: flex; align-items: center; gap: 0.5rem; color: inherit; text-decoration: none }
 .account-link > .wide-only { max-width: 10rem; overflow: hidden; text-overflow: ellipsis; white-space: nowrap }
 
+main { overflow-wrap: anywhere }
+.roomy { gap: 2rem }
+.count { margin-inline-start: 0.25rem; color: var(--muted-foreground); font: 500 0.9rem var(--font-sans) }
+
+.with-aside { display: grid; grid-template-columns: minmax(0, 1fr); gap: 2rem; align-items: start }
+@media (width >= 56rem) { .with-aside { grid-template-columns: minmax(0, 1fr) 23rem } }
+
 .sign-in { width: 100%; max-width: 24rem; margin-inline: auto }
 .signed-out { visibility: hidden }
 .sign-in-again { width: 26rem; border: 0; background: none; box-shadow: none }

@@ -1,11 +1,86 @@
-import server/scenarios { anonymous }
+import test_tabs { css }
+import server/scenarios { TestClient, anonymous, becomes_true, day, wait }
 import ./account { joined, signed_in }
 import ./main { play }
+import ./people { id_of }
+
+// Has someone join, and moves them in.
+pub fn moved_in(name: Str) -> TestClient {
+  newcomer = joined(name)
+  steward = signed_in("admin")
+  steward.send(Server.residents.move_in(id_of(steward, name)))
+  newcomer
+}
+
+pub fn record_move_out(name: Str) {
+  steward = signed_in("admin")
+  steward.send(Server.residents.move_out(id_of(steward, name)))
+}
 
 test "a new house is empty, and a stranger can't look in" with scenarios {
   play(() => {
-    expect signed_in("admin").send(Server.residents.list()).is_empty()
+    expect signed_in("admin").send(Server.residents.list()).current.is_empty()
     expect joined("mal").send(Server.residents.list()) fails e and e.kind is :forbidden
     expect anonymous().send(Server.residents.list()) fails e and e.kind is :signed_out
+  })
+}
+
+test "only a steward moves someone in or out" with scenarios {
+  play(() => {
+    (ann, mal, steward) = (moved_in("ann"), joined("mal"), signed_in("admin"))
+    for member in [ann, mal] {
+      expect member.send(Server.residents.move_in(id_of(steward, "mal"))) fails e
+        and e.kind is :forbidden
+      expect member.send(Server.residents.move_out(id_of(steward, "ann"))) fails e
+        and e.kind is :forbidden
+      expect member.send(Server.residents.outsiders()) fails e and e.kind is :forbidden
+    }
+
+    expect steward.send(Server.residents.move_in("nobody")) fails e and e.kind is :not_found
+  })
+}
+
+test "a move that's recorded twice keeps its first date" with scenarios {
+  play(() => {
+    (ann, _, steward) = (moved_in("ann"), moved_in("bo"), signed_in("admin"))
+    record_move_out("bo")
+    at_first = ann.send(Server.residents.list())
+    wait(day * 2)
+    steward.send(Server.residents.move_in(id_of(steward, "ann")))
+    record_move_out("bo")
+    expect ann.send(Server.residents.list()) == at_first
+  })
+}
+
+test "someone sees the house only between moving in and moving out" with scenarios, test_tabs {
+  play(() => {
+    ann = joined("ann").open_tab("/housemates")
+    steward = signed_in("admin").open_tab("/housemates")
+    expect ann.has_text(css("main"), "Ask a steward to move you in.")
+    steward.click("Move in ann@example.com")
+    expect steward.texts(css(".outsiders li small")) == ["admin@example.com"]
+    expect becomes_true(15s, () => ann.is_visible("Since Mar 1, 2027"))
+
+    steward.click("Move out ann")
+    steward.click("Move out")
+    expect steward.texts(css(".former li small")) == ["Left Mar 1, 2027"]
+    expect steward.count(css(".current li")) == 0
+    expect becomes_true(15s, () => ann.has_text(css("main"), "Ask a steward to move you in."))
+
+    steward.click("Move ann back in")
+    expect steward.count(css(".current li")) == 1 and steward.count(css(".former li")) == 0
+  })
+}
+
+test "an invitation can move someone in, and withdrawing it undoes that" with scenarios, test_tabs {
+  play(() => {
+    steward = signed_in("admin")
+    tab = steward.open_tab("/housemates")
+    tab.type("Their name", "ann")
+    tab.type("Their email", "ann@example.com")
+    tab.click("Invite")
+    expect tab.texts(css(".current li strong")) == ["ann"]
+    steward.send(Server.people.withdraw(id_of(steward, "ann")))
+    expect steward.send(Server.residents.list()).current.is_empty()
   })
 }

@@ -30,9 +30,24 @@ pub type State {
 
   // The day on which each current resident moved in, by user id.
   pub residents: store.Table<Text, Date> = store.Table(),
+
+  // The day on which each former resident moved out, by user id.
+  pub departures: store.Table<Text, Date> = store.Table(),
 }
 
 pub State is store.Tables
+
+pub fn State.move_in(edit self, id: Str, now: Moment) {
+  if @residents.has(id) { return }
+  @residents.insert(id, @house.date_at(now))
+  @departures.remove(id)
+}
+
+pub fn State.move_out(edit self, id: Str, now: Moment) {
+  if not @residents.has(id) { return }
+  @residents.remove(id)
+  @departures.put(id, @house.date_at(now))
+}
 
 pub const database = saved_state.Database<State>.new()
 
@@ -55,7 +70,7 @@ pub State is saved_state.Stored {
   // This runs after every change, whichever mutation, job or sign-up made it. If a rule is broken,
   // nothing is saved.
   fn rules(before: State, after: State, edit tx: saved_state.Tx) {
-    State { house, names, residents } = after
+    State { house, names, residents, departures } = after
     is_steward = tx.role >= Role.steward.rank()
 
     tx.guard_rule(
@@ -67,6 +82,7 @@ pub State is saved_state.Stored {
     tx.guard_rule("only a steward can set someone else's name", only_own_name or is_steward)
 
     nobody_moved = residents.all_changes(before.residents, (_, _, _) => false)
+      and departures.all_changes(before.departures, (_, _, _) => false)
     kept_residents =
       tx.keeps_rule("only a steward changes who lives here", is_steward or nobody_moved)
     proved require kept_residents

@@ -30,7 +30,10 @@ pub view Shell(children: view()) in Layout {
       <a class="brand" href="/"><Icon name={icons.hourglass}/>"House Rules"</a>
       if @me.may_read {
         <nav aria-label="Main">
-          <a href="/" aria-current={current_if("")}><Icon name={icons.users}/>"Housemates"</a>
+          <a href="/" aria-current={current_if("")}><Icon name={icons.book_open}/>"Rule book"</a>
+          <a href="/housemates" aria-current={current_if("housemates")}>
+            <Icon name={icons.users}/>"Housemates"
+          </a>
           if @me.is_steward {
             <a href="/settings" aria-current={current_if("settings")}>
               <Icon name={icons.settings}/>"Settings"

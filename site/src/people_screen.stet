@@ -1,42 +1,34 @@
-// The staff's list of accounts. For anyone else the query is refused, and they get the error page.
+// The stewards' list of accounts. For anyone else the query is refused, and they get the error
+// page.
 import ../../src/account
 import ../../src/people { Person }
 import ../../src/roles { Role }
-import ./layout { Field, FormLayout }
+import ./invite_form { InviteForm }
+import ./layout { Shell }
 
-view PeopleScreen() at "/people" in FormLayout {
+view PeopleScreen() at "/people" in Shell {
   live everyone = await Server.people.list()
   live is_admin = await Server.account.is_admin()
 
-  <title>"People"</title>
-  <nav><a href="/account">"Back"</a></nav>
-  <h1>"People"</h1>
-  <ul class="list">
-    for person in @everyone { <PersonRow person={person} is_admin={@is_admin}/> }
-  </ul>
-  <h2>"Invite someone"</h2>
-  <form
-    class="card"
-    on.submit={
-      await Server.people.invite(form)
-      form.reset()
-    }
-  >
-    <Field label="Their name" name="name" required autocomplete="off"/>
-    <Field label="Their email" name="email" type="email" required autocomplete="off"/>
-    <label>
-      "Their role"
-      <select name="role">
-        for role in Role.all.filter(it => @is_admin or it is :member) key role {
-          <option value={role}>{role.name}</option>
-        }
-      </select>
-    </label>
-    if @is_admin {
-      <p class="muted">"An admin can demote or disable any other admin, including you."</p>
-    }
-    <button class="primary">"Invite"</button>
-  </form>
+  <title>"Accounts"</title>
+  <main class="flow">
+    <hgroup>
+      <h1>"Accounts"</h1>
+      <p>"Disabling an account stops its owner from signing in, but doesn't move them out."</p>
+    </hgroup>
+    <div class="columns">
+      <section class="wide">
+        <h2>"Everyone with an account"</h2>
+        <ul class="list">
+          for person in @everyone { <PersonRow person={person} is_admin={@is_admin}/> }
+        </ul>
+      </section>
+      <section>
+        <h2>"Invite someone"</h2>
+        <InviteForm may_give_roles={@is_admin}/>
+      </section>
+    </div>
+  </main>
 }
 
 view PersonRow(person: Person, is_admin: Bool) {
@@ -51,6 +43,7 @@ view PersonRow(person: Person, is_admin: Bool) {
     if person.may_change {
       for role in Role.all.filter(it => is_admin and it != person.role) key role {
         <button
+          class="small"
           aria-label="Make {person.email} {role.name}"
           on.click={await Server.people.set_role(person.id, role)}
         >
@@ -59,6 +52,7 @@ view PersonRow(person: Person, is_admin: Bool) {
       }
       verb = if person.is_disabled { "Enable" } else { "Disable" }
       <button
+        class="small"
         aria-label="{verb} {person.email}"
         on.click={await Server.people.set_disabled(person.id, not person.is_disabled)}
       >
@@ -66,6 +60,7 @@ view PersonRow(person: Person, is_admin: Bool) {
       </button>
       if person.is_invited {
         <button
+          class="small"
           aria-label="Delete {person.email}"
           on.click={await Server.people.withdraw(person.id)}
         >

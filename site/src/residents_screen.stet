@@ -1,14 +1,129 @@
-// Who lives here.
-import ../../src/residents
+// Who lives here and who used to. A steward also records moves here.
+import avatar { Avatar }
+import locale
+import widgets/dialog
+import ../../src/account
+import ../../src/residents { FormerResident, Resident }
+import ./invite_form { InviteForm }
 import ./layout { Shell }
 
-view ResidentsScreen() at "/" in Shell {
-  live everyone = await Server.residents.list()
+view ResidentsScreen() at "/housemates" in Shell {
+  live me = await Server.account.me()
+  live household = await Server.residents.list()
 
+  <title>"Housemates"</title>
   <main class="flow">
-    <h1>"Housemates"</h1>
-    <ul class="list">
-      for resident in @everyone { <li>{resident.name}</li> }
-    </ul>
+    <hgroup>
+      <h1>"Housemates"</h1>
+      <p>"Only the people who live here now can propose rules and vote on them."</p>
+    </hgroup>
+    <div class="with-aside">
+      <div class="stack roomy">
+        <CurrentList people={@household.current} may_move={@me.is_steward}/>
+        if not @household.former.is_empty() {
+          <FormerList people={@household.former} may_move={@me.is_steward}/>
+        }
+      </div>
+      if @me.is_steward {
+        <aside class="stack roomy">
+          <OutsiderList/>
+          <section class="stack">
+            <h2>"Invite someone"</h2><InviteForm may_give_roles={false}/>
+          </section>
+        </aside>
+      }
+    </div>
   </main>
+}
+
+view CurrentList(people: [Resident], may_move: Bool) {
+  <section class="stack current">
+    <h2>"Living here " <span class="count">"{people.size}"</span></h2>
+    if people.is_empty() {
+      <p class="empty">"Nobody has moved in yet. If you live here, move yourself in too."</p>
+    } else {
+      <ul class="list card">
+        for person in people { <ResidentRow person={person} may_move={may_move}/> }
+      </ul>
+    }
+  </section>
+}
+
+view ResidentRow(person: Resident, may_move: Bool) {
+  fn move_out() {
+    detail = "They'll no longer be able to vote or read the rule book."
+    if await dialog.confirm(
+      "Has {person.name} moved out?",
+      detail,
+      accept: "Move out",
+      is_destructive: true,
+    ) {
+      await Server.residents.move_out(person.id)
+    }
+  }
+
+  <li>
+    <Person name={person.name} note="Since {locale.date(person.moved_in)}"/>
+    if may_move {
+      <button class="small" aria-label="Move out {person.name}" on.click={await move_out()}>
+        "Move out…"
+      </button>
+    }
+  </li>
+}
+
+view FormerList(people: [FormerResident], may_move: Bool) {
+  <section class="stack former">
+    <h2>"Moved out"</h2>
+    <ul class="list card">
+      for person in people {
+        <li>
+          <Person name={person.name} note="Left {locale.date(person.moved_out)}"/>
+          if may_move {
+            <button
+              class="small"
+              aria-label="Move {person.name} back in"
+              on.click={await Server.residents.move_in(person.id)}
+            >
+              "Move back in"
+            </button>
+          }
+        </li>
+      }
+    </ul>
+  </section>
+}
+
+view OutsiderList() {
+  live outsiders = Server.residents.outsiders()
+
+  people = @outsiders else return
+
+  if people.is_empty() { return }
+  <section class="stack outsiders">
+    <h2>"Not moved in"</h2>
+    <ul class="list card">
+      for person in people {
+        <li>
+          <Person name={person.name} note={person.email}/>
+          <button
+            class="small"
+            aria-label="Move in {person.email}"
+            on.click={await Server.residents.move_in(person.id)}
+          >
+            "Move in"
+          </button>
+        </li>
+      }
+    </ul>
+    <small class="muted">
+      "Anyone can create an account, so check the address. You can disable a stranger's in "
+      <a href="/people">"Accounts"</a> "."
+    </small>
+  </section>
+}
+
+view Person(name: Str, note: Str) {
+  <Avatar name={name}/>
+  <div><strong>{name}</strong><small>{note}</small></div>
 }
