@@ -1,0 +1,5 @@
+// The lengths of a rule's terms in months, from its first. The last one repeats.
+pub const term_lengths: List<Int> = [1, 2, 4, 8, 12]
+
+// A rule that's in force can be put to a vote once it has this many days left.
+pub const renewal_days = 14

@@ -1,0 +1,81 @@
+// How long a rule lasts, and whether it's in force. Nothing has to run for a rule to lapse, since
+// its standing is worked out from the date and the residents whenever someone asks.
+import time { Date }
+import ../share/term_lengths { renewal_days }
+
+pub type Months = Int where 1 <= it <= 12
+
+// `lapses` is the first day that the term doesn't cover. `starts` is in the future if the rule was
+// renewed early, and the term before covers the days until then. The supporters are the ids of
+// those who voted for this term.
+pub data Term { months: Months, starts: Date, lapses: Date, supporters: List<Text> }
+
+pub type Standing = in_force | lost_support | lapsed
+
+pub fn Term.standing(self, residents: [Text], today: Date) -> Standing {
+  spec stayed = @supporters.count(id => residents.has(id))
+  spec left = @supporters.count(id => not residents.has(id))
+
+  // A rule is in force just while its term is running and more than half of its supporters are
+  // here.
+  claim (result is :in_force) == (today < @lapses and stayed * 2 > @supporters.size)
+  claim (result is :lapsed) == (today >= @lapses)
+
+  // Nobody is bound by a rule whose supporters are as much gone as here.
+  claim if left >= stayed { result is not :in_force }
+
+  if today >= @lapses { return :lapsed }
+  if @spare_supporters(residents) >= 0 { :in_force } else { :lost_support }
+}
+
+// How many more supporters could move out without ending the rule. It's negative if too many have.
+pub fn Term.spare_supporters(self, residents: [Text]) -> Int {
+  @supporters.count(id => residents.has(id)) - (@supporters.size / 2 + 1)
+}
+
+// This counts today, so it's 1 on the term's last day.
+pub fn Term.days_left(self, today: Date) -> Int { time.days_between(today, @lapses) }
+
+pub fn Term.is_due(self, residents: [Text], today: Date) -> Bool {
+  claim result
+    == (@standing(residents, today) is not :in_force or time.days_between(today, @lapses) <= 14)
+
+  @standing(residents, today) is not :in_force or @days_left(today) <= renewal_days
+}
+
+// The term that a rule gets by passing a vote today. `previous` is none for a new rule.
+pub fn next(previous: Term?, take supporters: List<Text>, today: Date) -> Term {
+  // A new rule lasts one month, and each renewal doubles its term, up to a year.
+  claim if previous is some(earlier) {
+    result.months == min(2 * earlier.months, 12)
+  } else {
+    result.months == 1 and result.starts == today
+  }
+
+  claim result.has_its_length() and result.supporters == old supporters
+
+  // A rule that has just passed is never out of time, and never has less than it had.
+  claim today < result.lapses
+  claim if previous is some(earlier) and earlier.has_its_length() {
+    result.lapses >= earlier.lapses
+  }
+
+  // Renewals can't be piled up, since none waits more than two weeks to start.
+  claim if not (previous is some(earlier) and time.days_between(today, earlier.starts) > 14) {
+    time.days_between(today, result.starts) <= 14
+  }
+
+  months = if previous is some(earlier) { min(earlier.months * 2, 12) } else { 1 }
+  starts = if previous is some(earlier) { renewal_start(earlier, today) } else { today }
+  lapses = starts.plus_months(months) else panic("the calendar ends in the year 9999")
+  Term { months, starts, lapses, supporters }
+}
+
+// A rule that's renewed on time loses none of its days. One that came up early starts over, since
+// adding a year to the months that it had left would outlast the limit.
+fn renewal_start(earlier: Term, today: Date) -> Date {
+  follows = if earlier.days_left(today) <= renewal_days { earlier.lapses } else { earlier.starts }
+  if follows > today { follows } else { today }
+}
+
+spec fn Term.has_its_length(self) -> Bool { @starts.plus_months(@months) == some(@lapses) }
