@@ -1,0 +1,129 @@
+// A house rule, and the votes that it goes through. access.stet says who may take each step.
+import calls
+import time { Date }
+import ../share/term_lengths { renewal_days }
+import ./term { Term }
+import ./vote { Choice, Outcome, Tally }
+
+pub type Topic = guests | noise | chores | other
+
+pub type Title = Text
+  where not it.is_blank() and it.char_count() <= 120, "State the rule in up to 120 characters."
+
+pub type Details = Text where it.char_count() <= 1_000, "Keep the details to 1,000 characters."
+
+pub data Wording { topic: Topic, title: Title, details: Details }
+
+pub data OpenVote { caller_id: Text, called_on: Date, ballots: Map<Text, Choice> = Map() }
+
+// `granted` is the term that the vote gave the rule, if it passed.
+pub data ClosedVote {
+  closer_id: Text,
+  closed_on: Date,
+  tally: Tally,
+  outcome: Outcome,
+  granted: Term?,
+}
+
+pub data Rule {
+  wording: Wording,
+  proposer_id: Text,
+  proposed_on: Date,
+  term: Term? = none,  // The latest one. It's none until the rule has passed a vote.
+  open_vote: OpenVote?,
+  closed_votes: List<ClosedVote> = [],  // oldest first
+}
+
+pub fn Rule.new(take wording: Wording, proposer_id: Str, today: Date) -> Rule {
+  first_vote = OpenVote { caller_id: proposer_id, called_on: today }
+  Rule { wording, proposer_id, proposed_on: today, open_vote: first_vote }
+}
+
+// A rule's votes are numbered from 1, and a request names the one that it's for. So a request that
+// comes late, or comes twice, can't land on the next vote.
+pub fn Rule.open_vote_number(self) -> Int { @closed_votes.size + 1 }
+
+pub fn Rule.find_open_vote(self, number: Int) -> OpenVote {
+  if @open_vote is some(open) and number == @open_vote_number() { return open }
+  fail calls.invalid("That vote has already been closed, so nothing was changed.")
+}
+
+pub fn Rule.cast(edit self, number: Int, voter_id: Str, choice: Choice) {
+  // A ballot is accepted just while its own vote is open, and is recorded as it was cast.
+  claim succeeds == (old @open_vote is not none and number == (old @closed_votes).size + 1)
+  claim if succeeds {
+    @open_vote is some(changed) and changed.ballots.get(voter_id) == some(choice)
+  }
+
+  var open = @find_open_vote(number)
+  open.ballots[voter_id] = choice
+  @open_vote = open
+}
+
+pub fn Rule.close(
+  edit self,
+  number: Int,
+  closer_id: Str,
+  residents: [Text],
+  today: Date,
+) -> Outcome {
+  // An open vote can be closed, and it then joins the closed ones.
+  claim succeeds == (old @open_vote is not none and number == (old @closed_votes).size + 1)
+  claim if succeeds { @open_vote is none and @closed_votes.size == number }
+
+  // Closing a vote again changes nothing, whatever has happened to the rule in between.
+  claim if number <= (old @closed_votes).size { identical(self, old self) }
+
+  // A rule that has just passed is in force, and a vote that fails leaves its term alone.
+  claim if succeeds and result is :passed {
+    @term is some(new) and new.standing(residents, today) is :in_force
+  }
+
+  claim if succeeds and result is not :passed { @term == old @term }
+
+  tally = vote.count(@find_open_vote(number).ballots, residents)
+  outcome = tally.outcome()
+  granted: Term? = if outcome is :passed { term.next(@term, tally.yes, today) } else { none }
+  if granted is not none { @term = granted }
+  @record(ClosedVote { closer_id, closed_on: today, tally, outcome, granted })
+  outcome
+}
+
+pub fn Rule.withdraw(edit self, residents: [Text], today: Date) {
+  if @term is not none {
+    fail calls.invalid("This rule has passed, so it can't be withdrawn.")
+  }
+
+  tally = vote.count(@find_open_vote(1).ballots, residents)
+  @record(ClosedVote {
+    closer_id: @proposer_id,
+    closed_on: today,
+    tally,
+    outcome: :withdrawn,
+    granted: none,
+  })
+}
+
+fn Rule.record(edit self, take closed: ClosedVote) {
+  @closed_votes.push(closed)
+  @open_vote = none
+}
+
+pub fn Rule.is_due(self, residents: [Text], today: Date) -> Bool {
+  @term is some(latest) and latest.is_due(residents, today)
+}
+
+pub fn Rule.call_vote(edit self, caller_id: Str, residents: [Text], today: Date) {
+  if @open_vote is not none { fail calls.invalid("A vote on this rule is already open.") }
+  if @term is none {
+    fail calls.invalid("This rule never passed. Propose it again instead.")
+  }
+
+  if not @is_due(residents, today) {
+    fail calls.invalid(
+      "This rule isn't due yet. It can be renewed in the last {renewal_days} days of its term."
+    )
+  }
+
+  @open_vote = OpenVote { caller_id, called_on: today }
+}

@@ -1,0 +1,65 @@
+import ./term { date }
+
+const house: List<Text> = ["ann", "bo", "cy"]
+
+pub fn wording(title: Title, topic: Topic = :noise) -> Wording {
+  Wording { topic, title, details: "" }
+}
+
+// Ann and Bo passed it on March 1.
+pub fn adopted() -> Rule {
+  var rule = Rule(wording("Quiet after ten"), "ann", date("2027-03-01"))
+  for id in ["ann", "bo"] { rule.cast(1, id, :yes) }
+  _ = rule.close(1, "sam", house, date("2027-03-01"))
+  rule
+}
+
+// On March 20, Bo and Cy have voted on its renewal.
+pub fn up_for_renewal(choice: Choice) -> Rule {
+  var rule = adopted()
+  rule.call_vote("cy", house, date("2027-03-20"))
+  for id in ["bo", "cy"] { rule.cast(2, id, choice) }
+  rule
+}
+
+test "a renewal doubles the term, and its voters become the supporters" {
+  var rule = up_for_renewal(:yes)
+  expect rule.close(2, "sam", house, date("2027-03-21")) is :passed
+  expect rule.term == Term {
+    months: 2,
+    starts: date("2027-04-01"),
+    lapses: date("2027-06-01"),
+    supporters: ["bo", "cy"],
+  }
+}
+
+test "a renewal that fails leaves the term to run out, and can be called again" {
+  var rule = up_for_renewal(:no)
+  expect rule.close(2, "sam", house, date("2027-03-21")) is :rejected
+  expect rule.term == adopted().term
+  rule.call_vote("ann", house, date("2027-03-22"))
+  expect rule.find_open_vote(3).ballots.is_empty()
+}
+
+test "a request for a closed vote is refused, even when the next one is open" {
+  var rule = up_for_renewal(:yes)
+  expect rule.close(each(-1, 1, 3), "sam", house, date("2027-03-21")) fails _
+  expect rule.cast(1, "ann", :no) fails _
+  expect rule == up_for_renewal(:yes)
+}
+
+test "a vote can't be called early, or over one that's open" {
+  var rule = adopted(), renewing = up_for_renewal(:yes)
+  expect rule.call_vote("cy", house, date("2027-03-17")) fails e and e.message.contains("isn't due")
+  expect renewing.call_vote("ann", house, date("2027-03-21")) fails e
+    and e.message.contains("already open")
+}
+
+test "a proposal can be withdrawn for good, but a renewal can't" {
+  today = date("2027-03-21")
+  var proposal = Rule(wording("No drums"), "ann", today), renewing = up_for_renewal(:no)
+  proposal.withdraw(house, today)
+  expect proposal.closed_votes[0].outcome is :withdrawn
+  expect proposal.call_vote("ann", house, today) fails e and e.message.contains("never passed")
+  expect renewing.withdraw(house, today) fails e and e.message.contains("can't be withdrawn")
+}
