@@ -3,9 +3,12 @@
 import time { Date }
 import tzdata
 import server/members
+import server/private_rows { Private, Reader }
 import server/saved_state
 import server/store
 import ./roles { Role }
+import ./rule { Rule }
+import ./rule_change { RuleChange }
 
 // A form shows the message that follows each `where`.
 pub type UserName = Text
@@ -22,6 +25,9 @@ pub fn House.date_at(self, now: Moment) -> Date {
   zone.to_local(now).date
 }
 
+// The house owns all of the private rows, and `access.viewer` decides who may read for it.
+pub const row_owner = "house"
+
 pub type State {
   pub house: House = House {},
 
@@ -33,9 +39,19 @@ pub type State {
 
   // The day on which each former resident moved out, by user id.
   pub departures: store.Table<Text, Date> = store.Table(),
+
+  // Every rule that has been proposed, with its ballots, by id.
+  pub book: store.Table<Text, Private<Rule>> = store.Table(),
 }
 
 pub State is store.Tables
+
+pub fn State.resident_ids(self) -> List<Text> {
+  // The rules and the mutations both call this, so only this claim would notice a mistake in it.
+  claim every id: Text { result.has(id) == @residents.has(id) }
+
+  @residents.all().keys()
+}
 
 pub fn State.move_in(edit self, id: Str, now: Moment) {
   if @residents.has(id) { return }
@@ -70,7 +86,7 @@ pub State is saved_state.Stored {
   // This runs after every change, whichever mutation, job or sign-up made it. If a rule is broken,
   // nothing is saved.
   fn rules(before: State, after: State, edit tx: saved_state.Tx) {
-    State { house, names, residents, departures } = after
+    State { house, names, residents, departures, book: _ } = after
     is_steward = tx.role >= Role.steward.rank()
 
     tx.guard_rule(
@@ -86,5 +102,53 @@ pub State is saved_state.Stored {
     kept_residents =
       tx.keeps_rule("only a steward changes who lives here", is_steward or nobody_moved)
     proved require kept_residents
+
+    reader = private_rows.read_as(row_owner)
+    is_record_kept = all_rule_changes(before, after, tx, reader, it => it.keeps_the_record())
+    kept_record = tx.keeps_rule("a rule's words and its closed votes never change", is_record_kept)
+    proved require kept_record
+
+    is_opening_fair = all_rule_changes(before, after, tx, reader, it => it.opens_fairly())
+    kept_opening =
+      tx.keeps_rule("only a resident opens a vote, on a rule that's new or due", is_opening_fair)
+    proved require kept_opening
+
+    are_ballots_own = all_rule_changes(before, after, tx, reader, it => it.casts_only_own_ballot())
+    kept_ballots =
+      tx.keeps_rule("only current residents vote, each for themselves", are_ballots_own)
+    proved require kept_ballots
+
+    is_closing_fair = all_rule_changes(before, after, tx, reader, it => it.closes_fairly())
+    kept_closing = tx.keeps_rule("only a steward closes a vote", is_closing_fair)
+    proved require kept_closing
+
+    are_terms_earned = all_rule_changes(before, after, tx, reader, it => it.earns_its_term())
+    kept_terms =
+      tx.keeps_rule("each new term takes a vote of its own that passed", are_terms_earned)
+    proved require kept_terms
   }
 }
+
+// Whether `is_allowed` is true of each rule that was added or edited. None may be removed.
+fn all_rule_changes(
+  before: State,
+  after: State,
+  tx: saved_state.Tx,
+  reader: Reader,
+  is_allowed: fn(RuleChange) -> Bool,
+) -> Bool {
+  after.book.all_changes(before.book, (_, old_row, new_row) => {
+    new_rule = contents(new_row, reader) else return false
+    is_allowed(RuleChange {
+      before: contents(old_row, reader)
+        else Rule { ..new_rule, term: none, open_vote: none, closed_votes: [] },
+      after: new_rule,
+      user_id: tx.user_id,
+      is_steward: tx.role >= Role.steward.rank(),
+      residents: after.resident_ids(),
+      today: after.house.date_at(tx.now),
+    })
+  })
+}
+
+pub fn contents<T: Copy + Owned>(row: Private<T>?, reader: Reader) -> T? { (try row).read(reader) }

@@ -1,0 +1,66 @@
+// What may happen to a saved rule. `State.rules` asks each of these questions about every rule that
+// a change adds or edits, whichever mutation made it.
+import time { Date }
+import ./rule { Rule }
+import ./term
+import ./vote { Choice }
+
+// For a new rule, `before` has its words, and no votes or term.
+pub data RuleChange {
+  before: Rule,
+  after: Rule,
+  user_id: Text,
+  is_steward: Bool,
+  residents: List<Text>,
+  today: Date,
+}
+
+pub fn RuleChange.keeps_the_record(self) -> Bool {
+  closed_count = @before.closed_votes.size
+  @after.wording == @before.wording
+    and @after.proposer_id == @before.proposer_id
+    and @after.proposed_on == @before.proposed_on
+    and @after.closed_votes.size >= closed_count
+    and @after.closed_votes[..closed_count] == @before.closed_votes
+}
+
+pub fn RuleChange.opens_fairly(self) -> Bool {
+  if @before.open_vote is not none { return true }
+  opened = @after.open_vote else return true
+  is_own_proposal = @before.closed_votes.is_empty() and @after.proposer_id == @user_id
+  opened.caller_id == @user_id
+    and @residents.has(@user_id)
+    and (is_own_proposal or @before.is_due(@residents, @today))
+}
+
+pub fn RuleChange.casts_only_own_ballot(self) -> Bool {
+  open = @after.open_vote else return true
+  earlier = @before.open_vote?.ballots else Map<Text, Choice>()
+  earlier.all((id, _) => open.ballots.has(id))
+    and open.ballots.all((id, choice) => earlier.get(id) == some(choice) or (id == @user_id and @residents.has(id)))
+}
+
+pub fn RuleChange.closes_fairly(self) -> Bool {
+  is_vote_dropped = @before.open_vote is not none and @after.open_vote is none
+  if not is_vote_dropped and @after.closed_votes.size == @before.closed_votes.size { return true }
+  is_own_withdrawal = @after.closed_votes.last()?.outcome == some(:withdrawn)
+    and @after.term is none
+    and @after.proposer_id == @user_id
+  @closes_the_open_vote() and (@is_steward or is_own_withdrawal)
+}
+
+// Closing a vote uses it up, so there's nothing left for a second close to extend a term with.
+pub fn RuleChange.earns_its_term(self) -> Bool {
+  if @after.term == @before.term { return true }
+  open = @before.open_vote else return false
+  tally = vote.count(open.ballots, @residents)
+  @closes_the_open_vote()
+    and tally.outcome() is :passed
+    and @after.term == some(term.next(@before.term, tally.yes, @today))
+}
+
+fn RuleChange.closes_the_open_vote(self) -> Bool {
+  @before.open_vote is not none
+    and @after.open_vote is none
+    and @after.closed_votes.size == @before.closed_votes.size + 1
+}
