@@ -2,11 +2,18 @@
 // themselves. What only a steward may do takes `Staff` in place of `User`.
 import calls
 import server/backend { User }
+import server/private_rows { Reader }
 import ./roles { Role }
+import ./rule { Rule }
 import ./state { State }
 
 // Someone who may read about the house. Only this module can make one.
-pub check Viewer { pub readonly id: Text }
+pub check Viewer {
+  pub readonly id: Text,
+  pub readonly is_resident: Bool,
+  pub readonly is_steward: Bool,
+  reader: Reader,
+}
 
 pub fn is_steward(user: User) -> Bool { user.role >= Role.steward.rank() }
 pub fn is_resident(db: State, user: User) -> Bool { db.residents.has(user.id) }
@@ -15,6 +22,7 @@ pub fn may_read(db: State, user: User) -> Bool { is_resident(db, user) or is_ste
 pub fn viewer(db: State, user: User) -> Viewer {
   // Residents and stewards can always read about the house, and nobody else can.
   claim succeeds == (db.residents.has(user.id) or user.role >= Role.steward.rank())
+  claim if succeeds { result.reader.owner == state.row_owner }
 
   if not may_read(db, user) {
     fail calls.forbidden(
@@ -22,5 +30,35 @@ pub fn viewer(db: State, user: User) -> Viewer {
     )
   }
 
-  Viewer { id: user.id }
+  Viewer {
+    id: user.id,
+    is_resident: is_resident(db, user),
+    is_steward: is_steward(user),
+    reader: private_rows.read_as(state.row_owner),
+  }
+}
+
+// A viewer who also has a say. `action` finishes the sentence that anyone else is told.
+pub fn resident(db: State, user: User, action: Str) -> Viewer {
+  claim succeeds == db.residents.has(user.id)
+
+  if not is_resident(db, user) { fail calls.forbidden("Only current residents may {action}.") }
+  viewer(db, user)
+}
+
+pub fn Viewer.rule(self, db: State, id: Str) -> Rule {
+  claim if succeeds {
+    identical(state.contents(db.book.row(id), @reader), some(result))
+  }
+
+  state.contents(db.book.get(id), @reader) else fail calls.not_found("There's no such rule.")
+}
+
+// Every rule and its id, in the order that they were proposed.
+pub fn Viewer.rules(self, db: State) -> List<(Text, Rule)> {
+  db.book.all().keys().map(id => (id, @rule(db, id)))
+}
+
+pub fn Viewer.may_withdraw(self, proposal: Rule) -> Bool {
+  @is_resident and proposal.proposer_id == @id
 }

@@ -4,27 +4,23 @@ import server/two_worlds
 import ./account { joined, signed_in }
 import ./main { play }
 import ./people { invited }
+import ./residents { moved_in, record_move_out }
+import ./rule { wording }
+import ./voting { proposed }
 
-// This fails if a user can see or change what's another's, or use what's only for staff. It finds
-// each export by itself, so keep it when you replace the example. If the app is meant to share
-// something, list that here.
-test "each route keeps users apart" with scenarios {
+// The whole house shares one rule book, so this tests the roles in `set_up_users`. It finds each
+// export by itself.
+test "each route refuses the people who may not use it" with scenarios {
   set_time_limit(5m)
-  access_test.run(play, set_up_users, [
-    :shared("/_calls/account/join"),
-    :shared("/_calls/reset/*"),
-    :shared("/_calls/house/settings"),
-    :shared("/_calls/residents/list"),
-  ])
+  access_test.run(play, set_up_users, [:shared("/*")])
 }
 
 // The test above lets a `:shared` route send anything. This one plays a scene twice, changing only
-// a secret, and fails if any route then sends an outsider something different. Copy it for each
-// thing that your app hides, such as a private title or a bid.
-test "only staff can tell what a member's email address is" with scenarios {
+// a secret, and fails if any route then sends an outsider something different.
+test "only a steward can tell what a member's email address is" with scenarios {
   set_time_limit(5m)
   two_worlds.run(play, worlds => {
-    (admin, (bo, _)) = (signed_in("admin"), invited("bo"))
+    (admin, bo) = (signed_in("admin"), moved_in("bo"))
     _ = worlds.secretly_either(
       owner: admin,
       outsiders: [bo, anonymous()],
@@ -34,27 +30,58 @@ test "only staff can tell what a member's email address is" with scenarios {
   })
 }
 
-// List what a lower role may use after `except`, so that a route that's added later is refused too.
-const only_for_admins = """
+test "neither a stranger nor someone who has left can tell what's proposed" with scenarios {
+  set_time_limit(5m)
+  two_worlds.run(play, worlds => {
+    (ann, former, stranger) = (moved_in("ann"), moved_in("bo"), joined("mal"))
+    record_move_out("bo")
+    _ = worlds.secretly(
+      owner: ann,
+      outsiders: [former, stranger, anonymous()],
+      () => ann.post_call(Server.voting.propose(wording("No drums"))),
+    )
+  })
+}
+
+// Each list has what someone may use after `except`, so that a route that's added later is refused.
+const not_for_stewards = """
   /_calls/people/* except /_calls/people/list /_calls/people/invite /_calls/people/withdraw
   /_calls/people/set_disabled
+  """
+
+const not_for_outsiders = """
+  /_calls/* except /_calls/account/* /_calls/reset/* /_calls/session /_calls/sign_out
   """
 
 // This is called for each of two users, on one server. If the test can't make an export work, it
 // prints a line to add here, and a release waits for that.
 fn set_up_users(name: Str) -> Customer {
-  (user, signed_out, admin) = (joined(name), joined("old-{name}"), signed_in("admin"))
+  (resident, signed_out, admin) = (moved_in(name), joined("old-{name}"), signed_in("admin"))
   expect signed_out.post("/_calls/sign_out", "").status() == 204
-  ((clerk, _), (leaver, leaver_id)) =
-    (invited("clerk-{name}", :steward), invited("left-{name}", :steward))
+  ((steward, _), stranger, former) =
+    (invited("steward-{name}", :steward), joined("stranger-{name}"), moved_in("former-{name}"))
+  (disabled, disabled_id) = invited("disabled-{name}", :steward)
+  admin.send(Server.people.set_disabled(disabled_id, true))
+  record_move_out("former-{name}")
+  _ = proposed(resident, "A rule by {name}")
   Customer {
-    people: [user],
-    staff: [copy admin, copy clerk],  // They may see every user's data.
+    people: [resident],
+    staff: [admin, copy steward],
     staff_only: [
-      "/_calls/people/*", "/_calls/house/change", "/_calls/house/time_zones",
-      "/_calls/residents/outsiders", "/_calls/residents/move_in", "/_calls/residents/move_out",
+      "/_calls/people/*",
+      "/_calls/house/change",
+      "/_calls/house/time_zones",
+      "/_calls/residents/outsiders",
+      "/_calls/residents/move_in",
+      "/_calls/residents/move_out",
+      "/_calls/voting/close",
     ],
-    refused: [(signed_out, "/_calls/account/my_name"), (clerk, only_for_admins)],
-    leavers: [(leaver, admin.new_call(Server.people.set_disabled(leaver_id, true)))],
+    refused: [
+      (signed_out, "/_calls/account/my_name"),
+      (steward, not_for_stewards),
+      (stranger, not_for_outsiders),
+      (former, not_for_outsiders),
+      (disabled, not_for_outsiders),
+    ],
   }
 }

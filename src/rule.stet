@@ -60,33 +60,38 @@ pub fn Rule.cast(edit self, number: Int, voter_id: Str, choice: Choice) {
   @open_vote = open
 }
 
-pub fn Rule.close(
-  edit self,
-  number: Int,
-  closer_id: Str,
-  residents: [Text],
-  today: Date,
-) -> Outcome {
+pub fn Rule.close(edit self, number: Int, closer_id: Str, residents: [Text], today: Date) -> Tally {
   // An open vote can be closed, and it then joins the closed ones.
   claim succeeds == (old @open_vote is not none and number == (old @closed_votes).size + 1)
   claim if succeeds { @open_vote is none and @closed_votes.size == number }
+
+  // The current residents' ballots decide it, and one that passes gives the rule its next term.
+  claim if succeeds and old @open_vote is some(open) {
+    identical(result, vote.count(open.ballots, residents))
+  }
+
+  claim if succeeds and result.outcome() is :passed {
+    @term is some(new)
+      and new.has_its_length()
+      and new.months == if old @term is some(earlier) { min(2 * earlier.months, 12) } else { 1 }
+  }
 
   // Closing a vote again changes nothing, whatever has happened to the rule in between.
   claim if number <= (old @closed_votes).size { identical(self, old self) }
 
   // A rule that has just passed is in force, and a vote that fails leaves its term alone.
-  claim if succeeds and result is :passed {
+  claim if succeeds and result.outcome() is :passed {
     @term is some(new) and new.standing(residents, today) is :in_force
   }
 
-  claim if succeeds and result is not :passed { @term == old @term }
+  claim if succeeds and result.outcome() is not :passed { @term == old @term }
 
   tally = vote.count(@find_open_vote(number).ballots, residents)
   outcome = tally.outcome()
   granted: Term? = if outcome is :passed { term.next(@term, tally.yes, today) } else { none }
   if granted is not none { @term = granted }
   @record(ClosedVote { closer_id, closed_on: today, tally, outcome, granted })
-  outcome
+  tally
 }
 
 pub fn Rule.withdraw(edit self, residents: [Text], today: Date) {

@@ -24,7 +24,7 @@ pub fn up_for_renewal(choice: Choice) -> Rule {
 
 test "a renewal doubles the term, and its voters become the supporters" {
   var rule = up_for_renewal(:yes)
-  expect rule.close(2, "sam", house, date("2027-03-21")) is :passed
+  expect rule.close(2, "sam", house, date("2027-03-21")).outcome() is :passed
   expect rule.term == Term {
     months: 2,
     starts: date("2027-04-01"),
@@ -35,7 +35,7 @@ test "a renewal doubles the term, and its voters become the supporters" {
 
 test "a renewal that fails leaves the term to run out, and can be called again" {
   var rule = up_for_renewal(:no)
-  expect rule.close(2, "sam", house, date("2027-03-21")) is :rejected
+  expect rule.close(2, "sam", house, date("2027-03-21")).outcome() is :rejected
   expect rule.term == adopted().term
   rule.call_vote("ann", house, date("2027-03-22"))
   expect rule.find_open_vote(3).ballots.is_empty()

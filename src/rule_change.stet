@@ -1,8 +1,8 @@
 // What may happen to a saved rule. `State.rules` asks each of these questions about every rule that
 // a change adds or edits, whichever mutation made it.
 import time { Date }
+import ../share/term_lengths { renewal_days }
 import ./rule { Rule }
-import ./term
 import ./vote { Choice }
 
 // For a new rule, `before` has its words, and no votes or term.
@@ -37,7 +37,9 @@ pub fn RuleChange.casts_only_own_ballot(self) -> Bool {
   open = @after.open_vote else return true
   earlier = @before.open_vote?.ballots else Map<Text, Choice>()
   earlier.all((id, _) => open.ballots.has(id))
-    and open.ballots.all((id, choice) => earlier.get(id) == some(choice) or (id == @user_id and @residents.has(id)))
+    and open.ballots.all(
+      (id, choice) => earlier.get(id) == some(choice) or (id == @user_id and @residents.has(id))
+    )
 }
 
 pub fn RuleChange.closes_fairly(self) -> Bool {
@@ -50,13 +52,32 @@ pub fn RuleChange.closes_fairly(self) -> Bool {
 }
 
 // Closing a vote uses it up, so there's nothing left for a second close to extend a term with.
-pub fn RuleChange.earns_its_term(self) -> Bool {
+pub fn RuleChange.uses_up_a_vote(self) -> Bool {
+  @after.term == @before.term or @closes_the_open_vote()
+}
+
+// This and `starts_in_time` don't call `term.next`, so that they would notice a mistake there.
+pub fn RuleChange.doubles_the_term(self) -> Bool {
+  if @after.term == @before.term { return true }
+  granted = @after.term else return false
+  months = if @before.term is some(earlier) { min(2 * earlier.months, 12) } else { 1 }
+  granted.months == months and granted.has_its_length()
+}
+
+pub fn RuleChange.starts_in_time(self) -> Bool {
+  if @after.term == @before.term { return true }
+  starts = @after.term?.starts else return false
+  earlier = @before.term else return starts == @today
+  follows_on = starts == earlier.lapses and time.days_between(@today, starts) <= renewal_days
+  follows_on or starts == @today or starts == earlier.starts
+}
+
+pub fn RuleChange.follows_the_ballots(self) -> Bool {
   if @after.term == @before.term { return true }
   open = @before.open_vote else return false
+  granted = @after.term else return false
   tally = vote.count(open.ballots, @residents)
-  @closes_the_open_vote()
-    and tally.outcome() is :passed
-    and @after.term == some(term.next(@before.term, tally.yes, @today))
+  tally.outcome() is :passed and granted.supporters == tally.yes
 }
 
 fn RuleChange.closes_the_open_vote(self) -> Bool {

@@ -65,6 +65,14 @@ pub fn State.move_out(edit self, id: Str, now: Moment) {
   @departures.put(id, @house.date_at(now))
 }
 
+pub fn State.add_rule(edit self, id: Str, take saved: Rule) {
+  @book.insert(id, Private(row_owner, saved))
+}
+
+pub fn State.put_rule(edit self, id: Str, take saved: Rule) {
+  @book.put(id, Private(row_owner, saved))
+}
+
 pub const database = saved_state.Database<State>.new()
 
 // Users sign in with an email address that they've shown is theirs. Their session is in a cookie.
@@ -122,10 +130,21 @@ pub State is saved_state.Stored {
     kept_closing = tx.keeps_rule("only a steward closes a vote", is_closing_fair)
     proved require kept_closing
 
-    are_terms_earned = all_rule_changes(before, after, tx, reader, it => it.earns_its_term())
-    kept_terms =
-      tx.keeps_rule("each new term takes a vote of its own that passed", are_terms_earned)
-    proved require kept_terms
+    is_vote_used_up = all_rule_changes(before, after, tx, reader, it => it.uses_up_a_vote())
+    kept_once = tx.keeps_rule("each new term uses up an open vote", is_vote_used_up)
+    proved require kept_once
+
+    is_doubled = all_rule_changes(before, after, tx, reader, it => it.doubles_the_term())
+    kept_length = tx.keeps_rule("a term starts at a month, and doubles up to a year", is_doubled)
+    proved require kept_length
+
+    is_start_right = all_rule_changes(before, after, tx, reader, it => it.starts_in_time())
+    tx.guard_rule("a term starts when it's passed, or follows on", is_start_right)
+
+    is_supported = all_rule_changes(before, after, tx, reader, it => it.follows_the_ballots())
+    kept_support =
+      tx.keeps_rule("a term's supporters are the residents who passed it", is_supported)
+    proved require kept_support
   }
 }
 
@@ -145,8 +164,8 @@ fn all_rule_changes(
       after: new_rule,
       user_id: tx.user_id,
       is_steward: tx.role >= Role.steward.rank(),
-      residents: after.resident_ids(),
-      today: after.house.date_at(tx.now),
+      residents: before.resident_ids(),
+      today: before.house.date_at(tx.now),
     })
   })
 }

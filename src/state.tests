@@ -91,19 +91,33 @@ test "only a steward closes a vote, though a proposer may withdraw" {
   expect not may_edit("bo", "proposed", it => it.withdraw(everyone, today))
 }
 
-test "each new term takes a vote of its own that passed" {
+test "each new term uses up an open vote" {
   expect not may_edit("sam", each("renewed", "winning"), it => {
     it.term = term.next(it.term, ["bo", "cy"], today)
   })
+}
 
-  expect not may_edit("sam", each("winning", "losing"), it => {
+// Whether a steward may close a rule's renewal and give it this term.
+fn may_grant(rule_id: Str, months: term.Months, first_day: Str, supporters: List<Text>) -> Bool {
+  starts = term.date(first_day)
+  may_edit("sam", rule_id, it => {
     close_renewal(edit it)
-    it.term = term.next(it.term, ["bo", "cy"], today)
+    it.term = term.Term {
+      months,
+      starts,
+      lapses: starts.plus_months(months) else never,
+      supporters,
+    }
   })
+}
 
-  // Ann didn't vote for the renewal, so she can't be made one of its supporters.
-  expect not may_edit("sam", "winning", it => {
-    close_renewal(edit it)
-    it.term = term.next(adopted().term, everyone, today)
-  })
+test "a renewal doubles a term once, and doesn't put off its start" {
+  expect may_grant("winning", 2, "2027-04-01", ["bo", "cy"])
+  expect not may_grant("winning", each(1, 4), "2027-04-01", ["bo", "cy"])
+  expect not may_grant("winning", 2, "2027-06-01", ["bo", "cy"])
+}
+
+test "a term's supporters are the residents who passed it" {
+  expect not may_grant("winning", 2, "2027-04-01", everyone)
+  expect not may_grant("losing", 2, "2027-04-01", [])
 }

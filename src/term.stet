@@ -36,6 +36,10 @@ pub fn Term.spare_supporters(self, residents: [Text]) -> Int {
 // This counts today, so it's 1 on the term's last day.
 pub fn Term.days_left(self, today: Date) -> Int { time.days_between(today, @lapses) }
 
+pub fn Term.last_day(self) -> Date {
+  @lapses.plus_days(-1) else panic("a term has at least one day")
+}
+
 pub fn Term.is_due(self, residents: [Text], today: Date) -> Bool {
   claim result
     == (@standing(residents, today) is not :in_force or time.days_between(today, @lapses) <= 14)
@@ -78,4 +82,4 @@ fn renewal_start(earlier: Term, today: Date) -> Date {
   if follows > today { follows } else { today }
 }
 
-spec fn Term.has_its_length(self) -> Bool { @starts.plus_months(@months) == some(@lapses) }
+pub fn Term.has_its_length(self) -> Bool { @starts.plus_months(@months) == some(@lapses) }

@@ -1,0 +1,51 @@
+// Proposing a rule, and calling, casting and closing its votes.
+import calls { Seen }
+import server/backend { Staff, Tx, User }
+import ./access
+import ./open_votes { Count }
+import ./rule { Rule, Wording }
+import ./state { State }
+import ./vote { Choice, Outcome }
+
+// Returns the new rule's id.
+export mutation propose(user: User, edit db: State, edit tx: Tx, wording: Wording) -> Text {
+  _ = access.resident(db, user, "propose a rule")
+  id = tx.new_id()
+  db.add_rule(id, Rule(wording, user.id, db.house.date_at(tx.now)))
+  id
+}
+
+export mutation withdraw(user: User, edit db: State, edit tx: Tx, id: Text) {
+  viewer = access.resident(db, user, "withdraw a proposal")
+  var saved = viewer.rule(db, id)
+  if not viewer.may_withdraw(saved) {
+    fail calls.forbidden("Only the person who proposed a rule can withdraw it.")
+  }
+
+  saved.withdraw(db.resident_ids(), db.house.date_at(tx.now))
+  db.put_rule(id, saved)
+}
+
+export mutation call_vote(user: User, edit db: State, edit tx: Tx, id: Text) {
+  var saved = access.resident(db, user, "call a vote").rule(db, id)
+  saved.call_vote(user.id, db.resident_ids(), db.house.date_at(tx.now))
+  db.put_rule(id, saved)
+}
+
+export mutation cast(user: User, edit db: State, id: Text, number: Int, choice: Choice) {
+  var saved = access.resident(db, user, "vote").rule(db, id)
+  saved.cast(number, user.id, choice)
+  db.put_rule(id, saved)
+}
+
+export mutation close(steward: Staff, edit db: State, edit tx: Tx, seen: Seen<Count>) -> Outcome {
+  id = seen.value.rule_id
+  var saved = access.viewer(db, User.of_staff(steward)).rule(db, id)
+  tally = saved.close(seen.value.number, tx.user_id, db.resident_ids(), db.house.date_at(tx.now))
+  seen.check_unchanged(
+    Count { ..seen.value, tally },
+    message: "The count has changed, so the vote is still open. Have another look.",
+  )
+  db.put_rule(id, saved)
+  tally.outcome()
+}
