@@ -6,6 +6,9 @@
 :root {
   --radius: 12px;
   --font-heading: "Iowan Old Style", "Palatino Linotype", Palatino, Charter, Georgia, serif;
+  --for: light-dark(#3d8560, #62b389);
+  --against: light-dark(#c2473c, #e2796d);
+  --due: light-dark(#c98a1b, #e0ab4c);
 }
 
 .brand { font-family: var(--font-heading); font-size: 1.15rem }
@@ -18,6 +21,19 @@ main { overflow-wrap: anywhere }
 
 .with-aside { display: grid; grid-template-columns: minmax(0, 1fr); gap: 2rem; align-items: start }
 @media (width >= 56rem) { .with-aside { grid-template-columns: minmax(0, 1fr) 23rem } }
+
+.cards { display: grid; grid-template-columns: repeat(auto-fill, minmax(min(var(--card-width, 19rem), 100%), 1fr)); gap: 1rem }
+.cards.large { --card-width: 25rem }
+.rule-title { font: 600 1.2rem / 1.3 var(--font-heading) }
+.rule-title > a { color: inherit; text-decoration: none }
+.rule-title > a:hover { text-decoration: underline }
+.typed { white-space: pre-line }
+
+.topic { display: inline-flex; align-items: center; gap: 0.4rem; color: var(--topic); font-size: 0.875rem; font-weight: 600 }
+.topic-guests { --topic: light-dark(#a03d72, #ee9cc6) }
+.topic-noise { --topic: light-dark(#4558b0, #a3b1f5) }
+.topic-chores { --topic: light-dark(#17727a, #6fcdd4) }
+.topic-other { --topic: light-dark(#7a5c32, #d6b689) }
 
 .sign-in { width: 100%; max-width: 24rem; margin-inline: auto }
 .signed-out { visibility: hidden }

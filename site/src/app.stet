@@ -10,6 +10,7 @@ import ./reset_screens
 import ./residents_screen
 import ./settings_screen
 import ./sign_in { SignInForm }
+import ./votes_screen
 
 // The page's settings, which an ordinary app leaves as they are.
 const config = site.Config {}

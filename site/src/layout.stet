@@ -1,10 +1,10 @@
 // What the screens share.
 import avatar { Avatar }
 import icons { Icon }
-import router
 import widgets/dialog
 import widgets/toasts
 import ../../src/account
+import ./navigation { Navigation }
 import ./sign_in { SignInAgain }
 
 // Goes around every screen.
@@ -28,19 +28,7 @@ pub view Shell(children: view()) in Layout {
   <div class="shell">
     <header>
       <a class="brand" href="/"><Icon name={icons.hourglass}/>"House Rules"</a>
-      if @me.may_read {
-        <nav aria-label="Main">
-          <a href="/" aria-current={current_if("")}><Icon name={icons.book_open}/>"Rule book"</a>
-          <a href="/housemates" aria-current={current_if("housemates")}>
-            <Icon name={icons.users}/>"Housemates"
-          </a>
-          if @me.is_steward {
-            <a href="/settings" aria-current={current_if("settings")}>
-              <Icon name={icons.settings}/>"Settings"
-            </a>
-          }
-        </nav>
-      }
+      if @me.may_read { <Navigation is_steward={@me.is_steward}/> }
       <div class="row end">
         <a class="account-link" href="/account" aria-label="Your account">
           <Avatar name={@me.name}/>
@@ -53,10 +41,6 @@ pub view Shell(children: view()) in Layout {
   </div>
   <dialog.ConfirmDialog/>
   <toasts.ToastList/>
-}
-
-fn current_if(section: Str) -> Literal? {
-  if (router.segments().first() else "") == section { "page" } else { none }
 }
 
 // Goes around the screens that are just one form.

@@ -1,0 +1,61 @@
+// Shows a steward what closing a vote would decide, before they do it.
+import calls
+import locale
+import widgets/dialog
+import widgets/toasts
+import ../../src/open_votes { VoteView }
+import ../../src/voting
+import ./tally { TallyChart }
+
+pub view CloseDialog(open: VoteView, on.close) {
+  live decision = calls.deciding_on(open.count)
+  live silent = open.voters.silent.size
+
+  <dialog.Dialog aria-label="Close this vote?" on.close={on.close()}>
+    <div class="stack">
+      <h2>"Close this vote?"</h2>
+      <p class="rule-title">{open.wording.title}</p>
+      <TallyChart voters={open.voters}/>
+      <p class="alert forecast" class.success={open.outcome_so_far is :passed}>{forecast(open)}</p>
+      if @silent > 0 {
+        <small class="muted">
+          "{@silent.with_noun("housemate has", "housemates have")} yet to vote, and can't once it's closed."
+        </small>
+      }
+      <div class="row">
+        <button class="end" autofocus on.click={on.close()}>"Keep it open"</button>
+        <button class="primary" on.click={await close_vote(@decision.seen)}>
+          "Close the vote"
+        </button>
+      </div>
+    </div>
+  </dialog.Dialog>
+}
+
+fn close_vote(seen: calls.Seen<open_votes.Count>) {
+  if await Server.voting.close(seen) is :passed {
+    toasts.show("The vote passed, and the rule is in force.", kind: :success)
+  } else {
+    toasts.show("The vote is closed. It didn't pass.")
+  }
+}
+
+fn forecast(open: VoteView) -> Text {
+  if open.outcome_so_far is :passed {
+    return "It will pass, and be in force through {locale.date(open.last_day_if_passed)}."
+  }
+
+  reason = if open.outcome_so_far is :rejected {
+    "it needs more votes for than against"
+  } else {
+    "less than half of the house has voted"
+  }
+
+  aftermath = if open.standing is some(:in_force) {
+    " The rule keeps the rest of its term."
+  } else {
+    ""
+  }
+
+  "It will fail, since {reason}.{aftermath}"
+}

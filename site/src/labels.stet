@@ -1,0 +1,33 @@
+// The words, colors and icons that stand for things on every screen.
+import icons { Icon }
+import ../../src/rule { Topic }
+import ../../src/vote { Choice }
+
+pub table topic_name(topic: Topic) -> Str {
+  :guests => "Guests"
+  :noise  => "Noise"
+  :chores => "Chores"
+  :other  => "Other"
+}
+
+pub table choice_name(choice: Choice) -> Str {
+  :yes     => "For"
+  :no      => "Against"
+  :abstain => "Abstain"
+}
+
+pub fn length_name(months: Int) -> Text {
+  if months == 12 { "1 year" } else { months.with_noun("month", "months") }
+}
+
+pub view TopicLabel(topic: Topic) {
+  <span class="topic topic-{topic.name}">
+    match topic {
+      :guests => <Icon name={icons.door_open}/>
+      :noise => <Icon name={icons.volume_2}/>
+      :chores => <Icon name={icons.washing_machine}/>
+      :other => <Icon name={icons.sofa}/>
+    }
+    {topic_name(topic)}
+  </span>
+}

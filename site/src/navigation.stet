@@ -1,0 +1,31 @@
+// The links in the top bar, which move to the bottom on a phone.
+import icons { Icon }
+import router
+import ../../src/open_votes
+
+pub view Navigation(is_steward: Bool) {
+  live votes = Server.open_votes.list()
+  live to_cast = @votes?.count(open => open.may_vote and open.my_choice is none) else 0
+
+  <nav aria-label="Main">
+    <a href="/" aria-current={current_if("")}><Icon name={icons.book_open}/>"Rules"</a>
+    <a href="/votes" aria-current={current_if("votes")}>
+      <Icon name={icons.vote}/>"Votes"
+      if @to_cast > 0 {
+        <span class="badge primary" title="Waiting for your ballot">"{@to_cast}"</span>
+      }
+    </a>
+    <a href="/housemates" aria-current={current_if("housemates")}>
+      <Icon name={icons.users}/>"Housemates"
+    </a>
+    if is_steward {
+      <a href="/settings" aria-current={current_if("settings")}>
+        <Icon name={icons.settings}/>"Settings"
+      </a>
+    }
+  </nav>
+}
+
+fn current_if(section: Str) -> Literal? {
+  if (router.segments().first() else "") == section { "page" } else { none }
+}

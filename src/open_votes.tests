@@ -1,0 +1,67 @@
+import test_tabs { css }
+import server/scenarios { becomes_true }
+import ./account { signed_in }
+import ./main { play }
+import ./residents { moved_in }
+import ./voting { all_vote, proposed }
+
+test "a resident votes and changes their mind, and the count follows" with scenarios, test_tabs {
+  play(() => {
+    [ann, bo, cy, di, _] = ["ann", "bo", "cy", "di", "ed"].map(name => moved_in(name)) else never
+    expect ann.open_tab("/votes").is_visible("There's nothing to vote on right now.")
+    id = proposed(ann, "No drums")
+    all_vote([bo, ann], id, :yes)
+    tab = di.open_tab("/votes")
+    expect tab.is_visible("Needs half the house to vote") and tab.texts(css("nav .badge")) == ["1"]
+    expect tab.texts(css(".stakes")) == [
+      "Called by ann on Mar 1, 2027. Passing today would give it 1 month, through Mar 31, 2027.",
+    ]
+
+    all_vote([cy], id, :abstain)
+    tab.reload()
+    tab.click("For: No drums")
+    tab.click("Against: No drums")
+    expect tab.texts(css(".ballot [aria-pressed=true]")) == ["Against"]
+    expect tab.texts(css(".tally p"))
+      == ["2 for: ann, bo", "1 against: di", "1 abstained: cy", "1 not voted: ed"]
+    expect ["yes", "no", "abstained", "silent"].map(kind => tab.count(css(".seats .{kind}")))
+      == [2, 1, 1, 1]
+    expect tab.is_visible("Passing so far") and tab.count(css("nav .badge")) == 0
+    expect not tab.is_visible("Close vote: No drums") and not tab.is_visible("Withdraw: No drums")
+  })
+}
+
+test "a steward is stopped if a ballot comes in while they're deciding" with scenarios, test_tabs {
+  play(() => {
+    (ann, bo) = (moved_in("ann"), moved_in("bo"))
+    id = proposed(ann, "No drums")
+    all_vote([ann], id, :yes)
+    tab = signed_in("admin").open_tab("/votes")
+    expect not tab.is_visible("For: No drums")
+    tab.click("Close vote: No drums")
+    expect tab.is_visible("It will pass, and be in force through Mar 31, 2027.")
+    expect tab.is_visible("1 housemate has yet to vote, and can't once it's closed.")
+
+    all_vote([bo], id, :no)
+    expect becomes_true(
+      15s,
+      () => tab.is_visible("It will fail, since it needs more votes for than against."),
+    )
+    scenarios.wait(2s)
+    tab.click("Close the vote")
+    expect tab.has_text(css("body"), "changed") and ann.send(Server.open_votes.list()).size == 1
+    tab.click("Close the vote")
+    expect tab.is_visible("The vote is closed. It didn't pass.") and tab.count(css(".vote")) == 0
+  })
+}
+
+test "a proposer withdraws their proposal" with scenarios, test_tabs {
+  play(() => {
+    ann = moved_in("ann")
+    _ = proposed(ann, "No drums")
+    tab = ann.open_tab("/votes")
+    tab.click("Withdraw: No drums")
+    tab.click("Withdraw it")
+    expect tab.is_visible("There's nothing to vote on right now.")
+  })
+}
