@@ -35,6 +35,8 @@ main { overflow-wrap: anywhere }
 .topic-chores { --topic: light-dark(#17727a, #6fcdd4) }
 .topic-other { --topic: light-dark(#7a5c32, #d6b689) }
 
+@media print { .screen-only { display: none } }
+
 .sign-in { width: 100%; max-width: 24rem; margin-inline: auto }
 .signed-out { visibility: hidden }
 .sign-in-again { width: 26rem; border: 0; background: none; box-shadow: none }

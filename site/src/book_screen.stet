@@ -1,12 +1,74 @@
-// The first screen, which has the house's rules.
-import ../../src/house
+// The first screen: which rules are in force, which need a fresh vote and which have lapsed. On
+// paper it has only those in force, for the fridge door.
+import icons { Icon }
+import locale
+import ../../src/book { Book, RuleView }
+import ./labels { length_name }
 import ./layout { Shell }
+import ./rule_card { RenewalButton, RuleCard }
 
 view BookScreen() at "/" in Shell {
-  live settings = await Server.house.settings()
+  live rules = await Server.book.read()
 
+  <title>"{@rules.house_name}: house rules"</title>
   <main class="flow">
-    <h1>{@settings.name}</h1>
-    <p class="empty">"No rules are in force."</p>
+    <header>
+      <hgroup>
+        <h1>{@rules.house_name}</h1>
+        <p>"The rules as they stand on {locale.date(@rules.today, :full)}"</p>
+      </hgroup>
+      <div class="row screen-only">
+        <button class="ghost wide-only" on.click={Window.print()}>
+          <Icon name={icons.printer}/>"Print for the fridge"
+        </button>
+      </div>
+    </header>
+    if not @rules.lost_support.is_empty() { <LostSupport rules={@rules.lost_support}/> }
+    <InForce rules={@rules.in_force}/>
+    if not @rules.lapsed.is_empty() { <Lapsed rules={@rules.lapsed}/> }
   </main>
+}
+
+view InForce(rules: [RuleView]) {
+  <section id="in-force">
+    <h2>"In force " <span class="count">"{rules.size}"</span></h2>
+    if rules.is_empty() { <p class="empty">"No rules are in force."</p> }
+    <div class="cards">
+      for rule in rules { <RuleCard rule={rule}/> }
+    </div>
+  </section>
+}
+
+view LostSupport(rules: [RuleView]) {
+  <section id="lost-support" class="screen-only">
+    <hgroup>
+      <h2>"Needs a fresh vote " <span class="count">"{rules.size}"</span></h2>
+      <p>"Not in force, because half or more of those who voted for them have moved out."</p>
+    </hgroup>
+    <div class="cards">
+      for rule in rules { <RuleCard rule={rule}/> }
+    </div>
+  </section>
+}
+
+view Lapsed(rules: [RuleView]) {
+  <section id="lapsed" class="screen-only">
+    <hgroup>
+      <h2>"Lapsed " <span class="count">"{rules.size}"</span></h2>
+      <p>"Their terms ran out. If you miss one, a vote can bring it back."</p>
+    </hgroup>
+    <ul class="list">
+      for rule in rules {
+        <li>
+          <div>
+            <h3 class="rule-title"><a href="/rules/{rule.id}">{rule.wording.title}</a></h3>
+            <small class="ended">
+              "Its term of {length_name(rule.months)} ended on {locale.date(rule.last_day)}"
+            </small>
+          </div>
+          <RenewalButton rule={rule}/>
+        </li>
+      }
+    </ul>
+  </section>
 }

@@ -1,0 +1,101 @@
+// A scene starts on March 1, 2027, just after 09:00 UTC. A session lasts 30 days, so people sign in
+// again after a long wait.
+import calls { Edit }
+import test_tabs { BrowserTab, css }
+import server/scenarios { day, wait }
+import ./account { signed_in }
+import ./house { Settings }
+import ./main { play }
+import ./residents { moved_in, record_move_out }
+import ./voting { all_vote, close_vote, passed, proposed }
+
+// The titles that are in force, need a fresh vote, and have lapsed.
+fn shelves(tab: BrowserTab) -> List<Text> {
+  ["in-force", "lost-support", "lapsed"].map(id => tab.texts(css("#{id} h3")).join(", "))
+}
+
+test "the book puts each rule where it stands, and leaves out proposals" with scenarios, test_tabs {
+  play(() => {
+    (ann, bo, cy) = (moved_in("ann"), moved_in("bo"), moved_in("cy"))
+    _ = passed([ann, bo], "Old")
+    wait(day * 10)
+    _ = (passed([ann, bo, cy], "Popular"), passed([ann, cy], "Cy's"), proposed(ann, "Open"))
+    expect close_vote(proposed(ann, "Ignored")) is :too_few_voted
+    wait(day * 10)
+    _ = passed([ann, bo], "New")
+    record_move_out("cy")
+    wait(day * 11)
+
+    tab = signed_in("ann").open_tab("/")
+    expect shelves(tab) == ["Popular, New", "Cy's", "Old"]
+    expect tab.texts(css("h2 .count")) == ["1", "2", "1"]
+    expect tab.texts(css("#in-force .badge")) == ["In force, 10 days left", "In force"]
+    expect tab.texts(css(".time-left small"))
+      == ["Through Apr 10, 2027", "Term: 1 month", "Through Apr 20, 2027", "Term: 1 month"]
+    expect tab.attribute(css(".due .sand"), "style")?.contains("32%") == true  // 10 days of 31
+    expect tab.texts(css(".support small"))
+      == ["1 of 2", "2 of 3", "2 of 2"].map(it => "{it} supporters still here")
+    expect tab.is_visible("Its term of 1 month ended on Mar 31, 2027")
+    expect tab.is_visible("Call a renewal vote: Popular")
+      and tab.is_visible("Call a renewal vote: Old")
+    expect not tab.is_visible("Call a renewal vote: New")
+    expect signed_in("admin").open_tab("/").count(css(".renewal button")) == 0
+  })
+}
+
+test "a new house's book says that it's empty" with scenarios, test_tabs {
+  play(() => {
+    expect moved_in("ann").open_tab("/").is_visible("No rules are in force.")
+  })
+}
+
+test "a fresh vote brings back a rule whose supporters have left" with scenarios, test_tabs {
+  play(() => {
+    (ann, bo) = (moved_in("ann"), moved_in("bo"))
+    id = passed([bo], "No drums")
+    wait(day * 4)
+    record_move_out("bo")
+    tab = ann.open_tab("/")
+    tab.click("Call a fresh vote: No drums")
+    tab.click("For: No drums")
+    tab.visit("/")
+    expect shelves(tab) == ["", "No drums", ""] and tab.is_visible("Vote is open: No drums")
+
+    expect close_vote(id) is :passed
+    tab.reload()
+    expect shelves(tab) == ["No drums", "", ""]
+    expect tab.texts(css(".time-left small")) == ["Through May 4, 2027", "Term: 2 months"]
+  })
+}
+
+test "a screen that's left open shows a rule lapse at the house's midnight"
+    with scenarios, test_tabs {
+  play(() => {
+    steward = signed_in("admin")
+    in_chicago = Settings { name: "Alder Street", time_zone: "America/Chicago" }
+    _ = steward.send(
+      Server.house.change(Edit.of(steward.send(Server.house.settings()), in_chicago))
+    )
+    _ = passed([moved_in("ann")], "No drums")
+    wait(day * 30 + 19h + 50m)  // It's now 23:50 on March 31 in Chicago, and April in UTC.
+    tab = signed_in("ann").open_tab("/")
+    expect tab.is_visible("In force, last day")
+    wait(12m)
+    expect shelves(tab) == ["", "", "No drums"]
+  })
+}
+
+test "a rule that the house won't renew stays in force for the rest of its term"
+    with scenarios, test_tabs {
+  play(() => {
+    ann = moved_in("ann")
+    id = passed([ann], "No drums")
+    wait(day * 20)
+    ann.send(Server.voting.call_vote(id))
+    all_vote([ann], id, :no)
+    expect close_vote(id) is :rejected
+    tab = ann.open_tab("/")
+    expect tab.is_visible("In force, 11 days left")
+      and tab.is_visible("The house voted not to renew it.")
+  })
+}
