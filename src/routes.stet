@@ -9,6 +9,7 @@ import ./open_votes
 import ./people
 import ./reset
 import ./residents
+import ./rule_page
 import ./state { database }
 import ./voting
 
@@ -28,6 +29,7 @@ pub fn add(edit router: backend.Router) {
   people.add_routes(edit router)
   reset.add_routes(edit router)
   residents.add_routes(edit router)
+  rule_page.add_routes(edit router)
   voting.add_routes(edit router)
   backend.add_sign_out(edit router, database)
   router.background(() => account_mail.send_codes(database))

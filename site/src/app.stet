@@ -8,6 +8,7 @@ import ./book_screen
 import ./people_screen
 import ./reset_screens
 import ./residents_screen
+import ./rule_screen
 import ./settings_screen
 import ./sign_in { SignInForm }
 import ./votes_screen

@@ -1,7 +1,7 @@
 // The words, colors and icons that stand for things on every screen.
 import icons { Icon }
 import ../../src/rule { Topic }
-import ../../src/vote { Choice }
+import ../../src/vote { Choice, Outcome }
 
 pub table topic_name(topic: Topic) -> Str {
   :guests => "Guests"
@@ -14,6 +14,13 @@ pub table choice_name(choice: Choice) -> Str {
   :yes     => "For"
   :no      => "Against"
   :abstain => "Abstain"
+}
+
+pub table outcome_name(outcome: Outcome) -> Str {
+  :passed        => "Passed"
+  :rejected      => "Rejected"
+  :too_few_voted => "Too few voted"
+  :withdrawn     => "Withdrawn"
 }
 
 pub fn length_name(months: Int) -> Text {
@@ -29,5 +36,11 @@ pub view TopicLabel(topic: Topic) {
       :other => <Icon name={icons.sofa}/>
     }
     {topic_name(topic)}
+  </span>
+}
+
+pub view OutcomeBadge(outcome: Outcome) {
+  <span class="badge" class.success={outcome is :passed} class.danger={outcome is :rejected}>
+    {outcome_name(outcome)}
   </span>
 }

@@ -59,14 +59,14 @@ pub view TimeLeft(rule: RuleView) {
   </div>
 }
 
-pub view RenewalButton(rule: RuleView) {
+pub view RenewalButton(rule: RuleView, links_to_vote: Bool = true) {
   live action_name = if rule.standing is :lost_support {
     "Call a fresh vote"
   } else {
     "Call a renewal vote"
   }
 
-  if rule.renewal is :not_due { return }
+  if rule.renewal is :not_due or (rule.renewal is :vote_open and not links_to_vote) { return }
   <div class="row renewal">
     if rule.renewal is :vote_open {
       <a

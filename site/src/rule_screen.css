@@ -1,0 +1,6 @@
+.wording { max-width: 44rem; gap: 0.6rem }
+.wording > p { font-size: 1.05rem }
+
+.history { display: grid; gap: 1.5rem; margin: 0; padding: 0; list-style: none }
+.history > li { max-width: 30rem; margin: 0; gap: 0.6rem; padding-inline-start: 1rem; border-inline-start: 2px solid var(--border) }
+.granted { font-weight: 600 }

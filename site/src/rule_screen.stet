@@ -1,0 +1,65 @@
+// One rule: its words, where it stands, its open vote and the votes that it has been through.
+import locale
+import ../../src/rule_page { PastVote }
+import ./labels { OutcomeBadge, TopicLabel, length_name }
+import ./layout { Shell }
+import ./rule_card { StandingBadge }
+import ./standing { SupportPanel, TermPanel }
+import ./tally { TallyChart }
+import ./vote_card { VoteCard }
+
+view RuleScreen(id: Text) at "/rules/{id}" in Shell {
+  live rule = await Server.rule_page.read(id)
+
+  <title>{@rule.wording.title}</title>
+  <main class="flow">
+    <div class="stack wording">
+      <div class="row">
+        <TopicLabel topic={@rule.wording.topic}/>
+        match (@rule.current, @rule.open_vote) {
+          (some(current), _) => <StandingBadge rule={current}/>
+          (none, some(_)) => <span class="badge">"Proposed"</span>
+          (none, none) => <span class="badge">"Never passed"</span>
+        }
+      </div>
+      <h1>{@rule.wording.title}</h1>
+      if not @rule.wording.details.is_blank() { <p class="typed">{@rule.wording.details}</p> }
+      <small class="muted">
+        "Proposed by {@rule.proposer} on {locale.date(@rule.proposed_on)}"
+      </small>
+    </div>
+    <div class="with-aside">
+      <div class="stack roomy">
+        if @rule.open_vote is some(open) {
+          <VoteCard key={open.count.number} open={open} shows_wording={false}/>
+        }
+        if not @rule.past_votes.is_empty() { <History votes={@rule.past_votes}/> }
+      </div>
+      if @rule.current is some(current) {
+        <aside class="stack"><TermPanel rule={current}/><SupportPanel rule={current}/></aside>
+      }
+    </div>
+  </main>
+}
+
+view History(votes: [PastVote]) {
+  <section class="stack">
+    <h2>"Past votes"</h2>
+    <ol class="history">
+      for i, past in votes key i {
+        <li class="stack">
+          <div class="row">
+            <OutcomeBadge outcome={past.outcome}/>
+            if past.granted is some(granted) {
+              <span class="granted">
+                "{length_name(granted.months)}, {locale.date(granted.starts)} to {locale.date(granted.last_day)}"
+              </span>
+            }
+          </div>
+          <TallyChart voters={past.voters}/>
+          <small class="muted">"Closed by {past.closer} on {locale.date(past.closed_on)}"</small>
+        </li>
+      }
+    </ol>
+  </section>
+}

@@ -1,0 +1,67 @@
+// The two things that keep a rule in force: its term and its supporters.
+import avatar { Avatar }
+import locale
+import ../../share/term_lengths { renewal_days, term_lengths }
+import ../../src/book { RuleView }
+import ./labels { length_name }
+import ./rule_card { RenewalButton, support_summary }
+
+pub view TermPanel(rule: RuleView) {
+  <section class="card stack" id="term">
+    <h2>"Term"</h2>
+    <Ladder reached={rule.months}/>
+    <p>{term_summary(rule)}</p>
+    if rule.renewal is :not_due and rule.last_day.plus_days(1 - renewal_days) is some(due_on) {
+      <small class="muted">"A vote to renew it can be called from {locale.date(due_on)}."</small>
+    }
+    <RenewalButton rule={rule} links_to_vote={false}/>
+  </section>
+}
+
+fn term_summary(rule: RuleView) -> Text {
+  last_day = locale.date(rule.last_day)
+  match rule.standing {
+    :in_force => "It runs through {last_day}, with {rule.days_left.with_noun("day", "days")} left."
+    :lost_support => "It would have run through {last_day}."
+    :lapsed => "It ended on {last_day}."
+  }
+}
+
+// The terms that a rule climbs through, each as tall as it is long.
+pub view Ladder(reached: Int) {
+  <ol class="ladder" aria-label="Each renewal doubles the term">
+    for months in term_lengths {
+      <li class.climbed={months <= reached} aria-current={if months == reached { "step" }}>
+        <span class="rung" style.height="{months * 6}px"></span>
+        {length_name(months)}
+      </li>
+    }
+  </ol>
+}
+
+pub view SupportPanel(rule: RuleView) {
+  <section class="card stack" id="support">
+    <h2>{support_summary(rule)}</h2>
+    <ul>
+      for person in rule.supporters {
+        <li class="row" class.gone={not person.lives_here}>
+          <Avatar name={person.name}/>
+          <span class="name">
+            {person.name} if not person.lives_here { " (moved out)" }
+          </span>
+        </li>
+      }
+    </ul>
+    if rule.standing is not :lapsed {
+      <small class="muted">{support_outlook(rule.spare_supporters)}</small>
+    }
+  </section>
+}
+
+fn support_outlook(spare: Int) -> Text {
+  if spare < 0 {
+    return "It isn't in force, since it needs more than half of them to live here."
+  }
+
+  "It will need a fresh vote if {(spare + 1).with_noun("of those here moves", "of those here move")} out."
+}

@@ -1,0 +1,57 @@
+// All that there is to know about one rule.
+import time { Date }
+import server/backend { Now, User }
+import ./access
+import ./account
+import ./book { RuleView }
+import ./open_votes { Voters, VoteView }
+import ./rule { ClosedVote, Wording }
+import ./state { State }
+import ./vote { Outcome }
+
+pub data GrantedTerm { months: Int, starts: Date, last_day: Date }
+
+pub data PastVote {
+  closer: Text,
+  closed_on: Date,
+  outcome: Outcome,
+  voters: Voters,
+  granted: GrantedTerm?,
+}
+
+fn PastVote.new(db: State, closed: ClosedVote) -> PastVote {
+  PastVote {
+    closer: account.name_of(db, closed.closer_id),
+    closed_on: closed.closed_on,
+    outcome: closed.outcome,
+    voters: Voters(db, closed.tally),
+    granted: closed.granted.map(it => GrantedTerm {
+      months: it.months,
+      starts: it.starts,
+      last_day: it.last_day(),
+    }),
+  }
+}
+
+pub data RulePage {
+  wording: Wording,
+  proposer: Text,
+  proposed_on: Date,
+  current: RuleView?,  // It's none if the rule has never passed.
+  open_vote: VoteView?,
+  past_votes: List<PastVote>,  // newest first
+}
+
+export query read(user: User, db: State, now: Now, id: Text) -> RulePage {
+  viewer = access.viewer(db, user)
+  saved = viewer.rule(db, id)
+  today = db.house.date_at(now)
+  RulePage {
+    wording: saved.wording,
+    proposer: account.name_of(db, saved.proposer_id),
+    proposed_on: saved.proposed_on,
+    current: book.describe(db, viewer, id, saved, today),
+    open_vote: open_votes.describe(db, viewer, id, saved, today),
+    past_votes: saved.closed_votes.reversed().map(closed => PastVote(db, closed)),
+  }
+}

@@ -1,0 +1,50 @@
+import test_tabs { css }
+import server/scenarios { day, wait }
+import ./account { joined }
+import ./main { play }
+import ./residents { moved_in, record_move_out }
+import ./voting { all_vote, close_vote, passed, proposed }
+
+test "a rule's page has its term, its supporters and its past votes" with scenarios, test_tabs {
+  play(() => {
+    (ann, bo, cy, di) = (moved_in("ann"), moved_in("bo"), moved_in("cy"), moved_in("di"))
+    id = passed([di, ann], "No drums")
+    wait(day * 20)
+    cy.send(Server.voting.call_vote(id))
+    all_vote([ann, bo, cy], id, :yes)
+    all_vote([di], id, :no)
+    tab = di.open_tab("/rules/{id}")
+    expect tab.has_text(css(".stakes"), "would give it 2 months, through May 31, 2027.")
+    expect close_vote(id) is :passed
+
+    tab.reload()
+    expect tab.is_visible("Proposed by di on Mar 1, 2027")
+    expect tab.texts(css(".ladder [aria-current]")) == ["2 months"]
+    expect tab.is_visible("It runs through May 31, 2027, with 72 days left.")
+    expect tab.is_visible("A vote to renew it can be called from May 18, 2027.")
+    expect tab.is_visible("It will need a fresh vote if 2 of those here move out.")
+    expect tab.texts(css(".granted"))
+      == ["2 months, Apr 1, 2027 to May 31, 2027", "1 month, Mar 1, 2027 to Mar 31, 2027"]
+
+    for name in ["ann", "cy"] { record_move_out(name) }
+    tab.reload()
+    expect tab.is_visible("Needs a fresh vote") and tab.is_visible("1 of 3 supporters still here")
+    expect tab.texts(css("#support .name")) == ["bo", "ann (moved out)", "cy (moved out)"]
+
+    // The record keeps the people who lived here at the time.
+    expect tab.texts(css(".history .tally p"))
+      == ["3 for: ann, bo, cy", "1 against: di", "2 for: ann, di", "2 not voted: bo, cy"]
+  })
+}
+
+test "a stranger can't tell a real rule's address from a wrong one" with scenarios {
+  play(() => {
+    (ann, mal) = (moved_in("ann"), joined("mal"))
+    for id in [proposed(ann, "No drums"), "nothing"] {
+      expect mal.send(Server.rule_page.read(id)) fails e and e.kind is :forbidden
+    }
+
+    expect ann.send(Server.rule_page.read("nothing")) fails e
+      and e.message == "There's no such rule."
+  })
+}
