@@ -48,3 +48,26 @@ test "a stranger can't tell a real rule's address from a wrong one" with scenari
       and e.message == "There's no such rule."
   })
 }
+
+test "a resident proposes a rule from an idea, withdraws it and rewords it"
+    with scenarios, test_tabs {
+  play(() => {
+    tab = moved_in("ann").open_tab("/")
+    tab.click("Propose a rule")
+    tab.click("No dishes left in the sink overnight")
+    tab.click("Put it to a vote")
+    expect tab.is_visible("Proposed") and tab.is_visible("Chores")
+    tab.click("Withdraw: No dishes left in the sink overnight")
+    tab.click("Withdraw it")
+    expect tab.is_visible("Never passed")
+
+    tab.click("Reword it and try again")
+    tab.type("The rule, in one line", " ")
+    tab.click("Put it to a vote")
+    expect tab.is_visible("State the rule in up to 120 characters.")
+    tab.type("The rule, in one line", "Wash up by noon")
+    tab.click("Put it to a vote")
+    expect tab.texts(css("h1")) == ["Wash up by noon"] and tab.is_visible("Chores")
+    expect tab.is_visible("A pan may soak until breakfast.")
+  })
+}

@@ -7,6 +7,12 @@ import ./rule { Rule, Wording }
 import ./state { State }
 import ./vote { Choice, Outcome }
 
+// What the form for a proposal starts with, which is the words of the rule that it's `like`.
+export query first_words(user: User, db: State, like: Text?) -> Wording? {
+  viewer = access.resident(db, user, "propose a rule")
+  viewer.rule(db, try like).wording
+}
+
 // Returns the new rule's id.
 export mutation propose(user: User, edit db: State, edit tx: Tx, wording: Wording) -> Text {
   _ = access.resident(db, user, "propose a rule")

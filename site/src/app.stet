@@ -6,6 +6,7 @@ import ./layout { Layout }
 import ./account_screen
 import ./book_screen
 import ./people_screen
+import ./propose_screen
 import ./reset_screens
 import ./residents_screen
 import ./rule_screen

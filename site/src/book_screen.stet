@@ -2,12 +2,15 @@
 // paper it has only those in force, for the fridge door.
 import icons { Icon }
 import locale
+import ../../src/account
 import ../../src/book { Book, RuleView }
 import ./labels { length_name }
 import ./layout { Shell }
+import ./navigation { ProposeLink }
 import ./rule_card { RenewalButton, RuleCard }
 
 view BookScreen() at "/" in Shell {
+  live me = await Server.account.me()
   live rules = await Server.book.read()
 
   <title>"{@rules.house_name}: house rules"</title>
@@ -21,6 +24,7 @@ view BookScreen() at "/" in Shell {
         <button class="ghost wide-only" on.click={Window.print()}>
           <Icon name={icons.printer}/>"Print for the fridge"
         </button>
+        if @me.is_resident { <ProposeLink/> }
       </div>
     </header>
     if not @rules.lost_support.is_empty() { <LostSupport rules={@rules.lost_support}/> }

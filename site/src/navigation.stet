@@ -29,3 +29,7 @@ pub view Navigation(is_steward: Bool) {
 fn current_if(section: Str) -> Literal? {
   if (router.segments().first() else "") == section { "page" } else { none }
 }
+
+pub view ProposeLink() {
+  <a class="button primary" href="/propose"><Icon name={icons.plus}/>"Propose a rule"</a>
+}

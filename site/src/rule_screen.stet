@@ -1,5 +1,6 @@
 // One rule: its words, where it stands, its open vote and the votes that it has been through.
 import locale
+import ../../src/account
 import ../../src/rule_page { PastVote }
 import ./labels { OutcomeBadge, TopicLabel, length_name }
 import ./layout { Shell }
@@ -9,6 +10,7 @@ import ./tally { TallyChart }
 import ./vote_card { VoteCard }
 
 view RuleScreen(id: Text) at "/rules/{id}" in Shell {
+  live me = await Server.account.me()
   live rule = await Server.rule_page.read(id)
 
   <title>{@rule.wording.title}</title>
@@ -27,6 +29,9 @@ view RuleScreen(id: Text) at "/rules/{id}" in Shell {
       <small class="muted">
         "Proposed by {@rule.proposer} on {locale.date(@rule.proposed_on)}"
       </small>
+      if @me.is_resident and @rule.current is none and @rule.open_vote is none {
+        <div><a class="button" href="/propose?like={id}">"Reword it and try again"</a></div>
+      }
     </div>
     <div class="with-aside">
       <div class="stack roomy">

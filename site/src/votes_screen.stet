@@ -2,6 +2,7 @@
 import ../../src/account
 import ../../src/open_votes
 import ./layout { Shell }
+import ./navigation { ProposeLink }
 import ./vote_card { VoteCard }
 
 view VotesScreen() at "/votes" in Shell {
@@ -17,6 +18,7 @@ view VotesScreen() at "/votes" in Shell {
           "A vote passes if at least half of the house takes part, and more are for it than against."
         </p>
       </hgroup>
+      if @me.is_resident { <ProposeLink/> }
     </header>
     if @votes.is_empty() {
       <p class="empty">"There's nothing to vote on right now."</p>

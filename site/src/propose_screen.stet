@@ -1,0 +1,89 @@
+// The form for a new rule. It can start from an idea, or from the words of an earlier proposal.
+import router
+import ../../src/rule { Topic, Wording }
+import ../../src/voting
+import ./labels { TopicLabel, topic_name }
+import ./layout { Field, Shell }
+
+const ideas: List<Wording> = [
+  Wording {
+    topic: :guests,
+    title: "Give a day's notice of overnight guests",
+    details: "Ask the house before anyone stays more than three nights in a row.",
+  },
+  Wording {
+    topic: :noise,
+    title: "Quiet from 10 pm to 7 am on weeknights",
+    details: "Use headphones, and don't start the washing machine after 9.",
+  },
+  Wording {
+    topic: :chores,
+    title: "No dishes left in the sink overnight",
+    details: "A pan may soak until breakfast.",
+  },
+]
+
+view ProposeScreen(like: Text? = none) at "/propose" in Shell {
+  live first_words = await Server.voting.first_words(like)
+  var idea: Wording? = none
+  live wording = if @idea is none { @first_words } else { @idea }
+
+  <title>"Propose a rule"</title>
+  <main class="flow">
+    <hgroup>
+      <h1>"Propose a rule"</h1>
+      <p>
+        "If it passes, the house tries it for a month. Each renewal then doubles its term, up to a year."
+      </p>
+    </hgroup>
+    <div class="with-aside">
+      <ProposalForm key={@wording?.title else ""} start={@wording}/>
+      <aside class="stack">
+        <h2>"Or start from an idea"</h2>
+        for offered in ideas key offered.title {
+          <button class="plain idea" aria-label={offered.title} on.click={@idea = offered}>
+            <TopicLabel topic={offered.topic}/>
+            <span class="rule-title">{offered.title}</span>
+          </button>
+        }
+      </aside>
+    </div>
+  </main>
+}
+
+view ProposalForm(start: Wording?) {
+  <form
+    class="card"
+    on.submit={
+      id = await Server.voting.propose(form)
+      router.push("/rules/{id}")
+    }
+  >
+    <label>
+      "Topic"
+      <select name="topic" value={(start?.topic else Topic.guests).name}>
+        for topic in Topic.all { <option value={topic.name}>{topic_name(topic)}</option> }
+      </select>
+    </label>
+    <Field
+      label="The rule, in one line"
+      name="title"
+      value={start?.title else ""}
+      required
+      autocomplete="off"
+    />
+    <div>
+      <label>
+        "Details or exceptions"
+        <textarea name="details" rows="4" value={start?.details else ""}></textarea>
+      </label>
+    </div>
+    <small class="muted">
+      "The words can't be changed afterward, so that everyone votes on the same thing. You can withdraw it until the vote is closed."
+    </small>
+    <footer>
+      <button type="button" class="ghost" on.click={router.push("/")}>"Cancel"</button>
+      <button class="primary">"Put it to a vote"</button>
+    </footer>
+  </form>
+}
