@@ -4,7 +4,8 @@
 @palette { color: #a8482a; gray: warm }
 
 :root {
-  --radius: 12px;
+  --radius: 8px;
+  --font-size: 15px;
   --font-heading: "Iowan Old Style", "Palatino Linotype", Palatino, Charter, Georgia, serif;
   --for: light-dark(#3d8560, #62b389);
   --against: light-dark(#c2473c, #e2796d);
@@ -12,15 +13,18 @@
 }
 
 .brand { font-family: var(--font-heading); font-size: 1.15rem }
+nav .badge { padding-inline: 0.4rem; border-radius: 1rem; background: var(--primary); color: var(--primary-foreground) }
 .account-link { display: flex; align-items: center; gap: 0.5rem; color: inherit; text-decoration: none }
 .account-link > .wide-only { max-width: 10rem; overflow: hidden; text-overflow: ellipsis; white-space: nowrap }
 
 main { overflow-wrap: anywhere }
+.stack > * { margin-block: 0 }
+.list.card { padding-block: 0.4rem }
 .roomy { gap: 2rem }
 .count { margin-inline-start: 0.25rem; color: var(--muted-foreground); font: 500 0.9rem var(--font-sans) }
 
 .with-aside { display: grid; grid-template-columns: minmax(0, 1fr); gap: 2rem; align-items: start }
-@media (width >= 56rem) { .with-aside { grid-template-columns: minmax(0, 1fr) 23rem } }
+@media screen and (width >= 56rem) { .with-aside { grid-template-columns: minmax(0, 1fr) 23rem } }
 
 .cards { display: grid; grid-template-columns: repeat(auto-fill, minmax(min(var(--card-width, 19rem), 100%), 1fr)); gap: 1rem }
 .cards.large { --card-width: 25rem }

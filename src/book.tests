@@ -28,13 +28,13 @@ test "the book puts each rule where it stands, and leaves out proposals" with sc
 
     tab = signed_in("ann").open_tab("/")
     expect shelves(tab) == ["Popular, New", "Cy's", "Old"]
-    expect tab.texts(css("h2 .count")) == ["1", "2", "1"]
+    expect tab.texts(css("h2 .count")) == ["2", "1", "1"]
     expect tab.texts(css("#in-force .badge")) == ["In force, 10 days left", "In force"]
     expect tab.texts(css(".time-left small"))
       == ["Through Apr 10, 2027", "Term: 1 month", "Through Apr 20, 2027", "Term: 1 month"]
     expect tab.attribute(css(".due .sand"), "style")?.contains("32%") == true  // 10 days of 31
     expect tab.texts(css(".support small"))
-      == ["1 of 2", "2 of 3", "2 of 2"].map(it => "{it} supporters still here")
+      == ["2 of 3", "2 of 2", "1 of 2"].map(it => "{it} supporters still here")
     expect tab.is_visible("Its term of 1 month ended on Mar 31, 2027")
     expect tab.is_visible("Call a renewal vote: Popular")
       and tab.is_visible("Call a renewal vote: Old")

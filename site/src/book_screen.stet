@@ -8,6 +8,7 @@ import ./labels { length_name }
 import ./layout { Shell }
 import ./navigation { ProposeLink }
 import ./rule_card { RenewalButton, RuleCard }
+import ./standing { HowItWorks }
 
 view BookScreen() at "/" in Shell {
   live me = await Server.account.me()
@@ -27,14 +28,19 @@ view BookScreen() at "/" in Shell {
         if @me.is_resident { <ProposeLink/> }
       </div>
     </header>
-    if not @rules.lost_support.is_empty() { <LostSupport rules={@rules.lost_support}/> }
-    <InForce rules={@rules.in_force}/>
-    if not @rules.lapsed.is_empty() { <Lapsed rules={@rules.lapsed}/> }
+    <div class="with-aside">
+      <InForce rules={@rules.in_force}/>
+      <aside class="stack roomy screen-only">
+        if not @rules.lost_support.is_empty() { <LostSupport rules={@rules.lost_support}/> }
+        if not @rules.lapsed.is_empty() { <Lapsed rules={@rules.lapsed}/> }
+        <section class="stack"><h2>"How it works"</h2><HowItWorks/></section>
+      </aside>
+    </div>
   </main>
 }
 
 view InForce(rules: [RuleView]) {
-  <section id="in-force">
+  <section id="in-force" class="stack">
     <h2>"In force " <span class="count">"{rules.size}"</span></h2>
     if rules.is_empty() { <p class="empty">"No rules are in force."</p> }
     <div class="cards">
@@ -44,7 +50,7 @@ view InForce(rules: [RuleView]) {
 }
 
 view LostSupport(rules: [RuleView]) {
-  <section id="lost-support" class="screen-only">
+  <section id="lost-support" class="stack">
     <hgroup>
       <h2>"Needs a fresh vote " <span class="count">"{rules.size}"</span></h2>
       <p>"Not in force, because half or more of those who voted for them have moved out."</p>
@@ -56,14 +62,14 @@ view LostSupport(rules: [RuleView]) {
 }
 
 view Lapsed(rules: [RuleView]) {
-  <section id="lapsed" class="screen-only">
+  <section id="lapsed" class="stack">
     <hgroup>
       <h2>"Lapsed " <span class="count">"{rules.size}"</span></h2>
       <p>"Their terms ran out. If you miss one, a vote can bring it back."</p>
     </hgroup>
-    <ul class="list">
+    <ul class="stack">
       for rule in rules {
-        <li>
+        <li class="stack">
           <div>
             <h3 class="rule-title"><a href="/rules/{rule.id}">{rule.wording.title}</a></h3>
             <small class="ended">

@@ -12,10 +12,12 @@ view PeopleScreen() at "/people" in Shell {
 
   <title>"Accounts"</title>
   <main class="flow">
-    <hgroup>
-      <h1>"Accounts"</h1>
-      <p>"Disabling an account stops its owner from signing in, but doesn't move them out."</p>
-    </hgroup>
+    <header>
+      <hgroup>
+        <h1>"Accounts"</h1>
+        <p>"Disabling an account stops its owner from signing in, but doesn't move them out."</p>
+      </hgroup>
+    </header>
     <div class="columns">
       <section class="wide">
         <h2>"Everyone with an account"</h2>

@@ -30,12 +30,14 @@ view ProposeScreen(like: Text? = none) at "/propose" in Shell {
 
   <title>"Propose a rule"</title>
   <main class="flow">
-    <hgroup>
-      <h1>"Propose a rule"</h1>
-      <p>
-        "If it passes, the house tries it for a month. Each renewal then doubles its term, up to a year."
-      </p>
-    </hgroup>
+    <header>
+      <hgroup>
+        <h1>"Propose a rule"</h1>
+        <p>
+          "If it passes, the house tries it for a month. Each renewal then doubles its term, up to a year."
+        </p>
+      </hgroup>
+    </header>
     <div class="with-aside">
       <ProposalForm key={@wording?.title else ""} start={@wording}/>
       <aside class="stack">

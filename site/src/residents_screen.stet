@@ -13,10 +13,12 @@ view ResidentsScreen() at "/housemates" in Shell {
 
   <title>"Housemates"</title>
   <main class="flow">
-    <hgroup>
-      <h1>"Housemates"</h1>
-      <p>"Only the people who live here now can propose rules and vote on them."</p>
-    </hgroup>
+    <header>
+      <hgroup>
+        <h1>"Housemates"</h1>
+        <p>"Only the people who live here now can propose rules and vote on them."</p>
+      </hgroup>
+    </header>
     <div class="with-aside">
       <div class="stack roomy">
         <CurrentList people={@household.current} may_move={@me.is_steward}/>

@@ -1,5 +1,6 @@
-.rule { display: flex; flex-direction: column; gap: 0.6rem; break-inside: avoid }
-.rule > footer { display: grid; gap: 0.75rem; margin-block-start: auto; padding-block-start: 0.5rem }
+.rule { display: flex; flex-direction: column; gap: 0.6rem; border-top: 4px solid var(--topic); break-inside: avoid }
+.rule > * { margin: 0 }
+.rule > footer { display: grid; grid-template-columns: minmax(0, 1fr); gap: 0.75rem; margin-block-start: auto; padding-block-start: 0.5rem }
 .suspended { border: 1px dashed var(--against); background: none; box-shadow: none }
 
 .time-left { display: grid; grid-template-columns: 1fr auto; gap: 0.3rem }

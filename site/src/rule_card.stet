@@ -9,7 +9,10 @@ import ../../src/voting
 import ./labels { TopicLabel, length_name }
 
 pub view RuleCard(rule: RuleView) {
-  <article class="card rule" class.suspended={rule.standing is not :in_force}>
+  <article
+    class="card rule topic-{rule.wording.topic.name}"
+    class.suspended={rule.standing is not :in_force}
+  >
     <div class="row">
       <TopicLabel topic={rule.wording.topic}/><span class="end"><StandingBadge rule={rule}/></span>
     </div>

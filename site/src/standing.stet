@@ -27,8 +27,15 @@ fn term_summary(rule: RuleView) -> Text {
   }
 }
 
+pub view HowItWorks() {
+  <Ladder reached={12}/>
+  <p class="muted">
+    "A new rule lasts one month, and each renewal doubles its term, up to a year. It comes up early if half of those who voted for it move out."
+  </p>
+}
+
 // The terms that a rule climbs through, each as tall as it is long.
-pub view Ladder(reached: Int) {
+view Ladder(reached: Int) {
   <ol class="ladder" aria-label="Each renewal doubles the term">
     for months in term_lengths {
       <li class.climbed={months <= reached} aria-current={if months == reached { "step" }}>
