@@ -1,9 +1,14 @@
-// These scenes call the server directly, as anyone could.
-import server/scenarios { TestClient }
+// Most of these scenes call the server directly, as anyone could.
+import tasks
+import test_tabs
+import server/scenarios { TestClient, becomes_true, day, kill, start, wait }
 import ./account { joined, signed_in }
 import ./main { play }
+import ./people { id_of, invited }
 import ./residents { moved_in, record_move_out }
 import ./rule { Title, Topic, wording }
+import ./rule_page
+import ./book
 
 // Returns the rule's id.
 pub fn proposed(resident: TestClient, title: Title, topic: Topic = :noise) -> Text {
@@ -82,5 +87,108 @@ test "someone who votes and then moves out doesn't decide the vote" with scenari
     expect signed_in("admin").send(Server.voting.close(Seen.of(before_the_move))) fails e
       and e.message.contains("The count has changed")
     expect close_vote(id) is :rejected
+  })
+}
+
+// ## Closing a renewal twice
+
+// Returns Ann, and the id of her rule from March 1, whose first renewal is ready to pass.
+fn ready_to_renew() -> (TestClient, Text) {
+  ann = moved_in("ann")
+  id = passed([ann], "No drums")
+  wait(day * 20)
+  ann.send(Server.voting.call_vote(id))
+  all_vote([ann], id, :yes)
+  (ann, id)
+}
+
+fn expect_one_renewal(ann: TestClient, id: Str) {
+  page = ann.send(Server.rule_page.read(id))
+  current = page.current else panic("the rule has passed")
+  expect page.past_votes.size == 2 and current.months == 2 and "{current.last_day}" == "2027-05-31"
+}
+
+test "a second close is refused, even after a restart and during the next vote" with scenarios {
+  play(() => {
+    (ann, id) = ready_to_renew()
+    closing = Server.voting.close(Seen.of(count_of(id)))
+    expect signed_in("admin").send(closing) is :passed
+    kill()
+    start([])
+    expect signed_in("admin").send(closing) fails e and e.message.contains("already been closed")
+    expect_one_renewal(ann, id)
+
+    // The next renewal has just the same count, so only its number tells it apart.
+    wait(day * 60)
+    ann_in_may = signed_in("ann")
+    ann_in_may.send(Server.voting.call_vote(id))
+    all_vote([ann_in_may], id, :yes)
+    expect signed_in("admin").send(closing) fails e and e.message.contains("already been closed")
+    expect_one_renewal(ann_in_may, id)
+  })
+}
+
+test "of three stewards who close a renewal at once, one succeeds" with scenarios {
+  play(() => {
+    (ann, id) = ready_to_renew()
+    stewards = ["sam", "sue", "sid"].map(name => invited(name, :steward).0)
+    closing = Server.voting.close(Seen.of(count_of(id)))
+    replies = simulate(only: [], () => tasks.map_index(3, i => stewards[i].post_call(closing)))
+    expect replies.count(reply => reply.status() == 200) == 1
+    expect replies.count(reply => reply.contains("already been closed")) == 2
+    expect_one_renewal(ann, id)
+  })
+}
+
+test "a renewal counts once, even if the server crashes or its disk fails" with scenarios {
+  play(() => {
+    (ann, id) = ready_to_renew()
+    closing = Server.voting.close(Seen.of(count_of(id)))
+    same_call = signed_in("admin").with_header("idempotency-key", "closing")
+    _ = simulate(() => same_call.post_call(closing))
+    expect same_call.send(closing) is :passed
+    expect_one_renewal(ann, id)
+  })
+}
+
+test "a renewal counts once, whatever the network does" with scenarios, test_tabs {
+  play(() => {
+    (ann, id) = ready_to_renew()
+    tab = signed_in("admin").open_tab("/votes")
+    tab.click("Close vote: No drums")
+    tab.set_network(each(:lost_request(1), :lost_reply(1), :repeat(5s)))
+    tab.click("Close the vote")
+    expect becomes_true(30s, () => tab.is_visible("The vote passed, and the rule is in force."))
+    wait(45s)
+    expect_one_renewal(ann, id)
+  })
+}
+
+// ## Acting at once
+
+test "ballots that race with a move are all counted, but for the leaver's" with scenarios {
+  play(() => {
+    voters = ["ann", "bo", "cy", "di"].map(name => moved_in(name))
+    (id, steward) = (proposed(voters[0], "No drums"), signed_in("admin"))
+    var requests = voters.map(voter => voter.new_call(Server.voting.cast(id, 1, :yes)))
+    requests.push(steward.new_call(Server.residents.move_out(id_of(steward, "di"))))
+    _ = simulate(only: [], () => tasks.map_index(requests.size, i => requests[i].send()))
+    expect close_vote(id) is :passed
+    supporters = copy steward.send(Server.book.read()).in_force[0].supporters
+    expect supporters.map(it => it.name) == ["ann", "bo", "cy"]
+  })
+}
+
+test "a resident whose ballot arrives just too late is told so" with scenarios, test_tabs {
+  play(() => {
+    (ann, id) = ready_to_renew()
+    tab = ann.open_tab("/votes")
+    tab.set_network(:late_request(1s))
+    tab.click("Against: No drums")
+    expect close_vote(id) is :passed
+    expect becomes_true(
+      5s,
+      () => tab.is_visible("That vote has already been closed, so nothing was changed."),
+    )
   })
 }
