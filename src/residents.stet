@@ -4,20 +4,28 @@ import time { Date }
 import server/backend { Now, Staff, User }
 import ./access
 import ./account
+import ./roles { Role }
+import ./rule { Rule }
 import ./state { database, State }
 
-pub data Resident { key id: Text, name: Text, moved_in: Date }
+// `rules_at_stake` has the titles of the rules that would need a fresh vote if they moved out
+// today.
+pub data Resident { key id: Text, name: Text, moved_in: Date, rules_at_stake: List<Text> }
+
 pub data FormerResident { key id: Text, name: Text, moved_out: Date }
 
 // Those who have lived here longest come first, and so do those who left most recently.
-pub data Household { current: List<Resident>, former: List<FormerResident> }
+pub data Household { current: List<Resident>, former: List<FormerResident>, stewards: List<Text> }
 
-export query list(user: User, db: State) -> Household {
-  _ = access.viewer(db, user)
+export query list(user: User, now: Now) -> Household {
+  db = database.state()
+  rules = access.viewer(db, user).rules(db).map(((_, saved)) => saved)
+  today = db.house.date_at(now)
   current = db.residents.all().map(row => Resident {
     id: row.key(),
     name: account.name_of(db, row.key()),
     moved_in: row.value(),
+    rules_at_stake: at_stake(rules, db.resident_ids(), row.key(), today),
   })
 
   former = db.departures.all().map(row => FormerResident {
@@ -29,7 +37,25 @@ export query list(user: User, db: State) -> Household {
   Household {
     current: current.sorted_by(person => (person.moved_in, person.name[..])),
     former: former.sorted_by(person => person.moved_out).reversed(),
+    stewards: steward_names(db),
   }
+}
+
+fn at_stake(rules: [Rule], residents: [Text], leaver_id: Str, today: Date) -> List<Text> {
+  staying = residents.filter(id => id != leaver_id)
+  falling = rules.filter(saved => {
+    saved.term is some(latest)
+      and latest.standing(residents, today) is :in_force
+      and latest.standing(staying, today) is :lost_support
+  })
+
+  falling.map(saved => Text(saved.wording.title))
+}
+
+fn steward_names(db: State) -> List<Text> {
+  accounts = database.members().list().items
+  stewards = accounts.filter(it => it.role >= Role.steward.rank() and not it.disabled)
+  stewards.map(it => account.name_of(db, it.id)).sorted()
 }
 
 // Anyone can join under any name, so a steward goes by the address, which has been confirmed.

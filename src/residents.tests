@@ -2,7 +2,9 @@ import test_tabs { css }
 import server/scenarios { TestClient, anonymous, becomes_true, day, wait }
 import ./account { joined, signed_in }
 import ./main { play }
-import ./people { id_of }
+import ./people { id_of, invited }
+import ./voting { passed }
+import ./book
 
 // Has someone join, and moves them in.
 pub fn moved_in(name: Str) -> TestClient {
@@ -82,5 +84,25 @@ test "an invitation can move someone in, and withdrawing it undoes that" with sc
     expect tab.texts(css(".current li strong")) == ["ann"]
     steward.send(Server.people.withdraw(id_of(steward, "ann")))
     expect steward.send(Server.residents.list()).current.is_empty()
+  })
+}
+
+test "a steward is told which rules a move will end, and can undo it" with scenarios, test_tabs {
+  play(() => {
+    (ann, bo, cy) = (moved_in("ann"), moved_in("bo"), moved_in("cy"))
+    _ = (passed([ann, bo, cy], "Everyone's"), passed([ann, bo], "Ann's"), passed([bo, cy], "Cy's"))
+    tab = invited("sam", :steward).0.open_tab("/housemates")
+    expect tab.has_text(css("hgroup"), "by Admin and sam.")
+    tab.click("Move out ann")
+    expect tab.texts(css("dialog .rule-title")) == ["Ann's"]
+    tab.click("Move out")
+    expect bo.send(Server.book.read()).lost_support.map(it => it.wording.title) == ["Ann's"]
+
+    // A rule that has already stopped isn't listed again.
+    tab.click("Move out bo")
+    expect tab.texts(css("dialog .rule-title")) == ["Everyone's", "Cy's"]
+    tab.click("Cancel")
+    tab.click("Move ann back in")
+    expect bo.send(Server.book.read()).in_force.size == 3
   })
 }

@@ -16,7 +16,9 @@ view ResidentsScreen() at "/housemates" in Shell {
     <header>
       <hgroup>
         <h1>"Housemates"</h1>
-        <p>"Only the people who live here now can propose rules and vote on them."</p>
+        <p>
+          "Only the people who live here now can vote. " "Votes are closed, and this list is kept, by {locale.list(@household.stewards)}."
+        </p>
       </hgroup>
     </header>
     <div class="with-aside">
@@ -52,26 +54,42 @@ view CurrentList(people: [Resident], may_move: Bool) {
 }
 
 view ResidentRow(person: Resident, may_move: Bool) {
-  fn move_out() {
-    detail = "They'll no longer be able to vote or read the rule book."
-    if await dialog.confirm(
-      "Has {person.name} moved out?",
-      detail,
-      accept: "Move out",
-      is_destructive: true,
-    ) {
-      await Server.residents.move_out(person.id)
-    }
-  }
+  var is_asking = false
 
   <li>
     <Person name={person.name} note="Since {locale.date(person.moved_in)}"/>
     if may_move {
-      <button class="small" aria-label="Move out {person.name}" on.click={await move_out()}>
+      <button class="small" aria-label="Move out {person.name}" on.click={@is_asking = true}>
         "Move out…"
       </button>
     }
+    if @is_asking {
+      <MoveOutDialog person={person} on.close={@is_asking = false}/>
+    }
   </li>
+}
+
+view MoveOutDialog(person: Resident, on.close) {
+  <dialog.Dialog aria-label="Has {person.name} moved out?" on.close={on.close()}>
+    <div class="stack">
+      <h2>"Has {person.name} moved out?"</h2>
+      <p>"They won't be able to vote, and their ballots in open votes won't count."</p>
+      if person.rules_at_stake.is_empty() {
+        <p class="alert">"Every rule that's in force will stay in force."</p>
+      } else {
+        <p class="alert warning">
+          "{person.rules_at_stake.size.with_noun("rule", "rules")} will stop at once, and need a fresh vote:"
+        </p>
+        for i, title in person.rules_at_stake key i { <p class="rule-title">{title}</p> }
+      }
+      <div class="row">
+        <button class="end" autofocus on.click={on.close()}>"Cancel"</button>
+        <button class="danger" on.click={await Server.residents.move_out(person.id)}>
+          "Move out"
+        </button>
+      </div>
+    </div>
+  </dialog.Dialog>
 }
 
 view FormerList(people: [FormerResident], may_move: Bool) {
