@@ -5,7 +5,7 @@ import server/backend { User }
 import server/private_rows { Reader }
 import ./roles { Role }
 import ./rule { Rule }
-import ./state { State }
+import ./state { Comment, State }
 
 // Someone who may read about the house. Only this module can make one.
 pub check Viewer {
@@ -62,3 +62,9 @@ pub fn Viewer.rules(self, db: State) -> List<(Text, Rule)> {
 pub fn Viewer.may_withdraw(self, proposal: Rule) -> Bool {
   @is_resident and proposal.proposer_id == @id
 }
+
+pub fn Viewer.comment(self, db: State, rule_id: Str, id: Str) -> Comment? {
+  state.contents(db.comments.get((rule_id, id)), @reader)
+}
+
+pub fn Viewer.may_delete(self, comment: Comment) -> Bool { comment.author_id == @id }

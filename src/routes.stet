@@ -4,6 +4,7 @@ import server/http
 import ./account
 import ./account_mail
 import ./book
+import ./comments
 import ./house
 import ./open_votes
 import ./people
@@ -24,6 +25,7 @@ pub fn config() -> http.Config {
 pub fn add(edit router: backend.Router) {
   account.add_routes(edit router)
   book.add_routes(edit router)
+  comments.add_routes(edit router)
   house.add_routes(edit router)
   open_votes.add_routes(edit router)
   people.add_routes(edit router)

@@ -25,6 +25,11 @@ pub fn House.date_at(self, now: Moment) -> Date {
   zone.to_local(now).date
 }
 
+pub type CommentText = Text
+  where not it.is_blank() and it.char_count() <= 1_000, "Write a comment of up to 1,000 characters."
+
+pub data Comment { author_id: Text, written: Moment, text: CommentText }
+
 // The house owns all of the private rows, and `access.viewer` decides who may read for it.
 pub const row_owner = "house"
 
@@ -42,6 +47,9 @@ pub type State {
 
   // Every rule that has been proposed, with its ballots, by id.
   pub book: store.Table<Text, Private<Rule>> = store.Table(),
+
+  // By the rule's id and the comment's.
+  pub comments: store.Table<(Text, Text), Private<Comment>> = store.Table(),
 }
 
 pub State is store.Tables
@@ -94,7 +102,7 @@ pub State is saved_state.Stored {
   // This runs after every change, whichever mutation, job or sign-up made it. If a rule is broken,
   // nothing is saved.
   fn rules(before: State, after: State, edit tx: saved_state.Tx) {
-    State { house, names, residents, departures, book: _ } = after
+    State { house, names, residents, departures, book: _, comments } = after
     is_steward = tx.role >= Role.steward.rank()
 
     tx.guard_rule(
@@ -112,6 +120,13 @@ pub State is saved_state.Stored {
     proved require kept_residents
 
     reader = private_rows.read_as(row_owner)
+    only_own_comments = comments.all_changes(before.comments, (_, old_row, new_row) => {
+      (old_row is none or contents(old_row, reader)?.author_id == tx.user_id)
+        and (new_row is none or contents(new_row, reader)?.author_id == tx.user_id)
+    })
+
+    tx.guard_rule("only its author adds or removes a comment", only_own_comments)
+
     is_record_kept = all_rule_changes(before, after, tx, reader, it => it.keeps_the_record())
     kept_record = tx.keeps_rule("a rule's words and its closed votes never change", is_record_kept)
     proved require kept_record

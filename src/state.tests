@@ -18,6 +18,7 @@ fn sample_house() -> State {
   house.book.insert("winning", Private(row_owner, up_for_renewal(:yes)))
   house.book.insert("losing", Private(row_owner, up_for_renewal(:no)))
   house.book.insert("renewed", Private(row_owner, renewed))
+  house.comments.insert(("due", "1"), comment_by("ann"))
   house
 }
 
@@ -40,6 +41,10 @@ fn proposal_by(id: Str) -> Private<Rule> {
   Private(row_owner, Rule(wording("No drums"), id, today))
 }
 
+fn comment_by(author_id: Str) -> Private<Comment> {
+  Private(row_owner, Comment { author_id, written: today.start_of_day(), text: "Agreed." })
+}
+
 fn close_renewal(edit saved: Rule) { _ = saved.close(2, "sam", everyone, today) }
 
 test "only a steward can set someone else's name" {
@@ -56,6 +61,12 @@ test "only a steward changes who lives here" {
 test "only a steward changes the house's settings" {
   expect is_allowed("sam", db => { db.house.time_zone = "Asia/Tokyo" })
   expect not is_allowed("ann", db => { db.house.time_zone = "Asia/Tokyo" })
+}
+
+test "only its author adds or removes a comment" {
+  expect is_allowed("ann", db => db.comments.remove(("due", "1")))
+  expect not is_allowed(each("bo", "sam"), db => db.comments.remove(("due", "1")))
+  expect not is_allowed("bo", db => db.comments.put(("due", "2"), comment_by("ann")))
 }
 
 test "a rule's words and its closed votes never change" {

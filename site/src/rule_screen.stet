@@ -1,7 +1,9 @@
 // One rule: its words, where it stands, its open vote and the votes that it has been through.
 import locale
 import ../../src/account
+import ../../src/comments
 import ../../src/rule_page { PastVote }
+import ./discussion { Discussion }
 import ./labels { OutcomeBadge, TopicLabel, length_name }
 import ./layout { Shell }
 import ./rule_card { StandingBadge }
@@ -12,6 +14,7 @@ import ./vote_card { VoteCard }
 view RuleScreen(id: Text) at "/rules/{id}" in Shell {
   live me = await Server.account.me()
   live rule = await Server.rule_page.read(id)
+  live said = await Server.comments.list(id)
 
   <title>{@rule.wording.title}</title>
   <main class="flow">
@@ -38,6 +41,7 @@ view RuleScreen(id: Text) at "/rules/{id}" in Shell {
         if @rule.open_vote is some(open) {
           <VoteCard key={open.count.number} open={open} shows_wording={false}/>
         }
+        <Discussion rule_id={id} said={@said} may_comment={@me.is_resident}/>
         if not @rule.past_votes.is_empty() { <History votes={@rule.past_votes}/> }
       </div>
       if @rule.current is some(current) {
