@@ -6,6 +6,7 @@ import ./account_mail
 import ./book
 import ./comments
 import ./house
+import ./minutes
 import ./open_votes
 import ./people
 import ./reset
@@ -27,6 +28,7 @@ pub fn add(edit router: backend.Router) {
   book.add_routes(edit router)
   comments.add_routes(edit router)
   house.add_routes(edit router)
+  minutes.add_routes(edit router)
   open_votes.add_routes(edit router)
   people.add_routes(edit router)
   reset.add_routes(edit router)

@@ -15,6 +15,9 @@ pub view Navigation(is_steward: Bool) {
         <span class="badge primary" title="Waiting for your ballot">"{@to_cast}"</span>
       }
     </a>
+    <a href="/minutes" aria-current={current_if("minutes")}>
+      <Icon name={icons.scroll_text}/>"Minutes"
+    </a>
     <a href="/housemates" aria-current={current_if("housemates")}>
       <Icon name={icons.users}/>"Housemates"
     </a>

@@ -1,0 +1,43 @@
+// A table of every closed vote, to search and sort.
+import locale
+import extra/data_table { DataTable, FilterOption, column }
+import ../../src/minutes
+import ../../src/rule { Topic }
+import ../../src/vote { Outcome }
+import ./labels { OutcomeBadge, TopicLabel, length_name, outcome_name, topic_name }
+import ./layout { Shell }
+
+view MinutesScreen() at "/minutes" in Shell {
+  live closed = await Server.minutes.list()
+  live topics = Topic.all.map(it => FilterOption { value: it.name, label: topic_name(it) })
+  live outcomes = Outcome.all.map(it => FilterOption { value: it.name, label: outcome_name(it) })
+  live columns = [
+    column("title", "Rule", cell_class: "wrap"),
+    column("topic", "Topic", options: @topics),
+    column("closed_on", "Closed"),
+    column("outcome", "Result", options: @outcomes),
+    column("yes", "For"),
+    column("no", "Against"),
+    column("months", "Term"),
+  ]
+  live table = data_table.table(@closed, it => "{it.rule_id}/{it.number}", @columns)
+
+  <title>"Minutes"</title>
+  <main class="flow">
+    <header>
+      <hgroup><h1>"Minutes"</h1><p>"Every vote that the house has closed."</p></hgroup>
+    </header>
+    <DataTable table={@table} label="Closed votes" empty="No vote has been closed yet.">
+      view cell(minute, field) {
+        match field {
+          "title" => <a class="row-link" href="/rules/{minute.rule_id}">{minute.title}</a>
+          "topic" => <TopicLabel topic={minute.topic}/>
+          "closed_on" => "{locale.date(minute.closed_on)}"
+          "outcome" => <OutcomeBadge outcome={minute.outcome}/>
+          "months" => "{minute.months.map(length_name) else "None"}"
+          else => "{@table.cell_text(minute, field)}"
+        }
+      }
+    </DataTable>
+  </main>
+}
