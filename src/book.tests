@@ -2,7 +2,7 @@
 // again after a long wait.
 import calls { Edit }
 import test_tabs { BrowserTab, css }
-import server/scenarios { day, wait }
+import server/scenarios { TestClient, day, wait }
 import ./account { signed_in }
 import ./house { Settings }
 import ./main { play }
@@ -99,3 +99,20 @@ test "a rule that the house won't renew stays in force for the rest of its term"
       and tab.is_visible("The house voted not to renew it.")
   })
 }
+
+test "each person is prompted for what's theirs to do" with scenarios, test_tabs {
+  play(() => {
+    (ann, bo, steward) = (moved_in("ann"), moved_in("bo"), signed_in("admin"))
+    expect prompts(ann) == ["Propose the first rule"]
+    expect prompts(steward)
+      == ["Name the house and set its time zone", "Move in everyone who lives here"]
+    all_vote([ann, bo], proposed(ann, "No drums"), :yes)
+    all_vote([ann], proposed(ann, "No tubas"), :no)
+    _ = proposed(ann, "No gongs")
+    expect prompts(ann) == ["1 vote is waiting for your ballot"]
+    expect prompts(bo) == ["2 votes are waiting for your ballot"]
+    expect prompts(steward) == ["1 vote is ready to close"]
+  })
+}
+
+fn prompts(person: TestClient) -> List<Text> { person.open_tab("/").texts(css(".prompts a")) }

@@ -12,8 +12,8 @@ import ./reset_screens
 import ./residents_screen
 import ./rule_screen
 import ./settings_screen
-import ./sign_in { SignInForm }
 import ./votes_screen
+import ./welcome { ClosedDoor, Welcome }
 
 // The page's settings, which an ordinary app leaves as they are.
 const config = site.Config {}
@@ -23,11 +23,8 @@ const config = site.Config {}
 view ErrorPage(error: CallError) at else in Layout {
   // If a session has just ended, the layout is already offering a sign-in.
   if error.kind is :signed_out and not Server.session_ended {
-    <main class="flow narrow"><SignInForm/></main>
+    <Welcome/>
   } else {
-    <main class="flow narrow">
-      <h1>{error.message}</h1>
-      <a href="/">"Go to the rule book"</a>
-    </main>
+    <ClosedDoor error={error}/>
   }
 }

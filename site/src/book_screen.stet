@@ -4,15 +4,18 @@ import icons { Icon }
 import locale
 import ../../src/account
 import ../../src/book { Book, RuleView }
+import ../../src/open_votes
 import ./labels { length_name }
 import ./layout { Shell }
 import ./navigation { ProposeLink }
+import ./prompts { Prompts }
 import ./rule_card { RenewalButton, RuleCard }
 import ./standing { HowItWorks }
 
 view BookScreen() at "/" in Shell {
   live me = await Server.account.me()
   live rules = await Server.book.read()
+  live votes = await Server.open_votes.list()
 
   <title>"{@rules.house_name}: house rules"</title>
   <main class="flow">
@@ -28,6 +31,7 @@ view BookScreen() at "/" in Shell {
         if @me.is_resident { <ProposeLink/> }
       </div>
     </header>
+    <Prompts me={@me} rules={@rules} votes={@votes}/>
     <div class="with-aside">
       <InForce rules={@rules.in_force}/>
       <aside class="stack roomy screen-only">

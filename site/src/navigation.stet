@@ -2,10 +2,11 @@
 import icons { Icon }
 import router
 import ../../src/open_votes
+import ./prompts { ballots_to_cast }
 
 pub view Navigation(is_steward: Bool) {
   live votes = Server.open_votes.list()
-  live to_cast = @votes?.count(open => open.may_vote and open.my_choice is none) else 0
+  live to_cast = ballots_to_cast(@votes else [])
 
   <nav aria-label="Main">
     <a href="/" aria-current={current_if("")}><Icon name={icons.book_open}/>"Rules"</a>
