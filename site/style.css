@@ -18,8 +18,9 @@ nav .badge { padding-inline: 0.4rem; border-radius: 1rem; background: var(--prim
 .account-link > .wide-only { max-width: 10rem; overflow: hidden; text-overflow: ellipsis; white-space: nowrap }
 
 main { overflow-wrap: anywhere }
-.stack > * { margin-block: 0 }
+.stack > :where(:not(dialog)) { margin-block: 0 }
 .list.card { padding-block: 0.4rem }
+.list.card > li { align-items: center; gap: 0.6rem }
 .roomy { gap: 2rem }
 .count { margin-inline-start: 0.25rem; color: var(--muted-foreground); font: 500 0.9rem var(--font-sans) }
 
@@ -39,7 +40,7 @@ main { overflow-wrap: anywhere }
 .topic-chores { --topic: light-dark(#17727a, #6fcdd4) }
 .topic-other { --topic: light-dark(#7a5c32, #d6b689) }
 
-@media print { .screen-only { display: none } }
+@media print { .screen-only { display: none !important } }
 
 .sign-in { width: 100%; max-width: 24rem; margin-inline: auto }
 .signed-out { visibility: hidden }

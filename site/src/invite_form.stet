@@ -16,16 +16,16 @@ pub view InviteForm(may_give_roles: Bool) {
   >
     <Field label="Their name" name="name" required autocomplete="off"/>
     <Field label="Their email" name="email" type="email" required autocomplete="off"/>
-    <label>
-      "Their role"
-      <select name="role">
-        for role in Role.all.filter(it => may_give_roles or it is :member) key role {
-          <option value={role}>{role.name}</option>
-        }
-      </select>
-    </label>
     if may_give_roles {
-      <small class="muted">"An admin can demote or disable any other admin, including you."</small>
+      <label>
+        "Their role"
+        <select name="role">
+          for role in Role.all key role { <option value={role}>{role.name}</option> }
+        </select>
+      </label>
+      <p class="muted">"An admin can demote or disable any other admin, including you."</p>
+    } else {
+      <input type="hidden" name="role" value="member"/>
     }
     <label><input type="checkbox" name="moves_in" checked/> "They live here now"</label>
     <button class="primary">"Invite"</button>

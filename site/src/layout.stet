@@ -38,7 +38,7 @@ pub view Shell(children: view()) in Layout {
     <header>
       <a class="brand" href="/"><Icon name={icons.hourglass}/>"House Rules"</a>
       if @me.may_read { <Navigation is_steward={@me.is_steward}/> }
-      <div class="row end">
+      <div class="row end screen-only">
         <a class="account-link" href="/account" aria-label="Your account">
           <Avatar name={@me.name}/>
           <span class="wide-only">{@me.name}</span>

@@ -1,5 +1,8 @@
 // The stewards' list of accounts. For anyone else the query is refused, and they get the error
 // page.
+import avatar { Avatar }
+import icons { Icon }
+import widgets/menus
 import ../../src/account
 import ../../src/people { Person }
 import ../../src/roles { Role }
@@ -18,14 +21,14 @@ view PeopleScreen() at "/people" in Shell {
         <p>"Disabling an account stops its owner from signing in, but doesn't move them out."</p>
       </hgroup>
     </header>
-    <div class="columns">
-      <section class="wide">
+    <div class="with-aside">
+      <section class="stack">
         <h2>"Everyone with an account"</h2>
-        <ul class="list">
+        <ul class="list card">
           for person in @everyone { <PersonRow person={person} is_admin={@is_admin}/> }
         </ul>
       </section>
-      <section>
+      <section class="stack">
         <h2>"Invite someone"</h2>
         <InviteForm may_give_roles={@is_admin}/>
       </section>
@@ -35,40 +38,30 @@ view PeopleScreen() at "/people" in Shell {
 
 view PersonRow(person: Person, is_admin: Bool) {
   <li tabindex="-1">
-    <div>
-      "{person.name} ({person.email})"
-      <small>
-        {person.role.name}
-        if person.is_invited { ", invited" }
-      </small>
-    </div>
-    if person.may_change {
-      for role in Role.all.filter(it => is_admin and it != person.role) key role {
-        <button
-          class="small"
-          aria-label="Make {person.email} {role.name}"
-          on.click={await Server.people.set_role(person.id, role)}
-        >
-          "Make {role.name}"
-        </button>
-      }
-      verb = if person.is_disabled { "Enable" } else { "Disable" }
-      <button
-        class="small"
-        aria-label="{verb} {person.email}"
-        on.click={await Server.people.set_disabled(person.id, not person.is_disabled)}
-      >
-        {verb}
-      </button>
-      if person.is_invited {
-        <button
-          class="small"
-          aria-label="Delete {person.email}"
-          on.click={await Server.people.withdraw(person.id)}
-        >
-          "Delete"
-        </button>
-      }
-    }
+    <Avatar name={person.name}/>
+    <div><strong>{person.name}</strong><small>{person.email}</small></div>
+    if person.role is not :member { <span class="badge primary">{person.role.name}</span> }
+    if person.is_invited { <span class="badge">"invited"</span> }
+    if person.is_disabled { <span class="badge danger">"disabled"</span> }
+    if person.may_change { <AccountMenu person={person} is_admin={is_admin}/> }
   </li>
+}
+
+view AccountMenu(person: Person, is_admin: Bool) {
+  <menus.Menu class="ghost icon" aria-label="Change {person.email}">
+    view label() { <Icon name={icons.ellipsis}/> }
+    for role in Role.all.filter(it => is_admin and it != person.role) key role {
+      <menus.MenuItem on.click={await Server.people.set_role(person.id, role)}>
+        "Make {role.name}"
+      </menus.MenuItem>
+    }
+    <menus.MenuItem on.click={await Server.people.set_disabled(person.id, not person.is_disabled)}>
+      if person.is_disabled { "Enable" } else { "Disable" }
+    </menus.MenuItem>
+    if person.is_invited {
+      <menus.MenuItem on.click={await Server.people.withdraw(person.id)}>
+        "Withdraw invitation"
+      </menus.MenuItem>
+    }
+  </menus.Menu>
 }

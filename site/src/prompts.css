@@ -1,4 +1,4 @@
-.prompts { display: flex; flex-wrap: wrap; gap: 0.5rem; margin-block-end: 0.75rem }
+.prompts { display: flex; flex-wrap: wrap; gap: 0.5rem; margin-block-end: 1.75rem }
 .prompts:not(:has(a)) { display: none }
 
 a { display: flex; align-items: center; justify-content: space-between; gap: 0.75rem; padding: 0.65rem 1rem; border-radius: var(--radius) }

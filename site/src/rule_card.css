@@ -10,8 +10,8 @@
 
 .support, .faces { display: flex; flex-wrap: wrap; align-items: center }
 .support { gap: 0.25rem 0.6rem }
-.faces { gap: 2px }
-.faces :global(.avatar) { width: 1.6rem; height: 1.6rem; font-size: 0.65rem }
+.faces > span + span { margin-inline-start: -0.3rem }
+.faces :global(.avatar) { width: 1.6rem; height: 1.6rem; outline: 2px solid var(--card); font-size: 0.65rem }
 .gone { filter: grayscale(1); opacity: 0.4 }
 
 @media print { .renewal, .support, .track { display: none } }

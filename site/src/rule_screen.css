@@ -1,4 +1,4 @@
-.wording { max-width: 44rem; gap: 0.6rem }
+.wording { max-width: 44rem; margin-block-end: 1.75rem; gap: 0.6rem }
 .wording > p { font-size: 1.05rem }
 
 .history { display: grid; gap: 1.5rem; margin: 0; padding: 0; list-style: none }

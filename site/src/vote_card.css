@@ -1,5 +1,4 @@
 .vote { display: flex; flex-direction: column; gap: 0.75rem }
-.vote > * { margin: 0 }
 .vote > footer { margin-block-start: auto; padding-block-start: 0.75rem; border-top: 1px solid var(--border) }
 
 .ballot { display: grid; grid-template-columns: repeat(3, 1fr); gap: 0.5rem }
