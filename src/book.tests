@@ -35,6 +35,7 @@ test "the book puts each rule where it stands, and leaves out proposals" with sc
     expect tab.attribute(css(".due .sand"), "style")?.contains("32%") == true  // 10 days of 31
     expect tab.texts(css(".support small"))
       == ["2 of 3", "2 of 2", "1 of 2"].map(it => "{it} supporters still here")
+    expect tab.is_visible("1 rule needs a fresh vote")
     expect tab.is_visible("Its term of 1 month ended on Mar 31, 2027")
     expect tab.is_visible("Call a renewal vote: Popular")
       and tab.is_visible("Call a renewal vote: Old")
@@ -97,6 +98,22 @@ test "a rule that the house won't renew stays in force for the rest of its term"
     tab = ann.open_tab("/")
     expect tab.is_visible("In force, 11 days left")
       and tab.is_visible("The house voted not to renew it.")
+  })
+}
+
+test "the latest rule to lapse comes first, and an ignored vote isn't a refusal"
+    with scenarios, test_tabs {
+  play(() => {
+    ann = moved_in("ann")
+    older = passed([ann], "Older")
+    wait(day * 20)
+    _ = passed([ann], "Newer")
+    ann.send(Server.voting.call_vote(older))
+    expect close_vote(older) is :too_few_voted
+    wait(day * 400)
+    tab = signed_in("ann").open_tab("/")
+    expect shelves(tab) == ["", "", "Newer, Older"]
+    expect not tab.is_visible("The house voted not to renew it.")
   })
 }
 

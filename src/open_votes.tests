@@ -1,9 +1,9 @@
 import test_tabs { css }
-import server/scenarios { becomes_true }
+import server/scenarios { becomes_true, day, wait }
 import ./account { signed_in }
 import ./main { play }
-import ./residents { moved_in }
-import ./voting { all_vote, proposed }
+import ./residents { moved_in, record_move_out }
+import ./voting { all_vote, passed, proposed }
 
 test "a resident votes and changes their mind, and the count follows" with scenarios, test_tabs {
   play(() => {
@@ -47,7 +47,7 @@ test "a steward is stopped if a ballot comes in while they're deciding" with sce
       15s,
       () => tab.is_visible("It will fail, since it needs more votes for than against."),
     )
-    scenarios.wait(2s)
+    wait(2s)
     tab.click("Close the vote")
     expect tab.has_text(css("body"), "changed") and ann.send(Server.open_votes.list()).size == 1
     tab.click("Close the vote")
@@ -63,5 +63,32 @@ test "a proposer withdraws their proposal" with scenarios, test_tabs {
     tab.click("Withdraw: No drums")
     tab.click("Withdraw it")
     expect tab.is_visible("There's nothing to vote on right now.")
+  })
+}
+
+test "each vote says why it's held, and what losing it would mean" with scenarios, test_tabs {
+  play(() => {
+    (ann, bo) = (moved_in("ann"), moved_in("bo"))
+    lapsed = passed([ann], "Lapsed")
+    wait(day * 10)
+    (due, orphaned) = (passed([ann], "Due"), passed([bo], "Bo's"))
+    record_move_out("bo")
+    wait(day * 19)
+    for id in [lapsed, due, orphaned] { ann.send(Server.voting.call_vote(id)) }
+    _ = proposed(ann, "New")
+    wait(day * 3)
+
+    tab = signed_in("ann").open_tab("/votes")
+    expect tab.texts(css(".vote .badge"))
+      == ["Renewal of a lapsed rule", "Renewal", "Fresh vote", "New rule"]
+    expect tab.count(css("button", text: "Withdraw")) == 1
+
+    steward = signed_in("admin").open_tab("/votes")
+    failing = "It will fail, since less than half of the house has voted."
+    steward.click("Close vote: Due")
+    expect steward.texts(css(".forecast")) == ["{failing} The rule keeps the rest of its term."]
+    steward.click("Keep it open")
+    steward.click("Close vote: Bo's")
+    expect steward.texts(css(".forecast")) == [failing]
   })
 }

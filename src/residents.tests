@@ -106,3 +106,15 @@ test "a steward is told which rules a move will end, and can undo it" with scena
     expect bo.send(Server.book.read()).in_force.size == 3
   })
 }
+
+test "the latest to leave is listed first, and a disabled stranger isn't listed" with scenarios {
+  play(() => {
+    (_, _, _, steward) = (moved_in("ann"), moved_in("bo"), joined("mal"), signed_in("admin"))
+    record_move_out("ann")
+    wait(day)
+    record_move_out("bo")
+    steward.send(Server.people.set_disabled(id_of(steward, "mal"), true))
+    expect steward.send(Server.residents.list()).former.map(it => it.name) == ["bo", "ann"]
+    expect steward.send(Server.residents.outsiders()).map(it => it.name) == ["Admin"]
+  })
+}
