@@ -40,5 +40,6 @@ The brief is silent on each of these. This is what the app does until the owner 
 - If the count changes while a steward is deciding, the vote stays open and they are shown the new count.
 - A renewal can't be withdrawn, so nobody can wipe out a vote that they are losing. One that fails can be called again.
 - A proposal that fails or is withdrawn stays in the minutes, and can be copied into a new one.
-- A move takes effect when the steward records it. Disabling an account doesn't move its owner out.
+- A move takes effect when the steward records it. Disabling an account doesn't move its owner out, and a steward who moves out stays a steward until an admin changes their role.
+- Someone who is invited as living here counts as a resident at once, even before they have chosen a password.
 - Only its author can delete a comment.
