@@ -10,7 +10,7 @@ Stewards are trusted: they decide who lives here and when a vote ends. Admins gi
 
 ## What's proved
 `stet prove` shows that no mutation can break these, and the store also checks them on every change:
-- Only current residents propose, call votes and vote, and nobody casts or changes another's ballot.
+- Only current residents open a vote or cast a ballot, and nobody casts or changes another's ballot.
 - Only a steward changes who lives here, or closes a vote. The exception is withdrawing your own proposal.
 - Each new term uses up an open vote that passed, and its supporters are the residents who voted for it.
 - A first term is one month, and each renewal doubles it, up to a year.

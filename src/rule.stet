@@ -115,6 +115,11 @@ fn Rule.record(edit self, take closed: ClosedVote) {
 }
 
 pub fn Rule.is_due(self, residents: [Text], today: Date) -> Bool {
+  // The store's rules call this too, so only this claim would notice a mistake in it.
+  claim if result and @term is some(running) and running.standing(residents, today) is :in_force {
+    time.days_between(today, running.lapses) <= 14
+  }
+
   @term is some(latest) and latest.is_due(residents, today)
 }
 
