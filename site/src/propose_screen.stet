@@ -57,6 +57,7 @@ view ProposalForm(start: Wording?) {
   <form
     class="card"
     on.submit={
+      // allow(unchecked-edit): This adds a new rule, and leaves the one that it copies alone.
       id = await Server.voting.propose(form)
       router.push("/rules/{id}")
     }
