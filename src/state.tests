@@ -1,5 +1,6 @@
 // These tests break each rule in `State.rules` on purpose. The mutations never do, so nothing else
-// would notice if a rule were weakened or removed.
+// would notice if a rule were weakened or removed. Each names the rule that has to refuse, since
+// another might refuse the same change.
 import ./rule { OpenVote, adopted, up_for_renewal, wording }
 import ./term
 
@@ -22,19 +23,20 @@ fn sample_house() -> State {
   house
 }
 
-fn is_allowed(user_id: Str, make_edit: fn(edit State)) -> Bool {
+// The name of the first rule that the change breaks, or none if it's allowed.
+fn refusal(user_id: Str, make_edit: fn(edit State)) -> Text? {
   before = sample_house()
   role = if user_id == "sam" { Role.steward } else { Role.member }
   var after = copy before, tx = saved_state.fake_tx(user_id, today.start_of_day(), role.rank())
   make_edit(edit after)
   saved_state.run_rules(before, after, edit tx)
-  tx.broken_rule is none
+  tx.broken_rule.map(it => Text(it.text()))
 }
 
-fn may_edit(user_id: Str, rule_id: Str, make_edit: fn(edit Rule)) -> Bool {
+fn edit_refusal(user_id: Str, rule_id: Str, make_edit: fn(edit Rule)) -> Text? {
   var saved = contents(sample_house().book.get(rule_id), private_rows.read_as(row_owner)) else never
   make_edit(edit saved)
-  is_allowed(user_id, db => db.book.put(rule_id, Private(row_owner, saved)))
+  refusal(user_id, db => db.book.put(rule_id, Private(row_owner, saved)))
 }
 
 fn proposal_by(id: Str) -> Private<Rule> {
@@ -48,70 +50,87 @@ fn comment_by(author_id: Str) -> Private<Comment> {
 fn close_renewal(edit saved: Rule) { _ = saved.close(2, "sam", everyone, today) }
 
 test "only a steward can set someone else's name" {
-  expect is_allowed(each("ann", "sam"), db => db.names.put("ann", "Ann"))
-  expect not is_allowed("bo", db => db.names.put("ann", "Ann"))
+  expect refusal(each("ann", "sam"), db => db.names.put("ann", "Ann")) is none
+  expect refusal("bo", db => db.names.put("ann", "Ann"))
+    == "only a steward can set someone else's name"
 }
 
 test "only a steward changes who lives here" {
-  expect is_allowed("sam", db => db.residents.put("di", march_1))
-  expect not is_allowed(each("ann", "di"), db => db.residents.put("di", march_1))
-  expect not is_allowed("ann", db => db.residents.remove("bo"))
+  broken = "only a steward changes who lives here"
+  expect refusal("sam", db => db.residents.put("di", march_1)) is none
+  expect refusal(each("ann", "di"), db => db.residents.put("di", march_1)) == broken
+  expect refusal("ann", db => db.residents.remove("bo")) == broken
+  expect refusal("ann", db => db.departures.put("bo", march_1)) == broken
 }
 
 test "only a steward changes the house's settings" {
-  expect is_allowed("sam", db => { db.house.time_zone = "Asia/Tokyo" })
-  expect not is_allowed("ann", db => { db.house.time_zone = "Asia/Tokyo" })
+  expect refusal("sam", db => { db.house.time_zone = "Asia/Tokyo" }) is none
+  expect refusal("ann", db => { db.house.time_zone = "Asia/Tokyo" })
+    == "only a steward changes the house's settings"
 }
 
 test "only its author adds or removes a comment" {
-  expect is_allowed("ann", db => db.comments.remove(("due", "1")))
-  expect not is_allowed(each("bo", "sam"), db => db.comments.remove(("due", "1")))
-  expect not is_allowed("bo", db => db.comments.put(("due", "2"), comment_by("ann")))
+  broken = "only its author adds or removes a comment"
+  expect refusal("ann", db => db.comments.remove(("due", "1"))) is none
+  expect refusal(each("bo", "sam"), db => db.comments.remove(("due", "1"))) == broken
+  expect refusal("bo", db => db.comments.put(("due", "2"), comment_by("ann"))) == broken
 }
 
 test "a rule's words and its closed votes never change" {
-  expect not may_edit("ann", "proposed", it => { it.wording.title = "No violins" })
-  expect not may_edit("sam", "due", it => it.closed_votes[0].tally.yes.push("cy"))
-  expect not is_allowed("sam", db => db.book.remove("due"))
+  broken = "a rule's words and its closed votes never change"
+  expect edit_refusal("ann", "proposed", it => { it.wording.title = "No violins" }) == broken
+  expect edit_refusal("bo", "proposed", it => { it.proposer_id = "bo" }) == broken
+  expect edit_refusal("ann", "proposed", it => { it.proposed_on = march_1 }) == broken
+  expect edit_refusal("sam", "due", it => it.closed_votes[0].tally.yes.push("cy")) == broken
+  expect edit_refusal("sam", "due", it => it.closed_votes.clear()) == broken
+  expect refusal("sam", db => db.book.remove("due")) == broken
 }
 
 test "only a resident opens a vote, on a rule that's new or due" {
-  expect is_allowed("bo", db => db.book.put("new", proposal_by("bo")))
-  expect not is_allowed(each("bo", "sam"), db => db.book.put("new", proposal_by("sam")))
+  broken = "only a resident opens a vote, on a rule that's new or due"
+  expect refusal("bo", db => db.book.put("new", proposal_by("bo"))) is none
+  expect refusal(each("bo", "sam"), db => db.book.put("new", proposal_by("sam"))) == broken
 
   called = OpenVote { caller_id: "bo", called_on: today }
-  expect may_edit("bo", "due", it => { it.open_vote = called })
-  expect not may_edit("bo", "renewed", it => { it.open_vote = called })
+  expect edit_refusal("bo", "due", it => { it.open_vote = called }) is none
+  expect edit_refusal("bo", "renewed", it => { it.open_vote = called }) == broken
 }
 
 test "only current residents vote, each for themselves" {
-  expect may_edit("bo", "winning", it => it.cast(2, "bo", :no))
-  expect not may_edit(each("ann", "sam"), "winning", it => it.cast(2, "bo", :no))
+  broken = "only current residents vote, each for themselves"
+  expect edit_refusal("bo", "winning", it => it.cast(2, "bo", :no)) is none
+  expect edit_refusal(each("ann", "sam"), "winning", it => it.cast(2, "bo", :no)) == broken
   outsider = each("sam", "mal")
-  expect not may_edit(outsider, "winning", it => it.cast(2, outsider, :no))
-  expect not may_edit("cy", "losing", it => {
+  expect edit_refusal(outsider, "winning", it => it.cast(2, outsider, :no)) == broken
+  expect edit_refusal("cy", "losing", it => {
     it.open_vote = OpenVote { caller_id: "cy", called_on: today }
-  })
+  }) == broken
 }
 
 test "only a steward closes a vote, though a proposer may withdraw" {
-  expect may_edit("sam", each("winning", "losing"), it => close_renewal(edit it))
-  expect not may_edit("ann", each("winning", "losing"), it => close_renewal(edit it))
-  expect not may_edit("sam", "losing", it => { it.open_vote = none })
-  expect may_edit("ann", "proposed", it => it.withdraw(everyone, today))
-  expect not may_edit("bo", "proposed", it => it.withdraw(everyone, today))
+  broken = "only a steward closes a vote"
+  expect edit_refusal("sam", each("winning", "losing"), it => close_renewal(edit it)) is none
+  expect edit_refusal("ann", each("winning", "losing"), it => close_renewal(edit it)) == broken
+  expect edit_refusal("sam", "losing", it => { it.open_vote = none }) == broken
+  expect edit_refusal("ann", "proposed", it => it.withdraw(everyone, today)) is none
+  expect edit_refusal("bo", "proposed", it => it.withdraw(everyone, today)) == broken
 }
 
 test "each new term uses up an open vote" {
-  expect not may_edit("sam", each("renewed", "winning"), it => {
+  expect edit_refusal("sam", each("renewed", "winning"), it => {
     it.term = term.next(it.term, ["bo", "cy"], today)
-  })
+  }) == "each new term uses up an open vote"
 }
 
-// Whether a steward may close a rule's renewal and give it this term.
-fn may_grant(rule_id: Str, months: term.Months, first_day: Str, supporters: List<Text>) -> Bool {
+// A steward closes a rule's renewal, and gives it this term.
+fn grant_refusal(
+  rule_id: Str,
+  months: term.Months,
+  first_day: Str,
+  supporters: List<Text>,
+) -> Text? {
   starts = term.date(first_day)
-  may_edit("sam", rule_id, it => {
+  edit_refusal("sam", rule_id, it => {
     close_renewal(edit it)
     it.term = term.Term {
       months,
@@ -123,12 +142,15 @@ fn may_grant(rule_id: Str, months: term.Months, first_day: Str, supporters: List
 }
 
 test "a renewal doubles a term once, and doesn't put off its start" {
-  expect may_grant("winning", 2, "2027-04-01", ["bo", "cy"])
-  expect not may_grant("winning", each(1, 4), "2027-04-01", ["bo", "cy"])
-  expect not may_grant("winning", 2, "2027-06-01", ["bo", "cy"])
+  expect grant_refusal("winning", 2, "2027-04-01", ["bo", "cy"]) is none
+  expect grant_refusal("winning", each(1, 4), "2027-04-01", ["bo", "cy"])
+    == "a term starts at a month, and doubles up to a year"
+  expect grant_refusal("winning", 2, "2027-06-01", ["bo", "cy"])
+    == "a term starts when it's passed, or follows on"
 }
 
 test "a term's supporters are the residents who passed it" {
-  expect not may_grant("winning", 2, "2027-04-01", everyone)
-  expect not may_grant("losing", 2, "2027-04-01", [])
+  broken = "a term's supporters are the residents who passed it"
+  expect grant_refusal("winning", 2, "2027-04-01", everyone) == broken
+  expect grant_refusal("losing", 2, "2027-04-01", []) == broken
 }
