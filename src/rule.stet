@@ -2,6 +2,7 @@
 import calls
 import time { Date }
 import ../share/term_lengths { renewal_days }
+import ./rule_change { RuleChange }
 import ./term { Term }
 import ./vote { Choice, Outcome, Tally }
 
@@ -72,6 +73,7 @@ pub fn Rule.close(edit self, number: Int, closer_id: Str, residents: [Text], tod
 
   claim if succeeds and result.outcome() is :passed {
     @term is some(new)
+      and identical(new, term.next(old @term, result.yes, today))
       and new.has_its_length()
       and new.months == if old @term is some(earlier) { min(2 * earlier.months, 12) } else { 1 }
   }
@@ -84,7 +86,19 @@ pub fn Rule.close(edit self, number: Int, closer_id: Str, residents: [Text], tod
     @term is some(new) and new.standing(residents, today) is :in_force
   }
 
-  claim if succeeds and result.outcome() is not :passed { @term == old @term }
+  claim if succeeds and result.outcome() is not :passed { identical(@term, old @term) }
+
+  // The store accepts the change. That's much easier to prove here than for a whole mutation.
+  claim if succeeds {
+    RuleChange {
+      before: old self,
+      after: self,
+      user_id: closer_id,
+      is_steward: true,
+      residents,
+      today,
+    }.is_accepted()
+  }
 
   tally = vote.count(@find_open_vote(number).ballots, residents)
   outcome = tally.outcome()

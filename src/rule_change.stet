@@ -15,6 +15,20 @@ pub data RuleChange {
   today: Date,
 }
 
+// All of the questions, for a function to claim of the change that it makes. List a new one here
+// too.
+pub spec fn RuleChange.is_accepted(self) -> Bool {
+  opaque
+  @keeps_the_record()
+    and @opens_fairly()
+    and @casts_only_own_ballot()
+    and @closes_fairly()
+    and @uses_up_a_vote()
+    and @doubles_the_term()
+    and @starts_in_time()
+    and @follows_the_ballots()
+}
+
 pub fn RuleChange.keeps_the_record(self) -> Bool {
   closed_count = @before.closed_votes.size
   @after.wording == @before.wording
@@ -68,8 +82,9 @@ pub fn RuleChange.starts_in_time(self) -> Bool {
   if @after.term == @before.term { return true }
   starts = @after.term?.starts else return false
   earlier = @before.term else return starts == @today
-  follows_on = starts == earlier.lapses and time.days_between(@today, starts) <= renewal_days
-  follows_on or starts == @today or starts == earlier.starts
+  if @today >= earlier.lapses { return starts == @today }
+  if time.days_between(@today, earlier.lapses) <= renewal_days { return starts == earlier.lapses }
+  starts == if @today < earlier.starts { earlier.starts } else { @today }
 }
 
 pub fn RuleChange.follows_the_ballots(self) -> Bool {

@@ -153,7 +153,8 @@ pub State is saved_state.Stored {
     proved require kept_length
 
     is_start_right = all_rule_changes(before, after, tx, reader, it => it.starts_in_time())
-    tx.guard_rule("a term starts when it's passed, or follows on", is_start_right)
+    kept_start = tx.keeps_rule("a term starts when it's passed, or follows on", is_start_right)
+    proved require kept_start
 
     is_supported = all_rule_changes(before, after, tx, reader, it => it.follows_the_ballots())
     kept_support =
@@ -185,3 +186,8 @@ fn all_rule_changes(
 }
 
 pub fn contents<T: Copy + Owned>(row: Private<T>?, reader: Reader) -> T? { (try row).read(reader) }
+
+// How a claim reads a rule. Code has to ask an `access.Viewer`.
+pub spec fn State.saved_rule(self, id: Text) -> Rule? {
+  contents(@book.row(id), private_rows.read_as(row_owner))
+}

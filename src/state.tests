@@ -2,7 +2,7 @@
 // would notice if a rule were weakened or removed. Each names the rule that has to refuse, since
 // another might refuse the same change.
 import ./rule { OpenVote, adopted, up_for_renewal, wording }
-import ./term
+import ./term { Term, date }
 
 const march_1 = Date { year: 2027, month: 3, day: 1 }
 const today = Date { year: 2027, month: 3, day: 21 }
@@ -14,6 +14,17 @@ fn sample_house() -> State {
   for id in everyone { house.residents.insert(id, march_1) }
   var renewed = up_for_renewal(:yes)
   close_renewal(edit renewed)
+
+  // A fresh vote was called while Bo and Cy were away, before the renewed term had started.
+  var reopened = copy renewed, popular = Rule(wording("No gongs"), "bo", today)
+  reopened.call_vote("ann", ["ann"], today)
+  for id in ["bo", "cy"] {
+    reopened.cast(3, id, :yes)
+    popular.cast(1, id, :yes)
+  }
+
+  house.book.insert("reopened", Private(row_owner, reopened))
+  house.book.insert("popular", Private(row_owner, popular))
   house.book.insert("proposed", proposal_by("ann"))
   house.book.insert("due", Private(row_owner, adopted()))
   house.book.insert("winning", Private(row_owner, up_for_renewal(:yes)))
@@ -24,19 +35,19 @@ fn sample_house() -> State {
 }
 
 // The name of the first rule that the change breaks, or none if it's allowed.
-fn refusal(user_id: Str, make_edit: fn(edit State)) -> Text? {
+fn refusal(user_id: Str, day: Date = today, make_edit: fn(edit State)) -> Text? {
   before = sample_house()
   role = if user_id == "sam" { Role.steward } else { Role.member }
-  var after = copy before, tx = saved_state.fake_tx(user_id, today.start_of_day(), role.rank())
+  var after = copy before, tx = saved_state.fake_tx(user_id, day.start_of_day(), role.rank())
   make_edit(edit after)
   saved_state.run_rules(before, after, edit tx)
   tx.broken_rule.map(it => Text(it.text()))
 }
 
-fn edit_refusal(user_id: Str, rule_id: Str, make_edit: fn(edit Rule)) -> Text? {
+fn edit_refusal(user_id: Str, rule_id: Str, day: Date = today, make_edit: fn(edit Rule)) -> Text? {
   var saved = contents(sample_house().book.get(rule_id), private_rows.read_as(row_owner)) else never
   make_edit(edit saved)
-  refusal(user_id, db => db.book.put(rule_id, Private(row_owner, saved)))
+  refusal(user_id, day: day, db => db.book.put(rule_id, Private(row_owner, saved)))
 }
 
 fn proposal_by(id: Str) -> Private<Rule> {
@@ -127,26 +138,53 @@ fn grant_refusal(
   rule_id: Str,
   months: term.Months,
   first_day: Str,
-  supporters: List<Text>,
+  supporters: List<Text> = ["bo", "cy"],
+  day: Date = today,
 ) -> Text? {
-  starts = term.date(first_day)
-  edit_refusal("sam", rule_id, it => {
-    close_renewal(edit it)
-    it.term = term.Term {
-      months,
-      starts,
-      lapses: starts.plus_months(months) else never,
-      supporters,
-    }
+  starts = date(first_day)
+  granted = Term { months, starts, lapses: starts.plus_months(months) else never, supporters }
+  edit_refusal("sam", rule_id, day: day, it => {
+    number = it.open_vote_number()
+    _ = it.close(number, "sam", everyone, day)
+    it.term = granted
+    it.closed_votes[number - 1].granted = granted
   })
 }
 
-test "a renewal doubles a term once, and doesn't put off its start" {
-  expect grant_refusal("winning", 2, "2027-04-01", ["bo", "cy"]) is none
-  expect grant_refusal("winning", each(1, 4), "2027-04-01", ["bo", "cy"])
-    == "a term starts at a month, and doubles up to a year"
-  expect grant_refusal("winning", 2, "2027-06-01", ["bo", "cy"])
-    == "a term starts when it's passed, or follows on"
+test "a renewal doubles a term once" {
+  broken = "a term starts at a month, and doubles up to a year"
+  expect grant_refusal("winning", 2, "2027-04-01") is none
+  expect grant_refusal("winning", each(1, 4), "2027-04-01") == broken
+  expect edit_refusal("sam", "winning", it => {
+    close_renewal(edit it)
+    if edit it.term is some(granted) { granted.lapses = date("2027-06-02") }
+  }) == broken
+}
+
+const wrong_start = "a term starts when it's passed, or follows on"
+
+// The term that "winning" renews runs from March 1, and lapses on April 1.
+test "a renewal on time neither loses its remaining days nor puts off its start" {
+  day = each("2027-03-18", "2027-03-21", "2027-03-31")
+  expect grant_refusal("winning", 2, "2027-04-01", day: date(day)) is none
+  for first_day in ["2027-03-01", day, "2027-06-01"] {
+    expect grant_refusal("winning", 2, first_day, day: date(day)) == wrong_start
+  }
+}
+
+test "an early or a late renewal starts that day, and not at either end of the old term" {
+  day = each("2027-03-17", "2027-04-02", "2027-09-09")
+  expect grant_refusal("winning", 2, day, day: date(day)) is none
+  for first_day in ["2027-03-01", "2027-04-01"] {
+    expect grant_refusal("winning", 2, first_day, day: date(day)) == wrong_start
+  }
+}
+
+test "a first term starts that day, and one that replaces a waiting term starts when it would have" {
+  expect grant_refusal("popular", 1, "2027-03-21") is none
+  expect grant_refusal("popular", 1, each("2027-03-20", "2027-03-22")) == wrong_start
+  expect grant_refusal("reopened", 4, "2027-04-01") is none
+  expect grant_refusal("reopened", 4, each("2027-03-21", "2027-06-01")) == wrong_start
 }
 
 test "a term's supporters are the residents who passed it" {

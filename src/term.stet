@@ -58,6 +58,25 @@ pub fn next(previous: Term?, take supporters: List<Text>, today: Date) -> Term {
 
   claim result.has_its_length() and result.supporters == old supporters
 
+  // A renewal in a term's last 14 days starts when that term ends. Any other starts today, or with
+  // the term that it replaces if that has yet to start.
+  claim if previous is some(earlier) {
+    if today >= earlier.lapses {
+      result.starts == today
+    } else if time.days_between(today, earlier.lapses) <= 14 {
+      result.starts == earlier.lapses
+    } else {
+      result.starts == if today < earlier.starts { earlier.starts } else { today }
+    }
+  }
+
+  // No term is backdated, and one only waits to start if the term before covers the days between.
+  claim result.starts >= today
+  claim if result.starts > today {
+    previous is some(earlier)
+      and (result.starts == earlier.lapses or result.starts == earlier.starts)
+  }
+
   // A rule that has just passed is never out of time, and never has less than it had.
   claim today < result.lapses
   claim if previous is some(earlier) and earlier.has_its_length() {

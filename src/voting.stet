@@ -4,6 +4,7 @@ import server/backend { Staff, Tx, User }
 import ./access
 import ./open_votes { Count }
 import ./rule { Rule, Wording }
+import ./rule_change { RuleChange }
 import ./state { State }
 import ./vote { Choice, Outcome }
 
@@ -45,6 +46,21 @@ export mutation cast(user: User, edit db: State, id: Text, number: Int, choice: 
 }
 
 export mutation close(steward: Staff, edit db: State, edit tx: Tx, seen: Seen<Count>) -> Outcome {
+  // The store accepts every close. Its rules are proved from these claims, and not from the body.
+  claim if succeeds { db.book.differs_only_at(old db.book, seen.value.rule_id) }
+  claim if succeeds {
+    (old db).saved_rule(seen.value.rule_id) is some(before)
+      and db.saved_rule(seen.value.rule_id) is some(after)
+      and RuleChange {
+        before,
+        after,
+        user_id: tx.user_id,
+        is_steward: true,
+        residents: (old db).resident_ids(),
+        today: (old db).house.date_at(tx.now),
+      }.is_accepted()
+  }
+
   id = seen.value.rule_id
   var saved = access.viewer(db, User.of_staff(steward)).rule(db, id)
   tally = saved.close(seen.value.number, tx.user_id, db.resident_ids(), db.house.date_at(tx.now))
