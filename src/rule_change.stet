@@ -2,7 +2,7 @@
 // a change adds or edits, whichever mutation made it.
 import time { Date }
 import ../share/term_lengths { renewal_days }
-import ./rule { Rule }
+import ./rule { ClosedVote, Rule }
 import ./vote { Choice }
 
 // For a new rule, `before` has its words, and no votes or term.
@@ -27,6 +27,8 @@ pub spec fn RuleChange.is_accepted(self) -> Bool {
     and @doubles_the_term()
     and @starts_in_time()
     and @follows_the_ballots()
+    and @records_the_ballots()
+    and @records_the_term()
 }
 
 pub fn RuleChange.keeps_the_record(self) -> Bool {
@@ -59,10 +61,9 @@ pub fn RuleChange.casts_only_own_ballot(self) -> Bool {
 pub fn RuleChange.closes_fairly(self) -> Bool {
   is_vote_dropped = @before.open_vote is not none and @after.open_vote is none
   if not is_vote_dropped and @after.closed_votes.size == @before.closed_votes.size { return true }
-  is_own_withdrawal = @after.closed_votes.last()?.outcome == some(:withdrawn)
-    and @after.term is none
-    and @after.proposer_id == @user_id
-  @closes_the_open_vote() and (@is_steward or is_own_withdrawal)
+  if not @closes_the_open_vote() { return false }
+  if @new_record()?.outcome is not some(:withdrawn) { return @is_steward }
+  @before.term is none and @before.proposer_id == @user_id and @residents.has(@user_id)
 }
 
 // Closing a vote uses it up, so there's nothing left for a second close to extend a term with.
@@ -72,14 +73,14 @@ pub fn RuleChange.uses_up_a_vote(self) -> Bool {
 
 // This and `starts_in_time` don't call `term.next`, so that they would notice a mistake there.
 pub fn RuleChange.doubles_the_term(self) -> Bool {
-  if @after.term == @before.term { return true }
+  if not @gives_a_term() { return true }
   granted = @after.term else return false
   months = if @before.term is some(earlier) { min(2 * earlier.months, 12) } else { 1 }
   granted.months == months and granted.has_its_length()
 }
 
 pub fn RuleChange.starts_in_time(self) -> Bool {
-  if @after.term == @before.term { return true }
+  if not @gives_a_term() { return true }
   starts = @after.term?.starts else return false
   earlier = @before.term else return starts == @today
   if @today >= earlier.lapses { return starts == @today }
@@ -88,11 +89,36 @@ pub fn RuleChange.starts_in_time(self) -> Bool {
 }
 
 pub fn RuleChange.follows_the_ballots(self) -> Bool {
-  if @after.term == @before.term { return true }
+  if not @gives_a_term() { return true }
   open = @before.open_vote else return false
   granted = @after.term else return false
   tally = vote.count(open.ballots, @residents)
   tally.outcome() is :passed and granted.supporters == tally.yes
+}
+
+pub fn RuleChange.records_the_ballots(self) -> Bool {
+  closed = @new_record() else return true
+  open = @before.open_vote else return false
+  tally = vote.count(open.ballots, @residents)
+  closed.closer_id == @user_id
+    and closed.closed_on == @today
+    and closed.tally == tally
+    and (closed.outcome == tally.outcome() or closed.outcome is :withdrawn)
+}
+
+pub fn RuleChange.records_the_term(self) -> Bool {
+  closed = @new_record() else return true
+  if closed.outcome is :passed { closed.granted == @after.term } else { closed.granted is none }
+}
+
+// The record counts too, or a vote could pass and leave the old term in place unnoticed.
+fn RuleChange.gives_a_term(self) -> Bool {
+  @after.term != @before.term or @new_record()?.outcome is some(:passed)
+}
+
+// The vote that this change closed, if any.
+fn RuleChange.new_record(self) -> read ClosedVote? {
+  @after.closed_votes.get(@before.closed_votes.size)
 }
 
 fn RuleChange.closes_the_open_vote(self) -> Bool {

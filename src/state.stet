@@ -55,8 +55,13 @@ pub type State {
 pub State is store.Tables
 
 pub fn State.resident_ids(self) -> List<Text> {
-  // The rules and the mutations both call this, so only this claim would notice a mistake in it.
+  // The rules and the mutations both call this, so only these claims would notice a mistake in it.
   claim every id: Text { result.has(id) == @residents.has(id) }
+
+  // Nobody is listed twice, which would count their ballot twice.
+  claim every i, id in result {
+    every j in 0..i { result[j] != id }
+  }
 
   @residents.all().keys()
 }
@@ -160,6 +165,15 @@ pub State is saved_state.Stored {
     kept_support =
       tx.keeps_rule("a term's supporters are the residents who passed it", is_supported)
     proved require kept_support
+
+    is_count_recorded = all_rule_changes(before, after, tx, reader, it => it.records_the_ballots())
+    kept_count =
+      tx.keeps_rule("a vote's record has its count, outcome, closer and date", is_count_recorded)
+    proved require kept_count
+
+    is_term_recorded = all_rule_changes(before, after, tx, reader, it => it.records_the_term())
+    kept_grant = tx.keeps_rule("a vote's record has the term that the rule got", is_term_recorded)
+    proved require kept_grant
   }
 }
 

@@ -1,14 +1,14 @@
 // These tests break each rule in `State.rules` on purpose. The mutations never do, so nothing else
 // would notice if a rule were weakened or removed. Each names the rule that has to refuse, since
 // another might refuse the same change.
-import ./rule { OpenVote, adopted, up_for_renewal, wording }
+import ./rule { ClosedVote, OpenVote, adopted, up_for_renewal, wording }
 import ./term { Term, date }
 
 const march_1 = Date { year: 2027, month: 3, day: 1 }
 const today = Date { year: 2027, month: 3, day: 21 }
 const everyone: List<Text> = ["ann", "bo", "cy"]
 
-// Ann, Bo and Cy live here. Sam, the steward, doesn't.
+// Ann, Bo and Cy live here. Di and Sam, the steward, don't.
 fn sample_house() -> State {
   var house = State {}
   for id in everyone { house.residents.insert(id, march_1) }
@@ -26,6 +26,7 @@ fn sample_house() -> State {
   house.book.insert("reopened", Private(row_owner, reopened))
   house.book.insert("popular", Private(row_owner, popular))
   house.book.insert("proposed", proposal_by("ann"))
+  house.book.insert("left behind", proposal_by("di"))
   house.book.insert("due", Private(row_owner, adopted()))
   house.book.insert("winning", Private(row_owner, up_for_renewal(:yes)))
   house.book.insert("losing", Private(row_owner, up_for_renewal(:no)))
@@ -127,6 +128,16 @@ test "only a steward closes a vote, though a proposer may withdraw" {
   expect edit_refusal("bo", "proposed", it => it.withdraw(everyone, today)) == broken
 }
 
+test "only a proposer who lives here withdraws, and never a renewal" {
+  broken = "only a steward closes a vote"
+  expect edit_refusal("sam", "proposed", it => it.withdraw(everyone, today)) == broken
+  expect edit_refusal("di", "left behind", it => it.withdraw(everyone, today)) == broken
+  expect edit_refusal(each("ann", "sam"), "losing", it => {
+    close_renewal(edit it)
+    it.closed_votes[1].outcome = :withdrawn
+  }) == broken
+}
+
 test "each new term uses up an open vote" {
   expect edit_refusal("sam", each("renewed", "winning"), it => {
     it.term = term.next(it.term, ["bo", "cy"], today)
@@ -191,4 +202,33 @@ test "a term's supporters are the residents who passed it" {
   broken = "a term's supporters are the residents who passed it"
   expect grant_refusal("winning", 2, "2027-04-01", everyone) == broken
   expect grant_refusal("losing", 2, "2027-04-01", []) == broken
+}
+
+// A steward closes a rule's renewal, but its record is wrong.
+fn record_refusal(rule_id: Str, falsify: fn(edit ClosedVote)) -> Text? {
+  edit_refusal("sam", rule_id, it => {
+    close_renewal(edit it)
+    falsify(edit it.closed_votes[1])
+  })
+}
+
+test "a vote's record has its count, outcome, closer and date" {
+  (broken, id) =
+    ("a vote's record has its count, outcome, closer and date", each("winning", "losing"))
+  expect record_refusal(id, it => { it.closer_id = "ann" }) == broken
+  expect record_refusal(id, it => { it.closed_on = march_1 }) == broken
+  expect record_refusal(id, it => it.tally.no.push("ann")) == broken
+  expect record_refusal(id, it => it.tally.silent.clear()) == broken
+  expect record_refusal(id, it => { it.outcome = :too_few_voted }) == broken
+}
+
+test "a vote's record has the term that the rule got" {
+  broken = "a vote's record has the term that the rule got"
+  expect record_refusal("winning", it => { it.granted = none }) == broken
+  expect record_refusal(each("winning", "losing"), it => { it.granted = adopted().term }) == broken
+}
+
+test "a vote that passes can't leave the old term in place" {
+  expect grant_refusal("winning", 1, "2027-03-01", ["ann", "bo"])
+    == "a term starts at a month, and doubles up to a year"
 }

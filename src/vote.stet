@@ -36,6 +36,10 @@ pub fn Tally.outcome(self) -> Outcome {
   claim (result is :passed)
     == (2 * (house_size - @silent.size) >= house_size and @yes.size > @no.size)
 
+  // Otherwise it's rejected, unless nobody voted or less than half of the house did.
+  claim (result is :too_few_voted) == (@silent.size == house_size or 2 * @silent.size > house_size)
+  claim result is not :withdrawn
+
   // No rule is passed that nobody asked for.
   claim if @yes.is_empty() { result is not :passed }
 
