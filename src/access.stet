@@ -23,6 +23,11 @@ pub fn viewer(db: State, user: User) -> Viewer {
   // Residents and stewards can always read about the house, and nobody else can.
   claim succeeds == (db.residents.has(user.id) or user.role >= Role.steward.rank())
   claim if succeeds { result.reader.owner == state.row_owner }
+  claim if succeeds {
+    result.id == user.id
+      and result.is_resident == db.residents.has(user.id)
+      and result.is_steward == (user.role >= Role.steward.rank())
+  }
 
   if not may_read(db, user) {
     fail calls.forbidden(
@@ -41,14 +46,17 @@ pub fn viewer(db: State, user: User) -> Viewer {
 // A viewer who also has a say. `action` finishes the sentence that anyone else is told.
 pub fn resident(db: State, user: User, action: Str) -> Viewer {
   claim succeeds == db.residents.has(user.id)
+  claim if succeeds {
+    result.reader.owner == state.row_owner and result.id == user.id and result.is_resident
+  }
 
   if not is_resident(db, user) { fail calls.forbidden("Only current residents may {action}.") }
   viewer(db, user)
 }
 
 pub fn Viewer.rule(self, db: State, id: Str) -> Rule {
-  claim if succeeds {
-    identical(state.contents(db.book.row(id), @reader), some(result))
+  claim if @reader.owner == state.row_owner {
+    if succeeds { identical(db.saved_rule(id), some(result)) } else { db.saved_rule(id) is none }
   }
 
   state.contents(db.book.get(id), @reader) else fail calls.not_found("There's no such rule.")

@@ -52,13 +52,21 @@ pub fn Rule.find_open_vote(self, number: Int) -> OpenVote {
 pub fn Rule.cast(edit self, number: Int, voter_id: Str, choice: Choice) {
   // A ballot is accepted just while its own vote is open, and is recorded as it was cast.
   claim succeeds == (old @open_vote is not none and number == (old @closed_votes).size + 1)
-  claim if succeeds {
-    @open_vote is some(changed) and changed.ballots.get(voter_id) == some(choice)
-  }
+  claim if succeeds { @differs_by_ballot(old self, voter_id, choice) }
 
   var open = @find_open_vote(number)
   open.ballots[voter_id] = choice
   @open_vote = open
+}
+
+// It has this ballot, and is otherwise as it was `before`.
+pub spec fn Rule.differs_by_ballot(self, before: Rule, voter_id: Text, choice: Choice) -> Bool {
+  before.open_vote is some(earlier)
+    and @open_vote is some(open)
+    and identical(self, Rule { ..before, open_vote: OpenVote { ..earlier, ballots: open.ballots } })
+    and every id: Text {
+      open.ballots.get(id) == if id == voter_id { some(choice) } else { earlier.ballots.get(id) }
+    }
 }
 
 pub fn Rule.close(edit self, number: Int, closer_id: Str, residents: [Text], today: Date) -> Tally {
@@ -129,15 +137,32 @@ fn Rule.record(edit self, take closed: ClosedVote) {
 }
 
 pub fn Rule.is_due(self, residents: [Text], today: Date) -> Bool {
-  // The store's rules call this too, so only this claim would notice a mistake in it.
+  // The store's rules call this too, so only these claims would notice a mistake in it.
   claim if result and @term is some(running) and running.standing(residents, today) is :in_force {
     time.days_between(today, running.lapses) <= 14
+  }
+
+  claim if not result and @term is some(running) {
+    running.standing(residents, today) is :in_force
+      and time.days_between(today, running.lapses) > 14
   }
 
   @term is some(latest) and latest.is_due(residents, today)
 }
 
 pub fn Rule.call_vote(edit self, caller_id: Str, residents: [Text], today: Date) {
+  // A vote can be called just if none is open, and the rule is out of force or in its last 14 days.
+  claim succeeds
+    == (old @open_vote is none
+      and old @term is some(latest)
+      and (latest.standing(residents, today) is not :in_force
+        or time.days_between(today, latest.lapses) <= 14))
+
+  // The vote starts with no ballots, and nothing else changes.
+  claim if succeeds {
+    identical(self, Rule { ..old self, open_vote: OpenVote { caller_id, called_on: today } })
+  }
+
   if @open_vote is not none { fail calls.invalid("A vote on this rule is already open.") }
   if @term is none {
     fail calls.invalid("This rule never passed. Propose it again instead.")

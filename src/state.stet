@@ -79,10 +79,14 @@ pub fn State.move_out(edit self, id: Str, now: Moment) {
 }
 
 pub fn State.add_rule(edit self, id: Str, take saved: Rule) {
+  claim identical(@saved_rule(id), some(old saved)) and @book.differs_only_at(old @book, id)
+
   @book.insert(id, Private(row_owner, saved))
 }
 
 pub fn State.put_rule(edit self, id: Str, take saved: Rule) {
+  claim identical(@saved_rule(id), some(old saved)) and @book.differs_only_at(old @book, id)
+
   @book.put(id, Private(row_owner, saved))
 }
 

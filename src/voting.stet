@@ -3,7 +3,8 @@ import calls { Seen }
 import server/backend { Staff, Tx, User }
 import ./access
 import ./open_votes { Count }
-import ./rule { Rule, Wording }
+import ./roles { Role }
+import ./rule { OpenVote, Rule, Wording }
 import ./rule_change { RuleChange }
 import ./state { State }
 import ./vote { Choice, Outcome }
@@ -16,6 +17,16 @@ export query first_words(user: User, db: State, like: Text?) -> Wording? {
 
 // Returns the new rule's id.
 export mutation propose(user: User, edit db: State, edit tx: Tx, wording: Wording) -> Text {
+  // Any resident can propose a rule, and it's saved in their words.
+  claim succeeds == (old db).residents.has(user.id)
+  claim if succeeds {
+    (old db).book.row(result) is none and db.book.differs_only_at(old db.book, result)
+  }
+
+  claim if succeeds {
+    identical(db.saved_rule(result), some(Rule(wording, user.id, (old db).house.date_at(tx.now))))
+  }
+
   _ = access.resident(db, user, "propose a rule")
   id = tx.new_id()
   db.add_rule(id, Rule(wording, user.id, db.house.date_at(tx.now)))
@@ -34,18 +45,59 @@ export mutation withdraw(user: User, edit db: State, edit tx: Tx, id: Text) {
 }
 
 export mutation call_vote(user: User, edit db: State, edit tx: Tx, id: Text) {
+  spec before = (old db).saved_rule(id)
+  spec today = (old db).house.date_at((old tx).now)
+
+  // Any resident can call a vote on a rule that's due and has none open, and the vote is saved.
+  claim succeeds
+    == ((old db).residents.has(user.id)
+      and before is some(due)
+      and due.open_vote is none
+      and due.is_due((old db).resident_ids(), today))
+  claim if succeeds { db.book.differs_only_at(old db.book, id) }
+  claim if succeeds and before is some(due) {
+    identical(
+      db.saved_rule(id),
+      some(Rule { ..due, open_vote: OpenVote { caller_id: user.id, called_on: today } }),
+    )
+  }
+
   var saved = access.resident(db, user, "call a vote").rule(db, id)
   saved.call_vote(user.id, db.resident_ids(), db.house.date_at(tx.now))
   db.put_rule(id, saved)
 }
 
 export mutation cast(user: User, edit db: State, id: Text, number: Int, choice: Choice) {
+  spec before = (old db).saved_rule(id)
+
+  // Any resident can vote while the vote is open, and their ballot is saved as they cast it.
+  claim succeeds
+    == ((old db).residents.has(user.id)
+      and before is some(it)
+      and it.open_vote is not none
+      and number == it.closed_votes.size + 1)
+  claim if succeeds { db.book.differs_only_at(old db.book, id) }
+  claim if succeeds {
+    before is some(earlier)
+      and db.saved_rule(id) is some(after)
+      and after.differs_by_ballot(earlier, user.id, choice)
+  }
+
   var saved = access.resident(db, user, "vote").rule(db, id)
   saved.cast(number, user.id, choice)
   db.put_rule(id, saved)
 }
 
 export mutation close(steward: Staff, edit db: State, edit tx: Tx, seen: Seen<Count>) -> Outcome {
+  // A steward can close a vote just if it's open, and its count is the one that they were shown.
+  claim if steward.role >= Role.steward.rank() {
+    succeeds
+      == ((old db).saved_rule(seen.value.rule_id) is some(before)
+        and before.open_vote is some(open)
+        and seen.value.number == before.closed_votes.size + 1
+        and seen.value.tally == vote.count(open.ballots, (old db).resident_ids()))
+  }
+
   // The store accepts every close. Its rules are proved from these claims, and not from the body.
   claim if succeeds { db.book.differs_only_at(old db.book, seen.value.rule_id) }
   claim if succeeds {
