@@ -15,6 +15,9 @@ pub check Viewer {
   reader: Reader,
 }
 
+// This is true of every Viewer, but a `check` type can't have a claim that says so.
+pub spec fn Viewer.reads_the_house(self) -> Bool { @reader.owner == state.row_owner }
+
 pub fn is_steward(user: User) -> Bool { user.role >= Role.steward.rank() }
 pub fn is_resident(db: State, user: User) -> Bool { db.residents.has(user.id) }
 pub fn may_read(db: State, user: User) -> Bool { is_resident(db, user) or is_steward(user) }
@@ -22,7 +25,7 @@ pub fn may_read(db: State, user: User) -> Bool { is_resident(db, user) or is_ste
 pub fn viewer(db: State, user: User) -> Viewer {
   // Residents and stewards can always read about the house, and nobody else can.
   claim succeeds == (db.residents.has(user.id) or user.role >= Role.steward.rank())
-  claim if succeeds { result.reader.owner == state.row_owner }
+  claim if succeeds { result.reads_the_house() }
   claim if succeeds {
     result.id == user.id
       and result.is_resident == db.residents.has(user.id)
@@ -47,7 +50,7 @@ pub fn viewer(db: State, user: User) -> Viewer {
 pub fn resident(db: State, user: User, action: Str) -> Viewer {
   claim succeeds == db.residents.has(user.id)
   claim if succeeds {
-    result.reader.owner == state.row_owner and result.id == user.id and result.is_resident
+    result.reads_the_house() and result.id == user.id and result.is_resident
   }
 
   if not is_resident(db, user) { fail calls.forbidden("Only current residents may {action}.") }
@@ -55,7 +58,7 @@ pub fn resident(db: State, user: User, action: Str) -> Viewer {
 }
 
 pub fn Viewer.rule(self, db: State, id: Str) -> Rule {
-  claim if @reader.owner == state.row_owner {
+  claim if @reads_the_house() {
     if succeeds { identical(db.saved_rule(id), some(result)) } else { db.saved_rule(id) is none }
   }
 
@@ -64,6 +67,13 @@ pub fn Viewer.rule(self, db: State, id: Str) -> Rule {
 
 // Every rule and its id, in the order that they were proposed.
 pub fn Viewer.rules(self, db: State) -> List<(Text, Rule)> {
+  claim if @reads_the_house() and db.has_only_house_rules() { succeeds }
+  claim if succeeds and @reads_the_house() {
+    (every id: Text {
+      result.count(it => it.0 == id) == Int(db.saved_rule(id) is not none)
+    }) and every it in result { identical(db.saved_rule(it.0), some(it.1)) }
+  }
+
   db.book.all().keys().map(id => (id, @rule(db, id)))
 }
 

@@ -28,6 +28,19 @@ pub data RuleView {
 
 // Returns none for a rule that has never passed.
 pub fn describe(db: State, viewer: Viewer, id: Str, saved: Rule, today: Date) -> RuleView? {
+  claim (result is none) == (saved.term is none)
+  claim if result is some(shown) and saved.term is some(running) {
+    shown.id == id
+      and shown.wording == saved.wording
+      and shown.standing == running.standing(db.resident_ids(), today)
+  }
+
+  // The page offers to call a vote just where that would be accepted.
+  claim if result is some(shown) {
+    shown.may_call_vote
+      == (viewer.is_resident and saved.open_vote is none and saved.is_due(db.resident_ids(), today))
+  }
+
   latest = try saved.term
   residents = db.resident_ids()
   supporters = latest.supporters.map(person => Supporter {
@@ -66,17 +79,90 @@ pub data Book {
   lapsed: List<RuleView>,  // The one that ended last comes first.
 }
 
+fn Book.new(house_name: Str, today: Date, rules: [RuleView]) -> Book {
+  claim result.today == today
+  claim every heading: Standing {
+    is_permutation(result.under(heading), rules.filter(it => it.standing == heading))
+  }
+
+  by_end = rules.sorted_by(it => it.last_day)
+  Book {
+    house_name,
+    today,
+    in_force: by_end.filter(it => it.standing is :in_force),
+    lost_support: by_end.filter(it => it.standing is :lost_support),
+    lapsed: by_end.filter(it => it.standing is :lapsed).reversed(),
+  }
+}
+
+spec fn Book.under(self, heading: Standing) -> [RuleView] {
+  match heading {
+    :in_force => @in_force
+    :lost_support => @lost_support
+    :lapsed => @lapsed
+  }
+}
+
+// It's none if there's no such rule, or it has never passed.
+spec fn standing_of(db: State, id: Text, today: Date) -> Standing? {
+  db.saved_rule(id)?.term?.standing(db.resident_ids(), today)
+}
+
 export query read(user: User, db: State, now: Now) -> Book {
+  claim if db.has_only_house_rules() { succeeds == access.may_read(db, user) }
+  claim if succeeds { result.today == db.house.date_at(now) }
+
+  // Each rule that has passed is listed once, under the heading for where it stands, and nothing
+  // else is.
+  claim if succeeds {
+    every heading: Standing {
+      every id: Text {
+        result.under(heading).count(it => it.id == id)
+          == Int(standing_of(db, id, result.today) == some(heading))
+      }
+    }
+  }
+
+  // Each is shown in its own words.
+  claim if succeeds {
+    every heading: Standing {
+      every shown in result.under(heading) {
+        db.saved_rule(shown.id)?.wording == some(shown.wording)
+      }
+    }
+  }
+
   viewer = access.viewer(db, user)
   today = db.house.date_at(now)
-  rules = viewer.rules(db)
-    .filter_map(((id, saved)) => describe(db, viewer, id, saved, today))
-    .sorted_by(it => it.last_day)
-  Book {
-    house_name: db.house.name,
-    today,
-    in_force: rules.filter(it => it.standing is :in_force),
-    lost_support: rules.filter(it => it.standing is :lost_support),
-    lapsed: rules.filter(it => it.standing is :lapsed).reversed(),
+  Book(db.house.name, today, passed_rules(db, viewer, today))
+}
+
+fn passed_rules(db: State, viewer: Viewer, today: Date) -> List<RuleView> {
+  proved require viewer.reads_the_house()
+  claim if db.has_only_house_rules() { succeeds }
+  claim if succeeds {
+    every id: Text {
+      result.count(it => it.id == id) == Int(db.saved_rule(id)?.term is not none)
+    }
   }
+
+  claim if succeeds {
+    every shown in result {
+      db.saved_rule(shown.id)?.wording == some(shown.wording)
+        and standing_of(db, shown.id, today) == some(shown.standing)
+    }
+  }
+
+  rules = viewer.rules(db)
+  var passed = List<RuleView>()
+  for at, (rule_id, saved) in rules {
+    invariant every id: Text {
+      passed.count(it => it.id == id)
+        == if db.saved_rule(id)?.term is none { 0 } else { rules[..at].count(it => it.0 == id) }
+    }
+
+    if describe(db, viewer, rule_id, saved, today) is some(shown) { passed.push(shown) }
+  }
+
+  passed
 }

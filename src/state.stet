@@ -209,3 +209,8 @@ pub fn contents<T: Copy + Owned>(row: Private<T>?, reader: Reader) -> T? { (try 
 pub spec fn State.saved_rule(self, id: Text) -> Rule? {
   contents(@book.row(id), private_rows.read_as(row_owner))
 }
+
+// `all_rule_changes` refuses to save a rule under any other owner.
+pub spec fn State.has_only_house_rules(self) -> Bool {
+  every id: Text { @book.row(id) is none or @saved_rule(id) is not none }
+}

@@ -96,6 +96,7 @@ test "a rule's words and its closed votes never change" {
   expect edit_refusal("sam", "due", it => it.closed_votes[0].tally.yes.push("cy")) == broken
   expect edit_refusal("sam", "due", it => it.closed_votes.clear()) == broken
   expect refusal("sam", db => db.book.remove("due")) == broken
+  expect refusal("sam", db => db.book.put("due", Private("sam", adopted()))) == broken
 }
 
 test "only a resident opens a vote, on a rule that's new or due" {
