@@ -4,7 +4,7 @@
 The brief is silent on each of these. This is what the app does until the owner says otherwise.
 
 - **What passes a vote?** More residents are for it than against, and at least half of the house has voted. Without the second half, a steward could propose a rule, vote and close it alone.
-- **Is a late or early vote a renewal?** Yes. A vote that brings back a lapsed rule, or one whose supporters have left, doubles its term like any other renewal.
+- **Is a late or early vote a renewal?** Yes. A vote that brings back a lapsed rule, or one whose supporters have left, doubles its term like any other renewal. That is what lets a steward hurry a rule (rule 8). If an early vote kept the term's length instead, they couldn't.
 - **Does a supporter who moves back in "still live here"?** Yes. That also lets a steward undo a mistaken move, and it can put a rule back in force for the rest of its term.
 - **Does losing a renewal end a rule at once?** No, it runs out the term that it has. There is no vote to repeal.
 - **Are ballots secret?** No. The house sees who voted which way, since a rule stands or falls with its supporters.
@@ -27,12 +27,17 @@ The brief is silent on each of these. This is what the app does until the owner 
 5. Only a steward closes a vote or changes who lives here.
 6. A rule's supporters are the residents who voted for it in the last vote that it passed.
 7. Nobody can change a rule's words once it is proposed, or the record of a vote once it is closed.
-8. Nobody can hurry a rule up to a year: a vote on it can be called only in the last 14 days of its term, or once it is out of force.
+8. A vote on a rule that has passed can be called only in the last 14 days of its term, or once it is out of force. Any resident can call it then, unless one is open. So a rule that keeps its supporters serves each term in full before the next one starts.
+   - That stops at a rule that has lost its supporters, which can be renewed at once, even if they are back before the vote closes. So a steward who moves supporters out and in again can take a new rule to a year in one day. Each of the four renewals still has to pass, and is in the minutes.
+   - It also takes the house's date not to go back while the vote is open, as it can when a steward changes the time zone.
 9. Winning a renewal never brings a rule's end closer.
+10. A renewal that passes in a term's last 14 days starts when that term ends. Any other term starts on the day its vote is closed, or with the term that it replaces if that has yet to start. None is backdated.
+11. The record of a closed vote has the current residents' ballots, the outcome that they give, the term that the rule got, and who closed it on which day. Only a first vote can be recorded as withdrawn, by its proposer.
+12. The rule book lists each rule that has passed exactly once, under the heading for where it stands today. The minutes list each closed vote exactly once, as it was recorded.
 
 ## Other rules that a user would notice
 - Days are counted in the house's time zone, which is UTC until a steward sets it. A month that starts on March 1 runs through March 31. One that starts on January 31 lapses on the last day of February.
-- A renewal that passes in a term's last 14 days starts when that term ends. Any other starts on the day it is closed, or with the term that it replaces if that has yet to start. Its supporters take over at once.
+- A renewal's supporters take over at once, even if its term has yet to start.
 - A rule whose term is over is shown as lapsed, even if its supporters have left too. An open vote doesn't keep it in force.
 - A resident can change their ballot until the vote is closed. Abstaining counts towards half of the house having voted, but not as support. A tie fails.
 - The ballot of someone who has moved out by the time a vote is closed isn't counted.

@@ -63,3 +63,23 @@ test "a proposal can be withdrawn for good, but a renewal can't" {
   expect proposal.call_vote("ann", house, today) fails e and e.message.contains("never passed")
   expect renewing.withdraw(house, today) fails e and e.message.contains("can't be withdrawn")
 }
+
+test "a house that renews a rule whenever it can serves every shorter term before a year's" {
+  var rule = adopted()
+  for today in date("2027-03-01").through(date("2028-06-01")) {
+    rule.call_vote("ann", house, today) catch e {
+      expect e.message.contains("isn't due")
+      continue
+    }
+
+    number = rule.open_vote_number()
+    for id in house { rule.cast(number, id, :yes) }
+    _ = rule.close(number, "sam", house, today)
+  }
+
+  expect rule.closed_votes.filter_map(it => it.granted).map(it => "{it.months} from {it.starts}")
+    == [
+      "1 from 2027-03-01", "2 from 2027-04-01", "4 from 2027-06-01", "8 from 2027-10-01",
+      "12 from 2028-06-01",
+    ]
+}

@@ -94,6 +94,20 @@ pub fn next(previous: Term?, take supporters: List<Text>, today: Date) -> Term {
   Term { months, starts, lapses, supporters }
 }
 
+// A rule can't be hurried while it has its supporters: however long the vote stays open, and
+// whoever moves meanwhile, the old term runs out before the new one starts.
+pub proof fn renewal_waits_its_turn(
+  earlier: Term,
+  residents: [Text],
+  called_on: Date,
+  supporters: List<Text>,
+  closed_on: Date,
+) {
+  require earlier.is_due(residents, called_on) and called_on <= closed_on
+  require earlier.standing(residents, called_on) is not :lost_support
+  claim if next(earlier, supporters, closed_on) returns renewed { renewed.starts >= earlier.lapses }
+}
+
 // A rule that's renewed on time loses none of its days. One that came up early starts over, since
 // adding a year to the months that it had left would outlast the limit.
 fn renewal_start(earlier: Term, today: Date) -> Date {

@@ -4,6 +4,7 @@ import test_tabs
 import server/scenarios { TestClient, becomes_true, day, kill, start, wait }
 import ./account { joined, signed_in }
 import ./main { play }
+import ./minutes
 import ./people { id_of, invited }
 import ./residents { moved_in, record_move_out }
 import ./rule { Title, Topic, wording }
@@ -87,6 +88,27 @@ test "someone who votes and then moves out doesn't decide the vote" with scenari
     expect signed_in("admin").send(Server.voting.close(Seen.of(before_the_move))) fails e
       and e.message.contains("The count has changed")
     expect close_vote(id) is :rejected
+  })
+}
+
+// This is where rule 8 in NOTES.md stops, so change that too if this stops being possible.
+test "a steward who moves a supporter out and back can take a new rule to a year in a day"
+    with scenarios {
+  play(() => {
+    (ann, bo, steward) = (moved_in("ann"), moved_in("bo"), signed_in("admin"))
+    id = passed([ann, bo], "No drums")
+    for _ in 0..4 {
+      expect ann.send(Server.voting.call_vote(id)) fails e and e.message.contains("isn't due yet")
+      record_move_out("bo")
+      ann.send(Server.voting.call_vote(id))
+      steward.send(Server.residents.move_in(id_of(steward, "bo")))
+      all_vote([ann, bo], id, :yes)
+      expect close_vote(id) is :passed
+    }
+
+    // The terms don't add up, and the house can see each round.
+    expect "{bo.send(Server.book.read()).in_force[0].last_day}" == "2028-02-29"
+    expect bo.send(Server.minutes.list()).filter_map(it => it.months) == [12, 8, 4, 2, 1]
   })
 }
 
