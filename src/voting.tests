@@ -1,7 +1,9 @@
 // Most of these scenes call the server directly, as anyone could.
 import tasks
 import test_tabs
-import server/scenarios { TestClient, becomes_true, day, kill, start, wait }
+import server/scenarios {
+  Call, Reply, TestClient, becomes_true, day, kill, move_clock, set_disk_fault, start, wait,
+}
 import ./account { joined, signed_in }
 import ./main { play }
 import ./minutes
@@ -112,13 +114,29 @@ test "a steward who moves a supporter out and back can take a new rule to a year
   })
 }
 
+// How many milliseconds each racer waits before it starts, and each save takes. A scene is too long
+// for `simulate` to try many orders by itself, so these are generated.
+type Lag = Int where 0 <= it <= 5
+data Timing { starts: [Lag; 5], save: Lag }
+
+fn race(requests: [Call], timing: Timing) -> List<Reply> {
+  set_disk_fault(:slow(1ms * timing.save))
+  replies = simulate(only: [], () => tasks.map_index(requests.size, i => {
+    wait(1ms * timing.starts[i])
+    requests[i].send()
+  }))
+
+  set_disk_fault(:ok)
+  replies
+}
+
 // ## Closing a renewal twice
 
 // Returns Ann, and the id of her rule from March 1, whose first renewal is ready to pass.
 fn ready_to_renew() -> (TestClient, Text) {
   ann = moved_in("ann")
   id = passed([ann], "No drums")
-  wait(day * 20)
+  move_clock(day * 20)
   ann.send(Server.voting.call_vote(id))
   all_vote([ann], id, :yes)
   (ann, id)
@@ -150,12 +168,12 @@ test "a second close is refused, even after a restart and during the next vote" 
   })
 }
 
-test "of three stewards who close a renewal at once, one succeeds" with scenarios {
+test "of three stewards who close a renewal at once, one succeeds" (timing: Timing) with scenarios {
   play(() => {
     (ann, id) = ready_to_renew()
     stewards = ["sam", "sue", "sid"].map(name => invited(name, :steward).0)
     closing = Server.voting.close(Seen.of(count_of(id)))
-    replies = simulate(only: [], () => tasks.map_index(3, i => stewards[i].post_call(closing)))
+    replies = race(stewards.map(steward => steward.new_call(closing)), timing)
     expect replies.count(reply => reply.status() == 200) == 1
     expect replies.count(reply => reply.contains("already been closed")) == 2
     expect_one_renewal(ann, id)
@@ -188,16 +206,37 @@ test "a renewal counts once, whatever the network does" with scenarios, test_tab
 
 // ## Acting at once
 
-test "ballots that race with a move are all counted, but for the leaver's" with scenarios {
+test "ballots that race with a move are all counted, but for the leaver's" (timing: Timing)
+    with scenarios {
   play(() => {
     voters = ["ann", "bo", "cy", "di"].map(name => moved_in(name))
     (id, steward) = (proposed(voters[0], "No drums"), signed_in("admin"))
     var requests = voters.map(voter => voter.new_call(Server.voting.cast(id, 1, :yes)))
     requests.push(steward.new_call(Server.residents.move_out(id_of(steward, "di"))))
-    _ = simulate(only: [], () => tasks.map_index(requests.size, i => requests[i].send()))
+    [ann, bo, cy, di, move] = race(requests, timing) else never
+    expect [ann, bo, cy, move].all(reply => reply.status() == 200)
+    expect di.status() == 200 or di.contains("Only current residents may vote.")
     expect close_vote(id) is :passed
     supporters = copy steward.send(Server.book.read()).in_force[0].supporters
     expect supporters.map(it => it.name) == ["ann", "bo", "cy"]
+  })
+}
+
+test "a changed ballot that races with two closes either stops both, or is refused" (timing: Timing)
+    with scenarios {
+  play(() => {
+    (ann, id) = ready_to_renew()
+    (steward, closing) = (signed_in("admin"), Server.voting.close(Seen.of(count_of(id))))
+    against = ann.new_call(Server.voting.cast(id, 2, :no))
+    replies = race([against, steward.new_call(closing), steward.new_call(closing)], timing)
+    expect replies.count(reply => reply.status() == 200) == 1
+    if replies[0].status() == 200 {
+      expect replies.count(reply => reply.contains("The count has changed")) == 2
+      expect close_vote(id) is :rejected
+    } else {
+      expect replies.count(reply => reply.contains("already been closed")) == 2
+      expect_one_renewal(ann, id)
+    }
   })
 }
 
