@@ -20,6 +20,7 @@ pub data RuleChange {
 pub spec fn RuleChange.is_accepted(self) -> Bool {
   opaque
   @keeps_the_record()
+    and @begins_as_a_proposal()
     and @opens_fairly()
     and @casts_only_own_ballot()
     and @closes_fairly()
@@ -40,13 +41,23 @@ pub fn RuleChange.keeps_the_record(self) -> Bool {
     and @after.closed_votes[..closed_count] == @before.closed_votes
 }
 
+pub fn RuleChange.begins_as_a_proposal(self) -> Bool {
+  not @is_new()
+    or (@after.proposer_id == @user_id
+      and @after.proposed_on == @today
+      and @after.open_vote is not none)
+}
+
 pub fn RuleChange.opens_fairly(self) -> Bool {
-  if @before.open_vote is not none { return true }
-  opened = @after.open_vote else return true
-  is_own_proposal = @before.closed_votes.is_empty() and @after.proposer_id == @user_id
-  opened.caller_id == @user_id
+  open = @after.open_vote else return true
+  if @before.open_vote is some(earlier) {
+    return open.caller_id == earlier.caller_id and open.called_on == earlier.called_on
+  }
+
+  open.caller_id == @user_id
+    and open.called_on == @today
     and @residents.has(@user_id)
-    and (is_own_proposal or @before.is_due(@residents, @today))
+    and (@is_new() or @before.is_due(@residents, @today))
 }
 
 pub fn RuleChange.casts_only_own_ballot(self) -> Bool {
@@ -109,6 +120,10 @@ pub fn RuleChange.records_the_ballots(self) -> Bool {
 pub fn RuleChange.records_the_term(self) -> Bool {
   closed = @new_record() else return true
   if closed.outcome is :passed { closed.granted == @after.term } else { closed.granted is none }
+}
+
+fn RuleChange.is_new(self) -> Bool {
+  @before.term is none and @before.open_vote is none and @before.closed_votes.is_empty()
 }
 
 // The record counts too, or a vote could pass and leave the old term in place unnoticed.

@@ -113,13 +113,16 @@ pub State is saved_state.Stored {
     State { house, names, residents, departures, book: _, comments } = after
     is_steward = tx.role >= Role.steward.rank()
 
-    tx.guard_rule(
+    kept_settings = tx.keeps_rule(
       "only a steward changes the house's settings",
       is_steward or house == before.house,
     )
+    proved require kept_settings
 
     only_own_name = names.all_changes(before.names, (member_id, _, _) => member_id == tx.user_id)
-    tx.guard_rule("only a steward can set someone else's name", only_own_name or is_steward)
+    kept_names =
+      tx.keeps_rule("only a steward can set someone else's name", only_own_name or is_steward)
+    proved require kept_names
 
     nobody_moved = residents.all_changes(before.residents, (_, _, _) => false)
       and departures.all_changes(before.departures, (_, _, _) => false)
@@ -133,11 +136,23 @@ pub State is saved_state.Stored {
         and (new_row is none or contents(new_row, reader)?.author_id == tx.user_id)
     })
 
-    tx.guard_rule("only its author adds or removes a comment", only_own_comments)
+    kept_comments = tx.keeps_rule("only its author adds or removes a comment", only_own_comments)
+    proved require kept_comments
+
+    only_residents_comment = comments.all_changes(
+      before.comments,
+      (_, _, new_row) => new_row is none or before.residents.has(tx.user_id),
+    )
+    kept_commenters = tx.keeps_rule("only a resident comments", only_residents_comment)
+    proved require kept_commenters
 
     is_record_kept = all_rule_changes(before, after, tx, reader, it => it.keeps_the_record())
     kept_record = tx.keeps_rule("a rule's words and its closed votes never change", is_record_kept)
     proved require kept_record
+
+    is_proposal = all_rule_changes(before, after, tx, reader, it => it.begins_as_a_proposal())
+    kept_proposal = tx.keeps_rule("a new rule is its proposer's, and is put to a vote", is_proposal)
+    proved require kept_proposal
 
     is_opening_fair = all_rule_changes(before, after, tx, reader, it => it.opens_fairly())
     kept_opening =

@@ -88,6 +88,13 @@ test "only its author adds or removes a comment" {
   expect refusal("bo", db => db.comments.put(("due", "2"), comment_by("ann"))) == broken
 }
 
+test "only a resident comments" {
+  expect refusal("bo", db => db.comments.put(("due", "2"), comment_by("bo"))) is none
+  outsider = each("sam", "di")
+  expect refusal(outsider, db => db.comments.put(("due", "2"), comment_by(outsider)))
+    == "only a resident comments"
+}
+
 test "a rule's words and its closed votes never change" {
   broken = "a rule's words and its closed votes never change"
   expect edit_refusal("ann", "proposed", it => { it.wording.title = "No violins" }) == broken
@@ -99,14 +106,29 @@ test "a rule's words and its closed votes never change" {
   expect refusal("sam", db => db.book.put("due", Private("sam", adopted()))) == broken
 }
 
+test "a new rule is its proposer's, and is put to a vote" {
+  broken = "a new rule is its proposer's, and is put to a vote"
+  expect refusal("bo", db => db.book.put("new", proposal_by("sam"))) == broken
+  expect refusal("bo", db => db.add_rule("new", Rule(wording("No drums"), "bo", march_1))) == broken
+  proposer = each("bo", "mal")
+  unvoted = Rule { ..Rule(wording("No drums"), proposer, today), open_vote: none }
+  expect refusal(proposer, db => db.add_rule("new", unvoted)) == broken
+}
+
 test "only a resident opens a vote, on a rule that's new or due" {
   broken = "only a resident opens a vote, on a rule that's new or due"
   expect refusal("bo", db => db.book.put("new", proposal_by("bo"))) is none
-  expect refusal(each("bo", "sam"), db => db.book.put("new", proposal_by("sam"))) == broken
+  expect refusal("sam", db => db.book.put("new", proposal_by("sam"))) == broken
 
   called = OpenVote { caller_id: "bo", called_on: today }
   expect edit_refusal("bo", "due", it => { it.open_vote = called }) is none
   expect edit_refusal("bo", "renewed", it => { it.open_vote = called }) == broken
+  expect edit_refusal("cy", "due", it => { it.open_vote = called }) == broken
+  expect edit_refusal("bo", "due", it => {
+    it.open_vote = OpenVote { ..called, called_on: march_1 }
+  }) == broken
+
+  expect edit_refusal("bo", "proposed", it => { it.open_vote = called }) == broken
 }
 
 test "only current residents vote, each for themselves" {
@@ -116,7 +138,7 @@ test "only current residents vote, each for themselves" {
   outsider = each("sam", "mal")
   expect edit_refusal(outsider, "winning", it => it.cast(2, outsider, :no)) == broken
   expect edit_refusal("cy", "losing", it => {
-    it.open_vote = OpenVote { caller_id: "cy", called_on: today }
+    if edit it.open_vote is some(open) { open.ballots.clear() }
   }) == broken
 }
 
