@@ -1,9 +1,10 @@
 import server/access_test { Customer }
-import server/scenarios { anonymous }
+import server/scenarios { TestClient, anonymous, checkpoint }
 import server/two_worlds
-import ./account { joined, signed_in }
+import ./account { joined, mailed_code, signed_in }
 import ./main { play }
-import ./people { invited }
+import ./people { id_of, invited }
+import ./reset
 import ./residents { moved_in, record_move_out }
 import ./rule { wording }
 import ./voting { proposed }
@@ -15,7 +16,16 @@ test "each route refuses the people who may not use it" with scenarios {
   access_test.run(play, set_up_users, [:shared("/*")])
 }
 
-// The test above lets a `:shared` route send anything. This one plays a scene twice, changing only
+// two_worlds can't make up a link that works, so each outsider uses a guest's in the scene.
+fn use_a_mailed_link(outsiders: [TestClient]) {
+  for i, outsider in outsiders {
+    since = checkpoint()
+    signed_in("admin").send(Server.people.invite("Guest", "guest{i}@example.com", :member))
+    outsider.send(Server.reset.set_password(mailed_code("guest{i}", since), "a-password"))
+  }
+}
+
+// The first test lets a `:shared` route send anything. This one plays a scene twice, changing only
 // a secret, and fails if any route then sends an outsider something different.
 test "only a steward can tell what a member's email address is" with scenarios {
   set_time_limit(5m)
@@ -27,6 +37,7 @@ test "only a steward can tell what a member's email address is" with scenarios {
       () => admin.post_call(Server.people.invite("Ann", "ann@example.com", :member)),
       () => admin.post_call(Server.people.invite("Ann", "amy@example.com", :member)),
     )
+    use_a_mailed_link([bo, anonymous()])
   })
 }
 
@@ -40,6 +51,23 @@ test "neither a stranger nor someone who has left can tell what's proposed" with
       outsiders: [former, stranger, anonymous()],
       () => ann.post_call(Server.voting.propose(wording("No drums"))),
     )
+    use_a_mailed_link([former, stranger, anonymous()])
+  })
+}
+
+test "neither a stranger nor someone who has left can tell who lives here" with scenarios {
+  set_time_limit(5m)
+  two_worlds.run(play, worlds => {
+    (_, former, stranger, steward) =
+      (joined("ann"), moved_in("bo"), joined("mal"), signed_in("admin"))
+    record_move_out("bo")
+    moving_in = Server.residents.move_in(id_of(steward, "ann"))
+    _ = worlds.secretly(
+      owner: steward,
+      outsiders: [former, stranger, anonymous()],
+      () => steward.post_call(moving_in),
+    )
+    use_a_mailed_link([former, stranger, anonymous()])
   })
 }
 
