@@ -1,0 +1,212 @@
+// Runs generated histories on the real server and on a plain model of NOTES.md, and compares them
+// after each step. The model calls none of the app's rules, so that it doesn't share their
+// mistakes.
+import calls { Edit, Seen }
+import time { Date }
+import server/scenarios { Reply, day, kill, move_clock, start }
+import ./account { signed_in }
+import ./book
+import ./house { Settings }
+import ./main { play }
+import ./minutes
+import ./people { id_of }
+import ./residents { moved_in, record_move_out }
+import ./term { date }
+import ./vote { Choice, Outcome }
+import ./voting { close_vote, proposed }
+
+type Person = ann | bo | cy
+type Which = Int where 0 <= it <= 1
+
+// One or two of these reach either side of the days on which a first term comes due and lapses.
+table Gap   | days: Int {
+  one       | 1
+  thirteen  | 13
+  fortnight | 14
+  month     | 30
+  year      | 365
+}
+
+type Step =
+  | move(Person)  // out if they live here, and otherwise in
+  | call(Person, Which)
+  | cast(Person, Which, Choice)
+  | close(Which)
+  | all_back(Which)  // Everyone tries to call a vote and votes yes, and it's closed.
+  | wait(Gap)
+  | restart
+
+type Steps = List<Step> where it.size <= 16
+
+data ModelRule {
+  id: Text,
+  months: Int = 0,  // until it has passed
+  starts: Date,
+  lapses: Date,
+  supporters: List<Person> = [],
+  is_open: Bool = true,
+  ballots: Map<Person, Choice> = Map(),
+  minutes: List<Text> = [],
+}
+
+data Model { today: Date, residents: List<Person>, rules: List<ModelRule> }
+
+fn Model.heading(self, rule: ModelRule) -> Str {
+  if @today >= rule.lapses { return "lapsed" }
+  gone = rule.supporters.count(it => not @residents.has(it))
+  if gone * 2 < rule.supporters.size { "in force" } else { "fresh vote" }
+}
+
+fn Model.call(edit self, person: Person, which: Which) -> Bool {
+  rule = copy @rules[which]
+  is_due = @heading(rule) != "in force" or time.days_between(@today, rule.lapses) <= 14
+  if not @residents.has(person) or rule.is_open or rule.months == 0 or not is_due { return false }
+  @rules[which] = ModelRule { ..rule, is_open: true, ballots: Map() }
+  true
+}
+
+fn Model.close(edit self, which: Which) -> Outcome {
+  edit rule = @rules[which]
+  backers = @residents.filter(it => rule.ballots.get(it) == some(:yes))
+  against = @residents.count(it => rule.ballots.get(it) == some(:no))
+  voters = @residents.count(it => rule.ballots.has(it))
+  outcome: Outcome = if voters == 0 or voters * 2 < @residents.size {
+    :too_few_voted
+  } else if backers.size > against {
+    :passed
+  } else {
+    :rejected
+  }
+
+  if outcome is :passed {
+    is_on_time = 1 <= time.days_between(@today, rule.lapses) <= 14
+    if is_on_time {
+      rule.starts = rule.lapses
+    } else if rule.starts < @today {
+      rule.starts = @today
+    }
+
+    rule.months = [1, 2, 4, 8].first_where(it => it > rule.months) else 12
+    rule.lapses = rule.starts.plus_months(rule.months) else never
+    rule.supporters = backers
+  }
+
+  rule.is_open = false
+  granted = if outcome is :passed { rule.months } else { 0 }
+  rule.minutes.push("{@today} {outcome.name} {backers.size} to {against} for {granted}")
+  outcome
+}
+
+fn expect_accepted(reply: Reply, is_valid: Bool) {
+  expect if is_valid { reply.status() == 200 } else { reply.status() is 400 | 403 }
+}
+
+fn take_step(edit model: Model, step: Step) {
+  match step {
+    :move(person) if model.residents.has(person) => {
+      record_move_out(person.name)
+      model.residents.retain(it => it != person)
+    }
+    :move(person) => {
+      steward = signed_in("admin")
+      steward.send(Server.residents.move_in(id_of(steward, person.name)))
+      model.residents.push(person)
+    }
+    :call(person, which) => {
+      reply = signed_in(person.name).post_call(Server.voting.call_vote(model.rules[which].id))
+      expect_accepted(reply, model.call(person, which))
+    }
+    :cast(person, which, choice) => {
+      edit rule = model.rules[which]
+      is_valid = rule.is_open and model.residents.has(person)
+      casting = Server.voting.cast(rule.id, rule.minutes.size + 1, choice)
+      expect_accepted(signed_in(person.name).post_call(casting), is_valid)
+      if is_valid { rule.ballots[person] = choice }
+    }
+    :close(which) => if model.rules[which].is_open {
+      outcome = model.close(which)
+      expect close_vote(model.rules[which].id) == outcome
+    }
+    :all_back(which) => {
+      for person in Person.all {
+        take_step(edit model, :call(person, which))
+        take_step(edit model, :cast(person, which, :yes))
+      }
+
+      take_step(edit model, :close(which))
+    }
+    :wait(gap) => {
+      move_clock(day * gap.days)
+      model.today = model.today.plus_days(gap.days) else never
+    }
+    :restart => {
+      kill()
+      start([])
+    }
+  }
+}
+
+fn expect_agreement(model: Model) {
+  steward = signed_in("admin")
+  (shown, closed) = (steward.send(Server.book.read()), steward.send(Server.minutes.list()))
+  for (heading, listed) in [
+    ("in force", shown.in_force),
+    ("fresh vote", shown.lost_support),
+    ("lapsed", shown.lapsed),
+  ] {
+    expected = model.rules.filter(it => it.months > 0 and model.heading(it) == heading)
+    expect listed.map(it => it.id).sorted() == expected.map(it => it.id)
+    for rule in expected {
+      card = listed.first_where(it => it.id == rule.id) else never
+      expect (card.months, card.starts, card.last_day.plus_days(1))
+        == (rule.months, rule.starts, some(rule.lapses))
+      expect card.supporters.map(it => it.name).sorted()
+        == rule.supporters.map(it => Text(it.name)).sorted()
+    }
+  }
+
+  for rule in model.rules {
+    lines = closed
+      .filter(it => it.rule_id == rule.id)
+      .map(it => "{it.closed_on} {it.outcome.name} {it.yes} to {it.no} for {it.months else 0}")
+    expect lines.reversed() == rule.minutes
+  }
+}
+
+// Everyone lives here, and two rules have been proposed.
+fn play_history(steps: [Step]) {
+  play(() => {
+    [ann, _, _] = Person.all.map(it => moved_in(it.name)) else never
+
+    // At each step, the date there is a day behind UTC's.
+    (steward, today) = (signed_in("admin"), date("2027-02-28"))
+    in_hawaii = Settings { name: "Palm Street", time_zone: "Pacific/Honolulu" }
+    _ = steward.send(Server.house.change(Edit.of(steward.send(Server.house.settings()), in_hawaii)))
+
+    rules = [proposed(ann, "No drums"), proposed(ann, "No tubas")].map(id => ModelRule {
+      id,
+      starts: today,
+      lapses: today,
+    })
+
+    var model = Model { today, residents: Person.all, rules }
+    for step in steps {
+      take_step(edit model, step)
+      expect_agreement(model)
+    }
+  })
+}
+
+test "the server agrees with a plain model" (steps: Steps) with scenarios {
+  set_time_limit(2m)
+  play_history([Step.all_back(0)] + steps)
+}
+
+// Generated histories are seldom this long.
+test "the server agrees with the model up to a year's term, and beyond" with scenarios {
+  set_time_limit(2m)
+  on_time: List<Step> = [:all_back(0), :wait(:fortnight), :all_back(0)]
+  before_it_starts: List<Step> = [:move(:ann), :move(:bo), :all_back(0), :restart, :move(:ann)]
+  late: List<Step> = [:wait(:year), :all_back(0)]
+  play_history(on_time + before_it_starts + late + late + late)
+}
