@@ -20,7 +20,12 @@ pub spec fn Viewer.reads_the_house(self) -> Bool { @reader.owner == state.row_ow
 
 pub fn is_steward(user: User) -> Bool { user.role >= Role.steward.rank() }
 pub fn is_resident(db: State, user: User) -> Bool { db.residents.has(user.id) }
-pub fn may_read(db: State, user: User) -> Bool { is_resident(db, user) or is_steward(user) }
+
+pub fn may_read(db: State, user: User) -> Bool {
+  claim result == (db.residents.has(user.id) or user.role >= Role.steward.rank())
+
+  is_resident(db, user) or is_steward(user)
+}
 
 pub fn viewer(db: State, user: User) -> Viewer {
   // Residents and stewards can always read about the house, and nobody else can.

@@ -36,6 +36,9 @@ pub data Rule {
 }
 
 pub fn Rule.new(take wording: Wording, proposer_id: Str, today: Date) -> Rule {
+  // The store's rules check the other fields, but can't see which words were asked for.
+  claim result.wording == old wording
+
   first_vote = OpenVote { caller_id: proposer_id, called_on: today }
   Rule { wording, proposer_id, proposed_on: today, open_vote: first_vote }
 }
