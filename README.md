@@ -6,31 +6,44 @@ A rule book for one shared home. Housemates propose rules, talk them over and vo
 
 Open http://127.0.0.1:8081 and sign in as that admin, who is also the first steward. Name the house in Settings, and move people in from Housemates, including yourself. Others can be invited, or create an account and wait to be moved in. `stet run` prints the mail that it would send, and needs Node 22.15 or later. The server starts without those two settings, but then has no steward to let anyone in.
 
-Stewards are trusted: they decide who lives here and when a vote ends. Admins give roles, and can demote or disable each other.
+Stewards are trusted: they decide who lives here and when a vote ends. By moving a rule's supporters out and back, a steward can even hurry it up to a year's term (rule 8 in NOTES.md). Admins give roles, and can demote or disable each other.
 
 ## What's proved
 `stet prove` shows that no mutation can break these, and the store also checks them on every change:
-- Only current residents open a vote or cast a ballot, and nobody casts or changes another's ballot.
-- Only a steward changes who lives here, or closes a vote. The exception is withdrawing your own proposal.
+- Only current residents propose a rule, open a vote, cast a ballot or comment, each in their own name. Nobody changes another's ballot or deletes another's comment.
+- Only a steward changes who lives here, the house's settings or someone else's name.
+- Only a steward closes a vote. The exception is a resident withdrawing their own proposal, and nobody withdraws a renewal.
 - Each new term uses up an open vote that passed, and its supporters are the residents who voted for it.
 - A first term is one month, and each renewal doubles it, up to a year.
+- A renewal in a term's last 14 days starts when that term ends. Any other term starts that day, or with the term that it replaces if that has yet to start.
 - A vote can't be called on a rule that's in force until its last 14 days.
+- A closed vote's record has the current residents' ballots, their outcome unless it was withdrawn, the term that the rule got, and who closed it on which day.
 - A rule's words and its closed votes never change.
 
-These are proved of the functions that decide. Giving them the right date, and showing their answers, is only tested.
+These are proved of the server's answers:
+- The rule book lists each rule that has passed exactly once, in its own words, under the heading for where it stands today.
+- The minutes list each closed vote exactly once, as it was recorded.
+- Any resident can propose a rule, call a vote on one that's due and has none open, and vote while it's open. Each is saved as they sent it. A steward can close an open vote exactly when its count is the one that they saw.
+- Someone who is neither a resident nor a steward is refused the book, votes, minutes, comments and settings, in the same words whatever the house has saved. That covers the calls listed in src/privacy.stet. For any call that's added later, it's only proved that they can't get the `Viewer` that it takes to read a saved rule, ballot or comment.
+
+These are proved of the functions that those rest on:
 - A rule is in force exactly when its term hasn't run out and more than half of its supporters live here.
 - Closing a vote that's already closed changes nothing. A rule that has just passed is in force, and a renewal never brings its end closer.
-- Just the current residents' ballots are counted. A vote passes exactly when at least half of them voted and more were for it than against.
-- Only a resident or a steward gets the `Viewer` that it takes to read a saved rule, ballot or comment.
+- Just the current residents' ballots are counted, each once. A vote passes exactly when at least half of them voted and more were for it than against.
+- If a rule has its supporters when a vote is called, its term runs out before the next one starts, as long as the house's date doesn't go back meanwhile. Nothing stops a rule that has lost them from being renewed at once.
 
-The proofs take Stet's store and sign-in on trust. The day on which a term starts is checked on every change, but isn't proved for every mutation.
+Where the proofs stop:
+- They take Stet's store and sign-in on trust, including that changes happen one at a time, and they say nothing of a call that panics or a disk that fails.
+- "Today" is whatever the clock and the house's time zone give. Working that out is only tested.
+- They end at the server's answer, and leave out the order of its lists, the book's other figures, and what a rule's own page and the open votes show.
+- The store's rules are about changes. Rows that an earlier release saved aren't checked again.
 
 ## What's only tested
-`stet test` covers the rest: each screen's figures and lists, the house's time zone, accounts and comments, that outsiders can't see who lives here, and that only stewards see email addresses. It also closes renewals from stale screens, from several stewards at once, and through lost replies, crashes and restarts. `stet test --scripts` opens the built server in Chromium. The layout and the printed page were only looked at.
+`stet test` covers the rest: each screen's figures and lists, the house's time zone, accounts and roles, and that moves, withdrawals and comments are accepted. It tests that no reply tells an outsider who lives here, or anyone but a steward an email address, and compares the whole server with a plain model on generated histories. It also closes renewals from stale screens, through lost replies, crashes and restarts, and from several stewards at once. With `--thorough`, each race gets about 200 runs with generated timings, which is a sample of the orders. `stet test --scripts` opens the built server in Chromium. The layout and the printed page were only looked at.
 
 ## Finding your way
 - src/term.stet, vote.stet and rule.stet are the rules, as plain functions.
-- src/state.stet and rule_change.stet say what's saved and how it may change, and access.stet says who may see and do what. Most other files in src/ export what one screen needs.
+- src/state.stet and rule_change.stet say what's saved and how it may change, and access.stet says who may see and do what. privacy.stet is only a proof, and model.tests is the plain model. Most other files in src/ export what one screen needs.
 - site/src/ is the page, which starts in app.stet. It uses Stet's look, data table, dialogs, toasts, menus, tooltips and combobox. It leaves out tabs, since the book is meant to show its three kinds of rule at once.
 
 ## Putting it online
