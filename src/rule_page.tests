@@ -1,7 +1,8 @@
 import test_tabs { css }
 import server/scenarios { day, wait }
-import ./account { joined }
+import ./account { joined, signed_in }
 import ./main { play }
+import ./people { id_of }
 import ./residents { moved_in, record_move_out }
 import ./voting { all_vote, close_vote, passed, proposed }
 
@@ -34,6 +35,18 @@ test "a rule's page has its term, its supporters and its past votes" with scenar
     // The record keeps the people who lived here at the time.
     expect tab.texts(css(".history .tally p"))
       == ["3 for: ann, bo, cy", "1 against: di", "2 for: ann, di", "2 not voted: bo, cy"]
+  })
+}
+
+test "a past vote still names a resident whose invitation has been withdrawn"
+    with scenarios, test_tabs {
+  play(() => {
+    (ann, steward) = (moved_in("ann"), signed_in("admin"))
+    steward.send(Server.people.invite("bo", "bo@example.com", :member, moves_in: true))
+    id = passed([ann], "No drums")
+    steward.send(Server.people.withdraw(id_of(steward, "bo")))
+    expect ann.open_tab("/rules/{id}").texts(css(".history .tally p"))
+      == ["1 for: ann", "1 not voted: bo"]
   })
 }
 
