@@ -124,6 +124,11 @@ pub State is saved_state.Stored {
       tx.keeps_rule("only a steward can set someone else's name", only_own_name or is_steward)
     proved require kept_names
 
+    // Votes and comments hold only ids, so they couldn't be read without these.
+    all_still_named = names.all_changes(before.names, (_, _, new_name) => new_name is not none)
+    kept_named = tx.keeps_rule("nobody's name is removed", all_still_named)
+    proved require kept_named
+
     nobody_moved = residents.all_changes(before.residents, (_, _, _) => false)
       and departures.all_changes(before.departures, (_, _, _) => false)
     kept_residents =

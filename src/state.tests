@@ -12,6 +12,7 @@ const everyone: List<Text> = ["ann", "bo", "cy"]
 fn sample_house() -> State {
   var house = State {}
   for id in everyone { house.residents.insert(id, march_1) }
+  house.names.insert("ann", "Annie")
   var renewed = up_for_renewal(:yes)
   close_renewal(edit renewed)
 
@@ -65,6 +66,10 @@ test "only a steward can set someone else's name" {
   expect refusal(each("ann", "sam"), db => db.names.put("ann", "Ann")) is none
   expect refusal("bo", db => db.names.put("ann", "Ann"))
     == "only a steward can set someone else's name"
+}
+
+test "nobody's name is removed" {
+  expect refusal(each("ann", "sam"), db => db.names.remove("ann")) == "nobody's name is removed"
 }
 
 test "only a steward changes who lives here" {
