@@ -26,7 +26,7 @@ The brief is silent on each of these. This is what the app does until the owner 
 4. Closing the same renewal twice never extends a term twice. A term changes only when an open vote is closed and has passed.
 5. Only a steward closes a vote or changes who lives here.
 6. A rule's supporters are the residents who voted for it in the last vote that it passed.
-7. Nobody can change a rule's words once it is proposed, or the record of a vote once it is closed.
+7. Nobody can change a rule's words once it is proposed, or the record of a vote once it is closed. Everyone in that record keeps a name, even if their invitation is withdrawn.
 8. A vote on a rule that has passed can be called only in the last 14 days of its term, or once it is out of force. Any resident can call it then, unless one is open. So a rule that keeps its supporters serves each term in full before the next one starts.
    - That stops at a rule that has lost its supporters, which can be renewed at once, even if they are back before the vote closes. So a steward who moves supporters out and in again can take a new rule to a year in one day. Each of the four renewals still has to pass, and is in the minutes.
    - It also takes the house's date not to go back while the vote is open, as it can when a steward changes the time zone.

@@ -18,7 +18,7 @@ Stewards are trusted: they decide who lives here and when a vote ends. By moving
 - A renewal in a term's last 14 days starts when that term ends. Any other term starts that day, or with the term that it replaces if that has yet to start.
 - A vote can't be called on a rule that's in force until its last 14 days.
 - A closed vote's record has the current residents' ballots, their outcome unless it was withdrawn, the term that the rule got, and who closed it on which day.
-- A rule's words and its closed votes never change.
+- A rule's words and its closed votes never change, and nobody's name is removed. People can still change their names, and past votes then show the new ones.
 
 These are proved of the server's answers:
 - The rule book lists each rule that has passed exactly once, in its own words, under the heading for where it stands today.

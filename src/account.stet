@@ -9,7 +9,8 @@ import ./state { database, State }
 
 pub type UserName = state.UserName
 
-pub fn name_of(db: State, user_id: Str) -> Text { db.names.get(user_id) else "" }
+// A name is only missing if an earlier release removed it along with an invitation.
+pub fn name_of(db: State, user_id: Str) -> Text { db.names.get(user_id) else "A former resident" }
 
 export query my_name(user: User, db: State) -> UserName {
   db.names.get(user.id) else panic("every account is given a name")

@@ -1,7 +1,7 @@
 // The list of who lives here, which the stewards keep.
 import calls
 import time { Date }
-import server/backend { Now, Staff, User }
+import server/backend { Now, Staff, Tx, User }
 import ./access
 import ./account
 import ./roles { Role }
@@ -77,9 +77,9 @@ export query outsiders(_: Staff) -> List<Outsider> {
 }
 
 // Two stewards may record the same move, and the second then changes nothing.
-export mutation move_in(_: Staff, edit db: State, now: Now, id: Text) {
-  if not db.names.has(id) { fail calls.not_found("That account no longer exists.") }
-  db.move_in(id, now)
+export mutation move_in(_: Staff, edit db: State, edit tx: Tx, id: Text) {
+  if tx.members.get(id) is none { fail calls.not_found("That account no longer exists.") }
+  db.move_in(id, tx.now)
 }
 
 export mutation move_out(_: Staff, edit db: State, now: Now, id: Text) { db.move_out(id, now) }

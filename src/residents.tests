@@ -82,7 +82,9 @@ test "an invitation can move someone in, and withdrawing it undoes that" with sc
     tab.type("Their email", "ann@example.com")
     tab.click("Invite")
     expect tab.texts(css(".current li strong")) == ["ann"]
-    steward.send(Server.people.withdraw(id_of(steward, "ann")))
+    id = id_of(steward, "ann")
+    steward.send(Server.people.withdraw(id))
+    expect steward.send(Server.residents.move_in(id)) fails e and e.kind is :not_found
     expect steward.send(Server.residents.list()).current.is_empty()
   })
 }
