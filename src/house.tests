@@ -1,8 +1,11 @@
 import test_tabs { role }
 import time
-import server/scenarios
+import server/scenarios { Reply, day, move_clock }
 import ./account { joined, signed_in }
+import ./book
 import ./main { play }
+import ./residents { moved_in }
+import ./voting { passed }
 
 test "the date is the house's, and not UTC's" {
   evening = time.parse("2027-04-01T03:00:00Z") else never
@@ -29,5 +32,25 @@ test "an unknown time zone is refused, and so is anyone but a steward" with scen
     expect signed_in("admin").send(Server.house.change(on_mars)) fails e
       and e.message == "Choose a time zone from the list."
     expect joined("mal").send(Server.house.change(on_mars)) fails e and e.kind is :forbidden
+  })
+}
+
+fn choose_zone(time_zone: Str) -> Reply {
+  steward = signed_in("admin")
+  saved = steward.send(Server.house.settings())
+  steward.post_call(Server.house.change(Edit.of(saved, Settings { ..saved, time_zone })))
+}
+
+// A scene starts at 09:00 UTC, which is 23:00 on the day before in Honolulu.
+test "a new time zone doesn't put a rule in force before its term, or after it has lapsed"
+    with scenarios {
+  play(() => {
+    _ = passed([moved_in("ann")], "No drums")
+    has_lapsed = each(true, false)
+    if has_lapsed { move_clock(day * 31) }
+    _ = choose_zone("Pacific/Honolulu")
+    shown = signed_in("admin").send(Server.book.read())
+    expect shown.in_force.size == Int(not has_lapsed)
+    expect shown.in_force.all(it => it.starts <= shown.today)
   })
 }
