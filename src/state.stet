@@ -119,6 +119,15 @@ pub State is saved_state.Stored {
     )
     proved require kept_settings
 
+    // Otherwise a rule could be in force before its term, or again after it had lapsed.
+    kept_date = tx.keeps_rule(
+      "the house's date doesn't go back once a rule has been proposed",
+      house == before.house
+        or before.book.size() == 0
+        or house.date_at(tx.now) >= before.house.date_at(tx.now),
+    )
+    proved require kept_date
+
     only_own_name = names.all_changes(before.names, (member_id, _, _) => member_id == tx.user_id)
     kept_names =
       tx.keeps_rule("only a steward can set someone else's name", only_own_name or is_steward)

@@ -86,6 +86,11 @@ test "only a steward changes the house's settings" {
     == "only a steward changes the house's settings"
 }
 
+test "the house's date doesn't go back once a rule has been proposed" {
+  expect refusal("sam", db => { db.house.time_zone = "America/Chicago" })
+    == "the house's date doesn't go back once a rule has been proposed"
+}
+
 test "only its author adds or removes a comment" {
   broken = "only its author adds or removes a comment"
   expect refusal("ann", db => db.comments.remove(("due", "1"))) is none
