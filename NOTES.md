@@ -29,11 +29,11 @@ The brief is silent on each of these. This is what the app does until the owner 
 7. Nobody can change a rule's words once it is proposed, or the record of a vote once it is closed. Everyone in that record keeps a name, even if their invitation is withdrawn.
 8. A vote on a rule that has passed can be called only in the last 14 days of its term, or once it is out of force. Any resident can call it then, unless one is open. So a rule that keeps its supporters serves each term in full before the next one starts.
    - That stops at a rule that has lost its supporters, which can be renewed at once, even if they are back before the vote closes. So a steward who moves supporters out and in again can take a new rule to a year in one day. Each of the four renewals still has to pass, and is in the minutes.
-   - It also takes the house's date not to go back while the vote is open, as it can when a steward changes the time zone.
 9. Winning a renewal never brings a rule's end closer.
 10. A renewal that passes in a term's last 14 days starts when that term ends. Any other term starts on the day its vote is closed, or with the term that it replaces if that has yet to start. None is backdated.
 11. The record of a closed vote has the current residents' ballots, the outcome that they give, the term that the rule got, and who closed it on which day. Only a first vote can be recorded as withdrawn, by its proposer.
 12. The rule book lists each rule that has passed exactly once, under the heading for where it stands today. The minutes list each closed vote exactly once, as it was recorded.
+13. Once a rule has been proposed, nobody can turn the house's date back. A time zone that is still on an earlier day is refused until it has caught up. One that is 24 hours or more behind has to be reached by way of a zone in between.
 
 ## Other rules that a user would notice
 - Days are counted in the house's time zone, which is UTC until a steward sets it. A month that starts on March 1 runs through March 31. One that starts on January 31 lapses on the last day of February.

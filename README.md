@@ -12,6 +12,7 @@ Stewards are trusted: they decide who lives here and when a vote ends. By moving
 `stet prove` shows that no mutation can break these, and the store also checks them on every change:
 - Only current residents propose a rule, open a vote, cast a ballot or comment, each in their own name. Nobody changes another's ballot or deletes another's comment.
 - Only a steward changes who lives here, the house's settings or someone else's name.
+- Once a rule has been proposed, no change of time zone turns the house's date back.
 - Only a steward closes a vote. The exception is a resident withdrawing their own proposal, and nobody withdraws a renewal.
 - Each new term uses up an open vote that passed, and its supporters are the residents who voted for it.
 - A first term is one month, and each renewal doubles it, up to a year.
@@ -30,11 +31,11 @@ These are proved of the functions that those rest on:
 - A rule is in force exactly when its term hasn't run out and more than half of its supporters live here.
 - Closing a vote that's already closed changes nothing. A rule that has just passed is in force, and a renewal never brings its end closer.
 - Just the current residents' ballots are counted, each once. A vote passes exactly when at least half of them voted and more were for it than against.
-- If a rule has its supporters when a vote is called, its term runs out before the next one starts, as long as the house's date doesn't go back meanwhile. Nothing stops a rule that has lost them from being renewed at once.
+- If a rule has its supporters when a vote is called, its term runs out before the next one starts, as long as the date doesn't go back meanwhile. Nothing stops a rule that has lost them from being renewed at once.
 
 Where the proofs stop:
 - They take Stet's store and sign-in on trust, including that changes happen one at a time, and they say nothing of a call that panics or a disk that fails.
-- "Today" is whatever the clock and the house's time zone give. Working that out is only tested.
+- "Today" is whatever the clock and the house's time zone give. Working that out is only tested. If the server's clock is set back, a rule can be in force before its term, or again after it.
 - They end at the server's answer, and leave out the order of its lists, the book's other figures, and what a rule's own page and the open votes show.
 - The store's rules are about changes. Rows that an earlier release saved aren't checked again.
 

@@ -1,7 +1,7 @@
 // The house's name and time zone.
 import calls { Edit }
 import tzdata
-import server/backend { Staff, User }
+import server/backend { Staff, Tx, User }
 import ./access
 import ./state { House, HouseName, State }
 
@@ -19,10 +19,17 @@ export query settings(user: User, db: State) -> Settings {
 
 export query time_zones(_: Staff) -> List<Text> { tzdata.names() }
 
-export mutation change(_: Staff, edit db: State, typed: Edit<Settings>) -> Settings {
+export mutation change(_: Staff, edit db: State, edit tx: Tx, typed: Edit<Settings>) -> Settings {
   chosen = typed.over(Settings(db.house))
   time_zone = chosen.time_zone else ""
   if tzdata.load(time_zone) is none { fail calls.invalid("Choose a time zone from the list.") }
-  db.house = House { name: chosen.name, time_zone }
+  changed = House { name: chosen.name, time_zone }
+  if db.book.size() > 0 and changed.date_at(tx.now) < db.house.date_at(tx.now) {
+    fail calls.invalid(
+      "That time zone would turn the house's date back. Try again after midnight there."
+    )
+  }
+
+  db.house = changed
   Settings(db.house)
 }

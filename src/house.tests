@@ -54,3 +54,14 @@ test "a new time zone doesn't put a rule in force before its term, or after it h
     expect shown.in_force.all(it => it.starts <= shown.today)
   })
 }
+
+test "a time zone that's a day behind can be chosen in a new house, or after its midnight"
+    with scenarios {
+  play(() => {
+    for zone in ["Pacific/Honolulu", "UTC"] { expect choose_zone(zone).status() == 200 }
+    _ = passed([moved_in("ann")], "No drums")
+    expect choose_zone("Pacific/Honolulu").contains("Try again after midnight there.")
+    move_clock(1h)
+    expect choose_zone("Pacific/Honolulu").status() == 200
+  })
+}

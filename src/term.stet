@@ -16,8 +16,8 @@ pub fn Term.standing(self, residents: [Text], today: Date) -> Standing {
   spec stayed = @supporters.count(id => residents.has(id))
   spec left = @supporters.count(id => not residents.has(id))
 
-  // A rule is in force just while its term is running and more than half of its supporters are
-  // here.
+  // A rule is in force just while its term hasn't run out and more than half of its supporters are
+  // here. `next` sees to it that the term has begun, or that the one before is still running.
   claim (result is :in_force) == (today < @lapses and stayed * 2 > @supporters.size)
   claim (result is :lapsed) == (today >= @lapses)
 
