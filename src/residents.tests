@@ -1,3 +1,4 @@
+import calls { Edit }
 import test_tabs { css }
 import server/scenarios { TestClient, anonymous, becomes_true, day, wait }
 import ./account { joined, signed_in }
@@ -118,5 +119,16 @@ test "the latest to leave is listed first, and a disabled stranger isn't listed"
     steward.send(Server.people.set_disabled(id_of(steward, "mal"), true))
     expect steward.send(Server.residents.list()).former.map(it => it.name) == ["bo", "ann"]
     expect steward.send(Server.residents.outsiders()).map(it => it.name) == ["Admin"]
+  })
+}
+
+test "a steward can tell a former resident from one who has taken their name"
+    with scenarios, test_tabs {
+  play(() => {
+    (_, mal) = (moved_in("bo"), moved_in("mal"))
+    for name in ["bo", "mal"] { record_move_out(name) }
+    _ = mal.send(Server.account.rename(Edit.of("mal", "bo")))
+    rows = signed_in("admin").open_tab("/housemates").texts(css(".former li"))
+    expect rows.size == 2 and rows[0] != rows[1]
   })
 }
