@@ -31,12 +31,17 @@ test "only a steward can tell what a member's email address is" with scenarios {
   set_time_limit(5m)
   two_worlds.run(play, worlds => {
     (admin, bo) = (signed_in("admin"), moved_in("bo"))
-    _ = worlds.secretly_either(
-      owner: admin,
-      outsiders: [bo, anonymous()],
-      () => admin.post_call(Server.people.invite("Ann", "ann@example.com", :member)),
-      () => admin.post_call(Server.people.invite("Ann", "amy@example.com", :member)),
-    )
+    for (name, moves_in) in [("outside", false), ("here", true), ("gone", true)] {
+      _ = worlds.secretly_either(
+        owner: admin,
+        outsiders: [bo, anonymous()],
+        () => admin.post_call(Server.people.invite(name, "{name}@a.example", :member, moves_in)),
+        () => admin.post_call(Server.people.invite(name, "{name}@b.example", :member, moves_in)),
+      )
+    }
+
+    leaver = admin.send(Server.people.list()).last()?.id else never
+    admin.send(Server.residents.move_out(leaver))
     use_a_mailed_link([bo, anonymous()])
   })
 }

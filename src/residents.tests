@@ -1,7 +1,7 @@
 import calls { Edit }
 import test_tabs { css }
 import server/scenarios { TestClient, anonymous, becomes_true, day, wait }
-import ./account { joined, signed_in }
+import ./account { UserName, joined, signed_in }
 import ./main { play }
 import ./people { id_of, invited }
 import ./voting { passed }
@@ -130,5 +130,41 @@ test "a steward can tell a former resident from one who has taken their name"
     _ = mal.send(Server.account.rename(Edit.of("mal", "bo")))
     rows = signed_in("admin").open_tab("/housemates").texts(css(".former li"))
     expect rows.size == 2 and rows[0] != rows[1]
+  })
+}
+
+type Whereabouts = never_here | here | gone
+
+test "each move shows a steward whose address it's for, and moves just them" (
+  people: [Whereabouts; 3],
+) with scenarios, test_tabs {
+  set_time_limit(2m)
+  play(() => {
+    namesakes = List.filled_by(people.size, i => {
+      name: UserName = "bo{i}"
+      person = if people[i] is :never_here { joined(name) } else { moved_in(name) }
+      if people[i] is :gone { record_move_out(name) }
+      _ = person.send(Server.account.rename(Edit.of(name, "Bo")))
+      person
+    })
+
+    tab = signed_in("admin").open_tab("/housemates")
+    var lives_here = people.map(it => it is :here)
+    for i, whereabouts in people {
+      email: Text = "bo{i}@example.com"
+      expect tab.texts(css("main li")).count(row => row.contains(email)) == 1
+      match whereabouts {
+        :never_here => tab.click("Move in {email}")
+        :gone => tab.click("Move {email} back in")
+        :here => {
+          tab.click("Move out {email}")
+          expect tab.has_text(css("dialog"), email)
+          tab.click("Move out")
+        }
+      }
+
+      lives_here[i] = not lives_here[i]
+      expect namesakes.map(it => it.send(Server.account.me()).is_resident) == lives_here
+    }
   })
 }
