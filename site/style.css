@@ -21,6 +21,7 @@ main { overflow-wrap: anywhere }
 .stack > :where(:not(dialog)) { margin-block: 0 }
 .list.card { padding-block: 0.4rem }
 .list.card > li { align-items: center; gap: 0.6rem }
+.list.card small { white-space: normal }  /* A steward goes by the whole address, so it mustn't be cut off. */
 .roomy { gap: 2rem }
 .count { margin-inline-start: 0.25rem; color: var(--muted-foreground); font: 500 0.9rem var(--font-sans) }
 

@@ -2,28 +2,36 @@
 import calls
 import time { Date }
 import server/backend { Now, Staff, Tx, User }
-import ./access
+import ./access { Viewer }
 import ./account
 import ./roles { Role }
 import ./rule { Rule }
 import ./state { database, State }
 
 // `rules_at_stake` has the titles of the rules that would need a fresh vote if they moved out
-// today.
-pub data Resident { key id: Text, name: Text, moved_in: Date, rules_at_stake: List<Text> }
+// today. Only a steward is sent `email`, to tell apart people who have the same name.
+pub data Resident {
+  key id: Text,
+  name: Text,
+  email: Text?,
+  moved_in: Date,
+  rules_at_stake: List<Text>,
+}
 
-pub data FormerResident { key id: Text, name: Text, moved_out: Date }
+pub data FormerResident { key id: Text, name: Text, email: Text?, moved_out: Date }
 
 // Those who have lived here longest come first, and so do those who left most recently.
 pub data Household { current: List<Resident>, former: List<FormerResident>, stewards: List<Text> }
 
 export query list(user: User, now: Now) -> Household {
   db = database.state()
-  rules = access.viewer(db, user).rules(db).map(((_, saved)) => saved)
+  viewer = access.viewer(db, user)
+  rules = viewer.rules(db).map(((_, saved)) => saved)
   today = db.house.date_at(now)
   current = db.residents.all().map(row => Resident {
     id: row.key(),
     name: account.name_of(db, row.key()),
+    email: email_for(viewer, row.key()),
     moved_in: row.value(),
     rules_at_stake: at_stake(rules, db.resident_ids(), row.key(), today),
   })
@@ -31,6 +39,7 @@ export query list(user: User, now: Now) -> Household {
   former = db.departures.all().map(row => FormerResident {
     id: row.key(),
     name: account.name_of(db, row.key()),
+    email: email_for(viewer, row.key()),
     moved_out: row.value(),
   })
 
@@ -39,6 +48,10 @@ export query list(user: User, now: Now) -> Household {
     former: former.sorted_by(person => person.moved_out).reversed(),
     stewards: steward_names(db),
   }
+}
+
+fn email_for(viewer: Viewer, id: Str) -> Text? {
+  if viewer.is_steward { database.members().get(id)?.name } else { none }
 }
 
 fn at_stake(rules: [Rule], residents: [Text], leaver_id: Str, today: Date) -> List<Text> {

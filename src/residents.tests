@@ -64,13 +64,13 @@ test "someone sees the house only between moving in and moving out" with scenari
     expect steward.texts(css(".outsiders li small")) == ["admin@example.com"]
     expect becomes_true(15s, () => ann.is_visible("Since Mar 1, 2027"))
 
-    steward.click("Move out ann")
+    steward.click("Move out ann@example.com")
     steward.click("Move out")
-    expect steward.texts(css(".former li small")) == ["Left Mar 1, 2027"]
+    expect steward.texts(css(".former li small")) == ["ann@example.com", "Left Mar 1, 2027"]
     expect steward.count(css(".current li")) == 0
     expect becomes_true(15s, () => ann.has_text(css("main"), "Ask a steward to move you in."))
 
-    steward.click("Move ann back in")
+    steward.click("Move ann@example.com back in")
     expect steward.count(css(".current li")) == 1 and steward.count(css(".former li")) == 0
   })
 }
@@ -96,16 +96,16 @@ test "a steward is told which rules a move will end, and can undo it" with scena
     _ = (passed([ann, bo, cy], "Everyone's"), passed([ann, bo], "Ann's"), passed([bo, cy], "Cy's"))
     tab = invited("sam", :steward).0.open_tab("/housemates")
     expect tab.has_text(css("hgroup"), "by Admin and sam.")
-    tab.click("Move out ann")
+    tab.click("Move out ann@example.com")
     expect tab.texts(css("dialog .rule-title")) == ["Ann's"]
     tab.click("Move out")
     expect bo.send(Server.book.read()).lost_support.map(it => it.wording.title) == ["Ann's"]
 
     // A rule that has already stopped isn't listed again.
-    tab.click("Move out bo")
+    tab.click("Move out bo@example.com")
     expect tab.texts(css("dialog .rule-title")) == ["Everyone's", "Cy's"]
     tab.click("Cancel")
-    tab.click("Move ann back in")
+    tab.click("Move ann@example.com back in")
     expect bo.send(Server.book.read()).in_force.size == 3
   })
 }

@@ -57,9 +57,13 @@ view ResidentRow(person: Resident, may_move: Bool) {
   var is_asking = false
 
   <li>
-    <Person name={person.name} note="Since {locale.date(person.moved_in)}"/>
+    <Person name={person.name} email={person.email} note="Since {locale.date(person.moved_in)}"/>
     if may_move {
-      <button class="small" aria-label="Move out {person.name}" on.click={@is_asking = true}>
+      <button
+        class="small"
+        aria-label="Move out {person.email else person.name}"
+        on.click={@is_asking = true}
+      >
         "Move out…"
       </button>
     }
@@ -73,6 +77,7 @@ view MoveOutDialog(person: Resident, on.close) {
   <dialog.Dialog aria-label="Has {person.name} moved out?" on.close={on.close()}>
     <div class="stack">
       <h2>"Has {person.name} moved out?"</h2>
+      if person.email is some(email) { <p class="muted">{email}</p> }
       <p>"They won't be able to vote, and their ballots in open votes won't count."</p>
       if person.rules_at_stake.is_empty() {
         <p class="alert">"Every rule that's in force will stay in force."</p>
@@ -98,11 +103,15 @@ view FormerList(people: [FormerResident], may_move: Bool) {
     <ul class="list card">
       for person in people {
         <li>
-          <Person name={person.name} note="Left {locale.date(person.moved_out)}"/>
+          <Person
+            name={person.name}
+            email={person.email}
+            note="Left {locale.date(person.moved_out)}"
+          />
           if may_move {
             <button
               class="small"
-              aria-label="Move {person.name} back in"
+              aria-label="Move {person.email else person.name} back in"
               on.click={await Server.residents.move_in(person.id)}
             >
               "Move back in"
@@ -125,7 +134,7 @@ view OutsiderList() {
     <ul class="list card">
       for person in people {
         <li>
-          <Person name={person.name} note={person.email}/>
+          <Person name={person.name} email={person.email}/>
           <button
             class="small"
             aria-label="Move in {person.email}"
@@ -143,7 +152,11 @@ view OutsiderList() {
   </section>
 }
 
-view Person(name: Str, note: Str) {
+view Person(name: Str, email: Text?, note: Text? = none) {
   <Avatar name={name}/>
-  <div><strong>{name}</strong><small>{note}</small></div>
+  <div>
+    <strong>{name}</strong>
+    if email is some(address) { <small>{address}</small> }
+    if note is some(text) { <small>{text}</small> }
+  </div>
 }
