@@ -60,3 +60,16 @@ test "an admin can disable another, even the first, but not themselves" with sce
     expect ann.send(Server.people.set_disabled(ann_id, true)) fails e and e.kind is :forbidden
   })
 }
+
+test "inviting a steward again from Housemates leaves them a steward" with scenarios, test_tabs {
+  play(() => {
+    admin = signed_in("admin")
+    admin.send(Server.people.invite("ann", "ann@example.com", :steward))
+    tab = admin.open_tab("/housemates")
+    tab.type("Their name", "ann")
+    tab.type("Their email", "ann@example.com")
+    tab.click("Invite")
+    expect tab.is_visible("The invitation is on its way.")
+    expect admin.send(Server.people.list()).map(it => it.role) == [:admin, :steward]
+  })
+}
