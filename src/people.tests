@@ -1,4 +1,4 @@
-import test_tabs { open_tab }
+import test_tabs { css, open_tab }
 import server/scenarios { TestClient, anonymous, checkpoint }
 import ./account { mailed_code, signed_in }
 import ./main { play }
@@ -71,5 +71,30 @@ test "inviting a steward again from Housemates leaves them a steward" with scena
     tab.click("Invite")
     expect tab.is_visible("The invitation is on its way.")
     expect admin.send(Server.people.list()).map(it => it.role) == [:admin, :steward]
+  })
+}
+
+test "an invitation gives the role that its form shows, and otherwise changes none"
+    with scenarios, test_tabs {
+  set_time_limit(2m)
+  play(() => {
+    admin = signed_in("admin")
+    earlier: Role? = each(none, some(Role.member), some(Role.steward), some(Role.admin))
+    if earlier is some(role) {
+      admin.send(Server.people.invite("ann", "ann@example.com", role))
+    }
+
+    tab = admin.open_tab(each("/housemates", "/people"))
+    tab.type("Their name", "ann")
+    tab.type("Their email", "ann@example.com")
+    var expected = earlier else Role.member
+    if tab.count(css("select")) > 0 {
+      expected = each(Role.member, Role.steward, Role.admin)
+      tab.type("Their role", expected.name)
+    }
+
+    tab.click("Invite")
+    expect tab.is_visible("The invitation is on its way.")
+    expect admin.send(Server.people.list()).map(it => it.role) == [:admin, expected]
   })
 }
