@@ -46,6 +46,6 @@ The brief is silent on each of these. This is what the app does until the owner 
 - A renewal can't be withdrawn, so nobody can wipe out a vote that they are losing. One that fails can be called again.
 - A proposal that fails or is withdrawn stays in the minutes, and can be copied into a new one.
 - A move takes effect when the steward records it. Disabling an account doesn't move its owner out, and a steward who moves out stays a steward until an admin changes their role.
-- Someone who is invited as living here counts as a resident at once, even before they have chosen a password.
+- Someone who is invited as living here counts as a resident at once, even before they have chosen a password. Inviting them again never moves them out, and changes their role only if the form shows one.
 - Two people can have the same name, so a steward is shown each person's email address beside the button that moves them.
 - Only its author can delete a comment.

@@ -56,20 +56,24 @@ export mutation invite(
   _: Staff,
   name: UserName,
   email: Text,
-  role: Role,
+  role: Role?,
   moves_in: Bool = false,
 ) -> After<Invitation, ()> {
   account_mail.check_can_send()
   After(Invitation { name, email, role, moves_in })
 }
 
-data Invitation { name: UserName, email: Text, role: Role, moves_in: Bool }
+// With no role, someone who has been invited before keeps theirs.
+data Invitation { name: UserName, email: Text, role: Role?, moves_in: Bool }
 
 Invitation is backend.Change {
   fn save(self, staff: Staff, edit db: State, edit tx: Tx) {
-    if @role is not :member { roles.check_at_least(staff.role, :admin) }
     member = password_reset.invite(edit tx, @email, members.as_staff(staff), database)
-    members.set_role(edit tx, member.id, @role.rank(), members.as_staff(staff), database)
+    if @role is some(role) and role.rank() != member.role {
+      roles.check_at_least(staff.role, :admin)
+      members.set_role(edit tx, member.id, role.rank(), members.as_staff(staff), database)
+    }
+
     db.names.put(member.id, @name)
     if @moves_in { db.move_in(member.id, tx.now) }
   }

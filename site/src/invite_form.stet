@@ -24,8 +24,6 @@ pub view InviteForm(may_give_roles: Bool) {
         </select>
       </label>
       <p class="muted">"An admin can demote or disable any other admin, including you."</p>
-    } else {
-      <input type="hidden" name="role" value="member"/>
     }
     <label><input type="checkbox" name="moves_in" checked/> "They live here now"</label>
     <button class="primary">"Invite"</button>
