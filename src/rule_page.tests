@@ -84,3 +84,13 @@ test "a resident proposes a rule from an idea, withdraws it and rewords it"
     expect tab.is_visible("A pan may soak until breakfast.")
   })
 }
+
+test "pressing an idea doesn't wipe out a proposal that's being written" with scenarios, test_tabs {
+  play(() => {
+    tab = moved_in("ann").open_tab("/propose")
+    tab.type("Details or exceptions", "Bongos count as drums.")
+    tab.click("No dishes left in the sink overnight")
+    tab.press("escape")
+    expect tab.value("Details or exceptions") == "Bongos count as drums."
+  })
+}
