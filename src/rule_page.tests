@@ -94,3 +94,24 @@ test "pressing an idea doesn't wipe out a proposal that's being written" with sc
     expect tab.value("Details or exceptions") == "Bongos count as drums."
   })
 }
+
+test "however a proposal began, what's typed is only replaced if its writer agrees"
+    with scenarios, test_tabs {
+  set_time_limit(2m)
+  play(() => {
+    (ann, idea) = (moved_in("ann"), "No dishes left in the sink overnight")
+    fields = ["The rule, in one line", "Details or exceptions"]
+    earlier = proposed(ann, "No dishes left in the sink overnight")
+    tab = ann.open_tab(each("/propose", "/propose?like={earlier}"))
+    if each(false, true) { tab.click(idea) }
+    tab.type(fields[each(0, 1)], "My own words")
+    typed = fields.map(it => tab.value(it))
+
+    tab.click(idea)
+    tab.click("Keep mine")
+    expect fields.map(it => tab.value(it)) == typed
+    tab.click(idea)
+    tab.click("Replace it")
+    expect fields.map(it => tab.value(it)) == [idea, "A pan may soak until breakfast."]
+  })
+}
