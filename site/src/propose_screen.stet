@@ -1,5 +1,7 @@
 // The form for a new rule. It can start from an idea, or from the words of an earlier proposal.
+import form_state
 import router
+import widgets/dialog
 import ../../src/rule { Topic, Wording }
 import ../../src/voting
 import ./labels { TopicLabel, topic_name }
@@ -26,7 +28,23 @@ const ideas: List<Wording> = [
 view ProposeScreen(like: Text? = none) at "/propose" in Shell {
   live first_words = await Server.voting.first_words(like)
   var idea: Wording? = none
+  var ideas_taken = 0  // The form starts over for each, even if it's the same idea again.
   live wording = if @idea is none { @first_words } else { @idea }
+
+  fn start_from(offered: Wording) {
+    if form_state.is_dirty("proposal") {
+      agrees = await dialog.confirm(
+        "Replace what you've written?",
+        accept: "Replace it",
+        decline: "Keep mine",
+        is_destructive: true,
+      )
+      if not agrees { return }
+    }
+
+    @idea = offered
+    @ideas_taken += 1
+  }
 
   <title>"Propose a rule"</title>
   <main class="flow">
@@ -39,11 +57,11 @@ view ProposeScreen(like: Text? = none) at "/propose" in Shell {
       </hgroup>
     </header>
     <div class="with-aside">
-      <ProposalForm key={@wording?.title else ""} start={@wording}/>
+      <ProposalForm key={(like else "", @ideas_taken)} start={@wording}/>
       <aside class="stack">
         <h2>"Or start from an idea"</h2>
         for offered in ideas key offered.title {
-          <button class="plain idea" aria-label={offered.title} on.click={@idea = offered}>
+          <button class="plain idea" aria-label={offered.title} on.click={await start_from(offered)}>
             <TopicLabel topic={offered.topic}/>
             <span class="rule-title">{offered.title}</span>
           </button>
@@ -55,6 +73,7 @@ view ProposeScreen(like: Text? = none) at "/propose" in Shell {
 
 view ProposalForm(start: Wording?) {
   <form
+    id="proposal"
     class="card"
     on.submit={
       // allow(unchecked-edit): This adds a new rule, and leaves the one that it copies alone.
