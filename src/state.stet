@@ -113,6 +113,12 @@ pub State is saved_state.Stored {
     State { house, names, residents, departures, book: _, comments } = after
     is_steward = tx.role >= Role.steward.rank()
 
+    // This is only guarded, since the prover doesn't know that a change starts with no new roles.
+    tx.guard_rule(
+      "only an admin gives a role",
+      tx.role >= Role.admin.rank() or tx.members.new_roles().is_empty(),
+    )
+
     kept_settings = tx.keeps_rule(
       "only a steward changes the house's settings",
       is_steward or house == before.house,

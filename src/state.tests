@@ -62,6 +62,16 @@ fn comment_by(author_id: Str) -> Private<Comment> {
 
 fn close_renewal(edit saved: Rule) { _ = saved.close(2, "sam", everyone, today) }
 
+test "only an admin gives a role" {
+  giver = each(Role.member, Role.steward, Role.admin)
+  var tx = saved_state.fake_tx("sam", today.start_of_day(), giver.rank())
+  ann = members.add_account(edit tx, "ann", members.no_password(), database)
+  members.set_role(edit tx, ann.id, Role.steward.rank(), members.allowed_by_app(), database)
+  saved_state.run_rules(sample_house(), sample_house(), edit tx)
+  broken = tx.broken_rule.map(it => Text(it.text()))
+  expect if giver is :admin { broken is none } else { broken == "only an admin gives a role" }
+}
+
 test "only a steward can set someone else's name" {
   expect refusal(each("ann", "sam"), db => db.names.put("ann", "Ann")) is none
   expect refusal("bo", db => db.names.put("ann", "Ann"))

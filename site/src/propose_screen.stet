@@ -61,7 +61,11 @@ view ProposeScreen(like: Text? = none) at "/propose" in Shell {
       <aside class="stack">
         <h2>"Or start from an idea"</h2>
         for offered in ideas key offered.title {
-          <button class="plain idea" aria-label={offered.title} on.click={await start_from(offered)}>
+          <button
+            class="plain idea"
+            aria-label={offered.title}
+            on.click={await start_from(offered)}
+          >
             <TopicLabel topic={offered.topic}/>
             <span class="rule-title">{offered.title}</span>
           </button>
