@@ -35,6 +35,13 @@ pub fn describe(db: State, viewer: Viewer, id: Str, saved: Rule, today: Date) ->
       and shown.standing == running.standing(db.resident_ids(), today)
   }
 
+  // The house is told the length and the dates of the term that's saved.
+  claim if result is some(shown) and saved.term is some(running) {
+    shown.months == running.months
+      and shown.starts == running.starts
+      and time.days_between(shown.last_day, running.lapses) == 1
+  }
+
   // The page offers to call a vote just where that would be accepted.
   claim if result is some(shown) {
     shown.may_call_vote

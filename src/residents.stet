@@ -91,8 +91,18 @@ export query outsiders(_: Staff) -> List<Outsider> {
 
 // Two stewards may record the same move, and the second then changes nothing.
 export mutation move_in(_: Staff, edit db: State, edit tx: Tx, id: Text) {
+  // They then live here, and nobody else has moved.
+  claim if succeeds {
+    db.residents.has(id) and db.residents.differs_only_at(old db.residents, id)
+  }
+
   if tx.members.get(id) is none { fail calls.not_found("That account no longer exists.") }
   db.move_in(id, tx.now)
 }
 
-export mutation move_out(_: Staff, edit db: State, now: Now, id: Text) { db.move_out(id, now) }
+export mutation move_out(_: Staff, edit db: State, now: Now, id: Text) {
+  // They then don't live here, and nobody else has moved.
+  claim not db.residents.has(id) and db.residents.differs_only_at(old db.residents, id)
+
+  db.move_out(id, now)
+}

@@ -98,6 +98,9 @@ export mutation close(steward: Staff, edit db: State, edit tx: Tx, seen: Seen<Co
         and seen.value.tally == vote.count(open.ballots, (old db).resident_ids()))
   }
 
+  // The steward is told the outcome of that count.
+  claim if succeeds { result == seen.value.tally.outcome() }
+
   // The store accepts every close. Its rules are proved from these claims, and not from the body.
   claim if succeeds { db.book.differs_only_at(old db.book, seen.value.rule_id) }
   claim if succeeds {
