@@ -1,13 +1,17 @@
 # Notes
 
 ## Open questions
-The brief is silent on each of these. This is what the app does until the owner says otherwise.
+The brief is silent on each of these. This is what the app does until the owner says otherwise. The first four let a rule bind a house that doesn't want it, with every claim still true, so they need an answer before a release.
 
-- **What passes a vote?** More residents are for it than against, and at least half of the house has voted. Without the second half, a steward could propose a rule, vote and close it alone.
+- **Should anything check a steward's moves?** Nothing does. A steward who lives here can move everyone else out, pass a rule that they voted against, and move them back. The minutes then say 1 to 0, and no move is on record. The app could keep a list of moves for the house to read, or have a second person confirm each.
+- **Does a supporter who moves back in "still live here"?** Yes. That lets a steward undo a mistaken move. It also puts a rule back in force for the rest of its term, even if the house has rejected it in a fresh vote meanwhile. Losing a fresh vote could end the term instead.
 - **Is a late or early vote a renewal?** Yes. A vote that brings back a lapsed rule, or one whose supporters have left, doubles its term like any other renewal. That is what lets a steward hurry a rule (rule 8). If an early vote kept the term's length instead, they couldn't.
-- **Does a supporter who moves back in "still live here"?** Yes. That also lets a steward undo a mistaken move, and it can put a rule back in force for the rest of its term.
+- **How long is a vote open?** For as long as the steward likes. They can close it before anyone has voted, or a year later on its old ballots. It could have a shortest and a longest time instead.
+- **What passes a vote?** More residents are for it than against, and at least half of the house has voted. Without the second half, one ballot could pass a rule in a house of any size.
 - **Does losing a renewal end a rule at once?** No, it runs out the term that it has. There is no vote to repeal.
 - **Are ballots secret?** No. The house sees who voted which way, since a rule stands or falls with its supporters.
+- **May two people have the same name?** Yes, and anyone can change theirs, even after moving out. Past votes and comments show today's names, so someone can make theirs look like another's. Names could be unique, or be set by a steward.
+- **Should strangers be able to create accounts?** They can, and nothing limits how fast an account calls the server or how much a resident proposes or comments. So strangers can fill the log and much of the memory, and a resident can bury the open votes. Joining could be by invitation only.
 
 ## Rules that must always hold
 ### Who may see and do what
@@ -40,12 +44,13 @@ The brief is silent on each of these. This is what the app does until the owner 
 - A renewal's supporters take over at once, even if its term has yet to start.
 - A rule whose term is over is shown as lapsed, even if its supporters have left too. An open vote doesn't keep it in force.
 - A resident can change their ballot until the vote is closed. Abstaining counts towards half of the house having voted, but not as support. A tie fails.
-- The ballot of someone who has moved out by the time a vote is closed isn't counted.
+- The ballot of someone who has moved out by the time a vote is closed isn't counted. If they are back by then, it is.
 - Proposing a rule or calling a vote doesn't cast a ballot.
 - If the count changes while a steward is deciding, the vote stays open and they are shown the new count.
 - A renewal can't be withdrawn, so nobody can wipe out a vote that they are losing. One that fails can be called again.
 - A proposal that fails or is withdrawn stays in the minutes, and can be copied into a new one.
-- A move takes effect when the steward records it. Disabling an account doesn't move its owner out, and a steward who moves out stays a steward until an admin changes their role.
+- The minutes have the latest day first. Within a day they go by rule, and not by the order of closing.
+- A move takes effect when the steward records it, and someone who is moved back in is shown as living here since that day. Disabling an account doesn't move its owner out, and a steward who moves out stays a steward until an admin changes their role.
 - Someone who is invited as living here counts as a resident at once, even before they have chosen a password. Inviting them again never moves them out, and changes their role only if the form shows one.
 - Two people can have the same name, so a steward is shown each person's email address beside the button that moves them.
 - Only its author can delete a comment.

@@ -6,7 +6,7 @@ A rule book for one shared home. Housemates propose rules, talk them over and vo
 
 Open http://127.0.0.1:8081 and sign in as that admin, who is also the first steward. Name the house in Settings, and move people in from Housemates, including yourself. Others can be invited, or create an account and wait to be moved in. `stet run` prints the mail that it would send, and needs Node 22.15 or later. The server starts without those two settings, but then has no steward to let anyone in.
 
-Stewards are trusted: they decide who lives here and when a vote ends. By moving a rule's supporters out and back, a steward can even hurry it up to a year's term (rule 8 in NOTES.md). Admins give roles, and can demote or disable each other.
+Stewards are trusted: they decide who lives here and when a vote ends. By moving people out and back, a steward can pass a rule that the house is against, or hurry one up to a year's term (see the open questions in NOTES.md). Admins give roles, and can demote or disable each other.
 
 ## What's proved
 `stet prove` shows that no mutation can break these, and the store also checks them on every change:

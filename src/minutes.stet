@@ -45,7 +45,7 @@ spec fn is_closed(db: State, id: Text, number: Int) -> Bool {
   db.saved_rule(id) is some(saved) and 1 <= number <= saved.closed_votes.size
 }
 
-// The newest comes first.
+// The latest day comes first. A record doesn't say when in its day the vote was closed.
 export query list(user: User, db: State) -> List<Minute> {
   claim if db.has_only_house_rules() { succeeds == access.may_read(db, user) }
 

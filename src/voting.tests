@@ -114,6 +114,46 @@ test "a steward who moves a supporter out and back can take a new rule to a year
   })
 }
 
+// The next three show what the open questions in NOTES.md permit. Change them with the answers.
+test "a steward who moves the others out and back can pass a rule that they voted against"
+    with scenarios {
+  play(() => {
+    (ann, bo, steward) = (moved_in("ann"), moved_in("bo"), signed_in("admin"))
+    steward.send(Server.residents.move_in(id_of(steward, "admin")))
+    id = proposed(steward, "The steward never washes up")
+    all_vote([steward], id, :yes)
+    all_vote([ann, bo], id, :no)
+    for name in ["ann", "bo"] { record_move_out(name) }
+    expect close_vote(id) is :passed
+    for name in ["ann", "bo"] { steward.send(Server.residents.move_in(id_of(steward, name))) }
+
+    expect ann.send(Server.book.read()).in_force.size == 1
+    expect ann.send(Server.minutes.list()).map(it => (it.yes, it.no)) == [(1, 0)]
+    expect ann.send(Server.residents.list()).former.is_empty()
+  })
+}
+
+test "a rule that lost its fresh vote is in force again if a supporter comes back" with scenarios {
+  play(() => {
+    (ann, bo, cy, steward) = (moved_in("ann"), moved_in("bo"), moved_in("cy"), signed_in("admin"))
+    id = passed([ann, bo], "No drums")
+    record_move_out("bo")
+    ann.send(Server.voting.call_vote(id))
+    all_vote([ann, cy], id, :no)
+    expect close_vote(id) is :rejected
+    steward.send(Server.residents.move_in(id_of(steward, "bo")))
+    expect ann.send(Server.book.read()).in_force.size == 1
+  })
+}
+
+test "a vote that's closed a year late passes on its old ballots" with scenarios {
+  play(() => {
+    (_, id) = ready_to_renew()
+    move_clock(day * 365)
+    expect close_vote(id) is :passed
+  })
+}
+
 // How many milliseconds each racer waits before it starts, and each save takes. A scene is too long
 // for `simulate` to try many orders by itself, so these are generated.
 type Lag = Int where 0 <= it <= 5
