@@ -1,17 +1,7 @@
 # Notes
 
 ## Open questions
-The brief is silent on each of these. This is what the app does until the owner says otherwise. The first four let a rule bind a house that doesn't want it, with every claim still true, so they need an answer before a release.
-
-- **Should anything check a steward's moves?** Nothing does. A steward who lives here can move everyone else out, pass a rule that they voted against, and move them back. The minutes then say 1 to 0, and no move is on record. The app could keep a list of moves for the house to read, or have a second person confirm each.
-- **Does a supporter who moves back in "still live here"?** Yes. That lets a steward undo a mistaken move. It also puts a rule back in force for the rest of its term, even if the house has rejected it in a fresh vote meanwhile. Losing a fresh vote could end the term instead.
-- **Is a late or early vote a renewal?** Yes. A vote that brings back a lapsed rule, or one whose supporters have left, doubles its term like any other renewal. That is what lets a steward hurry a rule (rule 8). If an early vote kept the term's length instead, they couldn't.
-- **How long is a vote open?** For as long as the steward likes. They can close it before anyone has voted, or a year later on its old ballots. It could have a shortest and a longest time instead.
-- **What passes a vote?** More residents are for it than against, and at least half of the house has voted. Without the second half, one ballot could pass a rule in a house of any size.
-- **Does losing a renewal end a rule at once?** No, it runs out the term that it has. There is no vote to repeal.
-- **Are ballots secret?** No. The house sees who voted which way, since a rule stands or falls with its supporters.
-- **May two people have the same name?** Yes, and anyone can change theirs, even after moving out. Past votes and comments show today's names, so someone can make theirs look like another's. Names could be unique, or be set by a steward.
-- **Should strangers be able to create accounts?** They can, and nothing limits how fast an account calls the server or how much a resident proposes or comments. So strangers can fill the log and much of the memory, and a resident can bury the open votes. Joining could be by invitation only.
+None.
 
 ## Rules that must always hold
 ### Who may see and do what
@@ -35,22 +25,30 @@ The brief is silent on each of these. This is what the app does until the owner 
    - That stops at a rule that has lost its supporters, which can be renewed at once, even if they are back before the vote closes. So a steward who moves supporters out and in again can take a new rule to a year in one day. Each of the four renewals still has to pass, and is in the minutes.
 9. Winning a renewal never brings a rule's end closer.
 10. A renewal that passes in a term's last 14 days starts when that term ends. Any other term starts on the day its vote is closed, or with the term that it replaces if that has yet to start. None is backdated.
-11. The record of a closed vote has the current residents' ballots, the outcome that they give, the term that the rule got, and who closed it on which day. Only a first vote can be recorded as withdrawn, by its proposer.
+11. The record of a closed vote has the current residents' ballots, the outcome that they give, whose ballots weren't counted because they had moved out, the term that the rule got, and who closed it on which day. Only a first vote can be recorded as withdrawn, by its proposer.
 12. The rule book lists each rule that has passed exactly once, under the heading for where it stands today. The minutes list each closed vote exactly once, as it was recorded.
 13. Once a rule has been proposed, nobody can turn the house's date back. A time zone that is still on an earlier day is refused until it has caught up. One that is 24 hours or more behind has to be reached by way of a zone in between.
+14. Every change to who lives here is listed exactly once, whichever screen made it, and nothing else is. Nobody can alter or remove an entry. Just those who may read the minutes may read the list, and it has no email addresses.
 
 ## Other rules that a user would notice
 - Days are counted in the house's time zone, which is UTC until a steward sets it. A month that starts on March 1 runs through March 31. One that starts on January 31 lapses on the last day of February.
 - A renewal's supporters take over at once, even if its term has yet to start.
 - A rule whose term is over is shown as lapsed, even if its supporters have left too. An open vote doesn't keep it in force.
+- A supporter who moves back in counts again.
+- A rule that's in force when its vote is rejected runs out its term. There is no vote to repeal.
+- A vote has no shortest or longest time. A steward can close it before anyone has voted, or a year later on its old ballots.
+- A vote passes if at least half of the house voted, and more were for it than against.
+- Ballots are open: the house sees who voted which way.
 - A resident can change their ballot until the vote is closed. Abstaining counts towards half of the house having voted, but not as support. A tie fails.
-- The ballot of someone who has moved out by the time a vote is closed isn't counted. If they are back by then, it is.
+- The ballot of someone who has moved out by the time a vote is closed isn't counted. If they are back by then, it is. The rule's past votes name those who weren't counted, and the minutes show how many, if any. That includes an abstention, and a proposal that was withdrawn.
 - Proposing a rule or calling a vote doesn't cast a ballot.
 - If the count changes while a steward is deciding, the vote stays open and they are shown the new count.
 - A renewal can't be withdrawn, so nobody can wipe out a vote that they are losing. One that fails can be called again.
 - A proposal that fails or is withdrawn stays in the minutes, and can be copied into a new one.
 - The minutes have the latest day first. Within a day they go by rule, and not by the order of closing.
+- The Minutes screen also lists the moves: who, in or out, the day, and which steward recorded it. The latest comes first, also within a day. Inviting someone as living here is a move in, and withdrawing their invitation while they live here is a move out.
+- A move keeps the two names as they were when it was recorded. If one has changed since, today's is shown beside it.
 - A move takes effect when the steward records it, and someone who is moved back in is shown as living here since that day. Disabling an account doesn't move its owner out, and a steward who moves out stays a steward until an admin changes their role.
 - Someone who is invited as living here counts as a resident at once, even before they have chosen a password. Inviting them again never moves them out, and changes their role only if the form shows one.
-- Two people can have the same name, so a steward is shown each person's email address beside the button that moves them.
+- Names needn't be unique, so a steward is shown each person's email address beside the button that moves them. Anyone can change their own, even after moving out, and past votes and comments show today's names.
 - Only its author can delete a comment.

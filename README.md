@@ -1,12 +1,12 @@
 # House Rules That Expire
 
-A rule book for one shared home. Housemates propose rules, talk them over and vote. A steward keeps the list of residents and closes each vote. A new rule lasts a month, each renewal doubles that up to a year, and a rule comes up early if half of its supporters move out. NOTES.md has the rules in full, and the questions that the brief left open.
+A rule book for one shared home. Housemates propose rules, talk them over and vote. A steward keeps the list of residents and closes each vote. A new rule lasts a month, each renewal doubles that up to a year, and a rule comes up early if half of its supporters move out. NOTES.md has the rules in full.
 
     ADMIN_EMAIL=you@example.com ADMIN_PASSWORD=choose-your-own stet run --watch
 
 Open http://127.0.0.1:8081 and sign in as that admin, who is also the first steward. Name the house in Settings, and move people in from Housemates, including yourself. Others can be invited, or create an account and wait to be moved in. `stet run` prints the mail that it would send, and needs Node 22.15 or later. The server starts without those two settings, but then has no steward to let anyone in.
 
-Stewards are trusted: they decide who lives here and when a vote ends. By moving people out and back, a steward can pass a rule that the house is against, or hurry one up to a year's term (see the open questions in NOTES.md). Admins give roles, and can demote or disable each other.
+Stewards are trusted: they decide who lives here and when a vote ends. By moving people out and back, a steward can pass a rule that the house is against, or hurry one up to a year's term. Admins give roles, and can demote or disable each other.
 
 ## What's proved
 `stet prove` shows that no mutation can break these, and the store also checks them on every change:
@@ -52,6 +52,8 @@ Where the proofs stop:
 
 ## Putting it online
 Stet's pages are experimental, and `stet doc KNOWN.pages` lists their known bugs.
+
+**There's no rate limit.** Anyone may create an account, and nothing limits how fast an account calls the server, or how much a resident proposes or comments. So strangers can fill the log and much of the memory. If they can reach the server, put it behind a proxy that limits requests.
 
 For a hosting service, run `stet release --verify --target x86_64-linux-gnu` and then `stet deploy docker`, which adds a Dockerfile and out/backup. Ship everything in out/, and give it these settings. `stet doc DEPLOY BACKUPS` has the rest.
 - HOST=0.0.0.0 serves other machines, and PORT is 8080 by default. HOSTS lists the names that people call it by, separated by commas, such as notes.example.com or a router's nas.lan or nas.fritz.box. The server refuses any other, apart from an address or a local name such as localhost.

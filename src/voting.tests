@@ -114,7 +114,6 @@ test "a steward who moves a supporter out and back can take a new rule to a year
   })
 }
 
-// The next three show what the open questions in NOTES.md permit. Change them with the answers.
 test "a steward who moves the others out and back can pass a rule that they voted against"
     with scenarios {
   play(() => {
