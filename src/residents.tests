@@ -10,9 +10,17 @@ import ./book
 // Has someone join, and moves them in.
 pub fn moved_in(name: Str) -> TestClient {
   newcomer = joined(name)
+  record_move_in(name)
+  newcomer
+}
+
+pub fn record_move_in(name: Str) {
   steward = signed_in("admin")
   steward.send(Server.residents.move_in(id_of(steward, name)))
-  newcomer
+}
+
+pub fn four_residents() -> (TestClient, TestClient, TestClient, TestClient) {
+  (moved_in("ann"), moved_in("bo"), moved_in("cy"), moved_in("di"))
 }
 
 pub fn record_move_out(name: Str) {

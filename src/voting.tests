@@ -8,7 +8,7 @@ import ./account { joined, signed_in }
 import ./main { play }
 import ./minutes
 import ./people { id_of, invited }
-import ./residents { moved_in, record_move_out }
+import ./residents { four_residents, moved_in, record_move_in, record_move_out }
 import ./rule { Title, Topic, wording }
 import ./rule_page
 import ./book
@@ -132,16 +132,17 @@ test "a steward who moves the others out and back can pass a rule that they vote
   })
 }
 
-test "a rule that lost its fresh vote is in force again if a supporter comes back" with scenarios {
+test "a rule that lost its fresh vote stays out when a supporter comes back" with scenarios {
   play(() => {
-    (ann, bo, cy, steward) = (moved_in("ann"), moved_in("bo"), moved_in("cy"), signed_in("admin"))
+    (ann, bo, cy, di) = four_residents()
     id = passed([ann, bo], "No drums")
     record_move_out("bo")
     ann.send(Server.voting.call_vote(id))
-    all_vote([ann, cy], id, :no)
+    all_vote([ann, cy, di], id, :no)
     expect close_vote(id) is :rejected
-    steward.send(Server.residents.move_in(id_of(steward, "bo")))
-    expect ann.send(Server.book.read()).in_force.size == 1
+    record_move_in("bo")
+    shown = ann.send(Server.book.read())
+    expect shown.in_force.is_empty() and shown.lapsed.size == 1
   })
 }
 
