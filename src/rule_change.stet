@@ -30,6 +30,7 @@ pub spec fn RuleChange.is_accepted(self) -> Bool {
     and @follows_the_ballots()
     and @records_the_ballots()
     and @records_the_term()
+    and @keeps_a_rejected_rule_out()
 }
 
 pub fn RuleChange.keeps_the_record(self) -> Bool {
@@ -120,6 +121,21 @@ pub fn RuleChange.records_the_ballots(self) -> Bool {
 pub fn RuleChange.records_the_term(self) -> Bool {
   closed = @new_record() else return true
   if closed.outcome is :passed { closed.granted == @after.term } else { closed.granted is none }
+}
+
+// If the house rejects a rule that's out of force, no move can bring it back, and only a vote that
+// passes changes that. This goes by where the rule would stand, and not by what's saved about it.
+pub fn RuleChange.keeps_a_rejected_rule_out(self) -> Bool {
+  earlier = @before.term else return true
+  latest = @after.term else return true
+
+  // The most that moves can do for a rule is to bring back all of its supporters.
+  if latest.standing(latest.supporters, @today) is not :in_force { return true }
+  match @new_record()?.outcome {
+    some(:passed) => true
+    some(:rejected) => earlier.standing(@residents, @today) is :in_force
+    else => earlier.standing(earlier.supporters, @today) is :in_force
+  }
 }
 
 fn RuleChange.is_new(self) -> Bool {

@@ -213,6 +213,10 @@ pub State is saved_state.Stored {
     is_term_recorded = all_rule_changes(before, after, tx, reader, it => it.records_the_term())
     kept_grant = tx.keeps_rule("a vote's record has the term that the rule got", is_term_recorded)
     proved require kept_grant
+
+    is_kept_out = all_rule_changes(before, after, tx, reader, it => it.keeps_a_rejected_rule_out())
+    kept_out = tx.keeps_rule("no move can bring back a rule that was rejected", is_kept_out)
+    proved require kept_out
   }
 }
 
