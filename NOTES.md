@@ -29,12 +29,15 @@ None.
 12. The rule book lists each rule that has passed exactly once, under the heading for where it stands today. The minutes list each closed vote exactly once, as it was recorded.
 13. Once a rule has been proposed, nobody can turn the house's date back. A time zone that is still on an earlier day is refused until it has caught up. One that is 24 hours or more behind has to be reached by way of a zone in between.
 14. Every change to who lives here is listed exactly once, whichever screen made it, and nothing else is. Nobody can alter or remove an entry. Just those who may read the minutes may read the list, and it has no email addresses.
+15. A vote that closes as Rejected while its rule is out of force for want of supporters votes the rule down. Nothing else does, not even "Too few voted". The rule is then never in force, whoever moves, until it passes a vote. Its term keeps its dates.
 
 ## Other rules that a user would notice
 - Days are counted in the house's time zone, which is UTC until a steward sets it. A month that starts on March 1 runs through March 31. One that starts on January 31 lapses on the last day of February.
 - A renewal's supporters take over at once, even if its term has yet to start.
 - A rule whose term is over is shown as lapsed, even if its supporters have left too. An open vote doesn't keep it in force.
-- A supporter who moves back in counts again.
+- A supporter who moves back in counts again, though that doesn't bring back a rule that was voted down.
+- A rule that was voted down is listed with the lapsed ones, in order of that day. Its card and page say "Voted down" with that day until it passes a vote, even after its term's end. Rejecting it again doesn't change the day, and rejecting a rule that had already lapsed doesn't vote it down.
+- The closing dialog tells a steward if closing would vote a rule down.
 - A rule that's in force when its vote is rejected runs out its term. There is no vote to repeal.
 - A vote has no shortest or longest time. A steward can close it before anyone has voted, or a year later on its old ballots.
 - A vote passes if at least half of the house voted, and more were for it than against.

@@ -17,23 +17,24 @@ Stewards are trusted: they decide who lives here and when a vote ends. By moving
 - Each new term uses up an open vote that passed, and its supporters are the residents who voted for it.
 - A first term is one month, and each renewal doubles it, up to a year.
 - A renewal in a term's last 14 days starts when that term ends. Any other term starts that day, or with the term that it replaces if that has yet to start.
+- A rule is voted down exactly when a vote on it is rejected while it's out of force for want of supporters. It's then out of force, whoever moves, until it passes a vote.
 - A vote can't be called on a rule that's in force until its last 14 days.
 - A closed vote's record has the current residents' ballots, their outcome unless it was withdrawn, the term that the rule got, and who closed it on which day.
 - A rule's words and its closed votes never change, and nobody's name is removed. People can still change their names, and past votes then show the new ones.
 
 These are proved of the server's answers:
-- The rule book lists each rule that has passed exactly once, in its own words, under the heading for where it stands today.
+- The rule book lists each rule that has passed exactly once, in its own words, under the heading for where it stands today. One that was voted down is with the lapsed ones, and has that day.
 - The minutes list each closed vote exactly once, as it was recorded.
 - Any resident can propose a rule, call a vote on one that's due and has none open, and vote while it's open. Each is saved as they sent it. A steward can close an open vote exactly when its count is the one that they saw, and is told that count's outcome.
 - After a move that's accepted, that person lives here or doesn't, as the steward said, and nobody else has moved.
 - Someone who is neither a resident nor a steward is refused the book, votes, minutes, comments and settings, in the same words whatever the house has saved. That covers the calls listed in src/privacy.stet. For any call that's added later, it's only proved that they can't get the `Viewer` that it takes to read a saved rule, ballot or comment.
 
 These are proved of the functions that those rest on:
-- A rule is in force exactly when its term hasn't run out and more than half of its supporters live here.
+- A rule is in force exactly when it hasn't been voted down, its term hasn't run out, and more than half of its supporters live here.
 - The description of a rule that the screens share has its saved term's length, first day and last day.
 - Closing a vote that's already closed changes nothing. A rule that has just passed is in force, and a renewal never brings its end closer.
 - Just the current residents' ballots are counted, each once. A vote passes exactly when at least half of them voted and more were for it than against.
-- If a rule has its supporters when a vote is called, its term runs out before the next one starts, as long as the date doesn't go back meanwhile. Nothing stops a rule that has lost them from being renewed at once.
+- If a rule is in force or has lapsed when a vote is called, its term runs out before the next one starts, as long as the date doesn't go back meanwhile. Nothing stops any other from being renewed at once.
 
 Where the proofs stop:
 - They take Stet's store and sign-in on trust, including that changes happen one at a time, and they say nothing of a call that panics or a disk that fails.

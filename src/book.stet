@@ -75,6 +75,7 @@ pub fn describe(db: State, viewer: Viewer, id: Str, saved: Rule, today: Date) ->
 fn renewal_of(saved: Rule, residents: [Text], today: Date) -> Renewal {
   if saved.open_vote is not none { return :vote_open }
   if not saved.is_due(residents, today) { return :not_due }
+  if saved.term?.voted_down_on is not none { return :due }
   if saved.closed_votes.last()?.outcome is some(:rejected) { :turned_down } else { :due }
 }
 
@@ -83,26 +84,36 @@ pub data Book {
   today: Date,
   in_force: List<RuleView>,  // The one that ends soonest comes first.
   lost_support: List<RuleView>,
-  lapsed: List<RuleView>,  // The one that ended last comes first.
+  lapsed: List<RuleView>,  // or voted down. The one that ended last comes first.
 }
 
 fn Book.new(house_name: Str, today: Date, rules: [RuleView]) -> Book {
   claim result.today == today
-  claim every heading: Standing {
-    is_permutation(result.under(heading), rules.filter(it => it.standing == heading))
+  claim every heading: Heading {
+    is_permutation(result.under(heading), rules.filter(it => heading_for(it.standing) == heading))
   }
 
-  by_end = rules.sorted_by(it => it.last_day)
+  by_end = rules.sorted_by(it => if it.standing is :voted_down(day) { day } else { it.last_day })
   Book {
     house_name,
     today,
     in_force: by_end.filter(it => it.standing is :in_force),
     lost_support: by_end.filter(it => it.standing is :lost_support),
-    lapsed: by_end.filter(it => it.standing is :lapsed).reversed(),
+    lapsed: by_end.filter(it => it.standing is :lapsed | :voted_down(_)).reversed(),
   }
 }
 
-spec fn Book.under(self, heading: Standing) -> [RuleView] {
+type Heading = in_force | lost_support | lapsed
+
+spec fn heading_for(standing: Standing) -> Heading {
+  match standing {
+    :in_force => :in_force
+    :lost_support => :lost_support
+    :lapsed | :voted_down(_) => :lapsed
+  }
+}
+
+spec fn Book.under(self, heading: Heading) -> [RuleView] {
   match heading {
     :in_force => @in_force
     :lost_support => @lost_support
@@ -122,19 +133,20 @@ export query read(user: User, db: State, now: Now) -> Book {
   // Each rule that has passed is listed once, under the heading for where it stands, and nothing
   // else is.
   claim if succeeds {
-    every heading: Standing {
+    every heading: Heading {
       every id: Text {
         result.under(heading).count(it => it.id == id)
-          == Int(standing_of(db, id, result.today) == some(heading))
+          == Int(standing_of(db, id, result.today) is some(it) and heading_for(it) == heading)
       }
     }
   }
 
-  // Each is shown in its own words.
+  // Each is shown in its own words, with where it stands.
   claim if succeeds {
-    every heading: Standing {
+    every heading: Heading {
       every shown in result.under(heading) {
         db.saved_rule(shown.id)?.wording == some(shown.wording)
+          and standing_of(db, shown.id, result.today) == some(shown.standing)
       }
     }
   }

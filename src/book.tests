@@ -2,11 +2,11 @@
 // again after a long wait.
 import calls { Edit }
 import test_tabs { BrowserTab, css }
-import server/scenarios { TestClient, day, wait }
+import server/scenarios { TestClient, day, kill, move_clock, start, wait }
 import ./account { signed_in }
 import ./house { Settings }
 import ./main { play }
-import ./residents { moved_in, record_move_out }
+import ./residents { four_residents, moved_in, record_move_in, record_move_out }
 import ./voting { all_vote, close_vote, passed, proposed }
 
 // The titles that are in force, need a fresh vote, and have lapsed.
@@ -133,3 +133,115 @@ test "each person is prompted for what's theirs to do" with scenarios, test_tabs
 }
 
 fn prompts(person: TestClient) -> List<Text> { person.open_tab("/").texts(css(".prompts a")) }
+
+// ## Fresh votes
+
+// Ann and Bo passed a rule on March 1. It's now March 5, Bo has left, and Cy has called a vote.
+// Returns its id, and Ann, Cy and Di.
+fn up_for_a_fresh_vote() -> (Text, TestClient, TestClient, TestClient) {
+  (ann, bo, cy, di) = four_residents()
+  id = passed([ann, bo], "No drums")
+  move_clock(day * 4)
+  record_move_out("bo")
+  cy.send(Server.voting.call_vote(id))
+  (id, ann, cy, di)
+}
+
+// That vote was rejected on March 6. It's now March 7, and Bo is back. Returns its id, Cy and Di.
+fn voted_down() -> (Text, TestClient, TestClient) {
+  (id, ann, cy, di) = up_for_a_fresh_vote()
+  all_vote([ann, cy, di], id, :no)
+  move_clock(day)
+  expect close_vote(id) is :rejected
+  move_clock(day)
+  record_move_in("bo")
+  (id, cy, di)
+}
+
+test "a rule that's voted down is listed with the lapsed ones, with that day"
+    with scenarios, test_tabs {
+  play(() => {
+    (id, _, _) = voted_down()
+    kill()
+    start([])
+    move_clock(day * each(0, 60))
+    tab = signed_in("bo").open_tab("/")
+    expect shelves(tab) == ["", "", "No drums"]
+    expect tab.texts(css("#lapsed small")) == ["Voted down on Mar 6, 2027"]
+    expect tab.is_visible("Call a fresh vote: No drums")
+    tab.visit("/rules/{id}")
+    expect tab.texts(css(".wording .badge")) == ["Voted down on Mar 6, 2027"]
+    expect tab.is_visible("It would have run through Mar 31, 2027.")
+    expect tab.texts(css("aside small"))
+      == ["It stays out of force, whoever moves, until it passes a vote."]
+  })
+}
+
+test "a rule that was voted down is renewed by a vote in its last 14 days" with scenarios {
+  play(() => {
+    (id, cy, di) = voted_down()
+    cy.send(Server.voting.call_vote(id))
+    all_vote([cy, di], id, :yes)
+    expect terms_in_force().is_empty()
+    move_clock(day * 13)
+    expect close_vote(id) is :passed
+    expect terms_in_force() == ["2 from 2027-04-01 through 2027-05-31 by cy, di"]
+  })
+}
+
+fn terms_in_force() -> List<Text> {
+  signed_in("admin").send(Server.book.read()).in_force.map(shown => {
+    names = shown.supporters.map(it => it.name).join(", ")
+    "{shown.months} from {shown.starts} through {shown.last_day} by {names}"
+  })
+}
+
+test "a rule isn't voted down if too few voted" with scenarios {
+  play(() => {
+    (id, _, cy, _) = up_for_a_fresh_vote()
+    all_vote([cy], id, :no)
+    expect close_vote(id) is :too_few_voted
+    move_clock(day * 2)
+    record_move_in("bo")
+    expect terms_in_force() == ["1 from 2027-03-01 through 2027-03-31 by ann, bo"]
+  })
+}
+
+test "a rule isn't voted down if its supporter is back in time, and the steward sees which it is"
+    with scenarios, test_tabs {
+  play(() => {
+    (id, ann, cy, di) = up_for_a_fresh_vote()
+    all_vote([ann, cy, di], id, :no)
+    failing = "It will fail, since it needs more votes for than against."
+    expect forecast() == "{failing} That votes the rule down."
+    record_move_in("bo")
+    expect forecast() == "{failing} The rule keeps the rest of its term."
+    expect close_vote(id) is :rejected
+    expect terms_in_force() == ["1 from 2027-03-01 through 2027-03-31 by ann, bo"]
+  })
+}
+
+// What the steward's closing dialog says.
+fn forecast() -> Text {
+  tab = signed_in("admin").open_tab("/votes")
+  tab.click("Close vote: No drums")
+  said = tab.texts(css(".forecast")).join(" ")
+  tab.close()
+  said
+}
+
+test "a rule that's voted down takes its place among the lapsed by that day" with scenarios {
+  play(() => {
+    (ann, bo) = (moved_in("ann"), moved_in("bo"))
+    _ = passed([ann], "Ended on March 31")
+    move_clock(day * 9)
+    id = passed([bo], "Voted down on March 10")
+    record_move_out("bo")
+    ann.send(Server.voting.call_vote(id))
+    all_vote([ann], id, :no)
+    expect close_vote(id) is :rejected
+    move_clock(day * 25)
+    expect signed_in("ann").send(Server.book.read()).lapsed.map(it => it.wording.title)
+      == ["Ended on March 31", "Voted down on March 10"]
+  })
+}

@@ -9,8 +9,7 @@ import ./book
 import ./house { Settings }
 import ./main { play }
 import ./minutes
-import ./people { id_of }
-import ./residents { moved_in, record_move_out }
+import ./residents { moved_in, record_move_in, record_move_out }
 import ./term { date }
 import ./vote { Choice, Outcome }
 import ./voting { close_vote, proposed }
@@ -32,7 +31,8 @@ type Step =
   | call(Person, Which)
   | cast(Person, Which, Choice)
   | close(Which)
-  | all_back(Which)  // Everyone tries to call a vote and votes yes, and it's closed.
+  | all_back(Which)    // Everyone tries to call a vote and votes yes, and it's closed.
+  | all_reject(Which)  // The same, but they vote no.
   | wait(Gap)
   | restart
 
@@ -44,6 +44,7 @@ data ModelRule {
   starts: Date,
   lapses: Date,
   supporters: List<Person> = [],
+  voted_down_on: Date? = none,
   is_open: Bool = true,
   ballots: Map<Person, Choice> = Map(),
   minutes: List<Text> = [],
@@ -52,7 +53,7 @@ data ModelRule {
 data Model { today: Date, residents: List<Person>, rules: List<ModelRule> }
 
 fn Model.heading(self, rule: ModelRule) -> Str {
-  if @today >= rule.lapses { return "lapsed" }
+  if @today >= rule.lapses or rule.voted_down_on is not none { return "lapsed" }
   gone = rule.supporters.count(it => not @residents.has(it))
   if gone * 2 < rule.supporters.size { "in force" } else { "fresh vote" }
 }
@@ -66,6 +67,7 @@ fn Model.call(edit self, person: Person, which: Which) -> Bool {
 }
 
 fn Model.close(edit self, which: Which) -> Outcome {
+  lacks_supporters = @heading(@rules[which]) == "fresh vote"
   edit rule = @rules[which]
   backers = @residents.filter(it => rule.ballots.get(it) == some(:yes))
   against = @residents.count(it => rule.ballots.get(it) == some(:no))
@@ -89,8 +91,10 @@ fn Model.close(edit self, which: Which) -> Outcome {
     rule.months = [1, 2, 4, 8].first_where(it => it > rule.months) else 12
     rule.lapses = rule.starts.plus_months(rule.months) else never
     rule.supporters = backers
+    rule.voted_down_on = none
   }
 
+  if outcome is :rejected and lacks_supporters { rule.voted_down_on = @today }
   rule.is_open = false
   granted = if outcome is :passed { rule.months } else { 0 }
   rule.minutes.push("{@today} {outcome.name} {backers.size} to {against} for {granted}")
@@ -108,8 +112,7 @@ fn take_step(edit model: Model, step: Step) {
       model.residents.retain(it => it != person)
     }
     :move(person) => {
-      steward = signed_in("admin")
-      steward.send(Server.residents.move_in(id_of(steward, person.name)))
+      record_move_in(person.name)
       model.residents.push(person)
     }
     :call(person, which) => {
@@ -127,10 +130,11 @@ fn take_step(edit model: Model, step: Step) {
       outcome = model.close(which)
       expect close_vote(model.rules[which].id) == outcome
     }
-    :all_back(which) => {
+    :all_back(which) | :all_reject(which) => {
+      choice: Choice = if step is :all_back(_) { :yes } else { :no }
       for person in Person.all {
         take_step(edit model, :call(person, which))
-        take_step(edit model, :cast(person, which, :yes))
+        take_step(edit model, :cast(person, which, choice))
       }
 
       take_step(edit model, :close(which))
@@ -160,6 +164,8 @@ fn expect_agreement(model: Model) {
       card = listed.first_where(it => it.id == rule.id) else never
       expect (card.months, card.starts, card.last_day.plus_days(1))
         == (rule.months, rule.starts, some(rule.lapses))
+      voted_down_on: Date? = if card.standing is :voted_down(on) { on } else { none }
+      expect voted_down_on == rule.voted_down_on
       expect card.supporters.map(it => it.name).sorted()
         == rule.supporters.map(it => Text(it.name)).sorted()
     }
@@ -209,4 +215,12 @@ test "the server agrees with the model up to a year's term, and beyond" with sce
   before_it_starts: List<Step> = [:move(:ann), :move(:bo), :all_back(0), :restart, :move(:ann)]
   late: List<Step> = [:wait(:year), :all_back(0)]
   play_history(on_time + before_it_starts + late + late + late)
+}
+
+test "the server agrees with the model on a rule that's rejected again and again" with scenarios {
+  set_time_limit(2m)
+  voted_down: List<Step> = [:all_back(0), :move(:ann), :move(:bo), :all_reject(0)]
+  again: List<Step> = [:wait(:one), :all_reject(0), :move(:bo), :all_reject(0), :wait(:month)]
+  once_lapsed: List<Step> = [:all_back(0), :move(:bo), :wait(:year), :all_reject(0)]
+  play_history(voted_down + again + once_lapsed)
 }

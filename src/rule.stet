@@ -92,12 +92,22 @@ pub fn Rule.close(edit self, number: Int, closer_id: Str, residents: [Text], tod
   // Closing a vote again changes nothing, whatever has happened to the rule in between.
   claim if number <= (old @closed_votes).size { identical(self, old self) }
 
-  // A rule that has just passed is in force, and a vote that fails leaves its term alone.
+  // A rule that has just passed is in force.
   claim if succeeds and result.outcome() is :passed {
     @term is some(new) and new.standing(residents, today) is :in_force
   }
 
-  claim if succeeds and result.outcome() is not :passed { identical(@term, old @term) }
+  // Rejecting a rule that has lost its supporters votes it down. Any other vote that fails leaves
+  // its term alone.
+  claim if succeeds and result.outcome() is not :passed {
+    if result.outcome() is :rejected
+        and old @term is some(earlier)
+        and earlier.standing(residents, today) is :lost_support {
+      identical(@term, some(Term { ..earlier, voted_down_on: today }))
+    } else {
+      identical(@term, old @term)
+    }
+  }
 
   // The store accepts the change. That's much easier to prove here than for a whole mutation.
   claim if succeeds {
@@ -115,6 +125,12 @@ pub fn Rule.close(edit self, number: Int, closer_id: Str, residents: [Text], tod
   outcome = tally.outcome()
   granted: Term? = if outcome is :passed { term.next(@term, tally.yes, today) } else { none }
   if granted is not none { @term = granted }
+  if outcome is :rejected
+      and edit @term is some(latest)
+      and latest.standing(residents, today) is :lost_support {
+    latest.voted_down_on = today
+  }
+
   @record(ClosedVote { closer_id, closed_on: today, tally, outcome, granted })
   tally
 }

@@ -3,6 +3,7 @@
 import time { Date }
 import ../share/term_lengths { renewal_days }
 import ./rule { ClosedVote, Rule }
+import ./term { Term }
 import ./vote { Choice }
 
 // For a new rule, `before` has its words, and no votes or term.
@@ -31,6 +32,7 @@ pub spec fn RuleChange.is_accepted(self) -> Bool {
     and @records_the_ballots()
     and @records_the_term()
     and @keeps_a_rejected_rule_out()
+    and @votes_down_fairly()
 }
 
 pub fn RuleChange.keeps_the_record(self) -> Bool {
@@ -79,9 +81,7 @@ pub fn RuleChange.closes_fairly(self) -> Bool {
 }
 
 // Closing a vote uses it up, so there's nothing left for a second close to extend a term with.
-pub fn RuleChange.uses_up_a_vote(self) -> Bool {
-  @after.term == @before.term or @closes_the_open_vote()
-}
+pub fn RuleChange.uses_up_a_vote(self) -> Bool { @keeps_the_term() or @closes_the_open_vote() }
 
 // This and `starts_in_time` don't call `term.next`, so that they would notice a mistake there.
 pub fn RuleChange.doubles_the_term(self) -> Bool {
@@ -138,13 +138,28 @@ pub fn RuleChange.keeps_a_rejected_rule_out(self) -> Bool {
   }
 }
 
+pub fn RuleChange.votes_down_fairly(self) -> Bool {
+  day = @after.term?.voted_down_on
+  match (@new_record()?.outcome, @before.term?.standing(@residents, @today)) {
+    (some(:passed), _) => day is none
+    (some(:rejected), some(:lost_support)) => day == some(@today)
+    else => day == @before.term?.voted_down_on
+  }
+}
+
 fn RuleChange.is_new(self) -> Bool {
   @before.term is none and @before.open_vote is none and @before.closed_votes.is_empty()
 }
 
 // The record counts too, or a vote could pass and leave the old term in place unnoticed.
 fn RuleChange.gives_a_term(self) -> Bool {
-  @after.term != @before.term or @new_record()?.outcome is some(:passed)
+  not @keeps_the_term() or @new_record()?.outcome is some(:passed)
+}
+
+// This leaves out whether it's voted down, which `votes_down_fairly` asks about.
+fn RuleChange.keeps_the_term(self) -> Bool {
+  earlier = @before.term else return @after.term is none
+  @after.term is some(latest) and latest == Term { ..earlier, voted_down_on: latest.voted_down_on }
 }
 
 // The vote that this change closed, if any.

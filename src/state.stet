@@ -217,6 +217,13 @@ pub State is saved_state.Stored {
     is_kept_out = all_rule_changes(before, after, tx, reader, it => it.keeps_a_rejected_rule_out())
     kept_out = tx.keeps_rule("no move can bring back a rule that was rejected", is_kept_out)
     proved require kept_out
+
+    is_down_fairly = all_rule_changes(before, after, tx, reader, it => it.votes_down_fairly())
+    kept_down = tx.keeps_rule(
+      "a rule is voted down on the day that it's rejected without its supporters",
+      is_down_fairly,
+    )
+    proved require kept_down
   }
 }
 

@@ -13,8 +13,9 @@ fn sample_house() -> State {
   var house = State {}
   for id in everyone { house.residents.insert(id, march_1) }
   house.names.insert("ann", "Annie")
-  var renewed = up_for_renewal(:yes)
+  var renewed = up_for_renewal(:yes), voted_down = unwanted()
   close_renewal(edit renewed)
+  close_renewal(edit voted_down)
 
   // A fresh vote was called while Bo and Cy were away, before the renewed term had started.
   var reopened = copy renewed, popular = Rule(wording("No gongs"), "bo", today)
@@ -32,6 +33,8 @@ fn sample_house() -> State {
   house.book.insert("winning", Private(row_owner, up_for_renewal(:yes)))
   house.book.insert("losing", Private(row_owner, up_for_renewal(:no)))
   house.book.insert("renewed", Private(row_owner, renewed))
+  house.book.insert("unwanted", Private(row_owner, unwanted()))
+  house.book.insert("voted down", Private(row_owner, voted_down))
   house.comments.insert(("due", "1"), comment_by("ann"))
   house
 }
@@ -274,4 +277,44 @@ test "a vote's record has the term that the rule got" {
 test "a vote that passes can't leave the old term in place" {
   expect grant_refusal("winning", 1, "2027-03-01", ["ann", "bo"])
     == "a term starts at a month, and doubles up to a year"
+}
+
+// Ann and Di passed it. Di has left, and Bo and Cy have voted against it in a fresh vote.
+fn unwanted() -> Rule {
+  var saved = Rule(wording("No bells"), "di", march_1)
+  for id in ["ann", "di"] { saved.cast(1, id, :yes) }
+  _ = saved.close(1, "sam", ["ann", "di"], march_1)
+  saved.call_vote("bo", everyone, march_1)
+  for id in ["bo", "cy"] { saved.cast(2, id, :no) }
+  saved
+}
+
+fn set_voted_down(edit saved: Rule, day: Date?) {
+  if edit saved.term is some(latest) { latest.voted_down_on = day }
+}
+
+test "no move can bring back a rule that was rejected" {
+  broken = "no move can bring back a rule that was rejected"
+  expect edit_refusal("sam", "unwanted", it => close_renewal(edit it)) is none
+  expect edit_refusal("sam", "unwanted", it => {
+    close_renewal(edit it)
+    set_voted_down(edit it, none)
+  }) == broken
+
+  expect edit_refusal(each("ann", "sam"), "voted down", it => set_voted_down(edit it, none))
+    == broken
+}
+
+test "a rule is voted down on the day that it's rejected without its supporters" {
+  broken = "a rule is voted down on the day that it's rejected without its supporters"
+  for id in ["due", "unwanted", "voted down"] {
+    expect edit_refusal("sam", id, it => set_voted_down(edit it, march_1)) == broken
+  }
+
+  for (id, day) in [("losing", today), ("unwanted", march_1)] {
+    expect edit_refusal("sam", id, it => {
+      close_renewal(edit it)
+      set_voted_down(edit it, day)
+    }) == broken
+  }
 }

@@ -7,23 +7,35 @@ pub type Months = Int where 1 <= it <= 12
 
 // `lapses` is the first day that the term doesn't cover. `starts` is in the future if the rule was
 // renewed early, and the term before covers the days until then. The supporters are the ids of
-// those who voted for this term.
-pub data Term { months: Months, starts: Date, lapses: Date, supporters: List<Text> }
+// those who voted for this term. If it's voted down, it keeps its dates.
+pub data Term {
+  months: Months,
+  starts: Date,
+  lapses: Date,
+  supporters: List<Text>,
+  voted_down_on: Date? = none,
+}
 
-pub type Standing = in_force | lost_support | lapsed
+pub type Standing = in_force | lost_support | lapsed | voted_down(day: Date)
 
 pub fn Term.standing(self, residents: [Text], today: Date) -> Standing {
   spec stayed = @supporters.count(id => residents.has(id))
   spec left = @supporters.count(id => not residents.has(id))
 
-  // A rule is in force just while its term hasn't run out and more than half of its supporters are
-  // here. `next` sees to it that the term has begun, or that the one before is still running.
-  claim (result is :in_force) == (today < @lapses and stayed * 2 > @supporters.size)
-  claim (result is :lapsed) == (today >= @lapses)
+  // A rule is in force just while it hasn't been voted down, its term hasn't run out and more than
+  // half of its supporters are here. `next` sees to it that the term has begun, or that the one
+  // before is still running.
+  claim (result is :in_force)
+    == (@voted_down_on is none and today < @lapses and stayed * 2 > @supporters.size)
+  claim (result is :lapsed) == (@voted_down_on is none and today >= @lapses)
+  claim every day: Date {
+    (result == :voted_down(day)) == (@voted_down_on == some(day))
+  }
 
   // Nobody is bound by a rule whose supporters are as much gone as here.
   claim if left >= stayed { result is not :in_force }
 
+  if @voted_down_on is some(day) { return :voted_down(day) }
   if today >= @lapses { return :lapsed }
   if @spare_supporters(residents) >= 0 { :in_force } else { :lost_support }
 }
@@ -57,6 +69,7 @@ pub fn next(previous: Term?, take supporters: List<Text>, today: Date) -> Term {
   }
 
   claim result.has_its_length() and result.supporters == old supporters
+  claim result.voted_down_on is none
 
   // A renewal in a term's last 14 days starts when that term ends. Any other starts today, or with
   // the term that it replaces if that has yet to start.
@@ -104,7 +117,7 @@ pub proof fn renewal_waits_its_turn(
   closed_on: Date,
 ) {
   require earlier.is_due(residents, called_on) and called_on <= closed_on
-  require earlier.standing(residents, called_on) is not :lost_support
+  require earlier.standing(residents, called_on) is :in_force | :lapsed
   claim if next(earlier, supporters, closed_on) returns renewed { renewed.starts >= earlier.lapses }
 }
 

@@ -5,7 +5,7 @@ import locale
 import ../../src/account
 import ../../src/book { Book, RuleView }
 import ../../src/open_votes
-import ./labels { length_name }
+import ./labels { length_name, voted_down_label }
 import ./layout { Shell }
 import ./navigation { ProposeLink }
 import ./prompts { Prompts }
@@ -69,7 +69,9 @@ view Lapsed(rules: [RuleView]) {
   <section id="lapsed" class="stack">
     <hgroup>
       <h2>"Lapsed " <span class="count">"{rules.size}"</span></h2>
-      <p>"Their terms ran out. If you miss one, a vote can bring it back."</p>
+      <p>
+        "Their terms ran out, or they were voted down. If you miss one, a vote can bring it back."
+      </p>
     </hgroup>
     <ul class="stack">
       for rule in rules {
@@ -77,7 +79,11 @@ view Lapsed(rules: [RuleView]) {
           <div>
             <h3 class="rule-title"><a href="/rules/{rule.id}">{rule.wording.title}</a></h3>
             <small class="ended">
-              "Its term of {length_name(rule.months)} ended on {locale.date(rule.last_day)}"
+              if rule.standing is :voted_down(day) {
+                {voted_down_label(day)}
+              } else {
+                "Its term of {length_name(rule.months)} ended on {locale.date(rule.last_day)}"
+              }
             </small>
           </div>
           <RenewalButton rule={rule}/>

@@ -51,10 +51,10 @@ fn forecast(open: VoteView) -> Text {
     "less than half of the house has voted"
   }
 
-  aftermath = if open.standing is some(:in_force) {
-    " The rule keeps the rest of its term."
-  } else {
-    ""
+  aftermath = match open.standing {
+    some(:in_force) => " The rule keeps the rest of its term."
+    some(:lost_support) if open.outcome_so_far is :rejected => " That votes the rule down."
+    else => ""
   }
 
   "It will fail, since {reason}.{aftermath}"

@@ -1,5 +1,7 @@
 // The words, colors and icons that stand for things on every screen.
 import icons { Icon }
+import locale
+import time { Date }
 import ../../src/rule { Topic }
 import ../../src/vote { Choice, Outcome }
 
@@ -26,6 +28,8 @@ pub table outcome_name(outcome: Outcome) -> Str {
 pub fn length_name(months: Int) -> Text {
   if months == 12 { "1 year" } else { months.with_noun("month", "months") }
 }
+
+pub fn voted_down_label(day: Date) -> Text { "Voted down on {locale.date(day)}" }
 
 pub view TopicLabel(topic: Topic) {
   <span class="topic topic-{topic.name}">

@@ -6,7 +6,7 @@ import router
 import time
 import ../../src/book { RuleView }
 import ../../src/voting
-import ./labels { TopicLabel, length_name }
+import ./labels { TopicLabel, length_name, voted_down_label }
 
 pub view RuleCard(rule: RuleView) {
   <article
@@ -47,6 +47,7 @@ pub view StandingBadge(rule: RuleView) {
     :in_force => <span class="badge warning">"In force, {rule.days_left} days left"</span>
     :lost_support => <span class="badge danger">"Needs a fresh vote"</span>
     :lapsed => <span class="badge">"Lapsed"</span>
+    :voted_down(day) => <span class="badge danger">{voted_down_label(day)}</span>
   }
 }
 
@@ -63,7 +64,7 @@ pub view TimeLeft(rule: RuleView) {
 }
 
 pub view RenewalButton(rule: RuleView, links_to_vote: Bool = true) {
-  live action_name = if rule.standing is :lost_support {
+  live action_name = if rule.standing is :lost_support | :voted_down(_) {
     "Call a fresh vote"
   } else {
     "Call a renewal vote"

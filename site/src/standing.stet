@@ -14,6 +14,9 @@ pub view TermPanel(rule: RuleView) {
     if rule.renewal is :not_due and rule.last_day.plus_days(1 - renewal_days) is some(due_on) {
       <small class="muted">"A vote to renew it can be called from {locale.date(due_on)}."</small>
     }
+    if rule.standing is :voted_down(_) {
+      <small class="muted">"It stays out of force, whoever moves, until it passes a vote."</small>
+    }
     <RenewalButton rule={rule} links_to_vote={false}/>
   </section>
 }
@@ -22,7 +25,7 @@ fn term_summary(rule: RuleView) -> Text {
   last_day = locale.date(rule.last_day)
   match rule.standing {
     :in_force => "It runs through {last_day}, with {rule.days_left.with_noun("day", "days")} left."
-    :lost_support => "It would have run through {last_day}."
+    :lost_support | :voted_down(_) => "It would have run through {last_day}."
     :lapsed => "It ended on {last_day}."
   }
 }
@@ -59,7 +62,7 @@ pub view SupportPanel(rule: RuleView) {
         </li>
       }
     </ul>
-    if rule.standing is not :lapsed {
+    if rule.standing is :in_force | :lost_support {
       <small class="muted">{support_outlook(rule.spare_supporters)}</small>
     }
   </section>

@@ -33,7 +33,7 @@ fn occasion(open: VoteView) -> Text {
   match open.standing {
     none => "New rule"
     some(:in_force) => "Renewal"
-    some(:lost_support) => "Fresh vote"
+    some(:lost_support | :voted_down(_)) => "Fresh vote"
     some(:lapsed) => "Renewal of a lapsed rule"
   }
 }
