@@ -93,24 +93,22 @@ test "someone who votes and then moves out doesn't decide the vote" with scenari
   })
 }
 
-// This is where rule 8 in NOTES.md stops, so change that too if this stops being possible.
-test "a steward who moves a supporter out and back can take a new rule to a year in a day"
+test "a steward who moves a supporter out and back can't lengthen a new rule's term"
     with scenarios {
   play(() => {
-    (ann, bo, steward) = (moved_in("ann"), moved_in("bo"), signed_in("admin"))
+    (ann, bo, _, _) = four_residents()
     id = passed([ann, bo], "No drums")
     for _ in 0..4 {
       expect ann.send(Server.voting.call_vote(id)) fails e and e.message.contains("isn't due yet")
       record_move_out("bo")
       ann.send(Server.voting.call_vote(id))
-      steward.send(Server.residents.move_in(id_of(steward, "bo")))
+      record_move_in("bo")
       all_vote([ann, bo], id, :yes)
       expect close_vote(id) is :passed
     }
 
-    // The terms don't add up, and the house can see each round.
-    expect "{bo.send(Server.book.read()).in_force[0].last_day}" == "2028-02-29"
-    expect bo.send(Server.minutes.list()).filter_map(it => it.months) == [12, 8, 4, 2, 1]
+    expect "{bo.send(Server.book.read()).in_force[0].last_day}" == "2027-03-31"
+    expect bo.send(Server.minutes.list()).filter_map(it => it.months) == [1, 1, 1, 1, 1]
   })
 }
 
