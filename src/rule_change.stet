@@ -26,6 +26,7 @@ pub spec fn RuleChange.is_accepted(self) -> Bool {
     and @casts_only_own_ballot()
     and @closes_fairly()
     and @uses_up_a_vote()
+    and @waits_its_turn()
     and @doubles_the_term()
     and @starts_in_time()
     and @follows_the_ballots()
@@ -82,6 +83,16 @@ pub fn RuleChange.closes_fairly(self) -> Bool {
 
 // Closing a vote uses it up, so there's nothing left for a second close to extend a term with.
 pub fn RuleChange.uses_up_a_vote(self) -> Bool { @keeps_the_term() or @closes_the_open_vote() }
+
+// A term keeps its length and its dates, unless it's followed by one that starts after it has run
+// out.
+pub fn RuleChange.waits_its_turn(self) -> Bool {
+  earlier = @before.term else return true
+  latest = @after.term else return false
+  latest.starts >= earlier.lapses
+    or (latest.months, latest.starts, latest.lapses)
+      == (earlier.months, earlier.starts, earlier.lapses)
+}
 
 // This and `starts_in_time` don't call `term.next`, so that they would notice a mistake there.
 pub fn RuleChange.doubles_the_term(self) -> Bool {

@@ -192,6 +192,10 @@ pub State is saved_state.Stored {
     kept_once = tx.keeps_rule("each new term uses up an open vote", is_vote_used_up)
     proved require kept_once
 
+    is_in_turn = all_rule_changes(before, after, tx, reader, it => it.waits_its_turn())
+    kept_turn = tx.keeps_rule("no term starts before the one before it has run out", is_in_turn)
+    proved require kept_turn
+
     is_doubled = all_rule_changes(before, after, tx, reader, it => it.doubles_the_term())
     kept_length = tx.keeps_rule("a term starts at a month, and doubles up to a year", is_doubled)
     proved require kept_length

@@ -83,6 +83,13 @@ pub fn next(previous: Term?, take supporters: List<Text>, today: Date) -> Term {
     }
   }
 
+  // A rule can't be hurried: its term stays as it is, or runs out before the next one starts.
+  claim if previous is some(earlier) and result.starts < earlier.lapses {
+    result.months == earlier.months
+      and result.starts == earlier.starts
+      and result.lapses == earlier.lapses
+  }
+
   // No term is backdated, and one only waits to start if the term before covers the days between.
   claim result.starts >= today
   claim if result.starts > today {
@@ -105,20 +112,6 @@ pub fn next(previous: Term?, take supporters: List<Text>, today: Date) -> Term {
   starts = if previous is some(earlier) { renewal_start(earlier, today) } else { today }
   lapses = starts.plus_months(months) else panic("the calendar ends in the year 9999")
   Term { months, starts, lapses, supporters }
-}
-
-// A rule can't be hurried while it has its supporters: however long the vote stays open, and
-// whoever moves meanwhile, the old term runs out before the new one starts.
-pub proof fn renewal_waits_its_turn(
-  earlier: Term,
-  residents: [Text],
-  called_on: Date,
-  supporters: List<Text>,
-  closed_on: Date,
-) {
-  require earlier.is_due(residents, called_on) and called_on <= closed_on
-  require earlier.standing(residents, called_on) is :in_force | :lapsed
-  claim if next(earlier, supporters, closed_on) returns renewed { renewed.starts >= earlier.lapses }
 }
 
 // A rule that's renewed on time loses none of its days. One that came up early starts over, since
