@@ -21,10 +21,9 @@ None.
 5. Only a steward closes a vote or changes who lives here.
 6. A rule's supporters are the residents who voted for it in the last vote that it passed.
 7. Nobody can change a rule's words once it is proposed, or the record of a vote once it is closed. Everyone in that record keeps a name, even if their invitation is withdrawn.
-8. A vote on a rule that has passed can be called only in the last 14 days of its term, or once it is out of force. Any resident can call it then, unless one is open. So a rule that keeps its supporters serves each term in full before the next one starts.
-   - That stops at a rule that has lost its supporters, which can be renewed at once, even if they are back before the vote closes. So a steward who moves supporters out and in again can take a new rule to a year in one day. Each of the four renewals still has to pass, and is in the minutes.
+8. A vote on a rule that has passed can be called only in the last 14 days of its term, or once it is out of force. Any resident can call it then, unless one is open. Whoever moves and however often the house votes, no term starts before the one before it has run out.
 9. Winning a renewal never brings a rule's end closer.
-10. A renewal that passes in a term's last 14 days starts when that term ends. Any other term starts on the day its vote is closed, or with the term that it replaces if that has yet to start. None is backdated.
+10. A vote that passes with more than 14 days of the rule's latest term left, counting the day of closing, confirms the rule and isn't a renewal: the term keeps its length, first day and last day. One that passes in the last 14 days is a renewal, which starts when that term ends. Any other term starts on the day its vote is closed. None is backdated.
 11. The record of a closed vote has the current residents' ballots, the outcome that they give, whose ballots weren't counted because they had moved out, the term that the rule got, and who closed it on which day. Only a first vote can be recorded as withdrawn, by its proposer.
 12. The rule book lists each rule that has passed exactly once, under the heading for where it stands today. The minutes list each closed vote exactly once, as it was recorded.
 13. Once a rule has been proposed, nobody can turn the house's date back. A time zone that is still on an earlier day is refused until it has caught up. One that is 24 hours or more behind has to be reached by way of a zone in between.
@@ -33,7 +32,8 @@ None.
 
 ## Other rules that a user would notice
 - Days are counted in the house's time zone, which is UTC until a steward sets it. A month that starts on March 1 runs through March 31. One that starts on January 31 lapses on the last day of February.
-- A renewal's supporters take over at once, even if its term has yet to start.
+- Those who vote for a renewal or a confirmation are the rule's supporters at once, even if its term has yet to start.
+- The open vote, the closing dialog, the rule's past votes and the minutes say when a vote leaves the term unchanged. The day of closing decides that, so a fresh vote that's kept open until the last 14 days becomes a renewal.
 - A rule whose term is over is shown as lapsed, even if its supporters have left too. An open vote doesn't keep it in force.
 - A supporter who moves back in counts again, though that doesn't bring back a rule that was voted down.
 - A rule that was voted down is listed with the lapsed ones, in order of that day. Its card and page say "Voted down" with that day until it passes a vote, even after its term's end. Rejecting it again doesn't change the day, and rejecting a rule that had already lapsed doesn't vote it down.

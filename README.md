@@ -6,7 +6,7 @@ A rule book for one shared home. Housemates propose rules, talk them over and vo
 
 Open http://127.0.0.1:8081 and sign in as that admin, who is also the first steward. Name the house in Settings, and move people in from Housemates, including yourself. Others can be invited, or create an account and wait to be moved in. `stet run` prints the mail that it would send, and needs Node 22.15 or later. The server starts without those two settings, but then has no steward to let anyone in.
 
-Stewards are trusted: they decide who lives here and when a vote ends. By moving people out and back, a steward can pass a rule that the house is against, or hurry one up to a year's term. Admins give roles, and can demote or disable each other.
+Stewards are trusted: they decide who lives here and when a vote ends. By moving people out and back, a steward can pass a rule that the house is against. Admins give roles, and can demote or disable each other.
 
 ## What's proved
 `stet prove` shows that no mutation can break these, and the store also checks them on every change:
@@ -16,10 +16,11 @@ Stewards are trusted: they decide who lives here and when a vote ends. By moving
 - Only a steward closes a vote. The exception is a resident withdrawing their own proposal, and nobody withdraws a renewal.
 - Each new term uses up an open vote that passed, and its supporters are the residents who voted for it.
 - A first term is one month, and each renewal doubles it, up to a year.
-- A renewal in a term's last 14 days starts when that term ends. Any other term starts that day, or with the term that it replaces if that has yet to start.
+- A vote that passes with more than 14 days left keeps the term's length and dates. A renewal in a term's last 14 days starts when that term ends, and any other term starts that day.
+- Whoever moves and however often the house votes, no term starts before the one before it has run out.
 - A rule is voted down exactly when a vote on it is rejected while it's out of force for want of supporters. It's then out of force, whoever moves, until it passes a vote.
 - A vote can't be called on a rule that's in force until its last 14 days.
-- A closed vote's record has the current residents' ballots, their outcome unless it was withdrawn, the term that the rule got, and who closed it on which day.
+- A closed vote's record has the current residents' ballots, their outcome unless it was withdrawn, the term that the rule got, whether that was unchanged, and who closed it on which day.
 - A rule's words and its closed votes never change, and nobody's name is removed. People can still change their names, and past votes then show the new ones.
 
 These are proved of the server's answers:
@@ -34,7 +35,6 @@ These are proved of the functions that those rest on:
 - The description of a rule that the screens share has its saved term's length, first day and last day.
 - Closing a vote that's already closed changes nothing. A rule that has just passed is in force, and a renewal never brings its end closer.
 - Just the current residents' ballots are counted, each once. A vote passes exactly when at least half of them voted and more were for it than against.
-- If a rule is in force or has lapsed when a vote is called, its term runs out before the next one starts, as long as the date doesn't go back meanwhile. Nothing stops any other from being renewed at once.
 
 Where the proofs stop:
 - They take Stet's store and sign-in on trust, including that changes happen one at a time, and they say nothing of a call that panics or a disk that fails.

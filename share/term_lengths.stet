@@ -1,5 +1,6 @@
 // The lengths of a rule's terms in months, from its first. The last one repeats.
 pub const term_lengths: List<Int> = [1, 2, 4, 8, 12]
 
-// A rule that's in force can be put to a vote once it has this many days left.
+// A rule that's in force can be put to a vote once it has this many days left. A vote that passes
+// any earlier only confirms the rule.
 pub const renewal_days = 14

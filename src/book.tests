@@ -65,7 +65,7 @@ test "a fresh vote brings back a rule whose supporters have left" with scenarios
     expect close_vote(id) is :passed
     tab.reload()
     expect shelves(tab) == ["No drums", "", ""]
-    expect tab.texts(css(".time-left small")) == ["Through May 4, 2027", "Term: 2 months"]
+    expect tab.texts(css(".time-left small")) == ["Through Mar 31, 2027", "Term: 1 month"]
   })
 }
 
@@ -177,15 +177,19 @@ test "a rule that's voted down is listed with the lapsed ones, with that day"
   })
 }
 
-test "a rule that was voted down is renewed by a vote in its last 14 days" with scenarios {
+test "a rule that was voted down is in force as soon as it passes a vote" with scenarios {
   play(() => {
+    (closing_day, expected) = each(
+      (10, "1 from 2027-03-01 through 2027-03-31 by cy, di"),
+      (20, "2 from 2027-04-01 through 2027-05-31 by cy, di"),
+    )
     (id, cy, di) = voted_down()
     cy.send(Server.voting.call_vote(id))
     all_vote([cy, di], id, :yes)
     expect terms_in_force().is_empty()
-    move_clock(day * 13)
+    move_clock(day * (closing_day - 7))
     expect close_vote(id) is :passed
-    expect terms_in_force() == ["2 from 2027-04-01 through 2027-05-31 by cy, di"]
+    expect terms_in_force() == [expected]
   })
 }
 
@@ -243,5 +247,89 @@ test "a rule that's voted down takes its place among the lapsed by that day" wit
     move_clock(day * 25)
     expect signed_in("ann").send(Server.book.read()).lapsed.map(it => it.wording.title)
       == ["Ended on March 31", "Voted down on March 10"]
+  })
+}
+
+// Ann, Cy and Di vote for the rule, and that's closed this long after March 5. Returns what the
+// open vote and the closing dialog said, and then what its past votes and the minutes say.
+fn pass_the_fresh_vote(days_later: Int) -> List<Text> {
+  (id, ann, cy, di) = up_for_a_fresh_vote()
+  all_vote([ann, cy, di], id, :yes)
+  move_clock(day * days_later)
+  tab = signed_in("ann").open_tab("/rules/{id}")
+  var said = tab.texts(css(".stakes")).map(it => it.replace("Called by cy on Mar 5, 2027. ", ""))
+  said.push(forecast())
+  expect close_vote(id) is :passed
+  tab.reload()
+  said.push(tab.texts(css(".granted"))[0])
+  tab.visit("/minutes")
+  said.push(tab.texts(css("tbody td"))[6])
+  said
+}
+
+test "a vote that passes with 15 days left leaves the term unchanged, and says so"
+    with scenarios, test_tabs {
+  play(() => {
+    expect pass_the_fresh_vote(12) == [
+      "Passing today would confirm it, with its term unchanged: 1 month, through Mar 31, 2027.",
+      "It will pass, and be in force through Mar 31, 2027. Its term is unchanged.",
+      "Term unchanged: 1 month, Mar 1, 2027 to Mar 31, 2027",
+      "Term unchanged",
+    ]
+    expect terms_in_force() == ["1 from 2027-03-01 through 2027-03-31 by ann, cy, di"]
+  })
+}
+
+test "a vote that passes with 14 days left renews the rule, and says so" with scenarios, test_tabs {
+  play(() => {
+    expect pass_the_fresh_vote(13) == [
+      "Passing today would give it 2 months, through May 31, 2027. That term would start on Apr 1, 2027.",
+      "It will pass, and be in force through May 31, 2027.",
+      "2 months, Apr 1, 2027 to May 31, 2027",
+      "2 months",
+    ]
+    expect terms_in_force() == ["2 from 2027-04-01 through 2027-05-31 by ann, cy, di"]
+  })
+}
+
+test "a vote that passes after the term's end renews the rule from that day, and says so"
+    with scenarios, test_tabs {
+  play(() => {
+    expect pass_the_fresh_vote(36) == [
+      "Passing today would give it 2 months, through Jun 9, 2027. That term would start on Apr 10, 2027.",
+      "It will pass, and be in force through Jun 9, 2027.",
+      "2 months, Apr 10, 2027 to Jun 9, 2027",
+      "2 months",
+    ]
+    expect terms_in_force() == ["2 from 2027-04-10 through 2027-06-09 by ann, cy, di"]
+  })
+}
+
+test "a fresh vote before a renewed term has started leaves that term unchanged" with scenarios {
+  play(() => {
+    (ann, bo, cy, _) = four_residents()
+    id = passed([ann, bo], "No drums")
+    move_clock(day * 19)
+    ann.send(Server.voting.call_vote(id))
+    all_vote([ann, bo], id, :yes)
+    expect close_vote(id) is :passed
+    move_clock(day * 2)
+    record_move_out("bo")
+    move_clock(day)
+    cy.send(Server.voting.call_vote(id))
+    all_vote([ann, cy], id, :yes)
+    expect close_vote(id) is :passed
+    expect terms_in_force() == ["2 from 2027-04-01 through 2027-05-31 by ann, cy"]
+  })
+}
+
+test "a fresh vote whose supporter is back isn't called a renewal until it would be one"
+    with scenarios, test_tabs {
+  play(() => {
+    (_, ann, _, _) = up_for_a_fresh_vote()
+    record_move_in("bo")
+    expect ann.open_tab("/votes").texts(css(".vote .badge")) == ["Fresh vote"]
+    move_clock(day * 13)
+    expect ann.open_tab("/votes").texts(css(".vote .badge")) == ["Renewal"]
   })
 }

@@ -17,6 +17,7 @@ pub data Minute {
   yes: Int,
   no: Int,
   months: Int?,  // the length of the term that the vote gave
+  is_confirmation: Bool,
 }
 
 pub Minute is fields.Fields
@@ -30,6 +31,7 @@ spec fn Minute.matches_its_record(self, db: State) -> Bool {
     and @outcome == closed.outcome
     and @yes == closed.tally.yes.size
     and @no == closed.tally.no.size
+    and @is_confirmation == closed.is_confirmation
     and if closed.granted is some(granted) {
       @months == some(Int(granted.months))
     } else {
@@ -93,6 +95,7 @@ export query list(user: User, db: State) -> List<Minute> {
         yes: closed.tally.yes.size,
         no: closed.tally.no.size,
         months: closed.granted.map(it => Int(it.months)),
+        is_confirmation: closed.is_confirmation,
       })
     }
   }

@@ -80,16 +80,14 @@ fn Model.close(edit self, which: Which) -> Outcome {
     :rejected
   }
 
-  if outcome is :passed {
-    is_on_time = 1 <= time.days_between(@today, rule.lapses) <= 14
-    if is_on_time {
-      rule.starts = rule.lapses
-    } else if rule.starts < @today {
-      rule.starts = @today
-    }
-
+  confirms = outcome is :passed and time.days_between(@today, rule.lapses) > 14
+  if outcome is :passed and not confirms {
+    rule.starts = if @today < rule.lapses { rule.lapses } else { @today }
     rule.months = [1, 2, 4, 8].first_where(it => it > rule.months) else 12
     rule.lapses = rule.starts.plus_months(rule.months) else never
+  }
+
+  if outcome is :passed {
     rule.supporters = backers
     rule.voted_down_on = none
   }
@@ -97,7 +95,7 @@ fn Model.close(edit self, which: Which) -> Outcome {
   if outcome is :rejected and lacks_supporters { rule.voted_down_on = @today }
   rule.is_open = false
   granted = if outcome is :passed { rule.months } else { 0 }
-  rule.minutes.push("{@today} {outcome.name} {backers.size} to {against} for {granted}")
+  rule.minutes.push("{@today} {outcome.name} {backers.size} to {against} for {granted} {confirms}")
   outcome
 }
 
@@ -172,9 +170,11 @@ fn expect_agreement(model: Model) {
   }
 
   for rule in model.rules {
-    lines = closed
-      .filter(it => it.rule_id == rule.id)
-      .map(it => "{it.closed_on} {it.outcome.name} {it.yes} to {it.no} for {it.months else 0}")
+    lines = closed.filter(it => it.rule_id == rule.id).map(it => {
+      granted: Text = "{it.months else 0} {it.is_confirmation}"
+      "{it.closed_on} {it.outcome.name} {it.yes} to {it.no} for {granted}"
+    })
+
     expect lines.reversed() == rule.minutes
   }
 }

@@ -33,7 +33,9 @@ pub data VoteView {
   standing: Standing?,  // It's none for a new rule.
   caller: Text,
   called_on: Date,
+  is_confirmation: Bool,  // if it passes today
   months_if_passed: Int,
+  starts_if_passed: Date,
   last_day_if_passed: Date,
   my_choice: Choice?,
   may_vote: Bool,
@@ -55,7 +57,9 @@ pub fn describe(db: State, viewer: Viewer, id: Str, saved: Rule, today: Date) ->
     standing: saved.term?.standing(residents, today),
     caller: account.name_of(db, open.caller_id),
     called_on: open.called_on,
+    is_confirmation: term.is_too_early_to_renew(saved.term, today),
     months_if_passed: at_stake.months,
+    starts_if_passed: at_stake.starts,
     last_day_if_passed: at_stake.last_day(),
     my_choice: open.ballots.get(viewer.id),
     may_vote: viewer.is_resident,

@@ -17,13 +17,15 @@ pub data Wording { topic: Topic, title: Title, details: Details }
 
 pub data OpenVote { caller_id: Text, called_on: Date, ballots: Map<Text, Choice> = Map() }
 
-// `granted` is the term that the vote gave the rule, if it passed.
+// `granted` is the term that the vote gave the rule, if it passed. After a confirmation, that has
+// the length and the dates that it had before.
 pub data ClosedVote {
   closer_id: Text,
   closed_on: Date,
   tally: Tally,
   outcome: Outcome,
   granted: Term?,
+  is_confirmation: Bool = false,
 }
 
 pub data Rule {
@@ -83,10 +85,16 @@ pub fn Rule.close(edit self, number: Int, closer_id: Str, residents: [Text], tod
   }
 
   claim if succeeds and result.outcome() is :passed {
-    @term is some(new)
-      and identical(new, term.next(old @term, result.yes, today))
-      and new.has_its_length()
-      and new.months == if old @term is some(earlier) { min(2 * earlier.months, 12) } else { 1 }
+    @term is some(new) and identical(new, term.next(old @term, result.yes, today))
+  }
+
+  // That keeps its length if it had more than 14 days left, and otherwise doubles.
+  claim if succeeds and result.outcome() is :passed and @term is some(new) {
+    match old @term {
+      some(earlier) if time.days_between(today, earlier.lapses) > 14 => new.months == earlier.months
+      some(earlier) => new.has_its_length() and new.months == min(2 * earlier.months, 12)
+      none => new.has_its_length() and new.months == 1
+    }
   }
 
   // Closing a vote again changes nothing, whatever has happened to the rule in between.
@@ -124,6 +132,7 @@ pub fn Rule.close(edit self, number: Int, closer_id: Str, residents: [Text], tod
   tally = vote.count(@find_open_vote(number).ballots, residents)
   outcome = tally.outcome()
   granted: Term? = if outcome is :passed { term.next(@term, tally.yes, today) } else { none }
+  is_confirmation = outcome is :passed and term.is_too_early_to_renew(@term, today)
   if granted is not none { @term = granted }
   if outcome is :rejected
       and edit @term is some(latest)
@@ -131,7 +140,7 @@ pub fn Rule.close(edit self, number: Int, closer_id: Str, residents: [Text], tod
     latest.voted_down_on = today
   }
 
-  @record(ClosedVote { closer_id, closed_on: today, tally, outcome, granted })
+  @record(ClosedVote { closer_id, closed_on: today, tally, outcome, granted, is_confirmation })
   tally
 }
 

@@ -98,6 +98,7 @@ pub fn RuleChange.waits_its_turn(self) -> Bool {
 pub fn RuleChange.doubles_the_term(self) -> Bool {
   if not @gives_a_term() { return true }
   granted = @after.term else return false
+  if @is_early() { return granted.months == @before.term?.months }
   months = if @before.term is some(earlier) { min(2 * earlier.months, 12) } else { 1 }
   granted.months == months and granted.has_its_length()
 }
@@ -107,8 +108,7 @@ pub fn RuleChange.starts_in_time(self) -> Bool {
   starts = @after.term?.starts else return false
   earlier = @before.term else return starts == @today
   if @today >= earlier.lapses { return starts == @today }
-  if time.days_between(@today, earlier.lapses) <= renewal_days { return starts == earlier.lapses }
-  starts == if @today < earlier.starts { earlier.starts } else { @today }
+  starts == if @is_early() { earlier.starts } else { earlier.lapses }
 }
 
 pub fn RuleChange.follows_the_ballots(self) -> Bool {
@@ -131,7 +131,8 @@ pub fn RuleChange.records_the_ballots(self) -> Bool {
 
 pub fn RuleChange.records_the_term(self) -> Bool {
   closed = @new_record() else return true
-  if closed.outcome is :passed { closed.granted == @after.term } else { closed.granted is none }
+  if closed.outcome is not :passed { return closed.granted is none and not closed.is_confirmation }
+  closed.granted == @after.term and closed.is_confirmation == @is_early()
 }
 
 // If the house rejects a rule that's out of force, no move can bring it back, and only a vote that
@@ -160,6 +161,11 @@ pub fn RuleChange.votes_down_fairly(self) -> Bool {
 
 fn RuleChange.is_new(self) -> Bool {
   @before.term is none and @before.open_vote is none and @before.closed_votes.is_empty()
+}
+
+// Whether a vote that passes is a confirmation.
+fn RuleChange.is_early(self) -> Bool {
+  @before.term is some(earlier) and time.days_between(@today, earlier.lapses) > renewal_days
 }
 
 // The record counts too, or a vote could pass and leave the old term in place unnoticed.

@@ -17,6 +17,7 @@ pub data PastVote {
   outcome: Outcome,
   voters: Voters,
   granted: GrantedTerm?,
+  is_confirmation: Bool,
 }
 
 fn PastVote.new(db: State, closed: ClosedVote) -> PastVote {
@@ -30,6 +31,7 @@ fn PastVote.new(db: State, closed: ClosedVote) -> PastVote {
       starts: it.starts,
       last_day: it.last_day(),
     }),
+    is_confirmation: closed.is_confirmation,
   }
 }
 

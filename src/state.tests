@@ -185,9 +185,12 @@ test "only a proposer who lives here withdraws, and never a renewal" {
 }
 
 test "each new term uses up an open vote" {
-  expect edit_refusal("sam", each("renewed", "winning"), it => {
-    it.term = term.next(it.term, ["bo", "cy"], today)
-  }) == "each new term uses up an open vote"
+  (broken, id) = ("each new term uses up an open vote", each("renewed", "winning"))
+  expect edit_refusal("sam", id, it => {
+    it.term = term.next(it.term, ["bo", "cy"], it.term?.last_day() else never)
+  }) == broken
+
+  expect edit_refusal("sam", id, it => { it.term = term.next(it.term, ["ann"], today) }) == broken
 }
 
 // A steward closes a rule's renewal, and gives it this term.
@@ -219,29 +222,40 @@ test "a renewal doubles a term once" {
 }
 
 const wrong_start = "a term starts when it's passed, or follows on"
+const too_soon = "no term starts before the one before it has run out"
 
 // The term that "winning" renews runs from March 1, and lapses on April 1.
 test "a renewal on time neither loses its remaining days nor puts off its start" {
   day = each("2027-03-18", "2027-03-21", "2027-03-31")
   expect grant_refusal("winning", 2, "2027-04-01", day: date(day)) is none
-  for first_day in ["2027-03-01", day, "2027-06-01"] {
-    expect grant_refusal("winning", 2, first_day, day: date(day)) == wrong_start
-  }
+  expect grant_refusal("winning", 2, each("2027-03-01", day), day: date(day)) == too_soon
+  expect grant_refusal("winning", 2, "2027-06-01", day: date(day)) == wrong_start
 }
 
-test "an early or a late renewal starts that day, and not at either end of the old term" {
-  day = each("2027-03-17", "2027-04-02", "2027-09-09")
+test "a late renewal starts that day, and not at either end of the old term" {
+  day = each("2027-04-02", "2027-09-09")
   expect grant_refusal("winning", 2, day, day: date(day)) is none
-  for first_day in ["2027-03-01", "2027-04-01"] {
-    expect grant_refusal("winning", 2, first_day, day: date(day)) == wrong_start
-  }
+  expect grant_refusal("winning", 2, "2027-03-01", day: date(day)) == too_soon
+  expect grant_refusal("winning", 2, "2027-04-01", day: date(day)) == wrong_start
 }
 
-test "a first term starts that day, and one that replaces a waiting term starts when it would have" {
+test "an early vote changes neither a term's length nor its dates" {
+  day = date("2027-03-17")
+  expect grant_refusal("winning", 1, "2027-03-01", day: day) is none
+  expect grant_refusal("winning", 2, "2027-03-01", day: day) == too_soon
+  expect grant_refusal("winning", each(1, 2), "2027-03-17", day: day) == too_soon
+  expect grant_refusal("winning", 1, "2027-04-01", day: day) == wrong_start
+  expect grant_refusal("winning", 2, "2027-04-01", day: day)
+    == "a term starts at a month, and doubles up to a year"
+}
+
+test "a first term starts that day, and a waiting term that's confirmed starts when it would have" {
   expect grant_refusal("popular", 1, "2027-03-21") is none
   expect grant_refusal("popular", 1, each("2027-03-20", "2027-03-22")) == wrong_start
-  expect grant_refusal("reopened", 4, "2027-04-01") is none
-  expect grant_refusal("reopened", 4, each("2027-03-21", "2027-06-01")) == wrong_start
+  expect grant_refusal("reopened", 2, "2027-04-01") is none
+  expect grant_refusal("reopened", 4, "2027-04-01") == too_soon
+  expect grant_refusal("reopened", 2, "2027-03-21") == too_soon
+  expect grant_refusal("reopened", 2, "2027-06-01") == wrong_start
 }
 
 test "a term's supporters are the residents who passed it" {
@@ -272,6 +286,9 @@ test "a vote's record has the term that the rule got" {
   broken = "a vote's record has the term that the rule got"
   expect record_refusal("winning", it => { it.granted = none }) == broken
   expect record_refusal(each("winning", "losing"), it => { it.granted = adopted().term }) == broken
+  for id in ["winning", "losing"] {
+    expect record_refusal(id, it => { it.is_confirmation = true }) == broken
+  }
 }
 
 test "a vote that passes can't leave the old term in place" {

@@ -59,29 +59,33 @@ pub fn Term.is_due(self, residents: [Text], today: Date) -> Bool {
   @standing(residents, today) is not :in_force or @days_left(today) <= renewal_days
 }
 
-// The term that a rule gets by passing a vote today. `previous` is none for a new rule.
+// Whether a vote that passed today would only confirm the rule, and not renew it.
+pub fn is_too_early_to_renew(latest: Term?, today: Date) -> Bool {
+  latest is some(running) and running.days_left(today) > renewal_days
+}
+
+// The term that a rule has after passing a vote today. `previous` is none for a new rule.
 pub fn next(previous: Term?, take supporters: List<Text>, today: Date) -> Term {
-  // A new rule lasts one month, and each renewal doubles its term, up to a year.
-  claim if previous is some(earlier) {
+  spec is_confirmed = previous is some(it) and time.days_between(today, it.lapses) > 14
+
+  claim result.supporters == old supporters and result.voted_down_on is none
+
+  // With more than 14 days left, the term keeps its length and its dates.
+  claim if is_confirmed and previous is some(earlier) {
+    result.months == earlier.months
+      and result.starts == earlier.starts
+      and result.lapses == earlier.lapses
+  }
+
+  // A new rule lasts one month, and each renewal doubles its term, up to a year. A renewal starts
+  // when the term before ends, or today if that's over.
+  claim if previous is none { result.months == 1 and result.starts == today }
+  claim if not is_confirmed and previous is some(earlier) {
     result.months == min(2 * earlier.months, 12)
-  } else {
-    result.months == 1 and result.starts == today
+      and result.starts == if today >= earlier.lapses { today } else { earlier.lapses }
   }
 
-  claim result.has_its_length() and result.supporters == old supporters
-  claim result.voted_down_on is none
-
-  // A renewal in a term's last 14 days starts when that term ends. Any other starts today, or with
-  // the term that it replaces if that has yet to start.
-  claim if previous is some(earlier) {
-    if today >= earlier.lapses {
-      result.starts == today
-    } else if time.days_between(today, earlier.lapses) <= 14 {
-      result.starts == earlier.lapses
-    } else {
-      result.starts == if today < earlier.starts { earlier.starts } else { today }
-    }
-  }
+  claim is_confirmed or result.has_its_length()
 
   // A rule can't be hurried: its term stays as it is, or runs out before the next one starts.
   claim if previous is some(earlier) and result.starts < earlier.lapses {
@@ -91,7 +95,7 @@ pub fn next(previous: Term?, take supporters: List<Text>, today: Date) -> Term {
   }
 
   // No term is backdated, and one only waits to start if the term before covers the days between.
-  claim result.starts >= today
+  claim is_confirmed or result.starts >= today
   claim if result.starts > today {
     previous is some(earlier)
       and (result.starts == earlier.lapses or result.starts == earlier.starts)
@@ -108,17 +112,14 @@ pub fn next(previous: Term?, take supporters: List<Text>, today: Date) -> Term {
     time.days_between(today, result.starts) <= 14
   }
 
+  if previous is some(earlier) and is_too_early_to_renew(previous, today) {
+    return Term { ..earlier, supporters, voted_down_on: none }
+  }
+
   months = if previous is some(earlier) { min(earlier.months * 2, 12) } else { 1 }
-  starts = if previous is some(earlier) { renewal_start(earlier, today) } else { today }
+  starts = if previous is some(earlier) and today < earlier.lapses { earlier.lapses } else { today }
   lapses = starts.plus_months(months) else panic("the calendar ends in the year 9999")
   Term { months, starts, lapses, supporters }
-}
-
-// A rule that's renewed on time loses none of its days. One that came up early starts over, since
-// adding a year to the months that it had left would outlast the limit.
-fn renewal_start(earlier: Term, today: Date) -> Date {
-  follows = if earlier.days_left(today) <= renewal_days { earlier.lapses } else { earlier.starts }
-  if follows > today { follows } else { today }
 }
 
 pub fn Term.has_its_length(self) -> Bool { @starts.plus_months(@months) == some(@lapses) }

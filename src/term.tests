@@ -38,11 +38,11 @@ test "renewals double the term up to a year, as the page's ladder shows" {
   expect span(term) == "2029-06-01 to 2030-06-01"
 }
 
-test "a renewal on time follows on, and an early or a late one starts that day" {
+test "a renewal on time follows on, a late one starts that day, and an early vote isn't one" {
   term = march(["ann"])
   on_time = date(each("2027-03-18", "2027-03-31", "2027-04-01"))
   expect span(next(term, ["bo"], on_time)) == "2027-04-01 to 2027-06-01"
-  expect span(next(term, ["bo"], date("2027-03-17"))) == "2027-03-17 to 2027-05-17"
+  expect span(next(term, ["bo"], date("2027-03-17"))) == "2027-03-01 to 2027-04-01"
   expect span(next(term, ["bo"], date("2027-09-09"))) == "2027-09-09 to 2027-11-09"
 }
 

@@ -42,7 +42,8 @@ fn close_vote(seen: calls.Seen<open_votes.Count>) {
 
 fn forecast(open: VoteView) -> Text {
   if open.outcome_so_far is :passed {
-    return "It will pass, and be in force through {locale.date(open.last_day_if_passed)}."
+    unchanged = if open.is_confirmation { " Its term is unchanged." } else { "" }
+    return "It will pass, and be in force through {locale.date(open.last_day_if_passed)}.{unchanged}"
   }
 
   reason = if open.outcome_so_far is :rejected {

@@ -34,6 +34,7 @@ view MinutesScreen() at "/minutes" in Shell {
           "topic" => <TopicLabel topic={minute.topic}/>
           "closed_on" => "{locale.date(minute.closed_on)}"
           "outcome" => <OutcomeBadge outcome={minute.outcome}/>
+          "months" if minute.is_confirmation => "Term unchanged"
           "months" => "{minute.months.map(length_name) else "None"}"
           else => "{@table.cell_text(minute, field)}"
         }

@@ -61,6 +61,7 @@ view History(votes: [PastVote]) {
             <OutcomeBadge outcome={past.outcome}/>
             if past.granted is some(granted) {
               <span class="granted">
+                if past.is_confirmation { "Term unchanged: " }
                 "{length_name(granted.months)}, {locale.date(granted.starts)} to {locale.date(granted.last_day)}"
               </span>
             }

@@ -20,8 +20,7 @@ pub view VoteCard(open: VoteView, shows_wording: Bool = true) {
       if not open.wording.details.is_blank() { <p class="typed">{open.wording.details}</p> }
     }
     <small class="muted stakes">
-      "Called by {open.caller} on {locale.date(open.called_on)}. "
-      "Passing today would give it {length_name(open.months_if_passed)}, through {locale.date(open.last_day_if_passed)}."
+      "Called by {open.caller} on {locale.date(open.called_on)}. {stakes(open)}"
     </small>
     if open.may_vote { <Ballot open={open}/> }
     <TallyChart voters={open.voters}/>
@@ -32,10 +31,22 @@ pub view VoteCard(open: VoteView, shows_wording: Bool = true) {
 fn occasion(open: VoteView) -> Text {
   match open.standing {
     none => "New rule"
+    some(:in_force) if open.is_confirmation => "Fresh vote"
     some(:in_force) => "Renewal"
     some(:lost_support | :voted_down(_)) => "Fresh vote"
     some(:lapsed) => "Renewal of a lapsed rule"
   }
+}
+
+fn stakes(open: VoteView) -> Text {
+  term: Text =
+    "{length_name(open.months_if_passed)}, through {locale.date(open.last_day_if_passed)}"
+  if open.standing is none { return "Passing today would give it {term}." }
+  if open.is_confirmation {
+    return "Passing today would confirm it, with its term unchanged: {term}."
+  }
+
+  "Passing today would give it {term}. That term would start on {locale.date(open.starts_if_passed)}."
 }
 
 view Ballot(open: VoteView) {
