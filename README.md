@@ -20,7 +20,7 @@ Stewards are trusted: they decide who lives here and when a vote ends. By moving
 - Whoever moves and however often the house votes, no term starts before the one before it has run out.
 - A rule is voted down exactly when a vote on it is rejected while it's out of force for want of supporters. It's then out of force, whoever moves, until it passes a vote.
 - A vote can't be called on a rule that's in force until its last 14 days.
-- A closed vote's record has the current residents' ballots, their outcome unless it was withdrawn, the term that the rule got, whether that was unchanged, and who closed it on which day.
+- A closed vote's record has the current residents' ballots, their outcome unless it was withdrawn, each voter who wasn't counted because they had moved out, the term that the rule got, whether that was unchanged, and who closed it on which day.
 - A rule's words and its closed votes never change, and nobody's name is removed. People can still change their names, and past votes then show the new ones.
 
 These are proved of the server's answers:

@@ -16,6 +16,7 @@ pub data Minute {
   outcome: Outcome,
   yes: Int,
   no: Int,
+  uncounted: Int,
   months: Int?,  // the length of the term that the vote gave
   is_confirmation: Bool,
 }
@@ -31,6 +32,7 @@ spec fn Minute.matches_its_record(self, db: State) -> Bool {
     and @outcome == closed.outcome
     and @yes == closed.tally.yes.size
     and @no == closed.tally.no.size
+    and @uncounted == closed.uncounted.size
     and @is_confirmation == closed.is_confirmation
     and if closed.granted is some(granted) {
       @months == some(Int(granted.months))
@@ -94,6 +96,7 @@ export query list(user: User, db: State) -> List<Minute> {
         outcome: closed.outcome,
         yes: closed.tally.yes.size,
         no: closed.tally.no.size,
+        uncounted: closed.uncounted.size,
         months: closed.granted.map(it => Int(it.months)),
         is_confirmation: closed.is_confirmation,
       })

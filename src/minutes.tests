@@ -1,7 +1,7 @@
 import test_tabs { css }
 import server/scenarios { day, wait }
 import ./main { play }
-import ./residents { moved_in }
+import ./residents { four_residents, moved_in, record_move_in, record_move_out }
 import ./voting { all_vote, close_vote, passed, proposed }
 
 test "the minutes have every closed vote, newest first" with scenarios, test_tabs {
@@ -24,5 +24,24 @@ test "the minutes have every closed vote, newest first" with scenarios, test_tab
       "A rota | Chores | Mar 2, 2027 | Rejected | 1 | 2 | None",
       "No drums | Noise | Mar 1, 2027 | Passed | 3 | 0 | 1 month",
     ]
+  })
+}
+
+test "the house can see that a vote was closed while its opponents were moved out"
+    with scenarios, test_tabs {
+  play(() => {
+    (ann, bo, cy, di) = four_residents()
+    id = proposed(ann, "No drums")
+    all_vote([ann], id, :yes)
+    all_vote([di, cy, bo], id, :no)
+    for name in ["bo", "cy", "di"] { record_move_out(name) }
+    expect close_vote(id) is :passed
+    for name in ["bo", "cy", "di"] { record_move_in(name) }
+
+    expect bo.send(Server.minutes.list()).map(it => (it.yes, it.no)) == [(1, 0)]
+    tab = bo.open_tab("/minutes")
+    expect tab.texts(css(".uncounted")) == ["3 ballots not counted"]
+    tab.click("No drums")
+    expect tab.texts(css(".uncounted")) == ["Not counted, because they had moved out: bo, cy, di"]
   })
 }

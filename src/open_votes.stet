@@ -20,7 +20,9 @@ pub fn Voters.new(db: State, tally: Tally) -> Voters {
   }
 }
 
-fn names(db: State, ids: [Text]) -> List<Text> { ids.map(id => account.name_of(db, id)).sorted() }
+pub fn names(db: State, ids: [Text]) -> List<Text> {
+  ids.map(id => account.name_of(db, id)).sorted()
+}
 
 // What a steward goes by in closing a vote.
 pub data Count { rule_id: Text, number: Int, tally: Tally }

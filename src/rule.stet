@@ -26,6 +26,7 @@ pub data ClosedVote {
   outcome: Outcome,
   granted: Term?,
   is_confirmation: Bool = false,
+  uncounted: List<Text> = [],  // the ids of the voters who had moved out
 }
 
 pub data Rule {
@@ -129,7 +130,8 @@ pub fn Rule.close(edit self, number: Int, closer_id: Str, residents: [Text], tod
     }.is_accepted()
   }
 
-  tally = vote.count(@find_open_vote(number).ballots, residents)
+  ballots = @find_open_vote(number).ballots
+  tally = vote.count(ballots, residents)
   outcome = tally.outcome()
   granted: Term? = if outcome is :passed { term.next(@term, tally.yes, today) } else { none }
   is_confirmation = outcome is :passed and term.is_too_early_to_renew(@term, today)
@@ -140,7 +142,16 @@ pub fn Rule.close(edit self, number: Int, closer_id: Str, residents: [Text], tod
     latest.voted_down_on = today
   }
 
-  @record(ClosedVote { closer_id, closed_on: today, tally, outcome, granted, is_confirmation })
+  @record(ClosedVote {
+    closer_id,
+    closed_on: today,
+    tally,
+    outcome,
+    granted,
+    is_confirmation,
+    uncounted: vote.uncounted(ballots, residents),
+  })
+
   tally
 }
 
@@ -149,13 +160,15 @@ pub fn Rule.withdraw(edit self, residents: [Text], today: Date) {
     fail calls.invalid("This rule has passed, so it can't be withdrawn.")
   }
 
-  tally = vote.count(@find_open_vote(1).ballots, residents)
+  ballots = @find_open_vote(1).ballots
+  tally = vote.count(ballots, residents)
   @record(ClosedVote {
     closer_id: @proposer_id,
     closed_on: today,
     tally,
     outcome: :withdrawn,
     granted: none,
+    uncounted: vote.uncounted(ballots, residents),
   })
 }
 

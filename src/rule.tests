@@ -64,6 +64,20 @@ test "a proposal can be withdrawn for good, but a renewal can't" {
   expect renewing.withdraw(house, today) fails e and e.message.contains("can't be withdrawn")
 }
 
+test "however a vote ends, its record has the voters who had moved out" {
+  today = date("2027-03-01")
+  var rule = Rule(wording("No drums"), "ann", today)
+  rule.cast(1, "di", each(Choice.yes, Choice.no, Choice.abstain))
+  rule.cast(1, "bo", :yes)
+  if each(true, false) {
+    rule.withdraw(house, today)
+  } else {
+    _ = rule.close(1, "sam", house, today)
+  }
+
+  expect rule.closed_votes[0].uncounted == ["di"]
+}
+
 test "a house that renews a rule whenever it can serves every shorter term before a year's" {
   var rule = adopted()
   for today in date("2027-03-01").through(date("2028-06-01")) {

@@ -126,6 +126,7 @@ pub fn RuleChange.records_the_ballots(self) -> Bool {
   closed.closer_id == @user_id
     and closed.closed_on == @today
     and closed.tally == tally
+    and closed.uncounted == vote.uncounted(open.ballots, @residents)
     and (closed.outcome == tally.outcome() or closed.outcome is :withdrawn)
 }
 

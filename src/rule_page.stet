@@ -16,6 +16,7 @@ pub data PastVote {
   closed_on: Date,
   outcome: Outcome,
   voters: Voters,
+  uncounted: List<Text>,
   granted: GrantedTerm?,
   is_confirmation: Bool,
 }
@@ -26,6 +27,7 @@ fn PastVote.new(db: State, closed: ClosedVote) -> PastVote {
     closed_on: closed.closed_on,
     outcome: closed.outcome,
     voters: Voters(db, closed.tally),
+    uncounted: open_votes.names(db, closed.uncounted),
     granted: closed.granted.map(it => GrantedTerm {
       months: it.months,
       starts: it.starts,

@@ -278,6 +278,7 @@ test "a vote's record has its count, outcome, closer and date" {
   expect record_refusal(id, it => { it.closer_id = "ann" }) == broken
   expect record_refusal(id, it => { it.closed_on = march_1 }) == broken
   expect record_refusal(id, it => it.tally.no.push("ann")) == broken
+  expect record_refusal(id, it => it.uncounted.push("di")) == broken
   expect record_refusal(id, it => it.tally.silent.clear()) == broken
   expect record_refusal(id, it => { it.outcome = :too_few_voted }) == broken
 }

@@ -29,6 +29,16 @@ pub fn count(ballots: Map<Text, Choice>, residents: [Text]) -> Tally {
   }
 }
 
+// The ids of those whose ballots `count` leaves out.
+pub fn uncounted(ballots: Map<Text, Choice>, residents: [Text]) -> List<Text> {
+  // Each voter who has moved out is named once, and nobody else is.
+  claim every id: Text {
+    result.count(it => it == id) == Int(ballots.has(id) and not residents.has(id))
+  }
+
+  ballots.keys().filter(id => not residents.has(id))
+}
+
 pub fn Tally.outcome(self) -> Outcome {
   spec house_size = @yes.size + @no.size + @abstained.size + @silent.size
 

@@ -27,4 +27,5 @@ test "the ballot of someone who has moved out isn't counted" {
   ballots["bo"] = :no
   expect count(ballots, ["bo", "cy"])
     == Tally { yes: [], no: ["bo"], abstained: [], silent: ["cy"] }
+  expect uncounted(ballots, ["bo", "cy"]) == ["ann"]
 }

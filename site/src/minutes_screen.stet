@@ -1,7 +1,7 @@
 // A table of every closed vote, to search and sort.
 import locale
 import extra/data_table { DataTable, FilterOption, column }
-import ../../src/minutes
+import ../../src/minutes { Minute }
 import ../../src/rule { Topic }
 import ../../src/vote { Outcome }
 import ./labels { OutcomeBadge, TopicLabel, length_name, outcome_name, topic_name }
@@ -33,7 +33,7 @@ view MinutesScreen() at "/minutes" in Shell {
           "title" => <a class="row-link" href="/rules/{minute.rule_id}">{minute.title}</a>
           "topic" => <TopicLabel topic={minute.topic}/>
           "closed_on" => "{locale.date(minute.closed_on)}"
-          "outcome" => <OutcomeBadge outcome={minute.outcome}/>
+          "outcome" => <Result minute={minute}/>
           "months" if minute.is_confirmation => "Term unchanged"
           "months" => "{minute.months.map(length_name) else "None"}"
           else => "{@table.cell_text(minute, field)}"
@@ -41,4 +41,17 @@ view MinutesScreen() at "/minutes" in Shell {
       }
     </DataTable>
   </main>
+}
+
+view Result(minute: Minute) {
+  <div>
+    <OutcomeBadge outcome={minute.outcome}/>
+    if minute.uncounted > 0 {
+      <div>
+        <small class="uncounted">
+          "{minute.uncounted.with_noun("ballot", "ballots")} not counted"
+        </small>
+      </div>
+    }
+  </div>
 }

@@ -67,6 +67,12 @@ view History(votes: [PastVote]) {
             }
           </div>
           <TallyChart voters={past.voters}/>
+          if not past.uncounted.is_empty() {
+            <small class="uncounted">
+              <strong>"Not counted, because they had moved out: "</strong>
+              {past.uncounted.join(", ")}
+            </small>
+          }
           <small class="muted">"Closed by {past.closer} on {locale.date(past.closed_on)}"</small>
         </li>
       }
