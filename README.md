@@ -12,6 +12,7 @@ Stewards are trusted: they decide who lives here and when a vote ends. By moving
 `stet prove` shows that no mutation can break these, and the store also checks them on every change:
 - Only current residents propose a rule, open a vote, cast a ballot or comment, each in their own name. Nobody changes another's ballot or deletes another's comment.
 - Only a steward changes who lives here, the house's settings or someone else's name.
+- Every change to who lives here adds exactly one entry to the list of moves, with who, in or out, the day and the steward. Nothing else adds one, and none is altered or removed.
 - Once a rule has been proposed, no change of time zone turns the house's date back.
 - Only a steward closes a vote. The exception is a resident withdrawing their own proposal, and nobody withdraws a renewal.
 - Each new term uses up an open vote that passed, and its supporters are the residents who voted for it.

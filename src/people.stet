@@ -75,7 +75,7 @@ Invitation is backend.Change {
     }
 
     db.names.put(member.id, @name)
-    if @moves_in { db.move_in(member.id, tx.now) }
+    if @moves_in { db.move_in(member.id, tx) }
   }
 }
 
@@ -83,8 +83,8 @@ Invitation is backend.Change {
 // stays, for the votes that were closed while they lived here.
 export mutation withdraw(staff: Staff, edit db: State, edit tx: Tx, id: Text) {
   members.withdraw_invitation(edit tx, id, members.as_staff(staff), database)
-  db.residents.remove(id)
-  db.departures.remove(id)
+  db.move_out(id, tx)
+  db.departures.remove(id)  // With no account, they can't be moved back in.
 }
 
 export mutation set_role(staff: Staff, edit _db: State, edit tx: Tx, id: Text, role: Role) {

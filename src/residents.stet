@@ -97,12 +97,12 @@ export mutation move_in(_: Staff, edit db: State, edit tx: Tx, id: Text) {
   }
 
   if tx.members.get(id) is none { fail calls.not_found("That account no longer exists.") }
-  db.move_in(id, tx.now)
+  db.move_in(id, tx)
 }
 
-export mutation move_out(_: Staff, edit db: State, now: Now, id: Text) {
+export mutation move_out(_: Staff, edit db: State, edit tx: Tx, id: Text) {
   // They then don't live here, and nobody else has moved.
   claim not db.residents.has(id) and db.residents.differs_only_at(old db.residents, id)
 
-  db.move_out(id, now)
+  db.move_out(id, tx)
 }

@@ -6,6 +6,7 @@ import server/members
 import server/private_rows { Private, Reader }
 import server/saved_state
 import server/store
+import ./account
 import ./roles { Role }
 import ./rule { Rule }
 import ./rule_change { RuleChange }
@@ -30,6 +31,11 @@ pub type CommentText = Text
 
 pub data Comment { author_id: Text, written: Moment, text: CommentText }
 
+pub type Direction = moved_in | moved_out
+
+// It has the names as they were that day, or anyone could alter it by changing theirs.
+pub data Move { name: Text, direction: Direction, day: Date, steward_id: Text, steward_name: Text }
+
 // The house owns all of the private rows, and `access.viewer` decides who may read for it.
 pub const row_owner = "house"
 
@@ -44,6 +50,10 @@ pub type State {
 
   // The day on which each former resident moved out, by user id.
   pub departures: store.Table<Text, Date> = store.Table(),
+
+  // Every change to who lives here, by the id of the person who moved and the move's number. The
+  // whole house's moves are numbered from 1, in the order that they were recorded.
+  pub moves: store.Table<(Text, Int), Private<Move>> = store.Table(),
 
   // Every rule that has been proposed, with its ballots, by id.
   pub book: store.Table<Text, Private<Rule>> = store.Table(),
@@ -66,16 +76,30 @@ pub fn State.resident_ids(self) -> List<Text> {
   @residents.all().keys()
 }
 
-pub fn State.move_in(edit self, id: Str, now: Moment) {
+pub fn State.move_in(edit self, id: Str, tx: saved_state.Tx) {
   if @residents.has(id) { return }
-  @residents.insert(id, @house.date_at(now))
+  @residents.insert(id, @house.date_at(tx.now))
   @departures.remove(id)
+  @list_move(id, :moved_in, tx)
 }
 
-pub fn State.move_out(edit self, id: Str, now: Moment) {
+pub fn State.move_out(edit self, id: Str, tx: saved_state.Tx) {
   if not @residents.has(id) { return }
   @residents.remove(id)
-  @departures.put(id, @house.date_at(now))
+  @departures.put(id, @house.date_at(tx.now))
+  @list_move(id, :moved_out, tx)
+}
+
+fn State.list_move(edit self, id: Str, direction: Direction, tx: saved_state.Tx) {
+  move = Move {
+    name: account.name_of(self, id),
+    direction,
+    day: @house.date_at(tx.now),
+    steward_id: tx.user_id,
+    steward_name: account.name_of(self, tx.user_id),
+  }
+
+  @moves.insert((id, @moves.size() + 1), Private(row_owner, move))
 }
 
 pub fn State.add_rule(edit self, id: Str, take saved: Rule) {
@@ -110,7 +134,7 @@ pub State is saved_state.Stored {
   // This runs after every change, whichever mutation, job or sign-up made it. If a rule is broken,
   // nothing is saved.
   fn rules(before: State, after: State, edit tx: saved_state.Tx) {
-    State { house, names, residents, departures, book: _, comments } = after
+    State { house, names, residents, departures, moves, book: _, comments } = after
     is_steward = tx.role >= Role.steward.rank()
 
     // This is only guarded, since the prover doesn't know that a change starts with no new roles.
@@ -150,7 +174,39 @@ pub State is saved_state.Stored {
       tx.keeps_rule("only a steward changes who lives here", is_steward or nobody_moved)
     proved require kept_residents
 
+    are_moves_fixed = moves.all_old_rows(before.moves, _ => false)
+    kept_moves = tx.keeps_rule("a listed move is never altered or removed", are_moves_fixed)
+    proved require kept_moves
+
+    are_moves_listed = residents.all_changes(
+      before.residents,
+      (id, _, _) => is_listed_once_if_moved(before, after, id),
+    )
+      and moves.all_changes(
+        before.moves,
+        (key, _, _) => is_listed_once_if_moved(before, after, key.0),
+      )
+    kept_listing = tx.keeps_rule("each move is listed once, and nothing else is", are_moves_listed)
+    proved require kept_listing
+
     reader = private_rows.read_as(row_owner)
+    are_entries_true = moves.all_changes(before.moves, (key, _, new_row) => {
+      (id, number) = key
+      move = contents(new_row, reader) else return false
+      before.moves.size() < number <= moves.size()
+        and move.name == account.name_of(after, id)
+        and (move.direction is :moved_in) == residents.has(id)
+        and move.day == house.date_at(tx.now)
+        and move.steward_id == tx.user_id
+        and move.steward_name == account.name_of(after, tx.user_id)
+    })
+
+    kept_entries = tx.keeps_rule(
+      "a move is listed last, with its name, direction, day and steward",
+      are_entries_true,
+    )
+    proved require kept_entries
+
     only_own_comments = comments.all_changes(before.comments, (_, old_row, new_row) => {
       (old_row is none or contents(old_row, reader)?.author_id == tx.user_id)
         and (new_row is none or contents(new_row, reader)?.author_id == tx.user_id)
@@ -229,6 +285,11 @@ pub State is saved_state.Stored {
     )
     proved require kept_down
   }
+}
+
+fn is_listed_once_if_moved(before: State, after: State, id: Str) -> Bool {
+  has_moved = after.residents.has(id) != before.residents.has(id)
+  after.moves.count_under(id) == before.moves.count_under(id) + Int(has_moved)
 }
 
 // Whether `is_allowed` is true of each rule that was added or edited. None may be removed.

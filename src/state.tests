@@ -8,11 +8,26 @@ const march_1 = Date { year: 2027, month: 3, day: 1 }
 const today = Date { year: 2027, month: 3, day: 21 }
 const everyone: List<Text> = ["ann", "bo", "cy"]
 
+const ann_out = Move {
+  name: "Annie",
+  direction: :moved_out,
+  day: today,
+  steward_id: "sam",
+  steward_name: "Sam",
+}
+
 // Ann, Bo and Cy live here. Di and Sam, the steward, don't.
 fn sample_house() -> State {
   var house = State {}
   for id in everyone { house.residents.insert(id, march_1) }
   house.names.insert("ann", "Annie")
+  house.names.insert("sam", "Sam")
+  house.moves.insert(("ann", 1), Private(row_owner, Move {
+    ..ann_out,
+    direction: :moved_in,
+    day: march_1,
+  }))
+
   var renewed = up_for_renewal(:yes), voted_down = unwanted()
   close_renewal(edit renewed)
   close_renewal(edit voted_down)
@@ -47,6 +62,10 @@ fn refusal(user_id: Str, day: Date = today, make_edit: fn(edit State)) -> Text? 
   make_edit(edit after)
   saved_state.run_rules(before, after, edit tx)
   tx.broken_rule.map(it => Text(it.text()))
+}
+
+fn steward_tx() -> saved_state.Tx {
+  saved_state.fake_tx("sam", today.start_of_day(), Role.steward.rank())
 }
 
 fn edit_refusal(user_id: Str, rule_id: Str, day: Date = today, make_edit: fn(edit Rule)) -> Text? {
@@ -87,10 +106,47 @@ test "nobody's name is removed" {
 
 test "only a steward changes who lives here" {
   broken = "only a steward changes who lives here"
-  expect refusal("sam", db => db.residents.put("di", march_1)) is none
+  expect refusal("sam", db => db.move_in("di", steward_tx())) is none
   expect refusal(each("ann", "di"), db => db.residents.put("di", march_1)) == broken
   expect refusal("ann", db => db.residents.remove("bo")) == broken
   expect refusal("ann", db => db.departures.put("bo", march_1)) == broken
+}
+
+test "a listed move is never altered or removed" {
+  (broken, user_id) = ("a listed move is never altered or removed", each("ann", "sam"))
+  expect refusal(user_id, db => db.moves.remove(("ann", 1))) == broken
+  expect refusal(user_id, db => db.moves.put(("ann", 1), Private(row_owner, ann_out))) == broken
+}
+
+// A steward moves Ann out, and lists this under each of these keys.
+fn listing_refusal(keys: List<(Text, Int)>, move: Move) -> Text? {
+  refusal("sam", db => {
+    db.residents.remove("ann")
+    for key in keys { db.moves.insert(key, Private(row_owner, move)) }
+  })
+}
+
+test "each move is listed once, and nothing else is" {
+  broken = "each move is listed once, and nothing else is"
+  expect listing_refusal([("ann", 2)], ann_out) is none
+  expect listing_refusal([], ann_out) == broken
+  expect listing_refusal([("ann", 2), (each("ann", "bo"), 3)], ann_out) == broken
+  expect refusal("sam", db => db.residents.put("di", today)) == broken
+  expect refusal("sam", db => db.moves.put(("ann", 2), Private(row_owner, ann_out))) == broken
+}
+
+test "a move is listed last, with its name, direction, day and steward" {
+  broken = "a move is listed last, with its name, direction, day and steward"
+  expect listing_refusal([("ann", each(0, 3))], ann_out) == broken
+  for wrong in [
+    Move { ..ann_out, name: "Bo" },
+    Move { ..ann_out, direction: :moved_in },
+    Move { ..ann_out, day: march_1 },
+    Move { ..ann_out, steward_id: "ann" },
+    Move { ..ann_out, steward_name: "Annie" },
+  ] {
+    expect listing_refusal([("ann", 2)], wrong) == broken
+  }
 }
 
 test "only a steward changes the house's settings" {
