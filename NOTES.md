@@ -51,6 +51,7 @@ None.
 - The minutes have the latest day first. Within a day they go by rule, and not by the order of closing.
 - The Minutes screen also lists the moves: who, in or out, the day, and which steward recorded it. The latest comes first, also within a day. Inviting someone as living here is a move in, and withdrawing their invitation while they live here is a move out.
 - A move keeps the two names as they were when it was recorded. If one has changed since, today's is shown beside it.
+- Nothing is worked out afresh for data that an earlier release saved. Its moves aren't listed, its votes name nobody as not counted and vote nothing down, and its terms keep their dates.
 - A move takes effect when the steward records it, and someone who is moved back in is shown as living here since that day. Disabling an account doesn't move its owner out, and a steward who moves out stays a steward until an admin changes their role.
 - Someone who is invited as living here counts as a resident at once, even before they have chosen a password. Inviting them again never moves them out, and changes their role only if the form shows one.
 - Names needn't be unique, so a steward is shown each person's email address beside the button that moves them. Anyone can change their own, even after moving out, and past votes and comments show today's names.

@@ -6,7 +6,7 @@ A rule book for one shared home. Housemates propose rules, talk them over and vo
 
 Open http://127.0.0.1:8081 and sign in as that admin, who is also the first steward. Name the house in Settings, and move people in from Housemates, including yourself. Others can be invited, or create an account and wait to be moved in. `stet run` prints the mail that it would send, and needs Node 22.15 or later. The server starts without those two settings, but then has no steward to let anyone in.
 
-Stewards are trusted: they decide who lives here and when a vote ends. By moving people out and back, a steward can pass a rule that the house is against. Admins give roles, and can demote or disable each other.
+Stewards are trusted: they decide who lives here and when a vote ends. By moving people out and back, a steward can pass a rule that the house is against, but the minutes then show each move, and how many ballots weren't counted. Admins give roles, and can demote or disable each other.
 
 ## What's proved
 `stet prove` shows that no mutation can break these, and the store also checks them on every change:
@@ -27,9 +27,10 @@ Stewards are trusted: they decide who lives here and when a vote ends. By moving
 These are proved of the server's answers:
 - The rule book lists each rule that has passed exactly once, in its own words, under the heading for where it stands today. One that was voted down is with the lapsed ones, and has that day.
 - The minutes list each closed vote exactly once, as it was recorded.
+- The list of moves has each saved move as it was recorded, and no more entries than that, with the latest first. Just those who may read the minutes can read it.
 - Any resident can propose a rule, call a vote on one that's due and has none open, and vote while it's open. Each is saved as they sent it. A steward can close an open vote exactly when its count is the one that they saw, and is told that count's outcome.
 - After a move that's accepted, that person lives here or doesn't, as the steward said, and nobody else has moved.
-- Someone who is neither a resident nor a steward is refused the book, votes, minutes, comments and settings, in the same words whatever the house has saved. That covers the calls listed in src/privacy.stet. For any call that's added later, it's only proved that they can't get the `Viewer` that it takes to read a saved rule, ballot or comment.
+- Someone who is neither a resident nor a steward is refused the book, votes, minutes, moves, comments and settings, in the same words whatever the house has saved. That covers the calls listed in src/privacy.stet. For any call that's added later, it's only proved that they can't get the `Viewer` that it takes to read a saved rule, ballot, move or comment.
 
 These are proved of the functions that those rest on:
 - A rule is in force exactly when it hasn't been voted down, its term hasn't run out, and more than half of its supporters live here.
@@ -40,12 +41,12 @@ These are proved of the functions that those rest on:
 Where the proofs stop:
 - They take Stet's store and sign-in on trust, including that changes happen one at a time, and they say nothing of a call that panics or a disk that fails.
 - "Today" is whatever the clock and the house's time zone give. Working that out is only tested. If the server's clock is set back, a rule can be in force before its term, or again after it.
-- They end at the server's answer, and leave out the order of its lists, the book's other figures, and what a rule's own page and the open votes show.
+- They end at the server's answer, and leave out the order of its other lists, the book's other figures, looking up a name, and what a rule's own page and the open votes show.
 - That only an admin gives a role is checked by the store on every change, but isn't proved.
 - The store's rules are about changes. Rows that an earlier release saved aren't checked again.
 
 ## What's only tested
-`stet test` covers the rest: each screen's figures and lists, the house's time zone, accounts and roles, and that moves, withdrawals and comments are accepted. It tests that no reply tells an outsider who lives here, or anyone but a steward an email address, and compares the whole server with a plain model on generated histories. It also closes renewals from stale screens, through lost replies, crashes and restarts, and from several stewards at once. With `--thorough`, each race gets about 200 runs with generated timings, which is a sample of the orders. `stet test --scripts` opens the built server in Chromium. The layout and the printed page were only looked at.
+`stet test` covers the rest: each screen's figures and lists, the house's time zone, accounts and roles, and that moves, withdrawals and comments are accepted. It tests that no reply tells an outsider who lives here, or anyone but a steward an email address, and compares the whole server with a plain model on generated histories. It also closes renewals from stale screens, through lost replies, crashes and restarts, and from several stewards at once, and records one move through crashes and from several stewards at once. With `--thorough`, each race gets about 200 runs with generated timings, which is a sample of the orders. `stet test --scripts` opens the built server in Chromium. The layout and the printed page were only looked at.
 
 ## Finding your way
 - src/term.stet, vote.stet and rule.stet are the rules, as plain functions.

@@ -5,7 +5,7 @@ import server/backend { User }
 import server/private_rows { Reader }
 import ./roles { Role }
 import ./rule { Rule }
-import ./state { Comment, State }
+import ./state { Comment, Move, State }
 
 // Someone who may read about the house. Only this module can make one.
 pub check Viewer {
@@ -84,6 +84,11 @@ pub fn Viewer.rules(self, db: State) -> List<(Text, Rule)> {
 
 pub fn Viewer.may_withdraw(self, proposal: Rule) -> Bool {
   @is_resident and proposal.proposer_id == @id
+}
+
+pub fn Viewer.move(self, db: State, id: Str, number: Int) -> Move {
+  state.contents(db.moves.get((id, number)), @reader)
+    else fail calls.not_found("There's no such move.")
 }
 
 pub fn Viewer.comment(self, db: State, rule_id: Str, id: Str) -> Comment? {

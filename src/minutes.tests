@@ -1,6 +1,7 @@
 import test_tabs { css }
 import server/scenarios { day, wait }
 import ./main { play }
+import ./moves { move_rows }
 import ./residents { four_residents, moved_in, record_move_in, record_move_out }
 import ./voting { all_vote, close_vote, passed, proposed }
 
@@ -19,7 +20,7 @@ test "the minutes have every closed vote, newest first" with scenarios, test_tab
     _ = close_vote(drums)
 
     tab = bo.open_tab("/minutes")
-    expect tab.texts(css("tbody td")).chunks(7).map(row => row.join(" | ")) == [
+    expect tab.texts(css("#closed tbody td")).chunks(7).map(row => row.join(" | ")) == [
       "No drums | Noise | Mar 21, 2027 | Passed | 2 | 0 | 2 months",
       "A rota | Chores | Mar 2, 2027 | Rejected | 1 | 2 | None",
       "No drums | Noise | Mar 1, 2027 | Passed | 3 | 0 | 1 month",
@@ -41,6 +42,11 @@ test "the house can see that a vote was closed while its opponents were moved ou
     expect bo.send(Server.minutes.list()).map(it => (it.yes, it.no)) == [(1, 0)]
     tab = bo.open_tab("/minutes")
     expect tab.texts(css(".uncounted")) == ["3 ballots not counted"]
+    expect move_rows(tab)[..6]
+      == [
+        "di | Moved in", "cy | Moved in", "bo | Moved in", "di | Moved out", "cy | Moved out",
+        "bo | Moved out",
+      ].map(it => "{it} | Mar 1, 2027 | Admin")
     tab.click("No drums")
     expect tab.texts(css(".uncounted")) == ["Not counted, because they had moved out: bo, cy, di"]
   })

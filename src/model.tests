@@ -9,6 +9,7 @@ import ./book
 import ./house { Settings }
 import ./main { play }
 import ./minutes
+import ./moves
 import ./residents { moved_in, record_move_in, record_move_out }
 import ./term { date }
 import ./vote { Choice, Outcome }
@@ -50,7 +51,7 @@ data ModelRule {
   minutes: List<Text> = [],
 }
 
-data Model { today: Date, residents: List<Person>, rules: List<ModelRule> }
+data Model { today: Date, residents: List<Person>, rules: List<ModelRule>, moves: List<Text> }
 
 fn Model.heading(self, rule: ModelRule) -> Str {
   if @today >= rule.lapses or rule.voted_down_on is not none { return "lapsed" }
@@ -108,10 +109,12 @@ fn take_step(edit model: Model, step: Step) {
     :move(person) if model.residents.has(person) => {
       record_move_out(person.name)
       model.residents.retain(it => it != person)
+      model.moves.push("{model.today} {person.name} moved_out")
     }
     :move(person) => {
       record_move_in(person.name)
       model.residents.push(person)
+      model.moves.push("{model.today} {person.name} moved_in")
     }
     :call(person, which) => {
       reply = signed_in(person.name).post_call(Server.voting.call_vote(model.rules[which].id))
@@ -177,6 +180,9 @@ fn expect_agreement(model: Model) {
 
     expect lines.reversed() == rule.minutes
   }
+
+  moved = steward.send(Server.moves.list()).map(it => "{it.day} {it.name} {it.direction.name}")
+  expect moved.reversed() == model.moves
 }
 
 // Everyone lives here, and two rules have been proposed.
@@ -195,7 +201,8 @@ fn play_history(steps: [Step]) {
       lapses: today,
     })
 
-    var model = Model { today, residents: Person.all, rules }
+    arrivals = Person.all.map(it => "2027-03-01 {it.name} moved_in")
+    var model = Model { today, residents: Person.all, rules, moves: arrivals }
     for step in steps {
       take_step(edit model, step)
       expect_agreement(model)

@@ -5,6 +5,7 @@ import ./book
 import ./comments
 import ./house
 import ./minutes
+import ./moves
 import ./open_votes
 import ./roles { Role }
 import ./rule { Wording }
@@ -20,6 +21,7 @@ pub type Request =
   | read_rule(id: Text)
   | list_votes
   | list_minutes
+  | list_moves
   | list_comments(rule_id: Text)
   | settings
   | first_words(like: Text?)
@@ -36,6 +38,7 @@ fn send(request: Request, user: User, edit db: State, edit tx: Tx) {
     :read_rule(id) => _ = rule_page.read(user, db, tx.now, id)
     :list_votes => _ = open_votes.list(user, db, tx.now)
     :list_minutes => _ = minutes.list(user, db)
+    :list_moves => _ = moves.list(user, db)
     :list_comments(rule_id) => _ = comments.list(user, db, rule_id)
     :settings => _ = house.settings(user, db)
     :first_words(like) => _ = voting.first_words(user, db, like)

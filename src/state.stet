@@ -325,3 +325,12 @@ pub spec fn State.saved_rule(self, id: Text) -> Rule? {
 pub spec fn State.has_only_house_rules(self) -> Bool {
   every id: Text { @book.row(id) is none or @saved_rule(id) is not none }
 }
+
+pub spec fn State.saved_move(self, key: (Text, Int)) -> Move? {
+  contents(@moves.row(key), private_rows.read_as(row_owner))
+}
+
+// `State.rules` refuses to save a move under any other owner.
+pub spec fn State.has_only_house_moves(self) -> Bool {
+  every key: (Text, Int) { @moves.row(key) is none or @saved_move(key) is not none }
+}

@@ -7,6 +7,7 @@ import server/scenarios {
 import ./account { joined, signed_in }
 import ./main { play }
 import ./minutes
+import ./moves
 import ./people { id_of, invited }
 import ./residents { four_residents, moved_in, record_move_in, record_move_out }
 import ./rule { Title, Topic, wording }
@@ -109,6 +110,7 @@ test "a steward who moves a supporter out and back can't lengthen a new rule's t
 
     expect "{bo.send(Server.book.read()).in_force[0].last_day}" == "2027-03-31"
     expect bo.send(Server.minutes.list()).filter_map(it => it.months) == [1, 1, 1, 1, 1]
+    expect bo.send(Server.moves.list()).size == 4 + 8
   })
 }
 
@@ -154,10 +156,10 @@ test "a vote that's closed a year late passes on its old ballots" with scenarios
 
 // How many milliseconds each racer waits before it starts, and each save takes. A scene is too long
 // for `simulate` to try many orders by itself, so these are generated.
-type Lag = Int where 0 <= it <= 5
-data Timing { starts: [Lag; 5], save: Lag }
+pub type Lag = Int where 0 <= it <= 5
+pub data Timing { starts: [Lag; 5], save: Lag }
 
-fn race(requests: [Call], timing: Timing) -> List<Reply> {
+pub fn race(requests: [Call], timing: Timing) -> List<Reply> {
   set_disk_fault(:slow(1ms * timing.save))
   replies = simulate(only: [], () => tasks.map_index(requests.size, i => {
     wait(1ms * timing.starts[i])

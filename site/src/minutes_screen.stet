@@ -1,14 +1,17 @@
-// A table of every closed vote, to search and sort.
+// A table of every closed vote, to search and sort, and below it the list of moves.
 import locale
 import extra/data_table { DataTable, FilterOption, column }
 import ../../src/minutes { Minute }
+import ../../src/moves
 import ../../src/rule { Topic }
 import ../../src/vote { Outcome }
 import ./labels { OutcomeBadge, TopicLabel, length_name, outcome_name, topic_name }
 import ./layout { Shell }
+import ./move_list { MoveList }
 
 view MinutesScreen() at "/minutes" in Shell {
   live closed = await Server.minutes.list()
+  live moved = await Server.moves.list()
   live topics = Topic.all.map(it => FilterOption { value: it.name, label: topic_name(it) })
   live outcomes = Outcome.all.map(it => FilterOption { value: it.name, label: outcome_name(it) })
   live columns = [
@@ -25,21 +28,33 @@ view MinutesScreen() at "/minutes" in Shell {
   <title>"Minutes"</title>
   <main class="flow">
     <header>
-      <hgroup><h1>"Minutes"</h1><p>"Every vote that the house has closed."</p></hgroup>
+      <hgroup>
+        <h1>"Minutes"</h1>
+        <p>"Every vote that the house has closed, and " <a href="#moves">"who has moved"</a> "."</p>
+      </hgroup>
     </header>
-    <DataTable table={@table} label="Closed votes" empty="No vote has been closed yet.">
-      view cell(minute, field) {
-        match field {
-          "title" => <a class="row-link" href="/rules/{minute.rule_id}">{minute.title}</a>
-          "topic" => <TopicLabel topic={minute.topic}/>
-          "closed_on" => "{locale.date(minute.closed_on)}"
-          "outcome" => <Result minute={minute}/>
-          "months" if minute.is_confirmation => "Term unchanged"
-          "months" => "{minute.months.map(length_name) else "None"}"
-          else => "{@table.cell_text(minute, field)}"
+    <section id="closed" class="stack">
+      <h2>"Closed votes"</h2>
+      <DataTable table={@table} label="Closed votes" empty="No vote has been closed yet.">
+        view cell(minute, field) {
+          match field {
+            "title" => <a class="row-link" href="/rules/{minute.rule_id}">{minute.title}</a>
+            "topic" => <TopicLabel topic={minute.topic}/>
+            "closed_on" => "{locale.date(minute.closed_on)}"
+            "outcome" => <Result minute={minute}/>
+            "months" if minute.is_confirmation => "Term unchanged"
+            "months" => "{minute.months.map(length_name) else "None"}"
+            else => "{@table.cell_text(minute, field)}"
+          }
         }
-      }
-    </DataTable>
+      </DataTable>
+    </section>
+    <section id="moves" class="stack">
+      <hgroup>
+        <h2>"Moves"</h2><p>"Every change to who lives here, with the latest first."</p>
+      </hgroup>
+      <MoveList moves={@moved}/>
+    </section>
   </main>
 }
 
