@@ -17,7 +17,7 @@ None.
 1. A rule is in force only while its term is running and more than half of those who voted for it still live here. Exactly half is not enough.
 2. A new rule lasts one month, and each renewal doubles its term, up to a year: 1, 2, 4, 8, 12, 12 months.
 3. Only current residents vote. Each has one ballot in a vote, and nobody else can cast or change it.
-4. Closing the same renewal twice never extends a term twice. A term changes only when an open vote is closed and has passed.
+4. Closing the same renewal twice never extends a term twice. A term's length, dates and supporters change only when an open vote is closed and has passed.
 5. Only a steward closes a vote or changes who lives here.
 6. A rule's supporters are the residents who voted for it in the last vote that it passed.
 7. Nobody can change a rule's words once it is proposed, or the record of a vote once it is closed. Everyone in that record keeps a name, even if their invitation is withdrawn.
@@ -34,7 +34,7 @@ None.
 - Days are counted in the house's time zone, which is UTC until a steward sets it. A month that starts on March 1 runs through March 31. One that starts on January 31 lapses on the last day of February.
 - Those who vote for a renewal or a confirmation are the rule's supporters at once, even if its term has yet to start.
 - The open vote, the closing dialog, the rule's past votes and the minutes say when a vote leaves the term unchanged. The day of closing decides that, so a fresh vote that's kept open until the last 14 days becomes a renewal.
-- A rule whose term is over is shown as lapsed, even if its supporters have left too. An open vote doesn't keep it in force.
+- A rule whose term is over is listed as lapsed, even if its supporters have left too. An open vote doesn't keep it in force.
 - A supporter who moves back in counts again, though that doesn't bring back a rule that was voted down.
 - A rule that was voted down is listed with the lapsed ones, in order of that day. Its card and page say "Voted down" with that day until it passes a vote, even after its term's end. Rejecting it again doesn't change the day, and rejecting a rule that had already lapsed doesn't vote it down.
 - The closing dialog tells a steward if closing would vote a rule down.

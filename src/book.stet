@@ -9,7 +9,8 @@ import ./term { Standing }
 
 pub data Supporter { key id: Text, name: Text, lives_here: Bool }
 
-// Where a rule's next vote has got to. It's `turned_down` if the house voted not to renew the rule.
+// Where a rule's next vote has got to. It's `turned_down` if the house voted not to renew the rule,
+// unless the rule's standing already says that it was voted down.
 pub type Renewal = not_due | due | turned_down | vote_open
 
 pub data RuleView {

@@ -178,15 +178,16 @@ pub State is saved_state.Stored {
     kept_moves = tx.keeps_rule("a listed move is never altered or removed", are_moves_fixed)
     proved require kept_moves
 
-    are_moves_listed = residents.all_changes(
-      before.residents,
-      (id, _, _) => is_listed_once_if_moved(before, after, id),
-    )
-      and moves.all_changes(
-        before.moves,
-        (key, _, _) => is_listed_once_if_moved(before, after, key.0),
-      )
-    kept_listing = tx.keeps_rule("each move is listed once, and nothing else is", are_moves_listed)
+    none_missing = residents.all_changes(before.residents, (id, _, _) => {
+      is_listed_once_if_moved(before, after, id)
+    })
+
+    none_extra = moves.all_changes(before.moves, (key, _, _) => {
+      is_listed_once_if_moved(before, after, key.0)
+    })
+
+    kept_listing =
+      tx.keeps_rule("each move is listed once, and nothing else is", none_missing and none_extra)
     proved require kept_listing
 
     reader = private_rows.read_as(row_owner)
