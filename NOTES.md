@@ -9,26 +9,37 @@ None.
 |-|-|
 | A visitor | Create an account, sign in and reset their password |
 | Someone who hasn't been moved in, or has moved out | Change their own name and password. They see nothing of the house |
-| A resident | Read everything about the house but email addresses, propose a rule, withdraw their own proposal, call a vote on a rule that is due, vote and comment |
+| A resident | Read everything about the house but email addresses, propose a rule or a motion, withdraw their own, call a vote on a rule that is due, vote and comment |
 | A steward | Read everything, move people in and out, close votes, name the house and set its time zone, and invite or disable members. They propose, vote and comment only if they are a resident too |
 | An admin | Do what a steward does, and give roles |
 
 ### The rule book
+A rule's own votes are its first one, its renewals and its fresh votes. A motion is a vote to amend or repeal it. Rules 6, 8, 10 and 15 are about its own votes.
+
 1. A rule is in force only while its term is running and more than half of those who voted for it still live here. Exactly half is not enough.
 2. A new rule lasts one month, and each renewal doubles its term, up to a year: 1, 2, 4, 8, 12, 12 months.
 3. Only current residents vote. Each has one ballot in a vote, and nobody else can cast or change it.
 4. Closing the same renewal twice never extends a term twice. A term's length, dates and supporters change only when an open vote is closed and has passed.
 5. Only a steward closes a vote or changes who lives here.
-6. A rule's supporters are the residents who voted for it in the last vote that it passed.
+6. A rule's supporters are the residents who voted for it in the last vote that it passed, or else for the amendment that made it.
 7. Nobody can change a rule's words once it is proposed, or the record of a vote once it is closed. Everyone in that record keeps a name, even if their invitation is withdrawn.
-8. A vote on a rule that has passed can be called only in the last 14 days of its term, or once it is out of force. Any resident can call it then, unless one is open. Whoever moves and however often the house votes, no term starts before the one before it has run out.
+8. A vote on a rule that has passed can be called only in the last 14 days of its term, or once it is out of force. Any resident can call it then, unless one is open or the rule is retired. Whoever moves and however often the house votes, no term starts before the one before it has run out.
 9. Winning a renewal never brings a rule's end closer.
 10. A vote that passes with more than 14 days of the rule's latest term left, counting the day of closing, confirms the rule and isn't a renewal: the term keeps its length, first day and last day. One that passes in the last 14 days is a renewal, which starts when that term ends. Any other term starts on the day its vote is closed. None is backdated.
-11. The record of a closed vote has the current residents' ballots, the outcome that they give, whose ballots weren't counted because they had moved out, the term that the rule got, and who closed it on which day. Only a first vote can be recorded as withdrawn, by its proposer.
-12. The rule book lists each rule that has passed exactly once, under the heading for where it stands today. The minutes list each closed vote exactly once, as it was recorded.
+11. The record of a closed vote has the current residents' ballots, the outcome that they give unless it was withdrawn or overtaken, whose ballots weren't counted because they had moved out, the term that it gave, and who closed it on which day. Only a first vote or a motion can be recorded as withdrawn, by its proposer.
+12. The rule book lists each rule that has passed exactly once, under the heading for where it stands today. The minutes list each closed vote exactly once, as it was recorded, and say of a motion whether it was an amendment or a repeal.
 13. Once a rule has been proposed, nobody can turn the house's date back. A time zone that is still on an earlier day is refused until it has caught up. One that is 24 hours or more behind has to be reached by way of a zone in between.
 14. Every change to who lives here is listed exactly once, whichever screen made it, and nothing else is. Nobody can alter or remove an entry. Just those who may read the minutes may read the list, and it has no email addresses.
 15. A vote that closes as Rejected while its rule is out of force for want of supporters votes the rule down. Nothing else does, not even "Too few voted". The rule is then never in force, whoever moves, until it passes a vote. Its term keeps its dates.
+
+### Motions
+16. Any resident may propose a motion on a rule that has passed and isn't retired, on any day, unless it has one open. An amendment changes the topic, the title or the details. A repeal may have a reason of up to 1,000 characters. A motion is voted on, counted, closed and withdrawn as a new proposal is.
+17. A rule is retired exactly when a motion on it passes, and only once.
+18. A retired rule is never in force again and has no open vote, whoever moves or votes.
+19. An amendment takes effect whole or not at all, so two versions of one rule are never in force together. The new words become a new rule, with one month from the day of closing.
+20. A motion that fails or is withdrawn changes nothing about the rule.
+21. A motion and a rule's own vote never block each other. If the motion passes first, the other is closed in that step as "Overtaken", and gives no term. Nothing else is ever overtaken.
+22. A ballot, a close or a withdrawal that was meant for one vote never lands on another.
 
 ## Other rules that a user would notice
 - Days are counted in the house's time zone, which is UTC until a steward sets it. A month that starts on March 1 runs through March 31. One that starts on January 31 lapses on the last day of February.
@@ -38,17 +49,24 @@ None.
 - A supporter who moves back in counts again, though that doesn't bring back a rule that was voted down.
 - A rule that was voted down is listed with the lapsed ones, in order of that day. Its card and page say "Voted down" with that day until it passes a vote, even after its term's end. Rejecting it again doesn't change the day, and rejecting a rule that had already lapsed doesn't vote it down.
 - The closing dialog tells a steward if closing would vote a rule down.
-- A rule that's in force when its vote is rejected runs out its term. There is no vote to repeal.
+- A rule that's in force when its vote is rejected runs out its term.
 - A vote has no shortest or longest time. A steward can close it before anyone has voted, or a year later on its old ballots.
 - A vote passes if at least half of the house voted, and more were for it than against.
 - Ballots are open: the house sees who voted which way.
 - A resident can change their ballot until the vote is closed. Abstaining counts towards half of the house having voted, but not as support. A tie fails.
 - The ballot of someone who has moved out by the time a vote is closed isn't counted. If they are back by then, it is. The rule's past votes name those who weren't counted, and the minutes show how many, if any. That includes an abstention, and a proposal that was withdrawn.
-- Proposing a rule or calling a vote doesn't cast a ballot.
+- Proposing a rule or a motion, or calling a vote, doesn't cast a ballot.
 - If the count changes while a steward is deciding, the vote stays open and they are shown the new count.
 - A renewal can't be withdrawn, so nobody can wipe out a vote that they are losing. One that fails can be called again.
 - A proposal that fails or is withdrawn stays in the minutes, and can be copied into a new one.
-- The minutes have the latest day first. Within a day they go by rule, and not by the order of closing.
+- The minutes have the latest day first. Within a day they go by rule, with its motions above its own votes, and not by the order of closing.
+- An amendment's words are compared letter for letter, so changing just a capital or a space counts. It may go back to the words of an earlier version.
+- An open motion is listed with the other open votes, and shows on its rule's card and page. The vote and the closing dialog say what would end and what would start, and an amendment shows the old words and the new.
+- The closing dialog warns if closing would overtake the rule's own vote. Only the motion's own count can stop the close, so it goes ahead even if that other vote was called, changed or closed a moment before.
+- A motion stays on the page of the rule that it was made on, and the minutes list it under that rule's title. A rule that an amendment made has no comments or past votes at first, and was proposed by whoever proposed the amendment, on that day. The two pages link to each other.
+- The book lists a retired rule only under "Retired", with the latest day first, and within a day the newest rule first. That's folded away at first, and isn't printed. Its card and page say "Replaced" or "Repealed" with the day, even if it had been voted down.
+- A retired rule's page doesn't list supporters, since they no longer matter. Residents can still comment on it, and copy its words into a new proposal.
+- On a phone, a rule's page has its open votes, then its term and supporters, and then its comments and past votes.
 - The Minutes screen also lists the moves: who, in or out, the day, and which steward recorded it. The latest comes first, also within a day. Inviting someone as living here is a move in, and withdrawing their invitation while they live here is a move out.
 - A move keeps the two names as they were when it was recorded. If one has changed since, today's is shown beside it.
 - Nothing is worked out afresh for data that an earlier release saved. Its moves aren't listed, its votes name nobody as not counted and vote nothing down, and its terms keep their dates.
