@@ -38,6 +38,18 @@ test "a rule's page has its term, its supporters and its past votes" with scenar
   })
 }
 
+test "a rule's term and supporters come before its comments and past votes"
+    with scenarios, test_tabs {
+  play(() => {
+    ann = moved_in("ann")
+    id = passed([ann], "No drums")
+    wait(day * 20)
+    ann.send(Server.voting.call_vote(id))
+    expect ann.open_tab("/rules/{id}").texts(css("main h2"))
+      == ["Open vote", "Term", "1 of 1 supporter still here", "Talk it over", "Past votes"]
+  })
+}
+
 test "a past vote still names a resident whose invitation has been withdrawn"
     with scenarios, test_tabs {
   play(() => {

@@ -37,16 +37,16 @@ view RuleScreen(id: Text) at "/rules/{id}" in Shell {
       }
     </div>
     <div class="with-aside">
-      <div class="stack roomy">
-        if @rule.open_vote is some(open) {
-          <VoteCard key={open.count.number} open={open} shows_wording={false}/>
-        }
-        <Discussion rule_id={id} said={@said} may_comment={@me.is_resident}/>
-        if not @rule.past_votes.is_empty() { <History votes={@rule.past_votes}/> }
-      </div>
+      if @rule.open_vote is some(open) {
+        <VoteCard key={open.count.number} open={open} shows_wording={false}/>
+      }
       if @rule.current is some(current) {
         <aside class="stack"><TermPanel rule={current}/><SupportPanel rule={current}/></aside>
       }
+      <div class="stack roomy record">
+        <Discussion rule_id={id} said={@said} may_comment={@me.is_resident}/>
+        if not @rule.past_votes.is_empty() { <History votes={@rule.past_votes}/> }
+      </div>
     </div>
   </main>
 }
