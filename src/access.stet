@@ -3,6 +3,7 @@
 import calls
 import server/backend { User }
 import server/private_rows { Reader }
+import ./motion { OpenMotion }
 import ./roles { Role }
 import ./rule { Rule }
 import ./state { Comment, Move, State }
@@ -84,6 +85,10 @@ pub fn Viewer.rules(self, db: State) -> List<(Text, Rule)> {
 
 pub fn Viewer.may_withdraw(self, proposal: Rule) -> Bool {
   @is_resident and proposal.proposer_id == @id
+}
+
+pub fn Viewer.may_withdraw_motion(self, open: OpenMotion) -> Bool {
+  @is_resident and open.vote.caller_id == @id
 }
 
 pub fn Viewer.move(self, db: State, id: Str, number: Int) -> Move {

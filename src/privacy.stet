@@ -5,6 +5,8 @@ import ./book
 import ./comments
 import ./house
 import ./minutes
+import ./motion { Reason }
+import ./motions
 import ./moves
 import ./open_votes
 import ./roles { Role }
@@ -29,6 +31,10 @@ pub type Request =
   | withdraw(id: Text)
   | call_vote(id: Text)
   | cast(id: Text, number: Int, choice: Choice)
+  | amend(id: Text, wording: Wording)
+  | repeal(id: Text, reason: Reason)
+  | withdraw_motion(id: Text, number: Int)
+  | cast_on_motion(id: Text, number: Int, choice: Choice)
   | add_comment(rule_id: Text, text: CommentText)
   | delete_comment(rule_id: Text, id: Text)
 
@@ -46,6 +52,10 @@ fn send(request: Request, user: User, edit db: State, edit tx: Tx) {
     :withdraw(id) => voting.withdraw(user, edit db, edit tx, id)
     :call_vote(id) => voting.call_vote(user, edit db, edit tx, id)
     :cast(id, number, choice) => voting.cast(user, edit db, id, number, choice)
+    :amend(id, wording) => motions.amend(user, edit db, edit tx, id, wording)
+    :repeal(id, reason) => motions.repeal(user, edit db, edit tx, id, reason)
+    :withdraw_motion(id, number) => motions.withdraw(user, edit db, edit tx, id, number)
+    :cast_on_motion(id, number, choice) => motions.cast(user, edit db, id, number, choice)
     :add_comment(rule_id, text) => comments.add(user, edit db, edit tx, rule_id, text)
     :delete_comment(rule_id, id) => comments.delete(user, edit db, rule_id, id)
   }

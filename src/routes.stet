@@ -7,6 +7,7 @@ import ./book
 import ./comments
 import ./house
 import ./minutes
+import ./motions
 import ./moves
 import ./open_votes
 import ./people
@@ -30,6 +31,7 @@ pub fn add(edit router: backend.Router) {
   comments.add_routes(edit router)
   house.add_routes(edit router)
   minutes.add_routes(edit router)
+  motions.add_routes(edit router)
   moves.add_routes(edit router)
   open_votes.add_routes(edit router)
   people.add_routes(edit router)

@@ -2,6 +2,7 @@
 import calls
 import time { Date }
 import ../share/term_lengths { renewal_days }
+import ./motion { ClosedMotion, Motion, OpenMotion }
 import ./rule_change { RuleChange }
 import ./term { Term }
 import ./vote { Choice, Outcome, Tally }
@@ -29,6 +30,25 @@ pub data ClosedVote {
   uncounted: List<Text> = [],  // the ids of the voters who had moved out
 }
 
+// The record of a vote that ends without its ballots deciding anything.
+fn OpenVote.cut_short(
+  self,
+  outcome: Outcome,
+  closer_id: Str,
+  residents: [Text],
+  today: Date,
+) -> ClosedVote {
+  ClosedVote {
+    closer_id,
+    closed_on: today,
+    tally: vote.count(@ballots, residents),
+    outcome,
+    granted: none,
+    uncounted: vote.uncounted(@ballots, residents),
+  }
+}
+
+// A rule's own votes are kept apart from its motions, and one of each can be open.
 pub data Rule {
   wording: Wording,
   proposer_id: Text,
@@ -36,6 +56,8 @@ pub data Rule {
   term: Term? = none,  // The latest one. It's none until the rule has passed a vote.
   open_vote: OpenVote?,
   closed_votes: List<ClosedVote> = [],  // oldest first
+  open_motion: OpenMotion? = none,
+  closed_motions: List<ClosedMotion> = [],  // oldest first
 }
 
 pub fn Rule.new(take wording: Wording, proposer_id: Str, today: Date) -> Rule {
@@ -52,8 +74,10 @@ pub fn Rule.open_vote_number(self) -> Int { @closed_votes.size + 1 }
 
 pub fn Rule.find_open_vote(self, number: Int) -> OpenVote {
   if @open_vote is some(open) and number == @open_vote_number() { return open }
-  fail calls.invalid("That vote has already been closed, so nothing was changed.")
+  fail calls.invalid(already_closed)
 }
+
+const already_closed = "That vote has already been closed, so nothing was changed."
 
 pub fn Rule.cast(edit self, number: Int, voter_id: Str, choice: Choice) {
   // A ballot is accepted just while its own vote is open, and is recorded as it was cast.
@@ -160,16 +184,7 @@ pub fn Rule.withdraw(edit self, residents: [Text], today: Date) {
     fail calls.invalid("This rule has passed, so it can't be withdrawn.")
   }
 
-  ballots = @find_open_vote(1).ballots
-  tally = vote.count(ballots, residents)
-  @record(ClosedVote {
-    closer_id: @proposer_id,
-    closed_on: today,
-    tally,
-    outcome: :withdrawn,
-    granted: none,
-    uncounted: vote.uncounted(ballots, residents),
-  })
+  @record(@find_open_vote(1).cut_short(:withdrawn, @proposer_id, residents, today))
 }
 
 fn Rule.record(edit self, take closed: ClosedVote) {
@@ -216,4 +231,49 @@ pub fn Rule.call_vote(edit self, caller_id: Str, residents: [Text], today: Date)
   }
 
   @open_vote = OpenVote { caller_id, called_on: today }
+}
+
+// ## Motions
+
+// A rule's motions are numbered from 1 too, apart from its own votes.
+pub fn Rule.open_motion_number(self) -> Int { @closed_motions.size + 1 }
+
+pub fn Rule.find_open_motion(self, number: Int) -> OpenMotion {
+  if @open_motion is some(open) and number == @open_motion_number() { return open }
+  fail calls.invalid(already_closed)
+}
+
+pub fn Rule.propose_motion(edit self, motion: Motion, proposer_id: Str, today: Date) {
+  if @term is none {
+    fail calls.invalid("This rule hasn't passed, so it can't be amended or repealed.")
+  }
+
+  if @open_motion is not none { fail calls.invalid("A motion on this rule is already open.") }
+  if motion == :amendment(@wording) {
+    fail calls.invalid("Change the topic, the rule or its details.")
+  }
+
+  @open_motion = OpenMotion { motion, vote: OpenVote { caller_id: proposer_id, called_on: today } }
+}
+
+pub fn Rule.cast_on_motion(edit self, number: Int, voter_id: Str, choice: Choice) {
+  var open = @find_open_motion(number)
+  open.vote.ballots[voter_id] = choice
+  @open_motion = open
+}
+
+pub fn Rule.withdraw_motion(edit self, number: Int, residents: [Text], today: Date) {
+  open = @find_open_motion(number)
+  @record_motion(open, open.vote.cut_short(:withdrawn, open.vote.caller_id, residents, today))
+}
+
+fn Rule.record_motion(edit self, open: OpenMotion, take closed: ClosedVote) {
+  @closed_motions.push(ClosedMotion {
+    motion: open.motion,
+    proposer_id: open.vote.caller_id,
+    proposed_on: open.vote.called_on,
+    vote: closed,
+  })
+
+  @open_motion = none
 }

@@ -1,0 +1,111 @@
+// These scenes call the server directly, as anyone could. They sign in for each call, since they
+// outlast a session.
+import time
+import server/scenarios { day, move_clock }
+import ./account { joined, signed_in }
+import ./book
+import ./main { play }
+import ./residents { four_residents, record_move_out }
+import ./rule { Title, wording }
+import ./term { date }
+import ./voting { all_vote, close_vote, passed, proposed }
+
+pub const at_ten = "Quiet from 10 pm"
+pub const at_eleven = "Quiet from 11 pm"
+
+// Moves the clock on to a day of 2027, such as "04-10".
+pub fn skip_to(month_and_day: Str) {
+  today = signed_in("admin").send(Server.book.read()).today
+  move_clock(day * time.days_between(today, date("2027-{month_and_day}")))
+}
+
+// Ann, Bo, Cy and Di live here. Ann and Bo passed a rule on March 1, and renewed it on March 20 for
+// April and May. Returns its id.
+pub fn quiet_hours(on: Str) -> Text {
+  (ann, bo, _, _) = four_residents()
+  id = passed([ann, bo], at_ten)
+  skip_to("03-20")
+  ann.send(Server.voting.call_vote(id))
+  all_vote([ann, bo], id, :yes)
+  expect close_vote(id) is :passed
+  skip_to(on)
+  id
+}
+
+pub fn amendment(title: Title) -> Motion { :amendment(wording(title)) }
+
+pub fn propose_as(name: Str, id: Str, motion: Motion) {
+  match motion {
+    :amendment(words) => signed_in(name).send(Server.motions.amend(id, words))
+    :repeal(reason) => signed_in(name).send(Server.motions.repeal(id, reason))
+  }
+}
+
+test "a rule has one motion open at most" with scenarios {
+  play(() => {
+    id = quiet_hours("04-10")
+    propose_as("cy", id, each(amendment(at_eleven), Motion.repeal("")))
+    for second in [amendment("Quiet from midnight"), Motion.repeal("")] {
+      expect propose_as("di", id, second) fails e and e.message.contains("already open")
+    }
+  })
+}
+
+test "an amendment has to change the topic, the title or the details" with scenarios {
+  play(() => {
+    (id, same) = (quiet_hours("04-10"), wording(at_ten))
+    expect propose_as("cy", id, :amendment(same)) fails e and e.message.starts_with("Change the")
+    for i, changed in [Wording { ..same, topic: :other }, Wording { ..same, details: "Indoors." }] {
+      propose_as("cy", id, :amendment(changed))
+      signed_in("cy").send(Server.motions.withdraw(id, i + 1))
+    }
+  })
+}
+
+test "there's no motion on a proposal that hasn't passed" with scenarios {
+  play(() => {
+    (ann, _, _, _) = four_residents()
+    (open, failed) = (proposed(ann, "No drums"), proposed(ann, "No tubas"))
+    expect close_vote(failed) is :too_few_voted
+    for id in [open, failed] {
+      for motion in [amendment(at_eleven), Motion.repeal("")] {
+        expect propose_as("ann", id, motion) fails e and e.message.contains("hasn't passed")
+      }
+    }
+  })
+}
+
+test "a stranger, someone who has left and the steward have no say in a motion" with scenarios {
+  play(() => {
+    id = quiet_hours("04-10")
+    other = passed([signed_in("ann"), signed_in("cy")], "No drums")
+    propose_as("bo", id, :repeal(""))
+    record_move_out("bo")
+    _ = joined("mal")
+    for name in ["bo", "mal", "admin"] {
+      outsider = signed_in(name)
+      expect outsider.send(Server.motions.cast(id, 1, :yes)) fails e and e.kind is :forbidden
+      expect outsider.send(Server.motions.withdraw(id, 1)) fails e and e.kind is :forbidden
+      for motion in [amendment(at_eleven), Motion.repeal("")] {
+        expect propose_as(name, other, motion) fails e and e.kind is :forbidden
+      }
+    }
+
+    propose_as("ann", other, :repeal(""))
+  })
+}
+
+test "only its proposer withdraws a motion, and what was meant for it doesn't land on the next"
+    with scenarios {
+  play(() => {
+    id = quiet_hours("04-10")
+    propose_as("di", id, :repeal(""))
+    withdrawal = Server.motions.withdraw(id, 1)
+    expect signed_in("ann").send(withdrawal) fails e and e.kind is :forbidden
+    signed_in("di").send(withdrawal)
+    propose_as(each("cy", "di"), id, :repeal(""))
+    expect signed_in("di").send(withdrawal) fails e and e.message.contains("already been closed")
+    expect signed_in("bo").send(Server.motions.cast(id, 1, :yes)) fails e
+      and e.message.contains("already been closed")
+  })
+}
