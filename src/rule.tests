@@ -22,6 +22,14 @@ pub fn up_for_renewal(choice: Choice) -> Rule {
   rule
 }
 
+// That renewal is passing. Bo has also proposed this motion, and Ann and Cy have voted on it.
+pub fn with_motion(motion: Motion, choice: Choice) -> Rule {
+  var rule = up_for_renewal(:yes)
+  rule.propose_motion(motion, "bo", date("2027-03-20"))
+  for id in ["ann", "cy"] { rule.cast_on_motion(1, id, choice) }
+  rule
+}
+
 test "a renewal doubles the term, and its voters become the supporters" {
   var rule = up_for_renewal(:yes)
   expect rule.close(2, "sam", house, date("2027-03-21")).outcome() is :passed

@@ -2,11 +2,12 @@
 // a change adds or edits, whichever mutation made it.
 import time { Date }
 import ../share/term_lengths { renewal_days }
-import ./rule { ClosedVote, Rule }
+import ./motion { ClosedMotion }
+import ./rule { ClosedVote, OpenVote, Rule }
 import ./term { Term }
 import ./vote { Choice }
 
-// For a new rule, `before` has its words, and no votes or term.
+// For a new rule, `before` has its words, and no votes, motions or term.
 pub data RuleChange {
   before: Rule,
   after: Rule,
@@ -34,15 +35,21 @@ pub spec fn RuleChange.is_accepted(self) -> Bool {
     and @records_the_term()
     and @keeps_a_rejected_rule_out()
     and @votes_down_fairly()
+    and @opens_a_motion_fairly()
+    and @closes_a_motion_fairly()
+    and @records_the_motion()
+    and @ignores_a_failed_motion()
 }
 
 pub fn RuleChange.keeps_the_record(self) -> Bool {
-  closed_count = @before.closed_votes.size
+  (closed_count, motion_count) = (@before.closed_votes.size, @before.closed_motions.size)
   @after.wording == @before.wording
     and @after.proposer_id == @before.proposer_id
     and @after.proposed_on == @before.proposed_on
     and @after.closed_votes.size >= closed_count
     and @after.closed_votes[..closed_count] == @before.closed_votes
+    and @after.closed_motions.size >= motion_count
+    and @after.closed_motions[..motion_count] == @before.closed_motions
 }
 
 pub fn RuleChange.begins_as_a_proposal(self) -> Bool {
@@ -65,8 +72,13 @@ pub fn RuleChange.opens_fairly(self) -> Bool {
 }
 
 pub fn RuleChange.casts_only_own_ballot(self) -> Bool {
-  open = @after.open_vote else return true
-  earlier = @before.open_vote?.ballots else Map<Text, Choice>()
+  @keeps_other_ballots(@before.open_vote, @after.open_vote)
+    and @keeps_other_ballots(@before.open_motion?.vote, @after.open_motion?.vote)
+}
+
+fn RuleChange.keeps_other_ballots(self, before: OpenVote?, after: OpenVote?) -> Bool {
+  open = after else return true
+  earlier = before?.ballots else Map<Text, Choice>()
   earlier.all((id, _) => open.ballots.has(id))
     and open.ballots.all(
       (id, choice) => earlier.get(id) == some(choice) or (id == @user_id and @residents.has(id))
@@ -122,6 +134,10 @@ pub fn RuleChange.follows_the_ballots(self) -> Bool {
 pub fn RuleChange.records_the_ballots(self) -> Bool {
   closed = @new_record() else return true
   open = @before.open_vote else return false
+  @is_record_of(open, closed)
+}
+
+fn RuleChange.is_record_of(self, open: OpenVote, closed: ClosedVote) -> Bool {
   tally = vote.count(open.ballots, @residents)
   closed.closer_id == @user_id
     and closed.closed_on == @today
@@ -160,6 +176,44 @@ pub fn RuleChange.votes_down_fairly(self) -> Bool {
   }
 }
 
+pub fn RuleChange.opens_a_motion_fairly(self) -> Bool {
+  open = @after.open_motion else return true
+  if @before.open_motion is some(earlier) {
+    return open.motion == earlier.motion
+      and open.vote.caller_id == earlier.vote.caller_id
+      and open.vote.called_on == earlier.vote.called_on
+  }
+
+  open.vote.caller_id == @user_id
+    and open.vote.called_on == @today
+    and @residents.has(@user_id)
+    and @before.term is not none
+    and open.motion != :amendment(@before.wording)
+}
+
+pub fn RuleChange.closes_a_motion_fairly(self) -> Bool {
+  is_dropped = @before.open_motion is not none and @after.open_motion is none
+  if @after.closed_motions.size != @before.closed_motions.size + Int(is_dropped) { return false }
+  closed = @new_motion_record() else return true
+  if closed.vote.outcome is not :withdrawn { return @is_steward }
+  @before.open_motion?.vote.caller_id == @user_id and @residents.has(@user_id)
+}
+
+pub fn RuleChange.records_the_motion(self) -> Bool {
+  closed = @new_motion_record() else return true
+  open = @before.open_motion else return false
+  closed.motion == open.motion
+    and closed.proposer_id == open.vote.caller_id
+    and closed.proposed_on == open.vote.called_on
+    and @is_record_of(open.vote, closed.vote)
+}
+
+pub fn RuleChange.ignores_a_failed_motion(self) -> Bool {
+  closed = @new_motion_record() else return true
+  closed.vote.outcome is :passed
+    or (@after.term == @before.term and @after.open_vote == @before.open_vote)
+}
+
 fn RuleChange.is_new(self) -> Bool {
   @before.term is none and @before.open_vote is none and @before.closed_votes.is_empty()
 }
@@ -183,6 +237,11 @@ fn RuleChange.keeps_the_term(self) -> Bool {
 // The vote that this change closed, if any.
 fn RuleChange.new_record(self) -> read ClosedVote? {
   @after.closed_votes.get(@before.closed_votes.size)
+}
+
+// The motion that this change closed, if any.
+fn RuleChange.new_motion_record(self) -> read ClosedMotion? {
+  @after.closed_motions.get(@before.closed_motions.size)
 }
 
 fn RuleChange.closes_the_open_vote(self) -> Bool {

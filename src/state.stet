@@ -285,6 +285,27 @@ pub State is saved_state.Stored {
       is_down_fairly,
     )
     proved require kept_down
+
+    is_motion_fair = all_rule_changes(before, after, tx, reader, it => it.opens_a_motion_fairly())
+    kept_motion = tx.keeps_rule(
+      "only a resident opens a motion, to change a rule that has passed",
+      is_motion_fair,
+    )
+    proved require kept_motion
+
+    is_ending_fair = all_rule_changes(before, after, tx, reader, it => it.closes_a_motion_fairly())
+    kept_ending = tx.keeps_rule("only a steward closes a motion", is_ending_fair)
+    proved require kept_ending
+
+    is_motion_recorded = all_rule_changes(before, after, tx, reader, it => it.records_the_motion())
+    kept_motion_record =
+      tx.keeps_rule("a motion's record has what was proposed, and how it went", is_motion_recorded)
+    proved require kept_motion_record
+
+    is_left_alone = all_rule_changes(before, after, tx, reader, it => it.ignores_a_failed_motion())
+    kept_alone =
+      tx.keeps_rule("a motion that doesn't pass changes nothing about its rule", is_left_alone)
+    proved require kept_alone
   }
 }
 
@@ -304,8 +325,14 @@ fn all_rule_changes(
   after.book.all_changes(before.book, (_, old_row, new_row) => {
     new_rule = contents(new_row, reader) else return false
     is_allowed(RuleChange {
-      before: contents(old_row, reader)
-        else Rule { ..new_rule, term: none, open_vote: none, closed_votes: [] },
+      before: contents(old_row, reader) else Rule {
+        ..new_rule,
+        term: none,
+        open_vote: none,
+        closed_votes: [],
+        open_motion: none,
+        closed_motions: [],
+      },
       after: new_rule,
       user_id: tx.user_id,
       is_steward: tx.role >= Role.steward.rank(),

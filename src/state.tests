@@ -1,7 +1,8 @@
 // These tests break each rule in `State.rules` on purpose. The mutations never do, so nothing else
 // would notice if a rule were weakened or removed. Each names the rule that has to refuse, since
 // another might refuse the same change.
-import ./rule { ClosedVote, OpenVote, adopted, up_for_renewal, wording }
+import ./motion { ClosedMotion, Motion, OpenMotion }
+import ./rule { ClosedVote, OpenVote, adopted, up_for_renewal, with_motion, wording }
 import ./term { Term, date }
 
 const march_1 = Date { year: 2027, month: 3, day: 1 }
@@ -40,6 +41,9 @@ fn sample_house() -> State {
     popular.cast(1, id, :yes)
   }
 
+  var kept = with_motion(amendment, :no)
+  withdraw_motion(edit kept)
+
   house.book.insert("reopened", Private(row_owner, reopened))
   house.book.insert("popular", Private(row_owner, popular))
   house.book.insert("proposed", proposal_by("ann"))
@@ -50,6 +54,10 @@ fn sample_house() -> State {
   house.book.insert("renewed", Private(row_owner, renewed))
   house.book.insert("unwanted", Private(row_owner, unwanted()))
   house.book.insert("voted down", Private(row_owner, voted_down))
+  house.add_rule("amending", with_motion(amendment, :yes))
+  house.add_rule("repealing", with_motion(:repeal("Too strict."), :yes))
+  house.add_rule("keeping", with_motion(:repeal("Too strict."), :no))
+  house.add_rule("kept", kept)
   house.comments.insert(("due", "1"), comment_by("ann"))
   house
 }
@@ -391,4 +399,81 @@ test "a rule is voted down on the day that it's rejected without its supporters"
       set_voted_down(edit it, day)
     }) == broken
   }
+}
+
+// ## Motions
+
+const amendment = Motion.amendment(wording("Quiet after eleven"))
+
+fn withdraw_motion(edit saved: Rule) { saved.withdraw_motion(1, everyone, today) }
+
+fn opening_refusal(
+  user_id: Str,
+  rule_id: Str,
+  motion: Motion = amendment,
+  caller_id: Str = "bo",
+  called_on: Date = today,
+) -> Text? {
+  edit_refusal(user_id, rule_id, it => {
+    it.open_motion = OpenMotion { motion, vote: OpenVote { caller_id, called_on } }
+  })
+}
+
+test "only a resident opens a motion, to change a rule that has passed" {
+  broken = "only a resident opens a motion, to change a rule that has passed"
+  expect opening_refusal("bo", each("renewed", "winning", "voted down", "kept")) is none
+  expect opening_refusal("bo", "proposed") == broken
+  expect opening_refusal("cy", "due") == broken
+  expect opening_refusal("sam", "due", caller_id: "sam") == broken
+  expect opening_refusal("bo", "due", called_on: march_1) == broken
+  expect opening_refusal("bo", "due", motion: :amendment(adopted().wording)) == broken
+  expect edit_refusal("bo", "repealing", it => {
+    if edit it.open_motion is some(open) { open.motion = amendment }
+  }) == broken
+}
+
+test "only current residents vote on a motion, each for themselves" {
+  broken = "only current residents vote, each for themselves"
+  expect edit_refusal("cy", "amending", it => it.cast_on_motion(1, "cy", :no)) is none
+  expect edit_refusal("bo", "amending", it => it.cast_on_motion(1, "cy", :no)) == broken
+  expect edit_refusal("sam", "amending", it => it.cast_on_motion(1, "sam", :no)) == broken
+  expect edit_refusal("bo", "keeping", it => {
+    if edit it.open_motion is some(open) { open.vote.ballots.clear() }
+  }) == broken
+}
+
+test "only a steward closes a motion, though its proposer may withdraw it" {
+  broken = "only a steward closes a motion"
+  expect edit_refusal("bo", "keeping", it => withdraw_motion(edit it)) is none
+  expect edit_refusal(each("ann", "sam"), "keeping", it => withdraw_motion(edit it)) == broken
+  expect edit_refusal("sam", "keeping", it => { it.open_motion = none }) == broken
+}
+
+test "a closed motion never changes" {
+  broken = "a rule's words and its closed votes never change"
+  expect edit_refusal("sam", "kept", it => it.closed_motions.clear()) == broken
+  expect edit_refusal("bo", "kept", it => { it.closed_motions[0].motion = :repeal("") }) == broken
+}
+
+// Bo withdraws a motion, but its record is wrong.
+fn motion_record_refusal(falsify: fn(edit ClosedMotion)) -> Text? {
+  edit_refusal("bo", "keeping", it => {
+    withdraw_motion(edit it)
+    falsify(edit it.closed_motions[0])
+  })
+}
+
+test "a motion's record has what was proposed, and how it went" {
+  broken = "a motion's record has what was proposed, and how it went"
+  expect motion_record_refusal(it => { it.motion = :repeal("") }) == broken
+  expect motion_record_refusal(it => { it.proposer_id = "ann" }) == broken
+  expect motion_record_refusal(it => { it.proposed_on = march_1 }) == broken
+  expect motion_record_refusal(it => it.vote.tally.no.clear()) == broken
+}
+
+test "a motion that doesn't pass changes nothing about its rule" {
+  expect edit_refusal("bo", "keeping", it => {
+    withdraw_motion(edit it)
+    it.cast(2, "bo", :no)
+  }) == "a motion that doesn't pass changes nothing about its rule"
 }
