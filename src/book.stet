@@ -85,7 +85,8 @@ pub data Book {
   today: Date,
   in_force: List<RuleView>,  // The one that ends soonest comes first.
   lost_support: List<RuleView>,
-  lapsed: List<RuleView>,  // or voted down. The one that ended last comes first.
+  lapsed: List<RuleView>,   // or voted down. The one that ended last comes first.
+  retired: List<RuleView>,  // in that order too
 }
 
 fn Book.new(house_name: Str, today: Date, rules: [RuleView]) -> Book {
@@ -94,23 +95,30 @@ fn Book.new(house_name: Str, today: Date, rules: [RuleView]) -> Book {
     is_permutation(result.under(heading), rules.filter(it => heading_for(it.standing) == heading))
   }
 
-  by_end = rules.sorted_by(it => if it.standing is :voted_down(day) { day } else { it.last_day })
+  by_end = rules.sorted_by(it => match it.standing {
+    :voted_down(day) => day
+    :retired(ending) => ending.day
+    else => it.last_day
+  })
+
   Book {
     house_name,
     today,
     in_force: by_end.filter(it => it.standing is :in_force),
     lost_support: by_end.filter(it => it.standing is :lost_support),
     lapsed: by_end.filter(it => it.standing is :lapsed | :voted_down(_)).reversed(),
+    retired: by_end.filter(it => it.standing is :retired(_)).reversed(),
   }
 }
 
-type Heading = in_force | lost_support | lapsed
+type Heading = in_force | lost_support | lapsed | retired
 
 spec fn heading_for(standing: Standing) -> Heading {
   match standing {
     :in_force => :in_force
     :lost_support => :lost_support
     :lapsed | :voted_down(_) => :lapsed
+    :retired(_) => :retired
   }
 }
 
@@ -119,6 +127,7 @@ spec fn Book.under(self, heading: Heading) -> [RuleView] {
     :in_force => @in_force
     :lost_support => @lost_support
     :lapsed => @lapsed
+    :retired => @retired
   }
 }
 

@@ -4,8 +4,11 @@ import time { Date }
 import ../share/term_lengths { renewal_days }
 import ./motion { ClosedMotion, Motion, OpenMotion }
 import ./rule_change { RuleChange }
-import ./term { Term }
+import ./term { Retirement, Term }
 import ./vote { Choice, Outcome, Tally }
+
+const already_closed = "That vote has already been closed, so nothing was changed."
+const already_retired = "This rule is retired. Its words can be copied into a new proposal."
 
 pub type Topic = guests | noise | chores | other
 
@@ -30,8 +33,8 @@ pub data ClosedVote {
   uncounted: List<Text> = [],  // the ids of the voters who had moved out
 }
 
-// The record of a vote that ends without its ballots deciding anything.
-fn OpenVote.cut_short(
+// Its record, with no term.
+fn OpenVote.ended_as(
   self,
   outcome: Outcome,
   closer_id: Str,
@@ -48,7 +51,8 @@ fn OpenVote.cut_short(
   }
 }
 
-// A rule's own votes are kept apart from its motions, and one of each can be open.
+// A rule's own votes are kept apart from its motions, and one of each can be open. Only a rule that
+// has passed can have a motion open, and one that's retired has nothing open.
 pub data Rule {
   wording: Wording,
   proposer_id: Text,
@@ -58,7 +62,12 @@ pub data Rule {
   closed_votes: List<ClosedVote> = [],  // oldest first
   open_motion: OpenMotion? = none,
   closed_motions: List<ClosedMotion> = [],  // oldest first
+  replaces_id: Text? = none,                // if it was made by amending another rule
 }
+  where (term is not none or open_motion is none)
+    and (term?.retirement is none or (open_vote is none and open_motion is none))
+
+pub fn Rule.is_retired(self) -> Bool { @term?.retirement is not none }
 
 pub fn Rule.new(take wording: Wording, proposer_id: Str, today: Date) -> Rule {
   // The store's rules check the other fields, but can't see which words were asked for.
@@ -76,8 +85,6 @@ pub fn Rule.find_open_vote(self, number: Int) -> OpenVote {
   if @open_vote is some(open) and number == @open_vote_number() { return open }
   fail calls.invalid(already_closed)
 }
-
-const already_closed = "That vote has already been closed, so nothing was changed."
 
 pub fn Rule.cast(edit self, number: Int, voter_id: Str, choice: Choice) {
   // A ballot is accepted just while its own vote is open, and is recorded as it was cast.
@@ -184,7 +191,7 @@ pub fn Rule.withdraw(edit self, residents: [Text], today: Date) {
     fail calls.invalid("This rule has passed, so it can't be withdrawn.")
   }
 
-  @record(@find_open_vote(1).cut_short(:withdrawn, @proposer_id, residents, today))
+  @record(@find_open_vote(1).ended_as(:withdrawn, @proposer_id, residents, today))
 }
 
 fn Rule.record(edit self, take closed: ClosedVote) {
@@ -199,18 +206,23 @@ pub fn Rule.is_due(self, residents: [Text], today: Date) -> Bool {
   }
 
   claim if not result and @term is some(running) {
-    running.standing(residents, today) is :in_force
-      and time.days_between(today, running.lapses) > 14
+    running.retirement is not none
+      or (running.standing(residents, today) is :in_force
+        and time.days_between(today, running.lapses) > 14)
   }
 
-  @term is some(latest) and latest.is_due(residents, today)
+  claim if @term?.retirement is not none { not result }
+
+  @term is some(latest) and not @is_retired() and latest.is_due(residents, today)
 }
 
 pub fn Rule.call_vote(edit self, caller_id: Str, residents: [Text], today: Date) {
-  // A vote can be called just if none is open, and the rule is out of force or in its last 14 days.
+  // A vote can be called just if none is open, and the rule is out of force or in its last 14 days,
+  // but isn't retired.
   claim succeeds
     == (old @open_vote is none
       and old @term is some(latest)
+      and latest.retirement is none
       and (latest.standing(residents, today) is not :in_force
         or time.days_between(today, latest.lapses) <= 14))
 
@@ -219,6 +231,7 @@ pub fn Rule.call_vote(edit self, caller_id: Str, residents: [Text], today: Date)
     identical(self, Rule { ..old self, open_vote: OpenVote { caller_id, called_on: today } })
   }
 
+  if @is_retired() { fail calls.invalid(already_retired) }
   if @open_vote is not none { fail calls.invalid("A vote on this rule is already open.") }
   if @term is none {
     fail calls.invalid("This rule never passed. Propose it again instead.")
@@ -248,6 +261,7 @@ pub fn Rule.propose_motion(edit self, motion: Motion, proposer_id: Str, today: D
     fail calls.invalid("This rule hasn't passed, so it can't be amended or repealed.")
   }
 
+  if @is_retired() { fail calls.invalid(already_retired) }
   if @open_motion is not none { fail calls.invalid("A motion on this rule is already open.") }
   if motion == :amendment(@wording) {
     fail calls.invalid("Change the topic, the rule or its details.")
@@ -262,18 +276,40 @@ pub fn Rule.cast_on_motion(edit self, number: Int, voter_id: Str, choice: Choice
   @open_motion = open
 }
 
-pub fn Rule.withdraw_motion(edit self, number: Int, residents: [Text], today: Date) {
+// If an amendment passes, the caller has to save its `replacement` under `new_id`.
+pub fn Rule.close_motion(
+  edit self,
+  number: Int,
+  closer_id: Str,
+  residents: [Text],
+  today: Date,
+  new_id: Str,
+) -> Tally {
   open = @find_open_motion(number)
-  @record_motion(open, open.vote.cut_short(:withdrawn, open.vote.caller_id, residents, today))
+  tally = vote.count(open.vote.ballots, residents)
+  var closed = open.vote.ended_as(tally.outcome(), closer_id, residents, today)
+  if closed.outcome is :passed {
+    var ending = Retirement { day: today, replacement_id: none }
+    if open.motion is :amendment(_) {
+      closed.granted = term.next(none, tally.yes, today)
+      ending.replacement_id = new_id
+    }
+
+    if @open_vote is some(own) {
+      @record(own.ended_as(:overtaken, closer_id, residents, today))
+    }
+
+    if edit @term is some(latest) { latest.retirement = ending }
+  }
+
+  @closed_motions.push(ClosedMotion(open, closed))
+  @open_motion = none
+  tally
 }
 
-fn Rule.record_motion(edit self, open: OpenMotion, take closed: ClosedVote) {
-  @closed_motions.push(ClosedMotion {
-    motion: open.motion,
-    proposer_id: open.vote.caller_id,
-    proposed_on: open.vote.called_on,
-    vote: closed,
-  })
-
+pub fn Rule.withdraw_motion(edit self, number: Int, residents: [Text], today: Date) {
+  open = @find_open_motion(number)
+  closed = open.vote.ended_as(:withdrawn, open.vote.caller_id, residents, today)
+  @closed_motions.push(ClosedMotion(open, closed))
   @open_motion = none
 }

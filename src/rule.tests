@@ -105,3 +105,56 @@ test "a house that renews a rule whenever it can serves every shorter term befor
       "12 from 2028-06-01",
     ]
 }
+
+// ## Motions
+
+test "a motion that passes retires the rule for good, and overtakes its renewal" {
+  (motion, replacement_id) =
+    each<(Motion, Text?)>((:amendment(wording("No noise")), "new"), (:repeal(""), none))
+  today = date("2027-03-21")
+  var rule = with_motion(motion, :yes)
+  expect rule.close_motion(1, "sam", ["ann", "cy"], today, "new").outcome() is :passed
+  expect rule.closed_votes[1] == ClosedVote {
+    closer_id: "sam",
+    closed_on: today,
+    tally: Tally { yes: ["cy"], no: [], abstained: [], silent: ["ann"] },
+    outcome: :overtaken,
+    granted: none,
+    uncounted: ["bo"],
+  }
+
+  for day in [today, date("9999-12-31")] {
+    expect rule.term?.standing(house, day) == :retired(Retirement { day: today, replacement_id })
+    expect rule.call_vote("ann", house, day) fails e and e.message.contains("is retired")
+    expect rule.propose_motion(motion, "ann", day) fails e and e.message.contains("is retired")
+    expect rule.close(2, "sam", house, day) fails e and e.message.contains("already been closed")
+    expect rule.close_motion(1, "sam", house, day, "newer") fails e
+      and e.message.contains("already been closed")
+  }
+}
+
+test "an amendment's words become a rule with one month, and its voters as supporters" {
+  var rule = with_motion(:amendment(wording("Quiet after eleven")), :yes)
+  _ = rule.close_motion(1, "sam", house, date("2027-03-21"), "new")
+  expect rule.closed_motions[0].replacement("old") == Rule {
+    wording: wording("Quiet after eleven"),
+    proposer_id: "bo",
+    proposed_on: date("2027-03-20"),
+    term: Term {
+      months: 1,
+      starts: date("2027-03-21"),
+      lapses: date("2027-04-21"),
+      supporters: ["ann", "cy"],
+    },
+    open_vote: none,
+    replaces_id: "old",
+  }
+}
+
+test "a motion that fails leaves the rule and its renewal alone, even if it lacks supporters" {
+  var rule = with_motion(each(Motion.amendment(wording("No noise")), Motion.repeal("")), :no)
+  expect rule.close_motion(1, "sam", ["ann", "cy"], date("2027-03-21"), "new").outcome()
+    is :rejected
+  expect Rule { ..rule, closed_motions: [] } == up_for_renewal(:yes)
+  expect rule.closed_motions[0].replacement("old") is none
+}

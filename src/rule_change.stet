@@ -187,7 +187,6 @@ pub fn RuleChange.opens_a_motion_fairly(self) -> Bool {
   open.vote.caller_id == @user_id
     and open.vote.called_on == @today
     and @residents.has(@user_id)
-    and @before.term is not none
     and open.motion != :amendment(@before.wording)
 }
 

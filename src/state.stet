@@ -287,10 +287,8 @@ pub State is saved_state.Stored {
     proved require kept_down
 
     is_motion_fair = all_rule_changes(before, after, tx, reader, it => it.opens_a_motion_fairly())
-    kept_motion = tx.keeps_rule(
-      "only a resident opens a motion, to change a rule that has passed",
-      is_motion_fair,
-    )
+    kept_motion =
+      tx.keeps_rule("only a resident opens a motion, and it would change something", is_motion_fair)
     proved require kept_motion
 
     is_ending_fair = all_rule_changes(before, after, tx, reader, it => it.closes_a_motion_fairly())

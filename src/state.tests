@@ -419,10 +419,9 @@ fn opening_refusal(
   })
 }
 
-test "only a resident opens a motion, to change a rule that has passed" {
-  broken = "only a resident opens a motion, to change a rule that has passed"
+test "only a resident opens a motion, and it would change something" {
+  broken = "only a resident opens a motion, and it would change something"
   expect opening_refusal("bo", each("renewed", "winning", "voted down", "kept")) is none
-  expect opening_refusal("bo", "proposed") == broken
   expect opening_refusal("cy", "due") == broken
   expect opening_refusal("sam", "due", caller_id: "sam") == broken
   expect opening_refusal("bo", "due", called_on: march_1) == broken

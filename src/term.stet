@@ -5,36 +5,46 @@ import ../share/term_lengths { renewal_days }
 
 pub type Months = Int where 1 <= it <= 12
 
+// A rule with no replacement was repealed.
+pub data Retirement { day: Date, replacement_id: Text? }
+
 // `lapses` is the first day that the term doesn't cover. `starts` is in the future if the rule was
 // renewed early, and the term before covers the days until then. The supporters are the ids of
-// those who voted for this term. If it's voted down, it keeps its dates.
+// those who voted for this term. If it's voted down or retired, it keeps its dates.
 pub data Term {
   months: Months,
   starts: Date,
   lapses: Date,
   supporters: List<Text>,
   voted_down_on: Date? = none,
+  retirement: Retirement? = none,
 }
 
-pub type Standing = in_force | lost_support | lapsed | voted_down(day: Date)
+pub type Standing = in_force | lost_support | lapsed | voted_down(day: Date) | retired(Retirement)
 
 pub fn Term.standing(self, residents: [Text], today: Date) -> Standing {
   spec stayed = @supporters.count(id => residents.has(id))
   spec left = @supporters.count(id => not residents.has(id))
+  spec is_ended = @voted_down_on is not none or @retirement is not none
 
-  // A rule is in force just while it hasn't been voted down, its term hasn't run out and more than
-  // half of its supporters are here. `next` sees to it that the term has begun, or that the one
-  // before is still running.
+  // A rule is in force just while it hasn't been voted down or retired, its term hasn't run out and
+  // more than half of its supporters are here. `next` sees to it that the term has begun, or that
+  // the one before is still running.
   claim (result is :in_force)
-    == (@voted_down_on is none and today < @lapses and stayed * 2 > @supporters.size)
-  claim (result is :lapsed) == (@voted_down_on is none and today >= @lapses)
+    == (not is_ended and today < @lapses and stayed * 2 > @supporters.size)
+  claim (result is :lapsed) == (not is_ended and today >= @lapses)
   claim every day: Date {
-    (result == :voted_down(day)) == (@voted_down_on == some(day))
+    (result == :voted_down(day)) == (@voted_down_on == some(day) and @retirement is none)
+  }
+
+  claim every ending: Retirement {
+    (result == :retired(ending)) == (@retirement == some(ending))
   }
 
   // Nobody is bound by a rule whose supporters are as much gone as here.
   claim if left >= stayed { result is not :in_force }
 
+  if @retirement is some(ending) { return :retired(ending) }
   if @voted_down_on is some(day) { return :voted_down(day) }
   if today >= @lapses { return :lapsed }
   if @spare_supporters(residents) >= 0 { :in_force } else { :lost_support }

@@ -5,7 +5,8 @@ pub type Choice = yes | no | abstain
 // Each resident's id, under the way that they voted.
 pub data Tally { yes: List<Text>, no: List<Text>, abstained: List<Text>, silent: List<Text> }
 
-pub type Outcome = passed | rejected | too_few_voted | withdrawn
+// A rule's own vote is `overtaken` if a motion on the rule passes while it's open.
+pub type Outcome = passed | rejected | too_few_voted | withdrawn | overtaken
 
 // `ballots` is by voter, and may include people who have moved out since they voted.
 pub fn count(ballots: Map<Text, Choice>, residents: [Text]) -> Tally {
@@ -48,7 +49,7 @@ pub fn Tally.outcome(self) -> Outcome {
 
   // Otherwise it's rejected, unless nobody voted or less than half of the house did.
   claim (result is :too_few_voted) == (@silent.size == house_size or 2 * @silent.size > house_size)
-  claim result is not :withdrawn
+  claim result is not :withdrawn | :overtaken
 
   // No rule is passed that nobody asked for.
   claim if @yes.is_empty() { result is not :passed }

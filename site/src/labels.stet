@@ -3,6 +3,7 @@ import icons { Icon }
 import locale
 import time { Date }
 import ../../src/rule { Topic }
+import ../../src/term { Retirement }
 import ../../src/vote { Choice, Outcome }
 
 pub table topic_name(topic: Topic) -> Str {
@@ -23,6 +24,7 @@ pub table outcome_name(outcome: Outcome) -> Str {
   :rejected      => "Rejected"
   :too_few_voted => "Too few voted"
   :withdrawn     => "Withdrawn"
+  :overtaken     => "Overtaken"
 }
 
 pub fn length_name(months: Int) -> Text {
@@ -30,6 +32,10 @@ pub fn length_name(months: Int) -> Text {
 }
 
 pub fn voted_down_label(day: Date) -> Text { "Voted down on {locale.date(day)}" }
+
+pub fn retired_label(ending: Retirement) -> Text {
+  "{if ending.replacement_id is none { "Repealed" } else { "Replaced" }} on {locale.date(ending.day)}"
+}
 
 pub view TopicLabel(topic: Topic) {
   <span class="topic topic-{topic.name}">

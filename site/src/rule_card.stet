@@ -6,7 +6,7 @@ import router
 import time
 import ../../src/book { RuleView }
 import ../../src/voting
-import ./labels { TopicLabel, length_name, voted_down_label }
+import ./labels { TopicLabel, length_name, retired_label, voted_down_label }
 
 pub view RuleCard(rule: RuleView) {
   <article
@@ -48,6 +48,7 @@ pub view StandingBadge(rule: RuleView) {
     :lost_support => <span class="badge danger">"Needs a fresh vote"</span>
     :lapsed => <span class="badge">"Lapsed"</span>
     :voted_down(day) => <span class="badge danger">{voted_down_label(day)}</span>
+    :retired(ending) => <span class="badge">{retired_label(ending)}</span>
   }
 }
 

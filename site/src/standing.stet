@@ -25,7 +25,8 @@ fn term_summary(rule: RuleView) -> Text {
   last_day = locale.date(rule.last_day)
   match rule.standing {
     :in_force => "It runs through {last_day}, with {rule.days_left.with_noun("day", "days")} left."
-    :lost_support | :voted_down(_) => "It would have run through {last_day}."
+    :retired(ending) if ending.day > rule.last_day => "Its term ended on {last_day}."
+    :lost_support | :voted_down(_) | :retired(_) => "It would have run through {last_day}."
     :lapsed => "It ended on {last_day}."
   }
 }

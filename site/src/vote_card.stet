@@ -35,6 +35,7 @@ fn occasion(open: VoteView) -> Text {
     some(:in_force) => "Renewal"
     some(:lost_support | :voted_down(_)) => "Fresh vote"
     some(:lapsed) => "Renewal of a lapsed rule"
+    some(:retired(_)) => panic("a retired rule has no open vote")
   }
 }
 
