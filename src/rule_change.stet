@@ -7,7 +7,8 @@ import ./rule { ClosedVote, OpenVote, Rule }
 import ./term { Term }
 import ./vote { Choice }
 
-// For a new rule, `before` has its words, and no votes, motions or term.
+// For a new rule, `before` has its words, and no votes, motions or term. One that an amendment makes
+// isn't asked about until its next change, since `State.rules` says just what it has to be.
 pub data RuleChange {
   before: Rule,
   after: Rule,
@@ -39,6 +40,10 @@ pub spec fn RuleChange.is_accepted(self) -> Bool {
     and @closes_a_motion_fairly()
     and @records_the_motion()
     and @ignores_a_failed_motion()
+    and @gives_an_amendment_a_month()
+    and @retires_by_a_motion()
+    and @keeps_a_retired_rule_out()
+    and @overtakes_fairly()
 }
 
 pub fn RuleChange.keeps_the_record(self) -> Bool {
@@ -46,6 +51,7 @@ pub fn RuleChange.keeps_the_record(self) -> Bool {
   @after.wording == @before.wording
     and @after.proposer_id == @before.proposer_id
     and @after.proposed_on == @before.proposed_on
+    and @after.replaces_id == @before.replaces_id
     and @after.closed_votes.size >= closed_count
     and @after.closed_votes[..closed_count] == @before.closed_votes
     and @after.closed_motions.size >= motion_count
@@ -143,7 +149,7 @@ fn RuleChange.is_record_of(self, open: OpenVote, closed: ClosedVote) -> Bool {
     and closed.closed_on == @today
     and closed.tally == tally
     and closed.uncounted == vote.uncounted(open.ballots, @residents)
-    and (closed.outcome == tally.outcome() or closed.outcome is :withdrawn)
+    and (closed.outcome == tally.outcome() or closed.outcome is :withdrawn | :overtaken)
 }
 
 pub fn RuleChange.records_the_term(self) -> Bool {
@@ -213,6 +219,46 @@ pub fn RuleChange.ignores_a_failed_motion(self) -> Bool {
     or (@after.term == @before.term and @after.open_vote == @before.open_vote)
 }
 
+// This doesn't call `term.next` either.
+pub fn RuleChange.gives_an_amendment_a_month(self) -> Bool {
+  closed = @new_motion_record() else return true
+  if closed.vote.is_confirmation { return false }
+  makes_a_rule = closed.motion is :amendment(_) and closed.vote.outcome is :passed
+  granted = closed.vote.granted else return not makes_a_rule
+  makes_a_rule
+    and granted.months == 1
+    and granted.starts == @today
+    and granted.has_its_length()
+    and granted.supporters == closed.vote.tally.yes
+    and granted.standing(@residents, @today) is :in_force
+}
+
+pub fn RuleChange.retires_by_a_motion(self) -> Bool {
+  if not @passes_a_motion() { return @after.term?.retirement == @before.term?.retirement }
+  ending = @after.term?.retirement else return false
+  @before.term?.retirement is none
+    and ending.day == @today
+    and (ending.replacement_id is none) == (@before.open_motion?.motion is some(:repeal(_)))
+}
+
+// Once the house has ended a rule, no move or vote can bring it back. Like
+// `keeps_a_rejected_rule_out`, this goes by where it would stand with all of its supporters here.
+pub fn RuleChange.keeps_a_retired_rule_out(self) -> Bool {
+  if @before.term?.retirement is none and not @passes_a_motion() { return true }
+  latest = @after.term else return false
+  latest.standing(latest.supporters, @today) is not :in_force
+    and @after.open_vote is none
+    and @after.open_motion is none
+}
+
+pub fn RuleChange.overtakes_fairly(self) -> Bool {
+  if @new_motion_record()?.vote.outcome is some(:overtaken) { return false }
+  (@new_record()?.outcome is some(:overtaken))
+    == (@before.open_vote is not none and @passes_a_motion())
+}
+
+fn RuleChange.passes_a_motion(self) -> Bool { @new_motion_record()?.vote.outcome is some(:passed) }
+
 fn RuleChange.is_new(self) -> Bool {
   @before.term is none and @before.open_vote is none and @before.closed_votes.is_empty()
 }
@@ -227,10 +273,11 @@ fn RuleChange.gives_a_term(self) -> Bool {
   not @keeps_the_term() or @new_record()?.outcome is some(:passed)
 }
 
-// This leaves out whether it's voted down, which `votes_down_fairly` asks about.
+// This leaves out whether it's voted down or retired, which `votes_down_fairly` and
+// `retires_by_a_motion` ask about.
 fn RuleChange.keeps_the_term(self) -> Bool {
   earlier = @before.term else return @after.term is none
-  @after.term is some(latest) and latest == Term { ..earlier, voted_down_on: latest.voted_down_on }
+  @after.term is some(latest) and latest == Term { ..earlier, voted_down_on: latest.voted_down_on, retirement: latest.retirement }
 }
 
 // The vote that this change closed, if any.

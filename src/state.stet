@@ -134,7 +134,7 @@ pub State is saved_state.Stored {
   // This runs after every change, whichever mutation, job or sign-up made it. If a rule is broken,
   // nothing is saved.
   fn rules(before: State, after: State, edit tx: saved_state.Tx) {
-    State { house, names, residents, departures, moves, book: _, comments } = after
+    State { house, names, residents, departures, moves, book, comments } = after
     is_steward = tx.role >= Role.steward.rank()
 
     // This is only guarded, since the prover doesn't know that a change starts with no new roles.
@@ -275,6 +275,11 @@ pub State is saved_state.Stored {
     kept_grant = tx.keeps_rule("a vote's record has the term that the rule got", is_term_recorded)
     proved require kept_grant
 
+    is_for_good = all_rule_changes(before, after, tx, reader, it => it.keeps_a_retired_rule_out())
+    kept_retired =
+      tx.keeps_rule("a retired rule is never in force again, and has no open vote", is_for_good)
+    proved require kept_retired
+
     is_kept_out = all_rule_changes(before, after, tx, reader, it => it.keeps_a_rejected_rule_out())
     kept_out = tx.keeps_rule("no move can bring back a rule that was rejected", is_kept_out)
     proved require kept_out
@@ -304,6 +309,36 @@ pub State is saved_state.Stored {
     kept_alone =
       tx.keeps_rule("a motion that doesn't pass changes nothing about its rule", is_left_alone)
     proved require kept_alone
+
+    is_one_month =
+      all_rule_changes(before, after, tx, reader, it => it.gives_an_amendment_a_month())
+    kept_month = tx.keeps_rule(
+      "only an amendment that passes gives a term, of a month from that day",
+      is_one_month,
+    )
+    proved require kept_month
+
+    is_retired_fairly = all_rule_changes(before, after, tx, reader, it => it.retires_by_a_motion())
+    kept_retiring = tx.keeps_rule(
+      "a rule is retired exactly when a motion on it passes, and only once",
+      is_retired_fairly,
+    )
+    proved require kept_retiring
+
+    is_overtaken_fairly = all_rule_changes(before, after, tx, reader, it => it.overtakes_fairly())
+    kept_overtaking = tx.keeps_rule(
+      "a vote is overtaken exactly when a motion on its rule passes",
+      is_overtaken_fairly,
+    )
+    proved require kept_overtaking
+
+    is_whole = book.all_changes(before.book, (id, _, _) => {
+      brings_its_replacement(before, after, reader, id)
+        and retires_its_original(before, after, reader, id)
+    })
+
+    kept_whole = tx.keeps_rule("an amendment takes effect whole or not at all", is_whole)
+    proved require kept_whole
   }
 }
 
@@ -312,7 +347,25 @@ fn is_listed_once_if_moved(before: State, after: State, id: Str) -> Bool {
   after.moves.count_under(id) == before.moves.count_under(id) + Int(has_moved)
 }
 
-// Whether `is_allowed` is true of each rule that was added or edited. None may be removed.
+// If this change replaces a rule, it also adds just the rule that the amendment makes.
+fn brings_its_replacement(before: State, after: State, reader: Reader, id: Str) -> Bool {
+  original = contents(after.book.get(id), reader) else return false
+  new_id = original.term?.retirement?.replacement_id else return true
+  if contents(before.book.get(id), reader)?.is_retired() == true { return true }
+  expected = original.closed_motions.last()?.replacement(id) else return false
+  not before.book.has(new_id) and contents(after.book.get(new_id), reader) == expected
+}
+
+// If this change adds a new version of a rule, it also retires the old one in its favor.
+fn retires_its_original(before: State, after: State, reader: Reader, id: Str) -> Bool {
+  if before.book.has(id) { return true }
+  original_id = contents(after.book.get(id), reader)?.replaces_id else return true
+  contents(before.book.get(original_id), reader)?.is_retired() == false
+    and contents(after.book.get(original_id), reader)?.term?.retirement?.replacement_id == id
+}
+
+// Whether `is_allowed` is true of each rule that was added or edited. None may be removed. It
+// leaves a rule that an amendment has just made to the two functions above.
 fn all_rule_changes(
   before: State,
   after: State,
@@ -322,6 +375,7 @@ fn all_rule_changes(
 ) -> Bool {
   after.book.all_changes(before.book, (_, old_row, new_row) => {
     new_rule = contents(new_row, reader) else return false
+    if old_row is none and new_rule.replaces_id is not none { return true }
     is_allowed(RuleChange {
       before: contents(old_row, reader) else Rule {
         ..new_rule,

@@ -3,7 +3,7 @@
 // another might refuse the same change.
 import ./motion { ClosedMotion, Motion, OpenMotion }
 import ./rule { ClosedVote, OpenVote, adopted, up_for_renewal, with_motion, wording }
-import ./term { Term, date }
+import ./term { Retirement, Term, date }
 
 const march_1 = Date { year: 2027, month: 3, day: 1 }
 const today = Date { year: 2027, month: 3, day: 21 }
@@ -41,7 +41,8 @@ fn sample_house() -> State {
     popular.cast(1, id, :yes)
   }
 
-  var kept = with_motion(amendment, :no)
+  var kept = with_motion(amendment, :no), repealed = with_motion(:repeal(""), :yes)
+  close_motion(edit repealed)
   withdraw_motion(edit kept)
 
   house.book.insert("reopened", Private(row_owner, reopened))
@@ -58,6 +59,7 @@ fn sample_house() -> State {
   house.add_rule("repealing", with_motion(:repeal("Too strict."), :yes))
   house.add_rule("keeping", with_motion(:repeal("Too strict."), :no))
   house.add_rule("kept", kept)
+  house.add_rule("repealed", repealed)
   house.comments.insert(("due", "1"), comment_by("ann"))
   house
 }
@@ -405,6 +407,7 @@ test "a rule is voted down on the day that it's rejected without its supporters"
 
 const amendment = Motion.amendment(wording("Quiet after eleven"))
 
+fn close_motion(edit saved: Rule) { _ = saved.close_motion(1, "sam", everyone, today, "new") }
 fn withdraw_motion(edit saved: Rule) { saved.withdraw_motion(1, everyone, today) }
 
 fn opening_refusal(
@@ -445,6 +448,8 @@ test "only a steward closes a motion, though its proposer may withdraw it" {
   broken = "only a steward closes a motion"
   expect edit_refusal("bo", "keeping", it => withdraw_motion(edit it)) is none
   expect edit_refusal(each("ann", "sam"), "keeping", it => withdraw_motion(edit it)) == broken
+  expect edit_refusal("sam", "keeping", it => close_motion(edit it)) is none
+  expect edit_refusal("bo", "keeping", it => close_motion(edit it)) == broken
   expect edit_refusal("sam", "keeping", it => { it.open_motion = none }) == broken
 }
 
@@ -475,4 +480,93 @@ test "a motion that doesn't pass changes nothing about its rule" {
     withdraw_motion(edit it)
     it.cast(2, "bo", :no)
   }) == "a motion that doesn't pass changes nothing about its rule"
+}
+
+// A steward closes a rule's motion, and then makes this edit to it.
+fn closing_refusal(rule_id: Str, falsify: fn(edit Rule)) -> Text? {
+  edit_refusal("sam", rule_id, it => {
+    close_motion(edit it)
+    falsify(edit it)
+  })
+}
+
+fn set_retirement(edit saved: Rule, ending: Retirement?) {
+  if edit saved.term is some(latest) { latest.retirement = ending }
+}
+
+test "only an amendment that passes gives a term, of a month from that day" {
+  broken = "only an amendment that passes gives a term, of a month from that day"
+  month = term.next(none, ["ann", "cy"], today)
+  for id in ["repealing", "keeping"] {
+    expect closing_refusal(id, it => { it.closed_motions[0].vote.granted = month }) == broken
+  }
+
+  wrong_terms: List<Term?> = [
+    none,
+    Term { ..month, months: 2, lapses: date("2027-05-21") },
+    Term { ..month, lapses: date("2027-05-21") },
+    Term { ..month, supporters: everyone },
+    Term { ..month, voted_down_on: today },
+    term.next(none, ["ann", "cy"], march_1),
+  ]
+  for wrong in wrong_terms {
+    expect closing_refusal("amending", it => { it.closed_motions[0].vote.granted = wrong })
+      == broken
+  }
+}
+
+test "a retired rule is never in force again" {
+  broken = "a retired rule is never in force again, and has no open vote"
+  expect edit_refusal("sam", "repealing", it => close_motion(edit it)) is none
+  expect closing_refusal("repealing", it => set_retirement(edit it, none)) == broken
+  expect edit_refusal("sam", "repealed", it => set_retirement(edit it, none)) == broken
+}
+
+test "a rule is retired exactly when a motion on it passes, and only once" {
+  broken = "a rule is retired exactly when a motion on it passes, and only once"
+  ending = each(
+    Retirement { day: march_1, replacement_id: none },
+    Retirement { day: today, replacement_id: "due" },
+  )
+  expect closing_refusal("repealing", it => set_retirement(edit it, ending)) == broken
+  for id in ["due", "repealed"] {
+    expect edit_refusal("sam", id, it => set_retirement(edit it, ending)) == broken
+  }
+}
+
+test "a vote is overtaken exactly when a motion on its rule passes" {
+  broken = "a vote is overtaken exactly when a motion on its rule passes"
+  expect record_refusal("losing", it => { it.outcome = :overtaken }) == broken
+  expect edit_refusal("sam", "repealing", it => {
+    close_renewal(edit it)
+    close_motion(edit it)
+    it.closed_votes[1].granted = it.term
+  }) == broken
+
+  expect closing_refusal("keeping", it => { it.closed_motions[0].vote.outcome = :overtaken })
+    == broken
+}
+
+test "an amendment takes effect whole or not at all" {
+  broken = "an amendment takes effect whole or not at all"
+  var original = with_motion(amendment, :yes)
+  close_motion(edit original)
+  new = original.closed_motions[0].replacement("amending") else never
+  expect saving_refusal([("amending", original), ("new", new)]) is none
+  expect saving_refusal([("amending", original)]) == broken
+  expect saving_refusal([("new", Rule { ..new, replaces_id: each("amending", "repealed", "new") })])
+    == broken
+  expect saving_refusal([("amending", original), ("new", new), ("twin", new)]) == broken
+  for wrong in [
+    Rule { ..new, wording: wording("Free rent") },
+    Rule { ..new, term: adopted().term },
+  ] {
+    expect saving_refusal([("amending", original), ("new", wrong)]) == broken
+  }
+}
+
+fn saving_refusal(rules: List<(Text, Rule)>) -> Text? {
+  refusal("sam", db => {
+    for (id, saved) in rules { db.put_rule(id, saved) }
+  })
 }
