@@ -3,9 +3,8 @@
 import calls
 import server/backend { User }
 import server/private_rows { Reader }
-import ./motion { OpenMotion }
 import ./roles { Role }
-import ./rule { Rule }
+import ./rule { OpenVote, Rule }
 import ./state { Comment, Move, State }
 
 // Someone who may read about the house. Only this module can make one.
@@ -87,8 +86,8 @@ pub fn Viewer.may_withdraw(self, proposal: Rule) -> Bool {
   @is_resident and proposal.proposer_id == @id
 }
 
-pub fn Viewer.may_withdraw_motion(self, open: OpenMotion) -> Bool {
-  @is_resident and open.vote.caller_id == @id
+pub fn Viewer.may_withdraw_motion(self, open: OpenVote) -> Bool {
+  @is_resident and open.caller_id == @id
 }
 
 pub fn Viewer.move(self, db: State, id: Str, number: Int) -> Move {

@@ -1,13 +1,17 @@
+import calls { Edit, Seen }
 import server/access_test { Customer }
 import server/scenarios { TestClient, anonymous, checkpoint }
 import server/two_worlds
 import ./account { joined, mailed_code, signed_in }
 import ./main { play }
+import ./motions
+import ./open_votes { Count }
 import ./people { id_of, invited }
 import ./reset
 import ./residents { moved_in, record_move_out }
 import ./rule { wording }
-import ./voting { proposed }
+import ./vote
+import ./voting { passed, proposed }
 
 // The whole house shares one rule book, so this tests the roles in `set_up_users`. It finds each
 // export by itself.
@@ -22,6 +26,15 @@ fn use_a_mailed_link(outsiders: [TestClient]) {
     since = checkpoint()
     signed_in("admin").send(Server.people.invite("Guest", "guest{i}@example.com", :member))
     outsider.send(Server.reset.set_password(mailed_code("guest{i}", since), "a-password"))
+  }
+}
+
+// Nor can it make up a motion's count.
+fn try_to_close_a_motion(outsiders: [TestClient], rule_id: Str = "nothing") {
+  count = Count { rule_id, vote_id: :motion(1), tally: vote.count(Map(), []) }
+  for outsider in outsiders {
+    expect outsider.send(Server.motions.close(Seen.of(count))) fails e
+      and e.kind is :forbidden | :signed_out
   }
 }
 
@@ -43,6 +56,7 @@ test "only a steward can tell what a member's email address is" with scenarios {
     leaver = admin.send(Server.people.list()).last()?.id else never
     admin.send(Server.residents.move_out(leaver))
     use_a_mailed_link([bo, anonymous()])
+    try_to_close_a_motion([bo, anonymous()])
   })
 }
 
@@ -57,6 +71,27 @@ test "neither a stranger nor someone who has left can tell what's proposed" with
       () => ann.post_call(Server.voting.propose(wording("No drums"))),
     )
     use_a_mailed_link([former, stranger, anonymous()])
+  })
+}
+
+test "neither a stranger nor someone who has left can tell that there's a motion" with scenarios {
+  set_time_limit(5m)
+  two_worlds.run(play, worlds => {
+    (ann, former, stranger) = (moved_in("ann"), moved_in("bo"), joined("mal"))
+    id = passed([ann, former], "No drums")
+    record_move_out("bo")
+    _ = worlds.secretly(
+      owner: ann,
+      outsiders: [former, stranger, anonymous()],
+      () => ann.post_call(Server.motions.repeal(id, "Bo has gone.")),
+    )
+    use_a_mailed_link([former, stranger, anonymous()])
+    try_to_close_a_motion([former, stranger, anonymous()], id)
+
+    // In this scene, two_worlds can't make up a change of name either.
+    for (outsider, name) in [(former, "bo"), (stranger, "mal")] {
+      _ = outsider.send(Server.account.rename(Edit.of(name, "Bo has gone.")))
+    }
   })
 }
 
@@ -108,6 +143,7 @@ fn set_up_users(name: Str) -> Customer {
       "/_calls/residents/move_in",
       "/_calls/residents/move_out",
       "/_calls/voting/close",
+      "/_calls/motions/close",
     ],
     refused: [
       (signed_out, "/_calls/account/my_name"),

@@ -5,6 +5,7 @@ import server/scenarios { day, move_clock }
 import ./account { joined, signed_in }
 import ./book
 import ./main { play }
+import ./open_votes
 import ./residents { four_residents, record_move_out }
 import ./rule { Title, wording }
 import ./term { date }
@@ -39,6 +40,22 @@ pub fn propose_as(name: Str, id: Str, motion: Motion) {
     :amendment(words) => signed_in(name).send(Server.motions.amend(id, words))
     :repeal(reason) => signed_in(name).send(Server.motions.repeal(id, reason))
   }
+}
+
+pub fn motion_count(id: Str) -> Count {
+  open = signed_in("admin").send(Server.open_votes.list())
+  open.first_where(it => it.count.rule_id == id and it.motion is not none)?.count
+    else panic("that rule has no open motion")
+}
+
+pub fn vote_on_motion(id: Str, yes: [Str], no: [Str] = []) {
+  :motion(number) = motion_count(id).vote_id else never
+  for name in yes { signed_in(name).send(Server.motions.cast(id, number, :yes)) }
+  for name in no { signed_in(name).send(Server.motions.cast(id, number, :no)) }
+}
+
+pub fn close_motion_on(id: Str) -> Outcome {
+  signed_in("admin").send(Server.motions.close(Seen.of(motion_count(id))))
 }
 
 test "a rule has one motion open at most" with scenarios {
@@ -107,5 +124,6 @@ test "only its proposer withdraws a motion, and what was meant for it doesn't la
     expect signed_in("di").send(withdrawal) fails e and e.message.contains("already been closed")
     expect signed_in("bo").send(Server.motions.cast(id, 1, :yes)) fails e
       and e.message.contains("already been closed")
+    expect motion_count(id).tally.silent.size == 4
   })
 }

@@ -3,7 +3,8 @@ import time { Date }
 import server/backend { Now, User }
 import ./access { Viewer }
 import ./account
-import ./rule { Rule, Wording }
+import ./motion { Motion }
+import ./rule { OpenVote, Rule, Wording }
 import ./state { State }
 import ./term { Standing }
 import ./vote { Choice, Outcome, Tally }
@@ -24,15 +25,21 @@ pub fn names(db: State, ids: [Text]) -> List<Text> {
   ids.map(id => account.name_of(db, id)).sorted()
 }
 
-// What a steward goes by in closing a vote.
-pub data Count { rule_id: Text, number: Int, tally: Tally }
+// Which of a rule's votes is meant.
+pub type VoteId = own(number: Int) | motion(number: Int)
 
+// What a steward goes by in closing a vote.
+pub data Count { rule_id: Text, vote_id: VoteId, tally: Tally }
+
+// For a motion, the term is the one that a replacement would get.
 pub data VoteView {
   count: Count,
   voters: Voters,
   outcome_so_far: Outcome,
   wording: Wording,
   standing: Standing?,  // It's none for a new rule.
+  motion: Motion?,
+  would_overtake: Bool,  // the rule's own vote
   caller: Text,
   called_on: Date,
   is_confirmation: Bool,  // if it passes today
@@ -45,28 +52,61 @@ pub data VoteView {
   may_withdraw: Bool,
 }
 
-// Returns none if the rule has no open vote.
-pub fn describe(db: State, viewer: Viewer, id: Str, saved: Rule, today: Date) -> VoteView? {
-  open = try saved.open_vote
+// A rule's own vote comes before its motion.
+pub fn on_rule(db: State, viewer: Viewer, id: Str, saved: Rule, today: Date) -> List<VoteView> {
+  var votes = List<VoteView>()
+  if saved.open_vote is some(open) {
+    votes.push(describe(db, viewer, id, saved, open, none, today))
+  }
+
+  if saved.open_motion is some(open) {
+    votes.push(describe(db, viewer, id, saved, open.vote, open.motion, today))
+  }
+
+  votes
+}
+
+fn describe(
+  db: State,
+  viewer: Viewer,
+  id: Str,
+  saved: Rule,
+  open: OpenVote,
+  motion: Motion?,
+  today: Date,
+) -> VoteView {
+  vote_id: VoteId = if motion is none {
+    :own(saved.open_vote_number())
+  } else {
+    :motion(saved.open_motion_number())
+  }
+
+  previous_term = if motion is none { saved.term } else { none }
   residents = db.resident_ids()
   tally = vote.count(open.ballots, residents)
-  at_stake = term.next(saved.term, tally.yes, today)
+  at_stake = term.next(previous_term, tally.yes, today)
   VoteView {
-    count: Count { rule_id: id, number: saved.open_vote_number(), tally },
+    count: Count { rule_id: id, vote_id, tally },
     voters: Voters(db, tally),
     outcome_so_far: tally.outcome(),
     wording: saved.wording,
     standing: saved.term?.standing(residents, today),
+    motion,
+    would_overtake: motion is not none and saved.open_vote is not none,
     caller: account.name_of(db, open.caller_id),
     called_on: open.called_on,
-    is_confirmation: term.is_too_early_to_renew(saved.term, today),
+    is_confirmation: term.is_too_early_to_renew(previous_term, today),
     months_if_passed: at_stake.months,
     starts_if_passed: at_stake.starts,
     last_day_if_passed: at_stake.last_day(),
     my_choice: open.ballots.get(viewer.id),
     may_vote: viewer.is_resident,
     may_close: viewer.is_steward,
-    may_withdraw: saved.term is none and viewer.may_withdraw(saved),
+    may_withdraw: if motion is none {
+      saved.term is none and viewer.may_withdraw(saved)
+    } else {
+      viewer.may_withdraw_motion(open)
+    },
   }
 }
 
@@ -75,6 +115,6 @@ export query list(user: User, db: State, now: Now) -> List<VoteView> {
   viewer = access.viewer(db, user)
   today = db.house.date_at(now)
   viewer.rules(db)
-    .filter_map(((id, saved)) => describe(db, viewer, id, saved, today))
+    .flat_map(((id, saved)) => on_rule(db, viewer, id, saved, today))
     .sorted_by(it => it.called_on)
 }

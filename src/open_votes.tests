@@ -2,6 +2,7 @@ import test_tabs { css }
 import server/scenarios { becomes_true, day, wait }
 import ./account { signed_in }
 import ./main { play }
+import ./motions { amendment, at_eleven, at_ten, propose_as, quiet_hours, skip_to, vote_on_motion }
 import ./residents { moved_in, record_move_out }
 import ./voting { all_vote, passed, proposed }
 
@@ -90,5 +91,90 @@ test "each vote says why it's held, and what losing it would mean" with scenario
     steward.click("Keep it open")
     steward.click("Close vote: Bo's")
     expect steward.texts(css(".forecast")) == [failing]
+  })
+}
+
+// ## Motions
+
+test "an amendment shows both wordings, and what would end and start" with scenarios, test_tabs {
+  play(() => {
+    id = quiet_hours("04-10")
+    propose_as("cy", id, :amendment(Wording {
+      topic: :other,
+      title: at_eleven,
+      details: "Indoors.",
+    }))
+
+    vote_on_motion(id, ["bo", "cy"], no: ["ann"])
+    skip_to("04-12")
+    tab = signed_in("di").open_tab("/votes")
+    expect tab.texts(css(".vote .badge")) == ["Amendment"] and tab.texts(css("nav .badge")) == ["1"]
+    expect tab.texts(css(".version > *"))
+      == ["Old words", "Noise", at_ten, "New words", "Other", at_eleven, "Indoors."]
+    tab.click("Mark the changes")
+    expect tab.texts(css("del")) == ["Noise", "10"]
+      and tab.texts(css("ins")) == ["Other", "11", "Indoors."]
+    effect: Text = "end “{at_ten}” for good, and start “{at_eleven}” as a new rule with 1 month, from Apr 12, 2027 through May 11, 2027."
+    expect tab.texts(css(".stakes"))
+      == ["Called by cy on Apr 10, 2027. Passing today would {effect}"]
+    tab.click("For: Amendment of {at_ten}")
+    expect tab.texts(css(".tally p")) == ["3 for: bo, cy, di", "1 against: ann"]
+
+    steward = signed_in("admin").open_tab("/votes")
+    steward.click("Close vote: Amendment of {at_ten}")
+    expect steward.texts(css("dialog .alert")) == ["It will pass. That will {effect}"]
+    steward.click("Close the vote")
+    expect steward.is_visible("The amendment passed, and the new rule is in force.")
+  })
+}
+
+test "a repeal and a renewal each have their own ballots, and the steward is warned"
+    with scenarios, test_tabs {
+  play(() => {
+    id = quiet_hours("05-20")
+    signed_in("ann").send(Server.voting.call_vote(id))
+    propose_as("di", id, :repeal("Nobody is asleep by then."))
+    vote_on_motion(id, ["di"], no: ["ann"])
+    tab = signed_in("cy").open_tab(each("/votes", "/rules/{id}"))
+    expect tab.texts(css(".vote .badge")) == ["Renewal", "Repeal"]
+    expect tab.texts(css(".ballot button"))
+      == ["For", "Against", "Abstain", "Repeal it", "Keep it", "Abstain"]
+    expect tab.texts(css(".reason")) == ["Reason: Nobody is asleep by then."]
+    effect: Text = "end “{at_ten}” for good, with nothing in its place."
+    expect tab.texts(css(".stakes"))[1]
+      == "Called by di on May 20, 2027. Passing today would {effect}"
+
+    steward = signed_in("admin").open_tab("/votes")
+    steward.click("Close vote: Repeal of {at_ten}")
+    expect steward.texts(css("dialog .alert"))
+      == ["It will fail, since it needs more votes for than against. The rule stays as it is."]
+    tab.click("Repeal it: Repeal of {at_ten}")
+    expect tab.texts(css(".vote .tally p")) == [
+      "4 not voted: ann, bo, cy, di",
+      "2 to repeal: cy, di",
+      "1 to keep: ann",
+      "1 not voted: bo",
+    ]
+    steward.reload()
+    steward.click("Close vote: Repeal of {at_ten}")
+    expect steward.texts(css("dialog .alert")) == [
+      "It will pass. That will {effect}",
+      "The rule's own vote is open too. It will be closed as “Overtaken”, and give no term.",
+    ]
+    steward.click("Close the vote")
+    expect steward.is_visible("The repeal passed, and the rule is retired.")
+    expect steward.count(css(".vote")) == 0
+  })
+}
+
+test "only a motion's proposer is offered to withdraw it" with scenarios, test_tabs {
+  play(() => {
+    propose_as("di", quiet_hours("04-10"), :repeal(""))
+    expect not signed_in("ann").open_tab("/votes").is_visible("Withdraw: Repeal of {at_ten}")
+    tab = signed_in("di").open_tab("/votes")
+    expect tab.count(css(".reason")) == 0
+    tab.click("Withdraw: Repeal of {at_ten}")
+    tab.click("Withdraw it")
+    expect tab.is_visible("There's nothing to vote on right now.")
   })
 }

@@ -7,8 +7,8 @@ import ./rule { ClosedVote, OpenVote, Rule }
 import ./term { Term }
 import ./vote { Choice }
 
-// For a new rule, `before` has its words, and no votes, motions or term. One that an amendment makes
-// isn't asked about until its next change, since `State.rules` says just what it has to be.
+// For a new rule, `before` has its words, and no votes, motions or term. One that an amendment
+// makes isn't asked about until its next change, since `State.rules` says just what it has to be.
 pub data RuleChange {
   before: Rule,
   after: Rule,
@@ -277,7 +277,9 @@ fn RuleChange.gives_a_term(self) -> Bool {
 // `retires_by_a_motion` ask about.
 fn RuleChange.keeps_the_term(self) -> Bool {
   earlier = @before.term else return @after.term is none
-  @after.term is some(latest) and latest == Term { ..earlier, voted_down_on: latest.voted_down_on, retirement: latest.retirement }
+  @after.term is some(latest)
+    and latest
+      == Term { ..earlier, voted_down_on: latest.voted_down_on, retirement: latest.retirement }
 }
 
 // The vote that this change closed, if any.

@@ -42,7 +42,7 @@ pub data RulePage {
   proposer: Text,
   proposed_on: Date,
   current: RuleView?,  // It's none if the rule has never passed.
-  open_vote: VoteView?,
+  open_votes: List<VoteView>,
   past_votes: List<PastVote>,  // newest first
 }
 
@@ -55,7 +55,7 @@ export query read(user: User, db: State, now: Now, id: Text) -> RulePage {
     proposer: account.name_of(db, saved.proposer_id),
     proposed_on: saved.proposed_on,
     current: book.describe(db, viewer, id, saved, today),
-    open_vote: open_votes.describe(db, viewer, id, saved, today),
+    open_votes: open_votes.on_rule(db, viewer, id, saved, today),
     past_votes: saved.closed_votes.reversed().map(closed => PastVote(db, closed)),
   }
 }

@@ -7,7 +7,7 @@ import ./roles { Role }
 import ./rule { OpenVote, Rule, Wording }
 import ./rule_change { RuleChange }
 import ./state { State }
-import ./vote { Choice, Outcome }
+import ./vote { Choice, Outcome, Tally }
 
 // What the form for a proposal starts with, which is the words of the rule that it's `like`.
 export query first_words(user: User, db: State, like: Text?) -> Wording? {
@@ -94,7 +94,8 @@ export mutation close(steward: Staff, edit db: State, edit tx: Tx, seen: Seen<Co
     succeeds
       == ((old db).saved_rule(seen.value.rule_id) is some(before)
         and before.open_vote is some(open)
-        and seen.value.number == before.closed_votes.size + 1
+        and seen.value.vote_id is :own(shown)
+        and shown == before.closed_votes.size + 1
         and seen.value.tally == vote.count(open.ballots, (old db).resident_ids()))
   }
 
@@ -118,11 +119,16 @@ export mutation close(steward: Staff, edit db: State, edit tx: Tx, seen: Seen<Co
 
   id = seen.value.rule_id
   var saved = access.viewer(db, User.of_staff(steward)).rule(db, id)
-  tally = saved.close(seen.value.number, tx.user_id, db.resident_ids(), db.house.date_at(tx.now))
+  :own(number) = seen.value.vote_id else fail calls.invalid("That vote is a motion.")
+  tally = saved.close(number, tx.user_id, db.resident_ids(), db.house.date_at(tx.now))
+  check_count(seen, tally)
+  db.put_rule(id, saved)
+  tally.outcome()
+}
+
+pub fn check_count(seen: Seen<Count>, tally: Tally) {
   seen.check_unchanged(
     Count { ..seen.value, tally },
     message: "The count has changed, so the vote is still open. Have another look.",
   )
-  db.put_rule(id, saved)
-  tally.outcome()
 }

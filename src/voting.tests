@@ -21,11 +21,12 @@ pub fn proposed(resident: TestClient, title: Title, topic: Topic = :noise) -> Te
 
 pub fn count_of(id: Str) -> Count {
   open = signed_in("admin").send(Server.open_votes.list())
-  open.first_where(it => it.count.rule_id == id)?.count else panic("that rule has no open vote")
+  open.first_where(it => it.count.rule_id == id and it.motion is none)?.count
+    else panic("that rule has no open vote")
 }
 
 pub fn all_vote(voters: [TestClient], id: Str, choice: Choice) {
-  number = count_of(id).number
+  :own(number) = count_of(id).vote_id else never
   for voter in voters { voter.send(Server.voting.cast(id, number, choice)) }
 }
 

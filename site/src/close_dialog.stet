@@ -3,8 +3,12 @@ import calls
 import locale
 import widgets/dialog
 import widgets/toasts
+import ../../src/motion { Motion }
+import ../../src/motions
 import ../../src/open_votes { VoteView }
 import ../../src/voting
+import ./labels { motion_name }
+import ./motion_text { consequence }
 import ./tally { TallyChart }
 
 pub view CloseDialog(open: VoteView, on.close) {
@@ -14,9 +18,17 @@ pub view CloseDialog(open: VoteView, on.close) {
   <dialog.Dialog aria-label="Close this vote?" on.close={on.close()}>
     <div class="stack">
       <h2>"Close this vote?"</h2>
-      <p class="rule-title">{open.wording.title}</p>
-      <TallyChart voters={open.voters}/>
+      <p class="rule-title">
+        if open.motion is some(motion) { "{motion_name(motion)}: " }
+        {open.wording.title}
+      </p>
+      <TallyChart voters={open.voters} is_repeal={open.motion is some(:repeal(_))}/>
       <p class="alert forecast" class.success={open.outcome_so_far is :passed}>{forecast(open)}</p>
+      if open.would_overtake and open.outcome_so_far is :passed {
+        <p class="alert warning">
+          "The rule's own vote is open too. It will be closed as “Overtaken”, and give no term."
+        </p>
+      }
       if @silent > 0 {
         <small class="muted">
           "{@silent.with_noun("housemate has", "housemates have")} yet to vote, and can't once it's closed."
@@ -24,7 +36,7 @@ pub view CloseDialog(open: VoteView, on.close) {
       }
       <div class="row">
         <button class="end" autofocus on.click={on.close()}>"Keep it open"</button>
-        <button class="primary" on.click={await close_vote(@decision.seen)}>
+        <button class="primary" on.click={await close_vote(@decision.seen, open.motion)}>
           "Close the vote"
         </button>
       </div>
@@ -32,16 +44,32 @@ pub view CloseDialog(open: VoteView, on.close) {
   </dialog.Dialog>
 }
 
-fn close_vote(seen: calls.Seen<open_votes.Count>) {
-  if await Server.voting.close(seen) is :passed {
-    toasts.show("The vote passed, and the rule is in force.", kind: :success)
+fn close_vote(seen: calls.Seen<open_votes.Count>, motion: Motion?) {
+  outcome = if motion is none {
+    await Server.voting.close(seen)
+  } else {
+    await Server.motions.close(seen)
+  }
+
+  if outcome is :passed {
+    toasts.show(passed_message(motion), kind: :success)
   } else {
     toasts.show("The vote is closed. It didn't pass.")
   }
 }
 
+table passed_message(motion: Motion?) -> Str {
+  none                => "The vote passed, and the rule is in force."
+  some(:amendment(_)) => "The amendment passed, and the new rule is in force."
+  some(:repeal(_))    => "The repeal passed, and the rule is retired."
+}
+
 fn forecast(open: VoteView) -> Text {
   if open.outcome_so_far is :passed {
+    if open.motion is some(motion) {
+      return "It will pass. That will {consequence(open, motion)}."
+    }
+
     unchanged = if open.is_confirmation { " Its term is unchanged." } else { "" }
     return "It will pass, and be in force through {locale.date(open.last_day_if_passed)}.{unchanged}"
   }
@@ -53,6 +81,7 @@ fn forecast(open: VoteView) -> Text {
   }
 
   aftermath = match open.standing {
+    _ if open.motion is not none => " The rule stays as it is."
     some(:in_force) => " The rule keeps the rest of its term."
     some(:lost_support) if open.outcome_so_far is :rejected => " That votes the rule down."
     else => ""

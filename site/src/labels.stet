@@ -2,6 +2,7 @@
 import icons { Icon }
 import locale
 import time { Date }
+import ../../src/motion { Motion }
 import ../../src/rule { Topic }
 import ../../src/term { Retirement }
 import ../../src/vote { Choice, Outcome }
@@ -13,10 +14,17 @@ pub table topic_name(topic: Topic) -> Str {
   :other  => "Other"
 }
 
-pub table choice_name(choice: Choice) -> Str {
-  :yes     => "For"
-  :no      => "Against"
-  :abstain => "Abstain"
+pub table choice_name(choice: Choice, is_repeal: Bool) -> Str {
+  :yes     | false => "For"
+  :no      | false => "Against"
+  :yes     | true  => "Repeal it"
+  :no      | true  => "Keep it"
+  :abstain | _     => "Abstain"
+}
+
+pub table motion_name(motion: Motion) -> Str {
+  :amendment(_) => "Amendment"
+  :repeal(_)    => "Repeal"
 }
 
 pub table outcome_name(outcome: Outcome) -> Str {

@@ -21,7 +21,7 @@ view RuleScreen(id: Text) at "/rules/{id}" in Shell {
     <div class="stack wording">
       <div class="row">
         <TopicLabel topic={@rule.wording.topic}/>
-        match (@rule.current, @rule.open_vote) {
+        match (@rule.current, @rule.open_votes.first()) {
           (some(current), _) => <StandingBadge rule={current}/>
           (none, some(_)) => <span class="badge">"Proposed"</span>
           (none, none) => <span class="badge">"Never passed"</span>
@@ -32,13 +32,17 @@ view RuleScreen(id: Text) at "/rules/{id}" in Shell {
       <small class="muted">
         "Proposed by {@rule.proposer} on {locale.date(@rule.proposed_on)}"
       </small>
-      if @me.is_resident and @rule.current is none and @rule.open_vote is none {
+      if @me.is_resident and @rule.current is none and @rule.open_votes.is_empty() {
         <div><a class="button" href="/propose?like={id}">"Reword it and try again"</a></div>
       }
     </div>
     <div class="with-aside">
-      if @rule.open_vote is some(open) {
-        <VoteCard key={open.count.number} open={open} shows_wording={false}/>
+      if not @rule.open_votes.is_empty() {
+        <div class="stack">
+          for open in @rule.open_votes key open.count.vote_id {
+            <VoteCard open={open} shows_wording={false}/>
+          }
+        </div>
       }
       if @rule.current is some(current) {
         <aside class="stack"><TermPanel rule={current}/><SupportPanel rule={current}/></aside>

@@ -1,7 +1,7 @@
 // A vote's count, drawn as one block for each resident, with their names below.
 import ../../src/open_votes { Voters }
 
-pub view TallyChart(voters: Voters) {
+pub view TallyChart(voters: Voters, is_repeal: Bool = false) {
   <div class="tally">
     <div class="seats" aria-hidden="true">
       <Seats kind="yes" count={voters.yes.size}/>
@@ -9,8 +9,8 @@ pub view TallyChart(voters: Voters) {
       <Seats kind="abstained" count={voters.abstained.size}/>
       <Seats kind="silent" count={voters.silent.size}/>
     </div>
-    <Names kind="yes" label="for" names={voters.yes}/>
-    <Names kind="no" label="against" names={voters.no}/>
+    <Names kind="yes" label={if is_repeal { "to repeal" } else { "for" }} names={voters.yes}/>
+    <Names kind="no" label={if is_repeal { "to keep" } else { "against" }} names={voters.no}/>
     <Names kind="abstained" label="abstained" names={voters.abstained}/>
     <Names kind="silent" label="not voted" names={voters.silent}/>
   </div>

@@ -2,15 +2,17 @@
 import icons { Icon }
 import locale
 import widgets/dialog
-import ../../src/open_votes { VoteView }
+import ../../src/motions
+import ../../src/open_votes { Count, VoteView }
 import ../../src/vote { Choice }
 import ../../src/voting
 import ./close_dialog { CloseDialog }
-import ./labels { TopicLabel, choice_name, length_name }
+import ./labels { TopicLabel, choice_name, length_name, motion_name }
+import ./motion_text { MotionText, consequence }
 import ./tally { TallyChart }
 
 pub view VoteCard(open: VoteView, shows_wording: Bool = true) {
-  <article class="card stack vote" aria-label="Vote on {open.wording.title}">
+  <article class="card stack vote" aria-label="Vote on {subject(open)}">
     <div class="row">
       if shows_wording { <TopicLabel topic={open.wording.topic}/> } else { <h2>"Open vote"</h2> }
       <span class="badge end">{occasion(open)}</span>
@@ -19,16 +21,24 @@ pub view VoteCard(open: VoteView, shows_wording: Bool = true) {
       <h3 class="rule-title"><a href="/rules/{open.count.rule_id}">{open.wording.title}</a></h3>
       if not open.wording.details.is_blank() { <p class="typed">{open.wording.details}</p> }
     }
+    if open.motion is some(motion) { <MotionText motion={motion} original={open.wording}/> }
     <small class="muted stakes">
       "Called by {open.caller} on {locale.date(open.called_on)}. {stakes(open)}"
     </small>
     if open.may_vote { <Ballot open={open}/> }
-    <TallyChart voters={open.voters}/>
+    <TallyChart voters={open.voters} is_repeal={open.motion is some(:repeal(_))}/>
     <VoteFooter open={open}/>
   </article>
 }
 
+// A rule can have two votes open, so a screen reader needs more than its title.
+fn subject(open: VoteView) -> Text {
+  motion = open.motion else return open.wording.title
+  "{motion_name(motion)} of {open.wording.title}"
+}
+
 fn occasion(open: VoteView) -> Text {
+  if open.motion is some(motion) { return motion_name(motion) }
   match open.standing {
     none => "New rule"
     some(:in_force) if open.is_confirmation => "Fresh vote"
@@ -40,6 +50,7 @@ fn occasion(open: VoteView) -> Text {
 }
 
 fn stakes(open: VoteView) -> Text {
+  if open.motion is some(motion) { return "Passing today would {consequence(open, motion)}." }
   term: Text =
     "{length_name(open.months_if_passed)}, through {locale.date(open.last_day_if_passed)}"
   if open.standing is none { return "Passing today would give it {term}." }
@@ -50,20 +61,29 @@ fn stakes(open: VoteView) -> Text {
   "Passing today would give it {term}. That term would start on {locale.date(open.starts_if_passed)}."
 }
 
+fn cast(count: Count, choice: Choice) {
+  match count.vote_id {
+    :own(number) => await Server.voting.cast(count.rule_id, number, choice)
+    :motion(number) => await Server.motions.cast(count.rule_id, number, choice)
+  }
+}
+
 view Ballot(open: VoteView) {
   <div class="ballot" role="group" aria-label="Your ballot">
     for choice in Choice.all {
+      label = choice_name(choice, open.motion is some(:repeal(_)))
       <button
-        aria-label="{choice_name(choice)}: {open.wording.title}"
+        aria-label="{label}: {subject(open)}"
         aria-pressed={open.my_choice == some(choice)}
-        on.click={await Server.voting.cast(open.count.rule_id, open.count.number, choice)}
+        on.click={await cast(open.count, choice)}
       >
         match choice {
+          :yes | :no if open.motion is some(:repeal(_)) => {}  // A thumb could be read either way.
           :yes => <Icon name={icons.thumbs_up}/>
           :no => <Icon name={icons.thumbs_down}/>
           :abstain => <Icon name={icons.minus}/>
         }
-        {choice_name(choice)}
+        {label}
       </button>
     }
   </div>
@@ -72,14 +92,17 @@ view Ballot(open: VoteView) {
 view VoteFooter(open: VoteView) {
   var is_closing = false
 
-  fn withdraw() {
+  fn withdraw(count: Count) {
     if await dialog.confirm(
       "Withdraw your proposal?",
       "This ends the vote on it.",
       accept: "Withdraw it",
       is_destructive: true,
     ) {
-      await Server.voting.withdraw(open.count.rule_id)
+      match count.vote_id {
+        :own(_) => await Server.voting.withdraw(count.rule_id)
+        :motion(number) => await Server.motions.withdraw(count.rule_id, number)
+      }
     }
   }
 
@@ -93,8 +116,8 @@ view VoteFooter(open: VoteView) {
       if open.may_withdraw {
         <button
           class="ghost small"
-          aria-label="Withdraw: {open.wording.title}"
-          on.click={await withdraw()}
+          aria-label="Withdraw: {subject(open)}"
+          on.click={await withdraw(open.count)}
         >
           "Withdraw"
         </button>
@@ -102,7 +125,7 @@ view VoteFooter(open: VoteView) {
       if open.may_close {
         <button
           class="small"
-          aria-label="Close vote: {open.wording.title}"
+          aria-label="Close vote: {subject(open)}"
           on.click={@is_closing = true}
         >
           <Icon name={icons.gavel}/>"Close vote…"

@@ -28,7 +28,7 @@ view VotesScreen() at "/votes" in Shell {
       </p>
     }
     <div class="cards large">
-      for open in @votes key (open.count.rule_id, open.count.number) { <VoteCard open={open}/> }
+      for open in @votes key (open.count.rule_id, open.count.vote_id) { <VoteCard open={open}/> }
     </div>
   </main>
 }
