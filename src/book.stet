@@ -3,6 +3,7 @@ import time { Date }
 import server/backend { Now, User }
 import ./access { Viewer }
 import ./account
+import ./motion { Motion }
 import ./rule { Rule, Wording }
 import ./state { State }
 import ./term { Standing }
@@ -25,6 +26,8 @@ pub data RuleView {
   spare_supporters: Int,
   renewal: Renewal,
   may_call_vote: Bool,
+  open_motion: Motion?,
+  may_propose_motion: Bool,
 }
 
 // Returns none for a rule that has never passed.
@@ -70,6 +73,8 @@ pub fn describe(db: State, viewer: Viewer, id: Str, saved: Rule, today: Date) ->
     spare_supporters: latest.spare_supporters(residents),
     renewal,
     may_call_vote: viewer.is_resident and renewal is :due | :turned_down,
+    open_motion: saved.open_motion?.motion,
+    may_propose_motion: viewer.is_resident and saved.open_motion is none and not saved.is_retired(),
   }
 }
 

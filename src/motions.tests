@@ -79,6 +79,16 @@ test "an amendment has to change the topic, the title or the details" with scena
   })
 }
 
+test "the server refuses a reason of 1,001 characters" with scenarios {
+  play(() => {
+    (id, cy) = (quiet_hours("04-10"), signed_in("cy"))
+    var request = cy.new_call(Server.motions.repeal(id, "REASON"))
+    request.body = request.body.replace("REASON", "x".repeat(1_001))
+    expect request.send().status() == 400
+    expect cy.send(Server.open_votes.list()).is_empty()
+  })
+}
+
 test "there's no motion on a proposal that hasn't passed" with scenarios {
   play(() => {
     (ann, _, _, _) = four_residents()

@@ -2,6 +2,7 @@ import test_tabs { css }
 import server/scenarios { day, wait }
 import ./account { joined, signed_in }
 import ./main { play }
+import ./motions { at_eleven, at_ten, quiet_hours }
 import ./people { id_of }
 import ./residents { moved_in, record_move_out }
 import ./voting { all_vote, close_vote, passed, proposed }
@@ -125,5 +126,58 @@ test "however a proposal began, what's typed is only replaced if its writer agre
     tab.click(idea)
     tab.click("Replace it")
     expect fields.map(it => tab.value(it)) == [idea, "A pan may soak until breakfast."]
+  })
+}
+
+// ## Motions
+
+test "an amendment's form starts with the rule's words, which have to change"
+    with scenarios, test_tabs {
+  play(() => {
+    ann = moved_in("ann")
+    id = ann.send(Server.voting.propose(Wording {
+      topic: :chores,
+      title: at_ten,
+      details: "No drums.\nNo tubas.",
+    }))
+
+    tab = ann.open_tab("/rules/{id}")
+    expect tab.count(css(".wording .button")) == 0
+    all_vote([ann], id, :yes)
+    expect close_vote(id) is :passed
+    expect signed_in("admin").open_tab("/rules/{id}").count(css(".wording .button")) == 0
+
+    tab.reload()
+    tab.click("Propose an amendment")
+    expect ["Topic", "The rule, in one line", "Details or exceptions"].map(it => tab.value(it))
+      == ["chores", at_ten, "No drums.\nNo tubas."]
+    tab.click("Put it to a vote")
+    expect tab.is_visible("Change the topic, the rule or its details.")
+    expect ann.send(Server.open_votes.list()).is_empty()
+    tab.type("The rule, in one line", at_eleven)
+    tab.click("Put it to a vote")
+    expect tab.texts(css(".version .rule-title")) == [at_ten, at_eleven]
+    expect tab.count(css(".wording .button")) == 0
+    tab.visit("/")
+    expect tab.texts(css("#in-force h3")) == [at_ten]
+      and tab.is_visible("Amendment is open: {at_ten}")
+  })
+}
+
+test "a repeal's reason is optional, and has up to 1,000 characters" with scenarios, test_tabs {
+  play(() => {
+    id = quiet_hours("06-10")
+    tab = signed_in("di").open_tab("/rules/{id}")
+    tab.click("Propose a repeal")
+    tab.type("Reason (optional)", "é".repeat(1_001))
+    tab.click("Put it to a vote")
+    expect tab.is_visible("Keep the reason to 1,000 characters.")
+    reason = "é".repeat(each(0, 1_000))
+    tab.type("Reason (optional)", reason)
+    tab.click("Put it to a vote")
+    expect signed_in("di").send(Server.open_votes.list()).map(it => it.motion)
+      == [some(:repeal(reason))]
+    tab.visit("/")
+    expect tab.texts(css("#lapsed a.button")) == ["Repeal is open"]
   })
 }

@@ -6,6 +6,7 @@ import ./layout { Layout }
 import ./account_screen
 import ./book_screen
 import ./minutes_screen
+import ./motion_screens
 import ./people_screen
 import ./propose_screen
 import ./reset_screens

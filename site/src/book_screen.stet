@@ -9,7 +9,7 @@ import ./labels { length_name, voted_down_label }
 import ./layout { Shell }
 import ./navigation { ProposeLink }
 import ./prompts { Prompts }
-import ./rule_card { RenewalButton, RuleCard }
+import ./rule_card { MotionLink, RenewalButton, RuleCard }
 import ./standing { HowItWorks }
 
 view BookScreen() at "/" in Shell {
@@ -87,6 +87,7 @@ view Lapsed(rules: [RuleView]) {
             </small>
           </div>
           <RenewalButton rule={rule}/>
+          <MotionLink rule={rule}/>
         </li>
       }
     </ul>

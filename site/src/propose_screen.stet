@@ -85,31 +85,39 @@ view ProposalForm(start: Wording?) {
       router.push("/rules/{id}")
     }
   >
-    <label>
-      "Topic"
-      <select name="topic" value={(start?.topic else Topic.guests).name}>
-        for topic in Topic.all { <option value={topic.name}>{topic_name(topic)}</option> }
-      </select>
-    </label>
-    <Field
-      label="The rule, in one line"
-      name="title"
-      value={start?.title else ""}
-      required
-      autocomplete="off"
-    />
-    <div>
-      <label>
-        "Details or exceptions"
-        <textarea name="details" rows="4" value={start?.details else ""}></textarea>
-      </label>
-    </div>
-    <small class="muted">
-      "The words can't be changed afterward, so that everyone votes on the same thing. You can withdraw it until the vote is closed."
-    </small>
-    <footer>
-      <button type="button" class="ghost" on.click={router.push("/")}>"Cancel"</button>
-      <button class="primary">"Put it to a vote"</button>
-    </footer>
+    <WordingFields start={start}/>
+    <ProposalFooter on.cancel={router.push("/")}/>
   </form>
+}
+
+pub view WordingFields(start: Wording?) {
+  <label>
+    "Topic"
+    <select name="topic" value={(start?.topic else Topic.guests).name}>
+      for topic in Topic.all { <option value={topic.name}>{topic_name(topic)}</option> }
+    </select>
+  </label>
+  <Field
+    label="The rule, in one line"
+    name="title"
+    value={start?.title else ""}
+    required
+    autocomplete="off"
+  />
+  <div>
+    <label>
+      "Details or exceptions"
+      <textarea name="details" rows="4" value={start?.details else ""}></textarea>
+    </label>
+  </div>
+}
+
+pub view ProposalFooter(on.cancel) {
+  <small class="muted">
+    "The words can't be changed afterward, so that everyone votes on the same thing. You can withdraw it until the vote is closed."
+  </small>
+  <footer>
+    <button type="button" class="ghost" on.click={on.cancel()}>"Cancel"</button>
+    <button class="primary">"Put it to a vote"</button>
+  </footer>
 }

@@ -6,7 +6,7 @@ import router
 import time
 import ../../src/book { RuleView }
 import ../../src/voting
-import ./labels { TopicLabel, length_name, retired_label, voted_down_label }
+import ./labels { TopicLabel, length_name, motion_name, retired_label, voted_down_label }
 
 pub view RuleCard(rule: RuleView) {
   <article
@@ -20,6 +20,7 @@ pub view RuleCard(rule: RuleView) {
     if not rule.wording.details.is_blank() { <p class="typed muted">{rule.wording.details}</p> }
     <footer>
       <RenewalButton rule={rule}/>
+      <MotionLink rule={rule}/>
       if rule.standing is :in_force { <TimeLeft rule={rule}/> }
       <div class="support">
         <span class="faces" aria-hidden="true">
@@ -93,6 +94,15 @@ pub view RenewalButton(rule: RuleView, links_to_vote: Bool = true) {
     if rule.renewal is :turned_down {
       <small class="muted">"The house voted not to renew it."</small>
     }
+  </div>
+}
+
+pub view MotionLink(rule: RuleView) {
+  motion = rule.open_motion else return
+  <div class="row screen-only">
+    <a class="button small" href="/rules/{rule.id}" aria-label="{motion_name(motion)} is open: {rule.wording.title}">
+      "{motion_name(motion)} is open"<Icon name={icons.arrow_right}/>
+    </a>
   </div>
 }
 

@@ -35,6 +35,12 @@ view RuleScreen(id: Text) at "/rules/{id}" in Shell {
       if @me.is_resident and @rule.current is none and @rule.open_votes.is_empty() {
         <div><a class="button" href="/propose?like={id}">"Reword it and try again"</a></div>
       }
+      if @rule.current?.may_propose_motion == true {
+        <div class="row screen-only">
+          <a class="button" href="/rules/{id}/amend">"Propose an amendment"</a>
+          <a class="button" href="/rules/{id}/repeal">"Propose a repeal"</a>
+        </div>
+      }
     </div>
     <div class="with-aside">
       if not @rule.open_votes.is_empty() {
