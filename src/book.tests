@@ -1,11 +1,16 @@
 // A scene starts on March 1, 2027, just after 09:00 UTC. A session lasts 30 days, so people sign in
 // again after a long wait.
-import calls { Edit }
+import calls { Edit, Seen }
 import test_tabs { BrowserTab, css }
 import server/scenarios { TestClient, day, kill, move_clock, start, wait }
 import ./account { signed_in }
+import ./comments
 import ./house { Settings }
 import ./main { play }
+import ./motions {
+  amendment, at_eleven, at_ten, carry, close_motion_on, motion_count, propose_as, quiet_hours,
+  replacement_of, skip_to, vote_on_motion,
+}
 import ./residents { four_residents, moved_in, record_move_in, record_move_out }
 import ./voting { all_vote, close_vote, passed, proposed }
 
@@ -193,7 +198,7 @@ test "a rule that was voted down is in force as soon as it passes a vote" with s
   })
 }
 
-fn terms_in_force() -> List<Text> {
+pub fn terms_in_force() -> List<Text> {
   signed_in("admin").send(Server.book.read()).in_force.map(shown => {
     names = shown.supporters.map(it => it.name).join(", ")
     "{shown.months} from {shown.starts} through {shown.last_day} by {names}"
@@ -331,5 +336,175 @@ test "a fresh vote whose supporter is back isn't called a renewal until it would
     expect ann.open_tab("/votes").texts(css(".vote .badge")) == ["Fresh vote"]
     move_clock(day * 13)
     expect ann.open_tab("/votes").texts(css(".vote .badge")) == ["Renewal"]
+  })
+}
+
+// ## Retired rules
+
+// Unfolds "Retired", and reads each card.
+fn retired_cards(tab: BrowserTab) -> List<Text> {
+  tab.click(css("#retired summary"))
+  tab.texts(css("#retired li > *")).chunks(2).map(card => card.join(": "))
+}
+
+test "an amendment replaces the rule once, and each version links to the other"
+    with scenarios, test_tabs {
+  play(() => {
+    id = quiet_hours("04-10")
+    signed_in("ann").send(Server.comments.add(id, "Ten suits me."))
+    propose_as("cy", id, amendment(at_eleven))
+    vote_on_motion(id, ["bo", "cy", "di"], no: ["ann"])
+    expect terms_in_force() == ["2 from 2027-04-01 through 2027-05-31 by ann, bo"]
+    skip_to("04-12")
+    closing = Server.motions.close(Seen.of(motion_count(id)))
+    expect signed_in("admin").send(closing) is :passed
+    for _ in 0..2 {
+      expect signed_in("admin").send(closing) fails e and e.message.contains("already been closed")
+      kill()
+      start([])
+    }
+
+    expect terms_in_force() == ["1 from 2027-04-12 through 2027-05-11 by bo, cy, di"]
+    tab = signed_in("ann").open_tab("/")
+    expect shelves(tab) == [at_eleven, "", ""] and not tab.is_visible(at_ten)
+    expect retired_cards(tab) == ["{at_ten}: Replaced on Apr 12, 2027"]
+    expect tab.count(css(".screen-only #retired")) == 1
+    tab.click(at_ten)
+    expect tab.texts(css(".wording .badge")) == ["Replaced on Apr 12, 2027"]
+    expect tab.texts(css("h1")) == [at_ten] and tab.is_visible("Ten suits me.")
+    expect tab.texts(css("#past-votes .granted"))
+      == ["2 months, Apr 1, 2027 to May 31, 2027", "1 month, Mar 1, 2027 to Mar 31, 2027"]
+    expect tab.texts(css(".other-version")) == ["Replaced by {at_eleven}"]
+    tab.click(css(".other-version a"))
+    expect tab.texts(css("h1")) == [at_eleven] and tab.is_visible("Proposed by cy on Apr 10, 2027")
+    expect tab.texts(css(".other-version")) == ["Replaces {at_ten}"]
+    tab.click(css(".other-version a"))
+    expect tab.address() == "/rules/{id}"
+  })
+}
+
+// Returns the id of the rule that replaced the first on April 12.
+fn amended() -> Text {
+  id = quiet_hours("04-12")
+  carry(id, amendment(at_eleven))
+  replacement_of(id)
+}
+
+test "a replaced rule stays retired when its replacement lapses" with scenarios, test_tabs {
+  play(() => {
+    _ = amended()
+    skip_to("05-12")
+    tab = signed_in("ann").open_tab("/")
+    expect shelves(tab) == ["", "", at_eleven]
+    expect retired_cards(tab) == ["{at_ten}: Replaced on Apr 12, 2027"]
+  })
+}
+
+test "a replacement is renewed as any new rule is" with scenarios {
+  play(() => {
+    id = amended()
+    skip_to("05-01")
+    signed_in("ann").send(Server.voting.call_vote(id))
+    all_vote([signed_in("ann"), signed_in("di")], id, :yes)
+    expect close_vote(id) is :passed
+    expect terms_in_force() == ["2 from 2027-05-12 through 2027-07-11 by ann, di"]
+  })
+}
+
+test "a replacement can be amended, and the latest to be retired comes first"
+    with scenarios, test_tabs {
+  play(() => {
+    id = amended()
+    skip_to("04-15")
+    carry(passed([signed_in("ann"), signed_in("bo")], "No drums"), :repeal(""))
+    skip_to("04-20")
+    carry(id, amendment("Quiet from midnight"))
+    expect terms_in_force() == ["1 from 2027-04-20 through 2027-05-19 by bo, cy, di"]
+    tab = signed_in("ann").open_tab("/")
+    expect shelves(tab) == ["Quiet from midnight", "", ""]
+    expect retired_cards(tab) == [
+      "{at_eleven}: Replaced on Apr 20, 2027",
+      "No drums: Repealed on Apr 15, 2027",
+      "{at_ten}: Replaced on Apr 12, 2027",
+    ]
+  })
+}
+
+test "a repealed rule is retired for good, but its words can be proposed again"
+    with scenarios, test_tabs {
+  play(() => {
+    id = quiet_hours("04-10")
+    propose_as("di", id, :repeal("Too strict."))
+    vote_on_motion(id, ["cy", "di"], no: ["ann"])
+    skip_to("04-12")
+    expect close_motion_on(id) is :passed
+    for today in ["04-12", "05-25", "06-05"] {
+      skip_to(today)
+      ann = signed_in("ann")
+      expect ann.send(Server.residents.list()).current.all(it => it.rules_at_stake.is_empty())
+      record_move_out("bo")
+      expect ann.send(Server.voting.call_vote(id)) fails e and e.message.contains("is retired")
+      for motion in [amendment(at_eleven), Motion.repeal("")] {
+        expect propose_as("ann", id, motion) fails e and e.message.contains("is retired")
+      }
+
+      record_move_in("bo")
+      book_tab = ann.open_tab("/")
+      expect shelves(book_tab) == ["", "", ""] and book_tab.count(css(".prompts a")) == 0
+      expect retired_cards(book_tab) == ["{at_ten}: Repealed on Apr 12, 2027"]
+      book_tab.close()
+    }
+
+    tab = signed_in("ann").open_tab("/rules/{id}")
+    expect tab.texts(css(".wording .badge")) == ["Repealed on Apr 12, 2027"]
+    expect tab.texts(css(".wording .button")) == ["Copy into a new proposal"]
+    expect tab.texts(css("aside small")) == ["It's retired for good, whoever moves or votes."]
+    expect tab.count(css("aside button")) == 0
+    tab.click("Copy into a new proposal")
+    tab.click("Put it to a vote")
+    again = Text(tab.address().strip_prefix("/rules/") else never)
+    all_vote([signed_in("ann"), signed_in("bo")], again, :yes)
+    expect close_vote(again) is :passed and tab.texts(css("h1")) == [at_ten]
+    expect terms_in_force() == ["1 from 2027-06-05 through 2027-07-04 by ann, bo"]
+  })
+}
+
+test "motions that are rejected don't vote a rule down, or refuse to renew it"
+    with scenarios, test_tabs {
+  play(() => {
+    id = quiet_hours("04-05")
+    record_move_out("bo")
+    skip_to("04-06")
+    for motion in [amendment(at_eleven), Motion.repeal("")] {
+      propose_as("cy", id, motion)
+      vote_on_motion(id, [], no: ["ann", "cy", "di"])
+      expect close_motion_on(id) is :rejected
+    }
+
+    tab = signed_in("ann").open_tab("/")
+    expect shelves(tab) == ["", at_ten, ""]
+      and not tab.is_visible("The house voted not to renew it.")
+    tab.close()
+    skip_to("04-07")
+    record_move_in("bo")
+    expect terms_in_force() == ["2 from 2027-04-01 through 2027-05-31 by ann, bo"]
+  })
+}
+
+test "a lapsed rule can be repealed or amended" with scenarios, test_tabs {
+  play(() => {
+    (motion, label, terms) = each<(Motion, Text, List<Text>)>(
+      (:repeal(""), "Repealed", []),
+      (amendment(at_eleven), "Replaced", ["1 from 2027-06-10 through 2027-07-09 by bo, cy, di"]),
+    )
+    id = quiet_hours("06-10")
+    tab = signed_in("ann").open_tab("/")
+    expect shelves(tab) == ["", "", at_ten] and tab.count(css("#retired")) == 0
+    carry(id, motion)
+    tab.reload()
+    expect shelves(tab)[2] == "" and retired_cards(tab) == ["{at_ten}: {label} on Jun 10, 2027"]
+    expect terms_in_force() == terms
+    tab.click(at_ten)
+    expect tab.is_visible("Its term ended on May 31, 2027.")
   })
 }

@@ -8,6 +8,7 @@ import ./main { play }
 import ./open_votes
 import ./residents { four_residents, record_move_out }
 import ./rule { Title, wording }
+import ./rule_page
 import ./term { date }
 import ./voting { all_vote, close_vote, passed, proposed }
 
@@ -56,6 +57,17 @@ pub fn vote_on_motion(id: Str, yes: [Str], no: [Str] = []) {
 
 pub fn close_motion_on(id: Str) -> Outcome {
   signed_in("admin").send(Server.motions.close(Seen.of(motion_count(id))))
+}
+
+// Cy proposes it, and it passes with Bo, Cy and Di for it.
+pub fn carry(id: Str, motion: Motion) {
+  propose_as("cy", id, motion)
+  vote_on_motion(id, ["bo", "cy", "di"])
+  expect close_motion_on(id) is :passed
+}
+
+pub fn replacement_of(id: Str) -> Text {
+  signed_in("admin").send(Server.rule_page.read(id)).replaced_by?.id else panic("that rule hasn't been replaced")
 }
 
 test "a rule has one motion open at most" with scenarios {

@@ -1,7 +1,7 @@
 // All that there is to know about one rule.
 import time { Date }
 import server/backend { Now, User }
-import ./access
+import ./access { Viewer }
 import ./account
 import ./book { RuleView }
 import ./open_votes { Voters, VoteView }
@@ -37,11 +37,20 @@ fn PastVote.new(db: State, closed: ClosedVote) -> PastVote {
   }
 }
 
+pub data RuleLink { id: Text, title: Text }
+
+fn link_to(db: State, viewer: Viewer, rule_id: Text?) -> RuleLink? {
+  id = try rule_id
+  RuleLink { id, title: viewer.rule(db, id).wording.title }
+}
+
 pub data RulePage {
   wording: Wording,
   proposer: Text,
   proposed_on: Date,
   current: RuleView?,  // It's none if the rule has never passed.
+  replaces: RuleLink?,
+  replaced_by: RuleLink?,
   open_votes: List<VoteView>,
   past_votes: List<PastVote>,  // newest first
 }
@@ -55,6 +64,8 @@ export query read(user: User, db: State, now: Now, id: Text) -> RulePage {
     proposer: account.name_of(db, saved.proposer_id),
     proposed_on: saved.proposed_on,
     current: book.describe(db, viewer, id, saved, today),
+    replaces: link_to(db, viewer, saved.replaces_id),
+    replaced_by: link_to(db, viewer, saved.term?.retirement?.replacement_id),
     open_votes: open_votes.on_rule(db, viewer, id, saved, today),
     past_votes: saved.closed_votes.reversed().map(closed => PastVote(db, closed)),
   }

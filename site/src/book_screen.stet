@@ -1,11 +1,11 @@
-// The first screen: which rules are in force, which need a fresh vote and which have lapsed. On
+// The first screen: which rules are in force, need a fresh vote, have lapsed or are retired. On
 // paper it has only those in force, for the fridge door.
 import icons { Icon }
 import locale
 import ../../src/account
 import ../../src/book { Book, RuleView }
 import ../../src/open_votes
-import ./labels { length_name, voted_down_label }
+import ./labels { length_name, retired_label, voted_down_label }
 import ./layout { Shell }
 import ./navigation { ProposeLink }
 import ./prompts { Prompts }
@@ -37,6 +37,7 @@ view BookScreen() at "/" in Shell {
       <aside class="stack roomy screen-only">
         if not @rules.lost_support.is_empty() { <LostSupport rules={@rules.lost_support}/> }
         if not @rules.lapsed.is_empty() { <Lapsed rules={@rules.lapsed}/> }
+        if not @rules.retired.is_empty() { <Retired rules={@rules.retired}/> }
         <section class="stack"><h2>"How it works"</h2><HowItWorks/></section>
       </aside>
     </div>
@@ -91,5 +92,23 @@ view Lapsed(rules: [RuleView]) {
         </li>
       }
     </ul>
+  </section>
+}
+
+view Retired(rules: [RuleView]) {
+  <section id="retired">
+    <details>
+      <summary><h2>"Retired " <span class="count">"{rules.size}"</span></h2></summary>
+      <ul class="stack">
+        for rule in rules {
+          <li>
+            <h3 class="rule-title"><a href="/rules/{rule.id}">{rule.wording.title}</a></h3>
+            if rule.standing is :retired(ending) {
+              <small class="ended">{retired_label(ending)}</small>
+            }
+          </li>
+        }
+      </ul>
+    </details>
   </section>
 }

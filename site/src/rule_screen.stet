@@ -2,7 +2,7 @@
 import locale
 import ../../src/account
 import ../../src/comments
-import ../../src/rule_page { PastVote }
+import ../../src/rule_page { PastVote, RuleLink }
 import ./discussion { Discussion }
 import ./labels { OutcomeBadge, TopicLabel, length_name }
 import ./layout { Shell }
@@ -15,6 +15,7 @@ view RuleScreen(id: Text) at "/rules/{id}" in Shell {
   live me = await Server.account.me()
   live rule = await Server.rule_page.read(id)
   live said = await Server.comments.list(id)
+  live is_retired = @rule.current?.standing is some(:retired(_))
 
   <title>{@rule.wording.title}</title>
   <main class="flow">
@@ -32,6 +33,11 @@ view RuleScreen(id: Text) at "/rules/{id}" in Shell {
       <small class="muted">
         "Proposed by {@rule.proposer} on {locale.date(@rule.proposed_on)}"
       </small>
+      if @rule.replaces is some(link) { <OtherVersion label="Replaces" link={link}/> }
+      if @rule.replaced_by is some(link) { <OtherVersion label="Replaced by" link={link}/> }
+      if @me.is_resident and @is_retired {
+        <div><a class="button" href="/propose?like={id}">"Copy into a new proposal"</a></div>
+      }
       if @me.is_resident and @rule.current is none and @rule.open_votes.is_empty() {
         <div><a class="button" href="/propose?like={id}">"Reword it and try again"</a></div>
       }
@@ -51,7 +57,10 @@ view RuleScreen(id: Text) at "/rules/{id}" in Shell {
         </div>
       }
       if @rule.current is some(current) {
-        <aside class="stack"><TermPanel rule={current}/><SupportPanel rule={current}/></aside>
+        <aside class="stack">
+          <TermPanel rule={current}/>
+          if not @is_retired { <SupportPanel rule={current}/> }
+        </aside>
       }
       <div class="stack roomy record">
         <Discussion rule_id={id} said={@said} may_comment={@me.is_resident}/>
@@ -61,8 +70,12 @@ view RuleScreen(id: Text) at "/rules/{id}" in Shell {
   </main>
 }
 
+view OtherVersion(label: Str, link: RuleLink) {
+  <p class="other-version">"{label} " <a href="/rules/{link.id}">{link.title}</a></p>
+}
+
 view History(votes: [PastVote]) {
-  <section class="stack">
+  <section id="past-votes" class="stack">
     <h2>"Past votes"</h2>
     <ol class="history">
       for i, past in votes key i {

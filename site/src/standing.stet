@@ -11,7 +11,9 @@ pub view TermPanel(rule: RuleView) {
     <h2>"Term"</h2>
     <Ladder reached={rule.months}/>
     <p>{term_summary(rule)}</p>
-    if rule.renewal is :not_due and rule.last_day.plus_days(1 - renewal_days) is some(due_on) {
+    if rule.standing is :retired(_) {
+      <small class="muted">"It's retired for good, whoever moves or votes."</small>
+    } else if rule.renewal is :not_due and rule.last_day.plus_days(1 - renewal_days) is some(due_on) {
       <small class="muted">"A vote to renew it can be called from {locale.date(due_on)}."</small>
     }
     if rule.standing is :voted_down(_) {
