@@ -3,12 +3,19 @@ import fields
 import time { Date }
 import server/backend { User }
 import ./access
-import ./rule { Topic }
+import ./open_votes { VoteId }
+import ./rule { ClosedVote, Rule, Topic, Wording }
 import ./state { State }
 import ./vote { Outcome }
 
+// What a vote was on.
+pub type Subject = rule | amendment | repeal
+
+// A motion has the title and topic of the rule that it was made on, and is numbered apart from that
+// rule's own votes.
 pub data Minute {
   rule_id: Text,
+  subject: Subject,
   number: Int,
   title: Text,
   topic: Topic,
@@ -23,9 +30,39 @@ pub data Minute {
 
 pub Minute is fields.Fields
 
+fn Minute.new(
+  rule_id: Str,
+  wording: Wording,
+  subject: Subject,
+  number: Int,
+  closed: ClosedVote,
+) -> Minute {
+  Minute {
+    rule_id,
+    subject,
+    number,
+    title: wording.title,
+    topic: wording.topic,
+    closed_on: closed.closed_on,
+    outcome: closed.outcome,
+    yes: closed.tally.yes.size,
+    no: closed.tally.no.size,
+    uncounted: closed.uncounted.size,
+    months: closed.granted.map(it => Int(it.months)),
+    is_confirmation: closed.is_confirmation,
+  }
+}
+
+// It's none if there's no such record, or it had another subject.
+spec fn Minute.record_in(self, saved: Rule) -> ClosedVote? {
+  if @subject is :rule { return saved.closed_votes.get(@number - 1) }
+  closed = try saved.closed_motions.get(@number - 1)
+  if (closed.motion is :repeal(_)) == (@subject is :repeal) { closed.vote } else { none }
+}
+
 spec fn Minute.matches_its_record(self, db: State) -> Bool {
   saved = db.saved_rule(@rule_id) else return false
-  closed = saved.closed_votes.get(@number - 1) else return false
+  closed = @record_in(saved) else return false
   @title == saved.wording.title
     and @topic == saved.wording.topic
     and @closed_on == closed.closed_on
@@ -41,12 +78,20 @@ spec fn Minute.matches_its_record(self, db: State) -> Bool {
     }
 }
 
-spec fn times_listed(minutes: [Minute], id: Text, number: Int) -> Int {
-  minutes.count(it => it.rule_id == id and it.number == number)
+spec fn times_listed(minutes: [Minute], id: Text, vote_id: VoteId) -> Int {
+  minutes.count(it => it.rule_id == id and it.vote_id() == vote_id)
 }
 
-spec fn is_closed(db: State, id: Text, number: Int) -> Bool {
-  db.saved_rule(id) is some(saved) and 1 <= number <= saved.closed_votes.size
+spec fn Minute.vote_id(self) -> VoteId {
+  if @subject is :rule { :own(@number) } else { :motion(@number) }
+}
+
+spec fn is_closed(db: State, id: Text, vote_id: VoteId) -> Bool {
+  saved = db.saved_rule(id) else return false
+  match vote_id {
+    :own(number) => 1 <= number <= saved.closed_votes.size
+    :motion(number) => 1 <= number <= saved.closed_motions.size
+  }
 }
 
 // The latest day comes first. A record doesn't say when in its day the vote was closed.
@@ -56,8 +101,8 @@ export query list(user: User, db: State) -> List<Minute> {
   // Each closed vote is listed once, as it was recorded, and nothing else is.
   claim if succeeds {
     every id: Text {
-      every number: Int {
-        times_listed(result, id, number) == Int(is_closed(db, id, number))
+      every vote_id: VoteId {
+        times_listed(result, id, vote_id) == Int(is_closed(db, id, vote_id))
       }
     }
   }
@@ -71,9 +116,9 @@ export query list(user: User, db: State) -> List<Minute> {
   for at, (rule_id, saved) in rules {
     invariant every minute in minutes { minute.matches_its_record(db) }
     invariant every id: Text {
-      every number: Int {
-        times_listed(minutes, id, number)
-          == if is_closed(db, id, number) { rules[..at].count(it => it.0 == id) } else { 0 }
+      every vote_id: VoteId {
+        times_listed(minutes, id, vote_id)
+          == if is_closed(db, id, vote_id) { rules[..at].count(it => it.0 == id) } else { 0 }
       }
     }
 
@@ -81,25 +126,29 @@ export query list(user: User, db: State) -> List<Minute> {
     for i, closed in saved.closed_votes {
       invariant every minute in minutes { minute.matches_its_record(db) }
       invariant every id: Text {
-        every number: Int {
-          times_listed(minutes, id, number)
-            == times_listed(earlier, id, number) + Int(id == rule_id and 1 <= number <= i)
+        every vote_id: VoteId {
+          times_listed(minutes, id, vote_id)
+            == times_listed(earlier, id, vote_id)
+              + Int(id == rule_id and vote_id is :own(number) and 1 <= number <= i)
         }
       }
 
-      minutes.push(Minute {
-        rule_id,
-        number: i + 1,
-        title: saved.wording.title,
-        topic: saved.wording.topic,
-        closed_on: closed.closed_on,
-        outcome: closed.outcome,
-        yes: closed.tally.yes.size,
-        no: closed.tally.no.size,
-        uncounted: closed.uncounted.size,
-        months: closed.granted.map(it => Int(it.months)),
-        is_confirmation: closed.is_confirmation,
-      })
+      minutes.push(Minute(rule_id, saved.wording, :rule, i + 1, closed))
+    }
+
+    spec with_own = minutes
+    for i, closed in saved.closed_motions {
+      invariant every minute in minutes { minute.matches_its_record(db) }
+      invariant every id: Text {
+        every vote_id: VoteId {
+          times_listed(minutes, id, vote_id)
+            == times_listed(with_own, id, vote_id)
+              + Int(id == rule_id and vote_id is :motion(number) and 1 <= number <= i)
+        }
+      }
+
+      subject: Subject = if closed.motion is :repeal(_) { :repeal } else { :amendment }
+      minutes.push(Minute(rule_id, saved.wording, subject, i + 1, closed.vote))
     }
   }
 

@@ -1,6 +1,12 @@
 import test_tabs { css }
 import server/scenarios { day, wait }
+import ./account { signed_in }
+import ./book
 import ./main { play }
+import ./motions {
+  amendment, at_eleven, at_ten, carry, close_motion_on, propose_as, quiet_hours, skip_to,
+  vote_on_motion,
+}
 import ./moves { move_rows }
 import ./residents { four_residents, moved_in, record_move_in, record_move_out }
 import ./voting { all_vote, close_vote, passed, proposed }
@@ -49,5 +55,59 @@ test "the house can see that a vote was closed while its opponents were moved ou
       ].map(it => "{it} | Mar 1, 2027 | Admin")
     tab.click("No drums")
     expect tab.texts(css(".uncounted")) == ["Not counted, because they had moved out: bo, cy, di"]
+  })
+}
+
+test "the minutes and the rule's page have each motion, with its kind and outcome"
+    with scenarios, test_tabs {
+  play(() => {
+    id = quiet_hours("04-10")
+    propose_as("di", id, :repeal("On second thoughts."))
+    signed_in("di").send(Server.motions.withdraw(id, 1))
+    expect signed_in("di").send(Server.book.read()).in_force.map(it => it.id) == [id]
+    propose_as("cy", id, amendment(at_eleven))
+    vote_on_motion(id, ["bo"], no: ["ann", "di"])
+    record_move_out("bo")
+    _ = close_motion_on(id)
+    propose_as("di", id, :repeal("Too strict."))
+    vote_on_motion(id, ["cy", "di"], no: ["ann"])
+    skip_to("04-12")
+    _ = close_motion_on(id)
+
+    tab = signed_in("ann").open_tab("/minutes")
+    expect tab.texts(css("#closed tbody td")).chunks(7).map(row => row[2..].join(" | ")) == [
+      "Apr 12, 2027 | Repeal: Passed | 2 | 1 | None",
+      "Apr 10, 2027 | Amendment: Rejected 1 ballot not counted | 0 | 2 | None",
+      "Apr 10, 2027 | Repeal: Withdrawn | 0 | 0 | None",
+      "Mar 20, 2027 | Passed | 2 | 0 | 2 months",
+      "Mar 1, 2027 | Passed | 2 | 0 | 1 month",
+    ]
+    tab.visit("/rules/{id}")
+    expect tab.texts(css("#past-motions .badge"))
+      == ["Repeal: Passed", "Amendment: Rejected", "Repeal: Withdrawn"]
+    expect tab.texts(css(".reason")) == ["Reason: Too strict.", "Reason: On second thoughts."]
+    expect tab.texts(css(".version .rule-title")) == [at_ten, at_eleven]
+    expect tab.texts(css("#past-motions li:first-child > small"))
+      == ["Proposed by di on Apr 10, 2027", "Closed by Admin on Apr 12, 2027"]
+    expect tab.texts(css(".tally p"))[..2] == ["2 to repeal: cy, di", "1 to keep: ann"]
+    expect tab.texts(css(".uncounted")) == ["Not counted, because they had moved out: bo"]
+  })
+}
+
+test "the minutes have an amendment once, and the renewal that it overtook"
+    with scenarios, test_tabs {
+  play(() => {
+    id = quiet_hours("05-20")
+    signed_in("ann").send(Server.voting.call_vote(id))
+    all_vote(["ann", "bo", "cy", "di"].map(name => signed_in(name)), id, :yes)
+    skip_to("05-22")
+    carry(id, amendment(at_eleven))
+    tab = signed_in("ann").open_tab("/minutes")
+    expect tab.texts(css("#closed tbody td")).chunks(7).map(row => row.join(" | ")) == [
+      "{at_ten} | Noise | May 22, 2027 | Amendment: Passed | 3 | 0 | New rule: 1 month",
+      "{at_ten} | Noise | May 22, 2027 | Overtaken | 4 | 0 | None",
+      "{at_ten} | Noise | Mar 20, 2027 | Passed | 2 | 0 | 2 months",
+      "{at_ten} | Noise | Mar 1, 2027 | Passed | 2 | 0 | 1 month",
+    ]
   })
 }

@@ -4,6 +4,7 @@ import server/backend { Now, User }
 import ./access { Viewer }
 import ./account
 import ./book { RuleView }
+import ./motion { Motion }
 import ./open_votes { Voters, VoteView }
 import ./rule { ClosedVote, Wording }
 import ./state { State }
@@ -37,6 +38,8 @@ fn PastVote.new(db: State, closed: ClosedVote) -> PastVote {
   }
 }
 
+pub data PastMotion { motion: Motion, proposer: Text, proposed_on: Date, vote: PastVote }
+
 pub data RuleLink { id: Text, title: Text }
 
 fn link_to(db: State, viewer: Viewer, rule_id: Text?) -> RuleLink? {
@@ -52,7 +55,8 @@ pub data RulePage {
   replaces: RuleLink?,
   replaced_by: RuleLink?,
   open_votes: List<VoteView>,
-  past_votes: List<PastVote>,  // newest first
+  past_votes: List<PastVote>,      // newest first
+  past_motions: List<PastMotion>,  // newest first
 }
 
 export query read(user: User, db: State, now: Now, id: Text) -> RulePage {
@@ -68,5 +72,11 @@ export query read(user: User, db: State, now: Now, id: Text) -> RulePage {
     replaced_by: link_to(db, viewer, saved.term?.retirement?.replacement_id),
     open_votes: open_votes.on_rule(db, viewer, id, saved, today),
     past_votes: saved.closed_votes.reversed().map(closed => PastVote(db, closed)),
+    past_motions: saved.closed_motions.reversed().map(closed => PastMotion {
+      motion: closed.motion,
+      proposer: account.name_of(db, closed.proposer_id),
+      proposed_on: closed.proposed_on,
+      vote: PastVote(db, closed.vote),
+    }),
   }
 }

@@ -57,8 +57,10 @@ pub view TopicLabel(topic: Topic) {
   </span>
 }
 
-pub view OutcomeBadge(outcome: Outcome) {
+// It names a motion, so that a repeal that passed can't be read as the rule passing.
+pub view OutcomeBadge(outcome: Outcome, motion: Text? = none) {
   <span class="badge" class.success={outcome is :passed} class.danger={outcome is :rejected}>
+    if motion is some(name) { "{name}: " }
     {outcome_name(outcome)}
   </span>
 }

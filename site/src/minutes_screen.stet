@@ -1,7 +1,7 @@
 // A table of every closed vote, to search and sort, and below it the list of moves.
 import locale
 import extra/data_table { DataTable, FilterOption, column }
-import ../../src/minutes { Minute }
+import ../../src/minutes { Minute, Subject }
 import ../../src/moves
 import ../../src/rule { Topic }
 import ../../src/vote { Outcome }
@@ -18,12 +18,12 @@ view MinutesScreen() at "/minutes" in Shell {
     column("title", "Rule", cell_class: "wrap"),
     column("topic", "Topic", options: @topics),
     column("closed_on", "Closed"),
-    column("outcome", "Result", options: @outcomes),
+    column("outcome", "Result", options: @outcomes, also_shows: ["subject"]),
     column("yes", "For"),
     column("no", "Against"),
     column("months", "Term"),
   ]
-  live table = data_table.table(@closed, it => "{it.rule_id}/{it.number}", @columns)
+  live table = data_table.table(@closed, it => "{it.rule_id}/{it.subject.name}/{it.number}", @columns)
 
   <title>"Minutes"</title>
   <main class="flow">
@@ -43,6 +43,7 @@ view MinutesScreen() at "/minutes" in Shell {
             "closed_on" => "{locale.date(minute.closed_on)}"
             "outcome" => <Result minute={minute}/>
             "months" if minute.is_confirmation => "Term unchanged"
+            "months" if minute.subject is :amendment and minute.months is some(months) => "New rule: {length_name(months)}"
             "months" => "{minute.months.map(length_name) else "None"}"
             else => "{@table.cell_text(minute, field)}"
           }
@@ -58,9 +59,15 @@ view MinutesScreen() at "/minutes" in Shell {
   </main>
 }
 
+table motion_label(subject: Subject) -> Text? {
+  :rule => none
+  :amendment => "Amendment"
+  :repeal => "Repeal"
+}
+
 view Result(minute: Minute) {
   <div>
-    <OutcomeBadge outcome={minute.outcome}/>
+    <OutcomeBadge outcome={minute.outcome} motion={motion_label(minute.subject)}/>
     if minute.uncounted > 0 {
       <div>
         <small class="uncounted">

@@ -2,10 +2,13 @@
 import locale
 import ../../src/account
 import ../../src/comments
-import ../../src/rule_page { PastVote, RuleLink }
+import ../../src/motion { Motion }
+import ../../src/rule { Wording }
+import ../../src/rule_page { PastMotion, PastVote, RuleLink }
 import ./discussion { Discussion }
-import ./labels { OutcomeBadge, TopicLabel, length_name }
+import ./labels { OutcomeBadge, TopicLabel, length_name, motion_name }
 import ./layout { Shell }
+import ./motion_text { MotionText }
 import ./rule_card { StandingBadge }
 import ./standing { SupportPanel, TermPanel }
 import ./tally { TallyChart }
@@ -64,6 +67,9 @@ view RuleScreen(id: Text) at "/rules/{id}" in Shell {
       }
       <div class="stack roomy record">
         <Discussion rule_id={id} said={@said} may_comment={@me.is_resident}/>
+        if not @rule.past_motions.is_empty() {
+          <PastMotions motions={@rule.past_motions} original={@rule.wording}/>
+        }
         if not @rule.past_votes.is_empty() { <History votes={@rule.past_votes}/> }
       </div>
     </div>
@@ -79,26 +85,48 @@ view History(votes: [PastVote]) {
     <h2>"Past votes"</h2>
     <ol class="history">
       for i, past in votes key i {
+        <li class="stack"><Verdict past={past}/><Ballots past={past}/></li>
+      }
+    </ol>
+  </section>
+}
+
+view PastMotions(motions: [PastMotion], original: Wording) {
+  <section id="past-motions" class="stack">
+    <h2>"Past motions"</h2>
+    <ol class="history">
+      for i, past in motions key motions.size - i {
         <li class="stack">
-          <div class="row">
-            <OutcomeBadge outcome={past.outcome}/>
-            if past.granted is some(granted) {
-              <span class="granted">
-                if past.is_confirmation { "Term unchanged: " }
-                "{length_name(granted.months)}, {locale.date(granted.starts)} to {locale.date(granted.last_day)}"
-              </span>
-            }
-          </div>
-          <TallyChart voters={past.voters}/>
-          if not past.uncounted.is_empty() {
-            <small class="uncounted">
-              <strong>"Not counted, because they had moved out: "</strong>
-              {past.uncounted.join(", ")}
-            </small>
-          }
-          <small class="muted">"Closed by {past.closer} on {locale.date(past.closed_on)}"</small>
+          <Verdict past={past.vote} motion={past.motion}/>
+          <small class="muted">"Proposed by {past.proposer} on {locale.date(past.proposed_on)}"</small>
+          <MotionText motion={past.motion} original={original}/>
+          <Ballots past={past.vote} is_repeal={past.motion is :repeal(_)}/>
         </li>
       }
     </ol>
   </section>
+}
+
+view Verdict(past: PastVote, motion: Motion? = none) {
+  <div class="row">
+    <OutcomeBadge outcome={past.outcome} motion={motion.map(it => Text(motion_name(it)))}/>
+    if past.granted is some(granted) {
+      <span class="granted">
+        if past.is_confirmation { "Term unchanged: " }
+        if motion is not none { "New rule: " }
+        "{length_name(granted.months)}, {locale.date(granted.starts)} to {locale.date(granted.last_day)}"
+      </span>
+    }
+  </div>
+}
+
+view Ballots(past: PastVote, is_repeal: Bool = false) {
+  <TallyChart voters={past.voters} is_repeal={is_repeal}/>
+  if not past.uncounted.is_empty() {
+    <small class="uncounted">
+      <strong>"Not counted, because they had moved out: "</strong>
+      {past.uncounted.join(", ")}
+    </small>
+  }
+  <small class="muted">"Closed by {past.closer} on {locale.date(past.closed_on)}"</small>
 }
