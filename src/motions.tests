@@ -3,14 +3,16 @@
 import time
 import server/scenarios { day, move_clock }
 import ./account { joined, signed_in }
-import ./book
+import ./book { terms_in_force }
 import ./main { play }
+import ./minutes
 import ./open_votes
+import ./people { invited }
 import ./residents { four_residents, record_move_out }
 import ./rule { Title, wording }
 import ./rule_page
 import ./term { date }
-import ./voting { all_vote, close_vote, passed, proposed }
+import ./voting { Timing, all_vote, close_vote, count_of, passed, proposed, race }
 
 pub const at_ten = "Quiet from 10 pm"
 pub const at_eleven = "Quiet from 11 pm"
@@ -67,7 +69,8 @@ pub fn carry(id: Str, motion: Motion) {
 }
 
 pub fn replacement_of(id: Str) -> Text {
-  signed_in("admin").send(Server.rule_page.read(id)).replaced_by?.id else panic("that rule hasn't been replaced")
+  signed_in("admin").send(Server.rule_page.read(id)).replaced_by?.id
+    else panic("that rule hasn't been replaced")
 }
 
 test "a rule has one motion open at most" with scenarios {
@@ -147,5 +150,129 @@ test "only its proposer withdraws a motion, and what was meant for it doesn't la
     expect signed_in("bo").send(Server.motions.cast(id, 1, :yes)) fails e
       and e.message.contains("already been closed")
     expect motion_count(id).tally.silent.size == 4
+  })
+}
+
+test "a motion stays open if a resident closes it, or its count has changed" with scenarios {
+  play(() => {
+    id = quiet_hours("04-10")
+    propose_as("cy", id, amendment(at_eleven))
+    vote_on_motion(id, ["bo", "cy"])
+    closing = Server.motions.close(Seen.of(motion_count(id)))
+    expect signed_in("cy").send(closing) fails e and e.kind is :forbidden
+    vote_on_motion(id, ["di"])
+    expect signed_in("admin").send(closing) fails e and e.message.contains("The count has changed")
+    expect terms_in_force() == ["2 from 2027-04-01 through 2027-05-31 by ann, bo"]
+  })
+}
+
+// ## Beside a renewal
+
+const everyone: [Str] = ["ann", "bo", "cy", "di"]
+
+// It's May 22, and everyone has voted for both a renewal and an amendment. Each is the third of its
+// kind, so neither its number nor its count tells it from the other. Returns the rule's id.
+fn with_both_open(is_renewal_first: Bool = true) -> Text {
+  id = quiet_hours("05-20")
+  for number in 1..=2 {
+    propose_as("cy", id, :repeal(""))
+    signed_in("cy").send(Server.motions.withdraw(id, number))
+  }
+
+  if is_renewal_first { signed_in("ann").send(Server.voting.call_vote(id)) }
+  propose_as("cy", id, amendment(at_eleven))
+  if not is_renewal_first { signed_in("ann").send(Server.voting.call_vote(id)) }
+  vote_on_motion(id, everyone)
+  expect count_of(id).tally.yes.is_empty()
+  all_vote(everyone.map(name => signed_in(name)), id, :yes)
+  skip_to("05-22")
+  id
+}
+
+fn expect_one_replacement(id: Str, was_renewed: Bool) {
+  renewal = if was_renewed { "rule passed 4 for 4" } else { "rule overtaken 4 for 0" }
+  closed =
+    signed_in("admin").send(Server.minutes.list()).filter(it => it.closed_on == date("2027-05-22"))
+  expect closed.map(it => "{it.subject.name} {it.outcome.name} {it.yes} for {it.months else 0}")
+    == ["amendment passed 4 for 1", renewal]
+  skip_to("06-01")
+  expect terms_in_force() == ["1 from 2027-05-22 through 2027-06-21 by ann, bo, cy, di"]
+  expect signed_in("admin").send(Server.book.read()).retired.map(it => it.id) == [id]
+  expect signed_in("admin").send(Server.open_votes.list()).is_empty()
+}
+
+test "an amendment that's closed first overtakes the renewal" with scenarios {
+  play(() => {
+    id = with_both_open(each(true, false))
+    stale = Server.voting.close(Seen.of(count_of(id)))
+    expect close_motion_on(id) is :passed
+    expect signed_in("admin").send(stale) fails e and e.message.contains("already been closed")
+    expect_one_replacement(id, false)
+  })
+}
+
+test "a renewal that's closed first passes, and the amendment keeps its ballots" with scenarios {
+  play(() => {
+    id = with_both_open(each(true, false))
+    expect close_vote(id) is :passed
+    expect terms_in_force() == ["4 from 2027-06-01 through 2027-09-30 by ann, bo, cy, di"]
+    expect close_motion_on(id) is :passed
+    expect_one_replacement(id, true)
+  })
+}
+
+test "a close that was meant for one of a rule's votes doesn't land on the other" with scenarios {
+  play(() => {
+    id = with_both_open()
+    steward = signed_in("admin")
+    expect steward.send(Server.voting.close(Seen.of(motion_count(id)))) fails e
+      and e.message == "That vote is a motion."
+    expect steward.send(Server.motions.close(Seen.of(count_of(id)))) fails e
+      and e.message == "That vote isn't a motion."
+    expect steward.send(Server.open_votes.list()).size == 2
+  })
+}
+
+test "stewards who close both votes at once replace the rule once" (timing: Timing) with scenarios {
+  set_time_limit(3m)
+  play(() => {
+    id = with_both_open()
+    [sam, sue, sid] = ["sam", "sue", "sid"].map(name => invited(name, :steward).0) else never
+    renewing = sam.new_call(Server.voting.close(Seen.of(count_of(id))))
+    amending = Server.motions.close(Seen.of(motion_count(id)))
+    replies = race([renewing, sue.new_call(amending), sid.new_call(amending)], timing)
+    expect replies[1..].count(reply => reply.status() == 200) == 1
+    expect replies.all(reply => reply.status() == 200 or reply.contains("already been closed"))
+    expect_one_replacement(id, replies[0].status() == 200)
+  })
+}
+
+test "of four residents who propose a motion at once, one succeeds" (timing: Timing)
+    with scenarios {
+  set_time_limit(3m)
+  play(() => {
+    id = quiet_hours("04-10")
+    replies =
+      race(everyone.map(name => signed_in(name).new_call(Server.motions.repeal(id, name))), timing)
+    expect replies.count(reply => reply.contains("already open")) == 3
+    winner = everyone[replies.find_where(reply => reply.status() == 200) else never]
+    expect signed_in("admin").send(Server.open_votes.list()).map(it => it.caller) == [winner]
+  })
+}
+
+test "an amendment takes effect whole and once, even if the server crashes or its disk fails"
+    with scenarios {
+  play(() => {
+    id = with_both_open()
+    closing = Server.motions.close(Seen.of(motion_count(id)))
+    same_call = signed_in("admin").with_header("idempotency-key", "closing")
+    _ = simulate(() => same_call.post_call(closing))
+    shown = signed_in("admin").send(Server.book.read())
+    open = signed_in("admin").send(Server.open_votes.list())
+    titles = shown.in_force.map(it => Text(it.wording.title)).join(", ")
+    expect (titles, open.size)
+      == if shown.retired.is_empty() { (at_ten, 2) } else { (at_eleven, 0) }
+    expect same_call.send(closing) is :passed
+    expect_one_replacement(id, false)
   })
 }
