@@ -9,14 +9,18 @@ import ./book
 import ./house { Settings }
 import ./main { play }
 import ./minutes
+import ./motions { close_motion_on, replacement_of }
 import ./moves
+import ./open_votes
 import ./residents { moved_in, record_move_in, record_move_out }
+import ./rule { wording }
 import ./term { date }
 import ./vote { Choice, Outcome }
 import ./voting { close_vote, proposed }
 
 type Person = ann | bo | cy
-type Which = Int where 0 <= it <= 1
+type Which = Int where 0 <= it <= 1  // the latest version of one of two rules
+type Kind = amendment | repeal
 
 // One or two of these reach either side of the days on which a first term comes due and lapses.
 table Gap   | days: Int {
@@ -34,13 +38,22 @@ type Step =
   | close(Which)
   | all_back(Which)    // Everyone tries to call a vote and votes yes, and it's closed.
   | all_reject(Which)  // The same, but they vote no.
+  | propose_motion(Person, Which, Kind)
+  | cast_on_motion(Person, Which, Choice)
+  | withdraw_motion(Person, Which)
+  | close_motion(Which)
+  // Everyone tries to propose it and votes that way, and it's closed.
+  | all_move(Which, Kind, Choice)
   | wait(Gap)
   | restart
 
 type Steps = List<Step> where it.size <= 16
 
+data ModelMotion { kind: Kind, proposer: Person, ballots: Map<Person, Choice> = Map() }
+
 data ModelRule {
   id: Text,
+  title: Text,
   months: Int = 0,  // until it has passed
   starts: Date,
   lapses: Date,
@@ -49,11 +62,21 @@ data ModelRule {
   is_open: Bool = true,
   ballots: Map<Person, Choice> = Map(),
   minutes: List<Text> = [],
+  motion: ModelMotion? = none,
+  motion_minutes: List<Text> = [],
+  retired_on: Date? = none,
 }
 
-data Model { today: Date, residents: List<Person>, rules: List<ModelRule>, moves: List<Text> }
+data Model {
+  today: Date,
+  residents: List<Person>,
+  rules: List<ModelRule>,
+  moves: List<Text>,
+  replaced: List<ModelRule> = [],
+}
 
 fn Model.heading(self, rule: ModelRule) -> Str {
+  if rule.retired_on is not none { return "retired" }
   if @today >= rule.lapses or rule.voted_down_on is not none { return "lapsed" }
   gone = rule.supporters.count(it => not @residents.has(it))
   if gone * 2 < rule.supporters.size { "in force" } else { "fresh vote" }
@@ -61,18 +84,18 @@ fn Model.heading(self, rule: ModelRule) -> Str {
 
 fn Model.call(edit self, person: Person, which: Which) -> Bool {
   rule = copy @rules[which]
+  if rule.retired_on is not none { return false }
   is_due = @heading(rule) != "in force" or time.days_between(@today, rule.lapses) <= 14
   if not @residents.has(person) or rule.is_open or rule.months == 0 or not is_due { return false }
   @rules[which] = ModelRule { ..rule, is_open: true, ballots: Map() }
   true
 }
 
-fn Model.close(edit self, which: Which) -> Outcome {
-  lacks_supporters = @heading(@rules[which]) == "fresh vote"
-  edit rule = @rules[which]
-  backers = @residents.filter(it => rule.ballots.get(it) == some(:yes))
-  against = @residents.count(it => rule.ballots.get(it) == some(:no))
-  voters = @residents.count(it => rule.ballots.has(it))
+// Who is for it, how many are against, and what that comes to.
+fn Model.count(self, ballots: Map<Person, Choice>) -> (List<Person>, Int, Outcome) {
+  backers = @residents.filter(it => ballots.get(it) == some(:yes))
+  against = @residents.count(it => ballots.get(it) == some(:no))
+  voters = @residents.count(it => ballots.has(it))
   outcome: Outcome = if voters == 0 or voters * 2 < @residents.size {
     :too_few_voted
   } else if backers.size > against {
@@ -81,6 +104,13 @@ fn Model.close(edit self, which: Which) -> Outcome {
     :rejected
   }
 
+  (backers, against, outcome)
+}
+
+fn Model.close(edit self, which: Which) -> Outcome {
+  lacks_supporters = @heading(@rules[which]) == "fresh vote"
+  (backers, against, outcome) = @count(@rules[which].ballots)
+  edit rule = @rules[which]
   confirms = outcome is :passed and time.days_between(@today, rule.lapses) > 14
   if outcome is :passed and not confirms {
     rule.starts = if @today < rule.lapses { rule.lapses } else { @today }
@@ -97,6 +127,40 @@ fn Model.close(edit self, which: Which) -> Outcome {
   rule.is_open = false
   granted = if outcome is :passed { rule.months } else { 0 }
   rule.minutes.push("{@today} {outcome.name} {backers.size} to {against} for {granted} {confirms}")
+  outcome
+}
+
+// A rule that this makes has yet to be given its id.
+fn Model.close_motion(edit self, which: Which, is_withdrawn: Bool = false) -> Outcome {
+  var rule = copy @rules[which]
+  motion = rule.motion.take() else never
+  (backers, against, counted) = @count(motion.ballots)
+  outcome: Outcome = if is_withdrawn { :withdrawn } else { counted }
+  replaces = outcome is :passed and motion.kind is :amendment
+  rule.motion_minutes.push(
+    "{motion.kind.name} {@today} {outcome.name} {backers.size} to {against} for {Int(replaces)} false"
+  )
+  if outcome is :passed { rule.retired_on = @today }
+  if outcome is :passed and rule.is_open {
+    (own_backers, own_against, _) = @count(rule.ballots)
+    rule.minutes.push("{@today} overtaken {own_backers.size} to {own_against} for 0 false")
+    rule.is_open = false
+  }
+
+  if replaces {
+    @replaced.push(rule)
+    rule = ModelRule {
+      id: "",
+      title: "{rule.title}!",
+      months: 1,
+      starts: @today,
+      lapses: @today.plus_months(1) else never,
+      supporters: backers,
+      is_open: false,
+    }
+  }
+
+  @rules[which] = rule
   outcome
 }
 
@@ -140,6 +204,49 @@ fn take_step(edit model: Model, step: Step) {
 
       take_step(edit model, :close(which))
     }
+    :propose_motion(person, which, kind) => {
+      edit rule = model.rules[which]
+      is_valid = model.residents.has(person)
+        and rule.months > 0
+        and rule.retired_on is none
+        and rule.motion is none
+      reply = match kind {
+        :amendment =>
+          signed_in(person.name).post_call(Server.motions.amend(rule.id, wording("{rule.title}!")))
+        :repeal => signed_in(person.name).post_call(Server.motions.repeal(rule.id, ""))
+      }
+
+      expect_accepted(reply, is_valid)
+      if is_valid { rule.motion = ModelMotion { kind, proposer: person } }
+    }
+    :cast_on_motion(person, which, choice) => {
+      edit rule = model.rules[which]
+      is_valid = rule.motion is not none and model.residents.has(person)
+      casting = Server.motions.cast(rule.id, rule.motion_minutes.size + 1, choice)
+      expect_accepted(signed_in(person.name).post_call(casting), is_valid)
+      if is_valid and edit rule.motion is some(motion) { motion.ballots[person] = choice }
+    }
+    :withdraw_motion(person, which) => {
+      rule = copy model.rules[which]
+      is_valid = rule.motion?.proposer == person and model.residents.has(person)
+      withdrawal = Server.motions.withdraw(rule.id, rule.motion_minutes.size + 1)
+      expect_accepted(signed_in(person.name).post_call(withdrawal), is_valid)
+      if is_valid { _ = model.close_motion(which, is_withdrawn: true) }
+    }
+    :close_motion(which) => if model.rules[which].motion is not none {
+      id = copy model.rules[which].id
+      outcome = model.close_motion(which)
+      expect close_motion_on(id) == outcome
+      if model.rules[which].id != id { model.rules[which].id = replacement_of(id) }
+    }
+    :all_move(which, kind, choice) => {
+      for person in Person.all {
+        take_step(edit model, :propose_motion(person, which, kind))
+        take_step(edit model, :cast_on_motion(person, which, choice))
+      }
+
+      take_step(edit model, :close_motion(which))
+    }
     :wait(gap) => {
       move_clock(day * gap.days)
       model.today = model.today.plus_days(gap.days) else never
@@ -151,34 +258,44 @@ fn take_step(edit model: Model, step: Step) {
   }
 }
 
+fn line(minute: minutes.Minute) -> Text {
+  granted: Text = "{minute.months else 0} {minute.is_confirmation}"
+  "{minute.closed_on} {minute.outcome.name} {minute.yes} to {minute.no} for {granted}"
+}
+
 fn expect_agreement(model: Model) {
   steward = signed_in("admin")
   (shown, closed) = (steward.send(Server.book.read()), steward.send(Server.minutes.list()))
+  rules = (model.rules + model.replaced).sorted_by(it => it.id[..])
   for (heading, listed) in [
     ("in force", shown.in_force),
     ("fresh vote", shown.lost_support),
     ("lapsed", shown.lapsed),
+    ("retired", shown.retired),
   ] {
-    expected = model.rules.filter(it => it.months > 0 and model.heading(it) == heading)
+    expected = rules.filter(it => it.months > 0 and model.heading(it) == heading)
     expect listed.map(it => it.id).sorted() == expected.map(it => it.id)
     for rule in expected {
       card = listed.first_where(it => it.id == rule.id) else never
       expect (card.months, card.starts, card.last_day.plus_days(1))
         == (rule.months, rule.starts, some(rule.lapses))
       voted_down_on: Date? = if card.standing is :voted_down(on) { on } else { none }
-      expect voted_down_on == rule.voted_down_on
+      retired_on: Date? = if card.standing is :retired(ending) { ending.day } else { none }
+      expect retired_on == rule.retired_on and card.wording.title == rule.title
+      if retired_on is none { expect voted_down_on == rule.voted_down_on }
       expect card.supporters.map(it => it.name).sorted()
         == rule.supporters.map(it => Text(it.name)).sorted()
     }
   }
 
-  for rule in model.rules {
-    lines = closed.filter(it => it.rule_id == rule.id).map(it => {
-      granted: Text = "{it.months else 0} {it.is_confirmation}"
-      "{it.closed_on} {it.outcome.name} {it.yes} to {it.no} for {granted}"
-    })
-
-    expect lines.reversed() == rule.minutes
+  open = steward.send(Server.open_votes.list())
+  for rule in rules {
+    on_it = closed.filter(it => it.rule_id == rule.id).reversed()
+    expect on_it.filter(it => it.subject is :rule).map(line) == rule.minutes
+    expect on_it.filter(it => it.subject is not :rule).map(it => "{it.subject.name} {line(it)}")
+      == rule.motion_minutes
+    expect open.count(it => it.count.rule_id == rule.id)
+      == Int(rule.is_open) + Int(rule.motion is not none)
   }
 
   moved = steward.send(Server.moves.list()).map(it => "{it.day} {it.name} {it.direction.name}")
@@ -195,8 +312,9 @@ fn play_history(steps: [Step]) {
     in_hawaii = Settings { name: "Palm Street", time_zone: "Pacific/Honolulu" }
     _ = steward.send(Server.house.change(Edit.of(steward.send(Server.house.settings()), in_hawaii)))
 
-    rules = [proposed(ann, "No drums"), proposed(ann, "No tubas")].map(id => ModelRule {
-      id,
+    rules = ["No drums", "No tubas"].map(title => ModelRule {
+      id: proposed(ann, title),
+      title,
       starts: today,
       lapses: today,
     })
@@ -230,4 +348,14 @@ test "the server agrees with the model on a rule that's rejected again and again
   again: List<Step> = [:wait(:one), :all_reject(0), :move(:bo), :all_reject(0), :wait(:month)]
   once_lapsed: List<Step> = [:all_back(0), :move(:bo), :wait(:year), :all_reject(0)]
   play_history(voted_down + again + once_lapsed)
+}
+
+test "the server agrees with the model on a rule that's voted down, amended and repealed"
+    with scenarios {
+  set_time_limit(2m)
+  voted_down: List<Step> = [:all_back(0), :move(:ann), :move(:bo), :all_reject(0), :move(:bo)]
+  amended: List<Step> = [:all_move(0, :repeal, :no), :all_move(0, :amendment, :yes), :wait(:month)]
+  repealed: List<Step> = [:call(:cy, 0), :cast(:bo, 0, :no), :all_move(0, :repeal, :yes)]
+  too_late: List<Step> = [:move(:ann), :restart, :all_back(0), :all_move(0, :amendment, :yes)]
+  play_history(voted_down + amended + repealed + too_late)
 }
