@@ -109,6 +109,7 @@ test "an amendment shows both wordings, and what would end and start" with scena
     skip_to("04-12")
     tab = signed_in("di").open_tab("/votes")
     expect tab.texts(css(".vote .badge")) == ["Amendment"] and tab.texts(css("nav .badge")) == ["1"]
+    expect tab.texts(css(".vote h3")) == ["Amendment of {at_ten}"]
     expect tab.texts(css(".version > *"))
       == ["Old words", "Noise", at_ten, "New words", "Other", at_eleven, "Indoors."]
     tab.click("Mark the changes")

@@ -7,8 +7,7 @@ import ../../src/motion { Motion }
 import ../../src/motions
 import ../../src/open_votes { VoteView }
 import ../../src/voting
-import ./labels { motion_name }
-import ./motion_text { consequence }
+import ./motion_text { consequence, subject }
 import ./tally { TallyChart }
 
 pub view CloseDialog(open: VoteView, on.close) {
@@ -18,10 +17,7 @@ pub view CloseDialog(open: VoteView, on.close) {
   <dialog.Dialog aria-label="Close this vote?" on.close={on.close()}>
     <div class="stack">
       <h2>"Close this vote?"</h2>
-      <p class="rule-title">
-        if open.motion is some(motion) { "{motion_name(motion)}: " }
-        {open.wording.title}
-      </p>
+      <p class="rule-title">{subject(open)}</p>
       <TallyChart voters={open.voters} is_repeal={open.motion is some(:repeal(_))}/>
       <p class="alert forecast" class.success={open.outcome_so_far is :passed}>{forecast(open)}</p>
       if open.would_overtake and open.outcome_so_far is :passed {

@@ -5,7 +5,7 @@ import extra/prose_diff { Paragraph }
 import ../../src/motion { Motion }
 import ../../src/open_votes { VoteView }
 import ../../src/rule { Wording }
-import ./labels { TopicLabel, length_name, topic_name }
+import ./labels { TopicLabel, length_name, motion_name, topic_name }
 
 pub view MotionText(motion: Motion, original: Wording) {
   match motion {
@@ -36,6 +36,12 @@ view Version(label: Str, wording: Wording) {
 
 fn paragraphs(wording: Wording) -> List<Paragraph> {
   prose_diff.from_text("{topic_name(wording.topic)}\n{wording.title}\n{wording.details}")
+}
+
+// A rule can have two votes open, so its title alone doesn't say what's being decided.
+pub fn subject(open: VoteView) -> Text {
+  motion = open.motion else return open.wording.title
+  "{motion_name(motion)} of {open.wording.title}"
 }
 
 // Finishes a sentence such as "Passing today would …".

@@ -8,7 +8,7 @@ import ../../src/vote { Choice }
 import ../../src/voting
 import ./close_dialog { CloseDialog }
 import ./labels { TopicLabel, choice_name, length_name, motion_name }
-import ./motion_text { MotionText, consequence }
+import ./motion_text { MotionText, consequence, subject }
 import ./tally { TallyChart }
 
 pub view VoteCard(open: VoteView, shows_wording: Bool = true) {
@@ -18,8 +18,8 @@ pub view VoteCard(open: VoteView, shows_wording: Bool = true) {
       <span class="badge end">{occasion(open)}</span>
     </div>
     if shows_wording {
-      <h3 class="rule-title"><a href="/rules/{open.count.rule_id}">{open.wording.title}</a></h3>
-      if not open.wording.details.is_blank() { <p class="typed">{open.wording.details}</p> }
+      <h3 class="rule-title"><a href="/rules/{open.count.rule_id}">{subject(open)}</a></h3>
+      if not open.wording.details.is_blank() and open.motion is not some(:amendment(_)) { <p class="typed">{open.wording.details}</p> }
     }
     if open.motion is some(motion) { <MotionText motion={motion} original={open.wording}/> }
     <small class="muted stakes">
@@ -29,12 +29,6 @@ pub view VoteCard(open: VoteView, shows_wording: Bool = true) {
     <TallyChart voters={open.voters} is_repeal={open.motion is some(:repeal(_))}/>
     <VoteFooter open={open}/>
   </article>
-}
-
-// A rule can have two votes open, so a screen reader needs more than its title.
-fn subject(open: VoteView) -> Text {
-  motion = open.motion else return open.wording.title
-  "{motion_name(motion)} of {open.wording.title}"
 }
 
 fn occasion(open: VoteView) -> Text {
