@@ -4,16 +4,26 @@ import server/backend { Staff, Tx, User }
 import ./access
 import ./motion { Motion, Reason }
 import ./open_votes { Count }
-import ./rule { Wording }
+import ./roles { Role }
+import ./rule { Rule, Wording }
+import ./rule_change { RuleChange }
 import ./state { State }
 import ./vote { Choice, Outcome }
 import ./voting
 
 export mutation amend(user: User, edit db: State, edit tx: Tx, id: Text, wording: Wording) {
+  claim succeeds == may_propose(old db, user, id, :amendment(wording))
+  claim if succeeds {
+    has_proposed(old db, db, user, tx.now, id, :amendment(wording))
+  }
+
   propose(user, edit db, tx.now, id, :amendment(wording))
 }
 
 export mutation repeal(user: User, edit db: State, edit tx: Tx, id: Text, reason: Reason) {
+  claim succeeds == may_propose(old db, user, id, :repeal(reason))
+  claim if succeeds { has_proposed(old db, db, user, tx.now, id, :repeal(reason)) }
+
   propose(user, edit db, tx.now, id, :repeal(reason))
 }
 
@@ -21,6 +31,26 @@ fn propose(user: User, edit db: State, now: Moment, id: Text, motion: Motion) {
   var saved = access.resident(db, user, "propose a motion").rule(db, id)
   saved.propose_motion(motion, user.id, db.house.date_at(now))
   db.put_rule(id, saved)
+}
+
+// Any resident can propose a motion on a rule that takes it, on any day.
+spec fn may_propose(db: State, user: User, id: Text, motion: Motion) -> Bool {
+  db.residents.has(user.id) and db.saved_rule(id) is some(saved) and saved.takes(motion)
+}
+
+// It's saved as they sent it, and no other rule changes.
+spec fn has_proposed(
+  before: State,
+  after: State,
+  user: User,
+  now: Moment,
+  id: Text,
+  motion: Motion,
+) -> Bool {
+  after.book.differs_only_at(before.book, id)
+    and before.saved_rule(id) is some(earlier)
+    and after.saved_rule(id) is some(saved)
+    and saved.differs_by_motion(earlier, motion, user.id, before.house.date_at(now))
 }
 
 export mutation withdraw(user: User, edit db: State, edit tx: Tx, id: Text, number: Int) {
@@ -35,12 +65,55 @@ export mutation withdraw(user: User, edit db: State, edit tx: Tx, id: Text, numb
 }
 
 export mutation cast(user: User, edit db: State, id: Text, number: Int, choice: Choice) {
+  spec before = (old db).saved_rule(id)
+
+  // Any resident can vote while the motion is open, and their ballot lands on just that.
+  claim succeeds
+    == ((old db).residents.has(user.id)
+      and before is some(it)
+      and it.open_motion is not none
+      and number == it.closed_motions.size + 1)
+  claim if succeeds { db.book.differs_only_at(old db.book, id) }
+  claim if succeeds {
+    before is some(earlier)
+      and db.saved_rule(id) is some(after)
+      and after.differs_by_motion_ballot(earlier, user.id, choice)
+  }
+
   var saved = access.resident(db, user, "vote").rule(db, id)
   saved.cast_on_motion(number, user.id, choice)
   db.put_rule(id, saved)
 }
 
 export mutation close(steward: Staff, edit db: State, edit tx: Tx, seen: Seen<Count>) -> Outcome {
+  // A steward can close a motion just if it's open, and its count is the one that they were shown.
+  claim if steward.role >= Role.steward.rank() {
+    succeeds
+      == ((old db).saved_rule(seen.value.rule_id) is some(before)
+        and before.open_motion is some(open)
+        and seen.value.vote_id is :motion(shown)
+        and shown == before.closed_motions.size + 1
+        and seen.value.tally == vote.count(open.vote.ballots, (old db).resident_ids()))
+  }
+
+  claim if succeeds { result == seen.value.tally.outcome() }
+
+  // The store accepts every close. Its rules are proved from this claim, and not from the body.
+  claim if succeeds {
+    (old db).saved_rule(seen.value.rule_id) is some(before)
+      and db.saved_rule(seen.value.rule_id) is some(after)
+      and not before.is_retired()
+      and adds_only_its_replacement(old db, db, seen.value.rule_id, after)
+      and RuleChange {
+        before,
+        after,
+        user_id: tx.user_id,
+        is_steward: true,
+        residents: (old db).resident_ids(),
+        today: (old db).house.date_at(tx.now),
+      }.is_accepted()
+  }
+
   id = seen.value.rule_id
   var saved = access.viewer(db, User.of_staff(steward)).rule(db, id)
   :motion(number) = seen.value.vote_id else fail calls.invalid("That vote isn't a motion.")
@@ -51,4 +124,16 @@ export mutation close(steward: Staff, edit db: State, edit tx: Tx, seen: Seen<Co
   if saved.closed_motions[number - 1].replacement(id) is some(new) { db.add_rule(new_id, new) }
   db.put_rule(id, saved)
   tally.outcome()
+}
+
+// No rule but `saved` has changed, except that its replacement is new, if it has one.
+spec fn adds_only_its_replacement(before: State, after: State, id: Text, saved: Rule) -> Bool {
+  new_id =
+    saved.term?.retirement?.replacement_id else return after.book.differs_only_at(before.book, id)
+  before.book.row(new_id) is none
+    and after.saved_rule(new_id) is some(new)
+    and identical(saved.closed_motions.last()?.replacement(id), some(new))
+    and every other: Text {
+      other == id or other == new_id or identical(after.book.row(other), before.book.row(other))
+    }
 }

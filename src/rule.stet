@@ -129,6 +129,9 @@ pub fn Rule.close(edit self, number: Int, closer_id: Str, residents: [Text], tod
     }
   }
 
+  // It leaves a motion open, with its ballots.
+  claim identical(@open_motion, old @open_motion)
+
   // Closing a vote again changes nothing, whatever has happened to the rule in between.
   claim if number <= (old @closed_votes).size { identical(self, old self) }
 
@@ -257,6 +260,9 @@ pub fn Rule.find_open_motion(self, number: Int) -> OpenMotion {
 }
 
 pub fn Rule.propose_motion(edit self, motion: Motion, proposer_id: Str, today: Date) {
+  claim succeeds == (old self).takes(motion)
+  claim if succeeds { @differs_by_motion(old self, motion, proposer_id, today) }
+
   if @term is none {
     fail calls.invalid("This rule hasn't passed, so it can't be amended or repealed.")
   }
@@ -270,10 +276,56 @@ pub fn Rule.propose_motion(edit self, motion: Motion, proposer_id: Str, today: D
   @open_motion = OpenMotion { motion, vote: OpenVote { caller_id: proposer_id, called_on: today } }
 }
 
+// It has passed, isn't retired and has no motion open, and this one would change something.
+pub spec fn Rule.takes(self, motion: Motion) -> Bool {
+  @term is some(latest)
+    and latest.retirement is none
+    and @open_motion is none
+    and not (motion is :amendment(wording) and wording == @wording)
+}
+
+// It has this motion open, with no ballots, and is otherwise as it was `before`.
+pub spec fn Rule.differs_by_motion(
+  self,
+  before: Rule,
+  motion: Motion,
+  caller_id: Text,
+  called_on: Date,
+) -> Bool {
+  @open_motion is some(open)
+    and identical(open, OpenMotion { motion, vote: OpenVote { caller_id, called_on } })
+    and identical(before, Rule { ..self, open_motion: none })
+}
+
 pub fn Rule.cast_on_motion(edit self, number: Int, voter_id: Str, choice: Choice) {
+  claim succeeds == (old @open_motion is not none and number == (old @closed_motions).size + 1)
+  claim if succeeds { @differs_by_motion_ballot(old self, voter_id, choice) }
+
   var open = @find_open_motion(number)
   open.vote.ballots[voter_id] = choice
   @open_motion = open
+}
+
+// Its motion has this ballot, and all else is as it was `before`, including its own vote.
+pub spec fn Rule.differs_by_motion_ballot(
+  self,
+  before: Rule,
+  voter_id: Text,
+  choice: Choice,
+) -> Bool {
+  before.open_motion is some(earlier)
+    and @open_motion is some(open)
+    and identical(self, Rule {
+      ..before,
+      open_motion: OpenMotion {
+        ..earlier,
+        vote: OpenVote { ..earlier.vote, ballots: open.vote.ballots },
+      },
+    })
+    and every id: Text {
+      open.vote.ballots.get(id)
+        == if id == voter_id { some(choice) } else { earlier.vote.ballots.get(id) }
+    }
 }
 
 // If an amendment passes, the caller has to save its `replacement` under `new_id`.
@@ -285,6 +337,39 @@ pub fn Rule.close_motion(
   today: Date,
   new_id: Str,
 ) -> Tally {
+  // An open motion can be closed once, and the current residents' ballots decide it.
+  claim succeeds == (old @open_motion is not none and number == (old @closed_motions).size + 1)
+  claim if succeeds {
+    @open_motion is none and @closed_motions.size == number
+  } else {
+    identical(self, old self)
+  }
+
+  claim if succeeds and old @open_motion is some(closing) {
+    identical(result, vote.count(closing.vote.ballots, residents))
+  }
+
+  // The rule is retired just if it passes, and points to a new rule just if there's one to save.
+  claim if succeeds { @is_retired() == (result.outcome() is :passed) }
+  claim if succeeds and @closed_motions.last() is some(last) {
+    if last.motion is :amendment(_) and last.vote.granted is some(granted) {
+      @term?.retirement?.replacement_id == new_id and granted.retirement is none
+    } else {
+      @term?.retirement?.replacement_id is none
+    }
+  }
+
+  claim if succeeds {
+    RuleChange {
+      before: old self,
+      after: self,
+      user_id: closer_id,
+      is_steward: true,
+      residents,
+      today,
+    }.is_accepted()
+  }
+
   open = @find_open_motion(number)
   tally = vote.count(open.vote.ballots, residents)
   var closed = open.vote.ended_as(tally.outcome(), closer_id, residents, today)

@@ -23,7 +23,8 @@ view MinutesScreen() at "/minutes" in Shell {
     column("no", "Against"),
     column("months", "Term"),
   ]
-  live table = data_table.table(@closed, it => "{it.rule_id}/{it.subject.name}/{it.number}", @columns)
+  live table =
+    data_table.table(@closed, it => "{it.rule_id}/{it.subject.name}/{it.number}", @columns)
 
   <title>"Minutes"</title>
   <main class="flow">
@@ -43,7 +44,9 @@ view MinutesScreen() at "/minutes" in Shell {
             "closed_on" => "{locale.date(minute.closed_on)}"
             "outcome" => <Result minute={minute}/>
             "months" if minute.is_confirmation => "Term unchanged"
-            "months" if minute.subject is :amendment and minute.months is some(months) => "New rule: {length_name(months)}"
+            "months"
+              if minute.subject is :amendment
+                and minute.months is some(months) => "New rule: {length_name(months)}"
             "months" => "{minute.months.map(length_name) else "None"}"
             else => "{@table.cell_text(minute, field)}"
           }
@@ -60,9 +63,9 @@ view MinutesScreen() at "/minutes" in Shell {
 }
 
 table motion_label(subject: Subject) -> Text? {
-  :rule => none
+  :rule      => none
   :amendment => "Amendment"
-  :repeal => "Repeal"
+  :repeal    => "Repeal"
 }
 
 view Result(minute: Minute) {

@@ -8,7 +8,8 @@ pub view Prompts(me: Me, rules: Book, votes: [VoteView]) {
   live to_cast = ballots_to_cast(votes)
   live to_close = votes.count(open => open.may_close and open.voters.silent.is_empty())
   live stopped = rules.lost_support.size
-  live is_new_house = votes.is_empty() and rules.in_force.size + rules.lapsed.size + rules.retired.size + @stopped == 0
+  live is_new_house = votes.is_empty()
+    and rules.in_force.size + rules.lapsed.size + rules.retired.size + @stopped == 0
 
   <div class="prompts screen-only">
     if @to_cast > 0 {

@@ -99,8 +99,13 @@ pub view RenewalButton(rule: RuleView, links_to_vote: Bool = true) {
 
 pub view MotionLink(rule: RuleView) {
   motion = rule.open_motion else return
+
   <div class="row screen-only">
-    <a class="button small" href="/rules/{rule.id}" aria-label="{motion_name(motion)} is open: {rule.wording.title}">
+    <a
+      class="button small"
+      href="/rules/{rule.id}"
+      aria-label="{motion_name(motion)} is open: {rule.wording.title}"
+    >
       "{motion_name(motion)} is open"<Icon name={icons.arrow_right}/>
     </a>
   </div>

@@ -25,10 +25,10 @@ view RuleScreen(id: Text) at "/rules/{id}" in Shell {
     <div class="stack wording">
       <div class="row">
         <TopicLabel topic={@rule.wording.topic}/>
-        match (@rule.current, @rule.open_votes.first()) {
+        match (@rule.current, @rule.open_votes.size) {
           (some(current), _) => <StandingBadge rule={current}/>
-          (none, some(_)) => <span class="badge">"Proposed"</span>
-          (none, none) => <span class="badge">"Never passed"</span>
+          (none, 0) => <span class="badge">"Never passed"</span>
+          (none, _) => <span class="badge">"Proposed"</span>
         }
       </div>
       <h1>{@rule.wording.title}</h1>
@@ -98,7 +98,9 @@ view PastMotions(motions: [PastMotion], original: Wording) {
       for i, past in motions key motions.size - i {
         <li class="stack">
           <Verdict past={past.vote} motion={past.motion}/>
-          <small class="muted">"Proposed by {past.proposer} on {locale.date(past.proposed_on)}"</small>
+          <small class="muted">
+            "Proposed by {past.proposer} on {locale.date(past.proposed_on)}"
+          </small>
           <MotionText motion={past.motion} original={original}/>
           <Ballots past={past.vote} is_repeal={past.motion is :repeal(_)}/>
         </li>

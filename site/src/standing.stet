@@ -13,7 +13,8 @@ pub view TermPanel(rule: RuleView) {
     <p>{term_summary(rule)}</p>
     if rule.standing is :retired(_) {
       <small class="muted">"It's retired for good, whoever moves or votes."</small>
-    } else if rule.renewal is :not_due and rule.last_day.plus_days(1 - renewal_days) is some(due_on) {
+    } else if rule.renewal is :not_due
+        and rule.last_day.plus_days(1 - renewal_days) is some(due_on) {
       <small class="muted">"A vote to renew it can be called from {locale.date(due_on)}."</small>
     }
     if rule.standing is :voted_down(_) {

@@ -19,7 +19,9 @@ pub view VoteCard(open: VoteView, shows_wording: Bool = true) {
     </div>
     if shows_wording {
       <h3 class="rule-title"><a href="/rules/{open.count.rule_id}">{subject(open)}</a></h3>
-      if not open.wording.details.is_blank() and open.motion is not some(:amendment(_)) { <p class="typed">{open.wording.details}</p> }
+      if not open.wording.details.is_blank() and open.motion is not some(:amendment(_)) {
+        <p class="typed">{open.wording.details}</p>
+      }
     }
     if open.motion is some(motion) { <MotionText motion={motion} original={open.wording}/> }
     <small class="muted stakes">
