@@ -1,7 +1,7 @@
 # Notes
 
 ## Open questions
-None.
+- Should a replaced rule's words be refused as a new proposal while its replacement is in force? Today they're accepted and count as another rule, so the house can vote "Quiet from 10 pm" back in beside "Quiet from 11 pm".
 
 ## Rules that must always hold
 ### Who may see and do what
