@@ -47,7 +47,7 @@ Where the proofs stop:
 - They take Stet's store and sign-in on trust, including that changes happen one at a time, and they say nothing of a call that panics or a disk that fails.
 - "Today" is whatever the clock and the house's time zone give. Working that out is only tested. If the server's clock is set back, a rule can be in force before its term, or again after it.
 - They end at the server's answer, and leave out the order of its other lists, the book's other figures, looking up a name, and what a rule's own page and the open votes show.
-- They rely on a retired rule having nothing open, and on a motion's rule having passed. Both are part of a rule's type, which is checked on every call that closes a vote, and proved elsewhere.
+- They rely on a retired rule having nothing open, and on a motion's rule having passed. Both are part of a rule's type, which is checked on every call where it isn't proved, such as a close.
 - A version is a rule that an amendment made. Words that are copied into a new proposal are another rule, and nothing stops that from being in force beside a replacement.
 - That only an admin gives a role is checked by the store on every change, but isn't proved.
 - The store's rules are about changes. Rows that an earlier release saved aren't checked again.

@@ -96,7 +96,13 @@ export mutation close(steward: Staff, edit db: State, edit tx: Tx, seen: Seen<Co
         and seen.value.tally == vote.count(open.vote.ballots, (old db).resident_ids()))
   }
 
-  claim if succeeds { result == seen.value.tally.outcome() }
+  // The steward is told the outcome of that count, and the rule is retired just if it passed.
+  claim if succeeds {
+    result == seen.value.tally.outcome()
+      and db.saved_rule(seen.value.rule_id) is some(after)
+      and after.open_motion is none
+      and after.is_retired() == (result is :passed)
+  }
 
   // The store accepts every close. Its rules are proved from this claim, and not from the body.
   claim if succeeds {

@@ -102,6 +102,13 @@ export mutation close(steward: Staff, edit db: State, edit tx: Tx, seen: Seen<Co
   // The steward is told the outcome of that count.
   claim if succeeds { result == seen.value.tally.outcome() }
 
+  // That vote is then closed, and a motion on the rule is as it was.
+  claim if succeeds {
+    db.saved_rule(seen.value.rule_id) is some(after)
+      and after.open_vote is none
+      and identical(after.open_motion, (old db).saved_rule(seen.value.rule_id)?.open_motion)
+  }
+
   // The store accepts every close. Its rules are proved from these claims, and not from the body.
   claim if succeeds { db.book.differs_only_at(old db.book, seen.value.rule_id) }
   claim if succeeds {
