@@ -1,7 +1,7 @@
 # Notes
 
 ## Open questions
-- Should a replaced rule's words be refused as a new proposal while its replacement is in force? Today they're accepted and count as another rule, so the house can vote "Quiet from 10 pm" back in beside "Quiet from 11 pm".
+- Should "Call the coming votes" open a vote on a rule that's in force with more than 14 days left? The ticket asks for one on each rule that ends by the chosen day, but rule 8 forbids a vote that early, and by rule 10 it wouldn't renew the rule if it were closed that early. Today such a rule is skipped, and the page says from which day its vote can be called. That only happens if the chosen day is 14 or more days away.
 
 ## Rules that must always hold
 ### Who may see and do what
@@ -9,7 +9,7 @@
 |-|-|
 | A visitor | Create an account, sign in and reset their password |
 | Someone who hasn't been moved in, or has moved out | Change their own name and password. They see nothing of the house |
-| A resident | Read everything about the house but email addresses, propose a rule or a motion, withdraw their own, call a vote on a rule that is due, vote and comment |
+| A resident | Read everything about the house but email addresses, propose a rule or a motion, withdraw their own, call a vote on a rule that is due or all the coming votes at once, vote and comment |
 | A steward | Read everything, move people in and out, close votes, name the house and set its time zone, and invite or disable members. They propose, vote and comment only if they are a resident too |
 | An admin | Do what a steward does, and give roles |
 
@@ -41,6 +41,12 @@ A rule's own votes are its first one, its renewals and its fresh votes. A motion
 21. A motion and a rule's own vote never block each other. If the motion passes first, the other is closed in that step as "Overtaken", and gives no term. Nothing else is ever overtaken.
 22. A ballot, a close or a withdrawal that was meant for one vote never lands on another.
 
+### Calling the coming votes
+23. Any resident may call the coming votes for a day that isn't before the house's today. That takes up each rule in force whose last day is on or before that day, and each rule that needs a fresh vote. It leaves every other rule alone.
+24. Each of those gets an ordinary vote, called today by that resident, unless its own vote is open, its last own vote was rejected, or rule 8 doesn't allow one yet. A motion makes no difference. The resident is told of each, and why if it was skipped.
+25. Calling them never casts a ballot, and never changes a vote that's already open.
+26. Calling them twice, or from two screens at once, opens each vote only once, and only one caller is told that they opened it.
+
 ## Other rules that a user would notice
 - Days are counted in the house's time zone, which is UTC until a steward sets it. A month that starts on March 1 runs through March 31. One that starts on January 31 lapses on the last day of February.
 - Those who vote for a renewal or a confirmation are the rule's supporters at once, even if its term has yet to start.
@@ -58,14 +64,16 @@ A rule's own votes are its first one, its renewals and its fresh votes. A motion
 - Proposing a rule or a motion, or calling a vote, doesn't cast a ballot.
 - If the count changes while a steward is deciding, the vote stays open and they are shown the new count.
 - A renewal can't be withdrawn, so nobody can wipe out a vote that they are losing. One that fails can be called again.
+- The rule book offers residents "Call the coming votes", which isn't printed. Each time, its day starts at a week from the house's today. The answer lists the rules in the order that they were made, says so if no vote was opened, and links to the open votes.
+- That answer gives one reason for a skipped rule: the first that applies in rule 24. It doesn't name a rule that was voted down, which counts as lapsed. A rule that was rejected while in force, and has since lost its supporters, is skipped as rejected.
 - A proposal that fails or is withdrawn stays in the minutes, and can be copied into a new one.
 - The minutes have the latest day first. Within a day they go by rule, with its motions above its own votes, and not by the order of closing.
 - An amendment's words are compared letter for letter, so changing just a capital or a space counts. It may go back to the words of an earlier version.
-- An open motion is listed with the other open votes, and shows on its rule's card and page. The vote and the closing dialog say what would end and what would start, and an amendment shows the old words and the new.
+- An open motion is listed with the other open votes, and shows on its rule's card and page. Its heading has the rule's title in quotation marks, as in: Repeal of “Bins”. The vote and the closing dialog say what would end and what would start, and an amendment shows the old words and the new.
 - The closing dialog warns if closing would overtake the rule's own vote. Only the motion's own count can stop the close, so it goes ahead even if that other vote was called, changed or closed a moment before.
-- A motion stays on the page of the rule that it was made on, and the minutes list it under that rule's title. A rule that an amendment made has no comments or past votes at first, and was proposed by whoever proposed the amendment, on that day. The two pages link to each other.
+- A motion stays on the page of the rule that it was made on, and the minutes list it under that rule's title. An amendment's line also has the proposed title if that differs, whatever the outcome, and the search finds either. A rule that an amendment made has no comments or past votes at first, and was proposed by whoever proposed the amendment, on that day. The two pages link to each other.
 - The book lists a retired rule only under "Retired", with the latest day first, and within a day the newest rule first. That's folded away at first, and isn't printed. Its card and page say "Replaced" or "Repealed" with the day, even if it had been voted down.
-- A retired rule's page doesn't list supporters, since they no longer matter. Residents can still comment on it, and copy its words into a new proposal.
+- A retired rule's page doesn't list supporters, since they no longer matter. Residents can still comment on it, and copy its words into a new proposal, even while its replacement is in force. That counts as another rule.
 - On a phone, a rule's page has its open votes, then its term and supporters, and then its comments and past votes.
 - The Minutes screen also lists the moves: who, in or out, the day, and which steward recorded it. The latest comes first, also within a day. Inviting someone as living here is a move in, and withdrawing their invitation while they live here is a move out.
 - A move keeps the two names as they were when it was recorded. If one has changed since, today's is shown beside it.
