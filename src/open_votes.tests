@@ -109,7 +109,7 @@ test "an amendment shows both wordings, and what would end and start" with scena
     skip_to("04-12")
     tab = signed_in("di").open_tab("/votes")
     expect tab.texts(css(".vote .badge")) == ["Amendment"] and tab.texts(css("nav .badge")) == ["1"]
-    expect tab.texts(css(".vote h3")) == ["Amendment of {at_ten}"]
+    expect tab.texts(css(".vote h3")) == ["Amendment of “{at_ten}”"]
     expect tab.texts(css(".version > *"))
       == ["Old words", "Noise", at_ten, "New words", "Other", at_eleven, "Indoors."]
     tab.click("Mark the changes")
@@ -118,11 +118,11 @@ test "an amendment shows both wordings, and what would end and start" with scena
     effect: Text = "end “{at_ten}” for good, and start “{at_eleven}” as a new rule with 1 month, from Apr 12, 2027 through May 11, 2027."
     expect tab.texts(css(".stakes"))
       == ["Called by cy on Apr 10, 2027. Passing today would {effect}"]
-    tab.click("For: Amendment of {at_ten}")
+    tab.click("For: Amendment of “{at_ten}”")
     expect tab.texts(css(".tally p")) == ["3 for: bo, cy, di", "1 against: ann"]
 
     steward = signed_in("admin").open_tab("/votes")
-    steward.click("Close vote: Amendment of {at_ten}")
+    steward.click("Close vote: Amendment of “{at_ten}”")
     expect steward.texts(css("dialog .alert")) == ["It will pass. That will {effect}"]
     steward.click("Close the vote")
     expect steward.is_visible("The amendment passed, and the new rule is in force.")
@@ -146,10 +146,10 @@ test "a repeal and a renewal each have their own ballots, and the steward is war
       == "Called by di on May 20, 2027. Passing today would {effect}"
 
     steward = signed_in("admin").open_tab("/votes")
-    steward.click("Close vote: Repeal of {at_ten}")
+    steward.click("Close vote: Repeal of “{at_ten}”")
     expect steward.texts(css("dialog .alert"))
       == ["It will fail, since it needs more votes for than against. The rule stays as it is."]
-    tab.click("Repeal it: Repeal of {at_ten}")
+    tab.click("Repeal it: Repeal of “{at_ten}”")
     expect tab.texts(css(".vote .tally p")) == [
       "4 not voted: ann, bo, cy, di",
       "2 to repeal: cy, di",
@@ -157,7 +157,7 @@ test "a repeal and a renewal each have their own ballots, and the steward is war
       "1 not voted: bo",
     ]
     steward.reload()
-    steward.click("Close vote: Repeal of {at_ten}")
+    steward.click("Close vote: Repeal of “{at_ten}”")
     expect steward.texts(css("dialog .alert")) == [
       "It will pass. That will {effect}",
       "The rule's own vote is open too. It will be closed as “Overtaken”, and give no term.",
@@ -171,10 +171,10 @@ test "a repeal and a renewal each have their own ballots, and the steward is war
 test "only a motion's proposer is offered to withdraw it" with scenarios, test_tabs {
   play(() => {
     propose_as("di", quiet_hours("04-10"), :repeal(""))
-    expect not signed_in("ann").open_tab("/votes").is_visible("Withdraw: Repeal of {at_ten}")
+    expect not signed_in("ann").open_tab("/votes").is_visible("Withdraw: Repeal of “{at_ten}”")
     tab = signed_in("di").open_tab("/votes")
     expect tab.count(css(".reason")) == 0
-    tab.click("Withdraw: Repeal of {at_ten}")
+    tab.click("Withdraw: Repeal of “{at_ten}”")
     tab.click("Withdraw it")
     expect tab.is_visible("There's nothing to vote on right now.")
   })
