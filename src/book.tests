@@ -400,6 +400,15 @@ test "a replaced rule stays retired when its replacement lapses" with scenarios,
   })
 }
 
+test "a replaced rule's words can be voted back in beside its replacement" with scenarios {
+  play(() => {
+    carry(quiet_hours("04-10"), amendment(at_eleven))
+    _ = passed([signed_in("ann"), signed_in("bo")], at_ten)
+    expect signed_in("ann").send(Server.book.read()).in_force.map(it => it.wording.title)
+      == [at_eleven, at_ten]
+  })
+}
+
 test "a replacement is renewed as any new rule is" with scenarios {
   play(() => {
     id = amended()

@@ -18,6 +18,7 @@ pub data Minute {
   subject: Subject,
   number: Int,
   title: Text,
+  proposed_title: Text? = none,  // of an amendment, unless that's the same
   topic: Topic,
   closed_on: Date,
   outcome: Outcome,
@@ -64,6 +65,7 @@ spec fn Minute.matches_its_record(self, db: State) -> Bool {
   saved = db.saved_rule(@rule_id) else return false
   closed = @record_in(saved) else return false
   @title == saved.wording.title
+    and @has_its_proposed_title(saved)
     and @topic == saved.wording.topic
     and @closed_on == closed.closed_on
     and @outcome == closed.outcome
@@ -76,6 +78,13 @@ spec fn Minute.matches_its_record(self, db: State) -> Bool {
     } else {
       @months is none
     }
+}
+
+spec fn Minute.has_its_proposed_title(self, saved: Rule) -> Bool {
+  if @subject is not :amendment { return @proposed_title is none }
+  saved.closed_motions.get(@number - 1)?.motion is some(:amendment(proposed))
+    and (@proposed_title else @title) == proposed.title
+    and @proposed_title != some(@title)
 }
 
 spec fn times_listed(minutes: [Minute], id: Text, vote_id: VoteId) -> Int {
@@ -148,7 +157,12 @@ export query list(user: User, db: State) -> List<Minute> {
       }
 
       subject: Subject = if closed.motion is :repeal(_) { :repeal } else { :amendment }
-      minutes.push(Minute(rule_id, saved.wording, subject, i + 1, closed.vote))
+      var minute = Minute(rule_id, saved.wording, subject, i + 1, closed.vote)
+      if closed.motion is :amendment(proposed) and proposed.title != minute.title {
+        minute.proposed_title = proposed.title
+      }
+
+      minutes.push(minute)
     }
   }
 

@@ -9,6 +9,7 @@ import ./motions {
 }
 import ./moves { move_rows }
 import ./residents { four_residents, moved_in, record_move_in, record_move_out }
+import ./rule { Wording, wording }
 import ./voting { all_vote, close_vote, passed, proposed }
 
 test "the minutes have every closed vote, newest first" with scenarios, test_tabs {
@@ -104,10 +105,57 @@ test "the minutes have an amendment once, and the renewal that it overtook"
     carry(id, amendment(at_eleven))
     tab = signed_in("ann").open_tab("/minutes")
     expect tab.texts(css("#closed tbody td")).chunks(7).map(row => row.join(" | ")) == [
-      "{at_ten} | Noise | May 22, 2027 | Amendment: Passed | 3 | 0 | New rule: 1 month",
+      "{at_ten} Proposed title: “{at_eleven}” | Noise | May 22, 2027 | Amendment: Passed | 3 | 0 | New rule: 1 month",
       "{at_ten} | Noise | May 22, 2027 | Overtaken | 4 | 0 | None",
       "{at_ten} | Noise | Mar 20, 2027 | Passed | 2 | 0 | 2 months",
       "{at_ten} | Noise | Mar 1, 2027 | Passed | 2 | 0 | 1 month",
     ]
+  })
+}
+
+// On March 25, Cy has proposed these words for "Quiet". Returns its id.
+fn amending_quiet(words: Wording) -> Text {
+  (ann, bo, _, _) = four_residents()
+  (id, _) = (passed([ann, bo], "Quiet"), passed([ann, bo], "Bins"))
+  skip_to("03-25")
+  propose_as("cy", id, :amendment(words))
+  id
+}
+
+test "an amendment's line has both titles, however it ended, and a search finds either"
+    with scenarios, test_tabs {
+  play(() => {
+    id = amending_quiet(wording("Hush from 11 pm"))
+    tab = signed_in("ann").open_tab("/votes")
+    expect tab.texts(css(".vote h3")) == ["Amendment of “Quiet”"]
+
+    outcome = each(Outcome.passed, Outcome.rejected, Outcome.too_few_voted, Outcome.withdrawn)
+    if outcome is :passed { vote_on_motion(id, ["bo", "cy"]) }
+    if outcome is :rejected { vote_on_motion(id, [], no: ["ann", "di"]) }
+    if outcome is :withdrawn {
+      signed_in("cy").send(Server.motions.withdraw(id, 1))
+    } else {
+      expect close_motion_on(id) == outcome
+    }
+
+    tab.visit("/minutes")
+    (titles, both) =
+      (css("#closed tbody td:first-child"), "Quiet Proposed title: “Hush from 11 pm”")
+    expect tab.texts(titles) == [both, "Bins", "Quiet"]
+    tab.type(css("#closed input[type=search]"), "Quiet")
+    wait(1s)
+    expect tab.texts(titles) == [both, "Quiet"]
+    tab.type(css("#closed input[type=search]"), "11 pm")
+    wait(1s)
+    expect tab.texts(titles) == [both]
+  })
+}
+
+test "an amendment of just the details has its title once" with scenarios, test_tabs {
+  play(() => {
+    _ = close_motion_on(amending_quiet(Wording { ..wording("Quiet"), details: "Indoors." }))
+    tab = signed_in("ann").open_tab("/minutes")
+    expect tab.texts(css("#closed tbody tr:first-child td"))[..4].join(" | ")
+      == "Quiet | Noise | Mar 25, 2027 | Amendment: Too few voted"
   })
 }

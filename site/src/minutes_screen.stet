@@ -15,7 +15,7 @@ view MinutesScreen() at "/minutes" in Shell {
   live topics = Topic.all.map(it => FilterOption { value: it.name, label: topic_name(it) })
   live outcomes = Outcome.all.map(it => FilterOption { value: it.name, label: outcome_name(it) })
   live columns = [
-    column("title", "Rule", cell_class: "wrap"),
+    column("title", "Rule", cell_class: "wrap", also_shows: ["proposed_title"]),
     column("topic", "Topic", options: @topics),
     column("closed_on", "Closed"),
     column("outcome", "Result", options: @outcomes, also_shows: ["subject"]),
@@ -39,7 +39,7 @@ view MinutesScreen() at "/minutes" in Shell {
       <DataTable table={@table} label="Closed votes" empty="No vote has been closed yet.">
         view cell(minute, field) {
           match field {
-            "title" => <a class="row-link" href="/rules/{minute.rule_id}">{minute.title}</a>
+            "title" => <Titles minute={minute}/>
             "topic" => <TopicLabel topic={minute.topic}/>
             "closed_on" => "{locale.date(minute.closed_on)}"
             "outcome" => <Result minute={minute}/>
@@ -60,6 +60,15 @@ view MinutesScreen() at "/minutes" in Shell {
       <MoveList moves={@moved}/>
     </section>
   </main>
+}
+
+view Titles(minute: Minute) {
+  <div>
+    <a class="row-link" href="/rules/{minute.rule_id}">{minute.title}</a>
+    if minute.proposed_title is some(title) {
+      <div><small>"Proposed title: “{title}”"</small></div>
+    }
+  </div>
 }
 
 table motion_label(subject: Subject) -> Text? {
