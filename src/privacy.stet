@@ -1,7 +1,9 @@
 // Proves that an outsider learns nothing about the house. Nothing calls this code.
 import calls { CallError }
+import time { Date }
 import server/backend { Now, Tx, User }
 import ./book
+import ./coming_votes
 import ./comments
 import ./house
 import ./minutes
@@ -30,6 +32,7 @@ pub type Request =
   | propose(wording: Wording)
   | withdraw(id: Text)
   | call_vote(id: Text)
+  | call_coming_votes(ending_by: Date)
   | cast(id: Text, number: Int, choice: Choice)
   | amend(id: Text, wording: Wording)
   | repeal(id: Text, reason: Reason)
@@ -51,6 +54,7 @@ fn send(request: Request, user: User, edit db: State, edit tx: Tx) {
     :propose(wording) => _ = voting.propose(user, edit db, edit tx, wording)
     :withdraw(id) => voting.withdraw(user, edit db, edit tx, id)
     :call_vote(id) => voting.call_vote(user, edit db, edit tx, id)
+    :call_coming_votes(ending_by) => _ = coming_votes.call(user, edit db, edit tx, ending_by)
     :cast(id, number, choice) => voting.cast(user, edit db, id, number, choice)
     :amend(id, wording) => motions.amend(user, edit db, edit tx, id, wording)
     :repeal(id, reason) => motions.repeal(user, edit db, edit tx, id, reason)

@@ -4,6 +4,7 @@ import server/http
 import ./account
 import ./account_mail
 import ./book
+import ./coming_votes
 import ./comments
 import ./house
 import ./minutes
@@ -28,6 +29,7 @@ pub fn config() -> http.Config {
 pub fn add(edit router: backend.Router) {
   account.add_routes(edit router)
   book.add_routes(edit router)
+  coming_votes.add_routes(edit router)
   comments.add_routes(edit router)
   house.add_routes(edit router)
   minutes.add_routes(edit router)
