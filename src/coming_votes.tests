@@ -1,5 +1,6 @@
 import calls { Edit }
-import server/scenarios
+import test_tabs { BrowserTab, css }
+import server/scenarios { becomes_true, wait }
 import ./account { joined, signed_in }
 import ./book { terms_in_force }
 import ./house { Settings }
@@ -207,5 +208,129 @@ test "the steward, someone who has left and a stranger are refused" with scenari
     }
 
     expect now_open().is_empty()
+  })
+}
+
+// ## The page
+
+const day_label = "For rules that end by"
+
+fn choosing(day: Str, name: Str = "ann") -> BrowserTab {
+  tab = signed_in(name).open_tab("/")
+  tab.click("Call the coming votes")
+  tab.type(day_label, day)
+  tab
+}
+
+fn answer(tab: BrowserTab) -> List<Text> { tab.texts(css("dialog h2, dialog li")) }
+
+test "the day starts at a week from today, and the answer links to the open votes"
+    with scenarios, test_tabs {
+  play(() => {
+    _ = three_rules()
+    tab = choosing("2027-03-30")
+    tab.click("Call the votes")
+    expect answer(tab) == ["No votes were opened"] and tab.is_visible("See the open votes")
+    tab.click("Done")
+
+    tab.click("Call the coming votes")
+    tab.type(day_label, "2027-04-04")
+    tab.click("Cancel")
+    expect answer(tab).is_empty() and now_open().is_empty()
+
+    tab.click("Call the coming votes")
+    expect tab.value(day_label) == "2027-04-01"
+    tab.click("Call the votes")
+    expect answer(tab) == ["You opened 1 vote", "Quiet"]
+    tab.click("See the open votes")
+    expect tab.texts(css(".vote h3")) == ["Quiet"] and answer(tab).is_empty()
+  })
+}
+
+test "the page names the votes that it opened, whatever the network does"
+    with scenarios, test_tabs {
+  play(() => {
+    _ = three_rules()
+    tab = choosing("2027-04-04")
+    tab.set_network(each(:ok, :lost_request(1), :lost_reply(1), :repeat(5s)))
+    tab.click("Call the votes")
+    expect becomes_true(30s, () => answer(tab) == ["You opened 2 votes", "Quiet", "Bins"])
+    wait(45s)
+    expect now_open() == [anns_quiet, anns_bins]
+  })
+}
+
+test "pressing Escape doesn't lose an answer that's on its way" with scenarios, test_tabs {
+  play(() => {
+    _ = three_rules()
+    tab = choosing("2027-04-01")
+    tab.set_network(:late_request(5s))
+    tab.click("Call the votes")
+    tab.press("escape")
+    expect answer(tab) == ["Call the coming votes"]
+    wait(30s)
+    expect answer(tab) == ["You opened 1 vote", "Quiet"] and now_open() == [anns_quiet]
+  })
+}
+
+test "the page says which votes are already open, and when a rule will be due"
+    with scenarios, test_tabs {
+  play(() => {
+    _ = three_rules_after(quiet => bo_calls_and_backs(quiet))
+    (first, second) = (choosing("2027-04-04"), choosing("2027-04-19", name: "cy"))
+    first.click("Call the votes")
+    expect answer(first)
+      == ["You opened 1 vote", "Bins", "1 rule was skipped", "Quiet Its vote is already open."]
+    second.click("Call the votes")
+    expect answer(second) == [
+      "No votes were opened",
+      "3 rules were skipped",
+      "Quiet Its vote is already open.",
+      "Bins Its vote is already open.",
+      "Guests It isn't due yet. A vote can be called from Apr 6, 2027.",
+    ]
+  })
+}
+
+test "the page says that the house rejected a rule, whose card can still call a vote"
+    with scenarios, test_tabs {
+  play(() => {
+    _ = three_rules_after(quiet => reject(quiet))
+    tab = choosing("2027-04-04")
+    tab.click("Call the votes")
+    expect answer(tab) == [
+      "You opened 1 vote",
+      "Bins",
+      "1 rule was skipped",
+      "Quiet The house rejected it in its last vote.",
+    ]
+    tab.click("Done")
+    tab.click("Call a renewal vote: Quiet")
+    expect now_open() == [anns_quiet, anns_bins]
+  })
+}
+
+test "the form refuses yesterday, and then takes another day" with scenarios, test_tabs {
+  play(() => {
+    _ = three_rules()
+    tab = choosing("2027-03-24")
+    tab.click("Call the votes")
+    expect tab.is_visible("Choose today or a later day.") and now_open().is_empty()
+    tab.type(day_label, "2027-03-31")
+    tab.click("Call the votes")
+    expect answer(tab) == ["You opened 1 vote", "Quiet"]
+  })
+}
+
+test "only a resident is offered the button, and it isn't printed" with scenarios, test_tabs {
+  play(() => {
+    _ = three_rules()
+    record_move_out("di")
+    for name in ["admin", "di"] {
+      expect not signed_in(name).open_tab("/").is_visible("Call the coming votes")
+    }
+
+    tab = signed_in("ann").open_tab("/")
+    expect tab.count(css(".screen-only button", text: "Call the coming votes")) == 1
   })
 }

@@ -5,6 +5,7 @@ import locale
 import ../../src/account
 import ../../src/book { Book, RuleView }
 import ../../src/open_votes
+import ./coming_votes_dialog { ComingVotesDialog }
 import ./labels { length_name, retired_label, voted_down_label }
 import ./layout { Shell }
 import ./navigation { ProposeLink }
@@ -16,6 +17,7 @@ view BookScreen() at "/" in Shell {
   live me = await Server.account.me()
   live rules = await Server.book.read()
   live votes = await Server.open_votes.list()
+  var is_calling_votes = false
 
   <title>"{@rules.house_name}: house rules"</title>
   <main class="flow">
@@ -28,7 +30,12 @@ view BookScreen() at "/" in Shell {
         <button class="ghost wide-only" on.click={Window.print()}>
           <Icon name={icons.printer}/>"Print for the fridge"
         </button>
-        if @me.is_resident { <ProposeLink/> }
+        if @me.is_resident {
+          <button on.click={@is_calling_votes = true}>
+            <Icon name={icons.refresh_cw}/>"Call the coming votes"
+          </button>
+          <ProposeLink/>
+        }
       </div>
     </header>
     <Prompts me={@me} rules={@rules} votes={@votes}/>
@@ -41,6 +48,9 @@ view BookScreen() at "/" in Shell {
         <section class="stack"><h2>"How it works"</h2><HowItWorks/></section>
       </aside>
     </div>
+    if @is_calling_votes {
+      <ComingVotesDialog today={@rules.today} on.close={@is_calling_votes = false}/>
+    }
   </main>
 }
 
