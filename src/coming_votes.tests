@@ -9,7 +9,7 @@ import ./motions { amendment, carry, close_motion_on, propose_as, skip_to, vote_
 import ./open_votes
 import ./residents { four_residents, record_move_out }
 import ./term { date }
-import ./voting { all_vote, close_vote, passed, proposed }
+import ./voting { Timing, all_vote, close_vote, passed, proposed, race }
 
 // It's March 25. Returns the ids of Quiet, Bins and Guests, which run through March 31, April 4 and
 // April 19.
@@ -44,9 +44,10 @@ fn reject(id: Str) {
 
 // Returns what she's told.
 fn ann_calls(ending_by: Str) -> List<Text> {
-  report = signed_in("ann").send(Server.coming_votes.call(date(ending_by)))
-  report.map(it => "{it.title} {it.verdict.name}")
+  lines(signed_in("ann").send(Server.coming_votes.call(date(ending_by))))
 }
+
+fn lines(report: [ComingVote]) -> List<Text> { report.map(it => "{it.title} {it.verdict.name}") }
 
 // Each open vote or motion, with who has voted in it.
 fn now_open() -> List<Text> {
@@ -208,6 +209,44 @@ test "the steward, someone who has left and a stranger are refused" with scenari
     }
 
     expect now_open().is_empty()
+  })
+}
+
+// ## Acting at once
+
+test "of two residents who call the votes at once, one is told that they opened each" (
+  timing: Timing,
+) with scenarios {
+  set_time_limit(2m)
+  play(() => {
+    (quiet, _, _) = three_rules_after(id => bo_calls_and_backs(id))
+    calling = Server.coming_votes.call(date("2027-04-04"))
+    var requests = ["ann", "cy"].map(name => signed_in(name).new_call(calling))
+    requests.push(signed_in("di").new_call(Server.voting.cast(quiet, 2, :no)))
+    replies = race(requests, timing)
+    expect replies.all(reply => reply.status() == 200)
+    told = replies[..2].map(reply => {
+      [0, 1].map(i => "{reply.text_at("{i}.title")} {reply.text_at("{i}.verdict")}").join(", ")
+    })
+
+    expect told.sorted()
+      == ["Quiet already_open, Bins already_open", "Quiet already_open, Bins opened"]
+    opener = if told[0].ends_with("opened") { "ann" } else { "cy" }
+    expect now_open() == ["Quiet by bo on 2027-03-22 [bo, di]", "Bins by {opener} on 2027-03-25 []"]
+  })
+}
+
+test "the votes open together and once, even if the server crashes or its disk fails"
+    with scenarios {
+  set_time_limit(2m)
+  play(() => {
+    _ = three_rules()
+    calling = Server.coming_votes.call(date("2027-04-04"))
+    same_call = signed_in("ann").with_header("idempotency-key", "calling")
+    _ = simulate(() => same_call.post_call(calling))
+    expect now_open().is_empty() or now_open() == [anns_quiet, anns_bins]
+    expect lines(same_call.send(calling)) == ["Quiet opened", "Bins opened"]
+    expect now_open() == [anns_quiet, anns_bins]
   })
 }
 
