@@ -6,6 +6,7 @@ import time { Date }
 import server/scenarios { Reply, day, kill, move_clock, start }
 import ./account { signed_in }
 import ./book
+import ./coming_votes
 import ./house { Settings }
 import ./main { play }
 import ./minutes
@@ -31,9 +32,13 @@ table Gap   | days: Int {
   year      | 365
 }
 
+// The day that's chosen for the coming votes, from yesterday to past the end of a new term.
+type DaysAhead = Int where -1 <= it <= 32
+
 type Step =
   | move(Person)  // out if they live here, and otherwise in
   | call(Person, Which)
+  | call_coming(Person, DaysAhead)
   | cast(Person, Which, Choice)
   | close(Which)
   | all_back(Which)    // Everyone tries to call a vote and votes yes, and it's closed.
@@ -60,6 +65,7 @@ data ModelRule {
   supporters: List<Person> = [],
   voted_down_on: Date? = none,
   is_open: Bool = true,
+  was_rejected: Bool = false,
   ballots: Map<Person, Choice> = Map(),
   minutes: List<Text> = [],
   motion: ModelMotion? = none,
@@ -89,6 +95,30 @@ fn Model.call(edit self, person: Person, which: Which) -> Bool {
   if not @residents.has(person) or rule.is_open or rule.months == 0 or not is_due { return false }
   @rules[which] = ModelRule { ..rule, is_open: true, ballots: Map() }
   true
+}
+
+// Returns what that resident is told.
+fn Model.call_coming(edit self, person: Person, ending_by: Date) -> List<Text> {
+  var told = List<Text>()
+  for which in 0..=1 {
+    rule = copy @rules[which]
+    if rule.months == 0 { continue }
+    is_ending = @heading(rule) == "in force" and time.days_between(ending_by, rule.lapses) <= 1
+    if not is_ending and @heading(rule) != "fresh vote" { continue }
+    verdict = if rule.is_open {
+      "already_open"
+    } else if rule.was_rejected {
+      "rejected"
+    } else if @call(person, which) {
+      "opened"
+    } else {
+      "not_due"
+    }
+
+    told.push("{rule.title} {verdict}")
+  }
+
+  told
 }
 
 // Who is for it, how many are against, and what that comes to.
@@ -125,6 +155,7 @@ fn Model.close(edit self, which: Which) -> Outcome {
 
   if outcome is :rejected and lacks_supporters { rule.voted_down_on = @today }
   rule.is_open = false
+  rule.was_rejected = outcome is :rejected
   granted = if outcome is :passed { rule.months } else { 0 }
   rule.minutes.push("{@today} {outcome.name} {backers.size} to {against} for {granted} {confirms}")
   outcome
@@ -183,6 +214,17 @@ fn take_step(edit model: Model, step: Step) {
     :call(person, which) => {
       reply = signed_in(person.name).post_call(Server.voting.call_vote(model.rules[which].id))
       expect_accepted(reply, model.call(person, which))
+    }
+    :call_coming(person, days) => {
+      ending_by = model.today.plus_days(days) else never
+      (caller, calling) = (signed_in(person.name), Server.coming_votes.call(ending_by))
+      if days < 0 or not model.residents.has(person) {
+        return expect_accepted(caller.post_call(calling), false)
+      }
+
+      expected = model.call_coming(person, ending_by)
+      expect caller.send(calling).map(it => "{it.title} {it.verdict.name}").sorted()
+        == expected.sorted()
     }
     :cast(person, which, choice) => {
       edit rule = model.rules[which]
@@ -294,6 +336,11 @@ fn expect_agreement(model: Model) {
     expect on_it.filter(it => it.subject is :rule).map(line) == rule.minutes
     expect on_it.filter(it => it.subject is not :rule).map(it => "{it.subject.name} {line(it)}")
       == rule.motion_minutes
+    for minute in on_it {
+      proposed_title: Text? = if minute.subject is :amendment { "{rule.title}!" } else { none }
+      expect minute.proposed_title == proposed_title
+    }
+
     expect open.count(it => it.count.rule_id == rule.id)
       == Int(rule.is_open) + Int(rule.motion is not none)
   }
@@ -358,4 +405,17 @@ test "the server agrees with the model on a rule that's voted down, amended and 
   repealed: List<Step> = [:call(:cy, 0), :cast(:bo, 0, :no), :all_move(0, :repeal, :yes)]
   too_late: List<Step> = [:move(:ann), :restart, :all_back(0), :all_move(0, :amendment, :yes)]
   play_history(voted_down + amended + repealed + too_late)
+}
+
+test "the server agrees with the model when the coming votes are called after every step"
+    with scenarios {
+  set_time_limit(2m)
+  coming_due: List<Step> = [:all_back(0), :wait(:thirteen), :all_back(1), :wait(:fortnight)]
+  voted_on: List<Step> = [:close(0), :all_reject(0), :all_move(1, :amendment, :yes)]
+  ending: List<Step> = [:move(:ann), :move(:bo), :all_reject(1), :wait(:month), :move(:cy)]
+  play_history((coming_due + voted_on + ending).flat_map(it => [
+    it,
+    :call_coming(:cy, 3),
+    :call_coming(:cy, 32),
+  ]))
 }
