@@ -14,6 +14,7 @@ pub view ComingVotesDialog(today: Date, on.close) {
     <Report report={report} on.close={on.close()}/>
   } else {
     <dialog.Dialog aria-label="Choose a day" on.close={on.close()}>
+      // allow(unchecked-edit): the day is only a suggestion, and replaces nothing that's saved.
       <form data-never-store="" on.submit={@report = await Server.coming_votes.call(form)}>
         <h2>"Call the coming votes"</h2>
         <Field
@@ -47,7 +48,9 @@ view Report(report: [ComingVote], on.close) {
   <dialog.Dialog aria-label={@heading} on.close={on.close()}>
     <div class="stack">
       <h2 tabindex="-1" autofocus>{@heading}</h2>
-      if report.is_empty() { <p>"No rule in force ends by that day, and none needs a fresh vote."</p> }
+      if report.is_empty() {
+        <p>"No rule in force ends by that day, and none needs a fresh vote."</p>
+      }
       if not @opened.is_empty() { <Rules rules={@opened}/> }
       if not @skipped.is_empty() {
         <h2>"{@skipped.size.with_noun("rule was", "rules were")} skipped"</h2>
@@ -55,7 +58,9 @@ view Report(report: [ComingVote], on.close) {
       }
       <div class="row">
         <button class="end" on.click={on.close()}>"Done"</button>
-        <a class="button primary" href="/votes">"See the open votes"<Icon name={icons.arrow_right}/></a>
+        <a class="button primary" href="/votes">
+          "See the open votes"<Icon name={icons.arrow_right}/>
+        </a>
       </div>
     </div>
   </dialog.Dialog>
