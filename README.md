@@ -1,6 +1,6 @@
 # House Rules That Expire
 
-A rule book for one shared home. Housemates propose rules, talk them over and vote. A steward keeps the list of residents and closes each vote. A new rule lasts a month, each renewal doubles that up to a year, and a rule comes up early if half of its supporters move out. The house can also vote on a motion to amend or repeal a rule, which retires it for good. NOTES.md has the rules in full.
+A rule book for one shared home. Housemates propose rules, talk them over and vote. A steward keeps the list of residents and closes each vote. A new rule lasts a month, each renewal doubles that up to a year, and a rule comes up early if half of its supporters move out. Before a house meeting, a resident can call all the coming votes in one go. The house can also vote on a motion to amend or repeal a rule, which retires it for good. NOTES.md has the rules in full.
 
     ADMIN_EMAIL=you@example.com ADMIN_PASSWORD=choose-your-own stet run --watch
 
@@ -30,10 +30,12 @@ Stewards are trusted: they decide who lives here and when a vote ends. By moving
 
 These are proved of the server's answers:
 - The rule book lists each rule that has passed exactly once, in its own words, under the heading for where it stands today. One that was voted down is with the lapsed ones, and has that day. One that's retired is only under "Retired".
-- The minutes list each closed vote exactly once, as it was recorded, and say of a motion whether it was an amendment or a repeal.
+- The minutes list each closed vote exactly once, as it was recorded, and say of a motion whether it was an amendment or a repeal. An amendment has its proposed title too, just if that differs.
 - The list of moves has each saved move as it was recorded, and no more entries than that, with the latest first. Just those who may read the minutes can read it.
 - Any resident can propose a rule, call a vote on one that's due and has none open, and vote while it's open. Each is saved as they sent it. A steward can close an open vote exactly when its count is the one that they saw, and is told that count's outcome.
 - The same goes for a motion, which any resident can propose on a rule that has passed, isn't retired and has none open, unless it's an amendment that changes nothing. A ballot or a close lands only on the vote that it names.
+- Any resident, and nobody else, can call the coming votes for today or a later day. That opens an ordinary vote on just the rules in force that end by that day and those that need a fresh vote, except one whose own vote is open, whose last own vote was rejected, or that's in force with more than 14 days left. The answer names each of those rules once, and says truly that its vote was opened, or why not.
+- Calling them casts no ballot, and changes no vote or motion that's open. So a second call can't open a vote again while it's open, and isn't told that it did.
 - After a move that's accepted, that person lives here or doesn't, as the steward said, and nobody else has moved.
 - Someone who is neither a resident nor a steward is refused the book, votes, motions, minutes, moves, comments and settings, in the same words whatever the house has saved. That covers the calls listed in src/privacy.stet. For any call that's added later, it's only proved that they can't get the `Viewer` that it takes to read a saved rule, ballot, move or comment.
 
@@ -46,14 +48,14 @@ These are proved of the functions that those rest on:
 Where the proofs stop:
 - They take Stet's store and sign-in on trust, including that changes happen one at a time, and they say nothing of a call that panics or a disk that fails.
 - "Today" is whatever the clock and the house's time zone give. Working that out is only tested. If the server's clock is set back, a rule can be in force before its term, or again after it.
-- They end at the server's answer, and leave out the order of its other lists, the book's other figures, looking up a name, and what a rule's own page and the open votes show.
+- They end at the server's answer, and leave out the order of its other lists, the book's other figures, which reason a skipped rule gets if several apply, looking up a name, and what a rule's own page and the open votes show.
 - They rely on a retired rule having nothing open, and on a motion's rule having passed. Both are part of a rule's type, which is checked on every call where it isn't proved, such as a close.
 - A version is a rule that an amendment made. Words that are copied into a new proposal are another rule, and nothing stops that from being in force beside a replacement.
 - That only an admin gives a role is checked by the store on every change, but isn't proved.
 - The store's rules are about changes. Rows that an earlier release saved aren't checked again.
 
 ## What's only tested
-`stet test` covers the rest: each screen's figures and lists, the house's time zone, accounts and roles, that moves, withdrawals and comments are accepted, and that a late withdrawal doesn't land on the next motion. It tests that no reply tells an outsider who lives here, or anyone but a steward an email address, and compares the whole server with a plain model on generated histories. It also closes renewals from stale screens, through lost replies, crashes and restarts, and from several stewards at once, closes an amendment through crashes and at the same moment as a renewal, and records one move through crashes and from several stewards at once. With `--thorough`, each race gets about 200 runs with generated timings, which is a sample of the orders. `stet test --scripts` opens the built server in Chromium. The layout and the printed page were only looked at.
+`stet test` covers the rest: each screen's figures and lists, searching the minutes, the house's time zone, accounts and roles, that moves, withdrawals and comments are accepted, and that a late withdrawal doesn't land on the next motion. It tests that no reply tells an outsider who lives here, or anyone but a steward an email address, and compares the whole server with a plain model on generated histories. It also closes renewals from stale screens, through lost replies, crashes and restarts, and from several stewards at once, closes an amendment through crashes and at the same moment as a renewal, records one move through crashes and from several stewards at once, and calls the coming votes through lost replies and crashes and from two residents at once. With `--thorough`, each race gets about 200 runs with generated timings, which is a sample of the orders. `stet test --scripts` opens the built server in Chromium. The layout and the printed page were only looked at.
 
 ## Finding your way
 - src/term.stet, vote.stet, motion.stet and rule.stet are the rules, as plain functions.
@@ -64,6 +66,8 @@ Where the proofs stop:
 Stet's pages are experimental, and `stet doc KNOWN.pages` lists their known bugs.
 
 **There's no rate limit.** Anyone may create an account, and nothing limits how fast an account calls the server, or how much a resident proposes or comments. So strangers can fill the log and much of the memory. If they can reach the server, put it behind a proxy that limits requests.
+
+The coming votes are called in one change, and the store lets a change write 64 MiB. That was enough for 5,000 rules with the longest texts and one amendment each, but not for 8,000. Past that, the call is refused and opens nothing, and each rule's card still works.
 
 For a hosting service, run `stet release --verify --target x86_64-linux-gnu` and then `stet deploy docker`, which adds a Dockerfile and out/backup. Ship everything in out/, and give it these settings. `stet doc DEPLOY BACKUPS` has the rest.
 - HOST=0.0.0.0 serves other machines, and PORT is 8080 by default. HOSTS lists the names that people call it by, separated by commas, such as notes.example.com or a router's nas.lan or nas.fritz.box. The server refuses any other, apart from an address or a local name such as localhost.
