@@ -9,53 +9,54 @@ Open http://127.0.0.1:8081 and sign in as that admin, who is also the first stew
 Stewards are trusted: they decide who lives here and when a vote ends. By moving people out and back, a steward can pass a rule that the house is against, but the minutes then show each move, and how many ballots weren't counted. Admins give roles, and can demote or disable each other.
 
 ## What's proved
-`stet prove` shows that no mutation can break these, and the store also checks them on every change:
+The proofs are about the server. The page, including what it sends when a button is pressed, is only tested. Below, a rule's *own votes* are its first vote, its renewals and its fresh votes, and a *motion* is a vote to amend or repeal it.
+
+`stet prove` shows that no request can break these, and the server also checks them before it saves any change:
 - Only current residents propose a rule or a motion, open a vote, cast a ballot or comment, each in their own name. Nobody changes another's ballot or deletes another's comment.
 - Only a steward changes who lives here, the house's settings or someone else's name.
 - Every change to who lives here adds exactly one entry to the list of moves, with who, in or out, the day and the steward. Nothing else adds one, and none is altered or removed.
 - Once a rule has been proposed, no change of time zone turns the house's date back.
 - Only a steward closes a vote. The exception is a resident withdrawing their own proposal or motion, and nobody withdraws a renewal.
-- Each new term uses up an open vote that passed, and its supporters are the residents who voted for it.
+- A rule gets a new term only when an open vote passes, and no vote gives two. Its supporters are the residents who voted for it.
 - A first term is one month, and each renewal doubles it, up to a year.
 - A rule's own vote that passes with more than 14 days left keeps the term's length and dates. A renewal in a term's last 14 days starts when that term ends, and any other term starts that day.
 - Whoever moves and however often the house votes, no term starts before the one before it has run out.
 - A rule is voted down exactly when its own vote is rejected while it's out of force for want of supporters. It's then out of force, whoever moves, until it passes a vote.
 - A renewal can't be called on a rule that's in force until its last 14 days.
 - A rule is retired exactly when a motion on it passes, and only once. It's then never in force again and has no open vote, whoever moves or votes.
-- An amendment takes effect whole or not at all. The change that retires the old rule adds one new rule, in the words that were voted on, with one month from that day. No other change adds a version, so two are never in force together.
+- An amendment takes effect whole or not at all: the old rule is retired just as one new rule is added, so the two are never in force together. The vote's record has the words that were voted on, who voted for them, and a term of one month from that day. **Copying those into the new rule isn't proved,** so what this list says of a first term and its supporters doesn't cover that rule.
 - A motion that fails or is withdrawn leaves the rule's term, its supporters and its own vote as they were.
 - A rule's own vote is closed as overtaken exactly when a motion passes while it's open, and gives no term.
-- A closed vote's record has the current residents' ballots, their outcome unless it was withdrawn or overtaken, each voter who wasn't counted because they had moved out, the term that it gave, whether that was unchanged, and who closed it on which day.
+- A closed vote's record has the current residents' ballots, and the outcome that they give unless it was withdrawn or overtaken. It also has each voter who wasn't counted because they had moved out, the term that it gave, whether that was unchanged, and who closed it on which day.
 - A rule's words, a motion's words and closed votes never change, and nobody's name is removed. People can still change their names, and past votes then show the new ones.
 
 These are proved of the server's answers:
-- The rule book lists each rule that has passed exactly once, in its own words, under the heading for where it stands today. One that was voted down is with the lapsed ones, and has that day. One that's retired is only under "Retired".
-- The minutes list each closed vote exactly once, as it was recorded, and say of a motion whether it was an amendment or a repeal. An amendment has its proposed title too, just if that differs.
-- The list of moves has each saved move as it was recorded, and no more entries than that, with the latest first. Just those who may read the minutes can read it.
+- The rule book lists each rule that has passed exactly once, in its own words, under the heading for where it stands today. One that was voted down is with the lapsed ones, and has that day. One that's retired is only under "Retired". The term's length and dates and the supporters that the book shows are only tested.
+- The minutes list each closed vote exactly once, as it was recorded, and say of a motion whether it was an amendment or a repeal. An amendment has its proposed title too, where that differs.
+- The list of moves has each move as it was recorded, and nothing else, with the latest first. Only residents and stewards can read it.
 - Any resident can propose a rule, call a vote on one that's due and has none open, and vote while it's open. Each is saved as they sent it. A steward can close an open vote exactly when its count is the one that they saw, and is told that count's outcome.
 - The same goes for a motion, which any resident can propose on a rule that has passed, isn't retired and has none open, unless it's an amendment that changes nothing. A ballot or a close lands only on the vote that it names.
-- Any resident, and nobody else, can call the coming votes for today or a later day. That opens an ordinary vote on just the rules in force that end by that day and those that need a fresh vote, except one whose own vote is open, whose last own vote was rejected, or that's in force with more than 14 days left. The answer names each of those rules once, and says truly that its vote was opened, or why not.
+- Any resident, and nobody else, can call the coming votes for today or a later day. That opens a vote on each rule in force that ends by that day, on each that needs a fresh vote, and on no other. It skips one whose own vote is open, whose last own vote was rejected, or that's in force with more than 14 days left. The answer names each of those rules once, and says truly that its vote was opened, or why not.
 - Calling them casts no ballot, and changes no vote or motion that's open. So a second call can't open a vote again while it's open, and isn't told that it did.
-- After a move that's accepted, that person lives here or doesn't, as the steward said, and nobody else has moved.
-- Someone who is neither a resident nor a steward is refused the book, votes, motions, minutes, moves, comments and settings, in the same words whatever the house has saved. That covers the calls listed in src/privacy.stet. For any call that's added later, it's only proved that they can't get the `Viewer` that it takes to read a saved rule, ballot, move or comment.
+- After a move that's accepted, that person lives here or doesn't, as the steward said, and nobody else has moved. For a move that's made by sending or withdrawing an invitation, that's only tested.
+- Someone who is neither a resident nor a steward is refused the book, votes, motions, minutes, moves, comments and settings, in the same words whatever the house has saved. Keeping the list of housemates from them is only tested. A call that's added later is covered once it's listed in src/privacy.stet.
 
-These are proved of the functions that those rest on:
+These are proved of how the server counts a vote and works out where a rule stands:
 - A rule is in force exactly when it hasn't been voted down or retired, its term hasn't run out, and more than half of its supporters live here.
-- The description of a rule that the screens share has its saved term's length, first day and last day.
 - Closing a vote that's already closed changes nothing. A rule that has just passed is in force, and a renewal never brings its end closer.
 - Just the current residents' ballots are counted, each once. A vote passes exactly when at least half of them voted and more were for it than against.
 
 Where the proofs stop:
 - They take Stet's store and sign-in on trust, including that changes happen one at a time, and they say nothing of a call that panics or a disk that fails.
 - "Today" is whatever the clock and the house's time zone give. Working that out is only tested. If the server's clock is set back, a rule can be in force before its term, or again after it.
-- They end at the server's answer, and leave out the order of its other lists, the book's other figures, which reason a skipped rule gets if several apply, looking up a name, and what a rule's own page and the open votes show.
-- They rely on a retired rule having nothing open, and on a motion's rule having passed. Both are part of a rule's type, which is checked on every call where it isn't proved, such as a close.
-- A version is a rule that an amendment made. Words that are copied into a new proposal are another rule, and nothing stops that from being in force beside a replacement.
+- They leave out what a rule's own page and the open votes show, the order of any list but the moves, which reason a skipped rule gets if several apply, and looking up a name.
+- They rely on a retired rule having nothing open, and on a motion's rule having passed. Where that isn't proved, as in closing a vote, it's checked on every call.
+- A retired rule's words can be proposed again. That makes another rule, which can be in force beside the old one's replacement.
 - That only an admin gives a role is checked by the store on every change, but isn't proved.
-- The store's rules are about changes. Rows that an earlier release saved aren't checked again.
+- The first list is about changes, so data that an earlier release saved isn't checked again.
 
 ## What's only tested
-`stet test` covers the rest: each screen's figures and lists, searching the minutes, the house's time zone, accounts and roles, that moves, withdrawals and comments are accepted, and that a late withdrawal doesn't land on the next motion. It tests that no reply tells an outsider who lives here, or anyone but a steward an email address, and compares the whole server with a plain model on generated histories. It also closes renewals from stale screens, through lost replies, crashes and restarts, and from several stewards at once, closes an amendment through crashes and at the same moment as a renewal, records one move through crashes and from several stewards at once, and calls the coming votes through lost replies and crashes and from two residents at once. With `--thorough`, each race gets about 200 runs with generated timings, which is a sample of the orders. `stet test --scripts` opens the built server in Chromium. The layout and the printed page were only looked at.
+`stet test` covers the rest: each screen's figures and lists, searching the minutes, the house's time zone, accounts and roles, that moves, withdrawals and comments are accepted, and that a late withdrawal doesn't land on the next motion. It tests that no reply tells an outsider who lives here, or anyone but a steward an email address, and compares the whole server with a plain model on generated histories. It also closes renewals from stale screens, through lost replies, crashes and restarts, and from several stewards at once, closes an amendment through crashes and at the same moment as a renewal, records one move through crashes and from several stewards at once, and calls the coming votes through lost replies and crashes and from two residents at once. With `--thorough`, each race gets about 200 runs with generated timings, which is a sample of the orders. `stet test --scripts` opens the built server in Chromium. The layout and the printed page were only looked at. The title, term and supporters of a rule that an amendment makes are tested, but no test checks that it gets the amendment's details.
 
 ## Finding your way
 - src/term.stet, vote.stet, motion.stet and rule.stet are the rules, as plain functions.
