@@ -43,3 +43,39 @@ I put these slips into a scratch copy, and `stet prove` still passed. The commit
 - The rule that an amendment makes got 12 months, no supporters and no details. The tests catch a wrong term. **With just the details dropped, all 199 tests passed too.**
 - An invitation moved in the people who don't live here, and withdrawing one moved nobody out. The tests catch that.
 - The rule book showed a wrong length and last day for every rule. The tests catch that.
+
+## 2027-01-08, second review, of b92dfc0
+One new bug, in the page, and none in the server. The code hasn't changed since the review above, so its bug is still open. This one looked mostly at accounts, settings, forms and the data folder.
+
+### Bug: typing a city doesn't find its time zone
+**Input.** A steward opens Settings, which a new house prompts them to do. Under "Time zone" it says "Type the nearest large city to find yours." They type "Berlin".
+
+**Right answer.** The list narrows to Europe/Berlin, or moves to it, as the screen promises. The zone decides when every term ends.
+
+**What it did.** The list kept all 598 zones and stayed at the top, on Africa/Abidjan. Europe/Berlin was the 434th. "New York" and "Europe/Ber" did the same. Save then says "Choose one of the options.", and the house stays on UTC. Pressing Down and Enter to take the first suggestion, and then Save, saved Africa/Abidjan. The only ways through are to scroll, or to know the zone's whole name and type that. The test in src/house.tests that types "Berlin" passes all the same.
+
+I saw it with the built server in Chromium, and in this scene, which prints 598 and then saves Africa/Abidjan:
+
+```sh
+stet eval src/main.stet <<'EOF'
+import ./account { signed_in }
+import test_tabs { css }
+tab = signed_in("admin").open_tab("/settings"); tab.type("Time zone", "Berlin"); tab.count(css("[role=option]"))
+  tab.press("ArrowDown"); tab.press("Enter"); tab.click("Save")
+EOF
+```
+
+### For the owner to decide
+These are besides the eight above. NOTES.md allows each. I tried each, and it could hurt someone.
+1. **A steward can keep opponents from voting, and leave no trace in the minutes.** In a house of five, the steward disabled two residents' accounts, closed a proposal at 2 for and 1 against, and enabled them again. It passed. Unlike a move, that isn't listed, and nobody is shown as not counted.
+2. **A steward who has moved out keeps all their powers.** One moved themselves back in, moved the other four out and disabled their accounts, which left no rule in force. Only an admin can take the role away.
+3. **Nobody can delete a former resident's comment.** Di wrote a door code in one and moved out. Both she and the admin were then refused, so every later resident can read it unless she's moved back in to delete it.
+4. **Winning a renewal can end a rule early.** Ann and Bo passed a rule for March. On March 20 it was renewed with Cy for it and Di abstaining, and Cy then moved out. It was out of force at once, though March wasn't over and both Ann and Bo still lived here.
+5. **Abstentions alone can vote a rule down.** A fresh vote with two abstentions and nobody against closed as Rejected. So the rule stays out even if its supporter moves back.
+
+### What I tried
+- **Accounts:** joining with an invited address, and links that were expired, replaced or withdrawn. Also inviting odd addresses, a steward acting on an invited admin, being demoted, disabled or moved with a screen open, and 60 rounds of two admins demoting each other at once.
+- **Forms:** a reload, Back and an ended session in the middle of typing, someone else signing in there, typing while a comment is being sent, and double presses on "Move in".
+- **Chromium:** script tags in titles, details and names on a server-drawn screen, unchanged amendments with line breaks, the marked changes of eight amendments, bad addresses, and browsers in far time zones.
+- **The built server:** a journal that was cut short, corrupted or missing, and a second server on the same folder, all of which it refuses. Also a linked folder, wrong admin and mail settings, a dead mail relay, and an upgrade from the release before motions with a page left open. I didn't try `stet release` or a backup.
+- **The minutes' search** finds accented and Cyrillic titles, but gives "No results" for "1 month" or "not counted", though a line shows those words. Only titles are promised, so I don't count that as a bug.
