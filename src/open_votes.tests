@@ -1,10 +1,11 @@
-import test_tabs { css }
-import server/scenarios { becomes_true, day, wait }
+import test_tabs { BrowserTab, css }
+import server/scenarios { becomes_true, day, set_disk_fault, wait }
 import ./account { signed_in }
 import ./main { play }
 import ./motions { amendment, at_eleven, at_ten, propose_as, quiet_hours, skip_to, vote_on_motion }
-import ./residents { moved_in, record_move_out }
-import ./voting { all_vote, passed, proposed }
+import ./residents { four_residents, moved_in, record_move_out }
+import ./rule_page
+import ./voting { all_vote, close_vote, passed, proposed }
 
 test "a resident votes and changes their mind, and the count follows" with scenarios, test_tabs {
   play(() => {
@@ -177,5 +178,87 @@ test "only a motion's proposer is offered to withdraw it" with scenarios, test_t
     tab.click("Withdraw: Repeal of “{at_ten}”")
     tab.click("Withdraw it")
     expect tab.is_visible("There's nothing to vote on right now.")
+  })
+}
+
+// ## On a bad connection
+
+// "Drums" is open, with Bo for it and Cy against. Returns its id, and Ann's tab.
+fn drums_tied() -> (Text, BrowserTab) {
+  (ann, bo, cy, _) = four_residents()
+  id = proposed(bo, "Drums")
+  all_vote([bo], id, :yes)
+  all_vote([cy], id, :no)
+  (id, ann.open_tab("/votes"))
+}
+
+fn press_in_turn(tab: BrowserTab, buttons: [Text]) {
+  for button in buttons {
+    tab.click(button)
+    wait(2s)
+  }
+}
+
+fn shown_ballots(tab: BrowserTab) -> List<Text> { tab.texts(css(".ballot [aria-pressed=true]")) }
+
+fn close_with_count(id: Str) -> (Outcome, Voters) {
+  (close_vote(id), signed_in("admin").send(Server.rule_page.read(id)).past_votes[0].voters)
+}
+
+test "the last press counts, if there's no connection or each call takes five seconds"
+    with scenarios, test_tabs {
+  play(() => {
+    (id, tab) = drums_tied()
+    (is_offline, ends_for) = (each(true, false), each(true, false))
+    labels: List<Text> = if ends_for {
+      ["For", "Against", "For"]
+    } else {
+      ["Against", "For", "Abstain", "Against"]
+    }
+
+    if is_offline { tab.set_network(:offline) } else { set_disk_fault(:slow(5s)) }
+    press_in_turn(tab, labels.map(label => "{label}: Drums"))
+    tab.set_network(:ok)
+    wait(1m)
+    set_disk_fault(:ok)
+    expect shown_ballots(tab) == [if ends_for { "For" } else { "Against" }]
+    (outcome, voters) = close_with_count(id)
+    expect (outcome, voters.yes.size, voters.no.size)
+      == if ends_for { (Outcome.passed, 2, 1) } else { (Outcome.rejected, 1, 2) }
+  })
+}
+
+test "presses on a repeal and on a proposal each end as their last" with scenarios, test_tabs {
+  play(() => {
+    (ann, bo, _, _) = four_residents()
+    propose_as("bo", passed([ann, bo], "Quiet"), :repeal(""))
+    _ = proposed(bo, "Drums")
+    tab = ann.open_tab("/votes")
+    tab.set_network(:offline)
+    repeal = "Repeal of “Quiet”"
+    press_in_turn(tab, [
+      "Keep it: {repeal}",
+      "For: Drums",
+      "Repeal it: {repeal}",
+      "Keep it: {repeal}",
+    ])
+    tab.set_network(:ok)
+    wait(1m)
+    expect shown_ballots(tab) == ["Keep it", "For"]
+    expect ann.send(Server.open_votes.list()).map(it => it.my_choice) == [some(:no), some(:yes)]
+  })
+}
+
+test "a resident is told if the vote was closed before their connection came back"
+    with scenarios, test_tabs {
+  play(() => {
+    (id, tab) = drums_tied()
+    tab.set_network(:offline)
+    press_in_turn(tab, ["For: Drums", "Against: Drums", "For: Drums"])
+    expect close_with_count(id)
+      == (:rejected, Voters { yes: ["bo"], no: ["cy"], abstained: [], silent: ["ann", "di"] })
+    tab.set_network(:ok)
+    wait(1m)
+    expect tab.has_text(css("[role=alert]"), "That vote has already been closed")
   })
 }
