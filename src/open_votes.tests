@@ -262,3 +262,96 @@ test "a resident is told if the vote was closed before their connection came bac
     expect tab.has_text(css("[role=alert]"), "That vote has already been closed")
   })
 }
+
+table OpenQuestion | subject: Str        | is_motion: Bool {
+  proposal         | "Drums"             | false
+  renewal          | "Quiet"             | false
+  repeal           | "Repeal of “Quiet”" | true
+}
+
+table Pause | length: Duration {
+  blink     | 100ms
+  moment    | 2s
+  long      | 20s
+}
+
+type Connection = good | offline | lost_requests | lost_replies | late_request | late_reply | repeat
+
+// The connection changes, Ann presses a button, and time passes.
+data Press { connection: Connection, question: OpenQuestion, choice: Choice, pause: Pause }
+type Presses = List<Press> where it.size <= 8
+
+fn set_connection(tab: BrowserTab, connection: Connection) {
+  match connection {
+    :good => tab.set_network(:ok)
+    :offline => tab.set_network(:offline)
+    :lost_requests => tab.set_network(:lost_request(2), optional: true)
+    :lost_replies => tab.set_network(:lost_reply(2), optional: true)
+    :late_request => tab.set_network(:late_request(5s), optional: true)
+    :late_reply => tab.set_network(:late_reply(5s), optional: true)
+    :repeat => tab.set_network(:repeat(5s), optional: true)
+  }
+}
+
+fn button_for(question: OpenQuestion, choice: Choice) -> Text {
+  labels = if question is :repeal {
+    ["Repeal it", "Keep it", "Abstain"]
+  } else {
+    ["For", "Against", "Abstain"]
+  }
+
+  "{labels[Int(choice)]}: {question.subject}"
+}
+
+fn play_presses(presses: [Press]) {
+  play(() => {
+    ann = moved_in("ann")
+    quiet = passed([ann], "Quiet")
+    skip_to("03-20")
+    ann.send(Server.voting.call_vote(quiet))
+    propose_as("ann", quiet, :repeal(""))
+    _ = proposed(ann, "Drums")
+    tab = ann.open_tab("/votes")
+    for press in presses {
+      set_connection(tab, press.connection)
+      tab.click(button_for(press.question, press.choice))
+      wait(press.pause.length)
+    }
+
+    tab.set_network(:ok)
+    wait(2m)
+    open = ann.send(Server.open_votes.list())
+    for i, question in [OpenQuestion.renewal, OpenQuestion.repeal, OpenQuestion.proposal] {
+      saved = open[i].my_choice
+      for choice in Choice.all {
+        expect (tab.attribute(button_for(question, choice), "aria-pressed") == "true")
+          == (saved == some(choice))
+      }
+
+      last = presses.last_where(it => it.question == question)?.choice
+      if saved == last { continue }
+      expect presses.any(it => it.pause is :long)
+      expect tab.has_text(css("[role=alert]"), ": {question.subject}:")
+    }
+  })
+}
+
+test "whatever the connection does, each ballot is the last one pressed, or the page says which wasn't saved" (
+  presses: Presses,
+) with scenarios, test_tabs {
+  set_time_limit(3m)
+  play_presses(presses)
+}
+
+// A quick run draws only a few of those, so this tries every way to press three times.
+test "of any three presses with no connection, the last counts" with scenarios, test_tabs {
+  set_time_limit(3m)
+  question = each(OpenQuestion.proposal, OpenQuestion.repeal)
+  choices = [each(Choice.all), each(Choice.all), each(Choice.all)]
+  play_presses(choices.map(choice => Press {
+    connection: :offline,
+    question,
+    choice,
+    pause: :moment,
+  }))
+}
