@@ -1,6 +1,7 @@
 # Notes
 
 ## Open questions
+- Should rule 27 also hold between two of a resident's tabs or devices? It holds on each, but between them the press that reaches the server last counts. So if Ann presses Against on a laptop with no connection and then For on her phone, and the laptop is back while it's still trying, Against counts. Both cards show that, with no message. To stop it, the server would have to save more with each ballot, and either trust each device's clock or refuse a press from a screen that's out of date.
 - Should "Call the coming votes" open a vote on a rule that's in force with more than 14 days left? The ticket asks for one on each rule that ends by the chosen day, but rule 8 forbids a vote that early, and by rule 10 it wouldn't renew the rule if it were closed that early. Today such a rule is skipped, and the page says from which day its vote can be called. That only happens if the chosen day is 14 or more days away.
 
 ## Rules that must always hold
@@ -47,6 +48,9 @@ A rule's own votes are its first one, its renewals and its fresh votes. A motion
 25. Calling them never casts a ballot, and never changes a vote that's already open.
 26. Calling them twice, or from two screens at once, opens each vote only once, and only one caller is told that they opened it.
 
+### Ballots and comments
+27. The ballot that counts is the last one that the resident pressed, however slow or broken the connection, or else they are told that it wasn't saved. The open question has the one exception.
+
 ## Other rules that a user would notice
 - Days are counted in the house's time zone, which is UTC until a steward sets it. A month that starts on March 1 runs through March 31. One that starts on January 31 lapses on the last day of February.
 - Those who vote for a renewal or a confirmation are the rule's supporters at once, even if its term has yet to start.
@@ -60,6 +64,7 @@ A rule's own votes are its first one, its renewals and its fresh votes. A motion
 - A vote passes if at least half of the house voted, and more were for it than against.
 - Ballots are open: the house sees who voted which way.
 - A resident can change their ballot until the vote is closed. Abstaining counts towards half of the house having voted, but not as support. A tie fails.
+- A vote's card shows a press at once, dimmed until it's saved, and the count follows then. After about half a minute with no connection the page gives up, shows the saved ballot again, and says which vote's wasn't saved, or may not have been.
 - The ballot of someone who has moved out by the time a vote is closed isn't counted. If they are back by then, it is. The rule's past votes name those who weren't counted, and the minutes show how many, if any. That includes an abstention, and a proposal that was withdrawn.
 - Proposing a rule or a motion, or calling a vote, doesn't cast a ballot.
 - If the count changes while a steward is deciding, the vote stays open and they are shown the new count.

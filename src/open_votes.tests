@@ -1,3 +1,4 @@
+import test_server { every_time }
 import test_tabs { BrowserTab, css }
 import server/scenarios { becomes_true, day, set_disk_fault, wait }
 import ./account { signed_in }
@@ -263,10 +264,47 @@ test "a resident is told if the vote was closed before their connection came bac
   })
 }
 
-table OpenQuestion | subject: Str        | is_motion: Bool {
-  proposal         | "Drums"             | false
-  renewal          | "Quiet"             | false
-  repeal           | "Repeal of “Quiet”" | true
+test "the card shows a press at once, and dims it until it's saved" with scenarios, test_tabs {
+  play(() => {
+    (_, tab) = drums_tied()
+    tab.set_network(:offline)
+    for label in ["For", "Against", "For", "Abstain"] {
+      tab.click("{label}: Drums")
+      expect shown_ballots(tab) == [label] and tab.texts(css(".unsaved")) == [label]
+    }
+
+    tab.set_network(:ok)
+    wait(10s)
+    expect shown_ballots(tab) == ["Abstain"] and tab.count(css(".unsaved")) == 0
+  })
+}
+
+test "after a long outage, a resident is told which ballot wasn't saved" with scenarios, test_tabs {
+  play(() => {
+    (_, tab) = drums_tied()
+    _ = proposed(signed_in("bo"), "Tubas")
+    tab.reload()
+    tab.set_network(:offline)
+    for button in ["Against: Drums", "For: Tubas"] {
+      tab.click(button)
+      wait(20s)
+    }
+
+    tab.set_network(:ok)
+    wait(1m)
+    expect shown_ballots(tab) == ["For"]
+    expect tab.is_visible(
+      "Your ballot on Drums wasn't saved. The server can't be reached. Please try again."
+    )
+    tab.click("Against: Drums")
+    expect shown_ballots(tab) == ["Against", "For"] and tab.count(css("[role=alert]")) == 0
+  })
+}
+
+table OpenQuestion | subject: Str {
+  proposal         | "Drums"
+  renewal          | "Quiet"
+  repeal           | "Repeal of “Quiet”"
 }
 
 table Pause | length: Duration {
@@ -285,8 +323,8 @@ fn set_connection(tab: BrowserTab, connection: Connection) {
   match connection {
     :good => tab.set_network(:ok)
     :offline => tab.set_network(:offline)
-    :lost_requests => tab.set_network(:lost_request(2), optional: true)
-    :lost_replies => tab.set_network(:lost_reply(2), optional: true)
+    :lost_requests => tab.set_network(:lost_request(every_time), optional: true)
+    :lost_replies => tab.set_network(:lost_reply(every_time), optional: true)
     :late_request => tab.set_network(:late_request(5s), optional: true)
     :late_reply => tab.set_network(:late_reply(5s), optional: true)
     :repeat => tab.set_network(:repeat(5s), optional: true)
@@ -331,7 +369,7 @@ fn play_presses(presses: [Press]) {
       last = presses.last_where(it => it.question == question)?.choice
       if saved == last { continue }
       expect presses.any(it => it.pause is :long)
-      expect tab.has_text(css("[role=alert]"), ": {question.subject}:")
+      expect tab.has_text(css("[role=alert]"), "Your ballot on {question.subject} ")
     }
   })
 }

@@ -1,9 +1,10 @@
 // An open vote: the question, the ballot and the count so far.
+import calls { CallError }
 import icons { Icon }
 import locale
 import widgets/dialog
 import ../../src/motions
-import ../../src/open_votes { Count, VoteView }
+import ../../src/open_votes { Count, VoteId, VoteView }
 import ../../src/vote { Choice }
 import ../../src/voting
 import ./close_dialog { CloseDialog }
@@ -57,21 +58,48 @@ fn stakes(open: VoteView) -> Text {
   "Passing today would give it {term}. That term would start on {locale.date(open.starts_if_passed)}."
 }
 
-fn cast(count: Count, choice: Choice) {
+// If a button's own handler waited for the save, it would drop its next press. This way every press
+// is sent, in order, and the resident hears only how the last one went.
+action cast(target: (Text, VoteId), about: Text, choice: Choice) {
+  restart if running for target
+
+  (rule_id, vote_id) = target
+  match vote_id {
+    :own(number) => await Server.voting.cast(rule_id, number, choice)
+    :motion(number) => await Server.motions.cast(rule_id, number, choice)
+  } catch error {
+    fail CallError { ..error, message: failure_message(error, about) }
+  }
+}
+
+// The page gives up after half a minute, when its usual words wouldn't say which vote they mean.
+fn failure_message(error: CallError, about: Str) -> Text {
+  match error.kind {
+    :unreachable => "Your ballot on {about} wasn't saved. {error.message}"
+    :uncertain => "Your ballot on {about} may not have been saved. Please check it."
+    else => error.message
+  }
+}
+
+// The last press on this vote, while it's on its way.
+fn unsaved_choice(count: Count) -> Choice? {
   match count.vote_id {
-    :own(number) => await Server.voting.cast(count.rule_id, number, choice)
-    :motion(number) => await Server.motions.cast(count.rule_id, number, choice)
+    :own(_) => Server.voting.cast.pending_for(count.rule_id)?.choice
+    :motion(_) => Server.motions.cast.pending_for(count.rule_id)?.choice
   }
 }
 
 view Ballot(open: VoteView) {
+  live unsaved = unsaved_choice(open.count)
+
   <div class="ballot" role="group" aria-label="Your ballot">
     for choice in Choice.all {
       label = choice_name(choice, open.motion is some(:repeal(_)))
       <button
         aria-label="{label}: {subject(open)}"
-        aria-pressed={open.my_choice == some(choice)}
-        on.click={await cast(open.count, choice)}
+        aria-pressed={(@unsaved else open.my_choice) == some(choice)}
+        class.unsaved={@unsaved == some(choice)}
+        on.click={cast((open.count.rule_id, open.count.vote_id), subject(open), choice)}
       >
         match choice {
           :yes | :no if open.motion is some(:repeal(_)) => {}  // A thumb could be read either way.
