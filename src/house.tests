@@ -1,4 +1,4 @@
-import test_tabs { role }
+import test_tabs { BrowserTab, css, role }
 import time
 import server/scenarios { Reply, day, move_clock }
 import ./account { joined, signed_in }
@@ -23,6 +23,45 @@ test "a steward names the house and picks its time zone" with scenarios, test_ta
     tab.click("Save")
     expect steward.send(Server.house.settings())
       == Settings { name: "Alder Street", time_zone: "Europe/Berlin" }
+  })
+}
+
+fn listed_zones(tab: BrowserTab) -> List<Text> { tab.texts(css("[role=option]")) }
+fn saved_zone() -> Text? { signed_in("admin").send(Server.house.settings()).time_zone }
+
+test "typing a city leaves just its time zone, and Down, Enter and Save save that"
+    with scenarios, test_tabs {
+  play(() => {
+    (typed, shown, name) = each(
+      ("Berlin", "Europe/Berlin", "Europe/Berlin"),
+      (" berlin ", "Europe/Berlin", "Europe/Berlin"),
+      ("Europe/Ber", "Europe/Berlin", "Europe/Berlin"),
+      ("new york", "America/New York", "America/New_York"),
+    )
+    tab = signed_in("admin").open_tab("/settings")
+    expect tab.value("Time zone") == "UTC"
+    tab.type("Time zone", typed)
+    expect listed_zones(tab) == [shown]
+    tab.press("ArrowDown")
+    tab.press("Enter")
+    tab.click("Save")
+    expect saved_zone() == name and tab.value("Time zone") == shown
+    tab.reload()
+    expect tab.value("Time zone") == shown
+  })
+}
+
+test "a city with no time zone of its own finds none, and changes nothing"
+    with scenarios, test_tabs {
+  play(() => {
+    tab = signed_in("admin").open_tab("/settings")
+    tab.type("Time zone", "Manchester")
+    expect listed_zones(tab).is_empty()
+    expect tab.is_visible("No time zone matches that. Try another large city.")
+    tab.click("Save")
+    expect saved_zone() == "UTC" and not tab.is_visible("The settings have been saved.")
+    tab.type("Time zone", "")
+    expect listed_zones(tab).size == tzdata.names().size
   })
 }
 
