@@ -65,6 +65,27 @@ test "a city with no time zone of its own finds none, and changes nothing"
   })
 }
 
+test "any part of any zone's name lists just the zones that have it" (
+  which: u16,
+  from: u8,
+  size: u8,
+  is_in_capitals: Bool,
+  is_padded: Bool,
+) with scenarios, test_tabs {
+  set_time_limit(3m)
+  names = tzdata.names().map(it => it.replace("_", " "))
+  name = names[which % names.size]
+  start = from % name.size
+  part = name[start..=start + size % (name.size - start)].upper_ascii()
+  typed = if is_in_capitals { part } else { part.lower_ascii() }
+  play(() => {
+    tab = signed_in("admin").open_tab("/settings")
+    tab.type("Time zone", if is_padded { "  {typed} " } else { typed })
+    expect listed_zones(tab).has(name)
+    expect listed_zones(tab) == names.filter(it => it.upper_ascii().contains(part.trim()))
+  })
+}
+
 test "an unknown time zone is refused, and so is anyone but a steward" with scenarios {
   play(() => {
     on_mars = Edit.of(Settings(House {}), Settings { name: "Dome", time_zone: "Mars/Olympus" })
