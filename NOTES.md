@@ -53,6 +53,7 @@ A rule's own votes are its first one, its renewals and its fresh votes. A motion
 
 ## Other rules that a user would notice
 - Days are counted in the house's time zone, which is UTC until a steward sets it. A month that starts on March 1 runs through March 31. One that starts on January 31 lapses on the last day of February.
+- In Settings, typing leaves just the time zones whose name, as it's shown, contains what was typed, ignoring capitals and spaces at either end. Accents count, so "Zürich" doesn't find Europe/Zurich. An empty field lists them all, and if none matches, the list suggests another large city.
 - Those who vote for a renewal or a confirmation are the rule's supporters at once, even if its term has yet to start.
 - The open vote, the closing dialog, the rule's past votes and the minutes say when a vote leaves the term unchanged. The day of closing decides that, so a fresh vote that's kept open until the last 14 days becomes a renewal.
 - A rule whose term is over is listed as lapsed, even if its supporters have left too. An open vote doesn't keep it in force.
