@@ -1,9 +1,11 @@
-import test_tabs { css }
-import server/scenarios
+import test_tabs { css, in_row }
+import server/scenarios { wait }
 import ./account { signed_in }
 import ./main { play }
-import ./residents { moved_in }
-import ./voting { proposed }
+import ./motions { close_motion_on, propose_as, vote_on_motion }
+import ./people { id_of, invited }
+import ./residents { four_residents, moved_in, record_move_out }
+import ./voting { passed, proposed }
 
 test "a rule's page has its own comments, in order" with scenarios, test_tabs {
   play(() => {
@@ -31,5 +33,73 @@ test "only a resident comments, and only the author deletes" with scenarios {
     expect ann.send(Server.comments.add("nothing", "Hello")) fails e and e.kind is :not_found
     deleting = Server.comments.delete(id, ann.send(Server.comments.list(id))[0].id)
     for other in [bo, steward] { expect other.send(deleting) fails e and e.kind is :forbidden }
+  })
+}
+
+// ## After moving out
+
+const door_code = "The door code is 4711."
+
+// Di and Bo have each commented on "Quiet", and Di has moved out. Returns its id.
+fn quiet_with_comments() -> Text {
+  (ann, bo, _, di) = four_residents()
+  id = passed([ann, bo], "Quiet")
+  di.send(Server.comments.add(id, door_code))
+  bo.send(Server.comments.add(id, "Agreed."))
+  record_move_out("di")
+  id
+}
+
+fn comments_on(id: Str) -> List<CommentView> { signed_in("admin").send(Server.comments.list(id)) }
+
+test "a steward deletes a former resident's comment, and nobody else can"
+    with scenarios, test_tabs {
+  play(() => {
+    id = quiet_with_comments()
+    if each(false, true) {
+      propose_as("ann", id, :repeal(""))
+      vote_on_motion(id, ["ann", "bo"])
+      expect close_motion_on(id) is :passed
+    }
+
+    [dis, bos] = comments_on(id).map(it => Server.comments.delete(id, it.id)) else never
+    (ann, di, (steward, _)) = (signed_in("ann"), signed_in("di"), invited("sam", :steward))
+    expect ann.open_tab("/rules/{id}").count(css(".comments button")) == 0
+    for (caller, deleting) in [(steward, bos), (ann, dis), (ann, bos), (di, dis), (di, bos)] {
+      expect caller.send(deleting) fails e and e.kind is :forbidden
+    }
+
+    tab = steward.open_tab("/rules/{id}")
+    expect tab.count(css(".comments button")) == 1
+    tab.click(in_row(door_code, "Delete"))
+    expect tab.has_text(css("dialog"), "Delete di's comment?")
+    tab.click("Cancel")
+    expect comments_on(id).size == 2
+    tab.click(in_row(door_code, "Delete"))
+    tab.click("Delete it")
+    expect tab.texts(css(".comments p")) == ["Agreed."]
+    expect ann.open_tab("/rules/{id}").texts(css(".comments p")) == ["Agreed."]
+  })
+}
+
+test "a steward is refused if the author moves back in before they confirm"
+    with scenarios, test_tabs {
+  play(() => {
+    (id, (other_steward, _)) = (quiet_with_comments(), invited("sam", :steward))
+    tab = signed_in("admin").open_tab("/rules/{id}")
+    has_heard = each(true, false)
+    if not has_heard { tab.set_network(:hold_streams) }
+    tab.click(in_row(door_code, "Delete"))
+    other_steward.send(Server.residents.move_in(id_of(other_steward, "di")))
+    wait(2s)
+    tab.click("Delete it")
+    expect tab.is_visible("Its author lives here, so only they can delete this comment.")
+    expect tab.texts(css(".comments p")) == [door_code, "Agreed."]
+
+    own = signed_in("di").open_tab("/rules/{id}")
+    own.click(in_row(door_code, "Delete"))
+    expect own.has_text(css("dialog"), "Delete your comment?")
+    own.click("Delete it")
+    expect own.texts(css(".comments p")) == ["Agreed."]
   })
 }
