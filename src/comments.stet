@@ -4,6 +4,7 @@ import server/backend { Tx, User }
 import server/private_rows { Private }
 import ./access
 import ./account
+import ./roles { Role }
 import ./state { Comment, CommentText, State }
 
 pub data CommentView { key id: Text, author: Text, written: Moment, text: Text, may_delete: Bool }
@@ -31,6 +32,23 @@ export mutation add(user: User, edit db: State, edit tx: Tx, rule_id: Text, text
 
 // A comment can't be edited, so its id is enough to say what the author saw.
 export mutation delete(user: User, edit db: State, rule_id: Text, id: Text) {
+  // There's always someone who can delete a comment: its author while they live here, and a steward
+  // once they don't. Nobody else can.
+  claim if (old db).saved_comment((rule_id, id)) is some(comment) {
+    succeeds
+      == if (old db).residents.has(comment.author_id) {
+        user.id == comment.author_id
+      } else {
+        user.role >= Role.steward.rank()
+      }
+  }
+
+  // It's then gone, and no other comment has changed.
+  claim if succeeds {
+    db.saved_comment((rule_id, id)) is none
+      and db.comments.differs_only_at(old db.comments, (rule_id, id))
+  }
+
   viewer = access.viewer(db, user)
   saved = viewer.comment(db, rule_id, id) else return
   if not viewer.may_delete(saved) {

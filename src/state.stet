@@ -414,3 +414,7 @@ pub spec fn State.saved_move(self, key: (Text, Int)) -> Move? {
 pub spec fn State.has_only_house_moves(self) -> Bool {
   every key: (Text, Int) { @moves.row(key) is none or @saved_move(key) is not none }
 }
+
+pub spec fn State.saved_comment(self, key: (Text, Text)) -> Comment? {
+  contents(@comments.row(key), private_rows.read_as(row_owner))
+}
