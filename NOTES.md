@@ -10,8 +10,8 @@
 |-|-|
 | A visitor | Create an account, sign in and reset their password |
 | Someone who hasn't been moved in, or has moved out | Change their own name and password. They see nothing of the house |
-| A resident | Read everything about the house but email addresses, propose a rule or a motion, withdraw their own, call a vote on a rule that is due or all the coming votes at once, vote and comment |
-| A steward | Read everything, move people in and out, close votes, name the house and set its time zone, and invite or disable members. They propose, vote and comment only if they are a resident too |
+| A resident | Read everything about the house but email addresses, propose a rule or a motion, withdraw their own, call a vote on a rule that is due or all the coming votes at once, vote, comment and delete their own comments |
+| A steward | Read everything, move people in and out, close votes, delete a comment whose author doesn't live here, name the house and set its time zone, and invite or disable members. They propose, vote and comment only if they are a resident too |
 | An admin | Do what a steward does, and give roles |
 
 ### The rule book
@@ -50,6 +50,7 @@ A rule's own votes are its first one, its renewals and its fresh votes. A motion
 
 ### Ballots and comments
 27. The ballot that counts is the last one that the resident pressed, however slow or broken the connection, or else they are told that it wasn't saved. The open question has the one exception.
+28. While someone lives here, nobody else can delete their comment. Once they don't, any steward can, and nobody else.
 
 ## Other rules that a user would notice
 - Days are counted in the house's time zone, which is UTC until a steward sets it. A month that starts on March 1 runs through March 31. One that starts on January 31 lapses on the last day of February.
@@ -87,4 +88,4 @@ A rule's own votes are its first one, its renewals and its fresh votes. A motion
 - A move takes effect when the steward records it, and someone who is moved back in is shown as living here since that day. Disabling an account doesn't move its owner out, and a steward who moves out stays a steward until an admin changes their role.
 - Someone who is invited as living here counts as a resident at once, even before they have chosen a password. Inviting them again never moves them out, and changes their role only if the form shows one.
 - Names needn't be unique, so a steward is shown each person's email address beside the button that moves them. Anyone can change their own, even after moving out, and past votes and comments show today's names.
-- Only its author can delete a comment.
+- Deleting a comment asks first, and leaves no trace on the page or in the minutes, whoever does it. What counts is whether its author lives here when the steward confirms. A steward who has moved out is still a steward, so they can do it too.

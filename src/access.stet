@@ -99,4 +99,6 @@ pub fn Viewer.comment(self, db: State, rule_id: Str, id: Str) -> Comment? {
   state.contents(db.comments.get((rule_id, id)), @reader)
 }
 
-pub fn Viewer.may_delete(self, comment: Comment) -> Bool { comment.author_id == @id }
+pub fn Viewer.may_delete(self, db: State, comment: Comment) -> Bool {
+  comment.author_id == @id or (@is_steward and not db.residents.has(comment.author_id))
+}

@@ -7,7 +7,14 @@ import ./account
 import ./roles { Role }
 import ./state { Comment, CommentText, State }
 
-pub data CommentView { key id: Text, author: Text, written: Moment, text: Text, may_delete: Bool }
+pub data CommentView {
+  key id: Text,
+  author: Text,
+  written: Moment,
+  text: Text,
+  is_mine: Bool,
+  may_delete: Bool,
+}
 
 // The oldest comes first.
 export query list(user: User, db: State, rule_id: Text) -> List<CommentView> {
@@ -19,7 +26,8 @@ export query list(user: User, db: State, rule_id: Text) -> List<CommentView> {
       author: account.name_of(db, saved.author_id),
       written: saved.written,
       text: saved.text,
-      may_delete: viewer.may_delete(saved),
+      is_mine: saved.author_id == viewer.id,
+      may_delete: viewer.may_delete(db, saved),
     }
   })
 }
@@ -30,7 +38,7 @@ export mutation add(user: User, edit db: State, edit tx: Tx, rule_id: Text, text
   db.comments.insert((rule_id, tx.new_id()), Private(state.row_owner, comment))
 }
 
-// A comment can't be edited, so its id is enough to say what the author saw.
+// A comment can't be edited, so its id is enough to say what the caller saw.
 export mutation delete(user: User, edit db: State, rule_id: Text, id: Text) {
   // There's always someone who can delete a comment: its author while they live here, and a steward
   // once they don't. Nobody else can.
@@ -51,8 +59,14 @@ export mutation delete(user: User, edit db: State, rule_id: Text, id: Text) {
 
   viewer = access.viewer(db, user)
   saved = viewer.comment(db, rule_id, id) else return
-  if not viewer.may_delete(saved) {
-    fail calls.forbidden("You can only delete your own comments.")
+  if not viewer.may_delete(db, saved) {
+    fail calls.forbidden(
+      if viewer.is_steward {
+        "Its author lives here, so only they can delete this comment."
+      } else {
+        "You can only delete your own comments."
+      }
+    )
   }
 
   db.comments.remove((rule_id, id))

@@ -5,7 +5,7 @@ import ./main { play }
 import ./motions { close_motion_on, propose_as, vote_on_motion }
 import ./people { id_of, invited }
 import ./residents { four_residents, moved_in, record_move_out }
-import ./voting { passed, proposed }
+import ./voting { Timing, passed, proposed, race }
 
 test "a rule's page has its own comments, in order" with scenarios, test_tabs {
   play(() => {
@@ -24,7 +24,7 @@ test "a rule's page has its own comments, in order" with scenarios, test_tabs {
   })
 }
 
-test "only a resident comments, and only the author deletes" with scenarios {
+test "only a resident comments, and only they delete it while they live here" with scenarios {
   play(() => {
     (ann, bo, steward) = (moved_in("ann"), moved_in("bo"), signed_in("admin"))
     id = proposed(ann, "No drums")
@@ -88,18 +88,36 @@ test "a steward is refused if the author moves back in before they confirm"
     (id, (other_steward, _)) = (quiet_with_comments(), invited("sam", :steward))
     tab = signed_in("admin").open_tab("/rules/{id}")
     has_heard = each(true, false)
-    if not has_heard { tab.set_network(:hold_streams) }
+    if not has_heard { tab.set_network(:offline) }
     tab.click(in_row(door_code, "Delete"))
     other_steward.send(Server.residents.move_in(id_of(other_steward, "di")))
     wait(2s)
     tab.click("Delete it")
+    tab.set_network(:ok)
+    wait(10s)
     expect tab.is_visible("Its author lives here, so only they can delete this comment.")
     expect tab.texts(css(".comments p")) == [door_code, "Agreed."]
+    expect tab.count(css(".comments button")) == 0
 
     own = signed_in("di").open_tab("/rules/{id}")
     own.click(in_row(door_code, "Delete"))
     expect own.has_text(css("dialog"), "Delete your comment?")
     own.click("Delete it")
     expect own.texts(css(".comments p")) == ["Agreed."]
+  })
+}
+
+test "a delete that races with its author's move back in either goes first, or is refused" (
+  timing: Timing,
+) with scenarios {
+  set_time_limit(3m)
+  play(() => {
+    (id, admin, (sam, _)) = (quiet_with_comments(), signed_in("admin"), invited("sam", :steward))
+    deleting = admin.new_call(Server.comments.delete(id, comments_on(id)[0].id))
+    moving_in = sam.new_call(Server.residents.move_in(id_of(sam, "di")))
+    [delete, move] = race([deleting, moving_in], timing) else never
+    expect move.status() == 200
+    expect delete.status() == 200 or delete.contains("Its author lives here")
+    expect comments_on(id).map(it => it.author).has("di") == (delete.status() != 200)
   })
 }

@@ -209,12 +209,27 @@ pub State is saved_state.Stored {
     proved require kept_entries
 
     only_own_comments = comments.all_changes(before.comments, (_, old_row, new_row) => {
+      if is_steward and new_row is none { return true }
       (old_row is none or contents(old_row, reader)?.author_id == tx.user_id)
         and (new_row is none or contents(new_row, reader)?.author_id == tx.user_id)
     })
 
-    kept_comments = tx.keeps_rule("only its author adds or removes a comment", only_own_comments)
+    kept_comments = tx.keeps_rule(
+      "only its author adds a comment, and only they or a steward remove it",
+      only_own_comments,
+    )
     proved require kept_comments
+
+    are_residents_words_kept = comments.all_old_rows(before.comments, old_row => {
+      author_id = contents(old_row, reader)?.author_id else return false
+      author_id == tx.user_id or not (before.residents.has(author_id) or residents.has(author_id))
+    })
+
+    kept_words = tx.keeps_rule(
+      "while someone lives here, nobody else removes their comment",
+      are_residents_words_kept,
+    )
+    proved require kept_words
 
     only_residents_comment = comments.all_changes(
       before.comments,

@@ -61,6 +61,7 @@ fn sample_house() -> State {
   house.add_rule("kept", kept)
   house.add_rule("repealed", repealed)
   house.comments.insert(("due", "1"), comment_by("ann"))
+  house.comments.insert(("due", "0"), comment_by("di"))
   house
 }
 
@@ -170,11 +171,28 @@ test "the house's date doesn't go back once a rule has been proposed" {
     == "the house's date doesn't go back once a rule has been proposed"
 }
 
-test "only its author adds or removes a comment" {
-  broken = "only its author adds or removes a comment"
+test "only its author adds a comment, and only they or a steward remove it" {
+  broken = "only its author adds a comment, and only they or a steward remove it"
   expect refusal("ann", db => db.comments.remove(("due", "1"))) is none
-  expect refusal(each("bo", "sam"), db => db.comments.remove(("due", "1"))) == broken
+  expect refusal("sam", db => db.comments.remove(("due", "0"))) is none
+  expect refusal("bo", db => db.comments.remove(("due", each("0", "1")))) == broken
   expect refusal("bo", db => db.comments.put(("due", "2"), comment_by("ann"))) == broken
+  expect refusal("sam", db => db.comments.put(("due", "0"), comment_by(each("ann", "sam"))))
+    == broken
+}
+
+test "while someone lives here, nobody else removes their comment" {
+  broken = "while someone lives here, nobody else removes their comment"
+  expect refusal("sam", db => db.comments.remove(("due", "1"))) == broken
+  expect refusal("sam", db => {
+    db.move_out("ann", steward_tx())
+    db.comments.remove(("due", "1"))
+  }) == broken
+
+  expect refusal("sam", db => {
+    db.move_in("di", steward_tx())
+    db.comments.remove(("due", "0"))
+  }) == broken
 }
 
 test "only a resident comments" {

@@ -37,8 +37,11 @@ pub view Discussion(rule_id: Text, said: [CommentView], may_comment: Bool) {
 }
 
 view CommentRow(rule_id: Text, comment: CommentView) {
-  fn delete() {
-    if await dialog.confirm("Delete your comment?", accept: "Delete it", is_destructive: true) {
+  action delete() {
+    skip if running
+
+    whose: Text = if comment.is_mine { "your" } else { "{comment.author}'s" }
+    if await dialog.confirm("Delete {whose} comment?", accept: "Delete it", is_destructive: true) {
       await Server.comments.delete(rule_id, comment.id)
     }
   }
@@ -49,8 +52,12 @@ view CommentRow(rule_id: Text, comment: CommentView) {
       <div class="row">
         <strong>{comment.author}</strong>
         <small class="muted">{locale.date_time(comment.written)}</small>
-        if comment.may_delete {
-          <button class="ghost small end" on.click={await delete()}>"Delete"</button>
+        // The question would go with its button. If the author moves back in meanwhile, it stays,
+        // and the server says why it refuses.
+        if comment.may_delete or delete.running {
+          <button class="ghost small end" aria-busy={delete.running} on.click={delete()}>
+            "Delete"
+          </button>
         }
       </div>
       <p class="typed">{comment.text}</p>
