@@ -383,6 +383,51 @@ test "an amendment replaces the rule once, and each version links to the other"
   })
 }
 
+const weeknights = Wording { topic: :noise, title: at_ten, details: "Weeknights only." }
+
+// That rule passes on March 1. On March 10, Cy types these words into the form for an amendment,
+// which passes with Bo, Cy and Di for it and Ann against. Returns Ann's tab, at the rule book.
+fn amend_weeknights(words: Wording) -> BrowserTab {
+  (ann, bo, cy, _) = four_residents()
+  id = ann.send(Server.voting.propose(weeknights))
+  all_vote([ann, bo], id, :yes)
+  expect close_vote(id) is :passed
+  skip_to("03-10")
+  form = cy.open_tab("/rules/{id}/amend")
+  form.type("Topic", words.topic.name)
+  form.type("The rule, in one line", words.title)
+  form.type("Details or exceptions", words.details)
+  form.click("Put it to a vote")
+  vote_on_motion(id, ["bo", "cy", "di"], no: ["ann"])
+  expect close_motion_on(id) is :passed
+  ann.open_tab("/")
+}
+
+test "the new rule's card and page have the amendment's words, term and supporters"
+    with scenarios, test_tabs {
+  play(() => {
+    details = "Every night, and in the garden too."
+    tab = amend_weeknights(Wording { topic: :guests, title: at_eleven, details })
+    expect tab.texts(css("#in-force :is(.topic, h3, .typed)")) == ["Guests", at_eleven, details]
+    expect tab.is_visible("Through Apr 9, 2027") and tab.is_visible("Term: 1 month")
+    expect terms_in_force() == ["1 from 2027-03-10 through 2027-04-09 by bo, cy, di"]
+    tab.click(at_eleven)
+    expect tab.texts(css(".wording :is(.topic, h1, .typed)")) == ["Guests", at_eleven, details]
+    expect tab.is_visible("It runs through Apr 9, 2027, with 31 days left.")
+    expect tab.texts(css("#support .name")) == ["bo", "cy", "di"]
+  })
+}
+
+test "an amendment that only clears the details makes a rule with none" with scenarios, test_tabs {
+  play(() => {
+    tab = amend_weeknights(Wording { ..weeknights, details: "" })
+    expect tab.texts(css("#in-force :is(.topic, h3, .typed)")) == ["Noise", at_ten]
+    tab.click(at_ten)
+    expect tab.texts(css(".wording :is(.topic, h1, .typed)")) == ["Noise", at_ten]
+    expect tab.is_visible("Replaces {at_ten}")
+  })
+}
+
 // Returns the id of the rule that replaced the first on April 12.
 fn amended() -> Text {
   id = quiet_hours("04-12")
