@@ -37,7 +37,7 @@ A rule's own votes are its first one, its renewals and its fresh votes. A motion
 16. Any resident may propose a motion on a rule that has passed and isn't retired, on any day, unless it has one open. An amendment changes the topic, the title or the details. A repeal may have a reason of up to 1,000 characters. A motion is voted on, counted, closed and withdrawn as a new proposal is.
 17. A rule is retired exactly when a motion on it passes, and only once.
 18. A retired rule is never in force again and has no open vote, whoever moves or votes.
-19. An amendment takes effect whole or not at all, so two versions of one rule are never in force together. The new words become a new rule, with one month from the day of closing.
+19. An amendment takes effect whole or not at all, so two versions of one rule are never in force together. The rule that it makes is exactly the one that the house voted for: its topic, title and details, one month from the day of closing, and those who voted for it as supporters.
 20. A motion that fails or is withdrawn changes nothing about the rule.
 21. A motion and a rule's own vote never block each other. If the motion passes first, the other is closed in that step as "Overtaken", and gives no term. Nothing else is ever overtaken.
 22. A ballot, a close or a withdrawal that was meant for one vote never lands on another.

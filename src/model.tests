@@ -14,10 +14,10 @@ import ./motions { close_motion_on, replacement_of }
 import ./moves
 import ./open_votes
 import ./residents { moved_in, record_move_in, record_move_out }
-import ./rule { wording }
+import ./rule { Title, Topic, Wording }
 import ./term { date }
 import ./vote { Choice, Outcome }
-import ./voting { close_vote, proposed }
+import ./voting { close_vote }
 
 type Person = ann | bo | cy
 type Which = Int where 0 <= it <= 1  // the latest version of one of two rules
@@ -71,6 +71,11 @@ data ModelRule {
   motion: ModelMotion? = none,
   motion_minutes: List<Text> = [],
   retired_on: Date? = none,
+}
+
+// An amendment adds "!" to the title, and so it changes the topic and the details too.
+fn words_of(title: Title) -> Wording {
+  Wording { topic: Topic.all[title.size % Topic.all.size], title, details: "{title} Or else." }
 }
 
 data Model {
@@ -254,7 +259,7 @@ fn take_step(edit model: Model, step: Step) {
         and rule.motion is none
       reply = match kind {
         :amendment =>
-          signed_in(person.name).post_call(Server.motions.amend(rule.id, wording("{rule.title}!")))
+          signed_in(person.name).post_call(Server.motions.amend(rule.id, words_of("{rule.title}!")))
         :repeal => signed_in(person.name).post_call(Server.motions.repeal(rule.id, ""))
       }
 
@@ -323,7 +328,7 @@ fn expect_agreement(model: Model) {
         == (rule.months, rule.starts, some(rule.lapses))
       voted_down_on: Date? = if card.standing is :voted_down(on) { on } else { none }
       retired_on: Date? = if card.standing is :retired(ending) { ending.day } else { none }
-      expect retired_on == rule.retired_on and card.wording.title == rule.title
+      expect retired_on == rule.retired_on and card.wording == words_of(rule.title)
       if retired_on is none { expect voted_down_on == rule.voted_down_on }
       expect card.supporters.map(it => it.name).sorted()
         == rule.supporters.map(it => Text(it.name)).sorted()
@@ -360,7 +365,7 @@ fn play_history(steps: [Step]) {
     _ = steward.send(Server.house.change(Edit.of(steward.send(Server.house.settings()), in_hawaii)))
 
     rules = ["No drums", "No tubas"].map(title => ModelRule {
-      id: proposed(ann, title),
+      id: ann.send(Server.voting.propose(words_of(title))),
       title,
       starts: today,
       lapses: today,

@@ -23,6 +23,12 @@ pub fn ClosedMotion.new(open: OpenMotion, take vote: ClosedVote) -> ClosedMotion
 
 // The rule that this makes, if it's an amendment that passed. The vote stays with the old rule.
 pub fn ClosedMotion.replacement(self, replaces_id: Str) -> Rule? {
+  // The store's rules call this too, so only these claims would notice a mistake in it.
+  claim (result is not none) == (@motion is :amendment(_) and @vote.granted is not none)
+  claim if result is some(new) {
+    @motion == :amendment(new.wording) and new.term == @vote.granted
+  }
+
   :amendment(wording) = @motion else return none
   Rule {
     wording,

@@ -1,5 +1,6 @@
 // Proposing to amend or repeal a rule, and casting and closing that vote.
 import calls { Seen }
+import time { Date }
 import server/backend { Staff, Tx, User }
 import ./access
 import ./motion { Motion, Reason }
@@ -104,6 +105,11 @@ export mutation close(steward: Staff, edit db: State, edit tx: Tx, seen: Seen<Co
       and after.is_retired() == (result is :passed)
   }
 
+  // The house is bound by just what it voted for.
+  claim if succeeds and result is :passed {
+    makes_the_voted_rule(old db, db, seen.value, (old db).house.date_at(tx.now))
+  }
+
   // The store accepts every close. Its rules are proved from this claim, and not from the body.
   claim if succeeds {
     (old db).saved_rule(seen.value.rule_id) is some(before)
@@ -130,6 +136,25 @@ export mutation close(steward: Staff, edit db: State, edit tx: Tx, seen: Seen<Co
   if saved.closed_motions[number - 1].replacement(id) is some(new) { db.add_rule(new_id, new) }
   db.put_rule(id, saved)
   tally.outcome()
+}
+
+// If the motion was an amendment, the new rule has its words, a month from today, and those who
+// voted for it as supporters. This doesn't call `replacement`, so that it would notice a mistake
+// there.
+spec fn makes_the_voted_rule(before: State, after: State, count: Count, today: Date) -> Bool {
+  opaque
+  open = before.saved_rule(count.rule_id)?.open_motion else return false
+  :amendment(voted) = open.motion else return true
+  after.saved_rule(count.rule_id)?.term?.retirement?.replacement_id is some(new_id)
+    and after.saved_rule(new_id) is some(new)
+    and new.wording == voted
+    and new.term is some(first)
+    and first.months == 1
+    and first.starts == today
+    and first.has_its_length()
+    and first.supporters == count.tally.yes
+    and first.voted_down_on is none
+    and first.retirement is none
 }
 
 // No rule but `saved` has changed, except that its replacement is new, if it has one.

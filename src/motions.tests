@@ -166,6 +166,39 @@ test "a motion stays open if a resident closes it, or its count has changed" wit
   })
 }
 
+test "whatever its words and its ballots, an amendment makes just the rule that was voted on" (
+  words: Wording,
+  others: [Choice?; 2],
+) with scenarios {
+  set_time_limit(3m)
+  original = Wording { topic: :chores, title: "Wash up", details: "By noon." }
+  if words == original { return }  // That's no amendment, and is refused.
+  play(() => {
+    (ann, bo, _, _) = four_residents()
+    id = ann.send(Server.voting.propose(original))
+    all_vote([ann, bo], id, :yes)
+    expect close_vote(id) is :passed
+    propose_as("di", id, :amendment(words))
+
+    // Ann and Bo are for it, and so it passes unless both of the others are against.
+    vote_on_motion(id, ["ann", "bo"])
+    var backers: List<Text> = ["ann", "bo"]
+    for i, name in ["cy", "di"] {
+      choice = others[i] else continue
+      signed_in(name).send(Server.motions.cast(id, 1, choice))
+      if choice is :yes { backers.push(name) }
+    }
+
+    skip_to("03-10")
+    passes = others != [some(:no), some(:no)]
+    expect (close_motion_on(id) is :passed) == passes
+    if not passes { return }
+    expect ann.send(Server.book.read()).in_force.map(it => it.wording) == [words]
+    expect ann.send(Server.rule_page.read(replacement_of(id))).wording == words
+    expect terms_in_force() == ["1 from 2027-03-10 through 2027-04-09 by {backers.join(", ")}"]
+  })
+}
+
 // ## Beside a renewal
 
 const everyone: [Str] = ["ann", "bo", "cy", "di"]
