@@ -5,7 +5,7 @@ import ./account { joined, signed_in }
 import ./book
 import ./main { play }
 import ./residents { moved_in }
-import ./voting { passed }
+import ./voting { passed, proposed }
 
 test "the date is the house's, and not UTC's" {
   evening = time.parse("2027-04-01T03:00:00Z") else never
@@ -122,6 +122,23 @@ test "a time zone that's a day behind can be chosen in a new house, or after its
     _ = passed([moved_in("ann")], "No drums")
     expect choose_zone("Pacific/Honolulu").contains("Try again after midnight there.")
     move_clock(1h)
+    expect choose_zone("Pacific/Honolulu").status() == 200
+  })
+}
+
+const advice_to_wait =
+  "That time zone would turn the house's date back. Try again after midnight there."
+
+const advice_to_step = "That time zone would turn the house's date back. It's 24 hours or more behind, so go by way of a zone in between, such as UTC."
+
+test "a time zone that's 24 hours behind is reached by way of another" with scenarios {
+  play(() => {
+    expect choose_zone("Pacific/Kiritimati").status() == 200
+    _ = proposed(moved_in("ann"), "No drums")
+    expect choose_zone("Pacific/Honolulu").contains(advice_to_step)
+    expect choose_zone("UTC").status() == 200
+    expect choose_zone("Pacific/Honolulu").contains(advice_to_wait)
+    move_clock(2h)
     expect choose_zone("Pacific/Honolulu").status() == 200
   })
 }
