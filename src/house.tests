@@ -142,3 +142,39 @@ test "a time zone that's 24 hours behind is reached by way of another" with scen
     expect choose_zone("Pacific/Honolulu").status() == 200
   })
 }
+
+fn wait_for_midnight_in(time_zone: Str) {
+  zone = tzdata.load(time_zone) else never
+  tomorrow = zone.to_local(Clock.now()).date.plus_days(1) else never
+  move_clock(zone.start_of_day(tomorrow) - Clock.now())
+}
+
+// Does as each refusal says, until the house is in that zone.
+fn follow_the_advice(time_zone: Str) {
+  reply = choose_zone(time_zone)
+  if reply.status() == 200 { return }
+  wait_for_midnight_in(time_zone)
+  if reply.contains(advice_to_wait) {
+    expect choose_zone(time_zone).status() == 200
+    return
+  }
+
+  // Nobody is sent the long way round if waiting would have done.
+  expect reply.contains(advice_to_step) and choose_zone(time_zone).contains(advice_to_step)
+  follow_the_advice("UTC")
+  follow_the_advice(time_zone)
+}
+
+// These are from 21.5 to 26 hours apart, and Auckland and Chatham are an hour nearer in July.
+test "a refused time zone's advice works" with scenarios {
+  set_time_limit(3m)
+  from = each("Pacific/Kiritimati", "Pacific/Chatham", "Pacific/Auckland", "Pacific/Fiji")
+  to = each("Etc/GMT+12", "Pacific/Pago_Pago", "Pacific/Honolulu", "Pacific/Marquesas")
+  play(() => {
+    expect choose_zone(from).status() == 200
+    _ = proposed(moved_in("ann"), "No drums")
+    move_clock(each(0h, 6h, day * 122))
+    follow_the_advice(to)
+    expect saved_zone() == to
+  })
+}
