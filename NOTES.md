@@ -29,7 +29,7 @@ A rule's own votes are its first one, its renewals and its fresh votes. A motion
 10. A vote that passes with more than 14 days of the rule's latest term left, counting the day of closing, confirms the rule and isn't a renewal: the term keeps its length, first day and last day. One that passes in the last 14 days is a renewal, which starts when that term ends. Any other term starts on the day its vote is closed. None is backdated.
 11. The record of a closed vote has the current residents' ballots, the outcome that they give unless it was withdrawn or overtaken, whose ballots weren't counted because they had moved out, the term that it gave, and who closed it on which day. Only a first vote or a motion can be recorded as withdrawn, by its proposer.
 12. The rule book lists each rule that has passed exactly once, under the heading for where it stands today. The minutes list each closed vote exactly once, as it was recorded, and say of a motion whether it was an amendment or a repeal.
-13. Once a rule has been proposed, nobody can turn the house's date back. A time zone that is still on an earlier day is refused until it has caught up. One that is 24 hours or more behind has to be reached by way of a zone in between.
+13. Once a rule has been proposed, nobody can turn the house's date back. A time zone that is still on an earlier day is refused until it has caught up. One that is 24 hours or more behind has to be reached by way of a zone in between, and its refusal says so, in place of saying to wait. That goes by the two zones' clocks at that moment.
 14. Every change to who lives here is listed exactly once, whichever screen made it, and nothing else is. Nobody can alter or remove an entry. Just those who may read the minutes may read the list, and it has no email addresses.
 15. A vote that closes as Rejected while its rule is out of force for want of supporters votes the rule down. Nothing else does, not even "Too few voted". The rule is then never in force, whoever moves, until it passes a vote. Its term keeps its dates.
 

@@ -25,9 +25,14 @@ export mutation change(_: Staff, edit db: State, edit tx: Tx, typed: Edit<Settin
   if tzdata.load(time_zone) is none { fail calls.invalid("Choose a time zone from the list.") }
   changed = House { name: chosen.name, time_zone }
   if db.book.size() > 0 and changed.date_at(tx.now) < db.house.date_at(tx.now) {
-    fail calls.invalid(
-      "That time zone would turn the house's date back. Try again after midnight there."
-    )
+    // A zone that's a whole day behind never catches up with the house's date.
+    advice = if db.house.offset_at(tx.now) - changed.offset_at(tx.now) >= 24h {
+      "It's 24 hours or more behind, so go by way of a zone in between, such as UTC."
+    } else {
+      "Try again after midnight there."
+    }
+
+    fail calls.invalid("That time zone would turn the house's date back. {advice}")
   }
 
   db.house = changed

@@ -26,6 +26,12 @@ pub fn House.date_at(self, now: Moment) -> Date {
   zone.to_local(now).date
 }
 
+// How far the house's clocks are ahead of UTC.
+pub fn House.offset_at(self, now: Moment) -> Duration {
+  zone = tzdata.load(@time_zone) else panic("only a known time zone is saved")
+  1s * zone.offset_at(now).seconds
+}
+
 pub type CommentText = Text
   where not it.is_blank() and it.char_count() <= 1_000, "Write a comment of up to 1,000 characters."
 
