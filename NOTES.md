@@ -2,7 +2,6 @@
 
 ## Open questions
 - Should rule 27 also hold between two of a resident's tabs or devices? It holds on each, but between them the press that reaches the server last counts. So if Ann presses Against on a laptop with no connection and then For on her phone, and the laptop is back while it's still trying, Against counts. Both cards show that, with no message. To stop it, the server would have to save more with each ballot, and either trust each device's clock or refuse a press from a screen that's out of date.
-- Should "Call the coming votes" open a vote on a rule that's in force with more than 14 days left? The ticket asks for one on each rule that ends by the chosen day, but rule 8 forbids a vote that early, and by rule 10 it wouldn't renew the rule if it were closed that early. Today such a rule is skipped, and the page says from which day its vote can be called. That only happens if the chosen day is 14 or more days away.
 
 ## Rules that must always hold
 ### Who may see and do what
@@ -44,7 +43,7 @@ A rule's own votes are its first one, its renewals and its fresh votes. A motion
 
 ### Calling the coming votes
 23. Any resident may call the coming votes for a day that isn't before the house's today. That takes up each rule in force whose last day is on or before that day, and each rule that needs a fresh vote. It leaves every other rule alone.
-24. Each of those gets an ordinary vote, called today by that resident, unless its own vote is open, its last own vote was rejected, or rule 8 doesn't allow one yet. A motion makes no difference. The resident is told of each, and why if it was skipped.
+24. Each of those gets an ordinary vote, called today by that resident, unless its own vote is open, its last own vote was rejected, or rule 8 doesn't allow one yet. A motion makes no difference. The resident is told of each, and why if it was skipped. So a rule that's in force with more than 14 days left is skipped even if it ends by the chosen day, and they are told when its vote can be called.
 25. Calling them never casts a ballot, and never changes a vote that's already open.
 26. Calling them twice, or from two screens at once, opens each vote only once, and only one caller is told that they opened it.
 
