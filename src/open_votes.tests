@@ -301,6 +301,24 @@ test "after a long outage, a resident is told which ballot wasn't saved" with sc
   })
 }
 
+test "if a resident presses on two devices, both end by showing the ballot that counts"
+    with scenarios, test_tabs {
+  play(() => {
+    (_, laptop) = drums_tied()
+    ann = signed_in("ann")
+    phone = ann.open_tab("/votes", browser: "phone")
+    laptop.set_network(:offline)
+    laptop.click("Against: Drums")
+    phone.click("For: Drums")
+    laptop.set_network(:ok)
+    wait(1m)
+    saved = ann.send(Server.open_votes.list())[0].my_choice else never
+    for tab in [laptop, phone] {
+      expect shown_ballots(tab) == [if saved is :yes { "For" } else { "Against" }]
+    }
+  })
+}
+
 table OpenQuestion | subject: Str {
   proposal         | "Drums"
   renewal          | "Quiet"
