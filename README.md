@@ -6,13 +6,14 @@ A rule book for one shared home. Housemates propose rules, talk them over and vo
 
 Open http://127.0.0.1:8081 and sign in as that admin, who is also the first steward. Name the house in Settings, and move people in from Housemates, including yourself. Others can be invited, or create an account and wait to be moved in. `stet run` prints the mail that it would send, and needs Node 22.15 or later. The server starts without those two settings, but then has no steward to let anyone in.
 
-Stewards are trusted: they decide who lives here and when a vote ends. By moving people out and back, a steward can pass a rule that the house is against, but the minutes then show each move, and how many ballots weren't counted. Admins give roles, and can demote or disable each other.
+Stewards are trusted: they decide who lives here and when a vote ends. By moving people out and back, a steward can pass a rule that the house is against, but the minutes then show each move, and how many ballots weren't counted. In the same way they can delete a resident's comment, and the minutes then show just the moves. Admins give roles, and can demote or disable each other.
 
 ## What's proved
 The proofs are about the server. The page, including what it sends when a button is pressed, is only tested. Below, a rule's *own votes* are its first vote, its renewals and its fresh votes, and a *motion* is a vote to amend or repeal it.
 
 `stet prove` shows that no request can break these, and the server also checks them before it saves any change:
-- Only current residents propose a rule or a motion, open a vote, cast a ballot or comment, each in their own name. Nobody changes another's ballot or deletes another's comment.
+- Only current residents propose a rule or a motion, open a vote, cast a ballot or comment, each in their own name. Nobody changes another's ballot.
+- While someone lives here, nobody else deletes their comment. Once they've moved out, nobody else but a steward does.
 - Only a steward changes who lives here, the house's settings or someone else's name.
 - Every change to who lives here adds exactly one entry to the list of moves, with who, in or out, the day and the steward. Nothing else adds one, and none is altered or removed.
 - Once a rule has been proposed, no change of time zone turns the house's date back.
@@ -24,7 +25,7 @@ The proofs are about the server. The page, including what it sends when a button
 - A rule is voted down exactly when its own vote is rejected while it's out of force for want of supporters. It's then out of force, whoever moves, until it passes a vote.
 - A renewal can't be called on a rule that's in force until its last 14 days.
 - A rule is retired exactly when a motion on it passes, and only once. It's then never in force again and has no open vote, whoever moves or votes.
-- An amendment takes effect whole or not at all: the old rule is retired just as one new rule is added, so the two are never in force together. The vote's record has the words that were voted on, who voted for them, and a term of one month from that day. **Copying those into the new rule isn't proved,** so what this list says of a first term and its supporters doesn't cover that rule.
+- An amendment takes effect whole or not at all: the old rule is retired just as one new rule is added, so the two are never in force together. The new rule and the vote's record both have the topic, title and details that were voted on, a term of one month from that day, and those who voted for it as the supporters.
 - A motion that fails or is withdrawn leaves the rule's term, its supporters and its own vote as they were.
 - A rule's own vote is closed as overtaken exactly when a motion passes while it's open, and gives no term.
 - A closed vote's record has the current residents' ballots, and the outcome that they give unless it was withdrawn or overtaken. It also has each voter who wasn't counted because they had moved out, the term that it gave, whether that was unchanged, and who closed it on which day.
@@ -38,6 +39,7 @@ These are proved of the server's answers:
 - The same goes for a motion, which any resident can propose on a rule that has passed, isn't retired and has none open, unless it's an amendment that changes nothing. A ballot or a close lands only on the vote that it names.
 - Any resident, and nobody else, can call the coming votes for today or a later day. That opens a vote on each rule in force that ends by that day, on each that needs a fresh vote, and on no other. It skips one whose own vote is open, whose last own vote was rejected, or that's in force with more than 14 days left. The answer names each of those rules once, and says truly that its vote was opened, or why not.
 - Calling them casts no ballot, and changes no vote or motion that's open. So a second call can't open a vote again while it's open, and isn't told that it did.
+- A request to delete a comment is accepted exactly when it comes from its author while they live here, or from a steward once they don't. That comment is then gone, and no other has changed. Which comments are offered a Delete button is only tested.
 - After a move that's accepted, that person lives here or doesn't, as the steward said, and nobody else has moved. For a move that's made by sending or withdrawing an invitation, that's only tested.
 - Someone who is neither a resident nor a steward is refused the book, votes, motions, minutes, moves, comments and settings, in the same words whatever the house has saved. Keeping the list of housemates from them is only tested. A call that's added later is covered once it's listed in src/privacy.stet.
 
@@ -56,7 +58,7 @@ Where the proofs stop:
 - The first list is about changes, so data that an earlier release saved isn't checked again.
 
 ## What's only tested
-`stet test` covers the rest: each screen's figures and lists, searching the minutes, the house's time zone, accounts and roles, that moves, withdrawals and comments are accepted, and that a late withdrawal doesn't land on the next motion. It tests that no reply tells an outsider who lives here, or anyone but a steward an email address, and compares the whole server with a plain model on generated histories. It also closes renewals from stale screens, through lost replies, crashes and restarts, and from several stewards at once, closes an amendment through crashes and at the same moment as a renewal, records one move through crashes and from several stewards at once, and calls the coming votes through lost replies and crashes and from two residents at once. With `--thorough`, each race gets about 200 runs with generated timings, which is a sample of the orders. `stet test --scripts` opens the built server in Chromium. The layout and the printed page were only looked at. The title, term and supporters of a rule that an amendment makes are tested, but no test checks that it gets the amendment's details.
+`stet test` covers the rest: each screen's figures and lists, searching the minutes, the house's time zone, searching for one and the advice when one is refused, accounts and roles, that moves, withdrawals and new comments are accepted, and that a late withdrawal doesn't land on the next motion. It tests that no reply tells an outsider who lives here, or anyone but a steward an email address, and compares the whole server with a plain model on generated histories. It also closes renewals from stale screens, through lost replies, crashes and restarts, and from several stewards at once, closes an amendment through crashes and at the same moment as a renewal, records one move through crashes and from several stewards at once, calls the coming votes through lost replies and crashes and from two residents at once, and deletes a comment just as its author moves back in. That a ballot ends as the last one pressed, or else the page says that it wasn't saved, is tested with generated presses on one screen, through outages and lost, late and repeated calls. NOTES.md says what happens between two screens. With `--thorough`, each race gets about 200 runs with generated timings, which is a sample of the orders. `stet test --scripts` opens the built server in Chromium. The layout and the printed page were only looked at.
 
 ## Finding your way
 - src/term.stet, vote.stet, motion.stet and rule.stet are the rules, as plain functions.
