@@ -1,8 +1,5 @@
 # Notes
 
-## Open questions
-- Should rule 27 also hold between two of a resident's tabs or devices? It holds on each, but between them the press that reaches the server last counts. So if Ann presses Against on a laptop with no connection and then For on her phone, and the laptop is back while it's still trying, Against counts. Both cards show that, with no message. To stop it, the server would have to save more with each ballot, and either trust each device's clock or refuse a press from a screen that's out of date.
-
 ## Rules that must always hold
 ### Who may see and do what
 | Who | May |
@@ -48,7 +45,7 @@ A rule's own votes are its first one, its renewals and its fresh votes. A motion
 26. Calling them twice, or from two screens at once, opens each vote only once, and only one caller is told that they opened it.
 
 ### Ballots and comments
-27. The ballot that counts is the last one that the resident pressed, however slow or broken the connection, or else they are told that it wasn't saved. The open question has the one exception.
+27. The ballot that counts is the last one that the resident pressed, however slow or broken the connection, or else they are told that it wasn't saved. That holds on each screen. Between two of their tabs or devices, the press that reaches the server last counts, and both then show it.
 28. While someone lives here, nobody else can delete their comment. Once they don't, any steward can, and nobody else.
 
 ## Other rules that a user would notice
