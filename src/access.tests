@@ -2,16 +2,19 @@ import calls { Edit, Seen }
 import server/access_test { Customer }
 import server/scenarios { TestClient, anonymous, checkpoint }
 import server/two_worlds
-import ./account { joined, mailed_code, signed_in }
+import ./account
 import ./main { play }
 import ./motions
 import ./open_votes { Count }
-import ./people { id_of, invited }
+import ./people
 import ./reset
-import ./residents { moved_in, record_move_out }
-import ./rule { wording }
+import ./residents
+import ./samples { wording }
+import ./scenes {
+  id_of, invited, joined, mailed_code, moved_in, passed, proposed, record_move_out, signed_in,
+}
 import ./vote
-import ./voting { passed, proposed }
+import ./voting
 
 // The whole house shares one rule book, so this tests the roles in `set_up_users`. It finds each
 // export by itself.

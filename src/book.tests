@@ -1,18 +1,18 @@
-// A scene starts on March 1, 2027, just after 09:00 UTC. A session lasts 30 days, so people sign in
-// again after a long wait.
 import calls { Edit, Seen }
 import test_tabs { BrowserTab, css }
 import server/scenarios { TestClient, day, kill, move_clock, start, wait }
-import ./account { signed_in }
 import ./comments
 import ./house { Settings }
 import ./main { play }
-import ./motions {
-  amendment, at_eleven, at_ten, carry, close_motion_on, motion_count, propose_as, quiet_hours,
-  replacement_of, skip_to, vote_on_motion,
+import ./motions
+import ./residents
+import ./samples { amendment }
+import ./scenes {
+  all_vote, at_eleven, at_ten, carry, close_motion_on, close_vote, four_residents, motion_count,
+  moved_in, passed, propose_as, proposed, quiet_hours, record_move_in, record_move_out,
+  replacement_of, signed_in, skip_to, terms_in_force, vote_on_motion,
 }
-import ./residents { four_residents, moved_in, record_move_in, record_move_out }
-import ./voting { all_vote, close_vote, passed, proposed }
+import ./voting
 
 // The titles that are in force, need a fresh vote, and have lapsed.
 fn shelves(tab: BrowserTab) -> List<Text> {
@@ -195,13 +195,6 @@ test "a rule that was voted down is in force as soon as it passes a vote" with s
     move_clock(day * (closing_day - 7))
     expect close_vote(id) is :passed
     expect terms_in_force() == [expected]
-  })
-}
-
-pub fn terms_in_force() -> List<Text> {
-  signed_in("admin").send(Server.book.read()).in_force.map(shown => {
-    names = shown.supporters.map(it => it.name).join(", ")
-    "{shown.months} from {shown.starts} through {shown.last_day} by {names}"
   })
 }
 

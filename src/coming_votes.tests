@@ -1,15 +1,15 @@
 import calls { Edit }
 import test_tabs { BrowserTab, css }
 import server/scenarios { becomes_true, wait }
-import ./account { joined, signed_in }
-import ./book { terms_in_force }
 import ./house { Settings }
 import ./main { play }
-import ./motions { amendment, carry, close_motion_on, propose_as, skip_to, vote_on_motion }
 import ./open_votes
-import ./residents { four_residents, record_move_out }
-import ./term { date }
-import ./voting { Timing, all_vote, close_vote, passed, proposed, race }
+import ./samples { amendment, date }
+import ./scenes {
+  Timing, all_vote, carry, close_motion_on, close_vote, four_residents, joined, passed, propose_as,
+  proposed, race, record_move_out, signed_in, skip_to, terms_in_force, vote_on_motion,
+}
+import ./voting
 
 // It's March 25. Returns the ids of Quiet, Bins and Guests, which run through March 31, April 4 and
 // April 19.

@@ -1,11 +1,11 @@
 import test_tabs { css, in_row }
 import server/scenarios { wait }
-import ./account { signed_in }
 import ./main { play }
-import ./motions { close_motion_on, propose_as, vote_on_motion }
-import ./people { id_of, invited }
-import ./residents { four_residents, moved_in, record_move_out }
-import ./voting { Timing, passed, proposed, race }
+import ./residents
+import ./scenes {
+  Timing, close_motion_on, four_residents, id_of, invited, moved_in, passed, propose_as, proposed,
+  race, record_move_out, signed_in, vote_on_motion,
+}
 
 test "a rule's page has its own comments, in order" with scenarios, test_tabs {
   play(() => {

@@ -1,11 +1,9 @@
 import test_tabs { BrowserTab, css, role }
 import time
 import server/scenarios { Reply, day, move_clock }
-import ./account { joined, signed_in }
 import ./book
 import ./main { play }
-import ./residents { moved_in }
-import ./voting { passed, proposed }
+import ./scenes { joined, moved_in, passed, proposed, signed_in }
 
 test "the date is the house's, and not UTC's" {
   evening = time.parse("2027-04-01T03:00:00Z") else never

@@ -1,16 +1,16 @@
 import test_tabs { css }
 import server/scenarios { day, wait }
-import ./account { signed_in }
 import ./book
 import ./main { play }
-import ./motions {
-  amendment, at_eleven, at_ten, carry, close_motion_on, propose_as, quiet_hours, skip_to,
-  vote_on_motion,
+import ./motions
+import ./rule { Wording }
+import ./samples { amendment, wording }
+import ./scenes {
+  all_vote, at_eleven, at_ten, carry, close_motion_on, close_vote, four_residents, move_rows,
+  moved_in, passed, propose_as, proposed, quiet_hours, record_move_in, record_move_out, signed_in,
+  skip_to, vote_on_motion,
 }
-import ./moves { move_rows }
-import ./residents { four_residents, moved_in, record_move_in, record_move_out }
-import ./rule { Wording, wording }
-import ./voting { all_vote, close_vote, passed, proposed }
+import ./voting
 
 test "the minutes have every closed vote, newest first" with scenarios, test_tabs {
   play(() => {

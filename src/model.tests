@@ -1,23 +1,24 @@
 // Runs generated histories on the real server and on a plain model of NOTES.md, and compares them
 // after each step. The model calls none of the app's rules, so that it doesn't share their
 // mistakes.
-import calls { Edit, Seen }
+import calls { Edit }
 import time { Date }
 import server/scenarios { Reply, day, kill, move_clock, start }
-import ./account { signed_in }
 import ./book
 import ./coming_votes
 import ./house { Settings }
 import ./main { play }
 import ./minutes
-import ./motions { close_motion_on, replacement_of }
+import ./motions
 import ./moves
 import ./open_votes
-import ./residents { moved_in, record_move_in, record_move_out }
 import ./rule { Title, Topic, Wording }
-import ./term { date }
+import ./samples { date }
+import ./scenes {
+  close_motion_on, close_vote, moved_in, record_move_in, record_move_out, replacement_of, signed_in,
+}
 import ./vote { Choice, Outcome }
-import ./voting { close_vote }
+import ./voting
 
 type Person = ann | bo | cy
 type Which = Int where 0 <= it <= 1  // the latest version of one of two rules

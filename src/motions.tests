@@ -1,76 +1,15 @@
 // These scenes call the server directly, as anyone could. They sign in for each call, since they
 // outlast a session.
-import time
-import server/scenarios { day, move_clock }
-import ./account { joined, signed_in }
-import ./book { terms_in_force }
+import server/scenarios
+import ./book
 import ./main { play }
 import ./minutes
-import ./open_votes
-import ./people { invited }
-import ./residents { four_residents, record_move_out }
-import ./rule { Title, wording }
 import ./rule_page
-import ./term { date }
-import ./voting { Timing, all_vote, close_vote, count_of, passed, proposed, race }
-
-pub const at_ten = "Quiet from 10 pm"
-pub const at_eleven = "Quiet from 11 pm"
-
-// Moves the clock on to a day of 2027, such as "04-10".
-pub fn skip_to(month_and_day: Str) {
-  today = signed_in("admin").send(Server.book.read()).today
-  move_clock(day * time.days_between(today, date("2027-{month_and_day}")))
-}
-
-// Ann, Bo, Cy and Di live here. Ann and Bo passed a rule on March 1, and renewed it on March 20 for
-// April and May. Returns its id.
-pub fn quiet_hours(on: Str) -> Text {
-  (ann, bo, _, _) = four_residents()
-  id = passed([ann, bo], at_ten)
-  skip_to("03-20")
-  ann.send(Server.voting.call_vote(id))
-  all_vote([ann, bo], id, :yes)
-  expect close_vote(id) is :passed
-  skip_to(on)
-  id
-}
-
-pub fn amendment(title: Title) -> Motion { :amendment(wording(title)) }
-
-pub fn propose_as(name: Str, id: Str, motion: Motion) {
-  match motion {
-    :amendment(words) => signed_in(name).send(Server.motions.amend(id, words))
-    :repeal(reason) => signed_in(name).send(Server.motions.repeal(id, reason))
-  }
-}
-
-pub fn motion_count(id: Str) -> Count {
-  open = signed_in("admin").send(Server.open_votes.list())
-  open.first_where(it => it.count.rule_id == id and it.motion is not none)?.count
-    else panic("that rule has no open motion")
-}
-
-pub fn vote_on_motion(id: Str, yes: [Str], no: [Str] = []) {
-  :motion(number) = motion_count(id).vote_id else never
-  for name in yes { signed_in(name).send(Server.motions.cast(id, number, :yes)) }
-  for name in no { signed_in(name).send(Server.motions.cast(id, number, :no)) }
-}
-
-pub fn close_motion_on(id: Str) -> Outcome {
-  signed_in("admin").send(Server.motions.close(Seen.of(motion_count(id))))
-}
-
-// Cy proposes it, and it passes with Bo, Cy and Di for it.
-pub fn carry(id: Str, motion: Motion) {
-  propose_as("cy", id, motion)
-  vote_on_motion(id, ["bo", "cy", "di"])
-  expect close_motion_on(id) is :passed
-}
-
-pub fn replacement_of(id: Str) -> Text {
-  signed_in("admin").send(Server.rule_page.read(id)).replaced_by?.id
-    else panic("that rule hasn't been replaced")
+import ./samples { amendment, date, wording }
+import ./scenes {
+  Timing, all_vote, at_eleven, at_ten, close_motion_on, close_vote, count_of, four_residents,
+  invited, joined, motion_count, passed, propose_as, proposed, quiet_hours, race, record_move_out,
+  replacement_of, signed_in, skip_to, terms_in_force, vote_on_motion,
 }
 
 test "a rule has one motion open at most" with scenarios {

@@ -1,14 +1,12 @@
 import calls { Edit }
-import test_tabs { BrowserTab, css }
+import test_tabs
 import server/scenarios { TestClient, anonymous, day, kill, move_clock, start }
-import ./account { joined, signed_in }
 import ./main { play }
-import ./people { id_of, invited }
-import ./residents { moved_in, record_move_in, record_move_out }
-import ./voting { Timing, race }
-
-pub fn move_rows(tab: BrowserTab) -> List<Text> {
-  tab.texts(css("#moves tbody td")).chunks(4).map(row => row.join(" | "))
+import ./people
+import ./residents
+import ./scenes {
+  Timing, id_of, invited, joined, move_rows, moved_in, race, record_move_in, record_move_out,
+  signed_in,
 }
 
 fn moves_read_by(reader: TestClient) -> List<Text> {

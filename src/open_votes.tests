@@ -1,12 +1,13 @@
 import test_server { every_time }
 import test_tabs { BrowserTab, css }
 import server/scenarios { becomes_true, day, set_disk_fault, wait }
-import ./account { signed_in }
 import ./main { play }
-import ./motions { amendment, at_eleven, at_ten, propose_as, quiet_hours, skip_to, vote_on_motion }
-import ./residents { four_residents, moved_in, record_move_out }
 import ./rule_page
-import ./voting { all_vote, close_vote, passed, proposed }
+import ./scenes {
+  all_vote, at_eleven, at_ten, close_vote, four_residents, moved_in, passed, propose_as, proposed,
+  quiet_hours, record_move_out, signed_in, skip_to, vote_on_motion,
+}
+import ./voting
 
 test "a resident votes and changes their mind, and the count follows" with scenarios, test_tabs {
   play(() => {

@@ -1,32 +1,11 @@
 import calls { Edit }
 import test_tabs { css }
-import server/scenarios { TestClient, anonymous, becomes_true, day, wait }
-import ./account { UserName, joined, signed_in }
-import ./main { play }
-import ./people { id_of, invited }
-import ./voting { passed }
+import server/scenarios { anonymous, becomes_true, day, wait }
+import ./account { UserName }
 import ./book
-
-// Has someone join, and moves them in.
-pub fn moved_in(name: Str) -> TestClient {
-  newcomer = joined(name)
-  record_move_in(name)
-  newcomer
-}
-
-pub fn record_move_in(name: Str) {
-  steward = signed_in("admin")
-  steward.send(Server.residents.move_in(id_of(steward, name)))
-}
-
-pub fn four_residents() -> (TestClient, TestClient, TestClient, TestClient) {
-  (moved_in("ann"), moved_in("bo"), moved_in("cy"), moved_in("di"))
-}
-
-pub fn record_move_out(name: Str) {
-  steward = signed_in("admin")
-  steward.send(Server.residents.move_out(id_of(steward, name)))
-}
+import ./main { play }
+import ./people
+import ./scenes { id_of, invited, joined, moved_in, passed, record_move_out, signed_in }
 
 test "a new house is empty, and a stranger can't look in" with scenarios {
   play(() => {

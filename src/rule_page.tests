@@ -1,11 +1,12 @@
 import test_tabs { css }
 import server/scenarios { day, wait }
-import ./account { joined, signed_in }
 import ./main { play }
-import ./motions { at_eleven, at_ten, quiet_hours }
-import ./people { id_of }
-import ./residents { moved_in, record_move_out }
-import ./voting { all_vote, close_vote, passed, proposed }
+import ./people
+import ./scenes {
+  all_vote, at_eleven, at_ten, close_vote, id_of, joined, moved_in, passed, proposed, quiet_hours,
+  record_move_out, signed_in,
+}
+import ./voting
 
 test "a rule's page has its term, its supporters and its past votes" with scenarios, test_tabs {
   play(() => {

@@ -2,8 +2,9 @@
 // would notice if a rule were weakened or removed. Each names the rule that has to refuse, since
 // another might refuse the same change.
 import ./motion { ClosedMotion, Motion, OpenMotion }
-import ./rule { ClosedVote, OpenVote, adopted, up_for_renewal, with_motion, wording }
-import ./term { Retirement, Term, date }
+import ./rule { ClosedVote, OpenVote }
+import ./samples { adopted, date, up_for_renewal, with_motion, wording }
+import ./term { Retirement, Term }
 
 const march_1 = Date { year: 2027, month: 3, day: 1 }
 const today = Date { year: 2027, month: 3, day: 21 }

@@ -1,6 +1,5 @@
 import ../share/term_lengths { term_lengths }
-
-pub fn date(text: Str) -> Date { Date.parse(text) else panic("that isn't a date") }
+import ./samples { date }
 
 fn march(supporters: List<Text>) -> Term { next(none, supporters, date("2027-03-01")) }
 

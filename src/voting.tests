@@ -1,45 +1,15 @@
 // Most of these scenes call the server directly, as anyone could.
-import tasks
 import test_tabs
-import server/scenarios {
-  Call, Reply, TestClient, becomes_true, day, kill, move_clock, set_disk_fault, start, wait,
-}
-import ./account { joined, signed_in }
+import server/scenarios { TestClient, becomes_true, day, kill, move_clock, start, wait }
+import ./book
 import ./main { play }
 import ./minutes
 import ./moves
-import ./people { id_of, invited }
-import ./residents { four_residents, moved_in, record_move_in, record_move_out }
-import ./rule { Title, Topic, wording }
+import ./residents
 import ./rule_page
-import ./book
-
-// Returns the rule's id.
-pub fn proposed(resident: TestClient, title: Title, topic: Topic = :noise) -> Text {
-  resident.send(Server.voting.propose(wording(title, topic)))
-}
-
-pub fn count_of(id: Str) -> Count {
-  open = signed_in("admin").send(Server.open_votes.list())
-  open.first_where(it => it.count.rule_id == id and it.motion is none)?.count
-    else panic("that rule has no open vote")
-}
-
-pub fn all_vote(voters: [TestClient], id: Str, choice: Choice) {
-  :own(number) = count_of(id).vote_id else never
-  for voter in voters { voter.send(Server.voting.cast(id, number, choice)) }
-}
-
-pub fn close_vote(id: Str) -> Outcome {
-  signed_in("admin").send(Server.voting.close(Seen.of(count_of(id))))
-}
-
-// Returns the id of a new rule that these residents have voted in.
-pub fn passed(supporters: [TestClient], title: Title, topic: Topic = :noise) -> Text {
-  id = proposed(supporters[0], title, topic)
-  all_vote(supporters, id, :yes)
-  expect close_vote(id) is :passed
-  id
+import ./scenes {
+  Timing, all_vote, close_vote, count_of, four_residents, id_of, invited, joined, moved_in, passed,
+  proposed, race, record_move_in, record_move_out, signed_in,
 }
 
 test "a stranger, someone who has left and a steward who lives elsewhere have no say"
@@ -153,22 +123,6 @@ test "a vote that's closed a year late passes on its old ballots" with scenarios
     move_clock(day * 365)
     expect close_vote(id) is :passed
   })
-}
-
-// How many milliseconds each racer waits before it starts, and each save takes. A scene is too long
-// for `simulate` to try many orders by itself, so these are generated.
-pub type Lag = Int where 0 <= it <= 5
-pub data Timing { starts: [Lag; 5], save: Lag }
-
-pub fn race(requests: [Call], timing: Timing) -> List<Reply> {
-  set_disk_fault(:slow(1ms * timing.save))
-  replies = simulate(only: [], () => tasks.map_index(requests.size, i => {
-    wait(1ms * timing.starts[i])
-    requests[i].send()
-  }))
-
-  set_disk_fault(:ok)
-  replies
 }
 
 // ## Closing a renewal twice
