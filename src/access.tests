@@ -81,7 +81,7 @@ test "neither a stranger nor someone who has left can tell that there's a motion
   set_time_limit(5m)
   two_worlds.run(play, worlds => {
     (ann, former, stranger) = (moved_in("ann"), moved_in("bo"), joined("mal"))
-    id = passed([ann, former], "No drums")
+    id = passed(["ann", "bo"], "No drums")
     record_move_out("bo")
     _ = worlds.secretly(
       owner: ann,
@@ -134,7 +134,7 @@ fn set_up_users(name: Str) -> Customer {
   (disabled, disabled_id) = invited("disabled-{name}", :steward)
   admin.send(Server.people.set_disabled(disabled_id, true))
   record_move_out("former-{name}")
-  _ = proposed(resident, "A rule by {name}")
+  _ = proposed(name, "A rule by {name}")
   Customer {
     people: [resident],
     staff: [admin, copy steward],

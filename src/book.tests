@@ -8,9 +8,9 @@ import ./motions
 import ./residents
 import ./samples { amendment }
 import ./scenes {
-  all_vote, at_eleven, at_ten, carry, close_motion_on, close_vote, four_residents, motion_count,
-  moved_in, passed, propose_as, proposed, quiet_hours, record_move_in, record_move_out,
-  replacement_of, signed_in, skip_to, terms_in_force, vote_on_motion,
+  at_eleven, at_ten, call_vote_as, carry, close_vote, count_of, everyone, move_in_all, moved_in,
+  passed, propose_as, proposed, quiet_hours, record_move_in, record_move_out, replacement_of,
+  signed_in, skip_to, terms_in_force, vote_on,
 }
 import ./voting
 
@@ -21,13 +21,17 @@ fn shelves(tab: BrowserTab) -> List<Text> {
 
 test "the book puts each rule where it stands, and leaves out proposals" with scenarios, test_tabs {
   play(() => {
-    (ann, bo, cy) = (moved_in("ann"), moved_in("bo"), moved_in("cy"))
-    _ = passed([ann, bo], "Old")
+    move_in_all(["ann", "bo", "cy"])
+    _ = passed(["ann", "bo"], "Old")
     wait(day * 10)
-    _ = (passed([ann, bo, cy], "Popular"), passed([ann, cy], "Cy's"), proposed(ann, "Open"))
-    expect close_vote(proposed(ann, "Ignored")) is :too_few_voted
+    _ = (
+      passed(["ann", "bo", "cy"], "Popular"),
+      passed(["ann", "cy"], "Cy's"),
+      proposed("ann", "Open"),
+    )
+    expect close_vote(proposed("ann", "Ignored")) is :too_few_voted
     wait(day * 10)
-    _ = passed([ann, bo], "New")
+    _ = passed(["ann", "bo"], "New")
     record_move_out("cy")
     wait(day * 11)
 
@@ -57,8 +61,8 @@ test "a new house's book says that it's empty" with scenarios, test_tabs {
 
 test "a fresh vote brings back a rule whose supporters have left" with scenarios, test_tabs {
   play(() => {
-    (ann, bo) = (moved_in("ann"), moved_in("bo"))
-    id = passed([bo], "No drums")
+    (ann, _) = (moved_in("ann"), moved_in("bo"))
+    id = passed(["bo"], "No drums")
     wait(day * 4)
     record_move_out("bo")
     tab = ann.open_tab("/")
@@ -82,7 +86,8 @@ test "a screen that's left open shows a rule lapse at the house's midnight"
     _ = steward.send(
       Server.house.change(Edit.of(steward.send(Server.house.settings()), in_chicago))
     )
-    _ = passed([moved_in("ann")], "No drums")
+    move_in_all(["ann"])
+    _ = passed(["ann"], "No drums")
     wait(day * 30 + 19h + 50m)  // It's now 23:50 on March 31 in Chicago, and April in UTC.
     tab = signed_in("ann").open_tab("/")
     expect tab.is_visible("In force, last day")
@@ -95,10 +100,10 @@ test "a rule that the house won't renew stays in force for the rest of its term"
     with scenarios, test_tabs {
   play(() => {
     ann = moved_in("ann")
-    id = passed([ann], "No drums")
+    id = passed(["ann"], "No drums")
     wait(day * 20)
-    ann.send(Server.voting.call_vote(id))
-    all_vote([ann], id, :no)
+    call_vote_as("ann", id)
+    vote_on(id, no: ["ann"])
     expect close_vote(id) is :rejected
     tab = ann.open_tab("/")
     expect tab.is_visible("In force, 11 days left")
@@ -109,11 +114,11 @@ test "a rule that the house won't renew stays in force for the rest of its term"
 test "the latest rule to lapse comes first, and an ignored vote isn't a refusal"
     with scenarios, test_tabs {
   play(() => {
-    ann = moved_in("ann")
-    older = passed([ann], "Older")
+    move_in_all(["ann"])
+    older = passed(["ann"], "Older")
     wait(day * 20)
-    _ = passed([ann], "Newer")
-    ann.send(Server.voting.call_vote(older))
+    _ = passed(["ann"], "Newer")
+    call_vote_as("ann", older)
     expect close_vote(older) is :too_few_voted
     wait(day * 400)
     tab = signed_in("ann").open_tab("/")
@@ -128,9 +133,9 @@ test "each person is prompted for what's theirs to do" with scenarios, test_tabs
     expect prompts(ann) == ["Propose the first rule"]
     expect prompts(steward)
       == ["Name the house and set its time zone", "Move in everyone who lives here"]
-    all_vote([ann, bo], proposed(ann, "No drums"), :yes)
-    all_vote([ann], proposed(ann, "No tubas"), :no)
-    _ = proposed(ann, "No gongs")
+    vote_on(proposed("ann", "No drums"), yes: ["ann", "bo"])
+    vote_on(proposed("ann", "No tubas"), no: ["ann"])
+    _ = proposed("ann", "No gongs")
     expect prompts(ann) == ["1 vote is waiting for your ballot"]
     expect prompts(bo) == ["2 votes are waiting for your ballot"]
     expect prompts(steward) == ["1 vote is ready to close"]
@@ -142,31 +147,31 @@ fn prompts(person: TestClient) -> List<Text> { person.open_tab("/").texts(css(".
 // ## Fresh votes
 
 // Ann and Bo passed a rule on March 1. It's now March 5, Bo has left, and Cy has called a vote.
-// Returns its id, and Ann, Cy and Di.
-fn up_for_a_fresh_vote() -> (Text, TestClient, TestClient, TestClient) {
-  (ann, bo, cy, di) = four_residents()
-  id = passed([ann, bo], "No drums")
+// Returns its id.
+fn up_for_a_fresh_vote() -> Text {
+  move_in_all(everyone)
+  id = passed(["ann", "bo"], "No drums")
   move_clock(day * 4)
   record_move_out("bo")
-  cy.send(Server.voting.call_vote(id))
-  (id, ann, cy, di)
+  call_vote_as("cy", id)
+  id
 }
 
-// That vote was rejected on March 6. It's now March 7, and Bo is back. Returns its id, Cy and Di.
-fn voted_down() -> (Text, TestClient, TestClient) {
-  (id, ann, cy, di) = up_for_a_fresh_vote()
-  all_vote([ann, cy, di], id, :no)
+// That vote was rejected on March 6. It's now March 7, and Bo is back. Returns its id.
+fn voted_down() -> Text {
+  id = up_for_a_fresh_vote()
+  vote_on(id, no: ["ann", "cy", "di"])
   move_clock(day)
   expect close_vote(id) is :rejected
   move_clock(day)
   record_move_in("bo")
-  (id, cy, di)
+  id
 }
 
 test "a rule that's voted down is listed with the lapsed ones, with that day"
     with scenarios, test_tabs {
   play(() => {
-    (id, _, _) = voted_down()
+    id = voted_down()
     kill()
     start([])
     move_clock(day * each(0, 60))
@@ -188,9 +193,9 @@ test "a rule that was voted down is in force as soon as it passes a vote" with s
       (10, "1 from 2027-03-01 through 2027-03-31 by cy, di"),
       (20, "2 from 2027-04-01 through 2027-05-31 by cy, di"),
     )
-    (id, cy, di) = voted_down()
-    cy.send(Server.voting.call_vote(id))
-    all_vote([cy, di], id, :yes)
+    id = voted_down()
+    call_vote_as("cy", id)
+    vote_on(id, yes: ["cy", "di"])
     expect terms_in_force().is_empty()
     move_clock(day * (closing_day - 7))
     expect close_vote(id) is :passed
@@ -200,8 +205,8 @@ test "a rule that was voted down is in force as soon as it passes a vote" with s
 
 test "a rule isn't voted down if too few voted" with scenarios {
   play(() => {
-    (id, _, cy, _) = up_for_a_fresh_vote()
-    all_vote([cy], id, :no)
+    id = up_for_a_fresh_vote()
+    vote_on(id, no: ["cy"])
     expect close_vote(id) is :too_few_voted
     move_clock(day * 2)
     record_move_in("bo")
@@ -212,8 +217,8 @@ test "a rule isn't voted down if too few voted" with scenarios {
 test "a rule isn't voted down if its supporter is back in time, and the steward sees which it is"
     with scenarios, test_tabs {
   play(() => {
-    (id, ann, cy, di) = up_for_a_fresh_vote()
-    all_vote([ann, cy, di], id, :no)
+    id = up_for_a_fresh_vote()
+    vote_on(id, no: ["ann", "cy", "di"])
     failing = "It will fail, since it needs more votes for than against."
     expect forecast() == "{failing} That votes the rule down."
     record_move_in("bo")
@@ -234,13 +239,13 @@ fn forecast() -> Text {
 
 test "a rule that's voted down takes its place among the lapsed by that day" with scenarios {
   play(() => {
-    (ann, bo) = (moved_in("ann"), moved_in("bo"))
-    _ = passed([ann], "Ended on March 31")
+    move_in_all(["ann", "bo"])
+    _ = passed(["ann"], "Ended on March 31")
     move_clock(day * 9)
-    id = passed([bo], "Voted down on March 10")
+    id = passed(["bo"], "Voted down on March 10")
     record_move_out("bo")
-    ann.send(Server.voting.call_vote(id))
-    all_vote([ann], id, :no)
+    call_vote_as("ann", id)
+    vote_on(id, no: ["ann"])
     expect close_vote(id) is :rejected
     move_clock(day * 25)
     expect signed_in("ann").send(Server.book.read()).lapsed.map(it => it.wording.title)
@@ -251,8 +256,8 @@ test "a rule that's voted down takes its place among the lapsed by that day" wit
 // Ann, Cy and Di vote for the rule, and that's closed this long after March 5. Returns what the
 // open vote and the closing dialog said, and then what its past votes and the minutes say.
 fn pass_the_fresh_vote(days_later: Int) -> List<Text> {
-  (id, ann, cy, di) = up_for_a_fresh_vote()
-  all_vote([ann, cy, di], id, :yes)
+  id = up_for_a_fresh_vote()
+  vote_on(id, yes: ["ann", "cy", "di"])
   move_clock(day * days_later)
   tab = signed_in("ann").open_tab("/rules/{id}")
   var said = tab.texts(css(".stakes")).map(it => it.replace("Called by cy on Mar 5, 2027. ", ""))
@@ -305,17 +310,17 @@ test "a vote that passes after the term's end renews the rule from that day, and
 
 test "a fresh vote before a renewed term has started leaves that term unchanged" with scenarios {
   play(() => {
-    (ann, bo, cy, _) = four_residents()
-    id = passed([ann, bo], "No drums")
+    move_in_all(everyone)
+    id = passed(["ann", "bo"], "No drums")
     move_clock(day * 19)
-    ann.send(Server.voting.call_vote(id))
-    all_vote([ann, bo], id, :yes)
+    call_vote_as("ann", id)
+    vote_on(id, yes: ["ann", "bo"])
     expect close_vote(id) is :passed
     move_clock(day * 2)
     record_move_out("bo")
     move_clock(day)
-    cy.send(Server.voting.call_vote(id))
-    all_vote([ann, cy], id, :yes)
+    call_vote_as("cy", id)
+    vote_on(id, yes: ["ann", "cy"])
     expect close_vote(id) is :passed
     expect terms_in_force() == ["2 from 2027-04-01 through 2027-05-31 by ann, cy"]
   })
@@ -324,7 +329,8 @@ test "a fresh vote before a renewed term has started leaves that term unchanged"
 test "a fresh vote whose supporter is back isn't called a renewal until it would be one"
     with scenarios, test_tabs {
   play(() => {
-    (_, ann, _, _) = up_for_a_fresh_vote()
+    _ = up_for_a_fresh_vote()
+    ann = signed_in("ann")
     record_move_in("bo")
     expect ann.open_tab("/votes").texts(css(".vote .badge")) == ["Fresh vote"]
     move_clock(day * 13)
@@ -346,10 +352,10 @@ test "an amendment replaces the rule once, and each version links to the other"
     id = quiet_hours("04-10")
     signed_in("ann").send(Server.comments.add(id, "Ten suits me."))
     propose_as("cy", id, amendment(at_eleven))
-    vote_on_motion(id, ["bo", "cy", "di"], no: ["ann"])
+    vote_on(id, :motion, yes: ["bo", "cy", "di"], no: ["ann"])
     expect terms_in_force() == ["2 from 2027-04-01 through 2027-05-31 by ann, bo"]
     skip_to("04-12")
-    closing = Server.motions.close(Seen.of(motion_count(id)))
+    closing = Server.motions.close(Seen.of(count_of(id, :motion)))
     expect signed_in("admin").send(closing) is :passed
     for _ in 0..2 {
       expect signed_in("admin").send(closing) fails e and e.message.contains("already been closed")
@@ -381,9 +387,10 @@ const weeknights = Wording { topic: :noise, title: at_ten, details: "Weeknights 
 // That rule passes on March 1. On March 10, Cy types these words into the form for an amendment,
 // which passes with Bo, Cy and Di for it and Ann against. Returns Ann's tab, at the rule book.
 fn amend_weeknights(words: Wording) -> BrowserTab {
-  (ann, bo, cy, _) = four_residents()
+  move_in_all(everyone)
+  (ann, cy) = (signed_in("ann"), signed_in("cy"))
   id = ann.send(Server.voting.propose(weeknights))
-  all_vote([ann, bo], id, :yes)
+  vote_on(id, yes: ["ann", "bo"])
   expect close_vote(id) is :passed
   skip_to("03-10")
   form = cy.open_tab("/rules/{id}/amend")
@@ -391,8 +398,8 @@ fn amend_weeknights(words: Wording) -> BrowserTab {
   form.type("The rule, in one line", words.title)
   form.type("Details or exceptions", words.details)
   form.click("Put it to a vote")
-  vote_on_motion(id, ["bo", "cy", "di"], no: ["ann"])
-  expect close_motion_on(id) is :passed
+  vote_on(id, :motion, yes: ["bo", "cy", "di"], no: ["ann"])
+  expect close_vote(id, :motion) is :passed
   ann.open_tab("/")
 }
 
@@ -441,7 +448,7 @@ test "a replaced rule stays retired when its replacement lapses" with scenarios,
 test "a replaced rule's words can be voted back in beside its replacement" with scenarios {
   play(() => {
     carry(quiet_hours("04-10"), amendment(at_eleven))
-    _ = passed([signed_in("ann"), signed_in("bo")], at_ten)
+    _ = passed(["ann", "bo"], at_ten)
     expect signed_in("ann").send(Server.book.read()).in_force.map(it => it.wording.title)
       == [at_eleven, at_ten]
   })
@@ -451,8 +458,8 @@ test "a replacement is renewed as any new rule is" with scenarios {
   play(() => {
     id = amended()
     skip_to("05-01")
-    signed_in("ann").send(Server.voting.call_vote(id))
-    all_vote([signed_in("ann"), signed_in("di")], id, :yes)
+    call_vote_as("ann", id)
+    vote_on(id, yes: ["ann", "di"])
     expect close_vote(id) is :passed
     expect terms_in_force() == ["2 from 2027-05-12 through 2027-07-11 by ann, di"]
   })
@@ -463,7 +470,7 @@ test "a replacement can be amended, and the latest to be retired comes first"
   play(() => {
     id = amended()
     skip_to("04-15")
-    carry(passed([signed_in("ann"), signed_in("bo")], "No drums"), :repeal(""))
+    carry(passed(["ann", "bo"], "No drums"), :repeal(""))
     skip_to("04-20")
     carry(id, amendment("Quiet from midnight"))
     expect terms_in_force() == ["1 from 2027-04-20 through 2027-05-19 by bo, cy, di"]
@@ -482,9 +489,9 @@ test "a repealed rule is retired for good, but its words can be proposed again"
   play(() => {
     id = quiet_hours("04-10")
     propose_as("di", id, :repeal("Too strict."))
-    vote_on_motion(id, ["cy", "di"], no: ["ann"])
+    vote_on(id, :motion, yes: ["cy", "di"], no: ["ann"])
     skip_to("04-12")
-    expect close_motion_on(id) is :passed
+    expect close_vote(id, :motion) is :passed
     for today in ["04-12", "05-25", "06-05"] {
       skip_to(today)
       ann = signed_in("ann")
@@ -510,7 +517,7 @@ test "a repealed rule is retired for good, but its words can be proposed again"
     tab.click("Copy into a new proposal")
     tab.click("Put it to a vote")
     again = Text(tab.address().strip_prefix("/rules/") else never)
-    all_vote([signed_in("ann"), signed_in("bo")], again, :yes)
+    vote_on(again, yes: ["ann", "bo"])
     expect close_vote(again) is :passed and tab.texts(css("h1")) == [at_ten]
     expect terms_in_force() == ["1 from 2027-06-05 through 2027-07-04 by ann, bo"]
   })
@@ -524,8 +531,8 @@ test "motions that are rejected don't vote a rule down, or refuse to renew it"
     skip_to("04-06")
     for motion in [amendment(at_eleven), Motion.repeal("")] {
       propose_as("cy", id, motion)
-      vote_on_motion(id, [], no: ["ann", "cy", "di"])
-      expect close_motion_on(id) is :rejected
+      vote_on(id, :motion, no: ["ann", "cy", "di"])
+      expect close_vote(id, :motion) is :rejected
     }
 
     tab = signed_in("ann").open_tab("/")

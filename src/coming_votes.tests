@@ -6,8 +6,8 @@ import ./main { play }
 import ./open_votes
 import ./samples { amendment, date }
 import ./scenes {
-  Timing, all_vote, carry, close_motion_on, close_vote, four_residents, joined, passed, propose_as,
-  proposed, race, record_move_out, signed_in, skip_to, terms_in_force, vote_on_motion,
+  Timing, call_vote_as, carry, close_vote, everyone, joined, move_in_all, passed, propose_as,
+  proposed, race, record_move_out, signed_in, skip_to, terms_in_force, vote_on,
 }
 import ./voting
 
@@ -19,12 +19,12 @@ fn three_rules() -> (Text, Text, Text) {
 
 // `on_march_22` is given Quiet's id.
 fn three_rules_after(on_march_22: fn(Text)) -> (Text, Text, Text) {
-  (ann, bo, cy, di) = four_residents()
-  quiet = passed([ann, bo], "Quiet")
+  move_in_all(everyone)
+  quiet = passed(["ann", "bo"], "Quiet")
   skip_to("03-05")
-  bins = passed([ann, bo], "Bins")
+  bins = passed(["ann", "bo"], "Bins")
   skip_to("03-20")
-  guests = passed([cy, di], "Guests")
+  guests = passed(["cy", "di"], "Guests")
   skip_to("03-22")
   on_march_22(quiet)
   skip_to("03-25")
@@ -32,13 +32,13 @@ fn three_rules_after(on_march_22: fn(Text)) -> (Text, Text, Text) {
 }
 
 fn bo_calls_and_backs(id: Str) {
-  signed_in("bo").send(Server.voting.call_vote(id))
-  all_vote([signed_in("bo")], id, :yes)
+  call_vote_as("bo", id)
+  vote_on(id, yes: ["bo"])
 }
 
 fn reject(id: Str) {
-  signed_in("bo").send(Server.voting.call_vote(id))
-  all_vote([signed_in("bo"), signed_in("cy")], id, :no)
+  call_vote_as("bo", id)
+  vote_on(id, no: ["bo", "cy"])
   expect close_vote(id) is :rejected
 }
 
@@ -76,8 +76,7 @@ test "the votes are ordinary renewals, and a rule that's renewed isn't called ag
     (quiet, bins, _) = three_rules()
     expect ann_calls("2027-04-04") == ["Quiet opened", "Bins opened"]
     expect now_open() == [anns_quiet, anns_bins]
-    everyone = ["ann", "bo", "cy", "di"].map(name => signed_in(name))
-    for id in [quiet, bins] { all_vote(everyone, id, :yes) }
+    for id in [quiet, bins] { vote_on(id, yes: everyone) }
     skip_to("03-26")
     for id in [quiet, bins] { expect close_vote(id) is :passed }
     expect terms_in_force() == [
@@ -119,8 +118,8 @@ test "neither too few voting nor a rejected motion has a rule skipped" with scen
     })
 
     propose_as("cy", bins, :repeal(""))
-    vote_on_motion(bins, [], no: ["ann", "bo"])
-    expect close_motion_on(bins) is :rejected
+    vote_on(bins, :motion, no: ["ann", "bo"])
+    expect close_vote(bins, :motion) is :rejected
     expect ann_calls("2027-04-04") == ["Quiet opened", "Bins opened"]
   })
 }
@@ -149,7 +148,7 @@ test "a lapsed rule is left alone, and an open repeal makes no difference" with 
   play(() => {
     (_, bins, _) = three_rules()
     propose_as("cy", bins, :repeal(""))
-    vote_on_motion(bins, ["cy"])
+    vote_on(bins, :motion, yes: ["cy"])
     skip_to("04-02")
     expect ann_calls("2027-04-09") == ["Bins opened"]
     expect now_open() == ["motion on Bins by cy on 2027-03-25 [cy]", "Bins by ann on 2027-04-02 []"]
@@ -163,7 +162,7 @@ test "a proposal and a rule that's repealed, replaced or voted down are left alo
     carry(bins, amendment("Bins on Monday"))  // That runs through April 24.
     record_move_out("di")
     reject(guests)
-    _ = proposed(signed_in("bo"), "No drums")
+    _ = proposed("bo", "No drums")
     expect ann_calls("2027-04-23").is_empty()
     expect now_open() == ["No drums by bo on 2027-03-25 []"]
   })
@@ -191,7 +190,8 @@ test "a day before the house's today is refused" with scenarios {
 
 test "the house's today is accepted when it's already tomorrow in UTC" with scenarios {
   play(() => {
-    (_, steward) = (four_residents(), signed_in("admin"))
+    move_in_all(everyone)
+    steward = signed_in("admin")
     in_hawaii = Settings { name: "Palm Street", time_zone: "Pacific/Honolulu" }
     _ = steward.send(Server.house.change(Edit.of(steward.send(Server.house.settings()), in_hawaii)))
     expect ann_calls("2027-02-28").is_empty()

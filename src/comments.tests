@@ -3,16 +3,16 @@ import server/scenarios { wait }
 import ./main { play }
 import ./residents
 import ./scenes {
-  Timing, close_motion_on, four_residents, id_of, invited, moved_in, passed, propose_as, proposed,
-  race, record_move_out, signed_in, vote_on_motion,
+  Timing, close_vote, everyone, id_of, invited, move_in_all, moved_in, passed, propose_as, proposed,
+  race, record_move_out, signed_in, vote_on,
 }
 
 test "a rule's page has its own comments, in order" with scenarios, test_tabs {
   play(() => {
     (ann, bo) = (moved_in("ann"), moved_in("bo"))
-    id = proposed(ann, "No drums")
+    id = proposed("ann", "No drums")
     ann.send(Server.comments.add(id, "I work nights."))
-    ann.send(Server.comments.add(proposed(ann, "No tubas"), "Nor those."))
+    ann.send(Server.comments.add(proposed("ann", "No tubas"), "Nor those."))
     tab = bo.open_tab("/rules/{id}")
     tab.type("Your comment", "What about bongos?")
     tab.click("Comment")
@@ -27,7 +27,7 @@ test "a rule's page has its own comments, in order" with scenarios, test_tabs {
 test "only a resident comments, and only they delete it while they live here" with scenarios {
   play(() => {
     (ann, bo, steward) = (moved_in("ann"), moved_in("bo"), signed_in("admin"))
-    id = proposed(ann, "No drums")
+    id = proposed("ann", "No drums")
     ann.send(Server.comments.add(id, "I work nights."))
     expect steward.send(Server.comments.add(id, "Hello")) fails e and e.kind is :forbidden
     expect ann.send(Server.comments.add("nothing", "Hello")) fails e and e.kind is :not_found
@@ -42,8 +42,9 @@ const door_code = "The door code is 4711."
 
 // Di and Bo have each commented on "Quiet", and Di has moved out. Returns its id.
 fn quiet_with_comments() -> Text {
-  (ann, bo, _, di) = four_residents()
-  id = passed([ann, bo], "Quiet")
+  move_in_all(everyone)
+  (bo, di) = (signed_in("bo"), signed_in("di"))
+  id = passed(["ann", "bo"], "Quiet")
   di.send(Server.comments.add(id, door_code))
   bo.send(Server.comments.add(id, "Agreed."))
   record_move_out("di")
@@ -58,8 +59,8 @@ test "a steward deletes a former resident's comment, and nobody else can"
     id = quiet_with_comments()
     if each(false, true) {
       propose_as("ann", id, :repeal(""))
-      vote_on_motion(id, ["ann", "bo"])
-      expect close_motion_on(id) is :passed
+      vote_on(id, :motion, yes: ["ann", "bo"])
+      expect close_vote(id, :motion) is :passed
     }
 
     [dis, bos] = comments_on(id).map(it => Server.comments.delete(id, it.id)) else never

@@ -3,7 +3,7 @@ import time
 import server/scenarios { Reply, day, move_clock }
 import ./book
 import ./main { play }
-import ./scenes { joined, moved_in, passed, proposed, signed_in }
+import ./scenes { joined, move_in_all, passed, proposed, signed_in }
 
 test "the date is the house's, and not UTC's" {
   evening = time.parse("2027-04-01T03:00:00Z") else never
@@ -103,7 +103,8 @@ fn choose_zone(time_zone: Str) -> Reply {
 test "a new time zone doesn't put a rule in force before its term, or after it has lapsed"
     with scenarios {
   play(() => {
-    _ = passed([moved_in("ann")], "No drums")
+    move_in_all(["ann"])
+    _ = passed(["ann"], "No drums")
     has_lapsed = each(true, false)
     if has_lapsed { move_clock(day * 31) }
     _ = choose_zone("Pacific/Honolulu")
@@ -117,7 +118,8 @@ test "a time zone that's a day behind can be chosen in a new house, or after its
     with scenarios {
   play(() => {
     for zone in ["Pacific/Honolulu", "UTC"] { expect choose_zone(zone).status() == 200 }
-    _ = passed([moved_in("ann")], "No drums")
+    move_in_all(["ann"])
+    _ = passed(["ann"], "No drums")
     expect choose_zone("Pacific/Honolulu").contains("Try again after midnight there.")
     move_clock(1h)
     expect choose_zone("Pacific/Honolulu").status() == 200
@@ -132,7 +134,8 @@ const advice_to_step = "That time zone would turn the house's date back. It's 24
 test "a time zone that's 24 hours behind is reached by way of another" with scenarios {
   play(() => {
     expect choose_zone("Pacific/Kiritimati").status() == 200
-    _ = proposed(moved_in("ann"), "No drums")
+    move_in_all(["ann"])
+    _ = proposed("ann", "No drums")
     expect choose_zone("Pacific/Honolulu").contains(advice_to_step)
     expect choose_zone("UTC").status() == 200
     expect choose_zone("Pacific/Honolulu").contains(advice_to_wait)
@@ -170,7 +173,8 @@ test "a refused time zone's advice works" with scenarios {
   to = each("Etc/GMT+12", "Pacific/Pago_Pago", "Pacific/Honolulu", "Pacific/Marquesas")
   play(() => {
     expect choose_zone(from).status() == 200
-    _ = proposed(moved_in("ann"), "No drums")
+    move_in_all(["ann"])
+    _ = proposed("ann", "No drums")
     move_clock(each(0h, 6h, day * 122))
     follow_the_advice(to)
     expect saved_zone() == to

@@ -6,27 +6,24 @@ import ./motions
 import ./rule { Wording }
 import ./samples { amendment, wording }
 import ./scenes {
-  all_vote, at_eleven, at_ten, carry, close_motion_on, close_vote, four_residents, move_rows,
-  moved_in, passed, propose_as, proposed, quiet_hours, record_move_in, record_move_out, signed_in,
-  skip_to, vote_on_motion,
+  at_eleven, at_ten, call_vote_as, carry, close_vote, everyone, move_in_all, move_rows, passed,
+  propose_as, proposed, quiet_hours, record_move_in, record_move_out, signed_in, skip_to, vote_on,
 }
-import ./voting
 
 test "the minutes have every closed vote, newest first" with scenarios, test_tabs {
   play(() => {
-    (ann, bo, cy) = (moved_in("ann"), moved_in("bo"), moved_in("cy"))
-    drums = passed([ann, bo, cy], "No drums")
-    (rota, _) = (proposed(ann, "A rota", :chores), proposed(ann, "Still open"))
+    move_in_all(["ann", "bo", "cy"])
+    drums = passed(["ann", "bo", "cy"], "No drums")
+    (rota, _) = (proposed("ann", "A rota", :chores), proposed("ann", "Still open"))
     wait(day)
-    all_vote([ann], rota, :yes)
-    all_vote([bo, cy], rota, :no)
+    vote_on(rota, yes: ["ann"], no: ["bo", "cy"])
     _ = close_vote(rota)
     wait(day * 19)
-    ann.send(Server.voting.call_vote(drums))
-    all_vote([ann, bo], drums, :yes)
+    call_vote_as("ann", drums)
+    vote_on(drums, yes: ["ann", "bo"])
     _ = close_vote(drums)
 
-    tab = bo.open_tab("/minutes")
+    tab = signed_in("bo").open_tab("/minutes")
     expect tab.texts(css("#closed tbody td")).chunks(7).map(row => row.join(" | ")) == [
       "No drums | Noise | Mar 21, 2027 | Passed | 2 | 0 | 2 months",
       "A rota | Chores | Mar 2, 2027 | Rejected | 1 | 2 | None",
@@ -38,10 +35,10 @@ test "the minutes have every closed vote, newest first" with scenarios, test_tab
 test "the house can see that a vote was closed while its opponents were moved out"
     with scenarios, test_tabs {
   play(() => {
-    (ann, bo, cy, di) = four_residents()
-    id = proposed(ann, "No drums")
-    all_vote([ann], id, :yes)
-    all_vote([di, cy, bo], id, :no)
+    move_in_all(everyone)
+    bo = signed_in("bo")
+    id = proposed("ann", "No drums")
+    vote_on(id, yes: ["ann"], no: ["di", "cy", "bo"])
     for name in ["bo", "cy", "di"] { record_move_out(name) }
     expect close_vote(id) is :passed
     for name in ["bo", "cy", "di"] { record_move_in(name) }
@@ -67,13 +64,13 @@ test "the minutes and the rule's page have each motion, with its kind and outcom
     signed_in("di").send(Server.motions.withdraw(id, 1))
     expect signed_in("di").send(Server.book.read()).in_force.map(it => it.id) == [id]
     propose_as("cy", id, amendment(at_eleven))
-    vote_on_motion(id, ["bo"], no: ["ann", "di"])
+    vote_on(id, :motion, yes: ["bo"], no: ["ann", "di"])
     record_move_out("bo")
-    _ = close_motion_on(id)
+    _ = close_vote(id, :motion)
     propose_as("di", id, :repeal("Too strict."))
-    vote_on_motion(id, ["cy", "di"], no: ["ann"])
+    vote_on(id, :motion, yes: ["cy", "di"], no: ["ann"])
     skip_to("04-12")
-    _ = close_motion_on(id)
+    _ = close_vote(id, :motion)
 
     tab = signed_in("ann").open_tab("/minutes")
     expect tab.texts(css("#closed tbody td")).chunks(7).map(row => row[2..].join(" | ")) == [
@@ -99,8 +96,8 @@ test "the minutes have an amendment once, and the renewal that it overtook"
     with scenarios, test_tabs {
   play(() => {
     id = quiet_hours("05-20")
-    signed_in("ann").send(Server.voting.call_vote(id))
-    all_vote(["ann", "bo", "cy", "di"].map(name => signed_in(name)), id, :yes)
+    call_vote_as("ann", id)
+    vote_on(id, yes: everyone)
     skip_to("05-22")
     carry(id, amendment(at_eleven))
     tab = signed_in("ann").open_tab("/minutes")
@@ -115,8 +112,8 @@ test "the minutes have an amendment once, and the renewal that it overtook"
 
 // On March 25, Cy has proposed these words for "Quiet". Returns its id.
 fn amending_quiet(words: Wording) -> Text {
-  (ann, bo, _, _) = four_residents()
-  (id, _) = (passed([ann, bo], "Quiet"), passed([ann, bo], "Bins"))
+  move_in_all(everyone)
+  (id, _) = (passed(["ann", "bo"], "Quiet"), passed(["ann", "bo"], "Bins"))
   skip_to("03-25")
   propose_as("cy", id, :amendment(words))
   id
@@ -130,12 +127,12 @@ test "an amendment's line has both titles, however it ended, and a search finds 
     expect tab.texts(css(".vote h3")) == ["Amendment of “Quiet”"]
 
     outcome = each(Outcome.passed, Outcome.rejected, Outcome.too_few_voted, Outcome.withdrawn)
-    if outcome is :passed { vote_on_motion(id, ["bo", "cy"]) }
-    if outcome is :rejected { vote_on_motion(id, [], no: ["ann", "di"]) }
+    if outcome is :passed { vote_on(id, :motion, yes: ["bo", "cy"]) }
+    if outcome is :rejected { vote_on(id, :motion, no: ["ann", "di"]) }
     if outcome is :withdrawn {
       signed_in("cy").send(Server.motions.withdraw(id, 1))
     } else {
-      expect close_motion_on(id) == outcome
+      expect close_vote(id, :motion) == outcome
     }
 
     tab.visit("/minutes")
@@ -153,7 +150,7 @@ test "an amendment's line has both titles, however it ended, and a search finds 
 
 test "an amendment of just the details has its title once" with scenarios, test_tabs {
   play(() => {
-    _ = close_motion_on(amending_quiet(Wording { ..wording("Quiet"), details: "Indoors." }))
+    _ = close_vote(amending_quiet(Wording { ..wording("Quiet"), details: "Indoors." }), :motion)
     tab = signed_in("ann").open_tab("/minutes")
     expect tab.texts(css("#closed tbody tr:first-child td"))[..4].join(" | ")
       == "Quiet | Noise | Mar 25, 2027 | Amendment: Too few voted"

@@ -14,9 +14,7 @@ import ./moves
 import ./open_votes
 import ./rule { Title, Topic, Wording }
 import ./samples { date }
-import ./scenes {
-  close_motion_on, close_vote, moved_in, record_move_in, record_move_out, replacement_of, signed_in,
-}
+import ./scenes { close_vote, moved_in, record_move_in, record_move_out, replacement_of, signed_in }
 import ./vote { Choice, Outcome }
 import ./voting
 
@@ -284,7 +282,7 @@ fn take_step(edit model: Model, step: Step) {
     :close_motion(which) => if model.rules[which].motion is not none {
       id = copy model.rules[which].id
       outcome = model.close_motion(which)
-      expect close_motion_on(id) == outcome
+      expect close_vote(id, :motion) == outcome
       if model.rules[which].id != id { model.rules[which].id = replacement_of(id) }
     }
     :all_move(which, kind, choice) => {

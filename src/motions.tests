@@ -1,5 +1,4 @@
-// These scenes call the server directly, as anyone could. They sign in for each call, since they
-// outlast a session.
+// These scenes call the server directly, as anyone could.
 import server/scenarios
 import ./book
 import ./main { play }
@@ -7,9 +6,9 @@ import ./minutes
 import ./rule_page
 import ./samples { amendment, date, wording }
 import ./scenes {
-  Timing, all_vote, at_eleven, at_ten, close_motion_on, close_vote, count_of, four_residents,
-  invited, joined, motion_count, passed, propose_as, proposed, quiet_hours, race, record_move_out,
-  replacement_of, signed_in, skip_to, terms_in_force, vote_on_motion,
+  Timing, at_eleven, at_ten, call_vote_as, close_vote, count_of, everyone, invited, joined,
+  move_in_all, passed, propose_as, proposed, quiet_hours, race, record_move_out, replacement_of,
+  signed_in, skip_to, terms_in_force, vote_on,
 }
 
 test "a rule has one motion open at most" with scenarios {
@@ -45,8 +44,8 @@ test "the server refuses a reason of 1,001 characters" with scenarios {
 
 test "there's no motion on a proposal that hasn't passed" with scenarios {
   play(() => {
-    (ann, _, _, _) = four_residents()
-    (open, failed) = (proposed(ann, "No drums"), proposed(ann, "No tubas"))
+    move_in_all(everyone)
+    (open, failed) = (proposed("ann", "No drums"), proposed("ann", "No tubas"))
     expect close_vote(failed) is :too_few_voted
     for id in [open, failed] {
       for motion in [amendment(at_eleven), Motion.repeal("")] {
@@ -59,7 +58,7 @@ test "there's no motion on a proposal that hasn't passed" with scenarios {
 test "a stranger, someone who has left and the steward have no say in a motion" with scenarios {
   play(() => {
     id = quiet_hours("04-10")
-    other = passed([signed_in("ann"), signed_in("cy")], "No drums")
+    other = passed(["ann", "cy"], "No drums")
     propose_as("bo", id, :repeal(""))
     record_move_out("bo")
     _ = joined("mal")
@@ -88,7 +87,7 @@ test "only its proposer withdraws a motion, and what was meant for it doesn't la
     expect signed_in("di").send(withdrawal) fails e and e.message.contains("already been closed")
     expect signed_in("bo").send(Server.motions.cast(id, 1, :yes)) fails e
       and e.message.contains("already been closed")
-    expect motion_count(id).tally.silent.size == 4
+    expect count_of(id, :motion).tally.silent.size == 4
   })
 }
 
@@ -96,10 +95,10 @@ test "a motion stays open if a resident closes it, or its count has changed" wit
   play(() => {
     id = quiet_hours("04-10")
     propose_as("cy", id, amendment(at_eleven))
-    vote_on_motion(id, ["bo", "cy"])
-    closing = Server.motions.close(Seen.of(motion_count(id)))
+    vote_on(id, :motion, yes: ["bo", "cy"])
+    closing = Server.motions.close(Seen.of(count_of(id, :motion)))
     expect signed_in("cy").send(closing) fails e and e.kind is :forbidden
-    vote_on_motion(id, ["di"])
+    vote_on(id, :motion, yes: ["di"])
     expect signed_in("admin").send(closing) fails e and e.message.contains("The count has changed")
     expect terms_in_force() == ["2 from 2027-04-01 through 2027-05-31 by ann, bo"]
   })
@@ -113,14 +112,15 @@ test "whatever its words and its ballots, an amendment makes just the rule that 
   original = Wording { topic: :chores, title: "Wash up", details: "By noon." }
   if words == original { return }  // That's no amendment, and is refused.
   play(() => {
-    (ann, bo, _, _) = four_residents()
+    move_in_all(everyone)
+    ann = signed_in("ann")
     id = ann.send(Server.voting.propose(original))
-    all_vote([ann, bo], id, :yes)
+    vote_on(id, yes: ["ann", "bo"])
     expect close_vote(id) is :passed
     propose_as("di", id, :amendment(words))
 
     // Ann and Bo are for it, and so it passes unless both of the others are against.
-    vote_on_motion(id, ["ann", "bo"])
+    vote_on(id, :motion, yes: ["ann", "bo"])
     var backers: List<Text> = ["ann", "bo"]
     for i, name in ["cy", "di"] {
       choice = others[i] else continue
@@ -130,7 +130,7 @@ test "whatever its words and its ballots, an amendment makes just the rule that 
 
     skip_to("03-10")
     passes = others != [some(:no), some(:no)]
-    expect (close_motion_on(id) is :passed) == passes
+    expect (close_vote(id, :motion) is :passed) == passes
     if not passes { return }
     expect ann.send(Server.book.read()).in_force.map(it => it.wording) == [words]
     expect ann.send(Server.rule_page.read(replacement_of(id))).wording == words
@@ -139,8 +139,6 @@ test "whatever its words and its ballots, an amendment makes just the rule that 
 }
 
 // ## Beside a renewal
-
-const everyone: [Str] = ["ann", "bo", "cy", "di"]
 
 // It's May 22, and everyone has voted for both a renewal and an amendment. Each is the third of its
 // kind, so neither its number nor its count tells it from the other. Returns the rule's id.
@@ -151,12 +149,12 @@ fn with_both_open(is_renewal_first: Bool = true) -> Text {
     signed_in("cy").send(Server.motions.withdraw(id, number))
   }
 
-  if is_renewal_first { signed_in("ann").send(Server.voting.call_vote(id)) }
+  if is_renewal_first { call_vote_as("ann", id) }
   propose_as("cy", id, amendment(at_eleven))
-  if not is_renewal_first { signed_in("ann").send(Server.voting.call_vote(id)) }
-  vote_on_motion(id, everyone)
+  if not is_renewal_first { call_vote_as("ann", id) }
+  vote_on(id, :motion, yes: everyone)
   expect count_of(id).tally.yes.is_empty()
-  all_vote(everyone.map(name => signed_in(name)), id, :yes)
+  vote_on(id, yes: everyone)
   skip_to("05-22")
   id
 }
@@ -177,7 +175,7 @@ test "an amendment that's closed first overtakes the renewal" with scenarios {
   play(() => {
     id = with_both_open(each(true, false))
     stale = Server.voting.close(Seen.of(count_of(id)))
-    expect close_motion_on(id) is :passed
+    expect close_vote(id, :motion) is :passed
     expect signed_in("admin").send(stale) fails e and e.message.contains("already been closed")
     expect_one_replacement(id, false)
   })
@@ -188,7 +186,7 @@ test "a renewal that's closed first passes, and the amendment keeps its ballots"
     id = with_both_open(each(true, false))
     expect close_vote(id) is :passed
     expect terms_in_force() == ["4 from 2027-06-01 through 2027-09-30 by ann, bo, cy, di"]
-    expect close_motion_on(id) is :passed
+    expect close_vote(id, :motion) is :passed
     expect_one_replacement(id, true)
   })
 }
@@ -197,7 +195,7 @@ test "a close that was meant for one of a rule's votes doesn't land on the other
   play(() => {
     id = with_both_open()
     steward = signed_in("admin")
-    expect steward.send(Server.voting.close(Seen.of(motion_count(id)))) fails e
+    expect steward.send(Server.voting.close(Seen.of(count_of(id, :motion)))) fails e
       and e.message == "That vote is a motion."
     expect steward.send(Server.motions.close(Seen.of(count_of(id)))) fails e
       and e.message == "That vote isn't a motion."
@@ -211,7 +209,7 @@ test "stewards who close both votes at once replace the rule once" (timing: Timi
     id = with_both_open()
     [sam, sue, sid] = ["sam", "sue", "sid"].map(name => invited(name, :steward).0) else never
     renewing = sam.new_call(Server.voting.close(Seen.of(count_of(id))))
-    amending = Server.motions.close(Seen.of(motion_count(id)))
+    amending = Server.motions.close(Seen.of(count_of(id, :motion)))
     replies = race([renewing, sue.new_call(amending), sid.new_call(amending)], timing)
     expect replies[1..].count(reply => reply.status() == 200) == 1
     expect replies.all(reply => reply.status() == 200 or reply.contains("already been closed"))
@@ -236,7 +234,7 @@ test "an amendment takes effect whole and once, even if the server crashes or it
     with scenarios {
   play(() => {
     id = with_both_open()
-    closing = Server.motions.close(Seen.of(motion_count(id)))
+    closing = Server.motions.close(Seen.of(count_of(id, :motion)))
     same_call = signed_in("admin").with_header("idempotency-key", "closing")
     _ = simulate(() => same_call.post_call(closing))
     shown = signed_in("admin").send(Server.book.read())

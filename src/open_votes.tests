@@ -4,24 +4,24 @@ import server/scenarios { becomes_true, day, set_disk_fault, wait }
 import ./main { play }
 import ./rule_page
 import ./scenes {
-  all_vote, at_eleven, at_ten, close_vote, four_residents, moved_in, passed, propose_as, proposed,
-  quiet_hours, record_move_out, signed_in, skip_to, vote_on_motion,
+  at_eleven, at_ten, call_vote_as, close_vote, everyone, move_in_all, moved_in, passed, propose_as,
+  proposed, quiet_hours, record_move_out, signed_in, skip_to, vote_on,
 }
-import ./voting
 
 test "a resident votes and changes their mind, and the count follows" with scenarios, test_tabs {
   play(() => {
-    [ann, bo, cy, di, _] = ["ann", "bo", "cy", "di", "ed"].map(name => moved_in(name)) else never
+    move_in_all(["ann", "bo", "cy", "di", "ed"])
+    (ann, di) = (signed_in("ann"), signed_in("di"))
     expect ann.open_tab("/votes").is_visible("There's nothing to vote on right now.")
-    id = proposed(ann, "No drums")
-    all_vote([bo, ann], id, :yes)
+    id = proposed("ann", "No drums")
+    vote_on(id, yes: ["bo", "ann"])
     tab = di.open_tab("/votes")
     expect tab.is_visible("Needs half the house to vote") and tab.texts(css("nav .badge")) == ["1"]
     expect tab.texts(css(".stakes")) == [
       "Called by ann on Mar 1, 2027. Passing today would give it 1 month, through Mar 31, 2027.",
     ]
 
-    all_vote([cy], id, :abstain)
+    vote_on(id, abstain: ["cy"])
     tab.reload()
     tab.click("For: No drums")
     tab.click("Against: No drums")
@@ -37,16 +37,16 @@ test "a resident votes and changes their mind, and the count follows" with scena
 
 test "a steward is stopped if a ballot comes in while they're deciding" with scenarios, test_tabs {
   play(() => {
-    (ann, bo) = (moved_in("ann"), moved_in("bo"))
-    id = proposed(ann, "No drums")
-    all_vote([ann], id, :yes)
+    (ann, _) = (moved_in("ann"), moved_in("bo"))
+    id = proposed("ann", "No drums")
+    vote_on(id, yes: ["ann"])
     tab = signed_in("admin").open_tab("/votes")
     expect not tab.is_visible("For: No drums")
     tab.click("Close vote: No drums")
     expect tab.is_visible("It will pass, and be in force through Mar 31, 2027.")
     expect tab.is_visible("1 housemate has yet to vote, and can't once it's closed.")
 
-    all_vote([bo], id, :no)
+    vote_on(id, no: ["bo"])
     expect becomes_true(
       15s,
       () => tab.is_visible("It will fail, since it needs more votes for than against."),
@@ -62,7 +62,7 @@ test "a steward is stopped if a ballot comes in while they're deciding" with sce
 test "a proposer withdraws their proposal" with scenarios, test_tabs {
   play(() => {
     ann = moved_in("ann")
-    _ = proposed(ann, "No drums")
+    _ = proposed("ann", "No drums")
     tab = ann.open_tab("/votes")
     tab.click("Withdraw: No drums")
     tab.click("Withdraw it")
@@ -72,14 +72,14 @@ test "a proposer withdraws their proposal" with scenarios, test_tabs {
 
 test "each vote says why it's held, and what losing it would mean" with scenarios, test_tabs {
   play(() => {
-    (ann, bo) = (moved_in("ann"), moved_in("bo"))
-    lapsed = passed([ann], "Lapsed")
+    move_in_all(["ann", "bo"])
+    lapsed = passed(["ann"], "Lapsed")
     wait(day * 10)
-    (due, orphaned) = (passed([ann], "Due"), passed([bo], "Bo's"))
+    (due, orphaned) = (passed(["ann"], "Due"), passed(["bo"], "Bo's"))
     record_move_out("bo")
     wait(day * 19)
-    for id in [lapsed, due, orphaned] { ann.send(Server.voting.call_vote(id)) }
-    _ = proposed(ann, "New")
+    for id in [lapsed, due, orphaned] { call_vote_as("ann", id) }
+    _ = proposed("ann", "New")
     wait(day * 3)
 
     tab = signed_in("ann").open_tab("/votes")
@@ -108,7 +108,7 @@ test "an amendment shows both wordings, and what would end and start" with scena
       details: "Indoors.",
     }))
 
-    vote_on_motion(id, ["bo", "cy"], no: ["ann"])
+    vote_on(id, :motion, yes: ["bo", "cy"], no: ["ann"])
     skip_to("04-12")
     tab = signed_in("di").open_tab("/votes")
     expect tab.texts(css(".vote .badge")) == ["Amendment"] and tab.texts(css("nav .badge")) == ["1"]
@@ -136,9 +136,9 @@ test "a repeal and a renewal each have their own ballots, and the steward is war
     with scenarios, test_tabs {
   play(() => {
     id = quiet_hours("05-20")
-    signed_in("ann").send(Server.voting.call_vote(id))
+    call_vote_as("ann", id)
     propose_as("di", id, :repeal("Nobody is asleep by then."))
-    vote_on_motion(id, ["di"], no: ["ann"])
+    vote_on(id, :motion, yes: ["di"], no: ["ann"])
     tab = signed_in("cy").open_tab(each("/votes", "/rules/{id}"))
     expect tab.texts(css(".vote .badge")) == ["Renewal", "Repeal"]
     expect tab.texts(css(".ballot button"))
@@ -187,11 +187,10 @@ test "only a motion's proposer is offered to withdraw it" with scenarios, test_t
 
 // "Drums" is open, with Bo for it and Cy against. Returns its id, and Ann's tab.
 fn drums_tied() -> (Text, BrowserTab) {
-  (ann, bo, cy, _) = four_residents()
-  id = proposed(bo, "Drums")
-  all_vote([bo], id, :yes)
-  all_vote([cy], id, :no)
-  (id, ann.open_tab("/votes"))
+  move_in_all(everyone)
+  id = proposed("bo", "Drums")
+  vote_on(id, yes: ["bo"], no: ["cy"])
+  (id, signed_in("ann").open_tab("/votes"))
 }
 
 fn press_in_turn(tab: BrowserTab, buttons: [Text]) {
@@ -232,9 +231,10 @@ test "the last press counts, if there's no connection or each call takes five se
 
 test "presses on a repeal and on a proposal each end as their last" with scenarios, test_tabs {
   play(() => {
-    (ann, bo, _, _) = four_residents()
-    propose_as("bo", passed([ann, bo], "Quiet"), :repeal(""))
-    _ = proposed(bo, "Drums")
+    move_in_all(everyone)
+    ann = signed_in("ann")
+    propose_as("bo", passed(["ann", "bo"], "Quiet"), :repeal(""))
+    _ = proposed("bo", "Drums")
     tab = ann.open_tab("/votes")
     tab.set_network(:offline)
     repeal = "Repeal of “Quiet”"
@@ -283,7 +283,7 @@ test "the card shows a press at once, and dims it until it's saved" with scenari
 test "after a long outage, a resident is told which ballot wasn't saved" with scenarios, test_tabs {
   play(() => {
     (_, tab) = drums_tied()
-    _ = proposed(signed_in("bo"), "Tubas")
+    _ = proposed("bo", "Tubas")
     tab.reload()
     tab.set_network(:offline)
     for button in ["Against: Drums", "For: Tubas"] {
@@ -363,11 +363,11 @@ fn button_for(question: OpenQuestion, choice: Choice) -> Text {
 fn play_presses(presses: [Press]) {
   play(() => {
     ann = moved_in("ann")
-    quiet = passed([ann], "Quiet")
+    quiet = passed(["ann"], "Quiet")
     skip_to("03-20")
-    ann.send(Server.voting.call_vote(quiet))
+    call_vote_as("ann", quiet)
     propose_as("ann", quiet, :repeal(""))
-    _ = proposed(ann, "Drums")
+    _ = proposed("ann", "Drums")
     tab = ann.open_tab("/votes")
     for press in presses {
       set_connection(tab, press.connection)

@@ -5,7 +5,9 @@ import ./account { UserName }
 import ./book
 import ./main { play }
 import ./people
-import ./scenes { id_of, invited, joined, moved_in, passed, record_move_out, signed_in }
+import ./scenes {
+  id_of, invited, joined, move_in_all, moved_in, passed, record_move_out, signed_in,
+}
 
 test "a new house is empty, and a stranger can't look in" with scenarios {
   play(() => {
@@ -79,8 +81,13 @@ test "an invitation can move someone in, and withdrawing it undoes that" with sc
 
 test "a steward is told which rules a move will end, and can undo it" with scenarios, test_tabs {
   play(() => {
-    (ann, bo, cy) = (moved_in("ann"), moved_in("bo"), moved_in("cy"))
-    _ = (passed([ann, bo, cy], "Everyone's"), passed([ann, bo], "Ann's"), passed([bo, cy], "Cy's"))
+    move_in_all(["ann", "bo", "cy"])
+    bo = signed_in("bo")
+    _ = (
+      passed(["ann", "bo", "cy"], "Everyone's"),
+      passed(["ann", "bo"], "Ann's"),
+      passed(["bo", "cy"], "Cy's"),
+    )
     tab = invited("sam", :steward).0.open_tab("/housemates")
     expect tab.has_text(css("hgroup"), "by Admin and sam.")
     tab.click("Move out ann@example.com")

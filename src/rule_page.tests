@@ -3,20 +3,19 @@ import server/scenarios { day, wait }
 import ./main { play }
 import ./people
 import ./scenes {
-  all_vote, at_eleven, at_ten, close_vote, id_of, joined, moved_in, passed, proposed, quiet_hours,
-  record_move_out, signed_in,
+  at_eleven, at_ten, call_vote_as, close_vote, everyone, id_of, joined, move_in_all, moved_in,
+  passed, proposed, quiet_hours, record_move_out, signed_in, vote_on,
 }
 import ./voting
 
 test "a rule's page has its term, its supporters and its past votes" with scenarios, test_tabs {
   play(() => {
-    (ann, bo, cy, di) = (moved_in("ann"), moved_in("bo"), moved_in("cy"), moved_in("di"))
-    id = passed([di, ann], "No drums")
+    move_in_all(everyone)
+    id = passed(["di", "ann"], "No drums")
     wait(day * 20)
-    cy.send(Server.voting.call_vote(id))
-    all_vote([ann, bo, cy], id, :yes)
-    all_vote([di], id, :no)
-    tab = di.open_tab("/rules/{id}")
+    call_vote_as("cy", id)
+    vote_on(id, yes: ["ann", "bo", "cy"], no: ["di"])
+    tab = signed_in("di").open_tab("/rules/{id}")
     expect tab.has_text(css(".stakes"), "would give it 2 months, through May 31, 2027.")
     expect close_vote(id) is :passed
 
@@ -44,9 +43,9 @@ test "a rule's term and supporters come before its comments and past votes"
     with scenarios, test_tabs {
   play(() => {
     ann = moved_in("ann")
-    id = passed([ann], "No drums")
+    id = passed(["ann"], "No drums")
     wait(day * 20)
-    ann.send(Server.voting.call_vote(id))
+    call_vote_as("ann", id)
     expect ann.open_tab("/rules/{id}").texts(css("main h2"))
       == ["Open vote", "Term", "1 of 1 supporter still here", "Talk it over", "Past votes"]
   })
@@ -57,7 +56,7 @@ test "a past vote still names a resident whose invitation has been withdrawn"
   play(() => {
     (ann, steward) = (moved_in("ann"), signed_in("admin"))
     steward.send(Server.people.invite("bo", "bo@example.com", :member, moves_in: true))
-    id = passed([ann], "No drums")
+    id = passed(["ann"], "No drums")
     steward.send(Server.people.withdraw(id_of(steward, "bo")))
     expect ann.open_tab("/rules/{id}").texts(css(".history .tally p"))
       == ["1 for: ann", "1 not voted: bo"]
@@ -67,7 +66,7 @@ test "a past vote still names a resident whose invitation has been withdrawn"
 test "a stranger can't tell a real rule's address from a wrong one" with scenarios {
   play(() => {
     (ann, mal) = (moved_in("ann"), joined("mal"))
-    for id in [proposed(ann, "No drums"), "nothing"] {
+    for id in [proposed("ann", "No drums"), "nothing"] {
       expect mal.send(Server.rule_page.read(id)) fails e and e.kind is :forbidden
     }
 
@@ -115,7 +114,7 @@ test "however a proposal began, what's typed is only replaced if its writer agre
   play(() => {
     (ann, idea) = (moved_in("ann"), "No dishes left in the sink overnight")
     fields = ["The rule, in one line", "Details or exceptions"]
-    earlier = proposed(ann, "No dishes left in the sink overnight")
+    earlier = proposed("ann", "No dishes left in the sink overnight")
     tab = ann.open_tab(each("/propose", "/propose?like={earlier}"))
     if each(false, true) { tab.click(idea) }
     tab.type(fields[each(0, 1)], "My own words")
@@ -144,7 +143,7 @@ test "an amendment's form starts with the rule's words, which have to change"
 
     tab = ann.open_tab("/rules/{id}")
     expect tab.count(css(".wording .button")) == 0
-    all_vote([ann], id, :yes)
+    vote_on(id, yes: ["ann"])
     expect close_vote(id) is :passed
     expect signed_in("admin").open_tab("/rules/{id}").count(css(".wording .button")) == 0
 

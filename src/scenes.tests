@@ -1,5 +1,8 @@
 // The helpers that several files' scenes share. A scene starts on March 1, 2027, just after 09:00
 // UTC, with an admin who is the steward and doesn't live here.
+//
+// The helpers take people's names, and sign in for each call, so they work after any wait. A client
+// that a scene keeps is signed out after 30 days.
 import calls { Seen }
 import tasks
 import test_tabs { BrowserTab, css }
@@ -63,8 +66,8 @@ pub fn invited(name: Str, role: Role = :member) -> (TestClient, Text) {
 }
 
 pub fn id_of(staff: TestClient, name: Str) -> Text {
-  everyone = staff.send(Server.people.list())
-  copy (everyone.first_where(it => it.email == "{name}@example.com") else panic("not listed")).id
+  accounts = staff.send(Server.people.list())
+  copy (accounts.first_where(it => it.email == "{name}@example.com") else panic("not listed")).id
 }
 
 pub fn join_by_form(tab: BrowserTab, name: Str) {
@@ -91,6 +94,8 @@ pub fn sign_in_by_form(tab: BrowserTab, name: Str, password: Str) {
 
 // ## Who lives here
 
+pub const everyone: [Str] = ["ann", "bo", "cy", "di"]
+
 // Has someone join, and moves them in.
 pub fn moved_in(name: Str) -> TestClient {
   newcomer = joined(name)
@@ -98,8 +103,8 @@ pub fn moved_in(name: Str) -> TestClient {
   newcomer
 }
 
-pub fn four_residents() -> (TestClient, TestClient, TestClient, TestClient) {
-  (moved_in("ann"), moved_in("bo"), moved_in("cy"), moved_in("di"))
+pub fn move_in_all(names: [Str]) {
+  for name in names { _ = moved_in(name) }
 }
 
 pub fn record_move_in(name: Str) {
@@ -122,33 +127,15 @@ pub fn skip_to(month_and_day: Str) {
 
 // ## Votes
 
+// A rule can have one of each open. The helpers mean its own vote unless they're told otherwise.
+pub type WhichVote = own | motion
+
 // Returns the rule's id.
-pub fn proposed(resident: TestClient, title: Title, topic: Topic = :noise) -> Text {
-  resident.send(Server.voting.propose(wording(title, topic)))
+pub fn proposed(name: Str, title: Title, topic: Topic = :noise) -> Text {
+  signed_in(name).send(Server.voting.propose(wording(title, topic)))
 }
 
-pub fn count_of(id: Str) -> Count {
-  open = signed_in("admin").send(Server.open_votes.list())
-  open.first_where(it => it.count.rule_id == id and it.motion is none)?.count
-    else panic("that rule has no open vote")
-}
-
-pub fn all_vote(voters: [TestClient], id: Str, choice: Choice) {
-  :own(number) = count_of(id).vote_id else never
-  for voter in voters { voter.send(Server.voting.cast(id, number, choice)) }
-}
-
-pub fn close_vote(id: Str) -> Outcome {
-  signed_in("admin").send(Server.voting.close(Seen.of(count_of(id))))
-}
-
-// Returns the id of a new rule that these residents have voted in.
-pub fn passed(supporters: [TestClient], title: Title, topic: Topic = :noise) -> Text {
-  id = proposed(supporters[0], title, topic)
-  all_vote(supporters, id, :yes)
-  expect close_vote(id) is :passed
-  id
-}
+pub fn call_vote_as(name: Str, id: Str) { signed_in(name).send(Server.voting.call_vote(id)) }
 
 pub fn propose_as(name: Str, id: Str, motion: Motion) {
   match motion {
@@ -157,27 +144,51 @@ pub fn propose_as(name: Str, id: Str, motion: Motion) {
   }
 }
 
-pub fn motion_count(id: Str) -> Count {
+pub fn count_of(id: Str, which: WhichVote = :own) -> Count {
   open = signed_in("admin").send(Server.open_votes.list())
-  open.first_where(it => it.count.rule_id == id and it.motion is not none)?.count
-    else panic("that rule has no open motion")
+  open.first_where(it => it.count.rule_id == id and (it.motion is none) == (which is :own))?.count
+    else panic("that rule has no such vote open")
 }
 
-pub fn vote_on_motion(id: Str, yes: [Str], no: [Str] = []) {
-  :motion(number) = motion_count(id).vote_id else never
-  for name in yes { signed_in(name).send(Server.motions.cast(id, number, :yes)) }
-  for name in no { signed_in(name).send(Server.motions.cast(id, number, :no)) }
+pub fn vote_on(
+  id: Str,
+  which: WhichVote = :own,
+  yes: [Str] = [],
+  no: [Str] = [],
+  abstain: [Str] = [],
+) {
+  vote_id = count_of(id, which).vote_id
+  for (names, choice) in [(yes, Choice.yes), (no, Choice.no), (abstain, Choice.abstain)] {
+    for name in names {
+      match vote_id {
+        :own(number) => signed_in(name).send(Server.voting.cast(id, number, choice))
+        :motion(number) => signed_in(name).send(Server.motions.cast(id, number, choice))
+      }
+    }
+  }
 }
 
-pub fn close_motion_on(id: Str) -> Outcome {
-  signed_in("admin").send(Server.motions.close(Seen.of(motion_count(id))))
+pub fn close_vote(id: Str, which: WhichVote = :own) -> Outcome {
+  seen = Seen.of(count_of(id, which))
+  match which {
+    :own => signed_in("admin").send(Server.voting.close(seen))
+    :motion => signed_in("admin").send(Server.motions.close(seen))
+  }
+}
+
+// The first of them proposes a rule, and it passes with their votes. Returns its id.
+pub fn passed(supporters: [Str], title: Title, topic: Topic = :noise) -> Text {
+  id = proposed(supporters[0], title, topic)
+  vote_on(id, yes: supporters)
+  expect close_vote(id) is :passed
+  id
 }
 
 // Cy proposes it, and it passes with Bo, Cy and Di for it.
 pub fn carry(id: Str, motion: Motion) {
   propose_as("cy", id, motion)
-  vote_on_motion(id, ["bo", "cy", "di"])
-  expect close_motion_on(id) is :passed
+  vote_on(id, :motion, yes: ["bo", "cy", "di"])
+  expect close_vote(id, :motion) is :passed
 }
 
 // ## A house to start from
@@ -188,11 +199,11 @@ pub const at_eleven = "Quiet from 11 pm"
 // Ann, Bo, Cy and Di live here. Ann and Bo passed a rule on March 1, and renewed it on March 20 for
 // April and May. Returns its id.
 pub fn quiet_hours(on: Str) -> Text {
-  (ann, bo, _, _) = four_residents()
-  id = passed([ann, bo], at_ten)
+  move_in_all(everyone)
+  id = passed(["ann", "bo"], at_ten)
   skip_to("03-20")
-  ann.send(Server.voting.call_vote(id))
-  all_vote([ann, bo], id, :yes)
+  call_vote_as("ann", id)
+  vote_on(id, yes: ["ann", "bo"])
   expect close_vote(id) is :passed
   skip_to(on)
   id
