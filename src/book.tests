@@ -1,16 +1,15 @@
-import calls { Edit, Seen }
+import calls { Seen }
 import test_tabs { BrowserTab, css }
 import server/scenarios { TestClient, day, kill, move_clock, start, wait }
 import ./comments
-import ./house { Settings }
 import ./main { play }
 import ./motions
 import ./residents
 import ./samples { amendment }
 import ./scenes {
   at_eleven, at_ten, call_vote_as, carry, close_vote, count_of, everyone, move_in_all, moved_in,
-  passed, propose_as, proposed, quiet_hours, record_move_in, record_move_out, replacement_of,
-  signed_in, skip_to, terms_in_force, vote_on,
+  passed, propose_as, proposed, quiet_hours, record_move_in, record_move_out, reject, renew,
+  replacement_of, set_zone, signed_in, skip_to, terms_in_force, vote_on,
 }
 import ./voting
 
@@ -81,11 +80,7 @@ test "a fresh vote brings back a rule whose supporters have left" with scenarios
 test "a screen that's left open shows a rule lapse at the house's midnight"
     with scenarios, test_tabs {
   play(() => {
-    steward = signed_in("admin")
-    in_chicago = Settings { name: "Alder Street", time_zone: "America/Chicago" }
-    _ = steward.send(
-      Server.house.change(Edit.of(steward.send(Server.house.settings()), in_chicago))
-    )
+    set_zone("America/Chicago")
     move_in_all(["ann"])
     _ = passed(["ann"], "No drums")
     wait(day * 30 + 19h + 50m)  // It's now 23:50 on March 31 in Chicago, and April in UTC.
@@ -102,9 +97,7 @@ test "a rule that the house won't renew stays in force for the rest of its term"
     ann = moved_in("ann")
     id = passed(["ann"], "No drums")
     wait(day * 20)
-    call_vote_as("ann", id)
-    vote_on(id, no: ["ann"])
-    expect close_vote(id) is :rejected
+    reject(id, ["ann"])
     tab = ann.open_tab("/")
     expect tab.is_visible("In force, 11 days left")
       and tab.is_visible("The house voted not to renew it.")
@@ -244,9 +237,7 @@ test "a rule that's voted down takes its place among the lapsed by that day" wit
     move_clock(day * 9)
     id = passed(["bo"], "Voted down on March 10")
     record_move_out("bo")
-    call_vote_as("ann", id)
-    vote_on(id, no: ["ann"])
-    expect close_vote(id) is :rejected
+    reject(id, ["ann"])
     move_clock(day * 25)
     expect signed_in("ann").send(Server.book.read()).lapsed.map(it => it.wording.title)
       == ["Ended on March 31", "Voted down on March 10"]
@@ -313,15 +304,11 @@ test "a fresh vote before a renewed term has started leaves that term unchanged"
     move_in_all(everyone)
     id = passed(["ann", "bo"], "No drums")
     move_clock(day * 19)
-    call_vote_as("ann", id)
-    vote_on(id, yes: ["ann", "bo"])
-    expect close_vote(id) is :passed
+    renew(id, ["ann", "bo"])
     move_clock(day * 2)
     record_move_out("bo")
     move_clock(day)
-    call_vote_as("cy", id)
-    vote_on(id, yes: ["ann", "cy"])
-    expect close_vote(id) is :passed
+    renew(id, ["cy", "ann"])
     expect terms_in_force() == ["2 from 2027-04-01 through 2027-05-31 by ann, cy"]
   })
 }
@@ -458,9 +445,7 @@ test "a replacement is renewed as any new rule is" with scenarios {
   play(() => {
     id = amended()
     skip_to("05-01")
-    call_vote_as("ann", id)
-    vote_on(id, yes: ["ann", "di"])
-    expect close_vote(id) is :passed
+    renew(id, ["ann", "di"])
     expect terms_in_force() == ["2 from 2027-05-12 through 2027-07-11 by ann, di"]
   })
 }

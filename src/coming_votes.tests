@@ -1,13 +1,11 @@
-import calls { Edit }
 import test_tabs { BrowserTab, css }
 import server/scenarios { becomes_true, wait }
-import ./house { Settings }
 import ./main { play }
 import ./open_votes
 import ./samples { amendment, date }
 import ./scenes {
   Timing, call_vote_as, carry, close_vote, everyone, joined, move_in_all, passed, propose_as,
-  proposed, race, record_move_out, signed_in, skip_to, terms_in_force, vote_on,
+  proposed, race, record_move_out, reject, set_zone, signed_in, skip_to, terms_in_force, vote_on,
 }
 import ./voting
 
@@ -34,12 +32,6 @@ fn three_rules_after(on_march_22: fn(Text)) -> (Text, Text, Text) {
 fn bo_calls_and_backs(id: Str) {
   call_vote_as("bo", id)
   vote_on(id, yes: ["bo"])
-}
-
-fn reject(id: Str) {
-  call_vote_as("bo", id)
-  vote_on(id, no: ["bo", "cy"])
-  expect close_vote(id) is :rejected
 }
 
 // Returns what she's told.
@@ -100,7 +92,7 @@ test "a vote that's already open keeps its caller, its day and its ballot" with 
 test "a rule whose renewal was rejected is skipped, but not once too few have voted on another"
     with scenarios {
   play(() => {
-    (quiet, _, _) = three_rules_after(id => reject(id))
+    (quiet, _, _) = three_rules_after(id => reject(id, ["bo", "cy"]))
     expect ann_calls("2027-04-04") == ["Quiet rejected", "Bins opened"]
     expect now_open() == [anns_bins]
     bo_calls_and_backs(quiet)
@@ -138,7 +130,7 @@ test "a rule that needs a fresh vote gets one, however far off its end is" with 
 
 test "a rule that was rejected is still skipped once it needs a fresh vote" with scenarios {
   play(() => {
-    _ = three_rules_after(quiet => reject(quiet))
+    _ = three_rules_after(quiet => reject(quiet, ["bo", "cy"]))
     record_move_out("bo")
     expect ann_calls("2027-03-25") == ["Quiet rejected", "Bins opened"]
   })
@@ -161,7 +153,7 @@ test "a proposal and a rule that's repealed, replaced or voted down are left alo
     carry(quiet, :repeal(""))
     carry(bins, amendment("Bins on Monday"))  // That runs through April 24.
     record_move_out("di")
-    reject(guests)
+    reject(guests, ["bo", "cy"])
     _ = proposed("bo", "No drums")
     expect ann_calls("2027-04-23").is_empty()
     expect now_open() == ["No drums by bo on 2027-03-25 []"]
@@ -191,9 +183,7 @@ test "a day before the house's today is refused" with scenarios {
 test "the house's today is accepted when it's already tomorrow in UTC" with scenarios {
   play(() => {
     move_in_all(everyone)
-    steward = signed_in("admin")
-    in_hawaii = Settings { name: "Palm Street", time_zone: "Pacific/Honolulu" }
-    _ = steward.send(Server.house.change(Edit.of(steward.send(Server.house.settings()), in_hawaii)))
+    set_zone("Pacific/Honolulu")
     expect ann_calls("2027-02-28").is_empty()
     expect ann_calls("2027-02-27") fails e and e.message == "Choose today or a later day."
   })
@@ -334,7 +324,7 @@ test "the page says which votes are already open, and when a rule will be due"
 test "the page says that the house rejected a rule, whose card can still call a vote"
     with scenarios, test_tabs {
   play(() => {
-    _ = three_rules_after(quiet => reject(quiet))
+    _ = three_rules_after(quiet => reject(quiet, ["bo", "cy"]))
     tab = choosing("2027-04-04")
     tab.click("Call the votes")
     expect answer(tab) == [

@@ -1,9 +1,9 @@
 import test_tabs { BrowserTab, css, role }
 import time
-import server/scenarios { Reply, day, move_clock }
+import server/scenarios { day, move_clock }
 import ./book
 import ./main { play }
-import ./scenes { joined, move_in_all, passed, proposed, signed_in }
+import ./scenes { choose_zone, joined, move_in_all, passed, proposed, set_zone, signed_in }
 
 test "the date is the house's, and not UTC's" {
   evening = time.parse("2027-04-01T03:00:00Z") else never
@@ -93,12 +93,6 @@ test "an unknown time zone is refused, and so is anyone but a steward" with scen
   })
 }
 
-fn choose_zone(time_zone: Str) -> Reply {
-  steward = signed_in("admin")
-  saved = steward.send(Server.house.settings())
-  steward.post_call(Server.house.change(Edit.of(saved, Settings { ..saved, time_zone })))
-}
-
 // A scene starts at 09:00 UTC, which is 23:00 on the day before in Honolulu.
 test "a new time zone doesn't put a rule in force before its term, or after it has lapsed"
     with scenarios {
@@ -117,12 +111,12 @@ test "a new time zone doesn't put a rule in force before its term, or after it h
 test "a time zone that's a day behind can be chosen in a new house, or after its midnight"
     with scenarios {
   play(() => {
-    for zone in ["Pacific/Honolulu", "UTC"] { expect choose_zone(zone).status() == 200 }
+    for zone in ["Pacific/Honolulu", "UTC"] { set_zone(zone) }
     move_in_all(["ann"])
     _ = passed(["ann"], "No drums")
     expect choose_zone("Pacific/Honolulu").contains("Try again after midnight there.")
     move_clock(1h)
-    expect choose_zone("Pacific/Honolulu").status() == 200
+    set_zone("Pacific/Honolulu")
   })
 }
 
@@ -133,14 +127,14 @@ const advice_to_step = "That time zone would turn the house's date back. It's 24
 
 test "a time zone that's 24 hours behind is reached by way of another" with scenarios {
   play(() => {
-    expect choose_zone("Pacific/Kiritimati").status() == 200
+    set_zone("Pacific/Kiritimati")
     move_in_all(["ann"])
     _ = proposed("ann", "No drums")
     expect choose_zone("Pacific/Honolulu").contains(advice_to_step)
-    expect choose_zone("UTC").status() == 200
+    set_zone("UTC")
     expect choose_zone("Pacific/Honolulu").contains(advice_to_wait)
     move_clock(2h)
-    expect choose_zone("Pacific/Honolulu").status() == 200
+    set_zone("Pacific/Honolulu")
   })
 }
 
@@ -156,7 +150,7 @@ fn follow_the_advice(time_zone: Str) {
   if reply.status() == 200 { return }
   wait_for_midnight_in(time_zone)
   if reply.contains(advice_to_wait) {
-    expect choose_zone(time_zone).status() == 200
+    set_zone(time_zone)
     return
   }
 
@@ -172,7 +166,7 @@ test "a refused time zone's advice works" with scenarios {
   from = each("Pacific/Kiritimati", "Pacific/Chatham", "Pacific/Auckland", "Pacific/Fiji")
   to = each("Etc/GMT+12", "Pacific/Pago_Pago", "Pacific/Honolulu", "Pacific/Marquesas")
   play(() => {
-    expect choose_zone(from).status() == 200
+    set_zone(from)
     move_in_all(["ann"])
     _ = proposed("ann", "No drums")
     move_clock(each(0h, 6h, day * 122))

@@ -6,8 +6,9 @@ import ./motions
 import ./rule { Wording }
 import ./samples { amendment, wording }
 import ./scenes {
-  at_eleven, at_ten, call_vote_as, carry, close_vote, everyone, move_in_all, move_rows, passed,
-  propose_as, proposed, quiet_hours, record_move_in, record_move_out, signed_in, skip_to, vote_on,
+  at_eleven, at_ten, call_vote_as, carry, close_vote, everyone, minute_rows, move_in_all, move_rows,
+  passed, propose_as, proposed, quiet_hours, record_move_in, record_move_out, renew, signed_in,
+  skip_to, vote_on,
 }
 
 test "the minutes have every closed vote, newest first" with scenarios, test_tabs {
@@ -19,12 +20,10 @@ test "the minutes have every closed vote, newest first" with scenarios, test_tab
     vote_on(rota, yes: ["ann"], no: ["bo", "cy"])
     _ = close_vote(rota)
     wait(day * 19)
-    call_vote_as("ann", drums)
-    vote_on(drums, yes: ["ann", "bo"])
-    _ = close_vote(drums)
+    renew(drums, ["ann", "bo"])
 
     tab = signed_in("bo").open_tab("/minutes")
-    expect tab.texts(css("#closed tbody td")).chunks(7).map(row => row.join(" | ")) == [
+    expect minute_rows(tab) == [
       "No drums | Noise | Mar 21, 2027 | Passed | 2 | 0 | 2 months",
       "A rota | Chores | Mar 2, 2027 | Rejected | 1 | 2 | None",
       "No drums | Noise | Mar 1, 2027 | Passed | 3 | 0 | 1 month",
@@ -73,12 +72,12 @@ test "the minutes and the rule's page have each motion, with its kind and outcom
     _ = close_vote(id, :motion)
 
     tab = signed_in("ann").open_tab("/minutes")
-    expect tab.texts(css("#closed tbody td")).chunks(7).map(row => row[2..].join(" | ")) == [
-      "Apr 12, 2027 | Repeal: Passed | 2 | 1 | None",
-      "Apr 10, 2027 | Amendment: Rejected 1 ballot not counted | 0 | 2 | None",
-      "Apr 10, 2027 | Repeal: Withdrawn | 0 | 0 | None",
-      "Mar 20, 2027 | Passed | 2 | 0 | 2 months",
-      "Mar 1, 2027 | Passed | 2 | 0 | 1 month",
+    expect minute_rows(tab) == [
+      "{at_ten} | Noise | Apr 12, 2027 | Repeal: Passed | 2 | 1 | None",
+      "{at_ten} Proposed title: “{at_eleven}” | Noise | Apr 10, 2027 | Amendment: Rejected 1 ballot not counted | 0 | 2 | None",
+      "{at_ten} | Noise | Apr 10, 2027 | Repeal: Withdrawn | 0 | 0 | None",
+      "{at_ten} | Noise | Mar 20, 2027 | Passed | 2 | 0 | 2 months",
+      "{at_ten} | Noise | Mar 1, 2027 | Passed | 2 | 0 | 1 month",
     ]
     tab.visit("/rules/{id}")
     expect tab.texts(css("#past-motions .badge"))
@@ -101,7 +100,7 @@ test "the minutes have an amendment once, and the renewal that it overtook"
     skip_to("05-22")
     carry(id, amendment(at_eleven))
     tab = signed_in("ann").open_tab("/minutes")
-    expect tab.texts(css("#closed tbody td")).chunks(7).map(row => row.join(" | ")) == [
+    expect minute_rows(tab) == [
       "{at_ten} Proposed title: “{at_eleven}” | Noise | May 22, 2027 | Amendment: Passed | 3 | 0 | New rule: 1 month",
       "{at_ten} | Noise | May 22, 2027 | Overtaken | 4 | 0 | None",
       "{at_ten} | Noise | Mar 20, 2027 | Passed | 2 | 0 | 2 months",
@@ -152,7 +151,7 @@ test "an amendment of just the details has its title once" with scenarios, test_
   play(() => {
     _ = close_vote(amending_quiet(Wording { ..wording("Quiet"), details: "Indoors." }), :motion)
     tab = signed_in("ann").open_tab("/minutes")
-    expect tab.texts(css("#closed tbody tr:first-child td"))[..4].join(" | ")
-      == "Quiet | Noise | Mar 25, 2027 | Amendment: Too few voted"
+    expect minute_rows(tab)[0]
+      == "Quiet | Noise | Mar 25, 2027 | Amendment: Too few voted | 0 | 0 | None"
   })
 }

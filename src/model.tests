@@ -1,12 +1,10 @@
 // Runs generated histories on the real server and on a plain model of NOTES.md, and compares them
 // after each step. The model calls none of the app's rules, so that it doesn't share their
 // mistakes.
-import calls { Edit }
 import time { Date }
 import server/scenarios { Reply, day, kill, move_clock, start }
 import ./book
 import ./coming_votes
-import ./house { Settings }
 import ./main { play }
 import ./minutes
 import ./motions
@@ -14,7 +12,9 @@ import ./moves
 import ./open_votes
 import ./rule { Title, Topic, Wording }
 import ./samples { date }
-import ./scenes { close_vote, moved_in, record_move_in, record_move_out, replacement_of, signed_in }
+import ./scenes {
+  close_vote, moved_in, record_move_in, record_move_out, replacement_of, set_zone, signed_in,
+}
 import ./vote { Choice, Outcome }
 import ./voting
 
@@ -359,9 +359,8 @@ fn play_history(steps: [Step]) {
     [ann, _, _] = Person.all.map(it => moved_in(it.name)) else never
 
     // At each step, the date there is a day behind UTC's.
-    (steward, today) = (signed_in("admin"), date("2027-02-28"))
-    in_hawaii = Settings { name: "Palm Street", time_zone: "Pacific/Honolulu" }
-    _ = steward.send(Server.house.change(Edit.of(steward.send(Server.house.settings()), in_hawaii)))
+    set_zone("Pacific/Honolulu")
+    today = date("2027-02-28")
 
     rules = ["No drums", "No tubas"].map(title => ModelRule {
       id: ann.send(Server.voting.propose(words_of(title))),

@@ -3,7 +3,7 @@
 //
 // The helpers take people's names, and sign in for each call, so they work after any wait. A client
 // that a scene keeps is signed out after 30 days.
-import calls { Seen }
+import calls { Edit, Seen }
 import tasks
 import test_tabs { BrowserTab, css }
 import time
@@ -14,6 +14,7 @@ import server/scenarios {
 import ../share/joining { anyone_may_join }
 import ./account
 import ./book
+import ./house { Settings }
 import ./motion { Motion }
 import ./motions
 import ./open_votes { Count }
@@ -125,6 +126,15 @@ pub fn skip_to(month_and_day: Str) {
   move_clock(day * time.days_between(today, date("2027-{month_and_day}")))
 }
 
+// Returns the reply, which may be a refusal.
+pub fn choose_zone(time_zone: Str) -> Reply {
+  steward = signed_in("admin")
+  saved = steward.send(Server.house.settings())
+  steward.post_call(Server.house.change(Edit.of(saved, Settings { ..saved, time_zone })))
+}
+
+pub fn set_zone(time_zone: Str) { expect choose_zone(time_zone).status() == 200 }
+
 // ## Votes
 
 // A rule can have one of each open. The helpers mean its own vote unless they're told otherwise.
@@ -184,6 +194,21 @@ pub fn passed(supporters: [Str], title: Title, topic: Topic = :noise) -> Text {
   id
 }
 
+// The first of them calls a vote on a rule, and it passes with their votes. With more than 14 days
+// left, that only confirms it.
+pub fn renew(id: Str, supporters: [Str]) {
+  call_vote_as(supporters[0], id)
+  vote_on(id, yes: supporters)
+  expect close_vote(id) is :passed
+}
+
+// The first of them calls a vote on a rule, and it's rejected with their votes.
+pub fn reject(id: Str, opponents: [Str]) {
+  call_vote_as(opponents[0], id)
+  vote_on(id, no: opponents)
+  expect close_vote(id) is :rejected
+}
+
 // Cy proposes it, and it passes with Bo, Cy and Di for it.
 pub fn carry(id: Str, motion: Motion) {
   propose_as("cy", id, motion)
@@ -202,9 +227,7 @@ pub fn quiet_hours(on: Str) -> Text {
   move_in_all(everyone)
   id = passed(["ann", "bo"], at_ten)
   skip_to("03-20")
-  call_vote_as("ann", id)
-  vote_on(id, yes: ["ann", "bo"])
-  expect close_vote(id) is :passed
+  renew(id, ["ann", "bo"])
   skip_to(on)
   id
 }
@@ -223,8 +246,12 @@ pub fn replacement_of(id: Str) -> Text {
     else panic("that rule hasn't been replaced")
 }
 
-pub fn move_rows(tab: BrowserTab) -> List<Text> {
-  tab.texts(css("#moves tbody td")).chunks(4).map(row => row.join(" | "))
+// The two tables on the Minutes screen, with a line for each row.
+pub fn minute_rows(tab: BrowserTab) -> List<Text> { rows_of(tab, "closed", 7) }
+pub fn move_rows(tab: BrowserTab) -> List<Text> { rows_of(tab, "moves", 4) }
+
+fn rows_of(tab: BrowserTab, section: Str, columns: Int) -> List<Text> {
+  tab.texts(css("#{section} tbody td")).chunks(columns).map(row => row.join(" | "))
 }
 
 // ## Acting at once

@@ -10,7 +10,7 @@ import ./rule_page
 import ./samples { wording }
 import ./scenes {
   Timing, call_vote_as, close_vote, count_of, everyone, id_of, invited, joined, move_in_all,
-  moved_in, passed, proposed, race, record_move_in, record_move_out, signed_in, vote_on,
+  moved_in, passed, proposed, race, record_move_in, record_move_out, reject, signed_in, vote_on,
 }
 
 test "a stranger, someone who has left and a steward who lives elsewhere have no say"
@@ -113,9 +113,7 @@ test "a rule that lost its fresh vote stays out when a supporter comes back" wit
     ann = signed_in("ann")
     id = passed(["ann", "bo"], "No drums")
     record_move_out("bo")
-    call_vote_as("ann", id)
-    vote_on(id, no: ["ann", "cy", "di"])
-    expect close_vote(id) is :rejected
+    reject(id, ["ann", "cy", "di"])
     record_move_in("bo")
     shown = ann.send(Server.book.read())
     expect shown.in_force.is_empty() and shown.lapsed.size == 1
