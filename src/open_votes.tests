@@ -3,10 +3,7 @@ import test_tabs { BrowserTab, css }
 import server/scenarios { becomes_true, day, set_disk_fault, wait }
 import ./main { play }
 import ./rule_page
-import ./scenes {
-  at_eleven, at_ten, call_vote_as, close_vote, everyone, move_in_all, moved_in, passed, propose_as,
-  proposed, quiet_hours, record_move_out, signed_in, skip_to, vote_on,
-}
+import ./scenes { at_eleven, at_ten, call_vote_as, close_vote, everyone, move_in_all, moved_in, passed, propose_as, proposed, quiet_hours, record_move_out, signed_in, skip_to, vote_on }
 
 test "a resident votes and changes their mind, and the count follows" with scenarios, test_tabs {
   play(() => {

@@ -2,10 +2,7 @@ import test_tabs { css }
 import server/scenarios { day, wait }
 import ./main { play }
 import ./people
-import ./scenes {
-  at_eleven, at_ten, call_vote_as, close_vote, everyone, id_of, joined, move_in_all, moved_in,
-  passed, proposed, quiet_hours, record_move_out, signed_in, vote_on,
-}
+import ./scenes { at_eleven, at_ten, call_vote_as, close_vote, everyone, id_of, joined, move_in_all, moved_in, passed, proposed, quiet_hours, record_move_out, signed_in, vote_on }
 import ./voting
 
 test "a rule's page has its term, its supporters and its past votes" with scenarios, test_tabs {

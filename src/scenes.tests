@@ -246,6 +246,11 @@ pub fn replacement_of(id: Str) -> Text {
     else panic("that rule hasn't been replaced")
 }
 
+// The titles that are in force, need a fresh vote, and have lapsed.
+pub fn shelves(tab: BrowserTab) -> List<Text> {
+  ["in-force", "lost-support", "lapsed"].map(id => tab.texts(css("#{id} h3")).join(", "))
+}
+
 // The two tables on the Minutes screen, with a line for each row.
 pub fn minute_rows(tab: BrowserTab) -> List<Text> { rows_of(tab, "closed", 7) }
 pub fn move_rows(tab: BrowserTab) -> List<Text> { rows_of(tab, "moves", 4) }

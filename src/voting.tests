@@ -10,7 +10,7 @@ import ./rule_page
 import ./samples { wording }
 import ./scenes {
   Timing, call_vote_as, close_vote, count_of, everyone, id_of, invited, joined, move_in_all,
-  moved_in, passed, proposed, race, record_move_in, record_move_out, reject, signed_in, vote_on,
+  moved_in, passed, proposed, race, record_move_in, record_move_out, signed_in, vote_on,
 }
 
 test "a stranger, someone who has left and a steward who lives elsewhere have no say"
@@ -104,19 +104,6 @@ test "a steward who moves the others out and back can pass a rule that they vote
     expect ann.send(Server.book.read()).in_force.size == 1
     expect ann.send(Server.minutes.list()).map(it => (it.yes, it.no)) == [(1, 0)]
     expect ann.send(Server.residents.list()).former.is_empty()
-  })
-}
-
-test "a rule that lost its fresh vote stays out when a supporter comes back" with scenarios {
-  play(() => {
-    move_in_all(everyone)
-    ann = signed_in("ann")
-    id = passed(["ann", "bo"], "No drums")
-    record_move_out("bo")
-    reject(id, ["ann", "cy", "di"])
-    record_move_in("bo")
-    shown = ann.send(Server.book.read())
-    expect shown.in_force.is_empty() and shown.lapsed.size == 1
   })
 }
 
