@@ -10,7 +10,9 @@ import ./people
 import ./reset
 import ./residents
 import ./samples { wording }
-import ./scenes { id_of, invited, joined, mailed_code, moved_in, passed, proposed, record_move_out, signed_in }
+import ./scenes {
+  id_of, invited, joined, mailed_code, moved_in, passed, proposed, record_move_out, signed_in,
+}
 import ./vote
 import ./voting
 

@@ -3,7 +3,10 @@ import server/scenarios { becomes_true, wait }
 import ./main { play }
 import ./open_votes
 import ./samples { amendment, date }
-import ./scenes { Timing, call_vote_as, carry, close_vote, everyone, joined, move_in_all, passed, propose_as, proposed, race, record_move_out, reject, set_zone, signed_in, skip_to, terms_in_force, vote_on }
+import ./scenes {
+  Timing, call_vote_as, carry, close_vote, everyone, joined, move_in_all, passed, propose_as,
+  proposed, race, record_move_out, reject, set_zone, signed_in, skip_to, terms_in_force, vote_on,
+}
 import ./voting
 
 // It's March 25. Returns the ids of Quiet, Bins and Guests, which run through March 31, April 4 and

@@ -2,7 +2,10 @@ import test_tabs { css, in_row }
 import server/scenarios { wait }
 import ./main { play }
 import ./residents
-import ./scenes { Timing, close_vote, everyone, id_of, invited, move_in_all, moved_in, passed, propose_as, proposed, race, record_move_out, signed_in, vote_on }
+import ./scenes {
+  Timing, close_vote, everyone, id_of, invited, move_in_all, moved_in, passed, propose_as, proposed,
+  race, record_move_out, signed_in, vote_on,
+}
 
 test "a rule's page has its own comments, in order" with scenarios, test_tabs {
   play(() => {

@@ -5,7 +5,11 @@ import ./main { play }
 import ./motions
 import ./rule { Wording }
 import ./samples { amendment, wording }
-import ./scenes { at_eleven, at_ten, call_vote_as, carry, close_vote, everyone, minute_rows, move_in_all, move_rows, passed, propose_as, proposed, quiet_hours, record_move_in, record_move_out, renew, signed_in, skip_to, vote_on }
+import ./scenes {
+  at_eleven, at_ten, call_vote_as, carry, close_vote, everyone, minute_rows, move_in_all, move_rows,
+  passed, propose_as, proposed, quiet_hours, record_move_in, record_move_out, renew, signed_in,
+  skip_to, vote_on,
+}
 
 test "the minutes have every closed vote, newest first" with scenarios, test_tabs {
   play(() => {

@@ -12,7 +12,9 @@ import ./moves
 import ./open_votes
 import ./rule { Title, Topic, Wording }
 import ./samples { date }
-import ./scenes { close_vote, moved_in, record_move_in, record_move_out, replacement_of, set_zone, signed_in }
+import ./scenes {
+  close_vote, moved_in, record_move_in, record_move_out, replacement_of, set_zone, signed_in,
+}
 import ./vote { Choice, Outcome }
 import ./voting
 

@@ -5,7 +5,11 @@ import ./main { play }
 import ./minutes
 import ./rule_page
 import ./samples { amendment, date, wording }
-import ./scenes { Timing, at_eleven, at_ten, call_vote_as, close_vote, count_of, everyone, invited, joined, move_in_all, passed, propose_as, proposed, quiet_hours, race, record_move_out, replacement_of, signed_in, skip_to, terms_in_force, vote_on }
+import ./scenes {
+  Timing, at_eleven, at_ten, call_vote_as, close_vote, count_of, everyone, invited, joined,
+  move_in_all, passed, propose_as, proposed, quiet_hours, race, record_move_out, replacement_of,
+  signed_in, skip_to, terms_in_force, vote_on,
+}
 
 test "a rule has one motion open at most" with scenarios {
   play(() => {

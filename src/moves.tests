@@ -4,7 +4,10 @@ import server/scenarios { TestClient, anonymous, day, kill, move_clock, start }
 import ./main { play }
 import ./people
 import ./residents
-import ./scenes { Timing, id_of, invited, joined, move_rows, moved_in, race, record_move_in, record_move_out, signed_in }
+import ./scenes {
+  Timing, id_of, invited, joined, move_rows, moved_in, race, record_move_in, record_move_out,
+  signed_in,
+}
 
 fn moves_read_by(reader: TestClient) -> List<Text> {
   reader.send(Server.moves.list()).map(it => "{it.name} {it.direction.name}")

@@ -2,8 +2,12 @@ import test_server { every_time }
 import test_tabs { BrowserTab, css }
 import server/scenarios { becomes_true, day, set_disk_fault, wait }
 import ./main { play }
+import ./people
 import ./rule_page
-import ./scenes { at_eleven, at_ten, call_vote_as, close_vote, everyone, move_in_all, moved_in, passed, propose_as, proposed, quiet_hours, record_move_out, signed_in, skip_to, vote_on }
+import ./scenes {
+  at_eleven, at_ten, call_vote_as, close_vote, everyone, id_of, move_in_all, moved_in, passed,
+  propose_as, proposed, quiet_hours, record_move_out, signed_in, skip_to, vote_on,
+}
 
 test "a resident votes and changes their mind, and the count follows" with scenarios, test_tabs {
   play(() => {
@@ -53,6 +57,28 @@ test "a steward is stopped if a ballot comes in while they're deciding" with sce
     expect tab.has_text(css("body"), "changed") and ann.send(Server.open_votes.list()).size == 1
     tab.click("Close the vote")
     expect tab.is_visible("The vote is closed. It didn't pass.") and tab.count(css(".vote")) == 0
+  })
+}
+
+test "someone who is invited as living here counts, until their invitation is withdrawn"
+    with scenarios, test_tabs {
+  play(() => {
+    move_in_all(everyone)
+    steward = signed_in("admin")
+    for name in ["ed", "flo", "gus"] {
+      steward.send(Server.people.invite(name, "{name}@example.com", none, moves_in: true))
+    }
+
+    id = proposed("ann", "Drums")
+    vote_on(id, yes: ["ann", "bo", "cy"])
+    tab = signed_in("ann").open_tab("/votes")
+    expect tab.texts(css(".tally p")) == ["3 for: ann, bo, cy", "4 not voted: di, ed, flo, gus"]
+    expect tab.texts(css(".vote .status")) == ["Needs half the house to vote"]
+
+    steward.send(Server.people.withdraw(id_of(steward, "gus")))
+    tab.reload()
+    expect tab.texts(css(".vote .status")) == ["Passing so far"]
+    expect close_vote(id) is :passed
   })
 }
 
@@ -314,6 +340,23 @@ test "if a resident presses on two devices, both end by showing the ballot that 
     for tab in [laptop, phone] {
       expect shown_ballots(tab) == [if saved is :yes { "For" } else { "Against" }]
     }
+  })
+}
+
+test "between two devices, the press that reaches the server last counts, and both show it"
+    with scenarios, test_tabs {
+  play(() => {
+    (_, laptop) = drums_tied()
+    ann = signed_in("ann")
+    phone = ann.open_tab("/votes", browser: "phone")
+    laptop.set_network(:offline)
+    press_in_turn(laptop, ["Against: Drums"])
+    press_in_turn(phone, ["For: Drums"])
+    expect ann.send(Server.open_votes.list())[0].my_choice == some(:yes)
+    laptop.set_network(:ok)
+    wait(1m)
+    expect ann.send(Server.open_votes.list())[0].my_choice == some(:no)
+    for tab in [laptop, phone] { expect shown_ballots(tab) == ["Against"] }
   })
 }
 

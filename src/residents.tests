@@ -5,7 +5,9 @@ import ./account { UserName }
 import ./book
 import ./main { play }
 import ./people
-import ./scenes { id_of, invited, joined, move_in_all, moved_in, passed, record_move_out, signed_in }
+import ./scenes {
+  id_of, invited, joined, move_in_all, moved_in, passed, record_move_out, signed_in,
+}
 
 test "a new house is empty, and a stranger can't look in" with scenarios {
   play(() => {

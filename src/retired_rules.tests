@@ -11,9 +11,9 @@ import ./residents
 import ./rule { Wording }
 import ./samples { amendment }
 import ./scenes {
-  at_eleven, at_ten, carry, close_vote, count_of, everyone, move_in_all, passed, propose_as,
-  quiet_hours, record_move_in, record_move_out, renew, replacement_of, shelves, signed_in, skip_to,
-  terms_in_force, vote_on,
+  at_eleven, at_ten, call_vote_as, carry, close_vote, count_of, everyone, minute_rows, move_in_all,
+  passed, propose_as, quiet_hours, record_move_in, record_move_out, renew, replacement_of, shelves,
+  signed_in, skip_to, terms_in_force, vote_on,
 }
 import ./voting
 
@@ -235,5 +235,52 @@ test "a lapsed rule can be repealed or amended" with scenarios, test_tabs {
     expect terms_in_force() == terms
     tab.click(at_ten)
     expect tab.is_visible("Its term ended on May 31, 2027.")
+  })
+}
+
+test "a rule that abstentions voted down can be repealed, and still takes comments"
+    with scenarios, test_tabs {
+  play(() => {
+    move_in_all(everyone)
+    id = passed(["ann", "bo"], "Quiet")
+    skip_to("03-05")
+    record_move_out("bo")
+    call_vote_as("cy", id)
+    vote_on(id, abstain: ["cy", "di"])
+    expect close_vote(id) is :rejected
+    record_move_in("bo")
+    tab = signed_in("cy").open_tab("/")
+    expect tab.texts(css("#lapsed small")) == ["Voted down on Mar 5, 2027"]
+
+    skip_to("03-08")
+    carry(id, :repeal(""))
+    tab.visit("/rules/{id}")
+    expect tab.texts(css(".wording .badge")) == ["Repealed on Mar 8, 2027"]
+    expect tab.count(css("#support")) == 0
+    tab.type("Your comment", "Good riddance.")
+    tab.click("Comment")
+    expect tab.texts(css(".comments p")) == ["Good riddance."]
+  })
+}
+
+test "within a day, the minutes and the retired rules go by rule, and not by the order of closing"
+    with scenarios, test_tabs {
+  play(() => {
+    move_in_all(everyone)
+    (quiet, bins) = (passed(["ann", "bo"], "Quiet"), passed(["ann", "bo"], "Bins"))
+    skip_to("03-20")
+    carry(bins, :repeal(""))
+    renew(quiet, ["ann", "bo"])
+    carry(quiet, :repeal(""))
+    tab = signed_in("ann").open_tab("/minutes")
+    expect minute_rows(tab) == [
+      "Bins | Noise | Mar 20, 2027 | Repeal: Passed | 3 | 0 | None",
+      "Quiet | Noise | Mar 20, 2027 | Repeal: Passed | 3 | 0 | None",
+      "Quiet | Noise | Mar 20, 2027 | Passed | 2 | 0 | 2 months",
+      "Bins | Noise | Mar 1, 2027 | Passed | 2 | 0 | 1 month",
+      "Quiet | Noise | Mar 1, 2027 | Passed | 2 | 0 | 1 month",
+    ]
+    tab.visit("/")
+    expect retired_cards(tab) == ["Bins", "Quiet"].map(it => "{it}: Repealed on Mar 20, 2027")
   })
 }

@@ -1,8 +1,13 @@
+import calls { Edit }
 import test_tabs { css }
 import server/scenarios { day, wait }
+import ./comments
 import ./main { play }
 import ./people
-import ./scenes { at_eleven, at_ten, call_vote_as, close_vote, everyone, id_of, joined, move_in_all, moved_in, passed, proposed, quiet_hours, record_move_out, signed_in, vote_on }
+import ./scenes {
+  at_eleven, at_ten, call_vote_as, close_vote, everyone, id_of, joined, move_in_all, moved_in,
+  passed, proposed, quiet_hours, record_move_in, record_move_out, signed_in, skip_to, vote_on,
+}
 import ./voting
 
 test "a rule's page has its term, its supporters and its past votes" with scenarios, test_tabs {
@@ -36,6 +41,28 @@ test "a rule's page has its term, its supporters and its past votes" with scenar
   })
 }
 
+test "a renewal's voters are the supporters at once, even while the old term is running"
+    with scenarios, test_tabs {
+  play(() => {
+    move_in_all(everyone)
+    id = passed(["ann", "bo"], "Quiet")
+    skip_to("03-20")
+    call_vote_as("cy", id)
+    vote_on(id, yes: ["cy"], abstain: ["di"])
+    expect close_vote(id) is :passed
+    skip_to("03-22")
+    record_move_out("cy")
+    tab = signed_in("ann").open_tab("/rules/{id}")
+    expect tab.texts(css(".wording .badge")) == ["Needs a fresh vote"]
+    expect tab.is_visible("0 of 1 supporter still here")
+
+    record_move_in("cy")
+    tab.reload()
+    expect tab.texts(css(".wording .badge")) == ["In force"]
+    expect tab.is_visible("It runs through May 31, 2027, with 71 days left.")
+  })
+}
+
 test "a rule's term and supporters come before its comments and past votes"
     with scenarios, test_tabs {
   play(() => {
@@ -57,6 +84,27 @@ test "a past vote still names a resident whose invitation has been withdrawn"
     steward.send(Server.people.withdraw(id_of(steward, "bo")))
     expect ann.open_tab("/rules/{id}").texts(css(".history .tally p"))
       == ["1 for: ann", "1 not voted: bo"]
+  })
+}
+
+test "someone who moves out and changes their name has today's name everywhere"
+    with scenarios, test_tabs {
+  play(() => {
+    move_in_all(everyone)
+    (id, di) = (passed(["ann", "di"], "Quiet"), signed_in("di"))
+    di.send(Server.comments.add(id, "Thank you."))
+    record_move_out("di")
+    _ = di.send(Server.account.rename(Edit.of("di", "Dee")))
+    tab = signed_in("ann").open_tab("/rules/{id}")
+    expect tab.texts(css(".history .tally p")) == ["2 for: Dee, ann", "2 not voted: bo, cy"]
+    expect tab.texts(css(".comments strong")) == ["Dee"]
+    expect tab.texts(css("#support .name")) == ["ann", "Dee (moved out)"]
+
+    skip_to("03-09")
+    record_move_in("di")
+    tab.visit("/housemates")
+    expect tab.texts(css(".current li strong")) == ["ann", "bo", "cy", "Dee"]
+    expect tab.texts(css(".current li:last-child small")) == ["Since Mar 9, 2027"]
   })
 }
 
@@ -92,6 +140,35 @@ test "a resident proposes a rule from an idea, withdraws it and rewords it"
     tab.click("Put it to a vote")
     expect tab.texts(css("h1")) == ["Wash up by noon"] and tab.is_visible("Chores")
     expect tab.is_visible("A pan may soak until breakfast.")
+  })
+}
+
+test "a title has up to 120 characters, and details and a comment have up to 1,000"
+    with scenarios, test_tabs {
+  play(() => {
+    (title, text) = ("é".repeat(120), "é".repeat(1_000))
+    ann = moved_in("ann")
+    tab = ann.open_tab("/propose")
+    for (typed_title, typed_details, refusal) in [
+      (title + "é", text, "State the rule in up to 120 characters."),
+      (title, text + "é", "Keep the details to 1,000 characters."),
+    ] {
+      tab.type("The rule, in one line", typed_title)
+      tab.type("Details or exceptions", typed_details)
+      tab.click("Put it to a vote")
+      expect tab.is_visible(refusal) and ann.send(Server.open_votes.list()).is_empty()
+    }
+
+    tab.type("Details or exceptions", text)
+    tab.click("Put it to a vote")
+    tab.type("Your comment", text + "é")
+    tab.click("Comment")
+    expect tab.is_visible("Write a comment of up to 1,000 characters.")
+    tab.type("Your comment", text)
+    tab.click("Comment")
+    tab.reload()
+    expect tab.texts(css(".wording :is(h1, .typed)")) == [title, text]
+    expect tab.texts(css(".comments p")) == [text]
   })
 }
 
