@@ -244,114 +244,14 @@ pub State is saved_state.Stored {
     kept_commenters = tx.keeps_rule("only a resident comments", only_residents_comment)
     proved require kept_commenters
 
-    is_record_kept = all_rule_changes(before, after, tx, reader, it => it.keeps_the_record())
-    kept_record = tx.keeps_rule("a rule's words and its closed votes never change", is_record_kept)
-    proved require kept_record
+    var breach = rule_change.record_is_fixed
+    are_edits_allowed = book.all_changes(before.book, (_, old_row, new_row) => {
+      breach = breach_by_edit(before, tx, reader, old_row, new_row) else return true
+      false
+    })
 
-    is_proposal = all_rule_changes(before, after, tx, reader, it => it.begins_as_a_proposal())
-    kept_proposal = tx.keeps_rule("a new rule is its proposer's, and is put to a vote", is_proposal)
-    proved require kept_proposal
-
-    is_opening_fair = all_rule_changes(before, after, tx, reader, it => it.opens_fairly())
-    kept_opening =
-      tx.keeps_rule("only a resident opens a vote, on a rule that's new or due", is_opening_fair)
-    proved require kept_opening
-
-    are_ballots_own = all_rule_changes(before, after, tx, reader, it => it.casts_only_own_ballot())
-    kept_ballots =
-      tx.keeps_rule("only current residents vote, each for themselves", are_ballots_own)
-    proved require kept_ballots
-
-    is_closing_fair = all_rule_changes(before, after, tx, reader, it => it.closes_fairly())
-    kept_closing = tx.keeps_rule("only a steward closes a vote", is_closing_fair)
-    proved require kept_closing
-
-    is_vote_used_up = all_rule_changes(before, after, tx, reader, it => it.uses_up_a_vote())
-    kept_once = tx.keeps_rule("each new term uses up an open vote", is_vote_used_up)
-    proved require kept_once
-
-    is_in_turn = all_rule_changes(before, after, tx, reader, it => it.waits_its_turn())
-    kept_turn = tx.keeps_rule("no term starts before the one before it has run out", is_in_turn)
-    proved require kept_turn
-
-    is_doubled = all_rule_changes(before, after, tx, reader, it => it.doubles_the_term())
-    kept_length = tx.keeps_rule("a term starts at a month, and doubles up to a year", is_doubled)
-    proved require kept_length
-
-    is_start_right = all_rule_changes(before, after, tx, reader, it => it.starts_in_time())
-    kept_start = tx.keeps_rule("a term starts when it's passed, or follows on", is_start_right)
-    proved require kept_start
-
-    is_supported = all_rule_changes(before, after, tx, reader, it => it.follows_the_ballots())
-    kept_support =
-      tx.keeps_rule("a term's supporters are the residents who passed it", is_supported)
-    proved require kept_support
-
-    is_count_recorded = all_rule_changes(before, after, tx, reader, it => it.records_the_ballots())
-    kept_count =
-      tx.keeps_rule("a vote's record has its count, outcome, closer and date", is_count_recorded)
-    proved require kept_count
-
-    is_term_recorded = all_rule_changes(before, after, tx, reader, it => it.records_the_term())
-    kept_grant = tx.keeps_rule("a vote's record has the term that the rule got", is_term_recorded)
-    proved require kept_grant
-
-    is_for_good = all_rule_changes(before, after, tx, reader, it => it.keeps_a_retired_rule_out())
-    kept_retired =
-      tx.keeps_rule("a retired rule is never in force again, and has no open vote", is_for_good)
-    proved require kept_retired
-
-    is_kept_out = all_rule_changes(before, after, tx, reader, it => it.keeps_a_rejected_rule_out())
-    kept_out = tx.keeps_rule("no move can bring back a rule that was rejected", is_kept_out)
-    proved require kept_out
-
-    is_down_fairly = all_rule_changes(before, after, tx, reader, it => it.votes_down_fairly())
-    kept_down = tx.keeps_rule(
-      "a rule is voted down on the day that it's rejected without its supporters",
-      is_down_fairly,
-    )
-    proved require kept_down
-
-    is_motion_fair = all_rule_changes(before, after, tx, reader, it => it.opens_a_motion_fairly())
-    kept_motion =
-      tx.keeps_rule("only a resident opens a motion, and it would change something", is_motion_fair)
-    proved require kept_motion
-
-    is_ending_fair = all_rule_changes(before, after, tx, reader, it => it.closes_a_motion_fairly())
-    kept_ending = tx.keeps_rule("only a steward closes a motion", is_ending_fair)
-    proved require kept_ending
-
-    is_motion_recorded = all_rule_changes(before, after, tx, reader, it => it.records_the_motion())
-    kept_motion_record =
-      tx.keeps_rule("a motion's record has what was proposed, and how it went", is_motion_recorded)
-    proved require kept_motion_record
-
-    is_left_alone = all_rule_changes(before, after, tx, reader, it => it.ignores_a_failed_motion())
-    kept_alone =
-      tx.keeps_rule("a motion that doesn't pass changes nothing about its rule", is_left_alone)
-    proved require kept_alone
-
-    is_one_month =
-      all_rule_changes(before, after, tx, reader, it => it.gives_an_amendment_a_month())
-    kept_month = tx.keeps_rule(
-      "only an amendment that passes gives a term, of a month from that day",
-      is_one_month,
-    )
-    proved require kept_month
-
-    is_retired_fairly = all_rule_changes(before, after, tx, reader, it => it.retires_by_a_motion())
-    kept_retiring = tx.keeps_rule(
-      "a rule is retired exactly when a motion on it passes, and only once",
-      is_retired_fairly,
-    )
-    proved require kept_retiring
-
-    is_overtaken_fairly = all_rule_changes(before, after, tx, reader, it => it.overtakes_fairly())
-    kept_overtaking = tx.keeps_rule(
-      "a vote is overtaken exactly when a motion on its rule passes",
-      is_overtaken_fairly,
-    )
-    proved require kept_overtaking
+    kept_are_edits_allowed = tx.keeps_rule(breach, are_edits_allowed)
+    proved require kept_are_edits_allowed
 
     is_whole = book.all_changes(before.book, (id, _, _) => {
       brings_its_replacement(before, after, reader, id)
@@ -385,34 +285,32 @@ fn retires_its_original(before: State, after: State, reader: Reader, id: Str) ->
     and contents(after.book.get(original_id), reader)?.term?.retirement?.replacement_id == id
 }
 
-// Whether `is_allowed` is true of each rule that was added or edited. None may be removed. It
+// Which of the store's rules it breaks, if any, to add, edit or remove this row of the book. It
 // leaves a rule that an amendment has just made to the two functions above.
-fn all_rule_changes(
+fn breach_by_edit(
   before: State,
-  after: State,
   tx: saved_state.Tx,
   reader: Reader,
-  is_allowed: fn(RuleChange) -> Bool,
-) -> Bool {
-  after.book.all_changes(before.book, (_, old_row, new_row) => {
-    new_rule = contents(new_row, reader) else return false
-    if old_row is none and new_rule.replaces_id is not none { return true }
-    is_allowed(RuleChange {
-      before: contents(old_row, reader) else Rule {
-        ..new_rule,
-        term: none,
-        open_vote: none,
-        closed_votes: [],
-        open_motion: none,
-        closed_motions: [],
-      },
-      after: new_rule,
-      user_id: tx.user_id,
-      is_steward: tx.role >= Role.steward.rank(),
-      residents: before.resident_ids(),
-      today: before.house.date_at(tx.now),
-    })
-  })
+  old_row: Private<Rule>?,
+  new_row: Private<Rule>?,
+) -> Literal? {
+  new_rule = contents(new_row, reader) else return rule_change.record_is_fixed
+  if old_row is none and new_rule.replaces_id is not none { return none }
+  RuleChange {
+    before: contents(old_row, reader) else Rule {
+      ..new_rule,
+      term: none,
+      open_vote: none,
+      closed_votes: [],
+      open_motion: none,
+      closed_motions: [],
+    },
+    after: new_rule,
+    user_id: tx.user_id,
+    is_steward: tx.role >= Role.steward.rank(),
+    residents: before.resident_ids(),
+    today: before.house.date_at(tx.now),
+  }.first_breach()
 }
 
 pub fn contents<T: Copy + Owned>(row: Private<T>?, reader: Reader) -> T? { (try row).read(reader) }
@@ -422,7 +320,7 @@ pub spec fn State.saved_rule(self, id: Text) -> Rule? {
   contents(@book.row(id), private_rows.read_as(row_owner))
 }
 
-// `all_rule_changes` refuses to save a rule under any other owner.
+// `State.rules` refuses to save a rule under any other owner.
 pub spec fn State.has_only_house_rules(self) -> Bool {
   every id: Text { @book.row(id) is none or @saved_rule(id) is not none }
 }
