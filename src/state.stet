@@ -1,5 +1,5 @@
-// What the server saves, and the rules that it follows. Rows are held in memory, and each change is
-// synced to a log on disk before the reply is sent.
+// What the server saves. Rows are held in memory, and each change is synced to a log on disk before
+// the reply is sent.
 import time { Date }
 import tzdata
 import server/members
@@ -9,7 +9,7 @@ import server/store
 import ./account
 import ./roles { Role }
 import ./rule { Rule }
-import ./rule_change { RuleChange }
+import ./store_rules
 
 // A form shows the message that follows each `where`.
 pub type UserName = Text
@@ -140,177 +140,17 @@ pub State is saved_state.Stored {
   // This runs after every change, whichever mutation, job or sign-up made it. If a rule is broken,
   // nothing is saved.
   fn rules(before: State, after: State, edit tx: saved_state.Tx) {
-    State { house, names, residents, departures, moves, book, comments } = after
-    is_steward = tx.role >= Role.steward.rank()
-
-    // This is only guarded, since the prover doesn't know that a change starts with no new roles.
-    tx.guard_rule(
-      "only an admin gives a role",
-      tx.role >= Role.admin.rank() or tx.members.new_roles().is_empty(),
-    )
-
-    kept_settings = tx.keeps_rule(
-      "only a steward changes the house's settings",
-      is_steward or house == before.house,
-    )
-    proved require kept_settings
-
-    // Otherwise a rule could be in force before its term, or again after it had lapsed.
-    kept_date = tx.keeps_rule(
-      "the house's date doesn't go back once a rule has been proposed",
-      house == before.house
-        or before.book.size() == 0
-        or house.date_at(tx.now) >= before.house.date_at(tx.now),
-    )
-    proved require kept_date
-
-    only_own_name = names.all_changes(before.names, (member_id, _, _) => member_id == tx.user_id)
-    kept_names =
-      tx.keeps_rule("only a steward can set someone else's name", only_own_name or is_steward)
-    proved require kept_names
-
-    // Votes and comments hold only ids, so they couldn't be read without these.
-    all_still_named = names.all_changes(before.names, (_, _, new_name) => new_name is not none)
-    kept_named = tx.keeps_rule("nobody's name is removed", all_still_named)
-    proved require kept_named
-
-    nobody_moved = residents.all_changes(before.residents, (_, _, _) => false)
-      and departures.all_changes(before.departures, (_, _, _) => false)
-    kept_residents =
-      tx.keeps_rule("only a steward changes who lives here", is_steward or nobody_moved)
-    proved require kept_residents
-
-    are_moves_fixed = moves.all_old_rows(before.moves, _ => false)
-    kept_moves = tx.keeps_rule("a listed move is never altered or removed", are_moves_fixed)
-    proved require kept_moves
-
-    none_missing = residents.all_changes(before.residents, (id, _, _) => {
-      is_listed_once_if_moved(before, after, id)
-    })
-
-    none_extra = moves.all_changes(before.moves, (key, _, _) => {
-      is_listed_once_if_moved(before, after, key.0)
-    })
-
-    kept_listing =
-      tx.keeps_rule("each move is listed once, and nothing else is", none_missing and none_extra)
-    proved require kept_listing
-
+    // A new table won't compile until it's listed here, so that it isn't left without rules.
+    State { house: _, names: _, residents: _, departures: _, moves: _, book: _, comments: _ } =
+      after
     reader = private_rows.read_as(row_owner)
-    are_entries_true = moves.all_changes(before.moves, (key, _, new_row) => {
-      (id, number) = key
-      move = contents(new_row, reader) else return false
-      before.moves.size() < number <= moves.size()
-        and move.name == account.name_of(after, id)
-        and (move.direction is :moved_in) == residents.has(id)
-        and move.day == house.date_at(tx.now)
-        and move.steward_id == tx.user_id
-        and move.steward_name == account.name_of(after, tx.user_id)
-    })
-
-    kept_entries = tx.keeps_rule(
-      "a move is listed last, with its name, direction, day and steward",
-      are_entries_true,
-    )
-    proved require kept_entries
-
-    only_own_comments = comments.all_changes(before.comments, (_, old_row, new_row) => {
-      if is_steward and new_row is none { return true }
-      (old_row is none or contents(old_row, reader)?.author_id == tx.user_id)
-        and (new_row is none or contents(new_row, reader)?.author_id == tx.user_id)
-    })
-
-    kept_comments = tx.keeps_rule(
-      "only its author adds a comment, and only they or a steward remove it",
-      only_own_comments,
-    )
-    proved require kept_comments
-
-    are_residents_words_kept = comments.all_old_rows(before.comments, old_row => {
-      author_id = contents(old_row, reader)?.author_id else return false
-      author_id == tx.user_id or not (before.residents.has(author_id) or residents.has(author_id))
-    })
-
-    kept_words = tx.keeps_rule(
-      "while someone lives here, nobody else removes their comment",
-      are_residents_words_kept,
-    )
-    proved require kept_words
-
-    only_residents_comment = comments.all_changes(
-      before.comments,
-      (_, _, new_row) => new_row is none or before.residents.has(tx.user_id),
-    )
-    kept_commenters = tx.keeps_rule("only a resident comments", only_residents_comment)
-    proved require kept_commenters
-
-    var breach = rule_change.record_is_fixed
-    are_edits_allowed = book.all_changes(before.book, (_, old_row, new_row) => {
-      breach = breach_by_edit(before, tx, reader, old_row, new_row) else return true
-      false
-    })
-
-    kept_are_edits_allowed = tx.keeps_rule(breach, are_edits_allowed)
-    proved require kept_are_edits_allowed
-
-    is_whole = book.all_changes(before.book, (id, _, _) => {
-      brings_its_replacement(before, after, reader, id)
-        and retires_its_original(before, after, reader, id)
-    })
-
-    kept_whole = tx.keeps_rule("an amendment takes effect whole or not at all", is_whole)
-    proved require kept_whole
+    store_rules.check_roles(edit tx)
+    store_rules.check_names(before, after, edit tx)
+    store_rules.check_settings(before, after, edit tx)
+    store_rules.check_moves(before, after, edit tx, reader)
+    store_rules.check_comments(before, after, edit tx, reader)
+    store_rules.check_book(before, after, edit tx, reader)
   }
-}
-
-fn is_listed_once_if_moved(before: State, after: State, id: Str) -> Bool {
-  has_moved = after.residents.has(id) != before.residents.has(id)
-  after.moves.count_under(id) == before.moves.count_under(id) + Int(has_moved)
-}
-
-// If this change replaces a rule, it also adds just the rule that the amendment makes.
-fn brings_its_replacement(before: State, after: State, reader: Reader, id: Str) -> Bool {
-  original = contents(after.book.get(id), reader) else return false
-  new_id = original.term?.retirement?.replacement_id else return true
-  if contents(before.book.get(id), reader)?.is_retired() == true { return true }
-  expected = original.closed_motions.last()?.replacement(id) else return false
-  not before.book.has(new_id) and contents(after.book.get(new_id), reader) == expected
-}
-
-// If this change adds a new version of a rule, it also retires the old one in its favor.
-fn retires_its_original(before: State, after: State, reader: Reader, id: Str) -> Bool {
-  if before.book.has(id) { return true }
-  original_id = contents(after.book.get(id), reader)?.replaces_id else return true
-  contents(before.book.get(original_id), reader)?.is_retired() == false
-    and contents(after.book.get(original_id), reader)?.term?.retirement?.replacement_id == id
-}
-
-// Which of the store's rules it breaks, if any, to add, edit or remove this row of the book. It
-// leaves a rule that an amendment has just made to the two functions above.
-fn breach_by_edit(
-  before: State,
-  tx: saved_state.Tx,
-  reader: Reader,
-  old_row: Private<Rule>?,
-  new_row: Private<Rule>?,
-) -> Literal? {
-  new_rule = contents(new_row, reader) else return rule_change.record_is_fixed
-  if old_row is none and new_rule.replaces_id is not none { return none }
-  RuleChange {
-    before: contents(old_row, reader) else Rule {
-      ..new_rule,
-      term: none,
-      open_vote: none,
-      closed_votes: [],
-      open_motion: none,
-      closed_motions: [],
-    },
-    after: new_rule,
-    user_id: tx.user_id,
-    is_steward: tx.role >= Role.steward.rank(),
-    residents: before.resident_ids(),
-    today: before.house.date_at(tx.now),
-  }.first_breach()
 }
 
 pub fn contents<T: Copy + Owned>(row: Private<T>?, reader: Reader) -> T? { (try row).read(reader) }
