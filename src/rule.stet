@@ -33,7 +33,21 @@ pub data ClosedVote {
   uncounted: List<Text> = [],  // the ids of the voters who had moved out
 }
 
-// Its record, with no term.
+// Its record, with the outcome that its ballots give, and no term. Every record starts here.
+fn OpenVote.counted(self, closer_id: Str, residents: [Text], today: Date) -> ClosedVote {
+  tally = vote.count(@ballots, residents)
+  outcome = tally.outcome()
+  ClosedVote {
+    closer_id,
+    closed_on: today,
+    tally,
+    outcome,
+    granted: none,
+    uncounted: vote.uncounted(@ballots, residents),
+  }
+}
+
+// Its record, if it ends without the ballots deciding it.
 fn OpenVote.ended_as(
   self,
   outcome: Outcome,
@@ -41,14 +55,7 @@ fn OpenVote.ended_as(
   residents: [Text],
   today: Date,
 ) -> ClosedVote {
-  ClosedVote {
-    closer_id,
-    closed_on: today,
-    tally: vote.count(@ballots, residents),
-    outcome,
-    granted: none,
-    uncounted: vote.uncounted(@ballots, residents),
-  }
+  ClosedVote { ..@counted(closer_id, residents, today), outcome }
 }
 
 // A rule's own votes are kept apart from its motions, and one of each can be open. Only a rule that
@@ -164,28 +171,21 @@ pub fn Rule.close(edit self, number: Int, closer_id: Str, residents: [Text], tod
     }.is_accepted()
   }
 
-  ballots = @find_open_vote(number).ballots
-  tally = vote.count(ballots, residents)
-  outcome = tally.outcome()
-  granted: Term? = if outcome is :passed { term.next(@term, tally.yes, today) } else { none }
-  is_confirmation = outcome is :passed and term.is_too_early_to_renew(@term, today)
-  if granted is not none { @term = granted }
-  if outcome is :rejected
+  var closed = @find_open_vote(number).counted(closer_id, residents, today)
+  tally = copy closed.tally
+  if closed.outcome is :passed {
+    closed.is_confirmation = term.is_too_early_to_renew(@term, today)
+    closed.granted = term.next(@term, tally.yes, today)
+    @term = closed.granted
+  }
+
+  if closed.outcome is :rejected
       and edit @term is some(latest)
       and latest.standing(residents, today) is :lost_support {
     latest.voted_down_on = today
   }
 
-  @record(ClosedVote {
-    closer_id,
-    closed_on: today,
-    tally,
-    outcome,
-    granted,
-    is_confirmation,
-    uncounted: vote.uncounted(ballots, residents),
-  })
-
+  @record_vote(closed)
   tally
 }
 
@@ -194,10 +194,10 @@ pub fn Rule.withdraw(edit self, residents: [Text], today: Date) {
     fail calls.invalid("This rule has passed, so it can't be withdrawn.")
   }
 
-  @record(@find_open_vote(1).ended_as(:withdrawn, @proposer_id, residents, today))
+  @record_vote(@find_open_vote(1).ended_as(:withdrawn, @proposer_id, residents, today))
 }
 
-fn Rule.record(edit self, take closed: ClosedVote) {
+fn Rule.record_vote(edit self, take closed: ClosedVote) {
   @closed_votes.push(closed)
   @open_vote = none
 }
@@ -371,30 +371,34 @@ pub fn Rule.close_motion(
   }
 
   open = @find_open_motion(number)
-  tally = vote.count(open.vote.ballots, residents)
-  var closed = open.vote.ended_as(tally.outcome(), closer_id, residents, today)
-  if closed.outcome is :passed {
-    var ending = Retirement { day: today, replacement_id: none }
-    if open.motion is :amendment(_) {
-      closed.granted = term.next(none, tally.yes, today)
-      ending.replacement_id = new_id
-    }
+  var closed = open.vote.counted(closer_id, residents, today)
+  tally = copy closed.tally
+  has_passed = closed.outcome is :passed
+  var ending = Retirement { day: today, replacement_id: none }
+  if has_passed and open.motion is :amendment(_) {
+    closed.granted = term.next(none, tally.yes, today)
+    ending.replacement_id = new_id
+  }
 
+  @record_motion(open, closed)
+  if has_passed {
     if @open_vote is some(own) {
-      @record(own.ended_as(:overtaken, closer_id, residents, today))
+      @record_vote(own.ended_as(:overtaken, closer_id, residents, today))
     }
 
+    // This comes last, since a retired rule can have nothing open.
     if edit @term is some(latest) { latest.retirement = ending }
   }
 
-  @closed_motions.push(ClosedMotion(open, closed))
-  @open_motion = none
   tally
 }
 
 pub fn Rule.withdraw_motion(edit self, number: Int, residents: [Text], today: Date) {
   open = @find_open_motion(number)
-  closed = open.vote.ended_as(:withdrawn, open.vote.caller_id, residents, today)
+  @record_motion(open, open.vote.ended_as(:withdrawn, open.vote.caller_id, residents, today))
+}
+
+fn Rule.record_motion(edit self, open: OpenMotion, take closed: ClosedVote) {
   @closed_motions.push(ClosedMotion(open, closed))
   @open_motion = none
 }
