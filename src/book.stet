@@ -10,9 +10,9 @@ import ./term { Standing }
 
 pub data Supporter { key id: Text, name: Text, lives_here: Bool }
 
-// Where a rule's next vote has got to. It's `turned_down` if the house voted not to renew the rule,
-// unless the rule's standing already says that it was voted down.
-pub type Renewal = not_due | due | turned_down | vote_open
+// Where a rule's next vote has got to. It's `rejected` if its last vote was, unless the rule's
+// standing already says that it was voted down.
+pub type Renewal = not_due | due | rejected | vote_open
 
 pub data RuleView {
   key id: Text,
@@ -72,7 +72,7 @@ pub fn describe(db: State, viewer: Viewer, id: Str, saved: Rule, today: Date) ->
     supporters: supporters.sorted_by(it => (not it.lives_here, it.name[..])),
     spare_supporters: latest.spare_supporters(residents),
     renewal,
-    may_call_vote: viewer.is_resident and renewal is :due | :turned_down,
+    may_call_vote: viewer.is_resident and renewal is :due | :rejected,
     open_motion: saved.open_motion?.motion,
     may_propose_motion: viewer.is_resident and saved.open_motion is none and not saved.is_retired(),
   }
@@ -82,7 +82,7 @@ fn renewal_of(saved: Rule, residents: [Text], today: Date) -> Renewal {
   if saved.open_vote is not none { return :vote_open }
   if not saved.is_due(residents, today) { return :not_due }
   if saved.term?.voted_down_on is not none { return :due }
-  if saved.closed_votes.last()?.outcome is some(:rejected) { :turned_down } else { :due }
+  if saved.last_vote_was_rejected() { :rejected } else { :due }
 }
 
 pub data Book {

@@ -35,7 +35,7 @@ fn consider(id: Str, saved: Rule, residents: [Text], today: Date, ending_by: Dat
 
 fn verdict_on(saved: Rule, residents: [Text], today: Date) -> Verdict {
   if saved.open_vote is not none { return :already_open }
-  if saved.closed_votes.last()?.outcome is some(:rejected) { return :rejected }
+  if saved.last_vote_was_rejected() { return :rejected }
 
   // However distant a day is chosen, a rule in force has to wait for its last 14 days.
   if saved.is_due(residents, today) { :opened } else { :not_due }
@@ -144,7 +144,8 @@ export mutation call(user: User, edit db: State, edit tx: Tx, ending_by: Date) -
 }
 
 // ## What the claims mean
-// These don't call `consider` or `verdict_on`, so that they would notice a mistake there.
+// These don't call `consider`, `verdict_on` or `last_vote_was_rejected`, so that they would notice
+// a mistake there.
 
 data Scope { residents: List<Text>, today: Date, ending_by: Date }
 

@@ -8,22 +8,7 @@ import ./rule { OpenVote, Rule, Wording }
 import ./state { State }
 import ./term { Standing }
 import ./vote { Choice, Outcome, Tally }
-
-// A Tally, with names in place of ids.
-pub data Voters { yes: List<Text>, no: List<Text>, abstained: List<Text>, silent: List<Text> }
-
-pub fn Voters.new(db: State, tally: Tally) -> Voters {
-  Voters {
-    yes: names(db, tally.yes),
-    no: names(db, tally.no),
-    abstained: names(db, tally.abstained),
-    silent: names(db, tally.silent),
-  }
-}
-
-pub fn names(db: State, ids: [Text]) -> List<Text> {
-  ids.map(id => account.name_of(db, id)).sorted()
-}
+import ./voters { Voters }
 
 // Which of a rule's votes is meant.
 pub type VoteId = own(number: Int) | motion(number: Int)

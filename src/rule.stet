@@ -76,6 +76,12 @@ pub data Rule {
 
 pub fn Rule.is_retired(self) -> Bool { @term?.retirement is not none }
 
+// This is about its own votes, and not its motions. It's only voted down as well if it had lost its
+// supporters by then.
+pub fn Rule.last_vote_was_rejected(self) -> Bool {
+  @closed_votes.last()?.outcome is some(:rejected)
+}
+
 pub fn Rule.new(take wording: Wording, proposer_id: Str, today: Date) -> Rule {
   // The store's rules check the other fields, but can't see which words were asked for.
   claim result.wording == old wording

@@ -5,10 +5,11 @@ import ./access { Viewer }
 import ./account
 import ./book { RuleView }
 import ./motion { Motion }
-import ./open_votes { Voters, VoteView }
+import ./open_votes { VoteView }
 import ./rule { ClosedVote, Wording }
 import ./state { State }
 import ./vote { Outcome }
+import ./voters { Voters }
 
 pub data GrantedTerm { months: Int, starts: Date, last_day: Date }
 
@@ -28,7 +29,7 @@ fn PastVote.new(db: State, closed: ClosedVote) -> PastVote {
     closed_on: closed.closed_on,
     outcome: closed.outcome,
     voters: Voters(db, closed.tally),
-    uncounted: open_votes.names(db, closed.uncounted),
+    uncounted: voters.names(db, closed.uncounted),
     granted: closed.granted.map(it => GrantedTerm {
       months: it.months,
       starts: it.starts,

@@ -3,7 +3,7 @@ import icons { Icon }
 import locale
 import time { Date }
 import widgets/dialog
-import ../../share/term_lengths { renewal_days }
+import ../../share/term_lengths { due_from }
 import ../../src/coming_votes { ComingVote }
 import ./layout { Field }
 
@@ -82,9 +82,7 @@ fn why_skipped(coming: ComingVote) -> Text? {
     :opened => none
     :already_open => "Its vote is already open."
     :rejected => "The house rejected it in its last vote."
-    :not_due => {
-      due_on = coming.last_day.plus_days(1 - renewal_days) else panic("that day is after today")
-      "It isn't due yet. A vote can be called from {locale.date(due_on)}."
-    }
+    :not_due =>
+      "It isn't due yet. A vote can be called from {locale.date(due_from(coming.last_day))}."
   }
 }

@@ -91,7 +91,7 @@ pub view RenewalButton(rule: RuleView, links_to_vote: Bool = true) {
         <Icon name={icons.refresh_cw}/>{@action_name}
       </button>
     }
-    if rule.renewal is :turned_down {
+    if rule.renewal is :rejected {
       <small class="muted">"The house voted not to renew it."</small>
     }
   </div>

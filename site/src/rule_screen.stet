@@ -85,7 +85,7 @@ view History(votes: [PastVote]) {
     <h2>"Past votes"</h2>
     <ol class="history">
       for i, past in votes key i {
-        <li class="stack"><Verdict past={past}/><Ballots past={past}/></li>
+        <li class="stack"><PastOutcome past={past}/><Ballots past={past}/></li>
       }
     </ol>
   </section>
@@ -97,7 +97,7 @@ view PastMotions(motions: [PastMotion], original: Wording) {
     <ol class="history">
       for i, past in motions key motions.size - i {
         <li class="stack">
-          <Verdict past={past.vote} motion={past.motion}/>
+          <PastOutcome past={past.vote} motion={past.motion}/>
           <small class="muted">
             "Proposed by {past.proposer} on {locale.date(past.proposed_on)}"
           </small>
@@ -109,7 +109,7 @@ view PastMotions(motions: [PastMotion], original: Wording) {
   </section>
 }
 
-view Verdict(past: PastVote, motion: Motion? = none) {
+view PastOutcome(past: PastVote, motion: Motion? = none) {
   <div class="row">
     <OutcomeBadge outcome={past.outcome} motion={motion.map(it => Text(motion_name(it)))}/>
     if past.granted is some(granted) {

@@ -1,7 +1,7 @@
 // The two things that keep a rule in force: its term and its supporters.
 import avatar { Avatar }
 import locale
-import ../../share/term_lengths { renewal_days, term_lengths }
+import ../../share/term_lengths { due_from, term_lengths }
 import ../../src/book { RuleView }
 import ./labels { length_name }
 import ./rule_card { RenewalButton, support_summary }
@@ -13,9 +13,10 @@ pub view TermPanel(rule: RuleView) {
     <p>{term_summary(rule)}</p>
     if rule.standing is :retired(_) {
       <small class="muted">"It's retired for good, whoever moves or votes."</small>
-    } else if rule.renewal is :not_due
-        and rule.last_day.plus_days(1 - renewal_days) is some(due_on) {
-      <small class="muted">"A vote to renew it can be called from {locale.date(due_on)}."</small>
+    } else if rule.renewal is :not_due {
+      <small class="muted">
+        "A vote to renew it can be called from {locale.date(due_from(rule.last_day))}."
+      </small>
     }
     if rule.standing is :voted_down(_) {
       <small class="muted">"It stays out of force, whoever moves, until it passes a vote."</small>

@@ -1,5 +1,5 @@
 // A vote's count, drawn as one block for each resident, with their names below.
-import ../../src/open_votes { Voters }
+import ../../src/voters { Voters }
 
 pub view TallyChart(voters: Voters, is_repeal: Bool = false) {
   <div class="tally">
