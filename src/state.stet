@@ -150,6 +150,10 @@ pub State is saved_state.Stored {
     store_rules.check_moves(before, after, edit tx, reader)
     store_rules.check_comments(before, after, edit tx, reader)
     store_rules.check_book(before, after, edit tx, reader)
+
+    // This has the helpers' `proved require` lines proved of each change that's made. Without one
+    // here, they would have to hold for any two states at all.
+    proved require true
   }
 }
 
