@@ -34,7 +34,7 @@ fn use_a_mailed_link(outsiders: [TestClient]) {
 
 // Nor can it make up a motion's count.
 fn try_to_close_a_motion(outsiders: [TestClient], rule_id: Str = "nothing") {
-  count = Count { rule_id, vote_id: :motion(1), tally: vote.count(Map(), []) }
+  count = Count { rule_id, motion: :repeal(""), number: 1, tally: vote.count(Map(), []) }
   for outsider in outsiders {
     expect outsider.send(Server.motions.close(Seen.of(count))) fails e
       and e.kind is :forbidden | :signed_out

@@ -45,7 +45,7 @@ fn lines(report: [ComingVote]) -> List<Text> { report.map(it => "{it.title} {it.
 fn now_open() -> List<Text> {
   signed_in("admin").send(Server.open_votes.list()).map(open => {
     voters = open.voters.yes + open.voters.no + open.voters.abstained
-    kind = if open.motion is none { "" } else { "motion on " }
+    kind = if open.count.motion is none { "" } else { "motion on " }
     "{kind}{open.wording.title} by {open.caller} on {open.called_on} [{voters.join(", ")}]"
   })
 }

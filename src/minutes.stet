@@ -3,7 +3,6 @@ import fields
 import time { Date }
 import server/backend { User }
 import ./access
-import ./open_votes { VoteId }
 import ./rule { ClosedVote, Rule, Topic, Wording }
 import ./state { State }
 import ./vote { Outcome }
@@ -86,6 +85,9 @@ spec fn Minute.has_its_proposed_title(self, saved: Rule) -> Bool {
     and (@proposed_title else @title) == proposed.title
     and @proposed_title != some(@title)
 }
+
+// Which of a rule's votes is meant.
+type VoteId = own(number: Int) | motion(number: Int)
 
 spec fn times_listed(minutes: [Minute], id: Text, vote_id: VoteId) -> Int {
   minutes.count(it => it.rule_id == id and it.vote_id() == vote_id)

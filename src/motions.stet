@@ -92,8 +92,8 @@ export mutation close(steward: Staff, edit db: State, edit tx: Tx, seen: Seen<Co
     succeeds
       == ((old db).saved_rule(seen.value.rule_id) is some(before)
         and before.open_motion is some(open)
-        and seen.value.vote_id is :motion(shown)
-        and shown == before.closed_motions.size + 1
+        and seen.value.motion is not none
+        and seen.value.number == before.closed_motions.size + 1
         and seen.value.tally == vote.count(open.vote.ballots, (old db).resident_ids()))
   }
 
@@ -126,9 +126,9 @@ export mutation close(steward: Staff, edit db: State, edit tx: Tx, seen: Seen<Co
       }.is_accepted()
   }
 
-  id = seen.value.rule_id
+  (id, number) = (seen.value.rule_id, seen.value.number)
   var saved = access.viewer(db, User.of_staff(steward)).rule(db, id)
-  :motion(number) = seen.value.vote_id else fail calls.invalid("That vote isn't a motion.")
+  if seen.value.motion is none { fail calls.invalid("That vote isn't a motion.") }
   new_id = tx.new_id()
   tally =
     saved.close_motion(number, tx.user_id, db.resident_ids(), db.house.date_at(tx.now), new_id)

@@ -6,15 +6,13 @@ import ./account
 import ./motion { Motion }
 import ./rule { OpenVote, Rule, Wording }
 import ./state { State }
-import ./term { Standing }
+import ./term { Standing, Term }
 import ./vote { Choice, Outcome, Tally }
 import ./voters { Voters }
 
-// Which of a rule's votes is meant.
-pub type VoteId = own(number: Int) | motion(number: Int)
-
-// What a steward goes by in closing a vote.
-pub data Count { rule_id: Text, vote_id: VoteId, tally: Tally }
+// Which vote this is, and how it stands. A steward goes by that in closing it. `motion` is none for
+// a rule's own vote, and those are numbered apart from its motions.
+pub data Count { rule_id: Text, motion: Motion?, number: Int, tally: Tally }
 
 // For a motion, the term is the one that a replacement would get.
 pub data VoteView {
@@ -22,9 +20,8 @@ pub data VoteView {
   voters: Voters,
   outcome_so_far: Outcome,
   wording: Wording,
-  standing: Standing?,  // It's none for a new rule.
-  motion: Motion?,
-  would_overtake: Bool,  // the rule's own vote
+  standing: Standing?,           // It's none for a new rule.
+  would_overtake: Bool = false,  // the rule's own vote
   caller: Text,
   called_on: Date,
   is_confirmation: Bool,  // if it passes today
@@ -34,50 +31,50 @@ pub data VoteView {
   my_choice: Choice?,
   may_vote: Bool,
   may_close: Bool,
-  may_withdraw: Bool,
+  may_withdraw: Bool = false,
 }
 
 // A rule's own vote comes before its motion.
 pub fn on_rule(db: State, viewer: Viewer, id: Str, saved: Rule, today: Date) -> List<VoteView> {
   var votes = List<VoteView>()
   if saved.open_vote is some(open) {
-    votes.push(describe(db, viewer, id, saved, open, none, today))
+    var own = describe(db, viewer, id, saved, open, saved.open_vote_number(), saved.term, today)
+    own.may_withdraw = saved.term is none and viewer.may_withdraw(saved)
+    votes.push(own)
   }
 
   if saved.open_motion is some(open) {
-    votes.push(describe(db, viewer, id, saved, open.vote, open.motion, today))
+    var on_motion =
+      describe(db, viewer, id, saved, open.vote, saved.open_motion_number(), none, today)
+    on_motion.count.motion = open.motion
+    on_motion.would_overtake = saved.open_vote is not none
+    on_motion.may_withdraw = viewer.may_withdraw_motion(open.vote)
+    votes.push(on_motion)
   }
 
   votes
 }
 
+// What both kinds of vote have. If this one passes, the term that it gives follows `previous_term`.
 fn describe(
   db: State,
   viewer: Viewer,
   id: Str,
   saved: Rule,
   open: OpenVote,
-  motion: Motion?,
+  number: Int,
+  previous_term: Term?,
   today: Date,
 ) -> VoteView {
-  vote_id: VoteId = if motion is none {
-    :own(saved.open_vote_number())
-  } else {
-    :motion(saved.open_motion_number())
-  }
-
-  previous_term = if motion is none { saved.term } else { none }
   residents = db.resident_ids()
   tally = vote.count(open.ballots, residents)
   at_stake = term.next(previous_term, tally.yes, today)
   VoteView {
-    count: Count { rule_id: id, vote_id, tally },
+    count: Count { rule_id: id, motion: none, number, tally },
     voters: Voters(db, tally),
     outcome_so_far: tally.outcome(),
     wording: saved.wording,
     standing: saved.term?.standing(residents, today),
-    motion,
-    would_overtake: motion is not none and saved.open_vote is not none,
     caller: account.name_of(db, open.caller_id),
     called_on: open.called_on,
     is_confirmation: term.is_too_early_to_renew(previous_term, today),
@@ -87,11 +84,6 @@ fn describe(
     my_choice: open.ballots.get(viewer.id),
     may_vote: viewer.is_resident,
     may_close: viewer.is_steward,
-    may_withdraw: if motion is none {
-      saved.term is none and viewer.may_withdraw(saved)
-    } else {
-      viewer.may_withdraw_motion(open)
-    },
   }
 }
 

@@ -249,7 +249,7 @@ test "a repeal's reason is optional, and has up to 1,000 characters" with scenar
     reason = "é".repeat(each(0, 1_000))
     tab.type("Reason (optional)", reason)
     tab.click("Put it to a vote")
-    expect signed_in("di").send(Server.open_votes.list()).map(it => it.motion)
+    expect signed_in("di").send(Server.open_votes.list()).map(it => it.count.motion)
       == [some(:repeal(reason))]
     tab.visit("/")
     expect tab.texts(css("#lapsed a.button")) == ["Repeal is open"]

@@ -155,8 +155,8 @@ pub fn propose_as(name: Str, id: Str, motion: Motion) {
 }
 
 pub fn count_of(id: Str, which: WhichVote = :own) -> Count {
-  open = signed_in("admin").send(Server.open_votes.list())
-  open.first_where(it => it.count.rule_id == id and (it.motion is none) == (which is :own))?.count
+  counts = signed_in("admin").send(Server.open_votes.list()).map(it => it.count)
+  counts.first_where(it => it.rule_id == id and (it.motion is none) == (which is :own))
     else panic("that rule has no such vote open")
 }
 
@@ -167,12 +167,12 @@ pub fn vote_on(
   no: [Str] = [],
   abstain: [Str] = [],
 ) {
-  vote_id = count_of(id, which).vote_id
+  number = count_of(id, which).number
   for (names, choice) in [(yes, Choice.yes), (no, Choice.no), (abstain, Choice.abstain)] {
     for name in names {
-      match vote_id {
-        :own(number) => signed_in(name).send(Server.voting.cast(id, number, choice))
-        :motion(number) => signed_in(name).send(Server.motions.cast(id, number, choice))
+      match which {
+        :own => signed_in(name).send(Server.voting.cast(id, number, choice))
+        :motion => signed_in(name).send(Server.motions.cast(id, number, choice))
       }
     }
   }

@@ -94,8 +94,8 @@ export mutation close(steward: Staff, edit db: State, edit tx: Tx, seen: Seen<Co
     succeeds
       == ((old db).saved_rule(seen.value.rule_id) is some(before)
         and before.open_vote is some(open)
-        and seen.value.vote_id is :own(shown)
-        and shown == before.closed_votes.size + 1
+        and seen.value.motion is none
+        and seen.value.number == before.closed_votes.size + 1
         and seen.value.tally == vote.count(open.ballots, (old db).resident_ids()))
   }
 
@@ -126,13 +126,14 @@ export mutation close(steward: Staff, edit db: State, edit tx: Tx, seen: Seen<Co
 
   id = seen.value.rule_id
   var saved = access.viewer(db, User.of_staff(steward)).rule(db, id)
-  :own(number) = seen.value.vote_id else fail calls.invalid("That vote is a motion.")
-  tally = saved.close(number, tx.user_id, db.resident_ids(), db.house.date_at(tx.now))
+  if seen.value.motion is not none { fail calls.invalid("That vote is a motion.") }
+  tally = saved.close(seen.value.number, tx.user_id, db.resident_ids(), db.house.date_at(tx.now))
   check_count(seen, tally)
   db.put_rule(id, saved)
   tally.outcome()
 }
 
+// A vote's words can't change, so only its tally is compared.
 pub fn check_count(seen: Seen<Count>, tally: Tally) {
   seen.check_unchanged(
     Count { ..seen.value, tally },

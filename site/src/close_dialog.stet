@@ -18,7 +18,7 @@ pub view CloseDialog(open: VoteView, on.close) {
     <div class="stack">
       <h2>"Close this vote?"</h2>
       <p class="rule-title">{subject(open)}</p>
-      <TallyChart voters={open.voters} is_repeal={open.motion is some(:repeal(_))}/>
+      <TallyChart voters={open.voters} is_repeal={open.count.motion is some(:repeal(_))}/>
       <p class="alert forecast" class.success={open.outcome_so_far is :passed}>{forecast(open)}</p>
       if open.would_overtake and open.outcome_so_far is :passed {
         <p class="alert warning">
@@ -32,7 +32,7 @@ pub view CloseDialog(open: VoteView, on.close) {
       }
       <div class="row">
         <button class="end" autofocus on.click={on.close()}>"Keep it open"</button>
-        <button class="primary" on.click={await close_vote(@decision.seen, open.motion)}>
+        <button class="primary" on.click={await close_vote(@decision.seen)}>
           "Close the vote"
         </button>
       </div>
@@ -40,15 +40,14 @@ pub view CloseDialog(open: VoteView, on.close) {
   </dialog.Dialog>
 }
 
-fn close_vote(seen: calls.Seen<open_votes.Count>, motion: Motion?) {
-  outcome = if motion is none {
-    await Server.voting.close(seen)
-  } else {
-    await Server.motions.close(seen)
+fn close_vote(seen: calls.Seen<open_votes.Count>) {
+  outcome = match seen.value.motion {
+    none => await Server.voting.close(seen)
+    some(_) => await Server.motions.close(seen)
   }
 
   if outcome is :passed {
-    toasts.show(passed_message(motion), kind: :success)
+    toasts.show(passed_message(seen.value.motion), kind: :success)
   } else {
     toasts.show("The vote is closed. It didn't pass.")
   }
@@ -62,7 +61,7 @@ table passed_message(motion: Motion?) -> Str {
 
 fn forecast(open: VoteView) -> Text {
   if open.outcome_so_far is :passed {
-    if open.motion is some(motion) {
+    if open.count.motion is some(motion) {
       return "It will pass. That will {consequence(open, motion)}."
     }
 
@@ -77,7 +76,7 @@ fn forecast(open: VoteView) -> Text {
   }
 
   aftermath = match open.standing {
-    _ if open.motion is not none => " The rule stays as it is."
+    _ if open.count.motion is not none => " The rule stays as it is."
     some(:in_force) => " The rule keeps the rest of its term."
     some(:lost_support) if open.outcome_so_far is :rejected => " That votes the rule down."
     else => ""

@@ -40,7 +40,7 @@ fn paragraphs(wording: Wording) -> List<Paragraph> {
 
 // A rule can have two votes open, so its title alone doesn't say what's being decided.
 pub fn subject(open: VoteView) -> Text {
-  motion = open.motion else return open.wording.title
+  motion = open.count.motion else return open.wording.title
   "{motion_name(motion)} of “{open.wording.title}”"
 }
 

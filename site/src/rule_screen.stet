@@ -12,7 +12,7 @@ import ./motion_text { MotionText }
 import ./rule_card { StandingBadge }
 import ./standing { SupportPanel, TermPanel }
 import ./tally { TallyChart }
-import ./vote_card { VoteCard }
+import ./vote_card { VoteCard, vote_key }
 
 view RuleScreen(id: Text) at "/rules/{id}" in Shell {
   live me = await Server.account.me()
@@ -54,7 +54,7 @@ view RuleScreen(id: Text) at "/rules/{id}" in Shell {
     <div class="with-aside">
       if not @rule.open_votes.is_empty() {
         <div class="stack">
-          for open in @rule.open_votes key open.count.vote_id {
+          for open in @rule.open_votes key vote_key(open.count) {
             <VoteCard open={open} shows_wording={false}/>
           }
         </div>

@@ -4,7 +4,7 @@ import icons { Icon }
 import locale
 import widgets/dialog
 import ../../src/motions
-import ../../src/open_votes { Count, VoteId, VoteView }
+import ../../src/open_votes { Count, VoteView }
 import ../../src/vote { Choice }
 import ../../src/voting
 import ./close_dialog { CloseDialog }
@@ -20,22 +20,27 @@ pub view VoteCard(open: VoteView, shows_wording: Bool = true) {
     </div>
     if shows_wording {
       <h3 class="rule-title"><a href="/rules/{open.count.rule_id}">{subject(open)}</a></h3>
-      if not open.wording.details.is_blank() and open.motion is not some(:amendment(_)) {
+      if not open.wording.details.is_blank() and open.count.motion is not some(:amendment(_)) {
         <p class="typed">{open.wording.details}</p>
       }
     }
-    if open.motion is some(motion) { <MotionText motion={motion} original={open.wording}/> }
+    if open.count.motion is some(motion) { <MotionText motion={motion} original={open.wording}/> }
     <small class="muted stakes">
       "Called by {open.caller} on {locale.date(open.called_on)}. {stakes(open)}"
     </small>
     if open.may_vote { <Ballot open={open}/> }
-    <TallyChart voters={open.voters} is_repeal={open.motion is some(:repeal(_))}/>
+    <TallyChart voters={open.voters} is_repeal={open.count.motion is some(:repeal(_))}/>
     <VoteFooter open={open}/>
   </article>
 }
 
+// Tells an open vote from every other, however its tally changes.
+pub type VoteKey = (Text, Bool, Int)
+
+pub fn vote_key(count: Count) -> VoteKey { (count.rule_id, count.motion is none, count.number) }
+
 fn occasion(open: VoteView) -> Text {
-  if open.motion is some(motion) { return motion_name(motion) }
+  if open.count.motion is some(motion) { return motion_name(motion) }
   match open.standing {
     none => "New rule"
     some(:in_force) if open.is_confirmation => "Fresh vote"
@@ -47,7 +52,7 @@ fn occasion(open: VoteView) -> Text {
 }
 
 fn stakes(open: VoteView) -> Text {
-  if open.motion is some(motion) { return "Passing today would {consequence(open, motion)}." }
+  if open.count.motion is some(motion) { return "Passing today would {consequence(open, motion)}." }
   term: Text =
     "{length_name(open.months_if_passed)}, through {locale.date(open.last_day_if_passed)}"
   if open.standing is none { return "Passing today would give it {term}." }
@@ -60,13 +65,12 @@ fn stakes(open: VoteView) -> Text {
 
 // If a button's own handler waited for the save, it would drop its next press. This way every press
 // is sent, in order, and the resident hears only how the last one went.
-action cast(target: (Text, VoteId), about: Text, choice: Choice) {
+action cast(target: VoteKey, count: Count, about: Text, choice: Choice) {
   restart if running for target
 
-  (rule_id, vote_id) = target
-  match vote_id {
-    :own(number) => await Server.voting.cast(rule_id, number, choice)
-    :motion(number) => await Server.motions.cast(rule_id, number, choice)
+  match count.motion {
+    none => await Server.voting.cast(count.rule_id, count.number, choice)
+    some(_) => await Server.motions.cast(count.rule_id, count.number, choice)
   } catch error {
     fail CallError { ..error, message: failure_message(error, about) }
   }
@@ -83,9 +87,9 @@ fn failure_message(error: CallError, about: Str) -> Text {
 
 // The last press on this vote, while it's on its way.
 fn unsaved_choice(count: Count) -> Choice? {
-  match count.vote_id {
-    :own(_) => Server.voting.cast.pending_for(count.rule_id)?.choice
-    :motion(_) => Server.motions.cast.pending_for(count.rule_id)?.choice
+  match count.motion {
+    none => Server.voting.cast.pending_for(count.rule_id)?.choice
+    some(_) => Server.motions.cast.pending_for(count.rule_id)?.choice
   }
 }
 
@@ -94,15 +98,16 @@ view Ballot(open: VoteView) {
 
   <div class="ballot" role="group" aria-label="Your ballot">
     for choice in Choice.all {
-      label = choice_name(choice, open.motion is some(:repeal(_)))
+      label = choice_name(choice, open.count.motion is some(:repeal(_)))
       <button
         aria-label="{label}: {subject(open)}"
         aria-pressed={(@unsaved else open.my_choice) == some(choice)}
         class.unsaved={@unsaved == some(choice)}
-        on.click={cast((open.count.rule_id, open.count.vote_id), subject(open), choice)}
+        on.click={cast(vote_key(open.count), open.count, subject(open), choice)}
       >
         match choice {
-          :yes | :no if open.motion is some(:repeal(_)) => {}  // A thumb could be read either way.
+          // A thumb could be read either way.
+          :yes | :no if open.count.motion is some(:repeal(_)) => {}
           :yes => <Icon name={icons.thumbs_up}/>
           :no => <Icon name={icons.thumbs_down}/>
           :abstain => <Icon name={icons.minus}/>
@@ -123,9 +128,9 @@ view VoteFooter(open: VoteView) {
       accept: "Withdraw it",
       is_destructive: true,
     ) {
-      match count.vote_id {
-        :own(_) => await Server.voting.withdraw(count.rule_id)
-        :motion(number) => await Server.motions.withdraw(count.rule_id, number)
+      match count.motion {
+        none => await Server.voting.withdraw(count.rule_id)
+        some(_) => await Server.motions.withdraw(count.rule_id, count.number)
       }
     }
   }

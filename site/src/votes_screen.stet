@@ -3,7 +3,7 @@ import ../../src/account
 import ../../src/open_votes
 import ./layout { Shell }
 import ./navigation { ProposeLink }
-import ./vote_card { VoteCard }
+import ./vote_card { VoteCard, vote_key }
 
 view VotesScreen() at "/votes" in Shell {
   live me = await Server.account.me()
@@ -28,7 +28,7 @@ view VotesScreen() at "/votes" in Shell {
       </p>
     }
     <div class="cards large">
-      for open in @votes key (open.count.rule_id, open.count.vote_id) { <VoteCard open={open}/> }
+      for open in @votes key vote_key(open.count) { <VoteCard open={open}/> }
     </div>
   </main>
 }
