@@ -12,7 +12,8 @@ import ./motion_text { MotionText }
 import ./rule_card { StandingBadge }
 import ./standing { SupportPanel, TermPanel }
 import ./tally { TallyChart }
-import ./vote_card { VoteCard, vote_key }
+import ./vote_card { VoteCard }
+import ./vote_key { vote_key }
 
 view RuleScreen(id: Text) at "/rules/{id}" in Shell {
   live me = await Server.account.me()

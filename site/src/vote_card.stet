@@ -1,14 +1,13 @@
 // An open vote: the question, the ballot and the count so far.
-import calls { CallError }
 import icons { Icon }
 import locale
 import widgets/dialog
 import ../../src/motions
 import ../../src/open_votes { Count, VoteView }
-import ../../src/vote { Choice }
 import ../../src/voting
+import ./ballot { Ballot }
 import ./close_dialog { CloseDialog }
-import ./labels { TopicLabel, choice_name, length_name, motion_name }
+import ./labels { TopicLabel, length_name, motion_name }
 import ./motion_text { MotionText, consequence, subject }
 import ./tally { TallyChart }
 
@@ -34,11 +33,6 @@ pub view VoteCard(open: VoteView, shows_wording: Bool = true) {
   </article>
 }
 
-// Tells an open vote from every other, however its tally changes.
-pub type VoteKey = (Text, Bool, Int)
-
-pub fn vote_key(count: Count) -> VoteKey { (count.rule_id, count.motion is none, count.number) }
-
 fn occasion(open: VoteView) -> Text {
   if open.count.motion is some(motion) { return motion_name(motion) }
   match open.standing {
@@ -61,61 +55,6 @@ fn stakes(open: VoteView) -> Text {
   }
 
   "Passing today would give it {term}. That term would start on {locale.date(open.starts_if_passed)}."
-}
-
-// If a button's own handler waited for the save, it would drop its next press. This way every press
-// is sent, in order, and the resident hears only how the last one went.
-action cast(target: VoteKey, count: Count, about: Text, choice: Choice) {
-  restart if running for target
-
-  match count.motion {
-    none => await Server.voting.cast(count.rule_id, count.number, choice)
-    some(_) => await Server.motions.cast(count.rule_id, count.number, choice)
-  } catch error {
-    fail CallError { ..error, message: failure_message(error, about) }
-  }
-}
-
-// The page gives up after half a minute, when its usual words wouldn't say which vote they mean.
-fn failure_message(error: CallError, about: Str) -> Text {
-  match error.kind {
-    :unreachable => "Your ballot on {about} wasn't saved. {error.message}"
-    :uncertain => "Your ballot on {about} may not have been saved. Please check it."
-    else => error.message
-  }
-}
-
-// The last press on this vote, while it's on its way.
-fn unsaved_choice(count: Count) -> Choice? {
-  match count.motion {
-    none => Server.voting.cast.pending_for(count.rule_id)?.choice
-    some(_) => Server.motions.cast.pending_for(count.rule_id)?.choice
-  }
-}
-
-view Ballot(open: VoteView) {
-  live unsaved = unsaved_choice(open.count)
-
-  <div class="ballot" role="group" aria-label="Your ballot">
-    for choice in Choice.all {
-      label = choice_name(choice, open.count.motion is some(:repeal(_)))
-      <button
-        aria-label="{label}: {subject(open)}"
-        aria-pressed={(@unsaved else open.my_choice) == some(choice)}
-        class.unsaved={@unsaved == some(choice)}
-        on.click={cast(vote_key(open.count), open.count, subject(open), choice)}
-      >
-        match choice {
-          // A thumb could be read either way.
-          :yes | :no if open.count.motion is some(:repeal(_)) => {}
-          :yes => <Icon name={icons.thumbs_up}/>
-          :no => <Icon name={icons.thumbs_down}/>
-          :abstain => <Icon name={icons.minus}/>
-        }
-        {label}
-      </button>
-    }
-  </div>
 }
 
 view VoteFooter(open: VoteView) {

@@ -3,7 +3,8 @@ import ../../src/account
 import ../../src/open_votes
 import ./layout { Shell }
 import ./navigation { ProposeLink }
-import ./vote_card { VoteCard, vote_key }
+import ./vote_card { VoteCard }
+import ./vote_key { vote_key }
 
 view VotesScreen() at "/votes" in Shell {
   live me = await Server.account.me()
