@@ -3,12 +3,10 @@ import fields
 import time { Date }
 import server/backend { User }
 import ./access
+import ./motion { Subject }
 import ./rule { ClosedVote, Rule, Topic, Wording }
 import ./state { State }
 import ./vote { Outcome }
-
-// What a vote was on.
-pub type Subject = rule | amendment | repeal
 
 // A motion has the title and topic of the rule that it was made on, and is numbered apart from that
 // rule's own votes.

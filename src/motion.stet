@@ -6,6 +6,9 @@ pub type Reason = Text where it.char_count() <= 1_000, "Keep the reason to 1,000
 
 pub type Motion = amendment(wording: Wording) | repeal(reason: Reason)
 
+// What a vote is on.
+pub type Subject = rule | amendment | repeal
+
 // Its proposer is the vote's caller.
 pub data OpenMotion { motion: Motion, vote: OpenVote }
 

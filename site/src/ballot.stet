@@ -5,25 +5,26 @@ import ../../src/motions
 import ../../src/open_votes { Count, VoteView }
 import ../../src/vote { Choice }
 import ../../src/voting
-import ./labels { choice_name }
-import ./motion_text { subject }
+import ./labels { choice_name, subject_of }
+import ./motion_text { vote_title }
 import ./vote_key { VoteKey, vote_key }
 
 pub view Ballot(open: VoteView) {
+  live subject = subject_of(open.count.motion)
   live unsaved = unsaved_choice(open.count)
 
   <div class="ballot" role="group" aria-label="Your ballot">
     for choice in Choice.all {
-      label = choice_name(choice, open.count.motion is some(:repeal(_)))
+      label = choice_name(choice, @subject)
       <button
-        aria-label="{label}: {subject(open)}"
+        aria-label="{label}: {vote_title(open)}"
         aria-pressed={(@unsaved else open.my_choice) == some(choice)}
         class.unsaved={@unsaved == some(choice)}
-        on.click={cast(vote_key(open.count), open.count, subject(open), choice)}
+        on.click={cast(vote_key(open.count), open.count, vote_title(open), choice)}
       >
         match choice {
           // A thumb could be read either way.
-          :yes | :no if open.count.motion is some(:repeal(_)) => {}
+          :yes | :no if @subject is :repeal => {}
           :yes => <Icon name={icons.thumbs_up}/>
           :no => <Icon name={icons.thumbs_down}/>
           :abstain => <Icon name={icons.minus}/>

@@ -3,11 +3,12 @@ import calls
 import locale
 import widgets/dialog
 import widgets/toasts
-import ../../src/motion { Motion }
+import ../../src/motion { Subject }
 import ../../src/motions
 import ../../src/open_votes { VoteView }
 import ../../src/voting
-import ./motion_text { consequence, subject }
+import ./labels { subject_of }
+import ./motion_text { consequence, vote_title }
 import ./tally { TallyChart }
 
 pub view CloseDialog(open: VoteView, on.close) {
@@ -17,8 +18,8 @@ pub view CloseDialog(open: VoteView, on.close) {
   <dialog.Dialog aria-label="Close this vote?" on.close={on.close()}>
     <div class="stack">
       <h2>"Close this vote?"</h2>
-      <p class="rule-title">{subject(open)}</p>
-      <TallyChart voters={open.voters} is_repeal={open.count.motion is some(:repeal(_))}/>
+      <p class="rule-title">{vote_title(open)}</p>
+      <TallyChart voters={open.voters} subject={subject_of(open.count.motion)}/>
       <p class="alert forecast" class.success={open.outcome_so_far is :passed}>{forecast(open)}</p>
       if open.would_overtake and open.outcome_so_far is :passed {
         <p class="alert warning">
@@ -47,16 +48,16 @@ fn close_vote(seen: calls.Seen<open_votes.Count>) {
   }
 
   if outcome is :passed {
-    toasts.show(passed_message(seen.value.motion), kind: :success)
+    toasts.show(passed_message(subject_of(seen.value.motion)), kind: :success)
   } else {
     toasts.show("The vote is closed. It didn't pass.")
   }
 }
 
-table passed_message(motion: Motion?) -> Str {
-  none                => "The vote passed, and the rule is in force."
-  some(:amendment(_)) => "The amendment passed, and the new rule is in force."
-  some(:repeal(_))    => "The repeal passed, and the rule is retired."
+table passed_message(subject: Subject) -> Str {
+  :rule      => "The vote passed, and the rule is in force."
+  :amendment => "The amendment passed, and the new rule is in force."
+  :repeal    => "The repeal passed, and the rule is retired."
 }
 
 fn forecast(open: VoteView) -> Text {

@@ -2,7 +2,7 @@
 import icons { Icon }
 import locale
 import time { Date }
-import ../../src/motion { Motion }
+import ../../src/motion { Motion, Subject }
 import ../../src/rule { Topic }
 import ../../src/term { Retirement }
 import ../../src/vote { Choice, Outcome }
@@ -14,17 +14,34 @@ pub table topic_name(topic: Topic) -> Str {
   :other  => "Other"
 }
 
-pub table choice_name(choice: Choice, is_repeal: Bool) -> Str {
-  :yes     | false => "For"
-  :no      | false => "Against"
-  :yes     | true  => "Repeal it"
-  :no      | true  => "Keep it"
-  :abstain | _     => "Abstain"
+// The words for a vote go by this, whether it's open, past or in the minutes.
+pub table subject_of(motion: Motion?) -> Subject {
+  none                => :rule
+  some(:amendment(_)) => :amendment
+  some(:repeal(_))    => :repeal
 }
 
-pub table motion_name(motion: Motion) -> Str {
-  :amendment(_) => "Amendment"
-  :repeal(_)    => "Repeal"
+pub table motion_name(subject: Subject) -> Text? {
+  :rule      => none
+  :amendment => "Amendment"
+  :repeal    => "Repeal"
+}
+
+pub table choice_name(choice: Choice, subject: Subject) -> Str {
+  :yes     | :repeal => "Repeal it"
+  :no      | :repeal => "Keep it"
+  :yes     | _       => "For"
+  :no      | _       => "Against"
+  :abstain | _       => "Abstain"
+}
+
+// It follows a number, as in "2 to keep".
+pub table side_name(choice: Choice, subject: Subject) -> Str {
+  :yes     | :repeal => "to repeal"
+  :no      | :repeal => "to keep"
+  :yes     | _       => "for"
+  :no      | _       => "against"
+  :abstain | _       => "abstained"
 }
 
 pub table outcome_name(outcome: Outcome) -> Str {
@@ -58,9 +75,9 @@ pub view TopicLabel(topic: Topic) {
 }
 
 // It names a motion, so that a repeal that passed can't be read as the rule passing.
-pub view OutcomeBadge(outcome: Outcome, motion: Text? = none) {
+pub view OutcomeBadge(outcome: Outcome, subject: Subject) {
   <span class="badge" class.success={outcome is :passed} class.danger={outcome is :rejected}>
-    if motion is some(name) { "{name}: " }
+    if motion_name(subject) is some(name) { "{name}: " }
     {outcome_name(outcome)}
   </span>
 }

@@ -1,7 +1,7 @@
 // A table of every closed vote, to search and sort, and below it the list of moves.
 import locale
 import extra/data_table { DataTable, FilterOption, column }
-import ../../src/minutes { Minute, Subject }
+import ../../src/minutes { Minute }
 import ../../src/moves
 import ../../src/rule { Topic }
 import ../../src/vote { Outcome }
@@ -71,15 +71,9 @@ view Titles(minute: Minute) {
   </div>
 }
 
-table motion_label(subject: Subject) -> Text? {
-  :rule      => none
-  :amendment => "Amendment"
-  :repeal    => "Repeal"
-}
-
 view Result(minute: Minute) {
   <div>
-    <OutcomeBadge outcome={minute.outcome} motion={motion_label(minute.subject)}/>
+    <OutcomeBadge outcome={minute.outcome} subject={minute.subject}/>
     if minute.uncounted > 0 {
       <div>
         <small class="uncounted">

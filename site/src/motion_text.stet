@@ -5,7 +5,7 @@ import extra/prose_diff { Paragraph }
 import ../../src/motion { Motion }
 import ../../src/open_votes { VoteView }
 import ../../src/rule { Wording }
-import ./labels { TopicLabel, length_name, motion_name, topic_name }
+import ./labels { TopicLabel, length_name, motion_name, subject_of, topic_name }
 
 pub view MotionText(motion: Motion, original: Wording) {
   match motion {
@@ -39,9 +39,9 @@ fn paragraphs(wording: Wording) -> List<Paragraph> {
 }
 
 // A rule can have two votes open, so its title alone doesn't say what's being decided.
-pub fn subject(open: VoteView) -> Text {
-  motion = open.count.motion else return open.wording.title
-  "{motion_name(motion)} of “{open.wording.title}”"
+pub fn vote_title(open: VoteView) -> Text {
+  name = motion_name(subject_of(open.count.motion)) else return open.wording.title
+  "{name} of “{open.wording.title}”"
 }
 
 // Finishes a sentence such as "Passing today would …".

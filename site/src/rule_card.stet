@@ -6,7 +6,9 @@ import router
 import time
 import ../../src/book { RuleView }
 import ../../src/voting
-import ./labels { TopicLabel, length_name, motion_name, retired_label, voted_down_label }
+import ./labels {
+  TopicLabel, length_name, motion_name, retired_label, subject_of, voted_down_label,
+}
 
 pub view RuleCard(rule: RuleView) {
   <article
@@ -98,15 +100,15 @@ pub view RenewalButton(rule: RuleView, links_to_vote: Bool = true) {
 }
 
 pub view MotionLink(rule: RuleView) {
-  motion = rule.open_motion else return
+  name = motion_name(subject_of(rule.open_motion)) else return
 
   <div class="row screen-only">
     <a
       class="button small"
       href="/rules/{rule.id}"
-      aria-label="{motion_name(motion)} is open: {rule.wording.title}"
+      aria-label="{name} is open: {rule.wording.title}"
     >
-      "{motion_name(motion)} is open"<Icon name={icons.arrow_right}/>
+      "{name} is open"<Icon name={icons.arrow_right}/>
     </a>
   </div>
 }

@@ -2,11 +2,11 @@
 import locale
 import ../../src/account
 import ../../src/comments
-import ../../src/motion { Motion }
+import ../../src/motion { Subject }
 import ../../src/rule { Wording }
 import ../../src/rule_page { PastMotion, PastVote, RuleLink }
 import ./discussion { Discussion }
-import ./labels { OutcomeBadge, TopicLabel, length_name, motion_name }
+import ./labels { OutcomeBadge, TopicLabel, length_name, subject_of }
 import ./layout { Shell }
 import ./motion_text { MotionText }
 import ./rule_card { StandingBadge }
@@ -86,7 +86,9 @@ view History(votes: [PastVote]) {
     <h2>"Past votes"</h2>
     <ol class="history">
       for i, past in votes key i {
-        <li class="stack"><PastOutcome past={past}/><Ballots past={past}/></li>
+        <li class="stack">
+          <PastOutcome past={past} subject={:rule}/><Ballots past={past} subject={:rule}/>
+        </li>
       }
     </ol>
   </section>
@@ -97,34 +99,35 @@ view PastMotions(motions: [PastMotion], original: Wording) {
     <h2>"Past motions"</h2>
     <ol class="history">
       for i, past in motions key motions.size - i {
+        subject = subject_of(past.motion)
         <li class="stack">
-          <PastOutcome past={past.vote} motion={past.motion}/>
+          <PastOutcome past={past.vote} subject={subject}/>
           <small class="muted">
             "Proposed by {past.proposer} on {locale.date(past.proposed_on)}"
           </small>
           <MotionText motion={past.motion} original={original}/>
-          <Ballots past={past.vote} is_repeal={past.motion is :repeal(_)}/>
+          <Ballots past={past.vote} subject={subject}/>
         </li>
       }
     </ol>
   </section>
 }
 
-view PastOutcome(past: PastVote, motion: Motion? = none) {
+view PastOutcome(past: PastVote, subject: Subject) {
   <div class="row">
-    <OutcomeBadge outcome={past.outcome} motion={motion.map(it => Text(motion_name(it)))}/>
+    <OutcomeBadge outcome={past.outcome} subject={subject}/>
     if past.granted is some(granted) {
       <span class="granted">
         if past.is_confirmation { "Term unchanged: " }
-        if motion is not none { "New rule: " }
+        if subject is not :rule { "New rule: " }
         "{length_name(granted.months)}, {locale.date(granted.starts)} to {locale.date(granted.last_day)}"
       </span>
     }
   </div>
 }
 
-view Ballots(past: PastVote, is_repeal: Bool = false) {
-  <TallyChart voters={past.voters} is_repeal={is_repeal}/>
+view Ballots(past: PastVote, subject: Subject) {
+  <TallyChart voters={past.voters} subject={subject}/>
   if not past.uncounted.is_empty() {
     <small class="uncounted">
       <strong>"Not counted, because they had moved out: "</strong>

@@ -1,7 +1,9 @@
 // A vote's count, drawn as one block for each resident, with their names below.
+import ../../src/motion { Subject }
 import ../../src/voters { Voters }
+import ./labels { side_name }
 
-pub view TallyChart(voters: Voters, is_repeal: Bool = false) {
+pub view TallyChart(voters: Voters, subject: Subject) {
   <div class="tally">
     <div class="seats" aria-hidden="true">
       <Seats kind="yes" count={voters.yes.size}/>
@@ -9,9 +11,9 @@ pub view TallyChart(voters: Voters, is_repeal: Bool = false) {
       <Seats kind="abstained" count={voters.abstained.size}/>
       <Seats kind="silent" count={voters.silent.size}/>
     </div>
-    <Names kind="yes" label={if is_repeal { "to repeal" } else { "for" }} names={voters.yes}/>
-    <Names kind="no" label={if is_repeal { "to keep" } else { "against" }} names={voters.no}/>
-    <Names kind="abstained" label="abstained" names={voters.abstained}/>
+    <Names kind="yes" label={side_name(:yes, subject)} names={voters.yes}/>
+    <Names kind="no" label={side_name(:no, subject)} names={voters.no}/>
+    <Names kind="abstained" label={side_name(:abstain, subject)} names={voters.abstained}/>
     <Names kind="silent" label="not voted" names={voters.silent}/>
   </div>
 }

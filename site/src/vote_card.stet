@@ -7,18 +7,18 @@ import ../../src/open_votes { Count, VoteView }
 import ../../src/voting
 import ./ballot { Ballot }
 import ./close_dialog { CloseDialog }
-import ./labels { TopicLabel, length_name, motion_name }
-import ./motion_text { MotionText, consequence, subject }
+import ./labels { TopicLabel, length_name, motion_name, subject_of }
+import ./motion_text { MotionText, consequence, vote_title }
 import ./tally { TallyChart }
 
 pub view VoteCard(open: VoteView, shows_wording: Bool = true) {
-  <article class="card stack vote" aria-label="Vote on {subject(open)}">
+  <article class="card stack vote" aria-label="Vote on {vote_title(open)}">
     <div class="row">
       if shows_wording { <TopicLabel topic={open.wording.topic}/> } else { <h2>"Open vote"</h2> }
       <span class="badge end">{occasion(open)}</span>
     </div>
     if shows_wording {
-      <h3 class="rule-title"><a href="/rules/{open.count.rule_id}">{subject(open)}</a></h3>
+      <h3 class="rule-title"><a href="/rules/{open.count.rule_id}">{vote_title(open)}</a></h3>
       if not open.wording.details.is_blank() and open.count.motion is not some(:amendment(_)) {
         <p class="typed">{open.wording.details}</p>
       }
@@ -28,13 +28,13 @@ pub view VoteCard(open: VoteView, shows_wording: Bool = true) {
       "Called by {open.caller} on {locale.date(open.called_on)}. {stakes(open)}"
     </small>
     if open.may_vote { <Ballot open={open}/> }
-    <TallyChart voters={open.voters} is_repeal={open.count.motion is some(:repeal(_))}/>
+    <TallyChart voters={open.voters} subject={subject_of(open.count.motion)}/>
     <VoteFooter open={open}/>
   </article>
 }
 
 fn occasion(open: VoteView) -> Text {
-  if open.count.motion is some(motion) { return motion_name(motion) }
+  if motion_name(subject_of(open.count.motion)) is some(name) { return name }
   match open.standing {
     none => "New rule"
     some(:in_force) if open.is_confirmation => "Fresh vote"
@@ -84,7 +84,7 @@ view VoteFooter(open: VoteView) {
       if open.may_withdraw {
         <button
           class="ghost small"
-          aria-label="Withdraw: {subject(open)}"
+          aria-label="Withdraw: {vote_title(open)}"
           on.click={await withdraw(open.count)}
         >
           "Withdraw"
@@ -93,7 +93,7 @@ view VoteFooter(open: VoteView) {
       if open.may_close {
         <button
           class="small"
-          aria-label="Close vote: {subject(open)}"
+          aria-label="Close vote: {vote_title(open)}"
           on.click={@is_closing = true}
         >
           <Icon name={icons.gavel}/>"Close vote…"
